@@ -1,0 +1,27 @@
+// Tests of the whole server. These find each route by themselves. If one can't make a request work,
+// send that route one in `set_up_customer`.
+import server/access_test { Customer }
+import server/request_search
+import server/scenarios
+import ./scenes { log_in, new_cast, with_server }
+
+// What's kept apart here is a customer and their merchant, from everyone but the processor's staff.
+fn set_up_customer(name: Str) -> Customer {
+  cast = new_cast(name)
+  Customer {
+    people: [cast.customer, cast.merchant],
+    staff: [cast.admin],
+    staff_only: ["POST /orders"],
+  }
+}
+
+test "each route keeps customers apart" with scenarios {
+  set_time_limit(5m)
+  access_test.run(with_server, set_up_customer)
+}
+
+// This sends thousands of generated requests, and fails if one breaks a rule in state.stet, causes
+// a panic or gets a 500.
+test "no sequence of requests breaks a rule" (seed: request_search.Seed) with scenarios {
+  request_search.run(with_server, seed, set_up_customer)
+}

@@ -1,0 +1,29 @@
+// The routes for orders.
+import error
+import json { Json }
+import server/http { Created, Reply, Request, Response, Staff }
+import server/saved_state { Tx }
+import server/verbs { Verbs }
+import ./order { Order, Purchase }
+import ./state { database }
+
+pub fn add_routes(edit router: http.Router<Text>) { router.write("POST /orders", record) }
+
+data OrderView is Json { id: Text, purchase: Purchase }
+
+fn view_of(id: Str, order: Order) -> OrderView { OrderView { id, purchase: order.purchase } }
+
+fn record(caller: Staff<Text>, request: Request, purchase: Purchase) -> Response {
+  database.write(request, caller, (state, tx) => {
+    check_purchase(tx, purchase)
+    id = tx.new_id()
+    Created(view_of(id, state.add_order(tx, id, purchase))).respond()
+  })
+}
+
+fn check_purchase(tx: Tx, purchase: Purchase) {
+  _ = error.check_field("customer", tx.members.get(purchase.customer), "isn't a member's id")
+  _ = error.check_field("merchant", tx.members.get(purchase.merchant), "isn't a member's id")
+  error.check(purchase.customer != purchase.merchant, "the customer can't be the merchant too")
+  error.check(purchase.placed_at <= tx.now, "an order can't be placed in the future")
+}

@@ -1,0 +1,50 @@
+// Steps for the tests that run the real server on a simulated network, disk and clock.
+import json
+import server/scenarios { Reply, TestClient, anonymous, as_user }
+import ./main
+import ./order { Purchase }
+import ./samples
+
+pub fn with_server(scene: fn()) {
+  scenarios.run(main.main, settings: ["ADMIN_NAME=boss", "ADMIN_PASSWORD=boss password"], scene)
+}
+
+pub data Person { id: Text, client: TestClient }
+
+fn enter(path: Str, name: Str) -> Person {
+  reply = anonymous().post(path, "name={name}&password={name}+password", :form)
+  Person { id: reply.text_at("id"), client: as_user(name).with_login(reply) }
+}
+
+pub fn sign_up(name: Str) -> Person { enter("/join", name) }
+pub fn log_in(name: Str) -> Person { enter("/login", name) }
+
+// The people in a case, and the id of the order that it's about.
+pub data Cast {
+  admin: TestClient,
+  customer: TestClient,
+  merchant: TestClient,
+  purchase: Purchase,
+  order: Text,
+}
+
+// Signs up a customer and a merchant, and records a purchase for 100.00 between them.
+pub fn new_cast(name: Str = "ann") -> Cast {
+  (admin, customer, merchant) = (log_in("boss"), sign_up(name), sign_up("{name}-shop"))
+  purchase = Purchase { ..samples.purchase(customer.id, merchant.id), reference: "{name}-1" }
+  order = admin.client.post("/orders", json.encode(purchase)).text_at("id")
+  Cast {
+    admin: admin.client,
+    customer: customer.client,
+    merchant: merchant.client,
+    purchase,
+    order,
+  }
+}
+
+pub fn Cast.record(self, purchase: Purchase) -> Reply {
+  @admin.post("/orders", json.encode(purchase))
+}
+
+// A refusal's status and code, as in "409 too_late".
+pub fn refusal(reply: Reply) -> Text { "{reply.status()} {reply.text_at("error")}" }

@@ -1,0 +1,58 @@
+// The stored data, and the rules that every change has to follow. The tables are private, so other
+// modules get rows only through access.stet.
+part access
+
+import error
+import server/saved_state { Tx }
+import server/store
+import ./order { Order, Purchase }
+
+pub data OrderIndexes { reference: store.Index<Text> }
+
+pub OrderIndexes is store.Indexes<Text, Order> {
+  fn add_keys(edit self, _id: Text, order: Order) {
+    // A purchase that was recorded twice could be disputed twice.
+    @reference.add_unique(order.purchase.reference)
+  }
+}
+
+pub type State { orders: store.Table<Text, Order, store.InMemory, OrderIndexes> = store.Table() }
+pub State is store.Tables
+
+pub const database = saved_state.Database<State>.new()
+
+pub State is saved_state.Stored {
+  keeps_members = true
+
+  // This runs after every change, whichever route or job made it. If a rule is broken, nothing is
+  // saved. state.tests breaks each one on purpose.
+  fn rules(before: State, after: State, edit tx: Tx) {
+    State { orders } = after  // A new table won't compile until it's listed here.
+
+    purchases_are_fixed = orders.all_changes(before.orders, (_, old_order, new_order) => {
+      old_order is none or old_order?.purchase == new_order?.purchase
+    })
+
+    tx.guard_rule("an order's facts never change", purchases_are_fixed)
+
+    recorded_by_processor = orders.all_new_values(
+      before.orders,
+      order => order.purchase,
+      purchase => tx.role >= Role.admin.rank and not purchase.has_party(tx.user_id),
+    )
+    tx.guard_rule("only an impartial administrator records an order", recorded_by_processor)
+  }
+}
+
+// ## Changing rows
+
+pub fn State.add_order(edit self, tx: Tx, id: Str, take purchase: Purchase) -> Order {
+  writer_for(tx).check_referees(purchase, :admin)
+  order = Order { purchase }
+  if @orders.has_conflict(id, order) {
+    fail error.conflict("an order with that reference is already recorded", code: "reference_taken")
+  }
+
+  @orders.insert(id, order)
+  order
+}

@@ -1,0 +1,35 @@
+// These tests break each rule in `State.rules` on purpose. The routes never do, so nothing else
+// would notice if a rule were weakened or removed.
+import ./samples
+
+// Returns the name of the rule that this edit breaks, or "" if it's allowed.
+fn broken_rule(before: State, user_id: Str, role: Role, make_edit: fn(edit State)) -> Text {
+  var after = copy before, tx = saved_state.fake_tx(user_id, samples.placed_at(), role.rank)
+  make_edit(edit after)
+  saved_state.run_rules(before, after, edit tx)
+  if tx.broken_rule is some(rule) { "{rule.text()}" } else { "" }
+}
+
+fn put_order(edit state: State, take purchase: Purchase = samples.purchase()) {
+  state.orders.put("order", Order { purchase })
+}
+
+fn with_order() -> State {
+  var state = State {}
+  put_order(edit state)
+  state
+}
+
+test "only an impartial administrator records an order" {
+  rule = "only an impartial administrator records an order"
+  expect broken_rule(State {}, "boss", :admin, state => put_order(edit state)) == ""
+  expect broken_rule(State {}, "bo", :member, state => put_order(edit state)) == rule
+  expect broken_rule(State {}, each("ann", "shop"), :admin, state => put_order(edit state)) == rule
+}
+
+test "an order's facts never change" {
+  rule = "an order's facts never change"
+  moved = Purchase { ..samples.purchase(), shipping_address: samples.home() }
+  expect broken_rule(with_order(), "boss", :admin, state => put_order(edit state, moved)) == rule
+  expect broken_rule(with_order(), "boss", :admin, state => state.orders.remove("order")) == rule
+}
