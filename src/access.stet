@@ -11,6 +11,10 @@ pub table Role | rank: Int {
 // Who is asking. Only this module can make one.
 pub check Viewer { id: Text, rank: Int }
 
+pub fn viewer_for(caller: http.SignedIn<Text>) -> Viewer {
+  Viewer { id: caller.id, rank: caller.role }
+}
+
 // Who a change is for, which a handler can't set.
 pub fn writer_for(tx: Tx) -> Viewer { Viewer { id: tx.user_id, rank: tx.role } }
 
@@ -25,4 +29,31 @@ fn Viewer.check_referees(self, purchase: Purchase, role: Role) {
   if purchase.has_party(@id) {
     fail error.forbidden("you're a party to this purchase", code: "conflict_of_interest")
   }
+}
+
+// ## Orders
+
+fn Viewer.may_see_order(self, order: Order) -> Bool {
+  order.purchase.has_party(@id) or @has_role(:admin)
+}
+
+// Someone else's order gets 404, as if it didn't exist.
+pub fn State.order(self, viewer: Viewer, id: Str) -> Order {
+  if @orders.get(id) is some(order) and viewer.may_see_order(order) { return order }
+  fail error.not_found()
+}
+
+// The viewer's orders, or everyone's for an administrator, newest first.
+pub fn State.list_orders<T: Owned>(
+  self,
+  viewer: Viewer,
+  wanted: Wanted,
+  show: fn(Text, Order) -> T,
+) -> store.Page<T> {
+  if viewer.has_role(:admin) {
+    return @orders.all().reversed().page(wanted.from, wanted.limit, (id, order) => show(id, order))
+  }
+
+  own = @orders.all_with_key(it => it.party, viewer.id).reversed()
+  own.page(wanted.from, wanted.limit, (id, order) => show(id, order))
 }

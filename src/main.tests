@@ -8,10 +8,12 @@ import ./scenes { log_in, new_cast, with_server }
 // What's kept apart here is a customer and their merchant, from everyone but the processor's staff.
 fn set_up_customer(name: Str) -> Customer {
   cast = new_cast(name)
+  spare = log_in(name).client
   Customer {
     people: [cast.customer, cast.merchant],
     staff: [cast.admin],
     staff_only: ["POST /orders"],
+    leavers: [(spare, spare.new_request("POST", "/logout", ""))],
   }
 }
 

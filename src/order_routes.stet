@@ -1,13 +1,18 @@
 // The routes for orders.
 import error
 import json { Json }
-import server/http { Created, Reply, Request, Response, Staff }
+import server/http { Created, Reply, Request, Response, SignedIn, Staff }
 import server/saved_state { Tx }
 import server/verbs { Verbs }
 import ./order { Order, Purchase }
-import ./state { database }
+import ./paging { Listing, Wanted }
+import ./state { database, viewer_for }
 
-pub fn add_routes(edit router: http.Router<Text>) { router.write("POST /orders", record) }
+pub fn add_routes(edit router: http.Router<Text>) {
+  router.write("POST /orders", record)
+  router.read("GET /orders", list)
+  router.read("GET /orders/:id", show)
+}
 
 data OrderView is Json { id: Text, purchase: Purchase }
 
@@ -26,4 +31,14 @@ fn check_purchase(tx: Tx, purchase: Purchase) {
   _ = error.check_field("merchant", tx.members.get(purchase.merchant), "isn't a member's id")
   error.check(purchase.customer != purchase.merchant, "the customer can't be the merchant too")
   error.check(purchase.placed_at <= tx.now, "an order can't be placed in the future")
+}
+
+fn list(caller: SignedIn<Text>, request: Request, wanted: Wanted) -> Listing<OrderView> {
+  database.read(request, state => {
+    paging.listing(state.list_orders(viewer_for(caller), wanted, view_of))
+  })
+}
+
+fn show(caller: SignedIn<Text>, request: Request, id: Str) -> OrderView {
+  database.read(request, state => view_of(id, state.order(viewer_for(caller), id)))
 }

@@ -34,3 +34,27 @@ test "an order that makes no sense is refused" with scenarios {
     }
   })
 }
+
+test "an order is shown to its parties and to administrators, and to nobody else" with scenarios {
+  with_server(() => {
+    (cast, others) = (new_cast("ann"), new_cast("bo"))
+    for client in [cast.customer, cast.merchant, cast.admin] {
+      expect client.get("/orders/{cast.order}").json_at("purchase") == json.encode(cast.purchase)
+    }
+
+    expect others.merchant.get("/orders/{cast.order}").status() == 404
+    expect others.merchant.get("/orders").int_at("items.size") == 1
+    expect cast.admin.get("/orders").int_at("items.size") == 2
+  })
+}
+
+test "orders are listed a page at a time, newest first" with scenarios {
+  with_server(() => {
+    cast = new_cast()
+    newer = cast.record(Purchase { ..cast.purchase, reference: "another" }).text_at("id")
+    first = cast.customer.get("/orders?limit=1")
+    second = cast.customer.get("/orders?limit=1&from={first.text_at("next")}")
+    expect first.text_at("items.0.id") == newer and second.text_at("items.0.id") == cast.order
+    expect second.json_at("next") == "null"
+  })
+}

@@ -3,16 +3,20 @@
 part access
 
 import error
+import server/http
 import server/saved_state { Tx }
 import server/store
 import ./order { Order, Purchase }
+import ./paging { Wanted }
 
-pub data OrderIndexes { reference: store.Index<Text> }
+pub data OrderIndexes { reference: store.Index<Text>, party: store.Index<Text> }
 
 pub OrderIndexes is store.Indexes<Text, Order> {
   fn add_keys(edit self, _id: Text, order: Order) {
     // A purchase that was recorded twice could be disputed twice.
     @reference.add_unique(order.purchase.reference)
+    @party.add(order.purchase.customer)
+    @party.add(order.purchase.merchant)
   }
 }
 
