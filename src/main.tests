@@ -12,7 +12,7 @@ fn set_up_customer(name: Str) -> Customer {
   Customer {
     people: [cast.customer, cast.merchant],
     staff: [cast.admin],
-    staff_only: ["POST /orders"],
+    staff_only: ["POST /orders", "POST /orders/:id/refunds"],
     leavers: [(spare, spare.new_request("POST", "/logout", ""))],
   }
 }

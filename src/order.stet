@@ -1,5 +1,7 @@
-// A card purchase, as the processor recorded it.
+// A card purchase as the processor recorded it, and what has become of its money.
+import error
 import json { Json }
+import server/store
 import ./address { Address }
 import ./money { Amount, Currency }
 
@@ -32,4 +34,35 @@ pub fn Purchase.party(self, side: Side) -> Str {
 
 pub fn Purchase.has_party(self, member: Str) -> Bool { member == @customer or member == @merchant }
 
-pub data Order { purchase: Purchase }
+pub const max_refunds = 100  // for each order
+
+pub data Refund { reference: Reference, amount: Amount, at: Moment }
+pub Refund is Json
+
+pub type Order { pub readonly purchase: Purchase, pub readonly refunds: List<Refund> = [] }
+  // The merchant never gives back more than the purchase cost.
+  claim @refunds.sum(refund => refund.amount) <= @purchase.amount
+
+pub Order is store.Row
+
+pub fn Order.new(take purchase: Purchase) -> Order { Order { purchase } }
+
+pub fn Order.refunded(self) -> Int { @refunds.sum(refund => refund.amount) }
+
+pub fn Order.refundable(self) -> Int { @purchase.amount - @refunded() }
+
+pub fn Order.add_refund(edit self, take refund: Refund) {
+  if @refunds.any(earlier => earlier.reference == refund.reference) {
+    fail error.conflict("a refund with that reference is already recorded", code: "reference_taken")
+  }
+
+  if @refunds.size >= max_refunds {
+    fail error.conflict("this order has too many refunds", code: "too_many")
+  }
+
+  if refund.amount > @refundable() {
+    fail error.conflict("that's more than is left to refund", code: "not_refundable")
+  }
+
+  @refunds.push(refund)
+}

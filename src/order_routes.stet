@@ -4,7 +4,8 @@ import json { Json }
 import server/http { Created, Reply, Request, Response, SignedIn, Staff }
 import server/saved_state { Tx }
 import server/verbs { Verbs }
-import ./order { Order, Purchase }
+import ./money { Amount }
+import ./order { Order, Purchase, Reference, Refund }
 import ./paging { Listing, Wanted }
 import ./state { database, viewer_for }
 
@@ -12,11 +13,26 @@ pub fn add_routes(edit router: http.Router<Text>) {
   router.write("POST /orders", record)
   router.read("GET /orders", list)
   router.read("GET /orders/:id", show)
+  router.write("POST /orders/:id/refunds", record_refund)
 }
 
-data OrderView is Json { id: Text, purchase: Purchase }
+data OrderView is Json {
+  id: Text,
+  purchase: Purchase,
+  refunds: List<Refund>,
+  refunded: Int,
+  refundable: Int,
+}
 
-fn view_of(id: Str, order: Order) -> OrderView { OrderView { id, purchase: order.purchase } }
+fn view_of(id: Str, order: Order) -> OrderView {
+  OrderView {
+    id,
+    purchase: order.purchase,
+    refunds: order.refunds,
+    refunded: order.refunded(),
+    refundable: order.refundable(),
+  }
+}
 
 fn record(caller: Staff<Text>, request: Request, purchase: Purchase) -> Response {
   database.write(request, caller, (state, tx) => {
@@ -41,4 +57,13 @@ fn list(caller: SignedIn<Text>, request: Request, wanted: Wanted) -> Listing<Ord
 
 fn show(caller: SignedIn<Text>, request: Request, id: Str) -> OrderView {
   database.read(request, state => view_of(id, state.order(viewer_for(caller), id)))
+}
+
+data NewRefund is Json { reference: Reference, amount: Amount }
+
+fn record_refund(caller: Staff<Text>, request: Request, id: Str, new: NewRefund) -> Response {
+  database.write(request, caller, (state, tx) => {
+    refund = Refund { reference: new.reference, amount: new.amount, at: tx.now }
+    Created(view_of(id, state.add_refund(tx, id, refund))).respond()
+  })
 }

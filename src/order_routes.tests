@@ -58,3 +58,16 @@ test "orders are listed a page at a time, newest first" with scenarios {
     expect second.json_at("next") == "null"
   })
 }
+
+test "a refund is recorded once, and only by the processor" with scenarios {
+  with_server(() => {
+    cast = new_cast()
+    expect cast.refund(2_500).int_at("refundable") == 7_500
+    expect refusal(cast.refund(2_500)) == "409 reference_taken"
+    expect refusal(cast.refund(7_501, "second")) == "409 not_refundable"
+
+    body = `{"reference":"mine","amount":1}`
+    expect cast.merchant.post("/orders/{cast.order}/refunds", body).status() == 403
+    expect cast.customer.get("/orders/{cast.order}").int_at("refunded") == 2_500
+  })
+}

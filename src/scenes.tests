@@ -46,5 +46,10 @@ pub fn Cast.record(self, purchase: Purchase) -> Reply {
   @admin.post("/orders", json.encode(purchase))
 }
 
+pub fn Cast.refund(self, amount: Int, reference: Str = "refund") -> Reply {
+  body = json.object().put("reference", reference).put("amount", amount).finish()
+  @admin.post("/orders/{@order}/refunds", body)
+}
+
 // A refusal's status and code, as in "409 too_late".
 pub fn refusal(reply: Reply) -> Text { "{reply.status()} {reply.text_at("error")}" }

@@ -6,7 +6,7 @@ import error
 import server/http
 import server/saved_state { Tx }
 import server/store
-import ./order { Order, Purchase }
+import ./order { Order, Purchase, Refund }
 import ./paging { Wanted }
 
 pub data OrderIndexes { reference: store.Index<Text>, party: store.Index<Text> }
@@ -39,12 +39,19 @@ pub State is saved_state.Stored {
 
     tx.guard_rule("an order's facts never change", purchases_are_fixed)
 
-    recorded_by_processor = orders.all_new_values(
-      before.orders,
-      order => order.purchase,
-      purchase => tx.role >= Role.admin.rank and not purchase.has_party(tx.user_id),
-    )
-    tx.guard_rule("only an impartial administrator records an order", recorded_by_processor)
+    recorded_by_processor = orders.all_changes(before.orders, (_, old_order, new_order) => {
+      order = new_order else return true
+      if old_order is some(was) and was.refunds == order.refunds { return true }
+      tx.role >= Role.admin.rank and not order.purchase.has_party(tx.user_id)
+    })
+
+    tx.guard_rule("only an impartial administrator records money", recorded_by_processor)
+
+    refunds_are_kept = orders.all_changes(before.orders, (_, old_order, new_order) => {
+      (old_order?.refunded() else 0) <= (new_order?.refunded() else 0)
+    })
+
+    tx.guard_rule("a refund is never taken back", refunds_are_kept)
   }
 }
 
@@ -52,11 +59,20 @@ pub State is saved_state.Stored {
 
 pub fn State.add_order(edit self, tx: Tx, id: Str, take purchase: Purchase) -> Order {
   writer_for(tx).check_referees(purchase, :admin)
-  order = Order { purchase }
+  order = Order(purchase)
   if @orders.has_conflict(id, order) {
     fail error.conflict("an order with that reference is already recorded", code: "reference_taken")
   }
 
   @orders.insert(id, order)
+  order
+}
+
+pub fn State.add_refund(edit self, tx: Tx, order_id: Str, take refund: Refund) -> Order {
+  viewer = writer_for(tx)
+  var order = @order(viewer, order_id)
+  viewer.check_referees(order.purchase, :admin)
+  order.add_refund(refund)
+  @orders.put(order_id, order)
   order
 }

@@ -11,7 +11,7 @@ fn broken_rule(before: State, user_id: Str, role: Role, make_edit: fn(edit State
 }
 
 fn put_order(edit state: State, take purchase: Purchase = samples.purchase()) {
-  state.orders.put("order", Order { purchase })
+  state.orders.put("order", Order(purchase))
 }
 
 fn with_order() -> State {
@@ -21,7 +21,7 @@ fn with_order() -> State {
 }
 
 test "only an impartial administrator records an order" {
-  rule = "only an impartial administrator records an order"
+  rule = "only an impartial administrator records money"
   expect broken_rule(State {}, "boss", :admin, state => put_order(edit state)) == ""
   expect broken_rule(State {}, "bo", :member, state => put_order(edit state)) == rule
   expect broken_rule(State {}, each("ann", "shop"), :admin, state => put_order(edit state)) == rule
@@ -32,4 +32,23 @@ test "an order's facts never change" {
   moved = Purchase { ..samples.purchase(), shipping_address: samples.home() }
   expect broken_rule(with_order(), "boss", :admin, state => put_order(edit state, moved)) == rule
   expect broken_rule(with_order(), "boss", :admin, state => state.orders.remove("order")) == rule
+}
+
+fn put_refund(edit state: State) {
+  refund = Refund { reference: "refund", amount: 100, at: samples.placed_at() }
+  expect state.orders.update("order", order => order.add_refund(refund))
+}
+
+test "only an impartial administrator records a refund" {
+  rule = "only an impartial administrator records money"
+  expect broken_rule(with_order(), "boss", :admin, put_refund) == ""
+  expect broken_rule(with_order(), "bo", :member, put_refund) == rule
+  expect broken_rule(with_order(), "shop", :admin, put_refund) == rule
+}
+
+test "a refund is never taken back" {
+  var refunded = with_order()
+  put_refund(edit refunded)
+  expect broken_rule(refunded, "boss", :admin, state => put_order(edit state))
+    == "a refund is never taken back"
 }
