@@ -20,6 +20,12 @@ pub fn writer_for(tx: Tx) -> Viewer { Viewer { id: tx.user_id, rank: tx.role } }
 
 fn Viewer.has_role(self, role: Role) -> Bool { @rank >= role.rank }
 
+fn Viewer.check_is_party(self, purchase: Purchase, side: Side) {
+  if purchase.party(side) != @id {
+    fail error.forbidden("that's for another party to do", code: "not_allowed")
+  }
+}
+
 // Staff are customers too, and mustn't use their role on a purchase of their own.
 fn Viewer.check_referees(self, purchase: Purchase, role: Role) {
   if not @has_role(role) {
@@ -56,4 +62,31 @@ pub fn State.list_orders<T: Owned>(
 
   own = @orders.all_with_key(it => it.party, viewer.id).reversed()
   own.page(wanted.from, wanted.limit, (id, order) => show(id, order))
+}
+
+// ## Disputes
+
+fn Viewer.may_see_dispute(self, dispute: Dispute) -> Bool {
+  dispute.purchase.has_party(@id) or @has_role(:admin)
+}
+
+pub fn State.dispute(self, viewer: Viewer, id: Str) -> Dispute {
+  if @disputes.get(id) is some(dispute) and viewer.may_see_dispute(dispute) { return dispute }
+  fail error.not_found()
+}
+
+// The viewer's disputes, or everyone's for an administrator, newest first.
+pub fn State.list_disputes<T: Owned>(
+  self,
+  viewer: Viewer,
+  wanted: Wanted,
+  show: fn(Text, Dispute) -> T,
+) -> store.Page<T> {
+  if viewer.has_role(:admin) {
+    all = @disputes.all().reversed()
+    return all.page(wanted.from, wanted.limit, (id, dispute) => show(id, dispute))
+  }
+
+  own = @disputes.all_with_key(it => it.party, viewer.id).reversed()
+  own.page(wanted.from, wanted.limit, (id, dispute) => show(id, dispute))
 }

@@ -10,12 +10,14 @@ import server/http
 import server/members
 import server/saved_state
 import ./accounts
+import ./dispute_routes
 import ./order_routes
 import ./state { Role, database }
 
 fn add_routes(edit router: http.Router<Text>) {
   accounts.add_routes(edit router)
   order_routes.add_routes(edit router)
+  dispute_routes.add_routes(edit router)
   router.health("/healthz", () => true)
 }
 

@@ -1,9 +1,26 @@
 // Amounts of money. Each is a whole number of its currency's smallest unit, such as cents.
 
+import server/store
+
 pub const max_amount = 1_000_000_000_000
 
 pub type Amount = Int where 1 <= it <= max_amount
+pub type AmountOrZero = Int where 0 <= it <= max_amount
 
 pub type Currency = Text
   where it.size == 3 and it.bytes.all(letter => letter is 'A'..='Z'),
     "must be three capital letters"
+
+// Where a disputed amount stands. `won` and `lost` are from the customer's side.
+pub type Parts {
+  pub readonly disputed: Amount,
+  pub readonly conceded: AmountOrZero = 0,
+  pub readonly won: AmountOrZero = 0,
+  pub readonly lost: AmountOrZero = 0,
+  pub readonly open: AmountOrZero,
+}
+  claim @conceded + @won + @lost + @open == @disputed
+
+pub Parts is store.Row
+
+pub fn Parts.new(disputed: Amount) -> Parts { Parts { disputed, open: disputed } }

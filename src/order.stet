@@ -3,7 +3,7 @@ import error
 import json { Json }
 import server/store
 import ./address { Address }
-import ./money { Amount, Currency }
+import ./money { Amount, AmountOrZero, Currency }
 
 // The processor's own name for a transaction.
 pub type Reference = Text
@@ -34,14 +34,20 @@ pub fn Purchase.party(self, side: Side) -> Str {
 
 pub fn Purchase.has_party(self, member: Str) -> Bool { member == @customer or member == @merchant }
 
-pub const max_refunds = 100  // for each order
+// These are for each order.
+pub const max_refunds = 100
+pub const max_disputes = 100
 
 pub data Refund { reference: Reference, amount: Amount, at: Moment }
 pub Refund is Json
 
-pub type Order { pub readonly purchase: Purchase, pub readonly refunds: List<Refund> = [] }
-  // The merchant never gives back more than the purchase cost.
-  claim @refunds.sum(refund => refund.amount) <= @purchase.amount
+pub type Order {
+  pub readonly purchase: Purchase,
+  pub readonly refunds: List<Refund> = [],
+  pub readonly disputed: AmountOrZero = 0,  // the total of its disputes, open or not
+}
+  // The merchant never gives back more than the purchase cost, however its open disputes end.
+  claim @refunds.sum(refund => refund.amount) + @disputed <= @purchase.amount
 
 pub Order is store.Row
 
@@ -49,7 +55,9 @@ pub fn Order.new(take purchase: Purchase) -> Order { Order { purchase } }
 
 pub fn Order.refunded(self) -> Int { @refunds.sum(refund => refund.amount) }
 
-pub fn Order.refundable(self) -> Int { @purchase.amount - @refunded() }
+pub fn Order.refundable(self) -> Int { @purchase.amount - @refunded() - @disputed }
+
+pub fn Order.disputable(self) -> Int { @purchase.amount - @refunded() - @disputed }
 
 pub fn Order.add_refund(edit self, take refund: Refund) {
   if @refunds.any(earlier => earlier.reference == refund.reference) {
@@ -65,4 +73,15 @@ pub fn Order.add_refund(edit self, take refund: Refund) {
   }
 
   @refunds.push(refund)
+}
+
+pub fn Order.add_disputed(edit self, amount: Amount) {
+  if amount > @disputable() {
+    fail error.conflict(
+      "that's more than is left after refunds and earlier disputes",
+      code: "not_disputable",
+    )
+  }
+
+  @disputed += amount
 }

@@ -22,6 +22,8 @@ data OrderView is Json {
   refunds: List<Refund>,
   refunded: Int,
   refundable: Int,
+  disputed: Int,
+  disputable: Int,
 }
 
 fn view_of(id: Str, order: Order) -> OrderView {
@@ -31,6 +33,8 @@ fn view_of(id: Str, order: Order) -> OrderView {
     refunds: order.refunds,
     refunded: order.refunded(),
     refundable: order.refundable(),
+    disputed: order.disputed,
+    disputable: order.disputable(),
   }
 }
 

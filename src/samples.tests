@@ -1,6 +1,8 @@
 // Values that several files' tests use.
 import time
 import ./address { Address }
+import ./dispute { Dispute, Filing }
+import ./money { Amount }
 import ./order { Purchase }
 
 pub fn home() -> Address {
@@ -28,4 +30,10 @@ pub fn purchase(customer: Str = "ann", merchant: Str = "shop") -> Purchase {
     billing_address: home(),
     shipping_address: office(),
   }
+}
+
+// A dispute of `purchase`, opened ten days after it.
+pub fn dispute(amount: Amount = 6_000, take disputed: Purchase = purchase()) -> Dispute {
+  filing = Filing { complaint: :not_received, statement: "It never came", at: placed_at() + 240h }
+  Dispute("order", disputed, filing, amount)
 }

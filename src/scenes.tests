@@ -51,5 +51,23 @@ pub fn Cast.refund(self, amount: Int, reference: Str = "refund") -> Reply {
   @admin.post("/orders/{@order}/refunds", body)
 }
 
+pub fn filing(amount: Int, complaint: Str = "not_received") -> Text {
+  json.object().put("complaint", complaint).put("amount", amount).put("statement", "Help").finish()
+}
+
+pub fn Cast.try_to_dispute(self, amount: Int) -> Reply {
+  @customer.post("/orders/{@order}/disputes", filing(amount))
+}
+
+// Opens a dispute, and returns its path.
+pub fn Cast.dispute(self, amount: Int) -> Text {
+  "/disputes/{@try_to_dispute(amount).text_at("id")}"
+}
+
+// The conceded, won, lost and open parts in a reply.
+pub fn parts(reply: Reply) -> List<Int> {
+  ["conceded", "won", "lost", "open"].map(part => reply.int_at(part))
+}
+
 // A refusal's status and code, as in "409 too_late".
 pub fn refusal(reply: Reply) -> Text { "{reply.status()} {reply.text_at("error")}" }

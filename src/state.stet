@@ -6,7 +6,9 @@ import error
 import server/http
 import server/saved_state { Tx }
 import server/store
-import ./order { Order, Purchase, Refund }
+import ./dispute { Dispute, Filing }
+import ./money { Amount }
+import ./order { max_disputes, Side, Order, Purchase, Refund }
 import ./paging { Wanted }
 
 pub data OrderIndexes { reference: store.Index<Text>, party: store.Index<Text> }
@@ -20,7 +22,21 @@ pub OrderIndexes is store.Indexes<Text, Order> {
   }
 }
 
-pub type State { orders: store.Table<Text, Order, store.InMemory, OrderIndexes> = store.Table() }
+pub data DisputeIndexes { order: store.Index<Text>, party: store.Index<Text> }
+
+pub DisputeIndexes is store.Indexes<Text, Dispute> {
+  fn add_keys(edit self, _id: Text, dispute: Dispute) {
+    @order.add(dispute.order_id)
+    @party.add(dispute.purchase.customer)
+    @party.add(dispute.purchase.merchant)
+  }
+}
+
+pub type State {
+  orders: store.Table<Text, Order, store.InMemory, OrderIndexes> = store.Table(),
+  disputes: store.Table<Text, Dispute, store.InMemory, DisputeIndexes> = store.Table(),
+}
+
 pub State is store.Tables
 
 pub const database = saved_state.Database<State>.new()
@@ -31,7 +47,7 @@ pub State is saved_state.Stored {
   // This runs after every change, whichever route or job made it. If a rule is broken, nothing is
   // saved. state.tests breaks each one on purpose.
   fn rules(before: State, after: State, edit tx: Tx) {
-    State { orders } = after  // A new table won't compile until it's listed here.
+    State { orders, disputes } = after  // A new table won't compile until it's listed here.
 
     purchases_are_fixed = orders.all_changes(before.orders, (_, old_order, new_order) => {
       old_order is none or old_order?.purchase == new_order?.purchase
@@ -52,7 +68,49 @@ pub State is saved_state.Stored {
     })
 
     tx.guard_rule("a refund is never taken back", refunds_are_kept)
+
+    // Order's own claim keeps this total and the refunds within the purchase.
+    disputed_adds_up = disputes.totals_match(
+      before.disputes,
+      key: dispute => dispute.order_id,
+      amount: dispute => dispute.parts.disputed,
+      totals: orders,
+      totals_before: before.orders,
+      total: order => order.disputed,
+    )
+    tx.guard_rule("an order's disputed total is the sum of its disputes", disputed_adds_up)
+
+    only_new_money = orders.all_changes(before.orders, (_, old_order, new_order) => {
+      order = new_order else return true
+      order.disputed <= (old_order?.disputed else 0)
+        or order.refunded() + order.disputed <= order.purchase.amount
+    })
+
+    tx.guard_rule("refunded or disputed money isn't disputed again", only_new_money)
+
+    opened_by_customer = disputes.all_changes(before.disputes, (_, old_dispute, new_dispute) => {
+      if old_dispute is not none { return true }
+      dispute = new_dispute else return true
+      orders.get(dispute.order_id)?.purchase == dispute.purchase
+        and dispute.purchase.customer == tx.user_id
+    })
+
+    tx.guard_rule("only an order's customer disputes it", opened_by_customer)
+
+    terms_are_fixed = disputes.all_changes(before.disputes, (_, old_dispute, new_dispute) => {
+      was = old_dispute else return true
+      new_dispute is some(dispute) and has_same_terms(was, dispute)
+    })
+
+    tx.guard_rule("a dispute's terms never change", terms_are_fixed)
   }
+}
+
+fn has_same_terms(was: Dispute, dispute: Dispute) -> Bool {
+  was.order_id == dispute.order_id
+    and was.purchase == dispute.purchase
+    and was.filing == dispute.filing
+    and was.parts.disputed == dispute.parts.disputed
 }
 
 // ## Changing rows
@@ -75,4 +133,26 @@ pub fn State.add_refund(edit self, tx: Tx, order_id: Str, take refund: Refund) -
   order.add_refund(refund)
   @orders.put(order_id, order)
   order
+}
+
+pub fn State.open_dispute(
+  edit self,
+  tx: Tx,
+  id: Str,
+  order_id: Str,
+  take filing: Filing,
+  amount: Amount,
+) -> Dispute {
+  viewer = writer_for(tx)
+  var order = @order(viewer, order_id)
+  viewer.check_is_party(order.purchase, :customer)
+  if @disputes.count_by(it => it.order, order_id) >= max_disputes {
+    fail error.conflict("this order has too many disputes", code: "too_many")
+  }
+
+  order.add_disputed(amount)
+  dispute = Dispute(order_id, order.purchase, filing, amount)
+  @orders.put(order_id, order)
+  @disputes.insert(id, dispute)
+  dispute
 }

@@ -52,3 +52,34 @@ test "a refund is never taken back" {
   expect broken_rule(refunded, "boss", :admin, state => put_order(edit state))
     == "a refund is never taken back"
 }
+
+fn put_dispute(edit state: State, take dispute: Dispute = samples.dispute()) {
+  expect state.orders.update("order", order => order.add_disputed(dispute.parts.disputed))
+  state.disputes.put("dispute", dispute)
+}
+
+fn with_dispute() -> State {
+  var state = with_order()
+  put_dispute(edit state)
+  state
+}
+
+test "only an order's customer disputes it" {
+  rule = "only an order's customer disputes it"
+  expect broken_rule(with_order(), "ann", :member, state => put_dispute(edit state)) == ""
+  expect broken_rule(with_order(), "boss", :admin, state => put_dispute(edit state)) == rule
+  forged = samples.dispute(100, samples.purchase(customer: "bo"))
+  expect broken_rule(with_order(), "bo", :member, state => put_dispute(edit state, forged)) == rule
+}
+
+test "an order's disputed total is the sum of its disputes" {
+  second = samples.dispute()
+  expect broken_rule(with_dispute(), "ann", :member, state => state.disputes.put("second", second))
+    == "an order's disputed total is the sum of its disputes"
+}
+
+test "a dispute's terms never change" {
+  moved = samples.dispute(6_000, Purchase { ..samples.purchase(), shipping_address: none })
+  expect broken_rule(with_dispute(), "shop", :member, state => state.disputes.put("dispute", moved))
+    == "a dispute's terms never change"
+}

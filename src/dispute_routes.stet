@@ -1,0 +1,36 @@
+// The routes for disputes.
+import json { Json }
+import server/http { Created, Reply, Request, Response, SignedIn }
+import server/verbs { Verbs }
+import ./dispute { Complaint, Filing, Statement }
+import ./dispute_views { CaseFile, Summary, case_file_of, summary_of }
+import ./money { Amount }
+import ./paging { Listing, Wanted }
+import ./state { database, viewer_for }
+
+pub fn add_routes(edit router: http.Router<Text>) {
+  router.write("POST /orders/:id/disputes", open)
+  router.read("GET /disputes", list)
+  router.read("GET /disputes/:id", show)
+}
+
+data NewDispute is Json { complaint: Complaint, amount: Amount, statement: Statement }
+
+fn open(caller: SignedIn<Text>, request: Request, id: Str, new: NewDispute) -> Response {
+  database.write(request, caller, (state, tx) => {
+    dispute_id = tx.new_id()
+    filing = Filing { complaint: new.complaint, statement: new.statement, at: tx.now }
+    dispute = state.open_dispute(tx, dispute_id, order_id: id, filing, new.amount)
+    Created(case_file_of(dispute_id, dispute)).respond()
+  })
+}
+
+fn list(caller: SignedIn<Text>, request: Request, wanted: Wanted) -> Listing<Summary> {
+  database.read(request, state => {
+    paging.listing(state.list_disputes(viewer_for(caller), wanted, summary_of))
+  })
+}
+
+fn show(caller: SignedIn<Text>, request: Request, id: Str) -> CaseFile {
+  database.read(request, state => case_file_of(id, state.dispute(viewer_for(caller), id)))
+}

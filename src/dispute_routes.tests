@@ -1,0 +1,54 @@
+import tasks
+import server/scenarios
+import ./scenes { filing, new_cast, parts, refusal, with_server }
+
+test "only the customer opens a dispute, and strangers can't see it" with scenarios {
+  with_server(() => {
+    (cast, others) = (new_cast("ann"), new_cast("bo"))
+    path = "/orders/{cast.order}/disputes"
+    expect cast.merchant.post(path, filing(100)).status() == 403
+    expect cast.admin.post(path, filing(100)).status() == 403
+    expect others.customer.post(path, filing(100)).status() == 404
+
+    case = cast.dispute(6_000)
+    for client in [cast.customer, cast.merchant, cast.admin] {
+      expect parts(client.get(case)) == [0, 0, 0, 6_000]
+      expect client.get("/disputes").int_at("items.0.disputed") == 6_000
+    }
+
+    expect others.merchant.get(case).status() == 404
+    expect others.merchant.get("/disputes").int_at("items.size") == 0
+  })
+}
+
+test "money that's refunded or in dispute can't be disputed or refunded again" with scenarios {
+  with_server(() => {
+    cast = new_cast()
+    expect cast.refund(3_000).int_at("disputable") == 7_000
+    expect refusal(cast.try_to_dispute(7_001)) == "409 not_disputable"
+    expect cast.try_to_dispute(5_000).status() == 201
+    expect refusal(cast.try_to_dispute(2_001)) == "409 not_disputable"
+    expect refusal(cast.refund(2_001, "second")) == "409 not_refundable"
+    expect cast.try_to_dispute(2_000).status() == 201
+  })
+}
+
+test "when a refund and two disputes race for the same money, one gets it" with scenarios {
+  with_server(() => {
+    cast = new_cast()
+    statuses = simulate(only: [], () => tasks.map_index(3, i => {
+      if i == 0 { cast.refund(6_000).status() } else { cast.try_to_dispute(6_000).status() }
+    }))
+
+    expect statuses.sorted() == [201, 409, 409]
+    expect cast.customer.get("/orders/{cast.order}").int_at("disputable") == 4_000
+  })
+}
+
+test "an order has at most 100 disputes" with scenarios {
+  with_server(() => {
+    cast = new_cast()
+    for _ in 0..100 { expect cast.try_to_dispute(1).status() == 201 }
+    expect refusal(cast.try_to_dispute(1)) == "409 too_many"
+  })
+}
