@@ -12,6 +12,8 @@ pub fn add_routes(edit router: http.Router<Text>) {
   router.write("POST /orders/:id/disputes", open)
   router.read("GET /disputes", list)
   router.read("GET /disputes/:id", show)
+  router.write("POST /disputes/:id/concessions", concede)
+  router.write("POST /disputes/:id/withdrawal", withdraw)
 }
 
 data NewDispute is Json { complaint: Complaint, amount: Amount, statement: Statement }
@@ -33,4 +35,20 @@ fn list(caller: SignedIn<Text>, request: Request, wanted: Wanted) -> Listing<Sum
 
 fn show(caller: SignedIn<Text>, request: Request, id: Str) -> CaseFile {
   database.read(request, state => case_file_of(id, state.dispute(viewer_for(caller), id)))
+}
+
+data Concession is Json { amount: Amount }
+
+fn concede(caller: SignedIn<Text>, request: Request, id: Str, new: Concession) -> Response {
+  database.write(request, caller, (state, tx) => {
+    dispute = state.act_as(tx, id, :merchant, case => case.concede(new.amount, tx.now))
+    http.json_of(200, case_file_of(id, dispute))
+  })
+}
+
+fn withdraw(caller: SignedIn<Text>, request: Request, id: Str) -> Response {
+  database.write(request, caller, (state, tx) => {
+    dispute = state.act_as(tx, id, :customer, case => case.withdraw(tx.now))
+    http.json_of(200, case_file_of(id, dispute))
+  })
 }

@@ -52,3 +52,21 @@ test "an order has at most 100 disputes" with scenarios {
     expect refusal(cast.try_to_dispute(1)) == "409 too_many"
   })
 }
+
+test "the merchant concedes part, and the customer withdraws the rest" with scenarios {
+  with_server(() => {
+    cast = new_cast()
+    case = cast.dispute(6_000)
+    expect cast.customer.post("{case}/concessions", `{"amount":6000}`).status() == 403
+    expect cast.merchant.post("{case}/withdrawal", "").status() == 403
+    expect parts(cast.concede(case, 1_500)) == [1_500, 0, 0, 4_500]
+
+    ended = cast.customer.post("{case}/withdrawal", "")
+    expect parts(ended) == [1_500, 0, 4_500, 0] and ended.text_at("ruling.basis") == "withdrawn"
+    expect ended.int_at("ruling.to_customer") == 1_500
+      and ended.int_at("ruling.to_merchant") == 4_500
+
+    order = cast.merchant.get("/orders/{cast.order}")
+    expect order.int_at("disputable") == 4_000 and order.int_at("refundable") == 8_500
+  })
+}

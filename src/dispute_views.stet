@@ -2,7 +2,7 @@
 // to the stored row isn't sent by accident.
 import format
 import json { Json }
-import ./dispute { Complaint, Dispute }
+import ./dispute { Complaint, Dispute, Ruling }
 import ./order { Purchase }
 
 // A list shows this much of each dispute.
@@ -11,6 +11,7 @@ pub data Summary {
   order: Text,
   complaint: Complaint,
   opened_at: Moment,
+  stage: Text,
   currency: Text,
   disputed: Int,
   conceded: Int,
@@ -27,6 +28,10 @@ pub fn summary_of(id: Str, dispute: Dispute) -> Summary {
     order: dispute.order_id,
     complaint: dispute.filing.complaint,
     opened_at: dispute.filing.at,
+    stage: match dispute.stage {
+      :awaiting_merchant => "awaiting_merchant"
+      :closed(_) => "closed"
+    },
     currency: dispute.purchase.currency,
     disputed: dispute.parts.disputed,
     conceded: dispute.parts.conceded,
@@ -36,7 +41,28 @@ pub fn summary_of(id: Str, dispute: Dispute) -> Summary {
   }
 }
 
-pub data CaseFile { summary: format.Flat<Summary>, statement: Text, purchase: Purchase }
+pub data RulingView { basis: Text, at: Moment, to_customer: Int, to_merchant: Int }
+pub RulingView is Json { writes_null = true }
+
+fn ruling_view_of(dispute: Dispute, ruling: Ruling) -> RulingView {
+  RulingView {
+    basis: match ruling.basis {
+      :conceded => "conceded"
+      :withdrawn => "withdrawn"
+    },
+    at: ruling.at,
+    to_customer: dispute.parts.conceded + dispute.parts.won,
+    to_merchant: dispute.parts.lost,
+  }
+}
+
+pub data CaseFile {
+  summary: format.Flat<Summary>,
+  statement: Text,
+  purchase: Purchase,
+  ruling: RulingView?,
+}
+
 pub CaseFile is Json { writes_null = true }
 
 pub fn case_file_of(id: Str, dispute: Dispute) -> CaseFile {
@@ -44,5 +70,6 @@ pub fn case_file_of(id: Str, dispute: Dispute) -> CaseFile {
     summary: format.Flat(summary_of(id, dispute)),
     statement: dispute.filing.statement,
     purchase: dispute.purchase,
+    ruling: dispute.ruling().map(ruling => ruling_view_of(dispute, ruling)),
   }
 }

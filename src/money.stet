@@ -24,3 +24,19 @@ pub type Parts {
 pub Parts is store.Row
 
 pub fn Parts.new(disputed: Amount) -> Parts { Parts { disputed, open: disputed } }
+
+pub fn Parts.concede(edit self, amount: Amount) {
+  require amount <= @open
+
+  @open -= amount
+  @conceded += amount
+}
+
+// Gives this much of the open part to the customer, and the rest of it to the merchant.
+pub fn Parts.settle(edit self, to_customer: AmountOrZero) {
+  require to_customer <= @open
+
+  @won += to_customer
+  @lost += @open - to_customer
+  @open = 0
+}

@@ -45,9 +45,11 @@ pub type Order {
   pub readonly purchase: Purchase,
   pub readonly refunds: List<Refund> = [],
   pub readonly disputed: AmountOrZero = 0,  // the total of its disputes, open or not
+  pub readonly lost: AmountOrZero = 0,      // the part of that which stayed with the merchant
 }
+  claim @lost <= @disputed
   // The merchant never gives back more than the purchase cost, however its open disputes end.
-  claim @refunds.sum(refund => refund.amount) + @disputed <= @purchase.amount
+  claim @refunds.sum(refund => refund.amount) + @disputed - @lost <= @purchase.amount
 
 pub Order is store.Row
 
@@ -55,9 +57,11 @@ pub fn Order.new(take purchase: Purchase) -> Order { Order { purchase } }
 
 pub fn Order.refunded(self) -> Int { @refunds.sum(refund => refund.amount) }
 
-pub fn Order.refundable(self) -> Int { @purchase.amount - @refunded() - @disputed }
+// A merchant may still refund what they won, out of goodwill.
+pub fn Order.refundable(self) -> Int { @purchase.amount - @refunded() - (@disputed - @lost) }
 
-pub fn Order.disputable(self) -> Int { @purchase.amount - @refunded() - @disputed }
+// A refund uses up the money that was never disputed, and only then the money that was lost.
+pub fn Order.disputable(self) -> Int { max(@purchase.amount - @refunded() - @disputed, 0) }
 
 pub fn Order.add_refund(edit self, take refund: Refund) {
   if @refunds.any(earlier => earlier.reference == refund.reference) {
@@ -84,4 +88,10 @@ pub fn Order.add_disputed(edit self, amount: Amount) {
   }
 
   @disputed += amount
+}
+
+pub fn Order.add_lost(edit self, amount: AmountOrZero) {
+  require @lost + amount <= @disputed
+
+  @lost += amount
 }

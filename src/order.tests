@@ -17,3 +17,12 @@ test "an order has at most 100 refunds" {
   for _ in 0..100 { refund(edit order, 1) }
   expect refund(edit order, 1) fails e and e.client_code() == "too_many"
 }
+
+test "lost money can be refunded, but not disputed again" {
+  var order = Order(samples.purchase())
+  order.add_disputed(6_000)
+  order.add_lost(5_000)
+  expect order.disputable() == 4_000 and order.refundable() == 9_000
+  refund(edit order, 9_000)
+  expect order.disputable() == 0 and order.refundable() == 0
+}

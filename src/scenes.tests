@@ -64,6 +64,10 @@ pub fn Cast.dispute(self, amount: Int) -> Text {
   "/disputes/{@try_to_dispute(amount).text_at("id")}"
 }
 
+pub fn Cast.concede(self, case: Str, amount: Int) -> Reply {
+  @merchant.post("{case}/concessions", json.object().put("amount", amount).finish())
+}
+
 // The conceded, won, lost and open parts in a reply.
 pub fn parts(reply: Reply) -> List<Int> {
   ["conceded", "won", "lost", "open"].map(part => reply.int_at(part))

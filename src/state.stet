@@ -69,7 +69,7 @@ pub State is saved_state.Stored {
 
     tx.guard_rule("a refund is never taken back", refunds_are_kept)
 
-    // Order's own claim keeps this total and the refunds within the purchase.
+    // Order's own claim keeps these two totals and the refunds within the purchase.
     disputed_adds_up = disputes.totals_match(
       before.disputes,
       key: dispute => dispute.order_id,
@@ -79,6 +79,16 @@ pub State is saved_state.Stored {
       total: order => order.disputed,
     )
     tx.guard_rule("an order's disputed total is the sum of its disputes", disputed_adds_up)
+
+    lost_adds_up = disputes.totals_match(
+      before.disputes,
+      key: dispute => dispute.order_id,
+      amount: dispute => dispute.parts.lost,
+      totals: orders,
+      totals_before: before.orders,
+      total: order => order.lost,
+    )
+    tx.guard_rule("an order's lost total is the sum of its disputes' losses", lost_adds_up)
 
     only_new_money = orders.all_changes(before.orders, (_, old_order, new_order) => {
       order = new_order else return true
@@ -103,6 +113,17 @@ pub State is saved_state.Stored {
     })
 
     tx.guard_rule("a dispute's terms never change", terms_are_fixed)
+
+    rulings_are_final = disputes.all_old_rows(before.disputes, dispute => dispute.ruling() is none)
+    tx.guard_rule("a ruling is final", rulings_are_final)
+
+    own_sides_only = disputes.all_changes(before.disputes, (_, old_dispute, new_dispute) => {
+      was = old_dispute else return true
+      dispute = new_dispute else return true
+      is_made_by_right_party(was, dispute, tx)
+    })
+
+    tx.guard_rule("nobody acts for another side", own_sides_only)
   }
 }
 
@@ -111,6 +132,18 @@ fn has_same_terms(was: Dispute, dispute: Dispute) -> Bool {
     and was.purchase == dispute.purchase
     and was.filing == dispute.filing
     and was.parts.disputed == dispute.parts.disputed
+}
+
+fn is_made_by_right_party(was: Dispute, dispute: Dispute, tx: Tx) -> Bool {
+  is_customer = tx.user_id == was.purchase.customer
+  is_merchant = tx.user_id == was.purchase.merchant
+  if dispute.parts.conceded != was.parts.conceded and not is_merchant { return false }
+
+  :closed(ruling) = dispute.stage else return true
+  match ruling.basis {
+    :conceded => is_merchant
+    :withdrawn => is_customer
+  }
 }
 
 // ## Changing rows
@@ -154,5 +187,37 @@ pub fn State.open_dispute(
   dispute = Dispute(order_id, order.purchase, filing, amount)
   @orders.put(order_id, order)
   @disputes.insert(id, dispute)
+  dispute
+}
+
+// Makes a change to a dispute that only one of its sides may make.
+pub inline fn State.act_as(
+  edit self,
+  tx: Tx,
+  id: Str,
+  side: Side,
+  act: fn(edit Dispute) fails error.Error,
+) -> Dispute {
+  viewer = writer_for(tx)
+  @change_dispute(id, @dispute(viewer, id), dispute => {
+    viewer.check_is_party(dispute.purchase, side)
+    act(edit dispute)
+  })
+}
+
+// Every change to a dispute goes through here, so that its order's totals follow.
+inline fn State.change_dispute(
+  edit self,
+  id: Str,
+  was: Dispute,
+  change: fn(edit Dispute) fails error.Error,
+) -> Dispute {
+  var dispute = copy was
+  change(edit dispute)
+
+  var order = @orders.get(was.order_id) else panic("orders are never removed")
+  order.add_lost(dispute.parts.lost - was.parts.lost)
+  @orders.put(was.order_id, order)
+  @disputes.put(id, dispute)
   dispute
 }

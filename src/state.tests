@@ -3,7 +3,12 @@
 import ./samples
 
 // Returns the name of the rule that this edit breaks, or "" if it's allowed.
-fn broken_rule(before: State, user_id: Str, role: Role, make_edit: fn(edit State)) -> Text {
+fn broken_rule(
+  before: State,
+  user_id: Str,
+  role: Role,
+  make_edit: fn(edit State) fails error.Error,
+) -> Text {
   var after = copy before, tx = saved_state.fake_tx(user_id, samples.placed_at(), role.rank)
   make_edit(edit after)
   saved_state.run_rules(before, after, edit tx)
@@ -82,4 +87,55 @@ test "a dispute's terms never change" {
   moved = samples.dispute(6_000, Purchase { ..samples.purchase(), shipping_address: none })
   expect broken_rule(with_dispute(), "shop", :member, state => state.disputes.put("dispute", moved))
     == "a dispute's terms never change"
+}
+
+// Edits the dispute, with no check of who is asking.
+fn force(edit state: State, change: fn(edit Dispute) fails error.Error) {
+  was = state.disputes.get("dispute") else panic("the test saved one")
+  _ = state.change_dispute("dispute", was, change)
+}
+
+fn concede(edit state: State) { force(edit state, case => case.concede(100, case.filing.at)) }
+fn withdraw(edit state: State) { force(edit state, case => case.withdraw(case.filing.at)) }
+
+test "only the merchant concedes, and only the customer withdraws" {
+  rule = "nobody acts for another side"
+  expect broken_rule(with_dispute(), "shop", :member, concede) == ""
+  expect broken_rule(with_dispute(), each("ann", "boss"), :admin, concede) == rule
+  expect broken_rule(with_dispute(), "ann", :member, withdraw) == ""
+  expect broken_rule(with_dispute(), each("shop", "boss"), :admin, withdraw) == rule
+}
+
+test "an order's lost total is the sum of its disputes' losses" {
+  rule = broken_rule(with_dispute(), "shop", :member, state => {
+    expect state.orders.update("order", order => order.add_lost(1))
+  })
+
+  expect rule == "an order's lost total is the sum of its disputes' losses"
+}
+
+test "a ruling is final" {
+  var closed = with_dispute()
+  force(edit closed, case => case.concede(6_000, case.filing.at))
+  expect broken_rule(
+    closed,
+    "shop",
+    :member,
+    state => state.disputes.put("dispute", samples.dispute()),
+  ) == "a ruling is final"
+}
+
+test "refunded or disputed money isn't disputed again" {
+  var refunded = with_order()
+  put_refund(edit refunded)
+
+  // This ends with the same refund, and all of the purchase disputed as well.
+  rule = broken_rule(refunded, "ann", :member, state => {
+    put_order(edit state)
+    put_dispute(edit state, samples.dispute(10_000))
+    withdraw(edit state)
+    put_refund(edit state)
+  })
+
+  expect rule == "refunded or disputed money isn't disputed again"
 }
