@@ -20,6 +20,12 @@ pub fn writer_for(tx: Tx) -> Viewer { Viewer { id: tx.user_id, rank: tx.role } }
 
 fn Viewer.has_role(self, role: Role) -> Bool { @rank >= role.rank }
 
+fn Viewer.check_has_role(self, role: Role) {
+  if not @has_role(role) {
+    fail error.forbidden("your role can't do that", code: "not_allowed")
+  }
+}
+
 fn Viewer.check_is_party(self, purchase: Purchase, side: Side) {
   if purchase.party(side) != @id {
     fail error.forbidden("that's for another party to do", code: "not_allowed")
@@ -28,13 +34,18 @@ fn Viewer.check_is_party(self, purchase: Purchase, side: Side) {
 
 // Staff are customers too, and mustn't use their role on a purchase of their own.
 fn Viewer.check_referees(self, purchase: Purchase, role: Role) {
-  if not @has_role(role) {
-    fail error.forbidden("your role can't do that", code: "not_allowed")
-  }
+  @check_has_role(role)
 
   if purchase.has_party(@id) {
     fail error.forbidden("you're a party to this purchase", code: "conflict_of_interest")
   }
+}
+
+// ## Policies
+
+// Every member may read these, to learn what their case will need.
+pub fn State.policy(self, complaint: Complaint) -> Policy {
+  @policies.get(complaint.name) else Policy.undefined()
 }
 
 // ## Orders

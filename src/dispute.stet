@@ -3,8 +3,7 @@ import error
 import server/store
 import ./money { Amount, AmountOrZero, Parts }
 import ./order { Purchase }
-
-pub type Complaint = not_received | billed_twice | unauthorized
+import ./policy { Complaint, Policy }
 
 pub type Statement = Text
   where not it.is_blank() and it.size <= 5_000, "must have 1 to 5,000 bytes of text"
@@ -19,10 +18,11 @@ pub data Ruling { basis: Basis, at: Moment }
 
 pub type Stage = awaiting_merchant | closed(Ruling)
 
-// It has its own copy of the purchase, so that it can be judged with no other row.
+// It has its own copies of the purchase and the policy, so a later policy has no bearing on it.
 pub type Dispute {
   pub readonly order_id: Text,
   pub readonly purchase: Purchase,
+  pub readonly policy: Policy,
   pub readonly filing: Filing,
   pub readonly parts: Parts,
   pub readonly stage: Stage = :awaiting_merchant,
@@ -35,10 +35,11 @@ pub Dispute is store.Row
 pub fn Dispute.new(
   order_id: Str,
   take purchase: Purchase,
+  take policy: Policy,
   take filing: Filing,
   amount: Amount,
 ) -> Dispute {
-  Dispute { order_id, purchase, filing, parts: Parts(amount) }
+  Dispute { order_id, purchase, policy, filing, parts: Parts(amount) }
 }
 
 pub fn Dispute.ruling(self) -> Ruling? {

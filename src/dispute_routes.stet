@@ -2,10 +2,11 @@
 import json { Json }
 import server/http { Created, Reply, Request, Response, SignedIn }
 import server/verbs { Verbs }
-import ./dispute { Complaint, Filing, Statement }
+import ./dispute { Filing, Statement }
 import ./dispute_views { CaseFile, Summary, case_file_of, summary_of }
 import ./money { Amount }
 import ./paging { Listing, Wanted }
+import ./policy { Complaint }
 import ./state { database, viewer_for }
 
 pub fn add_routes(edit router: http.Router<Text>) {

@@ -2,8 +2,9 @@
 // to the stored row isn't sent by accident.
 import format
 import json { Json }
-import ./dispute { Complaint, Dispute, Ruling }
+import ./dispute { Dispute, Ruling }
 import ./order { Purchase }
+import ./policy { Complaint, Policy }
 
 // A list shows this much of each dispute.
 pub data Summary {
@@ -60,6 +61,7 @@ pub data CaseFile {
   summary: format.Flat<Summary>,
   statement: Text,
   purchase: Purchase,
+  policy: Policy,
   ruling: RulingView?,
 }
 
@@ -70,6 +72,7 @@ pub fn case_file_of(id: Str, dispute: Dispute) -> CaseFile {
     summary: format.Flat(summary_of(id, dispute)),
     statement: dispute.filing.statement,
     purchase: dispute.purchase,
+    policy: dispute.policy,
     ruling: dispute.ruling().map(ruling => ruling_view_of(dispute, ruling)),
   }
 }

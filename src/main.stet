@@ -12,12 +12,14 @@ import server/saved_state
 import ./accounts
 import ./dispute_routes
 import ./order_routes
+import ./policy_routes
 import ./state { Role, database }
 
 fn add_routes(edit router: http.Router<Text>) {
   accounts.add_routes(edit router)
   order_routes.add_routes(edit router)
   dispute_routes.add_routes(edit router)
+  policy_routes.add_routes(edit router)
   router.health("/healthz", () => true)
 }
 

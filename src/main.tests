@@ -1,18 +1,24 @@
 // Tests of the whole server. These find each route by themselves. If one can't make a request work,
 // send that route one in `set_up_customer`.
+import json
 import server/access_test { Customer }
 import server/request_search
 import server/scenarios
+import ./policy { Combination, Policy }
 import ./scenes { log_in, new_cast, with_server }
 
 // What's kept apart here is a customer and their merchant, from everyone but the processor's staff.
 fn set_up_customer(name: Str) -> Customer {
   cast = new_cast(name)
   spare = log_in(name).client
+  pair = Combination { name: "pair", kinds: [:invoice, :usage_log] }
+  policy = json.encode(Policy { merchant: [pair], customer: [pair] })
+  expect cast.admin.put("/policies/billed_twice", policy).status() == 200
+
   Customer {
     people: [cast.customer, cast.merchant],
     staff: [cast.admin],
-    staff_only: ["POST /orders", "POST /orders/:id/refunds"],
+    staff_only: ["POST /orders", "POST /orders/:id/refunds", "PUT /policies/:complaint"],
     leavers: [(spare, spare.new_request("POST", "/logout", ""))],
   }
 }

@@ -4,6 +4,7 @@ import ./address { Address }
 import ./dispute { Dispute, Filing }
 import ./money { Amount }
 import ./order { Purchase }
+import ./policy { Combination, Policy }
 
 pub fn home() -> Address {
   Address { street: "1 Elm St", city: "Springfield", postal_code: "62701", country: "US" }
@@ -32,8 +33,19 @@ pub fn purchase(customer: Str = "ann", merchant: Str = "shop") -> Purchase {
   }
 }
 
+// A policy for goods that never came.
+pub fn policy() -> Policy {
+  Policy {
+    merchant: [
+      Combination { name: "tracked", kinds: [:shipment, :delivery_confirmation] },
+      Combination { name: "signed for", kinds: [:signed_receipt] },
+    ],
+    customer: [Combination { name: "lost in transit", kinds: [:carrier_statement] }],
+  }
+}
+
 // A dispute of `purchase`, opened ten days after it.
 pub fn dispute(amount: Amount = 6_000, take disputed: Purchase = purchase()) -> Dispute {
   filing = Filing { complaint: :not_received, statement: "It never came", at: placed_at() + 240h }
-  Dispute("order", disputed, filing, amount)
+  Dispute("order", disputed, policy(), filing, amount)
 }

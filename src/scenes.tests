@@ -28,11 +28,13 @@ pub data Cast {
   order: Text,
 }
 
-// Signs up a customer and a merchant, and records a purchase for 100.00 between them.
+// Signs up a customer and a merchant, records a purchase for 100.00 between them, and defines the
+// sample policy.
 pub fn new_cast(name: Str = "ann") -> Cast {
   (admin, customer, merchant) = (log_in("boss"), sign_up(name), sign_up("{name}-shop"))
   purchase = Purchase { ..samples.purchase(customer.id, merchant.id), reference: "{name}-1" }
   order = admin.client.post("/orders", json.encode(purchase)).text_at("id")
+  expect admin.client.put("/policies/not_received", json.encode(samples.policy())).status() == 200
   Cast {
     admin: admin.client,
     customer: customer.client,

@@ -10,6 +10,7 @@ import ./dispute { Dispute, Filing }
 import ./money { Amount }
 import ./order { max_disputes, Side, Order, Purchase, Refund }
 import ./paging { Wanted }
+import ./policy { Complaint, Policy }
 
 pub data OrderIndexes { reference: store.Index<Text>, party: store.Index<Text> }
 
@@ -35,6 +36,7 @@ pub DisputeIndexes is store.Indexes<Text, Dispute> {
 pub type State {
   orders: store.Table<Text, Order, store.InMemory, OrderIndexes> = store.Table(),
   disputes: store.Table<Text, Dispute, store.InMemory, DisputeIndexes> = store.Table(),
+  policies: store.Table<Text, Policy> = store.Table(),  // by the complaint's name
 }
 
 pub State is store.Tables
@@ -47,7 +49,10 @@ pub State is saved_state.Stored {
   // This runs after every change, whichever route or job made it. If a rule is broken, nothing is
   // saved. state.tests breaks each one on purpose.
   fn rules(before: State, after: State, edit tx: Tx) {
-    State { orders, disputes } = after  // A new table won't compile until it's listed here.
+    State { orders, disputes, policies } = after  // A new table won't compile until it's listed.
+
+    set_by_admin = policies.all_changes(before.policies, (_, _, _) => tx.role >= Role.admin.rank)
+    tx.guard_rule("only an administrator sets a policy", set_by_admin)
 
     purchases_are_fixed = orders.all_changes(before.orders, (_, old_order, new_order) => {
       old_order is none or old_order?.purchase == new_order?.purchase
@@ -130,6 +135,7 @@ pub State is saved_state.Stored {
 fn has_same_terms(was: Dispute, dispute: Dispute) -> Bool {
   was.order_id == dispute.order_id
     and was.purchase == dispute.purchase
+    and was.policy == dispute.policy
     and was.filing == dispute.filing
     and was.parts.disputed == dispute.parts.disputed
 }
@@ -147,6 +153,11 @@ fn is_made_by_right_party(was: Dispute, dispute: Dispute, tx: Tx) -> Bool {
 }
 
 // ## Changing rows
+
+pub fn State.set_policy(edit self, tx: Tx, complaint: Complaint, take policy: Policy) {
+  writer_for(tx).check_has_role(:admin)
+  @policies.put(complaint.name, policy)
+}
 
 pub fn State.add_order(edit self, tx: Tx, id: Str, take purchase: Purchase) -> Order {
   writer_for(tx).check_referees(purchase, :admin)
@@ -184,7 +195,7 @@ pub fn State.open_dispute(
   }
 
   order.add_disputed(amount)
-  dispute = Dispute(order_id, order.purchase, filing, amount)
+  dispute = Dispute(order_id, order.purchase, @policy(filing.complaint), filing, amount)
   @orders.put(order_id, order)
   @disputes.insert(id, dispute)
   dispute

@@ -139,3 +139,10 @@ test "refunded or disputed money isn't disputed again" {
 
   expect rule == "refunded or disputed money isn't disputed again"
 }
+
+fn put_policy(edit state: State) { state.policies.put("not_received", samples.policy()) }
+
+test "only an administrator sets a policy" {
+  expect broken_rule(State {}, "boss", :admin, put_policy) == ""
+  expect broken_rule(State {}, "shop", :member, put_policy) == "only an administrator sets a policy"
+}
