@@ -1,5 +1,6 @@
-// Postal addresses.
+// Postal addresses, and whether two are the same place.
 import json { Json }
+import unicode
 
 pub type Line = Text where not it.is_blank() and it.size <= 200, "must have 1 to 200 bytes of text"
 pub type PostalCode = Text where it.size <= 20
@@ -10,3 +11,19 @@ pub type Country = Text
 // Some countries have no postal codes.
 pub data Address { street: Line, city: Line, postal_code: PostalCode = "", country: Country }
 pub Address is Json
+
+// This ignores case, spacing, commas and periods. It doesn't guess that "St" is "Street", since a
+// wrong guess could decide a case, and an arbitrator can still weigh what doesn't match.
+pub fn Address.is_same_place(self, other: Address) -> Bool {
+  @country == other.country
+    and code_key(@postal_code) == code_key(other.postal_code)
+    and line_key(@city) == line_key(other.city)
+    and line_key(@street) == line_key(other.street)
+}
+
+// Words stay apart, so that "1 23rd St" isn't "12 3rd St".
+fn line_key(line: Str) -> Text {
+  unicode.words(unicode.name_key(line.replace(",", " ").replace(".", " "))).join(" ")
+}
+
+fn code_key(code: Str) -> Text { line_key(code).replace(" ", "").replace("-", "") }

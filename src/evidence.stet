@@ -1,17 +1,71 @@
-// The kinds of evidence.
+// The kinds of evidence, and how each is checked against the order.
+import json { Json }
+import ./address { Address }
+import ./order { Purchase }
 
-pub type Kind =
-  | shipment
-  | delivery_confirmation
-  | signed_receipt
-  | carrier_statement
-  | usage_log
-  | correspondence
-  | card_statement
-  | address_verification
-  | cardholder_authentication
-  | invoice
-  | prior_purchase
-  | separate_order
-  | lost_card_report
-  | police_report
+// When a kind of evidence has to be dated.
+pub type Timing = after_order | with_order | before_order | any_time
+
+// Which of the order's addresses it has to name. With `optional`, it may name either one or none.
+pub type Place = shipping | billing | optional
+
+pub table Kind              | timing: Timing | place: Place {
+  shipment                  | :after_order   | :shipping
+  delivery_confirmation     | :after_order   | :shipping
+  signed_receipt            | :after_order   | :shipping
+  carrier_statement         | :after_order   | :shipping
+  usage_log                 | :after_order   | :optional
+  correspondence            | :after_order   | :optional
+  card_statement            | :after_order   | :billing
+  address_verification      | :with_order    | :billing
+  cardholder_authentication | :with_order    | :optional
+  invoice                   | :with_order    | :optional
+  prior_purchase            | :before_order  | :billing
+  separate_order            | :any_time      | :optional
+  lost_card_report          | :any_time      | :optional
+  police_report             | :any_time      | :optional
+}
+
+// How far from the order's time something can be, and still have come with it.
+const checkout_window = 24h
+
+pub type Description = Text
+  where not it.is_blank() and it.size <= 1_000, "must have 1 to 1,000 bytes of text"
+
+pub data Evidence { kind: Kind, at: Moment, address: Address? = none, description: Description }
+pub Evidence is Json
+
+// A reason that a piece of evidence doesn't count toward an automatic ruling.
+pub type Flaw = too_early | too_late | dated_in_future | address_missing | wrong_address
+
+// Returns nothing if the evidence is sound.
+pub fn Evidence.flaws(self, purchase: Purchase, submitted_at: Moment) -> List<Flaw> {
+  var found = List<Flaw>()
+  if date_flaw(@kind.timing, @at, purchase.placed_at) is some(flaw) { found.push(flaw) }
+  if @at > submitted_at { found.push(:dated_in_future) }
+  if address_flaw(@kind.place, @address, purchase) is some(flaw) { found.push(flaw) }
+  found
+}
+
+fn date_flaw(timing: Timing, at: Moment, placed_at: Moment) -> Flaw? {
+  match timing {
+    :after_order if at < placed_at => :too_early
+    :with_order if placed_at - at > checkout_window => :too_early
+    :with_order if at - placed_at > checkout_window => :too_late
+    :before_order if at >= placed_at => :too_late
+    :after_order | :with_order | :before_order | :any_time => none
+  }
+}
+
+fn address_flaw(place: Place, named: Address?, purchase: Purchase) -> Flaw? {
+  address = named else return if place == :optional { none } else { :address_missing }
+  is_billing = address.is_same_place(purchase.billing_address)
+  is_shipping = purchase.shipping_address is some(shipping) and address.is_same_place(shipping)
+  fits = match place {
+    :shipping => is_shipping
+    :billing => is_billing
+    :optional => is_shipping or is_billing
+  }
+
+  if fits { none } else { :wrong_address }
+}
