@@ -1,12 +1,10 @@
 // One dispute, from the customer's complaint to the ruling.
 import error
 import server/store
+import ./judging { Statement }
 import ./money { Amount, AmountOrZero, Parts }
 import ./order { Purchase }
 import ./policy { Complaint, Policy }
-
-pub type Statement = Text
-  where not it.is_blank() and it.size <= 5_000, "must have 1 to 5,000 bytes of text"
 
 // What the customer says is wrong.
 pub data Filing { complaint: Complaint, statement: Statement, at: Moment }

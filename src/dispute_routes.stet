@@ -2,8 +2,9 @@
 import json { Json }
 import server/http { Created, Reply, Request, Response, SignedIn }
 import server/verbs { Verbs }
-import ./dispute { Filing, Statement }
+import ./dispute { Filing }
 import ./dispute_views { CaseFile, Summary, case_file_of, summary_of }
+import ./judging { Statement }
 import ./money { Amount }
 import ./paging { Listing, Wanted }
 import ./policy { Complaint }

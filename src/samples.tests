@@ -2,6 +2,8 @@
 import time
 import ./address { Address }
 import ./dispute { Dispute, Filing }
+import ./evidence { Evidence, Kind }
+import ./judging { Exhibits, Submission }
 import ./money { Amount }
 import ./order { Purchase }
 import ./policy { Combination, Policy }
@@ -48,4 +50,16 @@ pub fn policy() -> Policy {
 pub fn dispute(amount: Amount = 6_000, take disputed: Purchase = purchase()) -> Dispute {
   filing = Filing { complaint: :not_received, statement: "It never came", at: placed_at() + 240h }
   Dispute("order", disputed, policy(), filing, amount)
+}
+
+// Evidence about the parcel, which agrees with `purchase`.
+pub fn sound(kind: Kind) -> Evidence {
+  Evidence { kind, at: placed_at() + 48h, address: office(), description: "From the carrier" }
+}
+
+// The same, for a parcel that went to the billing address instead.
+pub fn misaddressed(kind: Kind) -> Evidence { Evidence { ..sound(kind), address: home() } }
+
+pub fn submission(take evidence: Exhibits, at: Moment = placed_at() + 264h) -> Submission {
+  Submission { statement: "See the evidence", evidence, at }
 }

@@ -1,0 +1,58 @@
+// Sets one side's evidence beside the combinations that would make its case.
+import json { Json }
+import ./evidence { Evidence, Kind }
+import ./order { Purchase }
+import ./policy { Combination }
+
+pub type Statement = Text
+  where not it.is_blank() and it.size <= 5_000, "must have 1 to 5,000 bytes of text"
+
+pub type Exhibits = List<Evidence> where it.size <= 50, "must have at most 50 pieces of evidence"
+
+// A merchant's contest, or a customer's rebuttal.
+pub data Submission { statement: Statement, evidence: Exhibits, at: Moment }
+
+// What a case lacked for one combination. The `missing` kinds weren't submitted, and every piece of
+// the `flawed` kinds failed its checks.
+pub data Shortfall { combination: Text, missing: List<Kind>, flawed: List<Kind> }
+pub Shortfall is Json
+
+// A side that submitted nothing has `none`.
+pub fn makes_case(
+  submission: Submission?,
+  combinations: [Combination],
+  purchase: Purchase,
+) -> Bool {
+  sound = sound_kinds(submission, purchase)
+  combinations.any(combination => combination.kinds.all(kind => sound.has(kind)))
+}
+
+// Returns what each combination still needed, or nothing if one of them was complete.
+pub fn shortfalls(
+  submission: Submission?,
+  combinations: [Combination],
+  purchase: Purchase,
+) -> List<Shortfall> {
+  if makes_case(submission, combinations, purchase) { return [] }
+
+  sound = sound_kinds(submission, purchase)
+  combinations.map(combination => Shortfall {
+    combination: combination.name,
+    missing: combination.kinds.filter(kind => not offers(submission, kind)),
+    flawed: combination.kinds.filter(kind => offers(submission, kind) and not sound.has(kind)),
+  })
+}
+
+fn offers(submission: Submission?, kind: Kind) -> Bool {
+  submission is some(sent) and sent.evidence.any(piece => piece.kind == kind)
+}
+
+fn sound_kinds(submission: Submission?, purchase: Purchase) -> List<Kind> {
+  sent = submission else return []
+  var sound = List<Kind>()
+  for piece in sent.evidence {
+    if piece.flaws(purchase, sent.at).is_empty() { sound.push(piece.kind) }
+  }
+
+  sound
+}
