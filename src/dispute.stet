@@ -1,20 +1,25 @@
 // One dispute, from the customer's complaint to the ruling.
 import error
 import server/store
-import ./judging { Statement }
+import ./judging { Shortfall, Statement, Submission }
 import ./money { Amount, AmountOrZero, Parts }
-import ./order { Purchase }
+import ./order { Purchase, Side }
 import ./policy { Complaint, Policy }
 
 // What the customer says is wrong.
 pub data Filing { complaint: Complaint, statement: Statement, at: Moment }
 
 // How a dispute came to its end.
-pub type Basis = conceded | withdrawn
+pub type Basis = conceded | withdrawn | evidence
 
-pub data Ruling { basis: Basis, at: Moment }
+pub data Ruling {
+  basis: Basis,
+  at: Moment,
+  customer_lacked: List<Shortfall>,
+  merchant_lacked: List<Shortfall>,
+}
 
-pub type Stage = awaiting_merchant | closed(Ruling)
+pub type Stage = awaiting(Side) | in_arbitration | closed(Ruling)
 
 // It has its own copies of the purchase and the policy, so a later policy has no bearing on it.
 pub type Dispute {
@@ -23,7 +28,9 @@ pub type Dispute {
   pub readonly policy: Policy,
   pub readonly filing: Filing,
   pub readonly parts: Parts,
-  pub readonly stage: Stage = :awaiting_merchant,
+  pub readonly stage: Stage = :awaiting(:merchant),
+  pub readonly contest: Submission? = none,
+  pub readonly rebuttal: Submission? = none,
 }
   // A dispute has a ruling exactly when none of its money is open.
   claim (@stage is :closed(_)) == (@parts.open == 0)
@@ -44,12 +51,52 @@ pub fn Dispute.ruling(self) -> Ruling? {
   if @stage is :closed(ruling) { ruling } else { none }
 }
 
+fn Dispute.submission(self, side: Side) -> read Submission? {
+  match side {
+    :customer => @rebuttal
+    :merchant => @contest
+  }
+}
+
+fn Dispute.has_made_case(self, side: Side) -> Bool {
+  judging.makes_case(@submission(side), @policy.combinations(side), @purchase)
+}
+
+pub fn Dispute.lacks(self, side: Side) -> List<Shortfall> {
+  judging.shortfalls(@submission(side), @policy.combinations(side), @purchase)
+}
+
+// The merchant contests whatever is still open.
+pub fn Dispute.add_contest(edit self, take contest: Submission) {
+  @check_turn(:merchant)
+  @contest = contest
+  @stage = :awaiting(:customer)
+}
+
+pub fn Dispute.add_rebuttal(edit self, take rebuttal: Submission) {
+  @check_turn(:customer)
+  now = rebuttal.at
+  @rebuttal = rebuttal
+  @weigh_evidence(now)
+}
+
+// Rules for a side if only it has made its case. Anything less clear is for an arbitrator.
+fn Dispute.weigh_evidence(edit self, now: Moment) {
+  require @stage is not :closed(_)
+
+  match (@has_made_case(:customer), @has_made_case(:merchant)) {
+    (true, false) => @close(:evidence, to_customer: @parts.open, now)
+    (false, true) => @close(:evidence, to_customer: 0, now)
+    (true, true) | (false, false) => @stage = :in_arbitration
+  }
+}
+
 // The merchant gives up some of the open part. Giving up all of it ends the dispute.
 pub fn Dispute.concede(edit self, amount: Amount, now: Moment) {
   @check_is_open()
   if amount > @parts.open { fail more_than_is_open() }
 
-  ruling = Ruling { basis: :conceded, at: now }
+  ruling = @new_ruling(:conceded, now)
   @parts.concede(amount)
   if @parts.open == 0 { @stage = :closed(ruling) }
 }
@@ -63,8 +110,19 @@ pub fn Dispute.withdraw(edit self, now: Moment) {
 fn Dispute.close(edit self, take basis: Basis, to_customer: AmountOrZero, now: Moment) {
   require to_customer <= @parts.open
 
-  @stage = :closed(Ruling { basis, at: now })
+  @stage = :closed(@new_ruling(basis, now))
   @parts.settle(to_customer)
+}
+
+fn Dispute.new_ruling(self, take basis: Basis, now: Moment) -> Ruling {
+  Ruling { basis, at: now, customer_lacked: @lacks(:customer), merchant_lacked: @lacks(:merchant) }
+}
+
+fn Dispute.check_turn(self, side: Side) {
+  @check_is_open()
+  if @stage != :awaiting(side) {
+    fail error.conflict("it isn't your turn", code: "not_your_turn")
+  }
 }
 
 fn Dispute.check_is_open(self) {

@@ -1,4 +1,5 @@
-import ./samples
+import ./judging { Exhibits }
+import ./samples { misaddressed, sound, submission }
 
 fn day(n: Int) -> Moment { samples.dispute().filing.at + 24h * n }
 
@@ -20,4 +21,43 @@ test "a customer who withdraws keeps what was conceded" {
   case.withdraw(day(2))
   expect case.amounts() == [1_000, 0, 5_000, 0] and case.ruling()?.basis == :withdrawn
   expect case.concede(1, day(3)) fails e and e.client_code() == "closed"
+}
+
+// A dispute of 60.00, of which 10.00 is conceded, once both sides have had their turn.
+fn argued(take merchants: Exhibits, take customers: Exhibits) -> Dispute {
+  var case = samples.dispute(6_000)
+  case.concede(1_000, day(1))
+  case.add_contest(submission(merchants, day(2)))
+  case.add_rebuttal(submission(customers, day(3)))
+  case
+}
+
+test "a side wins the open part if only it has made its case" {
+  for_merchant = argued([sound(:signed_receipt)], [misaddressed(:carrier_statement)])
+  expect for_merchant.amounts() == [1_000, 0, 5_000, 0]
+  expect for_merchant.ruling() == Ruling {
+    basis: :evidence,
+    at: day(3),
+    customer_lacked: [
+      Shortfall { combination: "lost in transit", missing: [], flawed: [:carrier_statement] },
+    ],
+    merchant_lacked: [],
+  }
+
+  for_customer = argued([misaddressed(:signed_receipt)], [sound(:carrier_statement)])
+  expect for_customer.amounts() == [1_000, 5_000, 0, 0]
+}
+
+test "if both sides or neither have made their case, it goes to arbitration" {
+  expect argued([sound(:signed_receipt)], [sound(:carrier_statement)]).stage == :in_arbitration
+  expect argued([misaddressed(:signed_receipt)], []).stage == :in_arbitration
+}
+
+test "each side has one turn, and the merchant's is first" {
+  var case = samples.dispute()
+  expect case.add_rebuttal(submission([])) fails e and e.client_code() == "not_your_turn"
+  case.add_contest(submission([]))
+  expect case.add_contest(submission([])) fails e and e.client_code() == "not_your_turn"
+  case.add_rebuttal(submission([]))
+  expect case.add_rebuttal(submission([])) fails e and e.client_code() == "not_your_turn"
 }

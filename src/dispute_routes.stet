@@ -4,7 +4,7 @@ import server/http { Created, Reply, Request, Response, SignedIn }
 import server/verbs { Verbs }
 import ./dispute { Filing }
 import ./dispute_views { CaseFile, Summary, case_file_of, summary_of }
-import ./judging { Statement }
+import ./judging { Exhibits, Statement, Submission }
 import ./money { Amount }
 import ./paging { Listing, Wanted }
 import ./policy { Complaint }
@@ -16,6 +16,12 @@ pub fn add_routes(edit router: http.Router<Text>) {
   router.read("GET /disputes/:id", show)
   router.write("POST /disputes/:id/concessions", concede)
   router.write("POST /disputes/:id/withdrawal", withdraw)
+
+  // The longest submission fits in this, even if all of its text is escaped.
+  router.with(http.Options { max_body: 512 << 10 }, group => {
+    group.write("POST /disputes/:id/contest", contest)
+    group.write("POST /disputes/:id/rebuttal", rebut)
+  })
 }
 
 data NewDispute is Json { complaint: Complaint, amount: Amount, statement: Statement }
@@ -51,6 +57,26 @@ fn concede(caller: SignedIn<Text>, request: Request, id: Str, new: Concession) -
 fn withdraw(caller: SignedIn<Text>, request: Request, id: Str) -> Response {
   database.write(request, caller, (state, tx) => {
     dispute = state.act_as(tx, id, :customer, case => case.withdraw(tx.now))
+    http.json_of(200, case_file_of(id, dispute))
+  })
+}
+
+data Argument is Json { statement: Statement, evidence: Exhibits = [] }
+
+fn Argument.submitted(self, at: Moment) -> Submission {
+  Submission { statement: @statement, evidence: @evidence, at }
+}
+
+fn contest(caller: SignedIn<Text>, request: Request, id: Str, argument: Argument) -> Response {
+  database.write(request, caller, (state, tx) => {
+    dispute = state.act_as(tx, id, :merchant, case => case.add_contest(argument.submitted(tx.now)))
+    http.json_of(200, case_file_of(id, dispute))
+  })
+}
+
+fn rebut(caller: SignedIn<Text>, request: Request, id: Str, argument: Argument) -> Response {
+  database.write(request, caller, (state, tx) => {
+    dispute = state.act_as(tx, id, :customer, case => case.add_rebuttal(argument.submitted(tx.now)))
     http.json_of(200, case_file_of(id, dispute))
   })
 }

@@ -1,6 +1,7 @@
 import tasks
 import server/scenarios
-import ./scenes { filing, new_cast, parts, refusal, with_server }
+import ./samples { misaddressed, sound }
+import ./scenes { argument, filing, new_cast, parts, refusal, with_server }
 
 test "only the customer opens a dispute, and strangers can't see it" with scenarios {
   with_server(() => {
@@ -63,10 +64,31 @@ test "the merchant concedes part, and the customer withdraws the rest" with scen
 
     ended = cast.customer.post("{case}/withdrawal", "")
     expect parts(ended) == [1_500, 0, 4_500, 0] and ended.text_at("ruling.basis") == "withdrawn"
-    expect ended.int_at("ruling.to_customer") == 1_500
-      and ended.int_at("ruling.to_merchant") == 4_500
+    expect ended.int_at("ruling.customer.amount") == 1_500
+      and ended.int_at("ruling.merchant.amount") == 4_500
 
     order = cast.merchant.get("/orders/{cast.order}")
     expect order.int_at("disputable") == 4_000 and order.int_at("refundable") == 8_500
+  })
+}
+
+test "a delivery to the wrong address loses, and the merchant is told why" with scenarios {
+  with_server(() => {
+    cast = new_cast()
+    case = cast.dispute(6_000)
+    expect cast.customer.post("{case}/contest", argument([])).status() == 403
+
+    contested = cast.contest(case, [sound(:shipment), misaddressed(:delivery_confirmation)])
+    expect contested.text_at("stage") == "awaiting_customer"
+    expect contested.json_at("contest.evidence.0.flaws") == `[]`
+    expect contested.json_at("contest.evidence.1.flaws") == `["wrong_address"]`
+    expect cast.merchant.post("{case}/rebuttal", argument([])).status() == 403
+
+    expect parts(cast.rebut(case, [sound(:carrier_statement)])) == [0, 6_000, 0, 0]
+    ruled = cast.merchant.get(case)
+    expect ruled.text_at("ruling.basis") == "evidence"
+    expect ruled.json_at("ruling.customer") == `{"amount":6000,"lacked":[]}`
+    expect ruled.json_at("ruling.merchant.lacked.0")
+      == `{"combination":"tracked","missing":[],"flawed":["delivery_confirmation"]}`
   })
 }

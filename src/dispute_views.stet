@@ -3,6 +3,8 @@
 import format
 import json { Json }
 import ./dispute { Dispute, Ruling }
+import ./evidence { Evidence, Flaw }
+import ./judging { Shortfall, Submission }
 import ./order { Purchase }
 import ./policy { Complaint, Policy }
 
@@ -30,7 +32,8 @@ pub fn summary_of(id: Str, dispute: Dispute) -> Summary {
     complaint: dispute.filing.complaint,
     opened_at: dispute.filing.at,
     stage: match dispute.stage {
-      :awaiting_merchant => "awaiting_merchant"
+      :awaiting(side) => "awaiting_{side.name}"
+      :in_arbitration => "in_arbitration"
       :closed(_) => "closed"
     },
     currency: dispute.purchase.currency,
@@ -42,7 +45,23 @@ pub fn summary_of(id: Str, dispute: Dispute) -> Summary {
   }
 }
 
-pub data RulingView { basis: Text, at: Moment, to_customer: Int, to_merchant: Int }
+// A piece of evidence, with what the service found wrong with it.
+pub data Exhibit { evidence: format.Flat<Evidence>, flaws: List<Flaw> }
+pub data SubmissionView { statement: Text, at: Moment, evidence: List<Exhibit> }
+
+fn submission_view_of(submission: Submission, purchase: Purchase) -> SubmissionView {
+  evidence = submission.evidence.map(piece => Exhibit {
+    evidence: format.Flat(piece),
+    flaws: piece.flaws(purchase, submission.at),
+  })
+
+  SubmissionView { statement: submission.statement, at: submission.at, evidence }
+}
+
+// What a ruling means for one side.
+pub data Outcome { amount: Int, lacked: List<Shortfall> }
+
+pub data RulingView { basis: Text, at: Moment, customer: Outcome, merchant: Outcome }
 pub RulingView is Json { writes_null = true }
 
 fn ruling_view_of(dispute: Dispute, ruling: Ruling) -> RulingView {
@@ -50,10 +69,14 @@ fn ruling_view_of(dispute: Dispute, ruling: Ruling) -> RulingView {
     basis: match ruling.basis {
       :conceded => "conceded"
       :withdrawn => "withdrawn"
+      :evidence => "evidence"
     },
     at: ruling.at,
-    to_customer: dispute.parts.conceded + dispute.parts.won,
-    to_merchant: dispute.parts.lost,
+    customer: Outcome {
+      amount: dispute.parts.conceded + dispute.parts.won,
+      lacked: ruling.customer_lacked,
+    },
+    merchant: Outcome { amount: dispute.parts.lost, lacked: ruling.merchant_lacked },
   }
 }
 
@@ -62,6 +85,8 @@ pub data CaseFile {
   statement: Text,
   purchase: Purchase,
   policy: Policy,
+  contest: SubmissionView?,
+  rebuttal: SubmissionView?,
   ruling: RulingView?,
 }
 
@@ -73,6 +98,8 @@ pub fn case_file_of(id: Str, dispute: Dispute) -> CaseFile {
     statement: dispute.filing.statement,
     purchase: dispute.purchase,
     policy: dispute.policy,
+    contest: dispute.contest.map(contest => submission_view_of(contest, dispute.purchase)),
+    rebuttal: dispute.rebuttal.map(rebuttal => submission_view_of(rebuttal, dispute.purchase)),
     ruling: dispute.ruling().map(ruling => ruling_view_of(dispute, ruling)),
   }
 }

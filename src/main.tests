@@ -5,6 +5,7 @@ import server/access_test { Customer }
 import server/request_search
 import server/scenarios
 import ./policy { Combination, Policy }
+import ./samples { misaddressed, sound }
 import ./scenes { log_in, new_cast, with_server }
 
 // What's kept apart here is a customer and their merchant, from everyone but the processor's staff.
@@ -14,6 +15,13 @@ fn set_up_customer(name: Str) -> Customer {
   pair = Combination { name: "pair", kinds: [:invoice, :usage_log] }
   policy = json.encode(Policy { merchant: [pair], customer: [pair] })
   expect cast.admin.put("/policies/billed_twice", policy).status() == 200
+
+  // This leaves a dispute at each stage.
+  (untouched, contested, referred) = (cast.dispute(100), cast.dispute(100), cast.dispute(100))
+  expect cast.concede(untouched, 10).status() == 200
+  expect cast.contest(contested, [sound(:signed_receipt)]).status() == 200
+  expect cast.contest(referred, [sound(:shipment)]).status() == 200
+  expect cast.rebut(referred, [misaddressed(:carrier_statement)]).status() == 200
 
   Customer {
     people: [cast.customer, cast.merchant],

@@ -1,6 +1,7 @@
 // Steps for the tests that run the real server on a simulated network, disk and clock.
 import json
 import server/scenarios { Reply, TestClient, anonymous, as_user }
+import ./evidence { Evidence }
 import ./main
 import ./order { Purchase }
 import ./samples
@@ -68,6 +69,18 @@ pub fn Cast.dispute(self, amount: Int) -> Text {
 
 pub fn Cast.concede(self, case: Str, amount: Int) -> Reply {
   @merchant.post("{case}/concessions", json.object().put("amount", amount).finish())
+}
+
+pub fn argument(evidence: [Evidence]) -> Text {
+  json.object().put("statement", "See the evidence").put("evidence", copy evidence).finish()
+}
+
+pub fn Cast.contest(self, case: Str, evidence: [Evidence]) -> Reply {
+  @merchant.post("{case}/contest", argument(evidence))
+}
+
+pub fn Cast.rebut(self, case: Str, evidence: [Evidence]) -> Reply {
+  @customer.post("{case}/rebuttal", argument(evidence))
 }
 
 // The conceded, won, lost and open parts in a reply.

@@ -144,11 +144,15 @@ fn is_made_by_right_party(was: Dispute, dispute: Dispute, tx: Tx) -> Bool {
   is_customer = tx.user_id == was.purchase.customer
   is_merchant = tx.user_id == was.purchase.merchant
   if dispute.parts.conceded != was.parts.conceded and not is_merchant { return false }
+  if dispute.contest != was.contest and not (is_merchant and was.contest is none) { return false }
+  if dispute.rebuttal != was.rebuttal and not (is_customer and was.rebuttal is none) {
+    return false
+  }
 
   :closed(ruling) = dispute.stage else return true
   match ruling.basis {
     :conceded => is_merchant
-    :withdrawn => is_customer
+    :withdrawn | :evidence => is_customer
   }
 }
 

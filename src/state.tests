@@ -146,3 +146,21 @@ test "only an administrator sets a policy" {
   expect broken_rule(State {}, "boss", :admin, put_policy) == ""
   expect broken_rule(State {}, "shop", :member, put_policy) == "only an administrator sets a policy"
 }
+
+fn contest(edit state: State) {
+  force(edit state, case => case.add_contest(samples.submission([])))
+}
+
+fn rebut(edit state: State) {
+  force(edit state, case => case.add_rebuttal(samples.submission([])))
+}
+
+test "only the merchant contests, and only the customer rebuts" {
+  rule = "nobody acts for another side"
+  var state = with_dispute()
+  expect broken_rule(state, "shop", :member, contest) == ""
+  expect broken_rule(state, "ann", :member, contest) == rule
+  contest(edit state)
+  expect broken_rule(state, "ann", :member, rebut) == ""
+  expect broken_rule(state, "shop", :member, rebut) == rule
+}
