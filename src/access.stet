@@ -5,6 +5,7 @@ part of state
 // ones.
 pub table Role | rank: Int {
   member       | 0
+  arbitrator   | 1
   admin        | 2
 }
 

@@ -1,11 +1,14 @@
-// Signing up, and logging in and out. An account can't be deleted, since orders name it.
-import server/http { Anyone, NoLimit, Request, Response, SignedIn }
+// Signing up, logging in and out, and roles. An account can't be deleted, since orders name it.
+import error
+import json { Json }
+import server/http { Anyone, NoLimit, Request, Response, SignedIn, Staff }
 import server/members
 import server/verbs { Verbs }
-import ./state { database }
+import ./state { Role, database }
 
 pub fn add_routes(edit router: http.Router<Text>) {
   router.write("POST /logout", log_out)
+  router.write("PUT /members/:id/role", set_role)
 
   // These hash a password, so they get a longer time limit.
   router.with(members.slow, group => {
@@ -25,4 +28,19 @@ fn log_in(_: Anyone<NoLimit>, request: Request) -> Response {
 
 fn log_out(caller: SignedIn<Text>, request: Request) -> Response {
   members.log_out(request, caller, database)
+}
+
+data NewRole is Json { role: Role }
+
+// server/members refuses to change the role of another administrator, or the caller's own.
+fn set_role(caller: Staff<Text>, request: Request, id: Str, new: NewRole) -> Response {
+  database.write(request, caller, (_, tx) => {
+    member = error.found(tx.members.get(id))
+
+    // Otherwise they could read a case again by repeating a request under its idempotency key.
+    if new.role.rank < member.role { tx.withhold_stored_responses(id) }
+
+    members.set_role(edit tx, id, new.role.rank, members.as_staff(caller), database)
+    http.empty(204)
+  })
 }

@@ -26,7 +26,12 @@ fn set_up_customer(name: Str) -> Customer {
   Customer {
     people: [cast.customer, cast.merchant],
     staff: [cast.admin],
-    staff_only: ["POST /orders", "POST /orders/:id/refunds", "PUT /policies/:complaint"],
+    staff_only: [
+      "POST /orders",
+      "POST /orders/:id/refunds",
+      "PUT /policies/:complaint",
+      "/members/*",
+    ],
     leavers: [(spare, spare.new_request("POST", "/logout", ""))],
   }
 }

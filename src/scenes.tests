@@ -20,6 +20,10 @@ fn enter(path: Str, name: Str) -> Person {
 pub fn sign_up(name: Str) -> Person { enter("/join", name) }
 pub fn log_in(name: Str) -> Person { enter("/login", name) }
 
+pub fn set_role(by: TestClient, person: Person, role: Str) -> Reply {
+  by.put("/members/{person.id}/role", json.object().put("role", role).finish())
+}
+
 // The people in a case, and the id of the order that it's about.
 pub data Cast {
   admin: TestClient,
