@@ -1,11 +1,13 @@
 // Who may see and do what. Handlers don't test the caller themselves.
 part of state
 
+pub const arbitrator_rank = 1  // A route's caller type needs this as a constant.
+
 // Any member can be the customer or the merchant of an order. A higher role includes the lower
 // ones.
 pub table Role | rank: Int {
   member       | 0
-  arbitrator   | 1
+  arbitrator   | arbitrator_rank
   admin        | 2
 }
 
@@ -79,7 +81,9 @@ pub fn State.list_orders<T: Owned>(
 // ## Disputes
 
 fn Viewer.may_see_dispute(self, dispute: Dispute) -> Bool {
-  dispute.purchase.has_party(@id) or @has_role(:admin)
+  dispute.purchase.has_party(@id)
+    or @has_role(:admin)
+    or (@has_role(:arbitrator) and dispute.was_referred)
 }
 
 pub fn State.dispute(self, viewer: Viewer, id: Str) -> Dispute {
@@ -101,4 +105,17 @@ pub fn State.list_disputes<T: Owned>(
 
   own = @disputes.all_with_key(it => it.party, viewer.id).reversed()
   own.page(wanted.from, wanted.limit, (id, dispute) => show(id, dispute))
+}
+
+// The disputes that the viewer could rule on, oldest first.
+pub fn State.docket<T: Owned>(
+  self,
+  viewer: Viewer,
+  wanted: Wanted,
+  show: fn(Text, Dispute) -> T,
+) -> store.Page<T> {
+  viewer.check_has_role(:arbitrator)
+  @disputes.all_by(it => it.docket).page(wanted.from, wanted.limit, (id, dispute) => {
+    if dispute.purchase.has_party(viewer.id) { none } else { show(id, dispute) }
+  })
 }

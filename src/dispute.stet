@@ -9,8 +9,21 @@ import ./policy { Complaint, Policy }
 // What the customer says is wrong.
 pub data Filing { complaint: Complaint, statement: Statement, at: Moment }
 
+pub type Note = Text where not it.is_blank() and it.size <= 200, "must have 1 to 200 bytes of text"
+pub type Notes = List<Note> where it.size <= 20, "must have at most 20 notes"
+
+// An arbitrator's decision on the open part. The notes are what each side lacked, in their words.
+pub data Award {
+  arbitrator: Text,
+  won: AmountOrZero,
+  lost: AmountOrZero,
+  reason: Statement,
+  customer_notes: Notes,
+  merchant_notes: Notes,
+}
+
 // How a dispute came to its end.
-pub type Basis = conceded | withdrawn | evidence
+pub type Basis = conceded | withdrawn | evidence | arbitration(Award)
 
 pub data Ruling {
   basis: Basis,
@@ -31,6 +44,7 @@ pub type Dispute {
   pub readonly stage: Stage = :awaiting(:merchant),
   pub readonly contest: Submission? = none,
   pub readonly rebuttal: Submission? = none,
+  pub readonly was_referred: Bool = false,  // whether it has ever been in arbitration
 }
   // A dispute has a ruling exactly when none of its money is open.
   claim (@stage is :closed(_)) == (@parts.open == 0)
@@ -87,14 +101,44 @@ fn Dispute.weigh_evidence(edit self, now: Moment) {
   match (@has_made_case(:customer), @has_made_case(:merchant)) {
     (true, false) => @close(:evidence, to_customer: @parts.open, now)
     (false, true) => @close(:evidence, to_customer: 0, now)
-    (true, true) | (false, false) => @stage = :in_arbitration
+    (true, true) | (false, false) => {
+      @stage = :in_arbitration
+      @was_referred = true
+    }
+  }
+}
+
+pub fn Dispute.arbitrate(edit self, take award: Award, now: Moment) {
+  @check_is_open()
+  if @stage != :in_arbitration {
+    fail error.conflict("this dispute isn't in arbitration", code: "not_your_turn")
+  }
+
+  // An award names both parts, so one that was drafted before a concession is refused.
+  if award.won + award.lost != @parts.open {
+    fail error.conflict("won and lost have to add up to the open part", code: "wrong_total")
+  }
+
+  if award.lost > 0 { @check_is_told_why(:customer, award.customer_notes) }
+  if award.won > 0 { @check_is_told_why(:merchant, award.merchant_notes) }
+
+  to_customer = award.won
+  @close(:arbitration(award), to_customer, now)
+}
+
+// A side can lose with a complete combination, and then only the arbitrator knows what it lacked.
+fn Dispute.check_is_told_why(self, side: Side, notes: [Note]) {
+  if notes.is_empty() and @lacks(side).is_empty() {
+    fail error.bad_request("note what the losing side's case lacked", code: "notes_needed")
   }
 }
 
 // The merchant gives up some of the open part. Giving up all of it ends the dispute.
 pub fn Dispute.concede(edit self, amount: Amount, now: Moment) {
   @check_is_open()
-  if amount > @parts.open { fail more_than_is_open() }
+  if amount > @parts.open {
+    fail error.conflict("that's more than the open part of this dispute", code: "more_than_open")
+  }
 
   ruling = @new_ruling(:conceded, now)
   @parts.concede(amount)
@@ -129,8 +173,4 @@ fn Dispute.check_is_open(self) {
   if @stage is :closed(_) {
     fail error.conflict("this dispute is closed", code: "closed")
   }
-}
-
-fn more_than_is_open() -> error.Error {
-  error.conflict("that's more than the open part of this dispute", code: "more_than_open")
 }

@@ -61,3 +61,40 @@ test "each side has one turn, and the merchant's is first" {
   case.add_rebuttal(submission([]))
   expect case.add_rebuttal(submission([])) fails e and e.client_code() == "not_your_turn"
 }
+
+fn award(won: AmountOrZero, lost: AmountOrZero, take notes: Notes = []) -> Award {
+  Award {
+    arbitrator: "cy",
+    won,
+    lost,
+    reason: "Half came",
+    customer_notes: notes,
+    merchant_notes: [],
+  }
+}
+
+test "an arbitrator divides exactly the open part, once" {
+  var case = argued([], [])
+  case.concede(1_000, day(4))
+  expect case.arbitrate(award(2_000, 3_000), day(5)) fails e and e.client_code() == "wrong_total"
+  expect case.arbitrate(award(2_000, 1_999), day(5)) fails e and e.client_code() == "wrong_total"
+  case.arbitrate(award(1_500, 2_500), day(5))
+  expect case.amounts() == [2_000, 1_500, 2_500, 0]
+  expect case.arbitrate(award(0, 0), day(6)) fails e and e.client_code() == "closed"
+}
+
+test "an arbitrator can't rule before both sides have had their turn" {
+  var case = samples.dispute(6_000)
+  if each(false, true) { case.add_contest(submission([])) }
+  expect case.arbitrate(award(6_000, 0), day(1)) fails e and e.client_code() == "not_your_turn"
+}
+
+test "a side that loses with a complete combination is told what it lacked" {
+  var case = argued([sound(:signed_receipt)], [sound(:carrier_statement)])
+  expect case.arbitrate(award(0, 5_000), day(4)) fails e and e.client_code() == "notes_needed"
+  notes: Notes = ["A statement that names this parcel"]
+  expect case.arbitrate(award(1, 4_999, notes), day(4)) fails e
+    and e.client_code() == "notes_needed"
+  case.arbitrate(award(0, 5_000, notes), day(4))
+  expect case.amounts() == [1_000, 0, 5_000, 0]
+}

@@ -87,7 +87,7 @@ test "a delivery to the wrong address loses, and the merchant is told why" with 
     expect parts(cast.rebut(case, [sound(:carrier_statement)])) == [0, 6_000, 0, 0]
     ruled = cast.merchant.get(case)
     expect ruled.text_at("ruling.basis") == "evidence"
-    expect ruled.json_at("ruling.customer") == `{"amount":6000,"lacked":[]}`
+    expect ruled.json_at("ruling.customer") == `{"amount":6000,"lacked":[],"notes":[]}`
     expect ruled.json_at("ruling.merchant.lacked.0")
       == `{"combination":"tracked","missing":[],"flawed":["delivery_confirmation"]}`
   })

@@ -2,7 +2,7 @@
 // to the stored row isn't sent by accident.
 import format
 import json { Json }
-import ./dispute { Dispute, Ruling }
+import ./dispute { Award, Dispute, Ruling }
 import ./evidence { Evidence, Flaw }
 import ./judging { Shortfall, Submission }
 import ./order { Purchase }
@@ -58,25 +58,42 @@ fn submission_view_of(submission: Submission, purchase: Purchase) -> SubmissionV
   SubmissionView { statement: submission.statement, at: submission.at, evidence }
 }
 
-// What a ruling means for one side.
-pub data Outcome { amount: Int, lacked: List<Shortfall> }
+// What a ruling means for one side. `notes` is what an arbitrator found lacking.
+pub data Outcome { amount: Int, lacked: List<Shortfall>, notes: List<Text> }
 
-pub data RulingView { basis: Text, at: Moment, customer: Outcome, merchant: Outcome }
+pub data RulingView {
+  basis: Text,
+  at: Moment,
+  arbitrator: Text?,
+  reason: Text?,
+  customer: Outcome,
+  merchant: Outcome,
+}
+
 pub RulingView is Json { writes_null = true }
 
 fn ruling_view_of(dispute: Dispute, ruling: Ruling) -> RulingView {
+  award: Award? = if ruling.basis is :arbitration(made) { made } else { none }
   RulingView {
     basis: match ruling.basis {
       :conceded => "conceded"
       :withdrawn => "withdrawn"
       :evidence => "evidence"
+      :arbitration(_) => "arbitration"
     },
     at: ruling.at,
+    arbitrator: award?.arbitrator,
+    reason: award?.reason,
     customer: Outcome {
       amount: dispute.parts.conceded + dispute.parts.won,
       lacked: ruling.customer_lacked,
+      notes: award?.customer_notes else [],
     },
-    merchant: Outcome { amount: dispute.parts.lost, lacked: ruling.merchant_lacked },
+    merchant: Outcome {
+      amount: dispute.parts.lost,
+      lacked: ruling.merchant_lacked,
+      notes: award?.merchant_notes else [],
+    },
   }
 }
 

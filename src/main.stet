@@ -10,6 +10,7 @@ import server/http
 import server/members
 import server/saved_state
 import ./accounts
+import ./arbitration_routes
 import ./dispute_routes
 import ./order_routes
 import ./policy_routes
@@ -19,6 +20,7 @@ fn add_routes(edit router: http.Router<Text>) {
   accounts.add_routes(edit router)
   order_routes.add_routes(edit router)
   dispute_routes.add_routes(edit router)
+  arbitration_routes.add_routes(edit router)
   policy_routes.add_routes(edit router)
   router.health("/healthz", () => true)
 }

@@ -6,7 +6,7 @@ import server/request_search
 import server/scenarios
 import ./policy { Combination, Policy }
 import ./samples { misaddressed, sound }
-import ./scenes { log_in, new_cast, with_server }
+import ./scenes { log_in, new_cast, send_ruling, with_server }
 
 // What's kept apart here is a customer and their merchant, from everyone but the processor's staff.
 fn set_up_customer(name: Str) -> Customer {
@@ -22,15 +22,19 @@ fn set_up_customer(name: Str) -> Customer {
   expect cast.contest(contested, [sound(:signed_receipt)]).status() == 200
   expect cast.contest(referred, [sound(:shipment)]).status() == 200
   expect cast.rebut(referred, [misaddressed(:carrier_statement)]).status() == 200
+  arbitrator = cast.appoint_arbitrator("{name}-arbitrator").client
+  expect send_ruling(arbitrator, cast.referred_dispute(100), 60, 40).status() == 200
 
   Customer {
     people: [cast.customer, cast.merchant],
-    staff: [cast.admin],
+    staff: [cast.admin, arbitrator],
     staff_only: [
       "POST /orders",
       "POST /orders/:id/refunds",
       "PUT /policies/:complaint",
       "/members/*",
+      "/docket",
+      "/disputes/:id/ruling",
     ],
     leavers: [(spare, spare.new_request("POST", "/logout", ""))],
   }

@@ -87,6 +87,25 @@ pub fn Cast.rebut(self, case: Str, evidence: [Evidence]) -> Reply {
   @customer.post("{case}/rebuttal", argument(evidence))
 }
 
+// Opens a dispute that neither side has evidence for, takes it to arbitration and returns its path.
+pub fn Cast.referred_dispute(self, amount: Int) -> Text {
+  case = @dispute(amount)
+  expect @contest(case, []).status() == 200
+  expect @rebut(case, []).text_at("stage") == "in_arbitration"
+  case
+}
+
+pub fn Cast.appoint_arbitrator(self, name: Str) -> Person {
+  person = sign_up(name)
+  expect set_role(@admin, person, "arbitrator").status() == 204
+  person
+}
+
+pub fn send_ruling(by: TestClient, case: Str, won: Int, lost: Int) -> Reply {
+  decision = json.object().put("won", won).put("lost", lost).put("reason", "On balance")
+  by.post("{case}/ruling", decision.put("merchant_notes", ["A photo of the door"]).finish())
+}
+
 // The conceded, won, lost and open parts in a reply.
 pub fn parts(reply: Reply) -> List<Int> {
   ["conceded", "won", "lost", "open"].map(part => reply.int_at(part))

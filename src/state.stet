@@ -6,7 +6,7 @@ import error
 import server/http
 import server/saved_state { Tx }
 import server/store
-import ./dispute { Dispute, Filing }
+import ./dispute { Award, Dispute, Filing }
 import ./money { Amount }
 import ./order { max_disputes, Side, Order, Purchase, Refund }
 import ./paging { Wanted }
@@ -23,13 +23,18 @@ pub OrderIndexes is store.Indexes<Text, Order> {
   }
 }
 
-pub data DisputeIndexes { order: store.Index<Text>, party: store.Index<Text> }
+pub data DisputeIndexes {
+  order: store.Index<Text>,
+  party: store.Index<Text>,
+  docket: store.Index<Moment>,  // those in arbitration, by when they were opened
+}
 
 pub DisputeIndexes is store.Indexes<Text, Dispute> {
   fn add_keys(edit self, _id: Text, dispute: Dispute) {
     @order.add(dispute.order_id)
     @party.add(dispute.purchase.customer)
     @party.add(dispute.purchase.merchant)
+    if dispute.stage == :in_arbitration { @docket.add(dispute.filing.at) }
   }
 }
 
@@ -153,6 +158,7 @@ fn is_made_by_right_party(was: Dispute, dispute: Dispute, tx: Tx) -> Bool {
   match ruling.basis {
     :conceded => is_merchant
     :withdrawn | :evidence => is_customer
+    :arbitration(_) => tx.role >= Role.arbitrator.rank and not is_customer and not is_merchant
   }
 }
 
@@ -217,6 +223,14 @@ pub inline fn State.act_as(
   @change_dispute(id, @dispute(viewer, id), dispute => {
     viewer.check_is_party(dispute.purchase, side)
     act(edit dispute)
+  })
+}
+
+pub fn State.arbitrate(edit self, tx: Tx, id: Str, award: Award) -> Dispute {
+  viewer = writer_for(tx)
+  @change_dispute(id, @dispute(viewer, id), dispute => {
+    viewer.check_referees(dispute.purchase, :arbitrator)
+    dispute.arbitrate(award, tx.now)
   })
 }
 

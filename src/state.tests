@@ -164,3 +164,26 @@ test "only the merchant contests, and only the customer rebuts" {
   expect broken_rule(state, "ann", :member, rebut) == ""
   expect broken_rule(state, "shop", :member, rebut) == rule
 }
+
+fn arbitrate(edit state: State) {
+  award = Award {
+    arbitrator: "cy",
+    won: 6_000,
+    lost: 0,
+    reason: "No proof of delivery",
+    customer_notes: [],
+    merchant_notes: [],
+  }
+
+  force(edit state, case => case.arbitrate(award, case.filing.at))
+}
+
+test "only an impartial arbitrator makes an award" {
+  rule = "nobody acts for another side"
+  var state = with_dispute()
+  contest(edit state)
+  rebut(edit state)
+  expect broken_rule(state, "cy", :arbitrator, arbitrate) == ""
+  expect broken_rule(state, "cy", :member, arbitrate) == rule
+  expect broken_rule(state, each("ann", "shop"), :arbitrator, arbitrate) == rule
+}

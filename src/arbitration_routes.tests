@@ -1,0 +1,69 @@
+import tasks
+import server/scenarios
+import ./scenes { log_in, new_cast, parts, refusal, send_ruling, set_role, with_server }
+
+test "an arbitrator sees a case only once it's referred, and each side gets the ruling"
+    with scenarios {
+  with_server(() => {
+    cast = new_cast()
+    cy = cast.appoint_arbitrator("cy")
+    early = cast.dispute(1_000)
+    expect cy.client.get(early).status() == 404
+    expect send_ruling(cy.client, early, 1_000, 0).status() == 404
+
+    case = cast.referred_dispute(6_000)
+    docket = cy.client.get("/docket")
+    expect docket.int_at("items.size") == 1 and case == "/disputes/{docket.text_at("items.0.id")}"
+    expect send_ruling(cast.customer, case, 6_000, 0).status() == 403
+    expect parts(send_ruling(cy.client, case, 2_000, 4_000)) == [0, 2_000, 4_000, 0]
+    expect cy.client.get("/docket").int_at("items.size") == 0
+
+    for client in [cast.customer, cast.merchant, cy.client] {
+      ruled = client.get(case)
+      expect ruled.text_at("ruling.arbitrator") == cy.id
+      expect ruled.text_at("ruling.reason") == "On balance"
+      expect ruled.json_at("ruling.customer.lacked.0.missing") == `["carrier_statement"]`
+      expect ruled.json_at("ruling.customer.notes") == `[]`
+      expect ruled.json_at("ruling.merchant.notes") == `["A photo of the door"]`
+    }
+  })
+}
+
+test "an arbitrator can't rule on a purchase of their own" with scenarios {
+  with_server(() => {
+    cast = new_cast()
+    party = log_in(each("ann", "ann-shop"))
+    expect set_role(cast.admin, party, "arbitrator").status() == 204
+    case = cast.referred_dispute(6_000)
+    expect party.client.get("/docket").int_at("items.size") == 0
+    expect refusal(send_ruling(party.client, case, 3_000, 3_000)) == "403 conflict_of_interest"
+  })
+}
+
+test "a dismissed arbitrator can no longer read a case" with scenarios {
+  with_server(() => {
+    cast = new_cast()
+    (cy, case) = (cast.appoint_arbitrator("cy"), cast.referred_dispute(6_000))
+    expect set_role(cast.admin, cy, "member").status() == 204
+    expect cy.client.get(case).status() == 404 and cy.client.get("/docket").status() == 403
+  })
+}
+
+test "when a ruling, a concession and a withdrawal race, the money is settled once" with scenarios {
+  with_server(() => {
+    cast = new_cast()
+    (cy, case) = (cast.appoint_arbitrator("cy"), cast.referred_dispute(6_000))
+    statuses = simulate(only: [], () => tasks.map_index(3, i => match i {
+      0 => send_ruling(cy.client, case, 2_000, 4_000).status()
+      1 => cast.concede(case, 6_000).status()
+      else => cast.customer.post("{case}/withdrawal", "").status()
+    }))
+
+    expect statuses.sorted() == [200, 409, 409]
+    expect parts(cast.customer.get(case)) == match statuses {
+      [200, _, _] => [0, 2_000, 4_000, 0]
+      [_, 200, _] => [6_000, 0, 0, 0]
+      else => [0, 0, 6_000, 0]
+    }
+  })
+}
