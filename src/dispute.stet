@@ -23,7 +23,7 @@ pub data Award {
 }
 
 // How a dispute came to its end.
-pub type Basis = conceded | withdrawn | evidence | arbitration(Award)
+pub type Basis = conceded | withdrawn | unanswered | evidence | arbitration(Award)
 
 pub data Ruling {
   basis: Basis,
@@ -32,7 +32,7 @@ pub data Ruling {
   merchant_lacked: List<Shortfall>,
 }
 
-pub type Stage = awaiting(Side) | in_arbitration | closed(Ruling)
+pub type Stage = awaiting(side: Side, deadline: Moment) | in_arbitration | closed(Ruling)
 
 // It has its own copies of the purchase and the policy, so a later policy has no bearing on it.
 pub type Dispute {
@@ -41,7 +41,7 @@ pub type Dispute {
   pub readonly policy: Policy,
   pub readonly filing: Filing,
   pub readonly parts: Parts,
-  pub readonly stage: Stage = :awaiting(:merchant),
+  pub readonly stage: Stage,
   pub readonly contest: Submission? = none,
   pub readonly rebuttal: Submission? = none,
   pub readonly was_referred: Bool = false,  // whether it has ever been in arbitration
@@ -58,11 +58,16 @@ pub fn Dispute.new(
   take filing: Filing,
   amount: Amount,
 ) -> Dispute {
-  Dispute { order_id, purchase, policy, filing, parts: Parts(amount) }
+  stage = Stage.awaiting(:merchant, policy.deadline(filing.at))
+  Dispute { order_id, purchase, policy, filing, parts: Parts(amount), stage }
 }
 
 pub fn Dispute.ruling(self) -> Ruling? {
   if @stage is :closed(ruling) { ruling } else { none }
+}
+
+pub fn Dispute.deadline(self) -> Moment? {
+  if @stage is :awaiting(_, deadline) { deadline } else { none }
 }
 
 fn Dispute.submission(self, side: Side) -> read Submission? {
@@ -82,16 +87,27 @@ pub fn Dispute.lacks(self, side: Side) -> List<Shortfall> {
 
 // The merchant contests whatever is still open.
 pub fn Dispute.add_contest(edit self, take contest: Submission) {
-  @check_turn(:merchant)
+  @check_turn(:merchant, contest.at)
+  @stage = :awaiting(:customer, @policy.deadline(contest.at))
   @contest = contest
-  @stage = :awaiting(:customer)
 }
 
 pub fn Dispute.add_rebuttal(edit self, take rebuttal: Submission) {
-  @check_turn(:customer)
   now = rebuttal.at
+  @check_turn(:customer, now)
   @rebuttal = rebuttal
   @weigh_evidence(now)
+}
+
+// Ends a turn that has run out, and otherwise does nothing.
+pub fn Dispute.expire(edit self, now: Moment) {
+  :awaiting(side, deadline) = @stage else return
+  if now < deadline { return }
+
+  match side {
+    :merchant => @close(:unanswered, to_customer: @parts.open, now)
+    :customer => @weigh_evidence(now)
+  }
 }
 
 // Rules for a side if only it has made its case. Anything less clear is for an arbitrator.
@@ -162,10 +178,16 @@ fn Dispute.new_ruling(self, take basis: Basis, now: Moment) -> Ruling {
   Ruling { basis, at: now, customer_lacked: @lacks(:customer), merchant_lacked: @lacks(:merchant) }
 }
 
-fn Dispute.check_turn(self, side: Side) {
+// The job that ends a turn may run late, so this tests the deadline itself.
+fn Dispute.check_turn(self, side: Side, now: Moment) {
   @check_is_open()
-  if @stage != :awaiting(side) {
-    fail error.conflict("it isn't your turn", code: "not_your_turn")
+  match @stage {
+    :awaiting(awaited, deadline) if awaited == side => {
+      if now >= deadline {
+        fail error.conflict("the deadline has passed", code: "too_late")
+      }
+    }
+    else => fail error.conflict("it isn't your turn", code: "not_your_turn")
   }
 }
 

@@ -98,3 +98,24 @@ test "a side that loses with a complete combination is told what it lacked" {
   case.arbitrate(award(0, 5_000, notes), day(4))
   expect case.amounts() == [1_000, 0, 5_000, 0]
 }
+
+test "a merchant who doesn't answer in time loses the open part" {
+  var case = samples.dispute(6_000)
+  case.concede(1_000, day(29))
+  case.expire(day(30) - 1ms)
+  expect case.deadline() == day(30)
+  expect case.add_contest(submission([], day(30))) fails e and e.client_code() == "too_late"
+  case.expire(day(30))
+  expect case.amounts() == [1_000, 5_000, 0, 0] and case.ruling()?.basis == :unanswered
+}
+
+test "a silent customer loses only to a complete defense" {
+  is_complete = each(true, false)
+  receipt = if is_complete { sound(:signed_receipt) } else { misaddressed(:signed_receipt) }
+  var case = samples.dispute(6_000)
+  case.add_contest(submission([receipt], day(5)))
+  expect case.add_rebuttal(submission([], day(35))) fails e and e.client_code() == "too_late"
+  case.expire(day(35))
+  expect case.amounts() == if is_complete { [0, 0, 6_000, 0] } else { [0, 0, 0, 6_000] }
+  expect case.deadline() is none
+}

@@ -1,5 +1,6 @@
 import tasks
-import server/scenarios
+import server/scenarios { becomes_true, day, kill, move_clock, start }
+import ./policy { Policy }
 import ./samples { misaddressed, sound }
 import ./scenes { argument, filing, new_cast, parts, refusal, with_server }
 
@@ -90,5 +91,27 @@ test "a delivery to the wrong address loses, and the merchant is told why" with 
     expect ruled.json_at("ruling.customer") == `{"amount":6000,"lacked":[],"notes":[]}`
     expect ruled.json_at("ruling.merchant.lacked.0")
       == `{"combination":"tracked","missing":[],"flawed":["delivery_confirmation"]}`
+  })
+}
+
+test "turns run out by themselves, even across a restart" with scenarios {
+  with_server(() => {
+    cast = new_cast()
+    policy = json.encode(Policy { ..samples.policy(), days_to_respond: 2 })
+    expect cast.admin.put("/policies/not_received", policy).status() == 200
+    (ignored, defended) = (cast.dispute(1_000), cast.dispute(2_000))
+    move_clock(day)
+    expect cast.contest(defended, [sound(:signed_receipt)]).status() == 200
+
+    kill()
+    move_clock(day)
+    start([])
+    expect becomes_true(10s, () => parts(cast.customer.get(ignored)) == [0, 1_000, 0, 0])
+    expect cast.merchant.get(ignored).text_at("ruling.basis") == "unanswered"
+    expect cast.customer.get(defended).text_at("deadline").starts_with("2027-03-04T09:00")
+
+    move_clock(day)
+    expect becomes_true(10s, () => parts(cast.customer.get(defended)) == [0, 0, 2_000, 0])
+    expect cast.customer.get("/orders/{cast.order}").int_at("refundable") == 9_000
   })
 }

@@ -15,6 +15,7 @@ pub data Summary {
   complaint: Complaint,
   opened_at: Moment,
   stage: Text,
+  deadline: Moment?,
   currency: Text,
   disputed: Int,
   conceded: Int,
@@ -32,10 +33,11 @@ pub fn summary_of(id: Str, dispute: Dispute) -> Summary {
     complaint: dispute.filing.complaint,
     opened_at: dispute.filing.at,
     stage: match dispute.stage {
-      :awaiting(side) => "awaiting_{side.name}"
+      :awaiting(side, _) => "awaiting_{side.name}"
       :in_arbitration => "in_arbitration"
       :closed(_) => "closed"
     },
+    deadline: dispute.deadline(),
     currency: dispute.purchase.currency,
     disputed: dispute.parts.disputed,
     conceded: dispute.parts.conceded,
@@ -78,6 +80,7 @@ fn ruling_view_of(dispute: Dispute, ruling: Ruling) -> RulingView {
     basis: match ruling.basis {
       :conceded => "conceded"
       :withdrawn => "withdrawn"
+      :unanswered => "unanswered"
       :evidence => "evidence"
       :arbitration(_) => "arbitration"
     },

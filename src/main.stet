@@ -14,7 +14,7 @@ import ./arbitration_routes
 import ./dispute_routes
 import ./order_routes
 import ./policy_routes
-import ./state { Role, database }
+import ./state { Role, database, enforce_deadlines }
 
 fn add_routes(edit router: http.Router<Text>) {
   accounts.add_routes(edit router)
@@ -22,6 +22,7 @@ fn add_routes(edit router: http.Router<Text>) {
   dispute_routes.add_routes(edit router)
   arbitration_routes.add_routes(edit router)
   policy_routes.add_routes(edit router)
+  router.background(() => enforce_deadlines())
   router.health("/healthz", () => true)
 }
 

@@ -17,10 +17,11 @@ pub type Kinds = List<Kind>
 pub data Combination { name: Name, kinds: Kinds }
 
 pub type Combinations = List<Combination> where it.size <= 50, "must have at most 50 combinations"
+pub type Days = Int where 1 <= it <= 365
 
 // Any one of a side's combinations makes its case. If only one side had any, the other could never
 // answer it.
-pub data Policy { merchant: Combinations, customer: Combinations }
+pub data Policy { merchant: Combinations, customer: Combinations, days_to_respond: Days = 30 }
   where merchant.is_empty() == customer.is_empty(), "both sides need a combination, or neither"
 
 pub Policy is Json
@@ -34,3 +35,6 @@ pub fn Policy.combinations(self, side: Side) -> [Combination] {
     :merchant => @merchant
   }
 }
+
+// When a turn that begins at `start` runs out.
+pub fn Policy.deadline(self, start: Moment) -> Moment { start + 24h * @days_to_respond }

@@ -4,6 +4,7 @@ part access
 
 import error
 import server/http
+import server/jobs
 import server/saved_state { Tx }
 import server/store
 import ./dispute { Award, Dispute, Filing }
@@ -27,6 +28,7 @@ pub data DisputeIndexes {
   order: store.Index<Text>,
   party: store.Index<Text>,
   docket: store.Index<Moment>,  // those in arbitration, by when they were opened
+  deadline: store.Due,
 }
 
 pub DisputeIndexes is store.Indexes<Text, Dispute> {
@@ -35,6 +37,7 @@ pub DisputeIndexes is store.Indexes<Text, Dispute> {
     @party.add(dispute.purchase.customer)
     @party.add(dispute.purchase.merchant)
     if dispute.stage == :in_arbitration { @docket.add(dispute.filing.at) }
+    @deadline.add(dispute.deadline())
   }
 }
 
@@ -154,10 +157,15 @@ fn is_made_by_right_party(was: Dispute, dispute: Dispute, tx: Tx) -> Bool {
     return false
   }
 
-  :closed(ruling) = dispute.stage else return true
+  if dispute.stage == was.stage { return true }
+
+  may_end_turn = was.stage is :awaiting(side, deadline)
+    and (tx.user_id == was.purchase.party(side) or tx.now >= deadline)
+  :closed(ruling) = dispute.stage else return may_end_turn
   match ruling.basis {
     :conceded => is_merchant
-    :withdrawn | :evidence => is_customer
+    :withdrawn => is_customer
+    :unanswered | :evidence => may_end_turn
     :arbitration(_) => tx.role >= Role.arbitrator.rank and not is_customer and not is_merchant
   }
 }
@@ -232,6 +240,16 @@ pub fn State.arbitrate(edit self, tx: Tx, id: Str, award: Award) -> Dispute {
     viewer.check_referees(dispute.purchase, :arbitrator)
     dispute.arbitrate(award, tx.now)
   })
+}
+
+// Ends each turn as it runs out, for as long as the server runs.
+pub fn enforce_deadlines() {
+  jobs.when_due(database, state => state.disputes.times(it => it.deadline), State.expire)
+}
+
+fn State.expire(edit self, edit tx: Tx, id: Str) {
+  due = @disputes.get(id) else panic("a row that's due is there")
+  _ = @change_dispute(id, due, dispute => dispute.expire(tx.now))
 }
 
 // Every change to a dispute goes through here, so that its order's totals follow.

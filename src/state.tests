@@ -187,3 +187,11 @@ test "only an impartial arbitrator makes an award" {
   expect broken_rule(state, "cy", :member, arbitrate) == rule
   expect broken_rule(state, each("ann", "shop"), :arbitrator, arbitrate) == rule
 }
+
+test "nobody cuts another side's turn short" {
+  early = broken_rule(with_dispute(), each("ann", ""), :member, state => {
+    force(edit state, case => case.expire(case.filing.at + 720h))
+  })
+
+  expect early == "nobody acts for another side"
+}
