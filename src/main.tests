@@ -1,12 +1,14 @@
 // Tests of the whole server. These find each route by themselves. If one can't make a request work,
 // send that route one in `set_up_customer`.
 import json
+import tasks
 import server/access_test { Customer }
 import server/request_search
-import server/scenarios
+import server/scenarios { Reply, anonymous }
+import server/two_worlds
 import ./policy { Combination, Policy }
 import ./samples { misaddressed, sound }
-import ./scenes { log_in, new_cast, send_ruling, with_server }
+import ./scenes { log_in, new_cast, parts, send_ruling, with_server }
 
 // What's kept apart here is a customer and their merchant, from everyone but the processor's staff.
 fn set_up_customer(name: Str) -> Customer {
@@ -49,4 +51,67 @@ test "each route keeps customers apart" with scenarios {
 // a panic or gets a 500.
 test "no sequence of requests breaks a rule" (seed: request_search.Seed) with scenarios {
   request_search.run(with_server, seed, set_up_customer)
+}
+
+// This runs in two worlds, and Ann disputes her order in only one. Then the outsiders try every
+// route, and the test fails if they're sent anything different.
+test "strangers and arbitrators can't tell that a dispute was opened" with scenarios {
+  set_time_limit(2m)
+  two_worlds.run(with_server, worlds => {
+    (cast, others) = (new_cast("ann"), new_cast("bo"))
+    arbitrator = cast.appoint_arbitrator("cy").client
+    outsiders = [others.customer, others.merchant, arbitrator, anonymous()]
+    opened = worlds.secretly(owner: cast.customer, outsiders, () => cast.try_to_dispute(6_000))
+    for outsider in outsiders {
+      _ = outsider.post("/disputes/{opened.text_at("id")}/rebuttal", scenes.argument([]))
+    }
+  })
+}
+
+// Three changes to one order, each under an idempotency key of its own.
+fn send_change(cast: scenes.Cast, conceded: Str, contested: Str, number: Int) -> Reply {
+  keyed = scenes.Cast {
+    ..cast,
+    customer: cast.customer.with_header("idempotency-key", "key-{number}"),
+    merchant: cast.merchant.with_header("idempotency-key", "key-{number}"),
+  }
+
+  match number {
+    0 => keyed.concede(conceded, 400)
+    1 => keyed.rebut(contested, [])
+    else => keyed.try_to_dispute(3_000)
+  }
+}
+
+// This runs many times, each with a different fault inside `simulate`: a crash, a power loss, a
+// full disk or a failed sync.
+test "whatever fails, an acknowledged change is kept, and a retry doesn't repeat it"
+    with scenarios {
+  set_time_limit(2m)
+  with_server(() => {
+    cast = new_cast()
+    (conceded, contested) = (cast.dispute(1_000), cast.dispute(2_000))
+    expect cast.contest(contested, [sound(:signed_receipt)]).status() == 200
+    replies = simulate(() => tasks.map_index(3, i => send_change(cast, conceded, contested, i)))
+
+    if replies[0].end is :status(200) {
+      expect cast.customer.get(conceded).int_at("conceded") == 400
+    }
+
+    if replies[1].end is :status(200) {
+      expect cast.customer.get(contested).int_at("lost") == 2_000
+    }
+
+    if replies[2].end is :status(201) {
+      expect cast.customer.get("/disputes/{replies[2].text_at("id")}").int_at("open") == 3_000
+    }
+
+    // A client that got no reply can't tell if its change was saved, so it tries again.
+    retries = tasks.map_index(3, i => send_change(cast, conceded, contested, i).status())
+    expect retries == [200, 200, 201]
+    expect parts(cast.customer.get(conceded)) == [400, 0, 0, 600]
+    expect parts(cast.customer.get(contested)) == [0, 0, 2_000, 0]
+    order = cast.customer.get("/orders/{cast.order}")
+    expect order.int_at("disputed") == 6_000 and order.int_at("refundable") == 6_000
+  })
 }

@@ -1,0 +1,165 @@
+// Compares an order and its disputes with a slow model, over generated sequences of steps. The
+// model is written from the words of README.md, and calls nothing of the real code's.
+import error
+import ./dispute { Award, Dispute }
+import ./evidence { Evidence }
+import ./order { Order, Refund }
+import ./samples { misaddressed, sound, submission }
+
+// The sample policy asks a merchant for a shipment and a delivery, or else a signature. It asks a
+// customer for a carrier's statement.
+type Paper = shipment | delivery | signature | carriers_word
+type Defect = misdelivered | predated
+data Piece { paper: Paper, defect: Defect? }
+
+type Share = Int where 1 <= it <= 6  // in tenths of the purchase
+
+type Action =
+  | concede(Share)
+  | contest(List<Piece>)
+  | rebut(List<Piece>)
+  | withdraw
+  | award(Share)
+  | wait_two_weeks
+
+type Step = refund(Share) | open(Share) | act(Action) | act_on_first(Action)
+
+type Turn = merchants | customers | arbitrators | nobodys
+
+data ModelCase {
+  parts: [Int; 4],  // conceded, won, lost and open
+  turn: Turn = :merchants,
+  days_waited: Int = 0,
+  is_defended: Bool = false,
+}
+
+fn has_sound(pieces: [Piece], paper: Paper) -> Bool { pieces.has(Piece { paper, defect: none }) }
+
+fn ModelCase.end(edit self, won: Int) {
+  @parts = [@parts[0], won, @parts[3] - won, 0]
+  @turn = :nobodys
+}
+
+fn ModelCase.judge(edit self, is_rebutted: Bool) {
+  if is_rebutted == @is_defended {
+    @turn = :arbitrators
+  } else {
+    @end(if is_rebutted { @parts[3] } else { 0 })
+  }
+}
+
+// Returns whether the action is accepted.
+fn ModelCase.apply(edit self, action: Action) -> Bool {
+  match action {
+    :concede(share) if share * 1_000 <= @parts[3] => {
+      @parts[0] += share * 1_000
+      @parts[3] -= share * 1_000
+      if @parts[3] == 0 { @turn = :nobodys }
+    }
+    :contest(pieces) if @turn == :merchants => {
+      @is_defended = has_sound(pieces, :signature)
+        or (has_sound(pieces, :shipment) and has_sound(pieces, :delivery))
+      @turn = :customers
+      @days_waited = 0
+    }
+    :rebut(pieces) if @turn == :customers => @judge(has_sound(pieces, :carriers_word))
+    :withdraw if @turn != :nobodys => @end(0)
+    :award(share) if @turn == :arbitrators and share * 1_000 <= @parts[3] => @end(share * 1_000)
+    :wait_two_weeks => {
+      @days_waited += 14
+      if @days_waited >= 30 and @turn == :merchants { @end(@parts[3]) }
+      if @days_waited >= 30 and @turn == :customers { @judge(false) }
+    }
+    else => return false
+  }
+
+  true
+}
+
+fn evidence_of(piece: Piece) -> Evidence {
+  kind: evidence.Kind = match piece.paper {
+    :shipment => :shipment
+    :delivery => :delivery_confirmation
+    :signature => :signed_receipt
+    :carriers_word => :carrier_statement
+  }
+
+  match piece.defect {
+    none => sound(kind)
+    some(:misdelivered) => misaddressed(kind)
+    some(:predated) => Evidence { ..sound(kind), at: samples.placed_at() - 1h }
+  }
+}
+
+// Each dispute has a clock of its own.
+data RealCase { dispute: Dispute, now: Moment }
+
+fn RealCase.apply(edit self, action: Action) {
+  match action {
+    :concede(share) => @dispute.concede(share * 1_000, @now)
+    :contest(pieces) => @dispute.add_contest(submission(exhibits(pieces), @now))
+    :rebut(pieces) => @dispute.add_rebuttal(submission(exhibits(pieces), @now))
+    :withdraw => @dispute.withdraw(@now)
+    :award(share) => {
+      award = Award {
+        arbitrator: "cy",
+        won: share * 1_000,
+        lost: max(@dispute.parts.open - share * 1_000, 0),
+        reason: "On balance",
+        customer_notes: ["More"],
+        merchant_notes: ["More"],
+      }
+
+      @dispute.arbitrate(award, @now)
+    }
+    :wait_two_weeks => {
+      @now += 24h * 14
+      @dispute.expire(@now)
+    }
+  }
+}
+
+fn exhibits(pieces: [Piece]) -> List<Evidence> {
+  Set.of(pieces).keys().map(evidence_of)  // There are fewer than 50 different ones.
+}
+
+fn is_accepted(step: fn() fails error.Error) -> Bool {
+  step() catch _ { return false }
+  true
+}
+
+test "an order and its disputes agree with the model" (steps: List<Step>) {
+  var order = Order(samples.purchase()), cases = List<RealCase>()
+  var refunded = 0, models = List<ModelCase>()
+  for number, step in steps {
+    ever_disputed = models.sum(model => model.parts.sum())
+    not_lost = ever_disputed - models.sum(model => model.parts[2])
+    match step {
+      :refund(share) => {
+        refund = Refund { reference: "{number}", amount: share * 1_000, at: samples.placed_at() }
+        fits = refunded + not_lost + refund.amount <= 10_000
+        expect is_accepted(() => order.add_refund(refund)) == fits
+        if fits { refunded += refund.amount }
+      }
+      :open(share) => {
+        fits = refunded + ever_disputed + share * 1_000 <= 10_000
+        expect is_accepted(() => order.add_disputed(share * 1_000)) == fits
+        if not fits { continue }
+        opened = samples.dispute(share * 1_000)
+        cases.push(RealCase { dispute: opened, now: opened.filing.at })
+        models.push(ModelCase { parts: [0, 0, 0, share * 1_000] })
+      }
+      :act(action) | :act_on_first(action) => {
+        if cases.is_empty() { continue }
+        at = if step is :act(_) { cases.size - 1 } else { 0 }
+        lost_before = cases[at].dispute.parts.lost
+        expect is_accepted(() => cases[at].apply(action)) == models[at].apply(action)
+
+        parts = cases[at].dispute.parts
+        expect [parts.conceded, parts.won, parts.lost, parts.open] == models[at].parts
+        expect (cases[at].dispute.stage == :in_arbitration) == (models[at].turn == :arbitrators)
+        order.add_lost(parts.lost - lost_before)
+      }
+    }
+  }
+}
