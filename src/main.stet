@@ -35,7 +35,7 @@ fn main() {
   host = settings.host("HOST") else "127.0.0.1"
   port = settings.port("PORT") else 8080
   http_config = http.Config {
-    max_body: 65_536,
+    max_body: 128 << 10,  // The largest policy or ruling fits, even if all of its text is escaped.
     staff_role: Role.admin.rank,
     logged_params: ["id"],  // The log shows each write's :id, so it mustn't be a secret.
   }
