@@ -125,6 +125,12 @@ fn Dispute.weigh_evidence(edit self, now: Moment) {
 }
 
 pub fn Dispute.arbitrate(edit self, take award: Award, now: Moment) {
+  claim if succeeds {
+    old @stage == :in_arbitration
+      and is_settled(old @parts, @parts, to_customer: old award.won)
+      and @parts.lost == old @parts.lost + old award.lost
+  }
+
   @check_is_open()
   if @stage != :in_arbitration {
     fail error.conflict("this dispute isn't in arbitration", code: "not_your_turn")
@@ -151,6 +157,10 @@ fn Dispute.check_is_told_why(self, side: Side, notes: [Note]) {
 
 // The merchant gives up some of the open part. Giving up all of it ends the dispute.
 pub fn Dispute.concede(edit self, amount: Amount, now: Moment) {
+  claim succeeds == (amount <= old @parts.open)
+  claim if succeeds { @parts.conceded == old @parts.conceded + amount }
+  claim @parts.won == old @parts.won and @parts.lost == old @parts.lost
+
   @check_is_open()
   if amount > @parts.open {
     fail error.conflict("that's more than the open part of this dispute", code: "more_than_open")
@@ -163,6 +173,9 @@ pub fn Dispute.concede(edit self, amount: Amount, now: Moment) {
 
 // The customer gives up the open part, and keeps what was conceded.
 pub fn Dispute.withdraw(edit self, now: Moment) {
+  claim succeeds == (old @parts.open > 0)
+  claim is_settled(old @parts, @parts, to_customer: 0)
+
   @check_is_open()
   @close(:withdrawn, to_customer: 0, now)
 }
@@ -195,4 +208,14 @@ fn Dispute.check_is_open(self) {
   if @stage is :closed(_) {
     fail error.conflict("this dispute is closed", code: "closed")
   }
+}
+
+// ## Terms for the claims
+
+// Whether the open part has gone to the two sides, with this much of it to the customer.
+spec fn is_settled(was: Parts, parts: Parts, to_customer: Int) -> Bool {
+  parts.open == 0
+    and parts.conceded == was.conceded
+    and parts.won == was.won + to_customer
+    and parts.lost == was.lost + was.open - to_customer
 }

@@ -64,6 +64,8 @@ pub fn Order.refundable(self) -> Int { @purchase.amount - @refunded() - (@disput
 pub fn Order.disputable(self) -> Int { max(@purchase.amount - @refunded() - @disputed, 0) }
 
 pub fn Order.add_refund(edit self, take refund: Refund) {
+  claim if succeeds { @refunds == old @refunds + [old refund] } else { identical(self, old self) }
+
   if @refunds.any(earlier => earlier.reference == refund.reference) {
     fail error.conflict("a refund with that reference is already recorded", code: "reference_taken")
   }
@@ -80,6 +82,11 @@ pub fn Order.add_refund(edit self, take refund: Refund) {
 }
 
 pub fn Order.add_disputed(edit self, amount: Amount) {
+  // All of the money that has been neither refunded nor disputed can be disputed, and no more.
+  claim succeeds
+    == (@refunds.sum(refund => refund.amount) + old @disputed + amount <= @purchase.amount)
+  claim @disputed == old @disputed + if succeeds { amount } else { 0 }
+
   if amount > @disputable() {
     fail error.conflict(
       "that's more than is left after refunds and earlier disputes",

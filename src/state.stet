@@ -55,18 +55,20 @@ pub State is saved_state.Stored {
   keeps_members = true
 
   // This runs after every change, whichever route or job made it. If a rule is broken, nothing is
-  // saved. state.tests breaks each one on purpose.
+  // saved. Each is also proved for every change, and state.tests breaks each one on purpose.
   fn rules(before: State, after: State, edit tx: Tx) {
     State { orders, disputes, policies } = after  // A new table won't compile until it's listed.
 
     set_by_admin = policies.all_changes(before.policies, (_, _, _) => tx.role >= Role.admin.rank)
-    tx.guard_rule("only an administrator sets a policy", set_by_admin)
+    kept_set_by_admin = tx.keeps_rule("only an administrator sets a policy", set_by_admin)
+    proved require kept_set_by_admin
 
     purchases_are_fixed = orders.all_changes(before.orders, (_, old_order, new_order) => {
       old_order is none or old_order?.purchase == new_order?.purchase
     })
 
-    tx.guard_rule("an order's facts never change", purchases_are_fixed)
+    kept_purchases_are_fixed = tx.keeps_rule("an order's facts never change", purchases_are_fixed)
+    proved require kept_purchases_are_fixed
 
     recorded_by_processor = orders.all_changes(before.orders, (_, old_order, new_order) => {
       order = new_order else return true
@@ -74,13 +76,16 @@ pub State is saved_state.Stored {
       tx.role >= Role.admin.rank and not order.purchase.has_party(tx.user_id)
     })
 
-    tx.guard_rule("only an impartial administrator records money", recorded_by_processor)
+    kept_recorded_by_processor =
+      tx.keeps_rule("only an impartial administrator records money", recorded_by_processor)
+    proved require kept_recorded_by_processor
 
     refunds_are_kept = orders.all_changes(before.orders, (_, old_order, new_order) => {
       (old_order?.refunded() else 0) <= (new_order?.refunded() else 0)
     })
 
-    tx.guard_rule("a refund is never taken back", refunds_are_kept)
+    kept_refunds_are_kept = tx.keeps_rule("a refund is never taken back", refunds_are_kept)
+    proved require kept_refunds_are_kept
 
     // Order's own claim keeps these two totals and the refunds within the purchase.
     disputed_adds_up = disputes.totals_match(
@@ -91,7 +96,9 @@ pub State is saved_state.Stored {
       totals_before: before.orders,
       total: order => order.disputed,
     )
-    tx.guard_rule("an order's disputed total is the sum of its disputes", disputed_adds_up)
+    kept_disputed_adds_up =
+      tx.keeps_rule("an order's disputed total is the sum of its disputes", disputed_adds_up)
+    proved require kept_disputed_adds_up
 
     lost_adds_up = disputes.totals_match(
       before.disputes,
@@ -101,7 +108,9 @@ pub State is saved_state.Stored {
       totals_before: before.orders,
       total: order => order.lost,
     )
-    tx.guard_rule("an order's lost total is the sum of its disputes' losses", lost_adds_up)
+    kept_lost_adds_up =
+      tx.keeps_rule("an order's lost total is the sum of its disputes' losses", lost_adds_up)
+    proved require kept_lost_adds_up
 
     only_new_money = orders.all_changes(before.orders, (_, old_order, new_order) => {
       order = new_order else return true
@@ -109,7 +118,9 @@ pub State is saved_state.Stored {
         or order.refunded() + order.disputed <= order.purchase.amount
     })
 
-    tx.guard_rule("refunded or disputed money isn't disputed again", only_new_money)
+    kept_only_new_money =
+      tx.keeps_rule("refunded or disputed money isn't disputed again", only_new_money)
+    proved require kept_only_new_money
 
     opened_by_customer = disputes.all_changes(before.disputes, (_, old_dispute, new_dispute) => {
       if old_dispute is not none { return true }
@@ -118,17 +129,21 @@ pub State is saved_state.Stored {
         and dispute.purchase.customer == tx.user_id
     })
 
-    tx.guard_rule("only an order's customer disputes it", opened_by_customer)
+    kept_opened_by_customer =
+      tx.keeps_rule("only an order's customer disputes it", opened_by_customer)
+    proved require kept_opened_by_customer
 
     terms_are_fixed = disputes.all_changes(before.disputes, (_, old_dispute, new_dispute) => {
       was = old_dispute else return true
       new_dispute is some(dispute) and has_same_terms(was, dispute)
     })
 
-    tx.guard_rule("a dispute's terms never change", terms_are_fixed)
+    kept_terms_are_fixed = tx.keeps_rule("a dispute's terms never change", terms_are_fixed)
+    proved require kept_terms_are_fixed
 
     rulings_are_final = disputes.all_old_rows(before.disputes, dispute => dispute.ruling() is none)
-    tx.guard_rule("a ruling is final", rulings_are_final)
+    kept_rulings_are_final = tx.keeps_rule("a ruling is final", rulings_are_final)
+    proved require kept_rulings_are_final
 
     own_sides_only = disputes.all_changes(before.disputes, (_, old_dispute, new_dispute) => {
       was = old_dispute else return true
@@ -136,7 +151,8 @@ pub State is saved_state.Stored {
       is_made_by_right_party(was, dispute, tx)
     })
 
-    tx.guard_rule("nobody acts for another side", own_sides_only)
+    kept_own_sides_only = tx.keeps_rule("nobody acts for another side", own_sides_only)
+    proved require kept_own_sides_only
   }
 }
 
@@ -152,8 +168,11 @@ fn is_made_by_right_party(was: Dispute, dispute: Dispute, tx: Tx) -> Bool {
   is_customer = tx.user_id == was.purchase.customer
   is_merchant = tx.user_id == was.purchase.merchant
   if dispute.parts.conceded != was.parts.conceded and not is_merchant { return false }
-  if dispute.contest != was.contest and not (is_merchant and was.contest is none) { return false }
-  if dispute.rebuttal != was.rebuttal and not (is_customer and was.rebuttal is none) {
+  if dispute.contest != was.contest and not (is_merchant and is_in_time(was, :merchant, tx)) {
+    return false
+  }
+
+  if dispute.rebuttal != was.rebuttal and not (is_customer and is_in_time(was, :customer, tx)) {
     return false
   }
 
@@ -168,6 +187,10 @@ fn is_made_by_right_party(was: Dispute, dispute: Dispute, tx: Tx) -> Bool {
     :unanswered | :evidence => may_end_turn
     :arbitration(_) => tx.role >= Role.arbitrator.rank and not is_customer and not is_merchant
   }
+}
+
+fn is_in_time(was: Dispute, side: Side, tx: Tx) -> Bool {
+  was.stage is :awaiting(awaited, deadline) and awaited == side and tx.now < deadline
 }
 
 // ## Changing rows

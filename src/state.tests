@@ -195,3 +195,11 @@ test "nobody cuts another side's turn short" {
 
   expect early == "nobody acts for another side"
 }
+
+test "a submission can't be replaced once its turn is over" {
+  var contested = with_dispute(), replaced = samples.dispute()
+  contest(edit contested)
+  replaced.add_contest(samples.submission([samples.sound(:signed_receipt)]))
+  expect broken_rule(contested, "shop", :member, state => state.disputes.put("dispute", replaced))
+    == "nobody acts for another side"
+}
