@@ -59,6 +59,12 @@ fn Viewer.may_see_order(self, order: Order) -> Bool {
 
 // Someone else's order gets 404, as if it didn't exist.
 pub fn State.order(self, viewer: Viewer, id: Str) -> Order {
+  claim if succeeds
+      and viewer.id != result.purchase.customer
+      and viewer.id != result.purchase.merchant {
+    viewer.rank >= Role.admin.rank
+  }
+
   if @orders.get(id) is some(order) and viewer.may_see_order(order) { return order }
   fail error.not_found()
 }
@@ -87,6 +93,12 @@ fn Viewer.may_see_dispute(self, dispute: Dispute) -> Bool {
 }
 
 pub fn State.dispute(self, viewer: Viewer, id: Str) -> Dispute {
+  claim if succeeds
+      and viewer.id != result.purchase.customer
+      and viewer.id != result.purchase.merchant {
+    viewer.rank >= Role.admin.rank or (viewer.rank >= Role.arbitrator.rank and result.was_referred)
+  }
+
   if @disputes.get(id) is some(dispute) and viewer.may_see_dispute(dispute) { return dispute }
   fail error.not_found()
 }

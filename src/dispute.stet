@@ -1,7 +1,7 @@
 // One dispute, from the customer's complaint to the ruling.
 import error
 import server/store
-import ./judging { Shortfall, Statement, Submission }
+import ./judging { Shortfall, Statement, Submission, is_complete, lists_what_lacked }
 import ./money { Amount, AmountOrZero, Parts }
 import ./order { Purchase, Side }
 import ./policy { Complaint, Policy }
@@ -48,6 +48,10 @@ pub type Dispute {
 }
   // A dispute has a ruling exactly when none of its money is open.
   claim (@stage is :closed(_)) == (@parts.open == 0)
+  // However it ends, the ruling says what each side's case lacked.
+  claim every method {
+    if old @stage is not :closed(_) and @stage is :closed(ruling) { tells_each_side(ruling, self) }
+  }
 
 pub Dispute is store.Row
 
@@ -70,29 +74,26 @@ pub fn Dispute.deadline(self) -> Moment? {
   if @stage is :awaiting(_, deadline) { deadline } else { none }
 }
 
-fn Dispute.submission(self, side: Side) -> read Submission? {
-  match side {
-    :customer => @rebuttal
-    :merchant => @contest
-  }
-}
-
-fn Dispute.has_made_case(self, side: Side) -> Bool {
-  judging.makes_case(@submission(side), @policy.combinations(side), @purchase)
-}
-
-pub fn Dispute.lacks(self, side: Side) -> List<Shortfall> {
-  judging.shortfalls(@submission(side), @policy.combinations(side), @purchase)
-}
-
 // The merchant contests whatever is still open.
 pub fn Dispute.add_contest(edit self, take contest: Submission) {
+  claim succeeds == is_turn_of(old @stage, :merchant, old contest.at)
+  claim if succeeds {
+    @contest == old contest and @stage is :awaiting(:customer, _)
+  }
+
+  claim @parts == old @parts
+
   @check_turn(:merchant, contest.at)
   @stage = :awaiting(:customer, @policy.deadline(contest.at))
   @contest = contest
 }
 
 pub fn Dispute.add_rebuttal(edit self, take rebuttal: Submission) {
+  claim succeeds == is_turn_of(old @stage, :customer, old rebuttal.at)
+  claim if succeeds {
+    @rebuttal == old rebuttal and follows_sound_evidence(old @parts, self)
+  }
+
   now = rebuttal.at
   @check_turn(:customer, now)
   @rebuttal = rebuttal
@@ -101,6 +102,12 @@ pub fn Dispute.add_rebuttal(edit self, take rebuttal: Submission) {
 
 // Ends a turn that has run out, and otherwise does nothing.
 pub fn Dispute.expire(edit self, now: Moment) {
+  claim match old @stage {
+    :awaiting(:merchant, due) if now >= due => is_settled(old @parts, @parts, old @parts.open)
+    :awaiting(:customer, due) if now >= due => follows_sound_evidence(old @parts, self)
+    else => identical(self, old self)
+  }
+
   :awaiting(side, deadline) = @stage else return
   if now < deadline { return }
 
@@ -113,8 +120,11 @@ pub fn Dispute.expire(edit self, now: Moment) {
 // Rules for a side if only it has made its case. Anything less clear is for an arbitrator.
 fn Dispute.weigh_evidence(edit self, now: Moment) {
   require @stage is not :closed(_)
+  claim follows_sound_evidence(old @parts, self)
 
-  match (@has_made_case(:customer), @has_made_case(:merchant)) {
+  for_customer = judging.makes_case(@rebuttal, @policy.customer, @purchase)
+  for_merchant = judging.makes_case(@contest, @policy.merchant, @purchase)
+  match (for_customer, for_merchant) {
     (true, false) => @close(:evidence, to_customer: @parts.open, now)
     (false, true) => @close(:evidence, to_customer: 0, now)
     (true, true) | (false, false) => {
@@ -141,16 +151,16 @@ pub fn Dispute.arbitrate(edit self, take award: Award, now: Moment) {
     fail error.conflict("won and lost have to add up to the open part", code: "wrong_total")
   }
 
-  if award.lost > 0 { @check_is_told_why(:customer, award.customer_notes) }
-  if award.won > 0 { @check_is_told_why(:merchant, award.merchant_notes) }
+  if award.lost > 0 { check_is_told_why(@customer_lacks(), award.customer_notes) }
+  if award.won > 0 { check_is_told_why(@merchant_lacks(), award.merchant_notes) }
 
   to_customer = award.won
   @close(:arbitration(award), to_customer, now)
 }
 
 // A side can lose with a complete combination, and then only the arbitrator knows what it lacked.
-fn Dispute.check_is_told_why(self, side: Side, notes: [Note]) {
-  if notes.is_empty() and @lacks(side).is_empty() {
+fn check_is_told_why(lacked: [Shortfall], notes: [Note]) {
+  if lacked.is_empty() and notes.is_empty() {
     fail error.bad_request("note what the losing side's case lacked", code: "notes_needed")
   }
 }
@@ -188,7 +198,17 @@ fn Dispute.close(edit self, take basis: Basis, to_customer: AmountOrZero, now: M
 }
 
 fn Dispute.new_ruling(self, take basis: Basis, now: Moment) -> Ruling {
-  Ruling { basis, at: now, customer_lacked: @lacks(:customer), merchant_lacked: @lacks(:merchant) }
+  claim tells_each_side(result, self)
+
+  Ruling { basis, at: now, customer_lacked: @customer_lacks(), merchant_lacked: @merchant_lacks() }
+}
+
+fn Dispute.customer_lacks(self) -> List<Shortfall> {
+  judging.shortfalls(@rebuttal, @policy.customer, @purchase)
+}
+
+fn Dispute.merchant_lacks(self) -> List<Shortfall> {
+  judging.shortfalls(@contest, @policy.merchant, @purchase)
 }
 
 // The job that ends a turn may run late, so this tests the deadline itself.
@@ -218,4 +238,25 @@ spec fn is_settled(was: Parts, parts: Parts, to_customer: Int) -> Bool {
     and parts.conceded == was.conceded
     and parts.won == was.won + to_customer
     and parts.lost == was.lost + was.open - to_customer
+}
+
+spec fn is_turn_of(stage: Stage, side: Side, now: Moment) -> Bool {
+  stage is :awaiting(awaited, deadline) and awaited == side and now < deadline
+}
+
+// The automatic ruling, in terms of only the evidence that agrees with the order.
+spec fn follows_sound_evidence(was: Parts, dispute: Dispute) -> Bool {
+  for_customer = is_complete(dispute.rebuttal, dispute.policy.customer, dispute.purchase)
+  for_merchant = is_complete(dispute.contest, dispute.policy.merchant, dispute.purchase)
+  if for_customer == for_merchant {
+    dispute.stage is :in_arbitration and dispute.parts == was
+  } else {
+    is_settled(was, dispute.parts, to_customer: if for_customer { was.open } else { 0 })
+  }
+}
+
+spec fn tells_each_side(ruling: Ruling, dispute: Dispute) -> Bool {
+  Dispute { contest, rebuttal, policy, purchase, .. } = dispute
+  lists_what_lacked(ruling.customer_lacked, rebuttal, policy.customer, purchase)
+    and lists_what_lacked(ruling.merchant_lacked, contest, policy.merchant, purchase)
 }

@@ -40,6 +40,21 @@ pub type Flaw = too_early | too_late | dated_in_future | address_missing | wrong
 
 // Returns nothing if the evidence is sound.
 pub fn Evidence.flaws(self, purchase: Purchase, submitted_at: Moment) -> List<Flaw> {
+  claim result.is_empty() == is_sound(self, purchase, submitted_at)
+
+  // Whatever the table says, nothing counts if it hasn't happened yet or names a stranger's
+  // address, and no parcel counts if it went before the order or anywhere but where it was ordered
+  // to.
+  claim if result.is_empty() { @at <= submitted_at }
+  claim if result.is_empty() and @address is not none {
+    names(self, purchase.billing_address) or names(self, purchase.shipping_address)
+  }
+
+  claim if result.is_empty()
+      and @kind is :shipment | :delivery_confirmation | :signed_receipt | :carrier_statement {
+    @at >= purchase.placed_at and names(self, purchase.shipping_address)
+  }
+
   var found = List<Flaw>()
   if date_flaw(@kind.timing, @at, purchase.placed_at) is some(flaw) { found.push(flaw) }
   if @at > submitted_at { found.push(:dated_in_future) }
@@ -68,4 +83,31 @@ fn address_flaw(place: Place, named: Address?, purchase: Purchase) -> Flaw? {
   }
 
   if fits { none } else { :wrong_address }
+}
+
+// ## Terms for the claims
+
+// Whether the evidence agrees with the order.
+pub spec fn is_sound(evidence: Evidence, purchase: Purchase, submitted_at: Moment) -> Bool {
+  delay = evidence.at - purchase.placed_at
+  date_fits = match evidence.kind.timing {
+    :after_order => delay >= 0s
+    :with_order => -24h <= delay <= 24h
+    :before_order => delay < 0s
+    :any_time => true
+  }
+
+  address_fits = match evidence.kind.place {
+    :shipping => names(evidence, purchase.shipping_address)
+    :billing => names(evidence, purchase.billing_address)
+    :optional => evidence.address is none
+      or names(evidence, purchase.shipping_address)
+      or names(evidence, purchase.billing_address)
+  }
+
+  date_fits and address_fits and evidence.at <= submitted_at
+}
+
+spec fn names(evidence: Evidence, wanted: Address?) -> Bool {
+  evidence.address is some(named) and wanted is some(place) and named.is_same_place(place)
 }

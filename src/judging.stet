@@ -1,6 +1,6 @@
 // Sets one side's evidence beside the combinations that would make its case.
 import json { Json }
-import ./evidence { Evidence, Kind }
+import ./evidence { Evidence, Kind, is_sound }
 import ./order { Purchase }
 import ./policy { Combination }
 
@@ -23,6 +23,8 @@ pub fn makes_case(
   combinations: [Combination],
   purchase: Purchase,
 ) -> Bool {
+  claim result == is_complete(submission, combinations, purchase)
+
   sound = sound_kinds(submission, purchase)
   combinations.any(combination => combination.kinds.all(kind => sound.has(kind)))
 }
@@ -33,6 +35,8 @@ pub fn shortfalls(
   combinations: [Combination],
   purchase: Purchase,
 ) -> List<Shortfall> {
+  claim lists_what_lacked(result, submission, combinations, purchase)
+
   if makes_case(submission, combinations, purchase) { return [] }
 
   sound = sound_kinds(submission, purchase)
@@ -48,6 +52,8 @@ fn offers(submission: Submission?, kind: Kind) -> Bool {
 }
 
 fn sound_kinds(submission: Submission?, purchase: Purchase) -> List<Kind> {
+  claim every kind: Kind { result.has(kind) == has_sound(submission, kind, purchase) }
+
   sent = submission else return []
   var sound = List<Kind>()
   for piece in sent.evidence {
@@ -55,4 +61,52 @@ fn sound_kinds(submission: Submission?, purchase: Purchase) -> List<Kind> {
   }
 
   sound
+}
+
+// ## Terms for the claims
+
+spec fn has_any(submission: Submission?, kind: Kind) -> Bool {
+  submission is some(sent) and any piece in sent.evidence { piece.kind == kind }
+}
+
+spec fn has_sound(submission: Submission?, kind: Kind, purchase: Purchase) -> Bool {
+  submission is some(sent)
+    and any piece in sent.evidence { piece.kind == kind and is_sound(piece, purchase, sent.at) }
+}
+
+// Whether evidence that agrees with the order completes a combination by itself.
+pub spec fn is_complete(
+  submission: Submission?,
+  combinations: [Combination],
+  purchase: Purchase,
+) -> Bool {
+  any combination in combinations {
+    every kind in combination.kinds { has_sound(submission, kind, purchase) }
+  }
+}
+
+// A complete case lacks nothing. Any other is told just which kinds each combination still needed.
+pub spec fn lists_what_lacked(
+  lacked: [Shortfall],
+  submission: Submission?,
+  combinations: [Combination],
+  purchase: Purchase,
+) -> Bool {
+  if is_complete(submission, combinations, purchase) { return lacked.is_empty() }
+
+  lacked.size == combinations.size
+    and every i in 0..lacked.size { describes(lacked[i], combinations[i], submission, purchase) }
+}
+
+spec fn describes(
+  shortfall: Shortfall,
+  combination: Combination,
+  submission: Submission?,
+  purchase: Purchase,
+) -> Bool {
+  shortfall.combination == combination.name and every kind: Kind {
+    is_needed = combination.kinds.has(kind) and not has_sound(submission, kind, purchase)
+    shortfall.missing.has(kind) == (is_needed and not has_any(submission, kind))
+      and shortfall.flawed.has(kind) == (is_needed and has_any(submission, kind))
+  }
 }

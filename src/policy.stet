@@ -2,7 +2,6 @@
 // case.
 import json { Json }
 import ./evidence { Kind }
-import ./order { Side }
 
 pub type Complaint = not_received | billed_twice | unauthorized
 pub Complaint is Json
@@ -28,13 +27,6 @@ pub Policy is Json
 
 // With no combinations, only an arbitrator can decide a contested case.
 pub fn Policy.undefined() -> Policy { Policy { merchant: [], customer: [] } }
-
-pub fn Policy.combinations(self, side: Side) -> [Combination] {
-  match side {
-    :customer => @customer
-    :merchant => @merchant
-  }
-}
 
 // When a turn that begins at `start` runs out.
 pub fn Policy.deadline(self, start: Moment) -> Moment { start + 24h * @days_to_respond }
