@@ -15,6 +15,8 @@ SPEC.md is a short brief. These are the decisions that its owner should look at.
   forever, so each turn has one. A silent merchant loses. A silent customer is judged as if their
   rebuttal were empty.
 - **Can lost money be disputed again?** No, not even under another complaint. There's no appeal.
+- **Is evidence verified?** Only against the order. A party can make up a piece that fits it, and
+  win automatically if the other side can't answer. Checking with carriers or banks would stop that.
 
 ## Rules that must always hold
 1. The conceded, won, lost and open parts of my dispute add up to the amount that I disputed.
@@ -25,3 +27,32 @@ SPEC.md is a short brief. These are the decisions that its owner should look at.
    ruling is final.
 5. When my case ends, I'm told the ruling and what my case lacked.
 6. Only I can act for my side, nobody referees their own purchase, and strangers can't see my case.
+
+## Other rules
+- Any member can be named as an order's customer or merchant, but not as both. Accounts can't be
+  deleted, since orders name them.
+- An administrator can also arbitrate. Nobody can change an administrator's role.
+- Each order has its own reference, and so has each of an order's refunds. An order can't be dated
+  in the future. There's no time limit on disputing one.
+- A refund can't take money that's open, conceded or won. To pay open money, the merchant concedes it.
+- Lost money can still be refunded. A refund counts first against what was never disputed, so it
+  lowers what the customer can still dispute.
+- `billed_twice` is a complaint about the extra charge. The statement names the other one, and the
+  service doesn't compare them.
+- A policy gives both sides a combination, or neither. Until a complaint has one, every contested
+  case goes to an arbitrator.
+- Each side submits once, and all at once. At the deadline itself it's too late. Arbitration has no
+  deadline.
+- The merchant can concede, and the customer withdraw, at any time until the ruling. What was
+  conceded stays conceded, and what's withdrawn counts as lost.
+- An award's `won` and `lost` have to add up to the open part. If a side loses money and has nothing
+  listed as lacking, the arbitrator has to give it a note.
+- Every ending has a ruling with both lists, even if a side never had its turn.
+- Addresses match whatever their case, spacing, commas and periods, and a postal code's hyphens.
+  Abbreviations don't: "St" isn't "Street".
+- A `carrier_statement`'s address is where the parcel should have gone.
+- Sizes: an amount is at most 10^12, and an order has at most 100 refunds and 100 disputes. A policy
+  has at most 50 combinations for each side, and a turn lasts 1 to 365 days. A submission has at most
+  50 pieces of evidence, and an award 20 notes for each side.
+- Text, in bytes: 5,000 for a statement or a reason, 1,000 for a description, 200 for a note, a street
+  or a city, 100 for a reference or a combination's name, and 20 for a postal code.

@@ -1,4 +1,121 @@
 # Card Dispute Casework
 
-An HTTP service that takes disputed card purchases through evidence, rebuttal and arbitration.
-SPEC.md has the brief, and NOTES.md the rules.
+An HTTP service with which a payment processor referees disputed card purchases. It keeps the books
+of each dispute, and moves no money itself.
+
+1. An administrator records an order and its refunds, and defines a policy for each complaint: the
+   combinations of evidence that make the merchant's case, and those that make the customer's.
+2. The customer disputes some or all of what's left of the order.
+3. The merchant concedes any part, and contests the rest with evidence. Then the customer rebuts.
+4. The service checks each piece's date and address against the order. If only one side has a whole
+   combination of sound evidence, it wins the open part. Otherwise an arbitrator divides it.
+5. Each side gets the ruling, and a list of what its case lacked.
+
+Each turn has a deadline. A silent merchant loses, and a silent customer is judged as if their
+rebuttal were empty. NOTES.md has the finer rules.
+
+## Run it
+
+    stet build
+    ADMIN_NAME=boss ADMIN_PASSWORD='a long password' tmp/main
+
+It listens on 127.0.0.1:8080 and keeps its data in data/. Set HOST, PORT or DATA to change those.
+In another shell, this takes one case to its ruling:
+
+```sh
+api=http://127.0.0.1:8080
+field() { python3 -c 'import json, sys; print(json.dumps(json.load(sys.stdin)[sys.argv[1]]).strip("\""))' "$1"; }
+enter() { curl -s "$api/$1" --json '{"name": "'"$2"'", "password": "a long password"}'; }
+call() { curl -s -X "$2" "$api$3" -H "Authorization: Bearer $(echo "$1" | field token)" --json "$4"; }
+boss=$(enter login boss) ann=$(enter join ann) shop=$(enter join shop)
+home='{"street": "1 Elm St", "city": "Springfield", "postal_code": "62701", "country": "US"}'
+next_door='{"street": "3 Elm St", "city": "Springfield", "postal_code": "62701", "country": "US"}'
+
+call "$boss" PUT /policies/not_received '{
+  "merchant": [{"name": "tracked", "kinds": ["shipment", "delivery_confirmation"]}],
+  "customer": [{"name": "lost in transit", "kinds": ["carrier_statement"]}]}' > /dev/null
+order=$(call "$boss" POST /orders '{"reference": "txn-1", "amount": 10000, "currency": "USD",
+  "customer": "'"$(echo "$ann" | field id)"'", "merchant": "'"$(echo "$shop" | field id)"'",
+  "placed_at": "2026-12-01T09:00:00Z",
+  "billing_address": '"$home"', "shipping_address": '"$home"'}' | field id)
+
+case=/disputes/$(call "$ann" POST "/orders/$order/disputes" \
+  '{"complaint": "not_received", "amount": 10000, "statement": "It never came."}' | field id)
+call "$shop" POST "$case/concessions" '{"amount": 1500}' | field open
+call "$shop" POST "$case/contest" '{"statement": "It was delivered.", "evidence": [
+  {"kind": "delivery_confirmation", "at": "2026-12-04T15:00:00Z", "address": '"$next_door"',
+   "description": "Left on the porch"}]}' | field stage
+call "$ann" POST "$case/rebuttal" '{"statement": "Not to me.", "evidence": [
+  {"kind": "carrier_statement", "at": "2026-12-09T10:00:00Z", "address": '"$home"',
+   "description": "The carrier admits that it misdelivered the parcel"}]}' | field ruling
+```
+
+The customer gets all 10000. The merchant is told that "tracked" was `missing` a shipment, and that
+its delivery confirmation was `flawed`.
+
+## Routes
+Bodies are JSON, amounts are whole numbers of the currency's smallest unit, and times are RFC 3339.
+A field marked ? may be left out.
+
+| Route | Who | Body |
+|-|-|-|
+| `POST /join`, `POST /login` | anyone | `name`, `password`. The reply has an `id` and a bearer `token` |
+| `POST /logout` | any member | |
+| `PUT /members/:id/role` | administrator | `role`: `member`, `arbitrator` or `admin` |
+| `GET /policies/:complaint` | any member | |
+| `PUT /policies/:complaint` | administrator | `merchant` and `customer`, each a list of `name` and `kinds`, and `days_to_respond`? (30) |
+| `POST /orders` | administrator | `reference`, `customer`, `merchant`, `amount`, `currency`, `placed_at`, `billing_address`, `shipping_address`? |
+| `POST /orders/:id/refunds` | administrator | `reference`, `amount` |
+| `GET /orders`, `GET /orders/:id` | its parties, administrator | |
+| `POST /orders/:id/disputes` | customer | `complaint`, `amount`, `statement` |
+| `GET /disputes`, `GET /disputes/:id` | its parties, administrator | An arbitrator can also fetch one that was referred |
+| `POST /disputes/:id/concessions` | merchant | `amount` |
+| `POST /disputes/:id/contest` | merchant | `statement`, `evidence`? |
+| `POST /disputes/:id/rebuttal` | customer | `statement`, `evidence`? |
+| `POST /disputes/:id/withdrawal` | customer | |
+| `GET /docket` | arbitrator | It lists the disputes in arbitration, oldest first |
+| `POST /disputes/:id/ruling` | arbitrator | `won`, `lost`, `reason`, `customer_notes`?, `merchant_notes`? |
+| `GET /healthz` | anyone | |
+
+A complaint is `not_received`, `billed_twice` or `unauthorized`. A list takes `?limit=`, and `?from=`
+with the last page's `next`. A refusal has an `error` code and a `message`. To retry a write safely,
+send an `idempotency-key` header.
+
+## Evidence
+A piece has a `kind`, the time `at` which it happened, a `description` and an `address`?. Both sides
+see it with its `flaws`: `too_early`, `too_late`, `dated_in_future`, `address_missing` or
+`wrong_address`. It's sound if it has none. An arbitrator sees flawed evidence too, and may weigh it.
+
+| Kind | Dated | Address |
+|-|-|-|
+| `shipment`, `delivery_confirmation`, `signed_receipt`, `carrier_statement` | at or after the order | shipping |
+| `card_statement` | at or after the order | billing |
+| `usage_log`, `correspondence` | at or after the order | either, or none |
+| `address_verification` | within 24 hours of the order | billing |
+| `cardholder_authentication`, `invoice` | within 24 hours of the order | either, or none |
+| `prior_purchase` | before the order | billing |
+| `separate_order`, `lost_card_report`, `police_report` | any time | either, or none |
+
+## What's proved, and what's tested
+Proved, taking the store and sign-in libraries on trust:
+- A dispute's conceded, won, lost and open parts always sum to the disputed amount.
+- Money that was refunded or already disputed can't be disputed again. An order's refunds and its
+  conceded, won and open money never come to more than its amount.
+- A ruling on the evidence goes to the one side whose sound evidence completes a combination. Sound
+  evidence never names an address that isn't the order's, or a time that was still to come, and a
+  sound parcel went to the shipping address, no earlier than the order. Whether two spellings are
+  the same address, and the rest of the table above, are only tested.
+- A ruling records just the kinds that each side's combinations lacked, or none if one was complete.
+- An order's facts and a dispute's policy never change, and a closed dispute doesn't change at all.
+- Only the customer opens, rebuts or withdraws a dispute, only the merchant concedes or contests it,
+  and only an arbitrator who isn't a party makes an award. Only an administrator sets a policy, and
+  only one who isn't a party records an order or a refund.
+
+The rules about stored rows in src/state.stet are also checked on every write.
+
+Only tested: who can see what, that requests and replies carry the right values, that a dispute
+starts with its complaint's policy, the length of a turn and the job that ends it, and that races,
+crashes and retries lose nothing and repeat nothing.
+
+Not checked at all: whether a piece of evidence is genuine. The service takes its kind, date and
+address as the party gave them.
