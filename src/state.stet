@@ -73,7 +73,9 @@ pub State is saved_state.Stored {
     recorded_by_processor = orders.all_changes(before.orders, (_, old_order, new_order) => {
       order = new_order else return true
       if old_order is some(was) and was.refunds == order.refunds { return true }
-      tx.role >= Role.admin.rank and not order.purchase.has_party(tx.user_id)
+      tx.role >= Role.admin.rank
+        and tx.user_id != order.purchase.customer
+        and tx.user_id != order.purchase.merchant
     })
 
     kept_recorded_by_processor =
@@ -141,7 +143,7 @@ pub State is saved_state.Stored {
     kept_terms_are_fixed = tx.keeps_rule("a dispute's terms never change", terms_are_fixed)
     proved require kept_terms_are_fixed
 
-    rulings_are_final = disputes.all_old_rows(before.disputes, dispute => dispute.ruling() is none)
+    rulings_are_final = disputes.all_old_rows(before.disputes, was => was.stage is not :closed(_))
     kept_rulings_are_final = tx.keeps_rule("a ruling is final", rulings_are_final)
     proved require kept_rulings_are_final
 
@@ -178,8 +180,12 @@ fn is_made_by_right_party(was: Dispute, dispute: Dispute, tx: Tx) -> Bool {
 
   if dispute.stage == was.stage { return true }
 
-  may_end_turn = was.stage is :awaiting(side, deadline)
-    and (tx.user_id == was.purchase.party(side) or tx.now >= deadline)
+  may_end_turn = match was.stage {
+    :awaiting(:customer, deadline) => is_customer or tx.now >= deadline
+    :awaiting(:merchant, deadline) => is_merchant or tx.now >= deadline
+    :in_arbitration | :closed(_) => false
+  }
+
   :closed(ruling) = dispute.stage else return may_end_turn
   match ruling.basis {
     :conceded => is_merchant
