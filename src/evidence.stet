@@ -87,25 +87,25 @@ fn address_flaw(place: Place, named: Address?, purchase: Purchase) -> Flaw? {
 
 // ## Terms for the claims
 
-// Whether the evidence agrees with the order.
+// Whether the evidence agrees with the order. This follows README.md, and doesn't read the columns
+// of `Kind`, so that a slip in one of them fails the proof.
 pub spec fn is_sound(evidence: Evidence, purchase: Purchase, submitted_at: Moment) -> Bool {
   delay = evidence.at - purchase.placed_at
-  date_fits = match evidence.kind.timing {
-    :after_order => delay >= 0s
-    :with_order => -24h <= delay <= 24h
-    :before_order => delay < 0s
-    :any_time => true
+  names_shipping = names(evidence, purchase.shipping_address)
+  names_billing = names(evidence, purchase.billing_address)
+  names_either_or_none = names_shipping or names_billing or evidence.address is none
+  fits_order = match evidence.kind {
+    :shipment | :delivery_confirmation | :signed_receipt | :carrier_statement =>
+      delay >= 0s and names_shipping
+    :card_statement => delay >= 0s and names_billing
+    :usage_log | :correspondence => delay >= 0s and names_either_or_none
+    :address_verification => -24h <= delay <= 24h and names_billing
+    :cardholder_authentication | :invoice => -24h <= delay <= 24h and names_either_or_none
+    :prior_purchase => delay < 0s and names_billing
+    :separate_order | :lost_card_report | :police_report => names_either_or_none
   }
 
-  address_fits = match evidence.kind.place {
-    :shipping => names(evidence, purchase.shipping_address)
-    :billing => names(evidence, purchase.billing_address)
-    :optional => evidence.address is none
-      or names(evidence, purchase.shipping_address)
-      or names(evidence, purchase.billing_address)
-  }
-
-  date_fits and address_fits and evidence.at <= submitted_at
+  fits_order and evidence.at <= submitted_at
 }
 
 spec fn names(evidence: Evidence, wanted: Address?) -> Bool {

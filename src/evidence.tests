@@ -47,3 +47,59 @@ test "an order that had nothing to ship can't have been delivered" {
 test "every flaw is reported" {
   expect flaws_of(:address_verification, 300h) == [:too_late, :dated_in_future, :address_missing]
 }
+
+// The flaws that a kind gets at each of these dates: long before the order, just over a day before,
+// a day before, just before, with it, a day after, just over a day after, and long after.
+const delays = [-9_000h, -24h - 1ms, -24h, -1ms, 0s, 24h, 24h + 1ms, 240h]
+
+fn date_flaws_in_readme(dated: Str) -> List<Flaw?> {
+  (early, late): (Flaw?, Flaw?) = (:too_early, :too_late)
+  match dated {
+    "at or after" => [early, early, early, early, none, none, none, none]
+    "within 24 hours" => [early, early, none, none, none, none, late, late]
+    "before" => [none, none, none, none, late, late, late, late]
+    "any time" => [none, none, none, none, none, none, none, none]
+    else => panic("README.md has no such date")
+  }
+}
+
+// The flaws that it gets for the shipping address, the billing address, a stranger's and none.
+fn address_flaws_in_readme(place: Str) -> List<Flaw?> {
+  (wrong, missing): (Flaw?, Flaw?) = (:wrong_address, :address_missing)
+  match place {
+    "shipping" => [none, wrong, wrong, missing]
+    "billing" => [wrong, none, wrong, missing]
+    "either, or none" => [none, none, wrong, none]
+    else => panic("README.md has no such address")
+  }
+}
+
+// A new kind won't compile until it has a row.
+table row_in_readme(kind: Kind) -> (Str, Str) {
+  :shipment                  => ("at or after", "shipping")
+  :delivery_confirmation     => ("at or after", "shipping")
+  :signed_receipt            => ("at or after", "shipping")
+  :carrier_statement         => ("at or after", "shipping")
+  :card_statement            => ("at or after", "billing")
+  :usage_log                 => ("at or after", "either, or none")
+  :correspondence            => ("at or after", "either, or none")
+  :address_verification      => ("within 24 hours", "billing")
+  :cardholder_authentication => ("within 24 hours", "either, or none")
+  :invoice                   => ("within 24 hours", "either, or none")
+  :prior_purchase            => ("before", "billing")
+  :separate_order            => ("any time", "either, or none")
+  :lost_card_report          => ("any time", "either, or none")
+  :police_report             => ("any time", "either, or none")
+}
+
+test "each kind gets just the flaws that README.md gives it, for every date and address" {
+  kind = each(Kind.all)
+  (dated, place) = row_in_readme(kind)
+  addresses: List<Address?> = [office(), home(), Address { ..home(), street: "2 Elm St" }, none]
+  for i, delay in delays {
+    for j, address in addresses {
+      expected = [date_flaws_in_readme(dated)[i], address_flaws_in_readme(place)[j]]
+      expect flaws_of(kind, delay, address) == expected.filter_map(flaw => flaw)
+    }
+  }
+}
