@@ -15,6 +15,8 @@ pub Address is Json
 // This ignores case, spacing, commas and periods. It doesn't guess that "St" is "Street", since a
 // wrong guess could decide a case, and an arbitrator can still weigh what doesn't match.
 pub fn Address.is_same_place(self, other: Address) -> Bool {
+  claim result == is_same_address(self, other)
+
   @country == other.country
     and code_key(@postal_code) == code_key(other.postal_code)
     and line_key(@city) == line_key(other.city)
@@ -27,3 +29,21 @@ fn line_key(line: Str) -> Text {
 }
 
 fn code_key(code: Str) -> Text { line_key(code).replace(" ", "").replace("-", "") }
+
+// ## Terms for the claims
+
+// These call none of the code above, so a slip there can't change what the claims about evidence
+// mean. address.tests checks the matching without the library's functions for text.
+pub spec fn is_same_address(a: Address, b: Address) -> Bool {
+  a.country == b.country
+    and plain_words(a.street) == plain_words(b.street)
+    and plain_words(a.city) == plain_words(b.city)
+    and plain_code(a.postal_code) == plain_code(b.postal_code)
+}
+
+// The words in lower case, with one space between them. A comma or a period ends a word.
+spec fn plain_words(line: Str) -> Text {
+  unicode.words(unicode.name_key(line.replace(",", " ").replace(".", " "))).join(" ")
+}
+
+spec fn plain_code(code: Str) -> Text { plain_words(code).replace(" ", "").replace("-", "") }

@@ -22,3 +22,111 @@ test "a difference in any part is another place" {
 test "any address is the same place as itself" (address: Address) {
   expect address.is_same_place(address)
 }
+
+// ## Against a slow model
+
+// What an address is typed with. Some of these differ only as a careless comparison would miss.
+table Stroke  | typed: Str | reads_as: Str {
+  zero        | "0"        | "0"
+  one         | "1"        | "1"
+  two         | "2"        | "2"
+  small_e     | "e"        | "e"
+  capital_e   | "E"        | "e"
+  small_acute | "\u{e9}"   | "\u{e9}"
+  split_acute | "E\u{301}" | "\u{e9}"
+  east        | "\u{6771}" | "\u{6771}"
+  west        | "\u{897f}" | "\u{897f}"
+  hyphen      | "-"        | "-"
+  slash       | "/"        | "/"
+  hash        | "#"        | "#"
+  space       | " "        | " "
+  hard_space  | "\u{a0}"   | " "
+  comma       | ","        | " "
+  period      | "."        | " "
+}
+
+type Field = street | city | postal_code
+
+// The words that a person would read. A postal code is one word, and its hyphens don't count.
+fn read_out(field: Field, strokes: [Stroke]) -> List<Text> {
+  var words: List<Text> = [""]
+  for stroke in strokes {
+    if field == :postal_code and stroke.reads_as is " " | "-" { continue }
+    if stroke.reads_as == " " { words.push("") } else { words[words.size - 1].add(stroke.reads_as) }
+  }
+
+  words.filter(word => not word.is_empty())
+}
+
+fn home_with(field: Field, text: Str) -> Address {
+  match field {
+    :street => on(text)
+    :city => Address { ..home(), city: text }
+    :postal_code => at_code(text)
+  }
+}
+
+// Both begin with a 1, since a line can't be blank.
+fn expect_model_agrees(field: Field, first: [Stroke], second: [Stroke]) {
+  (a, b) = ([Stroke.one] + first, [Stroke.one] + second)
+  address_of_a = home_with(field, a.map(stroke => stroke.typed).join(""))
+  address_of_b = home_with(field, b.map(stroke => stroke.typed).join(""))
+  expect address_of_a.is_same_place(address_of_b) == (read_out(field, a) == read_out(field, b))
+}
+
+type Strokes = List<Stroke> where it.size <= 5  // so that any of them fits in a postal code
+
+// Two random addresses are nearly always far apart, so this tries each one's near misses.
+test "a stroke that's added, replaced or moved matters just when the model says so" (
+  strokes: Strokes,
+) {
+  for field in Field.all {
+    for at in 0..=strokes.size {
+      for stroke in Stroke.all {
+        expect_model_agrees(field, strokes, strokes[..at] + [stroke] + strokes[at..])
+        if at < strokes.size {
+          expect_model_agrees(field, strokes, strokes[..at] + [stroke] + strokes[at + 1..])
+        }
+      }
+
+      expect_model_agrees(field, strokes, strokes[at..] + strokes[..at])
+    }
+  }
+}
+
+test "no two letters or digits are taken for each other" {
+  field = each(Field.all)
+  symbols = "0123456789abcdefghijklmnopqrstuvwxyz".char_list()
+  for a in symbols {
+    for b in symbols {
+      expect home_with(field, "1{a}").is_same_place(home_with(field, "1{b}")) == (a == b)
+    }
+  }
+}
+
+test "every position counts, even in the longest address" {
+  (field, size) = each((Field.street, 200), (Field.city, 200), (Field.postal_code, 20))
+  longest = home_with(field, "7".repeat(size))
+  for at in 0..size {
+    changed = "7".repeat(at) + "8" + "7".repeat(size - at - 1)
+    expect not longest.is_same_place(home_with(field, changed))
+    expect not longest.is_same_place(home_with(field, "7".repeat(max(at, 1))))
+  }
+}
+
+test "neighbors, abbreviations and fields that run together are other places" {
+  (a, b) = each(
+    ("1 Elm St", "1 Elm Street"),
+    ("P.O. Box 5", "PO Box 5"),
+    ("1 Elm St", "1 Elm Ave"),
+    ("1 N Elm St", "1 S Elm St"),
+    ("1 Elm St Apt 4", "4 Elm St Apt 1"),
+    ("11 Elm St", "1 1 Elm St"),
+    ("1 Elm St Apt 1", "1 Elm St Apt"),
+    ("1.5 Elm St", "15 Elm St"),
+  )
+
+  expect not on(a).is_same_place(on(b)) and not on(b).is_same_place(on(a))
+  expect not at_code("62701").is_same_place(at_code("62701-1234"))
+  expect not home().is_same_place(Address { ..home(), street: "1 Elm", city: "St Springfield" })
+}

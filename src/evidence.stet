@@ -1,6 +1,6 @@
 // The kinds of evidence, and how each is checked against the order.
 import json { Json }
-import ./address { Address }
+import ./address { Address, is_same_address }
 import ./order { Purchase }
 
 // When a kind of evidence has to be dated.
@@ -109,5 +109,5 @@ pub spec fn is_sound(evidence: Evidence, purchase: Purchase, submitted_at: Momen
 }
 
 spec fn names(evidence: Evidence, wanted: Address?) -> Bool {
-  evidence.address is some(named) and wanted is some(place) and named.is_same_place(place)
+  evidence.address is some(named) and wanted is some(place) and is_same_address(named, place)
 }
