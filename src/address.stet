@@ -35,6 +35,7 @@ fn code_key(code: Str) -> Text { line_key(code).replace(" ", "").replace("-", ""
 // These call none of the code above, so a slip there can't change what the claims about evidence
 // mean. address.tests checks the matching without the library's functions for text.
 pub spec fn is_same_address(a: Address, b: Address) -> Bool {
+  opaque
   a.country == b.country
     and plain_words(a.street) == plain_words(b.street)
     and plain_words(a.city) == plain_words(b.city)

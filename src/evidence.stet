@@ -90,6 +90,7 @@ fn address_flaw(place: Place, named: Address?, purchase: Purchase) -> Flaw? {
 // Whether the evidence agrees with the order. This follows README.md, and doesn't read the columns
 // of `Kind`, so that a slip in one of them fails the proof.
 pub spec fn is_sound(evidence: Evidence, purchase: Purchase, submitted_at: Moment) -> Bool {
+  opaque
   delay = evidence.at - purchase.placed_at
   names_shipping = names(evidence, purchase.shipping_address)
   names_billing = names(evidence, purchase.billing_address)

@@ -1,7 +1,7 @@
 import json
 import server/scenarios
 import ./samples
-import ./scenes { new_cast, with_server }
+import ./scenes { filing, new_cast, with_server }
 
 test "an administrator defines each complaint's policy, and any member reads it" with scenarios {
   with_server(() => {
@@ -38,5 +38,21 @@ test "a dispute keeps the policy under which it was opened" with scenarios {
     expect cast.admin.put("/policies/not_received", `{"merchant":[],"customer":[]}`).status() == 200
     expect cast.customer.get(earlier).json_at("policy") == json.encode(samples.policy())
     expect cast.try_to_dispute(100).int_at("policy.merchant.size") == 0
+  })
+}
+
+test "a dispute starts with the policy of its own complaint" with scenarios {
+  with_server(() => {
+    cast = new_cast()
+    for complaint in Complaint.all {
+      policy = Policy { ..samples.policy(), days_to_respond: Int(complaint) + 1 }
+      expect cast.admin.put("/policies/{complaint.name}", json.encode(policy)).status() == 200
+    }
+
+    for complaint in Complaint.all {
+      opened = cast.customer.post("/orders/{cast.order}/disputes", filing(100, complaint.name))
+      expect opened.text_at("complaint") == complaint.name
+      expect opened.int_at("policy.days_to_respond") == Int(complaint) + 1
+    }
   })
 }

@@ -135,6 +135,26 @@ pub State is saved_state.Stored {
       tx.keeps_rule("only an order's customer disputes it", opened_by_customer)
     proved require kept_opened_by_customer
 
+    has_own_policy = disputes.all_changes(before.disputes, (_, old_dispute, new_dispute) => {
+      if old_dispute is not none { return true }
+      dispute = new_dispute else return true
+      is_policy_in_force(dispute.policy, before.policies.get(dispute.filing.complaint.name))
+    })
+
+    kept_has_own_policy =
+      tx.keeps_rule("a dispute starts with its complaint's policy", has_own_policy)
+    proved require kept_has_own_policy
+
+    starts_undecided = disputes.all_changes(before.disputes, (_, old_dispute, new_dispute) => {
+      if old_dispute is not none { return true }
+      dispute = new_dispute else return true
+      is_untouched(dispute)
+    })
+
+    kept_starts_undecided =
+      tx.keeps_rule("a dispute starts all open, on the merchant's turn", starts_undecided)
+    proved require kept_starts_undecided
+
     terms_are_fixed = disputes.all_changes(before.disputes, (_, old_dispute, new_dispute) => {
       was = old_dispute else return true
       new_dispute is some(dispute) and has_same_terms(was, dispute)
@@ -156,6 +176,20 @@ pub State is saved_state.Stored {
     kept_own_sides_only = tx.keeps_rule("nobody acts for another side", own_sides_only)
     proved require kept_own_sides_only
   }
+}
+
+// This doesn't call `State.policy`, or a slip there would change the rule along with the routes.
+fn is_policy_in_force(policy: Policy, defined: Policy?) -> Bool {
+  if defined is some(in_force) { return policy == in_force }
+  policy.merchant.is_empty() and policy.customer.is_empty() and policy.days_to_respond == 30
+}
+
+fn is_untouched(dispute: Dispute) -> Bool {
+  dispute.parts.open == dispute.parts.disputed
+    and dispute.stage is :awaiting(:merchant, _)
+    and dispute.contest is none
+    and dispute.rebuttal is none
+    and not dispute.was_referred
 }
 
 fn has_same_terms(was: Dispute, dispute: Dispute) -> Bool {
@@ -202,6 +236,11 @@ fn is_in_time(was: Dispute, side: Side, tx: Tx) -> Bool {
 // ## Changing rows
 
 pub fn State.set_policy(edit self, tx: Tx, complaint: Complaint, take policy: Policy) {
+  // An administrator's policy is saved for that complaint, and for no other.
+  claim succeeds == (tx.role >= Role.admin.rank)
+  claim if succeeds { @policies.row(complaint.name) == old policy }
+  claim @policies.differs_only_at(old @policies, complaint.name)
+
   writer_for(tx).check_has_role(:admin)
   @policies.put(complaint.name, policy)
 }

@@ -21,6 +21,7 @@ fn put_order(edit state: State, take purchase: Purchase = samples.purchase()) {
 
 fn with_order() -> State {
   var state = State {}
+  put_policy(edit state)
   put_order(edit state)
   state
 }
@@ -75,6 +76,39 @@ test "only an order's customer disputes it" {
   expect broken_rule(with_order(), "boss", :admin, state => put_dispute(edit state)) == rule
   forged = samples.dispute(100, samples.purchase(customer: "bo"))
   expect broken_rule(with_order(), "bo", :member, state => put_dispute(edit state, forged)) == rule
+}
+
+test "a dispute starts with its complaint's policy" {
+  rule = "a dispute starts with its complaint's policy"
+  (sample, undefined) = (samples.policy(), Policy.undefined())
+  cases: List<(Complaint, Policy, Str)> = [
+    (:not_received, sample, ""),
+    (:not_received, undefined, rule),
+    (:not_received, Policy { merchant: sample.customer, customer: sample.merchant }, rule),
+    (:not_received, Policy { ..sample, days_to_respond: 1 }, rule),
+    (:unauthorized, undefined, ""),
+    (:unauthorized, sample, rule),
+    (:unauthorized, Policy { ..undefined, days_to_respond: 1 }, rule),
+  ]
+
+  for (complaint, policy, broken) in cases {
+    filing = Filing { ..samples.dispute().filing, complaint }
+    case = Dispute("order", samples.purchase(), policy, filing, 100)
+    expect broken_rule(with_order(), "ann", :member, state => put_dispute(edit state, case))
+      == broken
+  }
+}
+
+test "a dispute starts all open, on the merchant's turn" {
+  var case = samples.dispute()
+  match each(0..3) {
+    0 => case.concede(1, case.filing.at)
+    1 => case.add_contest(samples.submission([]))
+    else => case.expire(case.filing.at + 720h)
+  }
+
+  expect broken_rule(with_order(), "ann", :member, state => put_dispute(edit state, case))
+    == "a dispute starts all open, on the merchant's turn"
 }
 
 test "an order's disputed total is the sum of its disputes" {
