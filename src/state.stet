@@ -175,6 +175,29 @@ pub State is saved_state.Stored {
 
     kept_own_sides_only = tx.keeps_rule("nobody acts for another side", own_sides_only)
     proved require kept_own_sides_only
+
+    // A submission's time decides which of its evidence is `dated_in_future`.
+    times_are_true = disputes.all_changes(before.disputes, (_, old_dispute, new_dispute) => {
+      dispute = new_dispute else return true
+      was = old_dispute else return dispute.filing.at == tx.now
+      has_true_times(was, dispute, tx.now)
+    })
+
+    kept_times_are_true = tx.keeps_rule("each step is dated when it's saved", times_are_true)
+    proved require kept_times_are_true
+
+    turns_are_whole = disputes.all_changes(before.disputes, (_, old_dispute, new_dispute) => {
+      dispute = new_dispute else return true
+      :awaiting(side, deadline) = dispute.stage else return true
+      if old_dispute is some(was) and was.stage is :awaiting(awaited, due) and awaited == side {
+        return deadline == due
+      }
+
+      deadline == tx.now + 24h * dispute.policy.days_to_respond
+    })
+
+    kept_turns_are_whole = tx.keeps_rule("a turn lasts as long as its policy says", turns_are_whole)
+    proved require kept_turns_are_whole
   }
 }
 
@@ -231,6 +254,12 @@ fn is_made_by_right_party(was: Dispute, dispute: Dispute, tx: Tx) -> Bool {
 
 fn is_in_time(was: Dispute, side: Side, tx: Tx) -> Bool {
   was.stage is :awaiting(awaited, deadline) and awaited == side and tx.now < deadline
+}
+
+fn has_true_times(was: Dispute, dispute: Dispute, now: Moment) -> Bool {
+  (dispute.contest == was.contest or dispute.contest?.at == now)
+    and (dispute.rebuttal == was.rebuttal or dispute.rebuttal?.at == now)
+    and (dispute.stage is not :closed(_) or dispute.ruling()?.at == now)
 }
 
 // ## Changing rows

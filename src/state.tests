@@ -1,6 +1,10 @@
 // These tests break each rule in `State.rules` on purpose. The routes never do, so nothing else
 // would notice if a rule were weakened or removed.
+import ./dispute { Forgery, forged }
 import ./samples
+
+// When the sample dispute is opened. Unless a test says otherwise, each edit is made then too.
+fn opened_at() -> Moment { samples.dispute().filing.at }
 
 // Returns the name of the rule that this edit breaks, or "" if it's allowed.
 fn broken_rule(
@@ -8,8 +12,9 @@ fn broken_rule(
   user_id: Str,
   role: Role,
   make_edit: fn(edit State) fails error.Error,
+  now: Moment = opened_at(),
 ) -> Text {
-  var after = copy before, tx = saved_state.fake_tx(user_id, samples.placed_at(), role.rank)
+  var after = copy before, tx = saved_state.fake_tx(user_id, now, role.rank)
   make_edit(edit after)
   saved_state.run_rules(before, after, edit tx)
   if tx.broken_rule is some(rule) { "{rule.text()}" } else { "" }
@@ -74,8 +79,8 @@ test "only an order's customer disputes it" {
   rule = "only an order's customer disputes it"
   expect broken_rule(with_order(), "ann", :member, state => put_dispute(edit state)) == ""
   expect broken_rule(with_order(), "boss", :admin, state => put_dispute(edit state)) == rule
-  forged = samples.dispute(100, samples.purchase(customer: "bo"))
-  expect broken_rule(with_order(), "bo", :member, state => put_dispute(edit state, forged)) == rule
+  theirs = samples.dispute(100, samples.purchase(customer: "bo"))
+  expect broken_rule(with_order(), "bo", :member, state => put_dispute(edit state, theirs)) == rule
 }
 
 test "a dispute starts with its complaint's policy" {
@@ -182,11 +187,11 @@ test "only an administrator sets a policy" {
 }
 
 fn contest(edit state: State) {
-  force(edit state, case => case.add_contest(samples.submission([])))
+  force(edit state, case => case.add_contest(samples.submission([], opened_at())))
 }
 
 fn rebut(edit state: State) {
-  force(edit state, case => case.add_rebuttal(samples.submission([])))
+  force(edit state, case => case.add_rebuttal(samples.submission([], opened_at())))
 }
 
 test "only the merchant contests, and only the customer rebuts" {
@@ -236,4 +241,39 @@ test "a submission can't be replaced once its turn is over" {
   replaced.add_contest(samples.submission([samples.sound(:signed_receipt)]))
   expect broken_rule(contested, "shop", :member, state => state.disputes.put("dispute", replaced))
     == "nobody acts for another side"
+}
+
+test "each step is dated when it's saved" {
+  rule = "each step is dated when it's saved"
+  now = opened_at() + each(-1ms, 1ms)
+  expect broken_rule(with_order(), "ann", :member, state => put_dispute(edit state), now) == rule
+
+  var state = with_dispute()
+  expect broken_rule(state, "ann", :member, withdraw, now) == rule
+  expect broken_rule(state, "shop", :member, contest, now) == rule
+  contest(edit state)
+  expect broken_rule(state, "ann", :member, rebut, now) == rule
+}
+
+// Replaces the stored dispute with one that no method of Dispute would make.
+fn forge(edit state: State, change: fn(edit Forgery)) {
+  force(edit state, case => case = forged(case, change))
+}
+
+test "a turn lasts as long as its policy says" {
+  rule = "a turn lasts as long as its policy says"
+  deadline = opened_at() + 720h + each(-1ms, 1ms)
+  expect broken_rule(with_order(), "ann", :member, state => {
+    put_dispute(edit state)
+    forge(edit state, case => case.stage = :awaiting(:merchant, deadline))
+  }) == rule
+
+  expect broken_rule(with_dispute(), "shop", :member, state => {
+    forge(edit state, case => case.stage = :awaiting(:merchant, deadline))
+  }) == rule
+
+  expect broken_rule(with_dispute(), "shop", :member, state => {
+    contest(edit state)
+    forge(edit state, case => case.stage = :awaiting(:customer, deadline))
+  }) == rule
 }
