@@ -8,6 +8,7 @@ import server/jobs
 import server/saved_state { Tx }
 import server/store
 import ./dispute { Award, Dispute, Filing }
+import ./judging
 import ./money { Amount }
 import ./order { max_disputes, Side, Order, Purchase, Refund }
 import ./paging { Wanted }
@@ -198,6 +199,24 @@ pub State is saved_state.Stored {
 
     kept_turns_are_whole = tx.keeps_rule("a turn lasts as long as its policy says", turns_are_whole)
     proved require kept_turns_are_whole
+
+    evidence_decides = disputes.all_changes(before.disputes, (_, old_dispute, new_dispute) => {
+      was = old_dispute else return true
+      dispute = new_dispute else return true
+      follows_saved_evidence(was, dispute)
+    })
+
+    kept_evidence_decides =
+      tx.keeps_rule("a ruling or a referral follows the saved evidence", evidence_decides)
+    proved require kept_evidence_decides
+
+    lacks_are_listed = disputes.all_changes(before.disputes, (_, _, new_dispute) => {
+      dispute = new_dispute else return true
+      lists_what_each_lacked(dispute)
+    })
+
+    kept_lacks_are_listed = tx.keeps_rule("a ruling lists what each side lacked", lacks_are_listed)
+    proved require kept_lacks_are_listed
   }
 }
 
@@ -260,6 +279,28 @@ fn has_true_times(was: Dispute, dispute: Dispute, now: Moment) -> Bool {
   (dispute.contest == was.contest or dispute.contest?.at == now)
     and (dispute.rebuttal == was.rebuttal or dispute.rebuttal?.at == now)
     and (dispute.stage is not :closed(_) or dispute.ruling()?.at == now)
+}
+
+// The claim on `makes_case` says that only sound evidence counts.
+fn follows_saved_evidence(was: Dispute, dispute: Dispute) -> Bool {
+  is_referral = dispute.stage == :in_arbitration and was.stage != :in_arbitration
+  is_on_evidence = dispute.stage is :closed(ruling) and ruling.basis == :evidence
+  if not is_referral and not is_on_evidence { return true }
+
+  for_customer = judging.makes_case(dispute.rebuttal, dispute.policy.customer, dispute.purchase)
+  for_merchant = judging.makes_case(dispute.contest, dispute.policy.merchant, dispute.purchase)
+  match (for_customer, for_merchant) {
+    (true, false) => is_on_evidence and dispute.parts.won == was.parts.won + was.parts.open
+    (false, true) => is_on_evidence and dispute.parts.lost == was.parts.lost + was.parts.open
+    (true, true) | (false, false) => is_referral
+  }
+}
+
+fn lists_what_each_lacked(dispute: Dispute) -> Bool {
+  Dispute { stage, contest, rebuttal, policy, purchase, .. } = dispute
+  :closed(ruling) = stage else return true
+  ruling.customer_lacked == judging.shortfalls(rebuttal, policy.customer, purchase)
+    and ruling.merchant_lacked == judging.shortfalls(contest, policy.merchant, purchase)
 }
 
 // ## Changing rows

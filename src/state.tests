@@ -1,6 +1,9 @@
 // These tests break each rule in `State.rules` on purpose. The routes never do, so nothing else
 // would notice if a rule were weakened or removed.
-import ./dispute { Forgery, forged }
+import ./dispute { Basis, Forgery, Ruling, forged }
+import ./evidence { Evidence, Kind }
+import ./judging { Submission }
+import ./money { AmountOrZero }
 import ./samples
 
 // When the sample dispute is opened. Unless a test says otherwise, each edit is made then too.
@@ -276,4 +279,79 @@ test "a turn lasts as long as its policy says" {
     contest(edit state)
     forge(edit state, case => case.stage = :awaiting(:customer, deadline))
   }) == rule
+}
+
+// Closes the stored dispute, whatever its stage and its evidence. The ruling's lists are true.
+fn impose(edit state: State, basis: Basis, to_customer: AmountOrZero) {
+  (policy, purchase) = (samples.policy(), samples.purchase())
+  forge(edit state, case => {
+    case.parts.settle(to_customer)
+    case.stage = :closed(Ruling {
+      basis,
+      at: opened_at(),
+      customer_lacked: judging.shortfalls(case.rebuttal, policy.customer, purchase),
+      merchant_lacked: judging.shortfalls(case.contest, policy.merchant, purchase),
+    })
+  })
+}
+
+fn refer(edit state: State) {
+  forge(edit state, case => {
+    case.stage = :in_arbitration
+    case.was_referred = true
+  })
+}
+
+// What a side offers for the one kind that would make its case.
+type Offer = sound | misaddressed | postdated | absent
+
+fn Offer.submission(self, kind: Kind) -> Submission {
+  evidence: List<Evidence> = match self {
+    :sound => [samples.sound(kind)]
+    :misaddressed => [samples.misaddressed(kind)]
+    :postdated => [Evidence { ..samples.sound(kind), at: opened_at() + 1ms }]
+    :absent => []
+  }
+
+  samples.submission(evidence, opened_at())
+}
+
+test "a ruling or a referral follows the saved evidence" {
+  (merchants, customers) = (each(Offer.all), each(Offer.all))
+  var contested = with_dispute()
+  force(edit contested, case => case.add_contest(merchants.submission(:signed_receipt)))
+
+  // Each outcome is what the customer wins, or none for a referral.
+  outcomes: List<AmountOrZero?> = [0, 1, 5_999, 6_000, none]
+  deserved: AmountOrZero? = match (merchants, customers) {
+    (:sound, :sound) => none
+    (:sound, _) => 0
+    (_, :sound) => 6_000
+    else => none
+  }
+
+  for outcome in outcomes {
+    rule = broken_rule(contested, "ann", :member, state => {
+      forge(edit state, case => case.rebuttal = customers.submission(:carrier_statement))
+      if outcome is some(won) { impose(edit state, :evidence, won) } else { refer(edit state) }
+    })
+
+    expect rule
+      == if outcome == deserved { "" } else { "a ruling or a referral follows the saved evidence" }
+  }
+}
+
+test "a ruling lists what each side lacked" {
+  side = each(Side.all)
+  rule = broken_rule(with_dispute(), "ann", :member, state => {
+    withdraw(edit state)
+    forge(edit state, case => if edit case.stage is :closed(ruling) {
+      match side {
+        :customer => ruling.customer_lacked.clear()
+        :merchant => ruling.merchant_lacked[0].missing.truncate(1)
+      }
+    })
+  })
+
+  expect rule == "a ruling lists what each side lacked"
 }
