@@ -217,6 +217,36 @@ pub State is saved_state.Stored {
 
     kept_lacks_are_listed = tx.keeps_rule("a ruling lists what each side lacked", lacks_are_listed)
     proved require kept_lacks_are_listed
+
+    stages_in_order = disputes.all_changes(before.disputes, (_, old_dispute, new_dispute) => {
+      was = old_dispute else return true
+      dispute = new_dispute else return true
+      is_next_stage(was, dispute, tx.now)
+    })
+
+    kept_stages_in_order = tx.keeps_rule("no turn is skipped or repeated", stages_in_order)
+    proved require kept_stages_in_order
+
+    // `was_referred` is what lets arbitrators read a case.
+    referrals_are_marked = disputes.all_changes(before.disputes, (_, old_dispute, new_dispute) => {
+      was = old_dispute else return true
+      dispute = new_dispute else return true
+      dispute.was_referred == (was.was_referred or is_referral(was, dispute))
+    })
+
+    kept_referrals_are_marked =
+      tx.keeps_rule("only a referral opens a case to arbitrators", referrals_are_marked)
+    proved require kept_referrals_are_marked
+
+    money_follows_ruling = disputes.all_changes(before.disputes, (_, old_dispute, new_dispute) => {
+      was = old_dispute else return true
+      dispute = new_dispute else return true
+      pays_as_ruled(was, dispute)
+    })
+
+    kept_money_follows_ruling =
+      tx.keeps_rule("money goes where it was conceded or ruled to", money_follows_ruling)
+    proved require kept_money_follows_ruling
   }
 }
 
@@ -267,7 +297,10 @@ fn is_made_by_right_party(was: Dispute, dispute: Dispute, tx: Tx) -> Bool {
     :conceded => is_merchant
     :withdrawn => is_customer
     :unanswered | :evidence => may_end_turn
-    :arbitration(_) => tx.role >= Role.arbitrator.rank and not is_customer and not is_merchant
+    :arbitration(award) => award.arbitrator == tx.user_id
+      and tx.role >= Role.arbitrator.rank
+      and not is_customer
+      and not is_merchant
   }
 }
 
@@ -281,18 +314,21 @@ fn has_true_times(was: Dispute, dispute: Dispute, now: Moment) -> Bool {
     and (dispute.stage is not :closed(_) or dispute.ruling()?.at == now)
 }
 
+fn is_referral(was: Dispute, dispute: Dispute) -> Bool {
+  was.stage != :in_arbitration and dispute.stage == :in_arbitration
+}
+
 // The claim on `makes_case` says that only sound evidence counts.
 fn follows_saved_evidence(was: Dispute, dispute: Dispute) -> Bool {
-  is_referral = dispute.stage == :in_arbitration and was.stage != :in_arbitration
   is_on_evidence = dispute.stage is :closed(ruling) and ruling.basis == :evidence
-  if not is_referral and not is_on_evidence { return true }
+  if not is_referral(was, dispute) and not is_on_evidence { return true }
 
   for_customer = judging.makes_case(dispute.rebuttal, dispute.policy.customer, dispute.purchase)
   for_merchant = judging.makes_case(dispute.contest, dispute.policy.merchant, dispute.purchase)
   match (for_customer, for_merchant) {
     (true, false) => is_on_evidence and dispute.parts.won == was.parts.won + was.parts.open
     (false, true) => is_on_evidence and dispute.parts.lost == was.parts.lost + was.parts.open
-    (true, true) | (false, false) => is_referral
+    (true, true) | (false, false) => is_referral(was, dispute)
   }
 }
 
@@ -301,6 +337,43 @@ fn lists_what_each_lacked(dispute: Dispute) -> Bool {
   :closed(ruling) = stage else return true
   ruling.customer_lacked == judging.shortfalls(rebuttal, policy.customer, purchase)
     and ruling.merchant_lacked == judging.shortfalls(contest, policy.merchant, purchase)
+}
+
+fn is_next_stage(was: Dispute, dispute: Dispute, now: Moment) -> Bool {
+  if dispute.stage == was.stage {
+    return dispute.contest == was.contest and dispute.rebuttal == was.rebuttal
+  }
+
+  has_run_out = was.stage is :awaiting(_, deadline) and now >= deadline
+  was_merchants_turn = was.stage is :awaiting(:merchant, _)
+  are_both_heard =
+    was.stage is :awaiting(:customer, _) and (dispute.rebuttal is not none or has_run_out)
+  match dispute.stage {
+    :awaiting(:merchant, _) => false
+    :awaiting(:customer, _) => was_merchants_turn and dispute.contest is not none
+    :in_arbitration => are_both_heard
+    :closed(ruling) => match ruling.basis {
+      :conceded | :withdrawn => true
+      :unanswered => was_merchants_turn and has_run_out
+      :evidence => are_both_heard
+      :arbitration(_) => was.stage == :in_arbitration
+    }
+  }
+}
+
+// Parts' own claim says that whatever these three gain comes out of the open part.
+fn pays_as_ruled(was: Dispute, dispute: Dispute) -> Bool {
+  conceded = dispute.parts.conceded - was.parts.conceded
+  won = dispute.parts.won - was.parts.won
+  lost = dispute.parts.lost - was.parts.lost
+  :closed(ruling) = dispute.stage else return conceded >= 0 and won == 0 and lost == 0
+  match ruling.basis {
+    :conceded => won == 0 and lost == 0
+    :withdrawn => conceded == 0 and won == 0
+    :unanswered => conceded == 0 and lost == 0
+    :evidence => conceded == 0
+    :arbitration(award) => conceded == 0 and won == award.won and lost == award.lost
+  }
 }
 
 // ## Changing rows

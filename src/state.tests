@@ -3,7 +3,7 @@
 import ./dispute { Basis, Forgery, Ruling, forged }
 import ./evidence { Evidence, Kind }
 import ./judging { Submission }
-import ./money { AmountOrZero }
+import ./money { AmountOrZero, Parts }
 import ./samples
 
 // When the sample dispute is opened. Unless a test says otherwise, each edit is made then too.
@@ -207,8 +207,8 @@ test "only the merchant contests, and only the customer rebuts" {
   expect broken_rule(state, "shop", :member, rebut) == rule
 }
 
-fn arbitrate(edit state: State) {
-  award = Award {
+fn full_award() -> Award {
+  Award {
     arbitrator: "cy",
     won: 6_000,
     lost: 0,
@@ -216,8 +216,10 @@ fn arbitrate(edit state: State) {
     customer_notes: [],
     merchant_notes: [],
   }
+}
 
-  force(edit state, case => case.arbitrate(award, case.filing.at))
+fn arbitrate(edit state: State) {
+  force(edit state, case => case.arbitrate(full_award(), case.filing.at))
 }
 
 test "only an impartial arbitrator makes an award" {
@@ -227,6 +229,7 @@ test "only an impartial arbitrator makes an award" {
   rebut(edit state)
   expect broken_rule(state, "cy", :arbitrator, arbitrate) == ""
   expect broken_rule(state, "cy", :member, arbitrate) == rule
+  expect broken_rule(state, "di", :arbitrator, arbitrate) == rule  // The award is in Cy's name.
   expect broken_rule(state, each("ann", "shop"), :arbitrator, arbitrate) == rule
 }
 
@@ -354,4 +357,91 @@ test "a ruling lists what each side lacked" {
   })
 
   expect rule == "a ruling lists what each side lacked"
+}
+
+test "no turn is skipped or repeated" {
+  rule = "no turn is skipped or repeated"
+  due = opened_at() + 720h
+  var state = with_dispute()
+  expect broken_rule(state, "shop", :member, refer) == rule
+  expect broken_rule(state, "shop", :member, draft => impose(edit draft, :unanswered, 6_000))
+    == rule
+  expect broken_rule(state, "shop", :member, draft => {
+    forge(edit draft, case => case.stage = :awaiting(:customer, due))
+  }) == rule
+
+  // The merchant submits, and then keeps the turn, or wins before the customer is heard.
+  wins_at_once = each(false, true)
+  expect broken_rule(state, "shop", :member, draft => {
+    forge(edit draft, case => case.contest = Offer.sound.submission(:signed_receipt))
+    if wins_at_once { impose(edit draft, :evidence, 0) }
+  }) == rule
+
+  contest(edit state)
+  expect broken_rule(state, "ann", :member, refer, due - 1ms) == rule
+  expect broken_rule(state, "", :member, refer, due) == ""
+  expect broken_rule(state, "ann", :member, draft => {
+    forge(edit draft, case => case.stage = :awaiting(:merchant, due))
+  }) == rule
+
+  expect broken_rule(state, "cy", :arbitrator, draft => {
+    impose(edit draft, :arbitration(full_award()), 6_000)
+  }) == rule
+}
+
+test "only a referral opens a case to arbitrators" {
+  expect broken_rule(with_dispute(), "shop", :member, state => {
+    forge(edit state, case => case.was_referred = true)
+  }) == "only a referral opens a case to arbitrators"
+}
+
+// Divides all of the sample dispute's money again. What isn't conceded or won is lost.
+fn redivide(edit state: State, conceded: AmountOrZero, won: AmountOrZero) {
+  var parts = Parts(6_000)
+  if conceded > 0 { parts.concede(conceded) }
+  parts.settle(won)
+
+  var order = Order(samples.purchase())
+  order.add_disputed(6_000)
+  order.add_lost(parts.lost)
+  state.orders.put("order", order)
+  expect state.disputes.update("dispute", case => case = forged(case, it => it.parts = parts))
+}
+
+test "money goes where it was conceded or ruled to" {
+  rule = "money goes where it was conceded or ruled to"
+  due = opened_at() + 720h
+  (conceded, won) = each((0, 0), (1, 0), (0, 1), (6_000, 0), (5_999, 1), (0, 5_999), (0, 6_000))
+  rule_for_others = if conceded > 0 { "nobody acts for another side" } else { rule }
+
+  var state = with_dispute()
+  expect broken_rule(state, "shop", :member, draft => {
+    force(edit draft, case => case.concede(6_000, opened_at()))
+    redivide(edit draft, conceded, won)
+  }) == if conceded == 6_000 { "" } else { rule }
+
+  expect broken_rule(state, "ann", :member, draft => {
+    withdraw(edit draft)
+    redivide(edit draft, conceded, won)
+  }) == if conceded + won == 0 { "" } else { rule_for_others }
+
+  expect broken_rule(state, "shop", :member, draft => {
+    force(edit draft, case => case.expire(due))
+    redivide(edit draft, conceded, won)
+  }, due) == if won == 6_000 { "" } else { rule }
+
+  contest(edit state)
+  rebut(edit state)
+  expect broken_rule(state, "cy", :arbitrator, draft => {
+    arbitrate(edit draft)
+    redivide(edit draft, conceded, won)
+  }) == if won == 6_000 { "" } else { rule_for_others }
+}
+
+test "a concession is never taken back" {
+  var conceded = with_dispute()
+  concede(edit conceded)
+  expect broken_rule(conceded, "shop", :member, state => {
+    state.disputes.put("dispute", samples.dispute())
+  }) == "money goes where it was conceded or ruled to"
 }
