@@ -128,6 +128,7 @@ pub fn State.docket<T: Owned>(
 ) -> store.Page<T> {
   viewer.check_has_role(:arbitrator)
   @disputes.all_by(it => it.docket).page(wanted.from, wanted.limit, (id, dispute) => {
-    if dispute.purchase.has_party(viewer.id) { none } else { show(id, dispute) }
+    may_rule = viewer.may_see_dispute(dispute) and not dispute.purchase.has_party(viewer.id)
+    if may_rule { show(id, dispute) } else { none }
   })
 }

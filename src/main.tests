@@ -4,7 +4,7 @@ import json
 import tasks
 import server/access_test { Customer }
 import server/request_search
-import server/scenarios { Reply, anonymous }
+import server/scenarios { Reply, TestClient, anonymous }
 import server/two_worlds
 import ./policy { Combination, Policy }
 import ./samples { misaddressed, sound }
@@ -65,6 +65,33 @@ test "strangers and arbitrators can't tell that a dispute was opened" with scena
     for outsider in outsiders {
       _ = outsider.post("/disputes/{opened.text_at("id")}/rebuttal", scenes.argument([]))
     }
+  })
+}
+
+// Here the secret is a whole case. An arbitrator is an outsider too, unless it's referred.
+test "outsiders can't tell that a case was argued and ruled on" with scenarios {
+  set_time_limit(5m)
+  is_referred = each(false, true)
+  two_worlds.run(with_server, worlds => {
+    (cast, others) = (new_cast("ann"), new_cast("bo"))
+    arbitrator = cast.appoint_arbitrator("cy").client
+    var outsiders: List<TestClient> = [others.customer, others.merchant]
+    if not is_referred { outsiders.push(arbitrator) }
+
+    // The outsiders have a case on each side of the secret one, so their lists have cursors.
+    _ = others.referred_dispute(100)
+    _ = worlds.secretly(owner: cast.customer, outsiders, () => {
+      expect cast.refund(500).status() == 201
+      case = cast.dispute(6_000)
+      expect cast.concede(case, 1_000).status() == 200
+      expect cast.contest(case, [misaddressed(:signed_receipt)]).status() == 200
+      if not is_referred { return cast.rebut(case, [sound(:carrier_statement)]) }
+      expect cast.rebut(case, []).status() == 200
+      send_ruling(arbitrator, case, 2_000, 3_000)
+    })
+
+    _ = others.referred_dispute(200)
+    worlds.also_get(["/disputes?limit=1", "/docket?limit=1", "/orders?limit=1"])
   })
 }
 

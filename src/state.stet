@@ -1,6 +1,6 @@
 // The stored data, and the rules that every change has to follow. The tables are private, so other
 // modules get rows only through access.stet.
-part access
+part access, privacy
 
 import error
 import server/http
