@@ -13,6 +13,10 @@ pub fn forged(original: Dispute, change: fn(edit Forgery)) -> Dispute {
   Dispute { parts, stage, contest, rebuttal, was_referred, .. } = original
   var forgery = Forgery { parts, stage, contest, rebuttal, was_referred }
   change(edit forgery)
+  if (forgery.stage is :closed(_)) != (forgery.parts.open == 0) {
+    panic("not even a bug could break Dispute's own claim")
+  }
+
   Dispute {
     ..original,
     parts: forgery.parts,
