@@ -1,5 +1,6 @@
 import tasks
 import server/scenarios { becomes_true, day, kill, move_clock, start }
+import ./evidence { Evidence }
 import ./policy { Policy }
 import ./samples { misaddressed, sound }
 import ./scenes { argument, filing, new_cast, parts, refusal, with_server }
@@ -113,5 +114,72 @@ test "turns run out by themselves, even across a restart" with scenarios {
     move_clock(day)
     expect becomes_true(10s, () => parts(cast.customer.get(defended)) == [0, 0, 2_000, 0])
     expect cast.customer.get("/orders/{cast.order}").int_at("refundable") == 9_000
+  })
+}
+
+test "evidence that was dated in the future doesn't count once that date has come" with scenarios {
+  with_server(() => {
+    cast = new_cast()
+    case = cast.dispute(6_000)
+    move_clock(day)
+    (hours_ahead, flaws, stage) =
+      each((-1, `[]`, "closed"), (1, `["dated_in_future"]`, "in_arbitration"))
+    receipt = Evidence { ..sound(:signed_receipt), at: Clock.now() + 1h * hours_ahead }
+    expect cast.contest(case, [receipt]).json_at("contest.evidence.0.flaws") == flaws
+
+    move_clock(day)
+    rebutted = cast.rebut(case, [])
+    expect rebutted.json_at("contest.evidence.0.flaws") == flaws
+    expect rebutted.text_at("stage") == stage
+  })
+}
+
+// No two of these values are the same, so one that's saved or sent in the wrong field is noticed.
+test "a case file has what each person sent, and when" with scenarios {
+  with_server(() => {
+    cast = new_cast()
+    cy = cast.appoint_arbitrator("cy")
+    case = cast.dispute(6_000)
+    expect cast.concede(case, 1_000).status() == 200
+    (defense, answer) = (misaddressed(:signed_receipt), sound(:correspondence))
+    move_clock(day)
+    contest = json.object().put("statement", "It came").put("evidence", [copy defense])
+    expect cast.merchant.post("{case}/contest", contest.finish()).status() == 200
+    move_clock(day)
+    rebuttal = json.object().put("statement", "Not to me").put("evidence", [copy answer])
+    expect cast.customer.post("{case}/rebuttal", rebuttal.finish()).status() == 200
+    move_clock(day)
+    decision = json.object().put("won", 2_000).put("lost", 3_000).put("reason", "Some came")
+    noted = decision.put("customer_notes", ["A list"]).put("merchant_notes", ["A photo"])
+    expect cy.client.post("{case}/ruling", noted.finish()).status() == 200
+
+    file = each(cast.customer, cast.merchant).get(case)
+    for (field, text) in [
+      ("order", cast.order[..]),
+      ("complaint", "not_received"),
+      ("currency", "USD"),
+      ("stage", "closed"),
+      ("statement", "Help"),
+      ("contest.statement", "It came"),
+      ("rebuttal.statement", "Not to me"),
+      ("ruling.basis", "arbitration"),
+      ("ruling.reason", "Some came"),
+      ("ruling.customer.notes.0", "A list"),
+      ("ruling.merchant.notes.0", "A photo"),
+      ("ruling.customer.lacked.0.combination", "lost in transit"),
+      ("ruling.merchant.lacked.1.flawed.0", "signed_receipt"),
+    ] {
+      expect file.text_at(field) == text
+    }
+
+    for days, field in ["opened_at", "contest.at", "rebuttal.at", "ruling.at"] {
+      expect file.text_at(field).starts_with("2027-03-0{days + 1}T09:00")
+    }
+
+    expect file.int_at("disputed") == 6_000 and parts(file) == [1_000, 2_000, 3_000, 0]
+    expect file.json_at("deadline") == "null"
+    expect file.json_at("purchase") == json.encode(cast.purchase)
+    expect json.decode<Evidence>(file.json_at("contest.evidence.0")) == defense
+    expect json.decode<Evidence>(file.json_at("rebuttal.evidence.0")) == answer
   })
 }

@@ -3,7 +3,7 @@
 import format
 import json { Json }
 import ./dispute { Award, Dispute, Ruling }
-import ./evidence { Evidence, Flaw }
+import ./evidence { Evidence, Flaw, is_sound }
 import ./judging { Shortfall, Submission }
 import ./order { Purchase }
 import ./policy { Complaint, Policy }
@@ -27,6 +27,8 @@ pub data Summary {
 pub Summary is Json { writes_null = true }
 
 pub fn summary_of(id: Str, dispute: Dispute) -> Summary {
+  claim result.conceded + result.won + result.lost + result.open == result.disputed
+
   Summary {
     id,
     order: dispute.order_id,
@@ -113,6 +115,22 @@ pub data CaseFile {
 pub CaseFile is Json { writes_null = true }
 
 pub fn case_file_of(id: Str, dispute: Dispute) -> CaseFile {
+  // Once no money is open there's a ruling, which accounts for all of it.
+  claim (result.ruling is not none) == (dispute.parts.open == 0)
+  claim if result.ruling is some(told) {
+    told.merchant.amount == dispute.parts.lost
+      and told.customer.amount + told.merchant.amount == dispute.parts.disputed
+  }
+
+  // Each side is told what its own case lacked.
+  claim if dispute.stage is :closed(ruling) and result.ruling is some(told) {
+    told.customer.lacked == ruling.customer_lacked
+      and told.merchant.lacked == ruling.merchant_lacked
+  }
+
+  claim shows_what_counted(result.contest, dispute.contest, dispute.purchase)
+  claim shows_what_counted(result.rebuttal, dispute.rebuttal, dispute.purchase)
+
   CaseFile {
     summary: format.Flat(summary_of(id, dispute)),
     statement: dispute.filing.statement,
@@ -121,5 +139,21 @@ pub fn case_file_of(id: Str, dispute: Dispute) -> CaseFile {
     contest: dispute.contest.map(contest => submission_view_of(contest, dispute.purchase)),
     rebuttal: dispute.rebuttal.map(rebuttal => submission_view_of(rebuttal, dispute.purchase)),
     ruling: dispute.ruling().map(ruling => ruling_view_of(dispute, ruling)),
+  }
+}
+
+// ## Terms for the claims
+
+// Every piece is shown, and it's shown without flaws just if it could count toward a ruling.
+spec fn shows_what_counted(
+  view: SubmissionView?,
+  submission: Submission?,
+  purchase: Purchase,
+) -> Bool {
+  sent = submission else return view is none
+  shown = view else return false
+  shown.evidence.size == sent.evidence.size and every i in 0..sent.evidence.size {
+    shown.evidence[i].evidence.value == sent.evidence[i]
+      and shown.evidence[i].flaws.is_empty() == is_sound(sent.evidence[i], purchase, sent.at)
   }
 }
