@@ -65,6 +65,10 @@ pub fn State.order(self, viewer: Viewer, id: Str) -> Order {
     viewer.rank >= Role.admin.rank
   }
 
+  // Only a stranger is refused.
+  claim succeeds == (@orders.row(id) is some(saved) and not is_stranger_to_order(viewer, saved))
+  claim if succeeds { @orders.row(id) == result }
+
   if @orders.get(id) is some(order) and viewer.may_see_order(order) { return order }
   fail error.not_found()
 }
@@ -98,6 +102,10 @@ pub fn State.dispute(self, viewer: Viewer, id: Str) -> Dispute {
       and viewer.id != result.purchase.merchant {
     viewer.rank >= Role.admin.rank or (viewer.rank >= Role.arbitrator.rank and result.was_referred)
   }
+
+  // Only a stranger is refused.
+  claim succeeds == (@disputes.row(id) is some(saved) and not is_stranger_to_dispute(viewer, saved))
+  claim if succeeds { @disputes.row(id) == result }
 
   if @disputes.get(id) is some(dispute) and viewer.may_see_dispute(dispute) { return dispute }
   fail error.not_found()

@@ -135,6 +135,14 @@ fn Dispute.weigh_evidence(edit self, now: Moment) {
 }
 
 pub fn Dispute.arbitrate(edit self, take award: Award, now: Moment) {
+  // Any division of the open part is accepted, if it has a note for each side.
+  claim if old @stage == :in_arbitration
+      and old award.won + old award.lost == old @parts.open
+      and old award.customer_notes.size > 0
+      and old award.merchant_notes.size > 0 {
+    succeeds
+  }
+
   claim if succeeds {
     old @stage == :in_arbitration
       and is_settled(old @parts, @parts, to_customer: old award.won)

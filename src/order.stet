@@ -65,6 +65,7 @@ pub fn Order.disputable(self) -> Int { max(@purchase.amount - @refunded() - @dis
 
 pub fn Order.add_refund(edit self, take refund: Refund) {
   claim if succeeds { @refunds == old @refunds + [old refund] } else { identical(self, old self) }
+  claim succeeds == has_room_for(old self, old refund)
 
   if @refunds.any(earlier => earlier.reference == refund.reference) {
     fail error.conflict("a refund with that reference is already recorded", code: "reference_taken")
@@ -101,4 +102,14 @@ pub fn Order.add_lost(edit self, amount: AmountOrZero) {
   require @lost + amount <= @disputed
 
   @lost += amount
+}
+
+// ## Terms for the claims
+
+// A refund can take any money that the merchant still holds and that isn't in an open dispute.
+spec fn has_room_for(order: Order, refund: Refund) -> Bool {
+  given_back = order.refunds.sum(earlier => earlier.amount) + order.disputed - order.lost
+  given_back + refund.amount <= order.purchase.amount
+    and order.refunds.size < 100
+    and every earlier in order.refunds { earlier.reference != refund.reference }
 }

@@ -1,5 +1,5 @@
-// Proves that access.stet keeps orders and disputes from strangers. Nothing calls this code. It
-// says for itself who a stranger is, or a slip in access.stet would change the rule too.
+// Proves that access.stet keeps orders and disputes from strangers. Only proofs use this code.
+// It says for itself who a stranger is, or a slip in access.stet would change the rule too.
 part of state
 
 fn is_stranger_to_order(viewer: Viewer, order: Order) -> Bool {

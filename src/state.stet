@@ -416,6 +416,12 @@ pub fn State.open_dispute(
   take filing: Filing,
   amount: Amount,
 ) -> Dispute {
+  claim succeeds == may_dispute(old self, tx.user_id, order_id, amount)
+  claim if succeeds { @disputes.row(id) == result }
+  claim if succeeds {
+    result.order_id == order_id and result.filing == old filing and result.parts.open == amount
+  }
+
   viewer = writer_for(tx)
   var order = @order(viewer, order_id)
   viewer.check_is_party(order.purchase, :customer)
@@ -478,4 +484,15 @@ inline fn State.change_dispute(
   @orders.put(was.order_id, order)
   @disputes.put(id, dispute)
   dispute
+}
+
+// ## Terms for the claims
+
+// A customer may dispute whatever hasn't been refunded or disputed, up to 100 times.
+spec fn may_dispute(state: State, user_id: Str, order_id: Str, amount: Amount) -> Bool {
+  order = state.orders.row(order_id) else return false
+  user_id == order.purchase.customer
+    and state.disputes.rows_with(it => it.order, order_id).size() < 100
+    and order.refunds.sum(refund => refund.amount) + order.disputed + amount
+      <= order.purchase.amount
 }
