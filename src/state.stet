@@ -218,6 +218,14 @@ pub State is saved_state.Stored {
     kept_lacks_are_listed = tx.keeps_rule("a ruling lists what each side lacked", lacks_are_listed)
     proved require kept_lacks_are_listed
 
+    losers_are_told = disputes.all_changes(before.disputes, (_, _, new_dispute) => {
+      dispute = new_dispute else return true
+      tells_losers_why(dispute)
+    })
+
+    kept_losers_are_told = tx.keeps_rule("an award tells whoever loses money why", losers_are_told)
+    proved require kept_losers_are_told
+
     stages_in_order = disputes.all_changes(before.disputes, (_, old_dispute, new_dispute) => {
       was = old_dispute else return true
       dispute = new_dispute else return true
@@ -337,6 +345,13 @@ fn lists_what_each_lacked(dispute: Dispute) -> Bool {
   :closed(ruling) = stage else return true
   ruling.customer_lacked == judging.shortfalls(rebuttal, policy.customer, purchase)
     and ruling.merchant_lacked == judging.shortfalls(contest, policy.merchant, purchase)
+}
+
+fn tells_losers_why(dispute: Dispute) -> Bool {
+  :closed(ruling) = dispute.stage else return true
+  :arbitration(award) = ruling.basis else return true
+  (award.lost == 0 or ruling.customer_lacked.size + award.customer_notes.size > 0)
+    and (award.won == 0 or ruling.merchant_lacked.size + award.merchant_notes.size > 0)
 }
 
 fn is_next_stage(was: Dispute, dispute: Dispute, now: Moment) -> Bool {

@@ -359,6 +359,30 @@ test "a ruling lists what each side lacked" {
   expect rule == "a ruling lists what each side lacked"
 }
 
+test "an award tells whoever loses money why" {
+  var state = with_dispute()  // Both sides make their case, so neither lacks anything.
+  force(edit state, case => {
+    case.add_contest(Offer.sound.submission(:signed_receipt))
+    case.add_rebuttal(Offer.sound.submission(:carrier_statement))
+  })
+
+  won = each(0, 1, 5_999, 6_000)
+  (tells_customer, tells_merchant) = (each(false, true), each(false, true))
+  var award = Award { ..full_award(), won, lost: 6_000 - won }
+  if tells_customer {
+    award.customer_notes = ["A statement that names this parcel"]
+  }
+
+  if tells_merchant { award.merchant_notes = ["A legible signature"] }
+  is_explained = (tells_customer or won == 6_000) and (tells_merchant or won == 0)
+  expect broken_rule(
+    state,
+    "cy",
+    :arbitrator,
+    draft => impose(edit draft, :arbitration(award), won),
+  ) == if is_explained { "" } else { "an award tells whoever loses money why" }
+}
+
 test "no turn is skipped or repeated" {
   rule = "no turn is skipped or repeated"
   due = opened_at() + 720h
