@@ -49,6 +49,21 @@ test "a dismissed arbitrator can no longer read a case" with scenarios {
   })
 }
 
+test "a dismissed arbitrator can't read a case by repeating their ruling" with scenarios {
+  with_server(() => {
+    cast = new_cast()
+    (cy, case) = (cast.appoint_arbitrator("cy"), cast.referred_dispute(6_000))
+    keyed = cy.client.with_header("idempotency-key", "ruling")
+    for _ in 0..2 {
+      expect send_ruling(keyed, case, 2_000, 4_000).contains("On balance")
+    }
+
+    expect set_role(cast.admin, cy, "member").status() == 204
+    repeat = send_ruling(keyed, case, 2_000, 4_000)
+    expect repeat.status() == 403 and not repeat.contains("On balance")
+  })
+}
+
 test "when a ruling, a concession and a withdrawal race, the money is settled once" with scenarios {
   with_server(() => {
     cast = new_cast()

@@ -68,6 +68,8 @@ test "a refund is recorded once, and only by the processor" with scenarios {
 
     body = `{"reference":"mine","amount":1}`
     expect cast.merchant.post("/orders/{cast.order}/refunds", body).status() == 403
-    expect cast.customer.get("/orders/{cast.order}").int_at("refunded") == 2_500
+    order = cast.customer.get("/orders/{cast.order}")
+    expect order.int_at("refunded") == 2_500 and order.text_at("refunds.0.reference") == "refund"
+    expect order.text_at("refunds.0.at").starts_with("2027-03-01T09:00")
   })
 }

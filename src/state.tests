@@ -131,6 +131,15 @@ test "a dispute's terms never change" {
     == "a dispute's terms never change"
 }
 
+test "a dispute isn't removed, even if its order's totals are put back" {
+  rule = broken_rule(with_dispute(), "boss", :admin, state => {
+    state.disputes.remove("dispute")
+    put_order(edit state)
+  })
+
+  expect rule == "a dispute's terms never change"
+}
+
 // Edits the dispute, with no check of who is asking.
 fn force(edit state: State, change: fn(edit Dispute) fails error.Error) {
   was = state.disputes.get("dispute") else panic("the test saved one")
