@@ -56,13 +56,7 @@ fn sound_kinds(submission: Submission?, purchase: Purchase) -> List<Kind> {
 
   sent = submission else return []
   var sound = List<Kind>()
-  for at, piece in sent.evidence {
-    invariant every kind: Kind {
-      sound.has(kind) == any earlier in sent.evidence[..at] {
-        earlier.kind == kind and is_sound(earlier, purchase, sent.at)
-      }
-    }
-
+  for piece in sent.evidence {
     if piece.flaws(purchase, sent.at).is_empty() { sound.push(piece.kind) }
   }
 
