@@ -97,25 +97,59 @@ see it with its `flaws`: `too_early`, `too_late`, `dated_in_future`, `address_mi
 | `separate_order`, `lost_card_report`, `police_report` | any time | either, or none |
 
 ## What's proved, and what's tested
-Proved, taking the store and sign-in libraries on trust:
+The proofs take the store and sign-in libraries on trust.
+
+**Proved of every route and job,** including any that's added later:
 - A dispute's conceded, won, lost and open parts always sum to the disputed amount.
 - Money that was refunded or already disputed can't be disputed again. An order's refunds and its
   conceded, won and open money never come to more than its amount.
-- A ruling on the evidence goes to the one side whose sound evidence completes a combination. Sound
-  evidence never names an address that isn't the order's, or a time that was still to come, and a
-  sound parcel went to the shipping address, no earlier than the order. Whether two spellings are
-  the same address, and the rest of the table above, are only tested.
+- A dispute starts all open, with its order's facts and the policy then in force for its complaint.
+  Those never change, no order or dispute is removed, and a closed dispute doesn't change at all.
+- A filing, a submission and a ruling are each dated when they're saved. A turn's deadline is what
+  the policy says, and nothing is submitted at or after it. The merchant's turn comes first, and
+  nothing is referred or ruled on the evidence until the customer has answered or run out of time.
+- A ruling on the evidence gives the open part to the one side whose saved, sound evidence completes
+  a combination. A case is referred only if both sides' evidence does, or neither's.
+- Evidence is sound just when it fits its row of the table above, and isn't dated after it was
+  submitted. Two addresses match just when they have the same country, and the same street, city and
+  postal code once those are normalized. What normalizing does to a text is only tested.
+- Money moves only as it was conceded or ruled, and a concession is never taken back.
 - A ruling records just the kinds that each side's combinations lacked, or none if one was complete.
-- An order's facts and a dispute's policy never change, and a closed dispute doesn't change at all.
+  A side that loses money by an award gets such a list, or a note.
 - Only the customer opens, rebuts or withdraws a dispute, only the merchant concedes or contests it,
   and only an arbitrator who isn't a party makes an award. Only an administrator sets a policy, and
   only one who isn't a party records an order or a refund.
 
-The rules about stored rows in src/state.stet are also checked on every write.
+Those that are in `State.rules`, in src/state.stet, are also checked on every write. They judge each
+change, and don't reread the rows that were saved before a rule was added.
 
-Only tested: who can see what, that requests and replies carry the right values, that a dispute
-starts with its complaint's policy, the length of a turn and the job that ends it, and that races,
-crashes and retries lose nothing and repeat nothing.
+**Proved of the functions that the routes call.** That a route calls the right one, with the real
+caller and the values that were sent, is only tested.
+- Only its parties and administrators can fetch an order or a dispute, or find it in a list.
+  Arbitrators can also fetch a dispute that was referred, and the docket shows them no other. Anyone
+  else who fetches one gets the same answer as if it didn't exist.
+- Whoever may fetch an order or a dispute gets it. A customer can dispute all that's left of their
+  order, until it has 100 disputes.
+- Once the caller is let through, a refund that fits and has a new reference is accepted, up to 100.
+  So is a submission in its turn, a concession or a withdrawal of open money, and an award in
+  arbitration that divides the open part and has a note for each side.
+- A turn that has run out is ended against a silent merchant, or on the evidence if the customer was
+  silent.
+- A case file has a ruling just when no money is open. That gives each side its own amount and its
+  own list. Every piece of evidence is shown, and has no flaws just if it's sound.
 
-Not checked at all: whether a piece of evidence is genuine. The service takes its kind, date and
-address as the party gave them.
+**Only tested:**
+- That normalizing an address follows NOTES.md. It's compared with a slow model, on near misses.
+- Which flaws an unsound piece is given, for all 14 kinds and at each boundary.
+- That a list is complete and in order, and that no cursor, count or refused write tells an outsider
+  about a case.
+- Who may change a role, and that a dismissed arbitrator can't read any more.
+- That an order is recorded once, between two members, and isn't dated in the future.
+- That a reply's other fields and its JSON are right.
+- That the job which ends a turn runs on time, and that races, crashes and retries lose nothing and
+  repeat nothing.
+
+**Checked at run time:** the sizes and formats in a request, as it's read.
+
+**Not checked at all:** whether a reply's timing gives anything away, and whether a piece of
+evidence is genuine. The service takes its kind, date and address as the party gave them.
