@@ -126,8 +126,8 @@ change, and don't reread the rows that were saved before a rule was added.
 **Proved of the functions that the routes call.** That a route calls the right one, with the real
 caller and the values that were sent, is only tested.
 - Only its parties and administrators can fetch an order or a dispute, or find it in a list.
-  Arbitrators can also fetch a dispute that was referred, and the docket shows them no other. Anyone
-  else who fetches one gets the same answer as if it didn't exist.
+  Arbitrators can also fetch a dispute that was referred, and their docket has none that they can't
+  fetch. Anyone else who fetches one gets the same answer as if it didn't exist.
 - Whoever may fetch an order or a dispute gets it. A customer can dispute all that's left of their
   order, until it has 100 disputes.
 - Once the caller is let through, a refund that fits and has a new reference is accepted, up to 100.
