@@ -183,3 +183,20 @@ test "a case file has what each person sent, and when" with scenarios {
     expect json.decode<Evidence>(file.json_at("rebuttal.evidence.0")) == answer
   })
 }
+
+// The server keeps each keyed write's reply for a day, in memory and on disk.
+test "conceding a cent at a time doesn't fill the server with copies of the case" with scenarios {
+  with_server(() => {
+    cast = new_cast()
+    case = cast.dispute(6_000)
+    wordy = Evidence { ..sound(:signed_receipt), description: "x".repeat(1_000) }
+    expect cast.contest(case, List.filled(50, wordy)).status() == 200
+
+    for cents in 1..=3 {
+      keyed = cast.merchant.with_header("idempotency-key", "cent-{cents}")
+      reply = keyed.post("{case}/concessions", `{"amount":1}`)
+      expect parts(reply) == [cents, 0, 0, 6_000 - cents]
+      expect reply.body.size <= 500
+    }
+  })
+}
