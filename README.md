@@ -79,7 +79,8 @@ A field marked ? may be left out.
 
 A complaint is `not_received`, `billed_twice` or `unauthorized`. A list takes `?limit=`, and `?from=`
 with the last page's `next`. A refusal has an `error` code and a `message`. To retry a write safely,
-send an `idempotency-key` header.
+send an `idempotency-key` header. A write to a dispute is answered with its case file, except that a
+concession which leaves money open gets only the summary that a list shows.
 
 ## Evidence
 A piece has a `kind`, the time `at` which it happened, a `description` and an `address`?. Both sides

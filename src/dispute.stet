@@ -184,9 +184,8 @@ pub fn Dispute.concede(edit self, amount: Amount, now: Moment) {
     fail error.conflict("that's more than the open part of this dispute", code: "more_than_open")
   }
 
-  ruling = @new_ruling(:conceded, now)
+  if amount == @parts.open { @stage = :closed(@new_ruling(:conceded, now)) }
   @parts.concede(amount)
-  if @parts.open == 0 { @stage = :closed(ruling) }
 }
 
 // The customer gives up the open part, and keeps what was conceded.

@@ -50,6 +50,10 @@ data Concession is Json { amount: Amount }
 fn concede(caller: SignedIn<Text>, request: Request, id: Str, new: Concession) -> Response {
   database.write(request, caller, (state, tx) => {
     dispute = state.act_as(tx, id, :merchant, case => case.concede(new.amount, tx.now))
+
+    // There may be a concession for every cent, and each reply is kept for a day in case of a
+    // retry.
+    if dispute.parts.open > 0 { return http.json_of(200, summary_of(id, dispute)) }
     http.json_of(200, case_file_of(id, dispute))
   })
 }

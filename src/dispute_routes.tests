@@ -198,5 +198,7 @@ test "conceding a cent at a time doesn't fill the server with copies of the case
       expect parts(reply) == [cents, 0, 0, 6_000 - cents]
       expect reply.body.size <= 500
     }
+
+    expect cast.concede(case, 5_997).text_at("ruling.basis") == "conceded"
   })
 }
