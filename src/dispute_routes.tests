@@ -202,3 +202,16 @@ test "conceding a cent at a time doesn't fill the server with copies of the case
     expect cast.concede(case, 5_997).text_at("ruling.basis") == "conceded"
   })
 }
+
+// In UTC, each of these falls outside the years that RFC 3339 can write.
+test "nobody can put a time in a case file that other people's clients can't read" with scenarios {
+  with_server(() => {
+    cast = new_cast()
+    case = cast.dispute(6_000)
+    at = each("9999-12-31T23:59:59-01:00", "0000-01-01T00:00:00+01:00")
+    piece = json.object().put("kind", "invoice").put("at", at).put("description", "A copy").finish()
+    contest = "\{\"statement\":\"It came\",\"evidence\":[{piece}]}"
+    expect cast.merchant.post("{case}/contest", contest).status() == 400
+    expect cast.customer.get(case).json_at("contest") == "null"
+  })
+}

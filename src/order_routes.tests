@@ -1,3 +1,4 @@
+import time
 import server/scenarios
 import ./scenes { log_in, new_cast, refusal, with_server }
 
@@ -71,5 +72,14 @@ test "a refund is recorded once, and only by the processor" with scenarios {
     order = cast.customer.get("/orders/{cast.order}")
     expect order.int_at("refunded") == 2_500 and order.text_at("refunds.0.reference") == "refund"
     expect order.text_at("refunds.0.at").starts_with("2027-03-01T09:00")
+  })
+}
+
+test "an order can't be dated before the years that RFC 3339 can write" with scenarios {
+  with_server(() => {
+    cast = new_cast()
+    good = json.encode(Purchase { ..cast.purchase, reference: "another" })
+    ancient = good.replace(time.format(cast.purchase.placed_at), "0000-01-01T00:00:00+01:00")
+    expect cast.admin.post("/orders", ancient).status() == 400
   })
 }
