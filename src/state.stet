@@ -7,8 +7,9 @@ import server/http
 import server/jobs
 import server/saved_state { Tx }
 import server/store
+import ./dates { fits_rfc_3339 }
 import ./dispute { Award, Dispute, Filing }
-import ./judging
+import ./judging { Submission }
 import ./money { Amount }
 import ./order { max_disputes, Side, Order, Purchase, Refund }
 import ./paging { Wanted }
@@ -255,6 +256,24 @@ pub State is saved_state.Stored {
     kept_money_follows_ruling =
       tx.keeps_rule("money goes where it was conceded or ruled to", money_follows_ruling)
     proved require kept_money_follows_ruling
+
+    order_dates_fit = orders.all_changes(before.orders, (_, old_order, new_order) => {
+      order = new_order else return true
+      old_order is not none or fits_rfc_3339(order.purchase.placed_at)
+    })
+
+    kept_order_dates_fit = tx.keeps_rule("an order's date fits RFC 3339", order_dates_fit)
+    proved require kept_order_dates_fit
+
+    evidence_dates_fit = disputes.all_changes(before.disputes, (_, old_dispute, new_dispute) => {
+      was = old_dispute else return true
+      dispute = new_dispute else return true
+      (dispute.contest == was.contest or has_dates_that_fit(dispute.contest))
+        and (dispute.rebuttal == was.rebuttal or has_dates_that_fit(dispute.rebuttal))
+    })
+
+    kept_evidence_dates_fit = tx.keeps_rule("evidence's dates fit RFC 3339", evidence_dates_fit)
+    proved require kept_evidence_dates_fit
   }
 }
 
@@ -389,6 +408,11 @@ fn pays_as_ruled(was: Dispute, dispute: Dispute) -> Bool {
     :evidence => conceded == 0
     :arbitration(award) => conceded == 0 and won == award.won and lost == award.lost
   }
+}
+
+fn has_dates_that_fit(submission: Submission?) -> Bool {
+  sent = submission else return true
+  sent.evidence.all(piece => fits_rfc_3339(piece.at))
 }
 
 // ## Changing rows

@@ -1,8 +1,8 @@
 // These tests break each rule in `State.rules` on purpose. The routes never do, so nothing else
 // would notice if a rule were weakened or removed.
+import time
 import ./dispute { Basis, Forgery, Ruling, forged }
 import ./evidence { Evidence, Kind }
-import ./judging { Submission }
 import ./money { AmountOrZero, Parts }
 import ./samples
 
@@ -477,4 +477,24 @@ test "a concession is never taken back" {
   expect broken_rule(conceded, "shop", :member, state => {
     state.disputes.put("dispute", samples.dispute())
   }) == "money goes where it was conceded or ruled to"
+}
+
+test "the dates of an order and of its evidence fit RFC 3339" {
+  at = Moment.from_ms(each(time.min_millis - 1, time.max_millis + 1))
+  dated = Purchase { ..samples.purchase(), placed_at: at }
+  expect broken_rule(State {}, "boss", :admin, state => put_order(edit state, dated))
+    == "an order's date fits RFC 3339"
+
+  rule = "evidence's dates fit RFC 3339"
+  invoice = samples.sound(:invoice)
+  sent = samples.submission([copy invoice, Evidence { ..invoice, at }], opened_at())
+  var state = with_dispute()
+  expect broken_rule(state, "shop", :member, draft => {
+    force(edit draft, case => case.add_contest(sent))
+  }) == rule
+
+  contest(edit state)
+  expect broken_rule(state, "ann", :member, draft => {
+    force(edit draft, case => case.add_rebuttal(sent))
+  }) == rule
 }
