@@ -2,6 +2,7 @@
 import json { Json }
 import server/http { Created, Reply, Request, Response, SignedIn }
 import server/verbs { Verbs }
+import ./dates { fits_rfc_3339 }
 import ./dispute { Filing }
 import ./dispute_views { CaseFile, Summary, case_file_of, summary_of }
 import ./judging { Exhibits, Statement, Submission }
@@ -65,7 +66,10 @@ fn withdraw(caller: SignedIn<Text>, request: Request, id: Str) -> Response {
   })
 }
 
-data Argument is Json { statement: Statement, evidence: Exhibits = [] }
+type NewExhibits = Exhibits
+  where it.all(piece => fits_rfc_3339(piece.at)), "must be dated in the years 0 to 9999, in UTC"
+
+data Argument is Json { statement: Statement, evidence: NewExhibits = [] }
 
 fn Argument.submitted(self, at: Moment) -> Submission {
   Submission { statement: @statement, evidence: @evidence, at }

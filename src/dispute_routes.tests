@@ -210,8 +210,11 @@ test "nobody can put a time in a case file that other people's clients can't rea
     case = cast.dispute(6_000)
     at = each("9999-12-31T23:59:59-01:00", "0000-01-01T00:00:00+01:00")
     piece = json.object().put("kind", "invoice").put("at", at).put("description", "A copy").finish()
-    contest = "\{\"statement\":\"It came\",\"evidence\":[{piece}]}"
-    expect cast.merchant.post("{case}/contest", contest).status() == 400
+    body = argument([]).replace("[]", "[{piece}]")
+    expect cast.merchant.post("{case}/contest", body).status() == 400
     expect cast.customer.get(case).json_at("contest") == "null"
+
+    expect cast.merchant.post("{case}/contest", body.replace(at[19..], "Z")).status() == 200
+    expect cast.customer.post("{case}/rebuttal", body).status() == 400
   })
 }

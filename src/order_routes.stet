@@ -4,6 +4,7 @@ import json { Json }
 import server/http { Created, Reply, Request, Response, SignedIn, Staff }
 import server/saved_state { Tx }
 import server/verbs { Verbs }
+import ./dates { fits_rfc_3339 }
 import ./money { Amount }
 import ./order { Order, Purchase, Reference, Refund }
 import ./paging { Listing, Wanted }
@@ -51,6 +52,7 @@ fn check_purchase(tx: Tx, purchase: Purchase) {
   _ = error.check_field("merchant", tx.members.get(purchase.merchant), "isn't a member's id")
   error.check(purchase.customer != purchase.merchant, "the customer can't be the merchant too")
   error.check(purchase.placed_at <= tx.now, "an order can't be placed in the future")
+  error.check(fits_rfc_3339(purchase.placed_at), "an order can't be placed before the year 0")
 }
 
 fn list(caller: SignedIn<Text>, request: Request, wanted: Wanted) -> Listing<OrderView> {
