@@ -10,6 +10,11 @@ test "an address is the same place however it's typed" {
   expect at_code("100-0001").is_same_place(at_code("1000001"))
 }
 
+test "a Turkish address is the same place in capitals" {
+  (typed, on_label) = each(("Işık Sokak 5", "IŞIK SOKAK 5"), ("Şişli Cd. 5", "ŞİŞLİ CD. 5"))
+  expect on(typed).is_same_place(on(on_label))
+}
+
 test "a difference in any part is another place" {
   expect not on("1 23rd St").is_same_place(on("12 3rd St"))
   expect not on("1-23 Elm St").is_same_place(on("12-3 Elm St"))
