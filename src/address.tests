@@ -1,3 +1,4 @@
+import unicode
 import ./samples { home }
 
 fn on(street: Line) -> Address { Address { ..home(), street } }
@@ -28,6 +29,26 @@ test "any address is the same place as itself" (address: Address) {
   expect address.is_same_place(address)
 }
 
+// Turkish and Azerbaijani pair i with İ, and ı with I.
+fn in_capitals(text: Str) -> List<Text> {
+  [unicode.upper(text), unicode.upper(text.replace("i", "İ"))]
+}
+
+test "every letter of every script matches its capital" {
+  var unmatched = List<Text>()
+  for code in 0..0x20000 {
+    letter = Char.of(u32(code)) else continue
+    if not unicode.is_lower(letter) { continue }
+    for capital in in_capitals("{letter}") {
+      if not on("1 {letter}").is_same_place(on("1 {capital}")) {
+        unmatched.push("{letter} {capital}")
+      }
+    }
+  }
+
+  expect unmatched == []
+}
+
 // ## Against a slow model
 
 // What an address is typed with. Some of these differ only as a careless comparison would miss.
@@ -39,6 +60,10 @@ table Stroke  | typed: Str | reads_as: Str {
   capital_e   | "E"        | "e"
   small_acute | "\u{e9}"   | "\u{e9}"
   split_acute | "E\u{301}" | "\u{e9}"
+  small_i     | "i"        | "i"
+  capital_i   | "I"        | "i"
+  dotless_i   | "\u{131}"  | "i"
+  dotted_i    | "\u{130}"  | "i"
   east        | "\u{6771}" | "\u{6771}"
   west        | "\u{897f}" | "\u{897f}"
   hyphen      | "-"        | "-"
