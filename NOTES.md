@@ -50,7 +50,8 @@ SPEC.md is a short brief. These are the decisions that its owner should look at.
 - Every ending has a ruling with both lists, even if a side never had its turn.
 - Addresses match if they have the same words, whatever their case and whichever spaces, commas and
   periods come between them. A postal code is one word, and its hyphens don't count. Abbreviations
-  don't match: "St" isn't "Street", and "P.O." isn't "PO".
+  don't match: "St" isn't "Street", and "P.O." isn't "PO". Accents count, but i, I, ı and İ are one
+  letter.
 - A time that isn't in the years 0 to 9999, in UTC, is refused.
 - A `carrier_statement`'s address is where the parcel should have gone.
 - Sizes: an amount is at most 10^12, and an order has at most 100 refunds and 100 disputes. A policy

@@ -25,7 +25,13 @@ pub fn Address.is_same_place(self, other: Address) -> Bool {
 
 // Words stay apart, so that "1 23rd St" isn't "12 3rd St".
 fn line_key(line: Str) -> Text {
-  unicode.words(unicode.name_key(line.replace(",", " ").replace(".", " "))).join(" ")
+  unicode.words(without_case(line.replace(",", " ").replace(".", " "))).join(" ")
+}
+
+// I is the capital of i, but in Turkish it's the capital of ı, and İ is that of i. So all four have
+// to be one letter. `name_key` turns İ into an i and a combining dot.
+fn without_case(text: Str) -> Text {
+  unicode.name_key(text).replace("i\u{307}", "i").replace("ı", "i")
 }
 
 fn code_key(code: Str) -> Text { line_key(code).replace(" ", "").replace("-", "") }
@@ -44,7 +50,8 @@ pub spec fn is_same_address(a: Address, b: Address) -> Bool {
 
 // The words in lower case, with one space between them. A comma or a period ends a word.
 spec fn plain_words(line: Str) -> Text {
-  unicode.words(unicode.name_key(line.replace(",", " ").replace(".", " "))).join(" ")
+  lower = unicode.name_key(line.replace(",", " ").replace(".", " "))
+  unicode.words(lower.replace("i\u{307}", "i").replace("ı", "i")).join(" ")
 }
 
 spec fn plain_code(code: Str) -> Text { plain_words(code).replace(" ", "").replace("-", "") }
