@@ -29,6 +29,12 @@ pub Summary is Json { writes_null = true }
 pub fn summary_of(id: Str, dispute: Dispute) -> Summary {
   claim result.conceded + result.won + result.lost + result.open == result.disputed
 
+  // Each part is shown under its own name.
+  claim result.conceded == dispute.parts.conceded
+    and result.won == dispute.parts.won
+    and result.lost == dispute.parts.lost
+    and result.open == dispute.parts.open
+
   Summary {
     id,
     order: dispute.order_id,
@@ -126,6 +132,13 @@ pub fn case_file_of(id: Str, dispute: Dispute) -> CaseFile {
   claim if dispute.stage is :closed(ruling) and result.ruling is some(told) {
     told.customer.lacked == ruling.customer_lacked
       and told.merchant.lacked == ruling.merchant_lacked
+  }
+
+  // After an award, the arbitrator's notes may be all that a side is told.
+  claim if dispute.stage is :closed(ruling)
+      and ruling.basis is :arbitration(award)
+      and result.ruling is some(told) {
+    told.customer.notes == award.customer_notes and told.merchant.notes == award.merchant_notes
   }
 
   claim shows_what_counted(result.contest, dispute.contest, dispute.purchase)

@@ -428,6 +428,10 @@ pub fn State.set_policy(edit self, tx: Tx, complaint: Complaint, take policy: Po
 }
 
 pub fn State.add_order(edit self, tx: Tx, id: Str, take purchase: Purchase) -> Order {
+  claim if succeeds {
+    @orders.row(id) == result and result.purchase == old purchase
+  }
+
   writer_for(tx).check_referees(purchase, :admin)
   order = Order(purchase)
   if @orders.has_conflict(id, order) {
@@ -439,6 +443,12 @@ pub fn State.add_order(edit self, tx: Tx, id: Str, take purchase: Purchase) -> O
 }
 
 pub fn State.add_refund(edit self, tx: Tx, order_id: Str, take refund: Refund) -> Order {
+  // If a refund were acknowledged and not saved, its money could still be disputed.
+  claim if succeeds { @orders.row(order_id) == result }
+  claim if succeeds {
+    (old self).orders.row(order_id) is some(was) and result.refunds == was.refunds + [old refund]
+  }
+
   viewer = writer_for(tx)
   var order = @order(viewer, order_id)
   viewer.check_referees(order.purchase, :admin)
@@ -483,6 +493,8 @@ pub inline fn State.act_as(
   side: Side,
   act: fn(edit Dispute) fails error.Error,
 ) -> Dispute {
+  claim if succeeds { @disputes.row(id) == result }
+
   viewer = writer_for(tx)
   @change_dispute(id, @dispute(viewer, id), dispute => {
     viewer.check_is_party(dispute.purchase, side)
@@ -491,6 +503,11 @@ pub inline fn State.act_as(
 }
 
 pub fn State.arbitrate(edit self, tx: Tx, id: Str, award: Award) -> Dispute {
+  claim if succeeds { @disputes.row(id) == result }
+  claim if succeeds {
+    result.stage is :closed(ruling) and ruling.basis == :arbitration(award)
+  }
+
   viewer = writer_for(tx)
   @change_dispute(id, @dispute(viewer, id), dispute => {
     viewer.check_referees(dispute.purchase, :arbitrator)
