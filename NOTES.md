@@ -3,6 +3,25 @@
 ## Open questions
 SPEC.md is a short brief. These are the decisions that its owner should look at.
 
+- **May an administrator be a party?** They may, and then rule 6 rests on their honesty. They can set
+  a policy that only they could meet, open their dispute and put the policy back, or make a second
+  account of their own an arbitrator. Keeping administrators from being parties, or having a second
+  one approve policies and roles, would narrow that.
+- **How is an administrator removed?** They can't be, and no password can be changed. So a stolen
+  account keeps its role. A role above `admin`, and a route for a new password, would mend that.
+- **What if a refund is reported after its money was disputed?** It's refused, and so is an order's
+  101st. If it was really paid, the customer can still win that money, and so get it twice. The
+  alternative is to record it, and take it out of the open part.
+- **Which money does a refund pay back?** A refund doesn't say, so it counts first against what was
+  never disputed. If a customer withdraws a dispute over 60 of 100 and is then refunded 60, they can't
+  dispute the other 40. A refund could name its dispute instead.
+- **Should a near miss in an address lose a case?** It can. "PO Box" for "P.O. Box", 62701-1234 for
+  62701, or a missing accent or postal code makes a piece unsound, and a side submits only once. The
+  alternatives are looser matching, or sending such a case to an arbitrator.
+- **Should `billed_twice` name the other charge?** Only its statement does, and the service doesn't
+  compare them. So a customer can dispute both charges in full, and win both from a silent merchant.
+- **Can part of a dispute be withdrawn?** No. A withdrawal's body isn't read, so one that's sent with
+  an `amount` gives up all of the open part, for good. It could be refused, or honored.
 - **Whose "won" and "lost"?** The customer's. Conceded and won money goes back to the customer, and
   lost money stays with the merchant.
 - **Who says what the order was?** The processor. Only its administrators record orders and refunds.
@@ -13,7 +32,7 @@ SPEC.md is a short brief. These are the decisions that its owner should look at.
   neither has, an arbitrator rules.
 - **What if a side never answers?** The brief has no deadlines, but silence would hold the money
   forever, so each turn has one. A silent merchant loses. A silent customer is judged as if their
-  rebuttal were empty.
+  rebuttal were empty. Turns aren't extended for the time that the service is down.
 - **Can lost money be disputed again?** No, not even under another complaint. There's no appeal.
 - **Is evidence verified?** Only against the order. A party can make up a piece that fits it, and
   win automatically if the other side can't answer. Checking with carriers or banks would stop that.
@@ -32,15 +51,14 @@ SPEC.md is a short brief. These are the decisions that its owner should look at.
 - Any member can be named as an order's customer or merchant, but not as both. Accounts can't be
   deleted, since orders name them.
 - An administrator can also arbitrate. Nobody can change an administrator's role.
-- Each order has its own reference, and so has each of an order's refunds. An order can't be dated
-  in the future. There's no time limit on disputing one.
+- Each order has its own reference, and so has each of an order's refunds. References are compared
+  exactly, so "R1", "r1" and "R1 " are three. An order can't be dated in the future. There's no time
+  limit on disputing one.
 - A refund can't take money that's open, conceded or won. To pay open money, the merchant concedes it.
-- Lost money can still be refunded. A refund counts first against what was never disputed, so it
-  lowers what the customer can still dispute.
-- `billed_twice` is a complaint about the extra charge. The statement names the other one, and the
-  service doesn't compare them.
+- Lost money can still be refunded.
+- `billed_twice` is a complaint about the extra charge.
 - A policy gives both sides a combination, or neither. Until a complaint has one, every contested
-  case goes to an arbitrator.
+  case goes to an arbitrator. Two combinations may have the same name.
 - Each side submits once, and all at once. At the deadline itself it's too late. Arbitration has no
   deadline.
 - The merchant can concede, and the customer withdraw, at any time until the ruling. What was
@@ -51,7 +69,7 @@ SPEC.md is a short brief. These are the decisions that its owner should look at.
 - Addresses match if they have the same words, whatever their case and whichever spaces, commas and
   periods come between them. A postal code is one word, and its hyphens don't count. Abbreviations
   don't match: "St" isn't "Street", and "P.O." isn't "PO". Accents count, but i, I, ı and İ are one
-  letter.
+  letter. Only ASCII's comma, period and hyphen are treated as such.
 - A time that isn't in the years 0 to 9999, in UTC, is refused.
 - A `carrier_statement`'s address is where the parcel should have gone.
 - Sizes: an amount is at most 10^12, and an order has at most 100 refunds and 100 disputes. A policy

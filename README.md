@@ -114,6 +114,7 @@ The proofs take the store and sign-in libraries on trust.
 - Evidence is sound just when it fits its row of the table above, and isn't dated after it was
   submitted. Two addresses match just when they have the same country, and the same street, city and
   postal code once those are normalized. What normalizing does to a text is only tested.
+- The dates that are given for an order and its evidence are in the years 0 to 9999, in UTC.
 - Money moves only as it was conceded or ruled, and a concession is never taken back.
 - A ruling records just the kinds that each side's combinations lacked, or none if one was complete.
   A side that loses money by an award gets such a list, or a note.
@@ -134,23 +135,29 @@ caller and the values that were sent, is only tested.
 - Once the caller is let through, a refund that fits and has a new reference is accepted, up to 100.
   So is a submission in its turn, a concession or a withdrawal of open money, and an award in
   arbitration that divides the open part and has a note for each side.
+- An order, a refund or an award that's accepted is saved as it was given. After any other step in a
+  dispute, the case that's returned is the one that was saved.
 - A turn that has run out is ended against a silent merchant, or on the evidence if the customer was
   silent.
-- A case file has a ruling just when no money is open. That gives each side its own amount and its
-  own list. Every piece of evidence is shown, and has no flaws just if it's sound.
+- A case file has a ruling just when no money is open. That gives each side its own amount, its
+  own list and its own notes. Every piece of evidence is shown, and has no flaws just if it's sound.
+- A summary shows each of the four parts under its own name.
 
 **Only tested:**
-- That normalizing an address follows NOTES.md. It's compared with a slow model, on near misses.
+- That normalizing an address follows NOTES.md. It's compared with a slow model, on near misses,
+  and each small letter is tried against its capital.
 - Which flaws an unsound piece is given, for all 14 kinds and at each boundary.
 - That a list is complete and in order, and that no cursor, count or refused write tells an outsider
   about a case.
 - Who may change a role, and that a dismissed arbitrator can't read any more.
 - That an order is recorded once, between two members, and isn't dated in the future.
 - That a reply's other fields and its JSON are right.
+- That a write which leaves a case at its stage, and so can be sent again and again, stores little.
 - That the job which ends a turn runs on time, and that races, crashes and retries lose nothing and
   repeat nothing.
 
 **Checked at run time:** the sizes and formats in a request, as it's read.
 
-**Not checked at all:** whether a reply's timing gives anything away, and whether a piece of
-evidence is genuine. The service takes its kind, date and address as the party gave them.
+**Not checked at all:** whether a piece of evidence is genuine. The service takes its kind, date and
+address as the party gave them. Nor is a reply's timing hidden: a stranger who has a long case's id
+can tell that it exists, since its 404 takes a little longer.
