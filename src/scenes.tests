@@ -53,9 +53,20 @@ pub fn Cast.record(self, purchase: Purchase) -> Reply {
   @admin.post("/orders", json.encode(purchase))
 }
 
+// The same people, with another order between them.
+pub fn Cast.with_order(self, purchase: Purchase) -> Cast {
+  Cast { ..self, purchase, order: @record(purchase).text_at("id") }
+}
+
 pub fn Cast.refund(self, amount: Int, reference: Str = "refund") -> Reply {
   body = json.object().put("reference", reference).put("amount", amount).finish()
   @admin.post("/orders/{@order}/refunds", body)
+}
+
+// A refund that names the dispute at this path.
+pub fn Cast.refund_for(self, case: Str, amount: Int, reference: Str = "refund") -> Reply {
+  body = json.object().put("reference", reference).put("amount", amount)
+  @admin.post("/orders/{@order}/refunds", body.put("dispute", case.trim_prefix("/disputes/")).finish())
 }
 
 pub fn filing(amount: Int, complaint: Str = "not_received") -> Text {
@@ -74,6 +85,8 @@ pub fn Cast.dispute(self, amount: Int) -> Text {
 pub fn Cast.concede(self, case: Str, amount: Int) -> Reply {
   @merchant.post("{case}/concessions", json.object().put("amount", amount).finish())
 }
+
+pub fn Cast.withdraw(self, case: Str) -> Reply { @customer.post("{case}/withdrawal", "") }
 
 pub fn argument(evidence: [Evidence]) -> Text {
   json.object().put("statement", "See the evidence").put("evidence", copy evidence).finish()

@@ -1,0 +1,88 @@
+// Refunds that name a dispute. Each order here is for 100.
+import server/scenarios { kill, start }
+import ./order { Purchase }
+import ./scenes { Cast, new_cast, parts, refusal, with_server }
+
+fn Cast.with_order_of_100(self, reference: Str = "hundred") -> Cast {
+  @with_order(Purchase { ..@purchase, reference, amount: 100 })
+}
+
+// The order's refunded, refundable and disputable money.
+fn Cast.totals(self) -> List<Int> {
+  order = @customer.get("/orders/{@order}")
+  ["refunded", "refundable", "disputable"].map(total => order.int_at(total))
+}
+
+fn Cast.withdrawn_dispute(self, amount: Int) -> Text {
+  case = @dispute(amount)
+  expect @withdraw(case).status() == 200
+  case
+}
+
+test "a refund comes out of the open part of the dispute that it names" with scenarios {
+  with_server(() => {
+    cast = new_cast().with_order_of_100()
+    case = cast.dispute(100)
+    deadline = cast.customer.get(case).text_at("deadline")
+    expect refusal(cast.refund(30)) == "409 not_refundable"
+    expect cast.refund_for(case, 30).status() == 201
+
+    file = cast.customer.get(case)
+    expect parts(file) == [30, 0, 0, 70] and file.int_at("refunded") == 30
+    expect file.text_at("stage") == "awaiting_merchant" and file.text_at("deadline") == deadline
+    expect cast.merchant.get("/disputes").int_at("items.0.refunded") == 30
+    expect cast.totals() == [30, 0, 0]
+
+    expect cast.concede(case, 20).status() == 200
+    ended = cast.withdraw(case)
+    expect parts(ended) == [50, 0, 50, 0] and ended.int_at("refunded") == 30
+    expect cast.totals() == [30, 50, 0]
+  })
+}
+
+test "a refund of all that's open closes the dispute, even in arbitration" with scenarios {
+  with_server(() => {
+    cast = new_cast().with_order_of_100()
+    case = cast.referred_dispute(60)
+    expect refusal(cast.refund_for(case, 61)) == "409 more_than_open"
+    expect cast.refund_for(case, 60).status() == 201
+    if each(false, true) {
+      kill()
+      start([])
+    }
+
+    file = cast.customer.get(case)
+    expect file.text_at("stage") == "closed" and file.text_at("ruling.basis") == "refunded"
+    expect parts(file) == [60, 0, 0, 0] and file.int_at("refunded") == 60
+    expect cast.admin.get("/docket").int_at("items.size") == 0
+    expect cast.totals() == [60, 40, 40]
+  })
+}
+
+test "paying back lost money leaves the rest of the order to be disputed" with scenarios {
+  with_server(() => {
+    others = new_cast()
+    cast = others.with_order_of_100()
+    case = cast.withdrawn_dispute(60)
+    before = cast.customer.get(case)
+    expect parts(before) == [0, 0, 60, 0]
+    expect cast.refund_for(case, 60).status() == 201
+    expect cast.customer.get(case).body == before.body and before.int_at("refunded") == 0
+
+    expect refusal(cast.refund_for(case, 1, "second")) == "409 not_refundable"
+    expect cast.refund_for(others.dispute(60), 1, "second").status() == 400
+    expect refusal(cast.try_to_dispute(41)) == "409 not_disputable"
+    expect cast.try_to_dispute(40).status() == 201
+  })
+}
+
+test "lost money that an earlier refund reached isn't paid back again" with scenarios {
+  with_server(() => {
+    cast = new_cast().with_order_of_100()
+    case = cast.withdrawn_dispute(60)
+    expect cast.refund(70).status() == 201
+    expect cast.totals() == [70, 30, 0]
+    expect refusal(cast.refund_for(case, 31, "second")) == "409 not_refundable"
+    expect cast.refund_for(case, 30, "second").status() == 201
+  })
+}
