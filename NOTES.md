@@ -9,12 +9,6 @@ SPEC.md is a short brief. These are the decisions that its owner should look at.
   one approve policies and roles, would narrow that.
 - **How is an administrator removed?** They can't be, and no password can be changed. So a stolen
   account keeps its role. A role above `admin`, and a route for a new password, would mend that.
-- **What if a refund is reported after its money was disputed?** It's refused, and so is an order's
-  101st. If it was really paid, the customer can still win that money, and so get it twice. The
-  alternative is to record it, and take it out of the open part.
-- **Which money does a refund pay back?** A refund doesn't say, so it counts first against what was
-  never disputed. If a customer withdraws a dispute over 60 of 100 and is then refunded 60, they can't
-  dispute the other 40. A refund could name its dispute instead.
 - **Should a near miss in an address lose a case?** It can. "PO Box" for "P.O. Box", 62701-1234 for
   62701, or a missing accent or postal code makes a piece unsound, and a side submits only once. The
   alternatives are looser matching, or sending such a case to an arbitrator.
@@ -39,8 +33,8 @@ SPEC.md is a short brief. These are the decisions that its owner should look at.
 
 ## Rules that must always hold
 1. The conceded, won, lost and open parts of my dispute add up to the amount that I disputed.
-2. Money that was refunded, or that has been disputed once, can't be disputed again. As a merchant,
-   I never give back more than the purchase cost.
+2. Money that was refunded, or that has been disputed once, can't be disputed or won again. As a
+   merchant, I never give back more than the purchase cost, by refunds and disputes together.
 3. Evidence that contradicts the order never counts toward an automatic ruling.
 4. My case is judged by the order and the combinations as they stood when it was opened, and a
    ruling is final.
@@ -54,8 +48,9 @@ SPEC.md is a short brief. These are the decisions that its owner should look at.
 - Each order has its own reference, and so has each of an order's refunds. References are compared
   exactly, so "R1", "r1" and "R1 " are three. An order can't be dated in the future. There's no time
   limit on disputing one.
-- A refund can't take money that's open, conceded or won. To pay open money, the merchant concedes it.
-- Lost money can still be refunded.
+- No refund can take money that's conceded or won, and only one that names a dispute can take open
+  money. An order's 101st refund is refused, whether or not it names one.
+- A refund doesn't end a turn or extend it. An award that was drafted before it is refused.
 - `billed_twice` is a complaint about the extra charge.
 - A policy gives both sides a combination, or neither. Until a complaint has one, every contested
   case goes to an arbitrator. Two combinations may have the same name.

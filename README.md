@@ -65,7 +65,7 @@ A field marked ? may be left out.
 | `GET /policies/:complaint` | any member | |
 | `PUT /policies/:complaint` | administrator | `merchant` and `customer`, each a list of `name` and `kinds`, and `days_to_respond`? (30) |
 | `POST /orders` | administrator | `reference`, `customer`, `merchant`, `amount`, `currency`, `placed_at`, `billing_address`, `shipping_address`? |
-| `POST /orders/:id/refunds` | administrator | `reference`, `amount` |
+| `POST /orders/:id/refunds` | administrator | `reference`, `amount`, `dispute`? |
 | `GET /orders`, `GET /orders/:id` | its parties, administrator | |
 | `POST /orders/:id/disputes` | customer | `complaint`, `amount`, `statement` |
 | `GET /disputes`, `GET /disputes/:id` | its parties, administrator | An arbitrator can also fetch one that was referred |
@@ -81,6 +81,20 @@ A complaint is `not_received`, `billed_twice` or `unauthorized`. A list takes `?
 with the last page's `next`. A refusal has an `error` code and a `message`. To retry a write safely,
 send an `idempotency-key` header. A write to a dispute is answered with its case file, except that a
 concession which leaves money open gets only the summary that a list shows.
+
+## Refunds
+A refund may name one of its order's disputes. Any other id gets 400.
+
+| It names | It comes out of | It gets 409 if it's more than |
+|-|-|-|
+| no dispute | what was never disputed, and then lost money | the order's `refundable` |
+| a dispute that hasn't closed | its open part, and counts as conceded | the open part |
+| a closed dispute | its lost money, and the dispute doesn't change | `refundable`, or the lost money that no refund naming it has paid back |
+
+A refund that leaves nothing open closes its dispute, with the basis `refunded`. A dispute's
+`refunded` is how much of `conceded` was paid this way. **Don't pay that again:** it's included in
+`conceded`, and in the ruling's amount for the customer. A refund that names a dispute never lowers
+the order's `disputable`.
 
 ## Evidence
 A piece has a `kind`, the time `at` which it happened, a `description` and an `address`?. Both sides

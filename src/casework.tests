@@ -16,6 +16,7 @@ type Share = Int where 1 <= it <= 6  // in tenths of the purchase
 
 type Action =
   | concede(Share)
+  | refund(Share)
   | contest(List<Piece>)
   | rebut(List<Piece>)
   | withdraw
@@ -27,7 +28,9 @@ type Step = refund(Share) | open(Share) | act(Action) | act_on_first(Action)
 type Turn = merchants | customers | arbitrators | nobodys
 
 data ModelCase {
-  parts: [Int; 4],  // conceded, won, lost and open
+  parts: [Int; 4],     // conceded, won, lost and open
+  refunded: Int = 0,   // how much of the conceded part was refunded
+  paid_back: Int = 0,  // and how much of the lost part
   turn: Turn = :merchants,
   days_waited: Int = 0,
   is_defended: Bool = false,
@@ -49,12 +52,16 @@ fn ModelCase.judge(edit self, is_rebutted: Bool) {
 }
 
 // Returns whether the action is accepted.
-fn ModelCase.apply(edit self, action: Action) -> Bool {
+fn ModelCase.apply(edit self, action: Action, refundable: Int) -> Bool {
   match action {
-    :concede(share) if share * 1_000 <= @parts[3] => {
+    :concede(share) | :refund(share) if share * 1_000 <= @parts[3] => {
       @parts[0] += share * 1_000
       @parts[3] -= share * 1_000
+      if action is :refund(_) { @refunded += share * 1_000 }
       if @parts[3] == 0 { @turn = :nobodys }
+    }
+    :refund(share) if share * 1_000 <= min(refundable, @parts[2] - @paid_back) => {
+      @paid_back += share * 1_000
     }
     :contest(pieces) if @turn == :merchants => {
       @is_defended = has_sound(pieces, :signature)
@@ -92,11 +99,17 @@ fn evidence_of(piece: Piece) -> Evidence {
 }
 
 // Each dispute has a clock of its own.
-data RealCase { dispute: Dispute, now: Moment }
+data RealCase { id: Text, dispute: Dispute, now: Moment }
 
-fn RealCase.apply(edit self, action: Action) {
+fn RealCase.apply(edit self, action: Action, edit order: Order) {
   match action {
     :concede(share) => @dispute.concede(share * 1_000, @now)
+    :refund(share) => {
+      reference = "for-dispute-{order.refunds.size}"
+      refund = Refund { reference, amount: share * 1_000, at: @now, dispute: @id }
+      order.add_refund(refund, @dispute.parts)
+      if @dispute.ruling() is none { @dispute.refund(share * 1_000, @now) }
+    }
     :contest(pieces) => @dispute.add_contest(submission(exhibits(pieces), @now))
     :rebut(pieces) => @dispute.add_rebuttal(submission(exhibits(pieces), @now))
     :withdraw => @dispute.withdraw(@now)
@@ -134,10 +147,12 @@ test "an order and its disputes agree with the model" (steps: List<Step>) {
   for number, step in steps {
     ever_disputed = models.sum(model => model.parts.sum())
     not_lost = ever_disputed - models.sum(model => model.parts[2])
+    refundable = 10_000 - refunded - not_lost - models.sum(model => model.paid_back)
+    expect order.refundable() == refundable
     match step {
       :refund(share) => {
         refund = Refund { reference: "{number}", amount: share * 1_000, at: samples.placed_at() }
-        fits = refunded + not_lost + refund.amount <= 10_000
+        fits = refund.amount <= refundable
         expect is_accepted(() => order.add_refund(refund)) == fits
         if fits { refunded += refund.amount }
       }
@@ -146,17 +161,19 @@ test "an order and its disputes agree with the model" (steps: List<Step>) {
         expect is_accepted(() => order.add_disputed(share * 1_000)) == fits
         if not fits { continue }
         opened = samples.dispute(share * 1_000)
-        cases.push(RealCase { dispute: opened, now: opened.filing.at })
+        cases.push(RealCase { id: "{number}", dispute: opened, now: opened.filing.at })
         models.push(ModelCase { parts: [0, 0, 0, share * 1_000] })
       }
       :act(action) | :act_on_first(action) => {
         if cases.is_empty() { continue }
         at = if step is :act(_) { cases.size - 1 } else { 0 }
         lost_before = cases[at].dispute.parts.lost
-        expect is_accepted(() => cases[at].apply(action)) == models[at].apply(action)
+        expect is_accepted(() => cases[at].apply(action, edit order))
+          == models[at].apply(action, refundable)
 
         parts = cases[at].dispute.parts
         expect [parts.conceded, parts.won, parts.lost, parts.open] == models[at].parts
+        expect parts.refunded == models[at].refunded
         expect (cases[at].dispute.stage == :in_arbitration) == (models[at].turn == :arbitrators)
         order.add_lost(parts.lost - lost_before)
       }

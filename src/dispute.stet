@@ -23,7 +23,7 @@ pub data Award {
 }
 
 // How a dispute came to its end.
-pub type Basis = conceded | withdrawn | unanswered | evidence | arbitration(Award)
+pub type Basis = conceded | withdrawn | unanswered | evidence | arbitration(Award) | refunded
 
 pub data Ruling {
   basis: Basis,
@@ -178,6 +178,7 @@ pub fn Dispute.concede(edit self, amount: Amount, now: Moment) {
   claim succeeds == (amount <= old @parts.open)
   claim if succeeds { @parts.conceded == old @parts.conceded + amount }
   claim @parts.won == old @parts.won and @parts.lost == old @parts.lost
+  claim @parts.refunded == old @parts.refunded
 
   @check_is_open()
   if amount > @parts.open {
@@ -186,6 +187,18 @@ pub fn Dispute.concede(edit self, amount: Amount, now: Moment) {
 
   if amount == @parts.open { @stage = :closed(@new_ruling(:conceded, now)) }
   @parts.concede(amount)
+}
+
+// A refund pays some of the open part. Paying all of it ends the dispute.
+pub fn Dispute.refund(edit self, amount: Amount, now: Moment) {
+  require amount <= @parts.open
+  claim @parts.conceded == old @parts.conceded + amount
+  claim @parts.refunded == old @parts.refunded + amount
+  claim @parts.won == old @parts.won and @parts.lost == old @parts.lost
+  claim if @parts.open > 0 { @stage == old @stage } else { @ruling()?.basis == :refunded }
+
+  if amount == @parts.open { @stage = :closed(@new_ruling(:refunded, now)) }
+  @parts.refund(amount)
 }
 
 // The customer gives up the open part, and keeps what was conceded.
@@ -243,6 +256,7 @@ fn Dispute.check_is_open(self) {
 spec fn is_settled(was: Parts, parts: Parts, to_customer: Int) -> Bool {
   parts.open == 0
     and parts.conceded == was.conceded
+    and parts.refunded == was.refunded
     and parts.won == was.won + to_customer
     and parts.lost == was.lost + was.open - to_customer
 }

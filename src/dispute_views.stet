@@ -19,6 +19,7 @@ pub data Summary {
   currency: Text,
   disputed: Int,
   conceded: Int,
+  refunded: Int,  // how much of `conceded` refunds have already paid
   won: Int,
   lost: Int,
   open: Int,
@@ -31,6 +32,7 @@ pub fn summary_of(id: Str, dispute: Dispute) -> Summary {
 
   // Each part is shown under its own name.
   claim result.conceded == dispute.parts.conceded
+    and result.refunded == dispute.parts.refunded
     and result.won == dispute.parts.won
     and result.lost == dispute.parts.lost
     and result.open == dispute.parts.open
@@ -49,6 +51,7 @@ pub fn summary_of(id: Str, dispute: Dispute) -> Summary {
     currency: dispute.purchase.currency,
     disputed: dispute.parts.disputed,
     conceded: dispute.parts.conceded,
+    refunded: dispute.parts.refunded,
     won: dispute.parts.won,
     lost: dispute.parts.lost,
     open: dispute.parts.open,
@@ -87,6 +90,7 @@ fn ruling_view_of(dispute: Dispute, ruling: Ruling) -> RulingView {
   RulingView {
     basis: match ruling.basis {
       :conceded => "conceded"
+      :refunded => "refunded"
       :withdrawn => "withdrawn"
       :unanswered => "unanswered"
       :evidence => "evidence"

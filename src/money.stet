@@ -18,8 +18,10 @@ pub type Parts {
   pub readonly won: AmountOrZero = 0,
   pub readonly lost: AmountOrZero = 0,
   pub readonly open: AmountOrZero,
+  pub readonly refunded: AmountOrZero = 0,  // how much of `conceded` refunds have already paid
 }
   claim @conceded + @won + @lost + @open == @disputed
+  claim @refunded <= @conceded
 
 pub Parts is store.Row
 
@@ -30,6 +32,13 @@ pub fn Parts.concede(edit self, amount: Amount) {
 
   @open -= amount
   @conceded += amount
+}
+
+pub fn Parts.refund(edit self, amount: Amount) {
+  require amount <= @open
+
+  @concede(amount)
+  @refunded += amount
 }
 
 // Gives this much of the open part to the customer, and the rest of it to the merchant.

@@ -3,7 +3,7 @@ import error
 import json { Json }
 import server/store
 import ./address { Address }
-import ./money { Amount, AmountOrZero, Currency }
+import ./money { Amount, AmountOrZero, Currency, Parts }
 
 // The processor's own name for a transaction.
 pub type Reference = Text
@@ -38,18 +38,25 @@ pub fn Purchase.has_party(self, member: Str) -> Bool { member == @customer or me
 pub const max_refunds = 100
 pub const max_disputes = 100
 
-pub data Refund { reference: Reference, amount: Amount, at: Moment }
-pub Refund is Json
+// `dispute` is the id of the dispute whose open or lost money it pays, if it names one.
+pub data Refund { reference: Reference, amount: Amount, at: Moment, dispute: Text? = none }
+pub Refund is Json { writes_null = true }
 
 pub type Order {
   pub readonly purchase: Purchase,
   pub readonly refunds: List<Refund> = [],
   pub readonly disputed: AmountOrZero = 0,  // the total of its disputes, open or not
   pub readonly lost: AmountOrZero = 0,      // the part of that which stayed with the merchant
+  // The part of `disputed` that refunds paid while it was open, and so is in `refunds` too.
+  pub readonly refunded_while_open: AmountOrZero = 0,
 }
-  claim @lost <= @disputed
+  claim @lost + @refunded_while_open <= @disputed
   // The merchant never gives back more than the purchase cost, however its open disputes end.
-  claim @refunds.sum(refund => refund.amount) + @disputed - @lost <= @purchase.amount
+  claim @refunds.sum(refund => refund.amount) + @disputed - @lost - @refunded_while_open
+    <= @purchase.amount
+  // A refund that names a dispute pays only money that was disputed, and that nothing else pays.
+  claim @refunds.sum(refund => if refund.dispute is none { 0 } else { refund.amount })
+    <= @refunded_while_open + @lost
 
 pub Order is store.Row
 
@@ -57,15 +64,29 @@ pub fn Order.new(take purchase: Purchase) -> Order { Order { purchase } }
 
 pub fn Order.refunded(self) -> Int { @refunds.sum(refund => refund.amount) }
 
+// The total of the refunds that name this dispute, or that name none.
+fn Order.refunded_for(self, dispute: Text?) -> Int {
+  @refunds.sum(refund => if refund.dispute == dispute { refund.amount } else { 0 })
+}
+
 // A merchant may still refund what they won, out of goodwill.
-pub fn Order.refundable(self) -> Int { @purchase.amount - @refunded() - (@disputed - @lost) }
+pub fn Order.refundable(self) -> Int {
+  @purchase.amount - @refunded() - (@disputed - @lost - @refunded_while_open)
+}
 
-// A refund uses up the money that was never disputed, and only then the money that was lost.
-pub fn Order.disputable(self) -> Int { max(@purchase.amount - @refunded() - @disputed, 0) }
+// A refund that names no dispute uses up the money that was never disputed, and only then the money
+// that was lost.
+pub fn Order.disputable(self) -> Int { max(@purchase.amount - @refunded_for(none) - @disputed, 0) }
 
-pub fn Order.add_refund(edit self, take refund: Refund) {
+// `named` is where the dispute that the refund names stood before it.
+pub fn Order.add_refund(edit self, take refund: Refund, named: Parts? = none) {
+  require (named is none) == (refund.dispute is none)
+  require if named is some(parts) { @totals_include(refund.dispute, parts) }
   claim if succeeds { @refunds == old @refunds + [old refund] } else { identical(self, old self) }
-  claim succeeds == has_room_for(old self, old refund)
+  claim succeeds == has_room_for(old self, old refund, named)
+
+  // A refund that names a dispute costs the customer none of what they could still dispute.
+  claim if named is not none { @disputable() == (old self).disputable() }
 
   if @refunds.any(earlier => earlier.reference == refund.reference) {
     fail error.conflict("a refund with that reference is already recorded", code: "reference_taken")
@@ -75,17 +96,40 @@ pub fn Order.add_refund(edit self, take refund: Refund) {
     fail error.conflict("this order has too many refunds", code: "too_many")
   }
 
-  if refund.amount > @refundable() {
-    fail error.conflict("that's more than is left to refund", code: "not_refundable")
+  if named is some(parts) and parts.open > 0 {
+    if refund.amount > parts.open {
+      fail error.conflict("that's more than the open part of this dispute", code: "more_than_open")
+    }
+
+    @refunded_while_open += refund.amount
+  } else {
+    if refund.amount > @refundable() {
+      fail error.conflict("that's more than is left to refund", code: "not_refundable")
+    }
+
+    if named is some(parts) and refund.amount > @left_to_pay_back(refund.dispute, parts) {
+      fail error.conflict("that's more than is left of the lost part", code: "not_refundable")
+    }
   }
 
   @refunds.push(refund)
 }
 
+// The refunds that name a dispute paid its `refunded` part first, and then its lost part.
+fn Order.left_to_pay_back(self, dispute: Text?, parts: Parts) -> Int {
+  parts.lost - (@refunded_for(dispute) - parts.refunded)
+}
+
+// Whether a dispute's open and lost money is counted in this order, as it is for any of its own.
+fn Order.totals_include(self, dispute: Text?, parts: Parts) -> Bool {
+  paid_back = @refunded() - @refunded_for(none) - @refunded_while_open
+  parts.open <= @disputed - @lost - @refunded_while_open
+    and @left_to_pay_back(dispute, parts) <= @lost - paid_back
+}
+
 pub fn Order.add_disputed(edit self, amount: Amount) {
   // All of the money that has been neither refunded nor disputed can be disputed, and no more.
-  claim succeeds
-    == (@refunds.sum(refund => refund.amount) + old @disputed + amount <= @purchase.amount)
+  claim succeeds == (total_naming(@refunds, none) + old @disputed + amount <= @purchase.amount)
   claim @disputed == old @disputed + if succeeds { amount } else { 0 }
 
   if amount > @disputable() {
@@ -99,17 +143,31 @@ pub fn Order.add_disputed(edit self, amount: Amount) {
 }
 
 pub fn Order.add_lost(edit self, amount: AmountOrZero) {
-  require @lost + amount <= @disputed
+  require @lost + @refunded_while_open + amount <= @disputed
 
   @lost += amount
 }
 
 // ## Terms for the claims
 
-// A refund can take any money that the merchant still holds and that isn't in an open dispute.
-spec fn has_room_for(order: Order, refund: Refund) -> Bool {
-  given_back = order.refunds.sum(earlier => earlier.amount) + order.disputed - order.lost
-  given_back + refund.amount <= order.purchase.amount
+pub spec fn total_naming(refunds: [Refund], dispute: Text?) -> Int {
+  refunds.sum(refund => if refund.dispute == dispute { refund.amount } else { 0 })
+}
+
+// A refund that names an open dispute can take its open part. Any other can take money that the
+// merchant still holds and that isn't in an open dispute, and then only the named one's lost money.
+spec fn has_room_for(order: Order, refund: Refund, named: Parts?) -> Bool {
+  by_disputes = order.disputed - order.lost - order.refunded_while_open
+  given_back = order.refunds.sum(earlier => earlier.amount) + by_disputes
+  is_held = given_back + refund.amount <= order.purchase.amount
+  fits = match named {
+    none => is_held
+    some(parts) if parts.open > 0 => refund.amount <= parts.open
+    some(parts) => is_held
+      and total_naming(order.refunds, refund.dispute) + refund.amount <= parts.refunded + parts.lost
+  }
+
+  fits
     and order.refunds.size < 100
     and every earlier in order.refunds { earlier.reference != refund.reference }
 }

@@ -65,11 +65,17 @@ fn show(caller: SignedIn<Text>, request: Request, id: Str) -> OrderView {
   database.read(request, state => view_of(id, state.order(viewer_for(caller), id)))
 }
 
-data NewRefund is Json { reference: Reference, amount: Amount }
+data NewRefund is Json { reference: Reference, amount: Amount, dispute: Text? = none }
 
 fn record_refund(caller: Staff<Text>, request: Request, id: Str, new: NewRefund) -> Response {
   database.write(request, caller, (state, tx) => {
-    refund = Refund { reference: new.reference, amount: new.amount, at: tx.now }
+    refund = Refund {
+      reference: new.reference,
+      amount: new.amount,
+      at: tx.now,
+      dispute: new.dispute,
+    }
+
     Created(view_of(id, state.add_refund(tx, id, refund))).respond()
   })
 }

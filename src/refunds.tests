@@ -1,7 +1,8 @@
 // Refunds that name a dispute. Each order here is for 100.
+import tasks
 import server/scenarios { kill, start }
 import ./order { Purchase }
-import ./scenes { Cast, new_cast, parts, refusal, with_server }
+import ./scenes { Cast, new_cast, parts, refusal, send_ruling, with_server }
 
 fn Cast.with_order_of_100(self, reference: Str = "hundred") -> Cast {
   @with_order(Purchase { ..@purchase, reference, amount: 100 })
@@ -84,5 +85,47 @@ test "lost money that an earlier refund reached isn't paid back again" with scen
     expect cast.totals() == [70, 30, 0]
     expect refusal(cast.refund_for(case, 31, "second")) == "409 not_refundable"
     expect cast.refund_for(case, 30, "second").status() == 201
+  })
+}
+
+test "a refund shows the dispute that it names, which has to be one of its order's" with scenarios {
+  with_server(() => {
+    cast = new_cast()
+    case = cast.dispute(6_000)
+    expect cast.refund_for(each("", "nothing", cast.order[..]), 1).status() == 400
+    expect cast.refund(100, "first").json_at("refunds.0.dispute") == "null"
+    expect "/disputes/{cast.refund_for(case, 6_000).text_at("refunds.1.dispute")}" == case
+
+    // Sending it again doesn't look like a second refund that didn't fit.
+    expect refusal(cast.refund_for(case, 6_000)) == "409 reference_taken"
+  })
+}
+
+test "a refund that's refused leaves the dispute as it was" with scenarios {
+  with_server(() => {
+    cast = new_cast()
+    case = cast.dispute(6_000)
+    for number in 0..100 { expect cast.refund_for(case, 1, "{number}").status() == 201 }
+    expect refusal(cast.refund_for(case, 1, "0")) == "409 reference_taken"
+    expect refusal(cast.refund_for(case, 1, "100")) == "409 too_many"
+    expect parts(cast.customer.get(case)) == [100, 0, 0, 5_900]
+  })
+}
+
+test "when a refund, a concession and a ruling race, the money is paid once" with scenarios {
+  with_server(() => {
+    cast = new_cast().with_order_of_100()
+    (cy, case) = (cast.appoint_arbitrator("cy"), cast.referred_dispute(100))
+    statuses = simulate(only: [], () => tasks.map_index(3, i => match i {
+      0 => cast.refund_for(case, 60).status()
+      1 => cast.concede(case, 60).status()
+      else => send_ruling(cy.client, case, 100, 0).status()
+    }))
+
+    expect statuses.count(status => status == 409) == 2
+    file = cast.customer.get(case)
+    refunded = if statuses[0] == 201 { 60 } else { 0 }
+    expect parts(file) == if statuses[2] == 200 { [0, 100, 0, 0] } else { [60, 0, 0, 40] }
+    expect file.int_at("refunded") == refunded and cast.totals() == [refunded, 0, 0]
   })
 }

@@ -66,7 +66,10 @@ pub fn Cast.refund(self, amount: Int, reference: Str = "refund") -> Reply {
 // A refund that names the dispute at this path.
 pub fn Cast.refund_for(self, case: Str, amount: Int, reference: Str = "refund") -> Reply {
   body = json.object().put("reference", reference).put("amount", amount)
-  @admin.post("/orders/{@order}/refunds", body.put("dispute", case.trim_prefix("/disputes/")).finish())
+  @admin.post(
+    "/orders/{@order}/refunds",
+    body.put("dispute", case.trim_prefix("/disputes/")).finish(),
+  )
 }
 
 pub fn filing(amount: Int, complaint: Str = "not_received") -> Text {

@@ -11,7 +11,7 @@ import ./dates { fits_rfc_3339 }
 import ./dispute { Award, Dispute, Filing }
 import ./judging { Submission }
 import ./money { Amount }
-import ./order { max_disputes, Side, Order, Purchase, Refund }
+import ./order { max_disputes, Side, Order, Purchase, Refund, total_naming }
 import ./paging { Wanted }
 import ./policy { Complaint, Policy }
 
@@ -75,9 +75,7 @@ pub State is saved_state.Stored {
     recorded_by_processor = orders.all_changes(before.orders, (_, old_order, new_order) => {
       order = new_order else return true
       if old_order is some(was) and was.refunds == order.refunds { return true }
-      tx.role >= Role.admin.rank
-        and tx.user_id != order.purchase.customer
-        and tx.user_id != order.purchase.merchant
+      is_by_impartial_admin(order.purchase, tx)
     })
 
     kept_recorded_by_processor =
@@ -91,7 +89,7 @@ pub State is saved_state.Stored {
     kept_refunds_are_kept = tx.keeps_rule("a refund is never taken back", refunds_are_kept)
     proved require kept_refunds_are_kept
 
-    // Order's own claim keeps these two totals and the refunds within the purchase.
+    // Order's own claim keeps these three totals and the refunds within the purchase.
     disputed_adds_up = disputes.totals_match(
       before.disputes,
       key: dispute => dispute.order_id,
@@ -116,10 +114,22 @@ pub State is saved_state.Stored {
       tx.keeps_rule("an order's lost total is the sum of its disputes' losses", lost_adds_up)
     proved require kept_lost_adds_up
 
+    refunded_adds_up = disputes.totals_match(
+      before.disputes,
+      key: dispute => dispute.order_id,
+      amount: dispute => dispute.parts.refunded,
+      totals: orders,
+      totals_before: before.orders,
+      total: order => order.refunded_while_open,
+    )
+    kept_refunded_adds_up =
+      tx.keeps_rule("an order counts a dispute's refunded money once", refunded_adds_up)
+    proved require kept_refunded_adds_up
+
     only_new_money = orders.all_changes(before.orders, (_, old_order, new_order) => {
       order = new_order else return true
       order.disputed <= (old_order?.disputed else 0)
-        or order.refunded() + order.disputed <= order.purchase.amount
+        or refunded_for(order, none) + order.disputed <= order.purchase.amount
     })
 
     kept_only_new_money =
@@ -299,10 +309,21 @@ fn has_same_terms(was: Dispute, dispute: Dispute) -> Bool {
     and was.parts.disputed == dispute.parts.disputed
 }
 
+fn refunded_for(order: Order, dispute: Text?) -> Int {
+  order.refunds.sum(refund => if refund.dispute == dispute { refund.amount } else { 0 })
+}
+
+fn is_by_impartial_admin(purchase: Purchase, tx: Tx) -> Bool {
+  tx.role >= Role.admin.rank and tx.user_id != purchase.customer and tx.user_id != purchase.merchant
+}
+
 fn is_made_by_right_party(was: Dispute, dispute: Dispute, tx: Tx) -> Bool {
   is_customer = tx.user_id == was.purchase.customer
   is_merchant = tx.user_id == was.purchase.merchant
-  if dispute.parts.conceded != was.parts.conceded and not is_merchant { return false }
+  is_processor = is_by_impartial_admin(was.purchase, tx)
+  refunded = dispute.parts.refunded - was.parts.refunded
+  if refunded != 0 and not is_processor { return false }
+  if dispute.parts.conceded != was.parts.conceded + refunded and not is_merchant { return false }
   if dispute.contest != was.contest and not (is_merchant and is_in_time(was, :merchant, tx)) {
     return false
   }
@@ -322,6 +343,7 @@ fn is_made_by_right_party(was: Dispute, dispute: Dispute, tx: Tx) -> Bool {
   :closed(ruling) = dispute.stage else return may_end_turn
   match ruling.basis {
     :conceded => is_merchant
+    :refunded => is_processor
     :withdrawn => is_customer
     :unanswered | :evidence => may_end_turn
     :arbitration(award) => award.arbitrator == tx.user_id
@@ -387,7 +409,7 @@ fn is_next_stage(was: Dispute, dispute: Dispute, now: Moment) -> Bool {
     :awaiting(:customer, _) => was_merchants_turn and dispute.contest is not none
     :in_arbitration => are_both_heard
     :closed(ruling) => match ruling.basis {
-      :conceded | :withdrawn => true
+      :conceded | :refunded | :withdrawn => true
       :unanswered => was_merchants_turn and has_run_out
       :evidence => are_both_heard
       :arbitration(_) => was.stage == :in_arbitration
@@ -398,11 +420,15 @@ fn is_next_stage(was: Dispute, dispute: Dispute, now: Moment) -> Bool {
 // Parts' own claim says that whatever these three gain comes out of the open part.
 fn pays_as_ruled(was: Dispute, dispute: Dispute) -> Bool {
   conceded = dispute.parts.conceded - was.parts.conceded
+  refunded = dispute.parts.refunded - was.parts.refunded
+  if not (0 <= refunded <= conceded) { return false }
+
   won = dispute.parts.won - was.parts.won
   lost = dispute.parts.lost - was.parts.lost
-  :closed(ruling) = dispute.stage else return conceded >= 0 and won == 0 and lost == 0
+  :closed(ruling) = dispute.stage else return won == 0 and lost == 0
   match ruling.basis {
-    :conceded => won == 0 and lost == 0
+    :conceded => refunded == 0 and won == 0 and lost == 0
+    :refunded => refunded == conceded and won == 0 and lost == 0
     :withdrawn => conceded == 0 and won == 0
     :unanswered => conceded == 0 and lost == 0
     :evidence => conceded == 0
@@ -452,9 +478,25 @@ pub fn State.add_refund(edit self, tx: Tx, order_id: Str, take refund: Refund) -
   viewer = writer_for(tx)
   var order = @order(viewer, order_id)
   viewer.check_referees(order.purchase, :admin)
-  order.add_refund(refund)
+  if refund.dispute is some(id) {
+    var dispute = @named_dispute(order_id, id)
+    if dispute.purchase != order.purchase { panic("a dispute has its order's facts") }
+    order.add_refund(refund, dispute.parts)
+    if dispute.parts.open > 0 {
+      dispute.refund(refund.amount, tx.now)
+      @disputes.put(id, dispute)
+    }
+  } else {
+    order.add_refund(refund)
+  }
+
   @orders.put(order_id, order)
   order
+}
+
+fn State.named_dispute(self, order_id: Str, id: Str) -> Dispute {
+  if @disputes.get(id) is some(dispute) and dispute.order_id == order_id { return dispute }
+  fail error.bad_request("that isn't one of this order's disputes", code: "wrong_dispute")
 }
 
 pub fn State.open_dispute(
@@ -525,7 +567,7 @@ fn State.expire(edit self, edit tx: Tx, id: Str) {
   _ = @change_dispute(id, due, dispute => dispute.expire(tx.now))
 }
 
-// Every change to a dispute goes through here, so that its order's totals follow.
+// Every change to a dispute but a refund goes through here, so that its order's totals follow.
 inline fn State.change_dispute(
   edit self,
   id: Str,
@@ -549,6 +591,5 @@ spec fn may_dispute(state: State, user_id: Str, order_id: Str, amount: Amount) -
   order = state.orders.row(order_id) else return false
   user_id == order.purchase.customer
     and state.disputes.rows_with(it => it.order, order_id).size() < 100
-    and order.refunds.sum(refund => refund.amount) + order.disputed + amount
-      <= order.purchase.amount
+    and total_naming(order.refunds, none) + order.disputed + amount <= order.purchase.amount
 }
