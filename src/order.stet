@@ -156,7 +156,7 @@ pub spec fn total_naming(refunds: [Refund], dispute: Text?) -> Int {
 
 // A refund that names an open dispute can take its open part. Any other can take money that the
 // merchant still holds and that isn't in an open dispute, and then only the named one's lost money.
-spec fn has_room_for(order: Order, refund: Refund, named: Parts?) -> Bool {
+pub spec fn has_room_for(order: Order, refund: Refund, named: Parts?) -> Bool {
   by_disputes = order.disputed - order.lost - order.refunded_while_open
   given_back = order.refunds.sum(earlier => earlier.amount) + by_disputes
   is_held = given_back + refund.amount <= order.purchase.amount

@@ -11,7 +11,7 @@ import ./dates { fits_rfc_3339 }
 import ./dispute { Award, Dispute, Filing }
 import ./judging { Submission }
 import ./money { Amount }
-import ./order { max_disputes, Side, Order, Purchase, Refund, total_naming }
+import ./order { max_disputes, Side, Order, Purchase, Refund, has_room_for, total_naming }
 import ./paging { Wanted }
 import ./policy { Complaint, Policy }
 
@@ -83,10 +83,12 @@ pub State is saved_state.Stored {
     proved require kept_recorded_by_processor
 
     refunds_are_kept = orders.all_changes(before.orders, (_, old_order, new_order) => {
-      (old_order?.refunded() else 0) <= (new_order?.refunded() else 0)
+      was = old_order else return true
+      new_order is some(order) and order.refunds.starts_with(was.refunds)
     })
 
-    kept_refunds_are_kept = tx.keeps_rule("a refund is never taken back", refunds_are_kept)
+    kept_refunds_are_kept =
+      tx.keeps_rule("a refund is never taken back or changed", refunds_are_kept)
     proved require kept_refunds_are_kept
 
     // Order's own claim keeps these three totals and the refunds within the purchase.
@@ -125,6 +127,41 @@ pub State is saved_state.Stored {
     kept_refunded_adds_up =
       tx.keeps_rule("an order counts a dispute's refunded money once", refunded_adds_up)
     proved require kept_refunded_adds_up
+
+    refunds_pay_disputes = orders.all_changes(before.orders, (order_id, old_order, new_order) => {
+      order = new_order else return true
+      order.refunds.all(refund => {
+        id = refund.dispute else return true
+        paid = refunded_for(order, id) - refunded_for(old_order, id)
+        if paid == 0 { return true }
+        was = before.disputes.get(id) else return false
+        dispute = disputes.get(id) else return false
+        was.order_id == order_id
+          and if was.stage is :closed(_) {
+            refunded_for(order, id) <= was.parts.refunded + was.parts.lost
+          } else {
+            dispute.parts.refunded == was.parts.refunded + paid
+          }
+      })
+    })
+
+    kept_refunds_pay_disputes = tx.keeps_rule(
+      "a refund pays the open or lost money of the dispute it names",
+      refunds_pay_disputes,
+    )
+    proved require kept_refunds_pay_disputes
+
+    refunded_was_paid = disputes.all_changes(before.disputes, (id, old_dispute, new_dispute) => {
+      was = old_dispute else return true
+      dispute = new_dispute else return true
+      (old_order, order) = (before.orders.get(was.order_id), orders.get(was.order_id))
+      dispute.parts.refunded
+        <= was.parts.refunded + refunded_for(order, id) - refunded_for(old_order, id)
+    })
+
+    kept_refunded_was_paid =
+      tx.keeps_rule("only a recorded refund adds to a dispute's refunded part", refunded_was_paid)
+    proved require kept_refunded_was_paid
 
     only_new_money = orders.all_changes(before.orders, (_, old_order, new_order) => {
       order = new_order else return true
@@ -309,7 +346,8 @@ fn has_same_terms(was: Dispute, dispute: Dispute) -> Bool {
     and was.parts.disputed == dispute.parts.disputed
 }
 
-fn refunded_for(order: Order, dispute: Text?) -> Int {
+fn refunded_for(saved: Order?, dispute: Text?) -> Int {
+  order = saved else return 0
   order.refunds.sum(refund => if refund.dispute == dispute { refund.amount } else { 0 })
 }
 
@@ -475,12 +513,16 @@ pub fn State.add_refund(edit self, tx: Tx, order_id: Str, take refund: Refund) -
     (old self).orders.row(order_id) is some(was) and result.refunds == was.refunds + [old refund]
   }
 
+  claim succeeds == may_refund(old self, tx, order_id, old refund)
+
   viewer = writer_for(tx)
   var order = @order(viewer, order_id)
   viewer.check_referees(order.purchase, :admin)
   if refund.dispute is some(id) {
     var dispute = @named_dispute(order_id, id)
     if dispute.purchase != order.purchase { panic("a dispute has its order's facts") }
+
+    // allow(slow-guard): an order has at most 100 refunds
     order.add_refund(refund, dispute.parts)
     if dispute.parts.open > 0 {
       dispute.refund(refund.amount, tx.now)
@@ -585,6 +627,16 @@ inline fn State.change_dispute(
 }
 
 // ## Terms for the claims
+
+// An impartial administrator may record any refund that fits, and names no other order's dispute.
+spec fn may_refund(state: State, tx: Tx, order_id: Str, refund: Refund) -> Bool {
+  order = state.orders.row(order_id) else return false
+  if not is_by_impartial_admin(order.purchase, tx) { return false }
+  id = refund.dispute else return has_room_for(order, refund, none)
+  state.disputes.row(id) is some(dispute)
+    and dispute.order_id == order_id
+    and has_room_for(order, refund, dispute.parts)
+}
 
 // A customer may dispute whatever hasn't been refunded or disputed, up to 100 times.
 spec fn may_dispute(state: State, user_id: Str, order_id: Str, amount: Amount) -> Bool {

@@ -4,6 +4,7 @@ import time
 import ./dispute { Basis, Forgery, Ruling, forged }
 import ./evidence { Evidence, Kind }
 import ./money { AmountOrZero, Parts }
+import ./order { with_phantom_refund }
 import ./samples
 
 // When the sample dispute is opened. Unless a test says otherwise, each edit is made then too.
@@ -60,11 +61,19 @@ test "only an impartial administrator records a refund" {
   expect broken_rule(with_order(), "shop", :admin, put_refund) == rule
 }
 
-test "a refund is never taken back" {
+test "a refund is never taken back or changed" {
+  rule = "a refund is never taken back or changed"
   var refunded = with_order()
   put_refund(edit refunded)
-  expect broken_rule(refunded, "boss", :admin, state => put_order(edit state))
-    == "a refund is never taken back"
+  expect broken_rule(refunded, "boss", :admin, state => put_order(edit state)) == rule
+  expect broken_rule(refunded, "boss", :admin, state => {
+    put_order(edit state)
+    expect state.orders.update("order", order => order.add_refund(refund_of(100, none)))
+  }) == rule
+}
+
+fn refund_of(amount: Amount, take dispute: Text? = "dispute") -> Refund {
+  Refund { reference: "refund-of-{amount}", amount, at: opened_at(), dispute }
 }
 
 fn put_dispute(edit state: State, take dispute: Dispute = samples.dispute()) {
@@ -163,6 +172,91 @@ test "an order's lost total is the sum of its disputes' losses" {
   })
 
   expect rule == "an order's lost total is the sum of its disputes' losses"
+}
+
+// Records a refund of the sample dispute's money, as the route would.
+fn refund(edit state: State, amount: Amount) {
+  tx = saved_state.fake_tx("boss", opened_at(), Role.admin.rank)
+  _ = state.add_refund(tx, "order", refund_of(amount))
+}
+
+// Adds a refund to the order alone, which is told that the dispute has these parts.
+fn book_refund(edit state: State, refund: Refund, parts: Parts) {
+  expect state.orders.update("order", order => order.add_refund(refund, parts))
+}
+
+test "only an impartial administrator refunds a dispute's money" {
+  amount = each(100, 6_000)
+  expect broken_rule(with_dispute(), "boss", :admin, state => refund(edit state, amount)) == ""
+  expect broken_rule(
+    with_dispute(),
+    each("ann", "shop"),
+    :admin,
+    state => refund(edit state, amount),
+  ) == "only an impartial administrator records money"
+}
+
+test "a refund doesn't let an administrator concede any more" {
+  expect broken_rule(with_dispute(), "boss", :admin, state => {
+    refund(edit state, 100)
+    concede(edit state)
+  }) == "nobody acts for another side"
+}
+
+test "an order counts a dispute's refunded money once" {
+  rule = "an order counts a dispute's refunded money once"
+  expect broken_rule(with_dispute(), "boss", :admin, state => {
+    book_refund(edit state, refund_of(100), Parts(6_000))
+  }) == rule
+
+  expect broken_rule(with_dispute(), "boss", :admin, state => {
+    force(edit state, case => case.refund(100, opened_at()))
+  }) == rule
+}
+
+test "a refund pays the open or lost money of the dispute it names" {
+  var state = with_dispute()
+  withdraw(edit state)
+  withdrawn = state.disputes.get("dispute") else panic("the test saved one")
+
+  // The order has lost money, but none of it is in these two.
+  var unlost = samples.dispute(1_000)
+  if each(false, true) { unlost.concede(1_000, opened_at()) }
+  var foreign = Dispute("elsewhere", unlost.purchase, unlost.policy, unlost.filing, 1_000)
+  foreign.withdraw(opened_at())
+  state.disputes.put("unlost", unlost)
+  state.disputes.put("foreign", foreign)
+
+  id = each("dispute", "unlost", "foreign", "nothing")
+  rule = broken_rule(state, "boss", :admin, draft => {
+    book_refund(edit draft, refund_of(1, id), withdrawn.parts)
+  })
+
+  expect rule
+    == if id == "dispute" {
+      ""
+    } else {
+      "a refund pays the open or lost money of the dispute it names"
+    }
+}
+
+test "only a recorded refund adds to a dispute's refunded part" {
+  expect broken_rule(with_dispute(), "boss", :admin, state => {
+    force(edit state, case => case.refund(100, opened_at()))
+    expect state.orders.update("order", order => order = with_phantom_refund(order, 100))
+  }) == "only a recorded refund adds to a dispute's refunded part"
+}
+
+test "a ruling names a refund just if one paid what was left" {
+  rule = "money goes where it was conceded or ruled to"
+  expect broken_rule(
+    with_dispute(),
+    "boss",
+    :admin,
+    state => impose(edit state, :refunded, each(0, 6_000)),
+  ) == rule
+  expect broken_rule(with_dispute(), "ann", :member, state => impose(edit state, :refunded, 6_000))
+    == "nobody acts for another side"
 }
 
 test "a ruling is final" {
