@@ -218,3 +218,29 @@ test "nobody can put a time in a case file that other people's clients can't rea
     expect cast.customer.post("{case}/rebuttal", body).status() == 400
   })
 }
+
+test "a withdrawal that has a body gives up nothing" with scenarios {
+  with_server(() => {
+    cast = new_cast()
+    case = cast.dispute(60)
+    for body in [
+      `{"amount":5}`,
+      `{"amount":60}`,
+      `{"amount":null}`,
+      "amount=5",
+      "5",
+      "[]",
+      "null",
+      " ",
+      `{}{"amount":5}`,
+    ] {
+      expect cast.customer.post("{case}/withdrawal", body).status() == 400
+    }
+
+    expect cast.customer.post("{case}/withdrawal", "amount=5", :form).status() == 400
+    expect parts(cast.customer.get(case)) == [0, 0, 0, 60]
+
+    ended = cast.customer.post("{case}/withdrawal", each("", `{}`, "\{ }\n"))
+    expect ended.status() == 200 and parts(ended) == [0, 0, 60, 0]
+  })
+}
