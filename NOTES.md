@@ -14,8 +14,6 @@ SPEC.md is a short brief. These are the decisions that its owner should look at.
   alternatives are looser matching, or sending such a case to an arbitrator.
 - **Should `billed_twice` name the other charge?** Only its statement does, and the service doesn't
   compare them. So a customer can dispute both charges in full, and win both from a silent merchant.
-- **Can part of a dispute be withdrawn?** No. A withdrawal's body isn't read, so one that's sent with
-  an `amount` gives up all of the open part, for good. It could be refused, or honored.
 - **Whose "won" and "lost"?** The customer's. Conceded and won money goes back to the customer, and
   lost money stays with the merchant.
 - **Who says what the order was?** The processor. Only its administrators record orders and refunds.
@@ -57,7 +55,7 @@ SPEC.md is a short brief. These are the decisions that its owner should look at.
 - Each side submits once, and all at once. At the deadline itself it's too late. Arbitration has no
   deadline.
 - The merchant can concede, and the customer withdraw, at any time until the ruling. What was
-  conceded stays conceded, and what's withdrawn counts as lost.
+  conceded stays conceded, and what's withdrawn counts as lost. Part of a dispute can't be withdrawn.
 - An award's `won` and `lost` have to add up to the open part. If a side loses money and has nothing
   listed as lacking, the arbitrator has to give it a note.
 - Every ending has a ruling with both lists, even if a side never had its turn.

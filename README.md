@@ -72,7 +72,7 @@ A field marked ? may be left out.
 | `POST /disputes/:id/concessions` | merchant | `amount` |
 | `POST /disputes/:id/contest` | merchant | `statement`, `evidence`? |
 | `POST /disputes/:id/rebuttal` | customer | `statement`, `evidence`? |
-| `POST /disputes/:id/withdrawal` | customer | |
+| `POST /disputes/:id/withdrawal` | customer | none, or `{}`. Any other gets 400, since it gives up the whole open part |
 | `GET /docket` | arbitrator | It lists the disputes in arbitration, oldest first |
 | `POST /disputes/:id/ruling` | arbitrator | `won`, `lost`, `reason`, `customer_notes`?, `merchant_notes`? |
 | `GET /healthz` | anyone | |

@@ -31,7 +31,7 @@ test "a write that leaves a case at its stage stores little, however long the ca
   with_server(() => {
     cast = new_cast()
     callers = [cast.customer, cast.merchant, cast.appoint_arbitrator("cy").client]
-    bodies: List<Text> = [`{"amount":1}`, argument([]), `{"won":100,"lost":0,"reason":"Yes"}`]
+    bodies: List<Text> = [`{}`, `{"amount":1}`, argument([]), `{"won":100,"lost":0,"reason":"Yes"}`]
     var keys_used = 0
     for (method, pattern) in served_routes() {
       if method == "GET" { continue }

@@ -25,6 +25,7 @@ fn set_up_customer(name: Str) -> Customer {
   expect cast.contest(contested, [sound(:signed_receipt)]).status() == 200
   expect cast.contest(referred, [sound(:shipment)]).status() == 200
   expect cast.rebut(referred, [misaddressed(:carrier_statement)]).status() == 200
+  expect cast.withdraw(cast.dispute(100)).status() == 200
   arbitrator = cast.appoint_arbitrator("{name}-arbitrator").client
   expect send_ruling(arbitrator, cast.referred_dispute(100), 60, 40).status() == 200
 
@@ -65,6 +66,7 @@ test "strangers and arbitrators can't tell that a dispute was opened" with scena
     opened = worlds.secretly(owner: cast.customer, outsiders, () => cast.try_to_dispute(6_000))
     for outsider in outsiders {
       _ = outsider.post("/disputes/{opened.text_at("id")}/rebuttal", scenes.argument([]))
+      _ = outsider.post("/disputes/{opened.text_at("id")}/withdrawal", "")
     }
   })
 }
@@ -81,7 +83,7 @@ test "outsiders can't tell that a case was argued and ruled on" with scenarios {
 
     // The outsiders have a case on each side of the secret one, so their lists have cursors.
     _ = others.referred_dispute(100)
-    _ = worlds.secretly(owner: cast.customer, outsiders, () => {
+    ruled = worlds.secretly(owner: cast.customer, outsiders, () => {
       expect cast.refund(500).status() == 201
       case = cast.dispute(6_000)
       expect cast.concede(case, 1_000).status() == 200
@@ -90,6 +92,10 @@ test "outsiders can't tell that a case was argued and ruled on" with scenarios {
       expect cast.rebut(case, []).status() == 200
       send_ruling(arbitrator, case, 2_000, 3_000)
     })
+
+    for outsider in outsiders {
+      _ = outsider.post("/disputes/{ruled.text_at("id")}/withdrawal", "")
+    }
 
     _ = others.referred_dispute(200)
     worlds.also_get(["/disputes?limit=1", "/docket?limit=1", "/orders?limit=1"])
