@@ -1,6 +1,8 @@
 import tasks
 import server/scenarios { becomes_true, day, kill, move_clock, start }
+import ./address { Address }
 import ./evidence { Evidence }
+import ./order { Purchase }
 import ./policy { Policy }
 import ./samples { misaddressed, sound }
 import ./scenes { argument, filing, new_cast, parts, refusal, with_server }
@@ -242,5 +244,39 @@ test "a withdrawal that has a body gives up nothing" with scenarios {
 
     ended = cast.customer.post("{case}/withdrawal", each("", `{}`, "\{ }\n"))
     expect ended.status() == 200 and parts(ended) == [0, 0, 60, 0]
+  })
+}
+
+test "a delivery counts however the carrier prints the address, and not at another" with scenarios {
+  with_server(() => {
+    people = new_cast()
+    elm = Address { ..samples.home(), street: "1 North Elm Street, Apartment 2" }
+    printed = Address { ..elm, street: "1 N. ELM ST APT 2", postal_code: "62701-1234" }
+    in_iran = Address { ..elm, country: "IR" }
+    cases: List<(Address, Address, Bool)> = [
+      (elm, printed, true),
+      (elm, Address { ..printed, street: "1 S Elm St Apt 2" }, false),
+      (elm, Address { ..printed, street: "1 N Elm Ave Apt 2" }, false),
+      (elm, Address { ..printed, street: "1 N Elm St Apt 3" }, false),
+      (elm, Address { ..printed, postal_code: "62702-1234" }, false),
+      (Address { ..elm, street: "P.O. Box 7" }, Address { ..elm, street: "PO Box 7" }, true),
+      (Address { ..elm, street: "1 Elm Ster" }, Address { ..elm, street: "1 Elm Streeter" }, false),
+      (in_iran, Address { ..in_iran, postal_code: "62701-1234" }, false),
+    ]
+
+    for number, (shipping_address, address, is_sound) in cases {
+      cast =
+        people.with_order(Purchase { ..people.purchase, reference: "{number}", shipping_address })
+      case = cast.dispute(100)
+      contested = cast.contest(case, [
+        Evidence { ..sound(:delivery_confirmation), address },
+        Evidence { ..sound(:shipment), address: shipping_address },
+      ])
+
+      expect contested.json_at("contest.evidence.0.flaws")
+        == if is_sound { `[]` } else { `["wrong_address"]` }
+      expect cast.rebut(case, []).text_at("stage")
+        == if is_sound { "closed" } else { "in_arbitration" }
+    }
   })
 }
