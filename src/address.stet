@@ -43,15 +43,44 @@ fn code_key(code: Str) -> Text { line_key(code).replace(" ", "").replace("-", ""
 pub spec fn is_same_address(a: Address, b: Address) -> Bool {
   opaque
   a.country == b.country
-    and plain_words(a.street) == plain_words(b.street)
-    and plain_words(a.city) == plain_words(b.city)
-    and plain_code(a.postal_code) == plain_code(b.postal_code)
+    and plain_street(a.street) == plain_street(b.street)
+    and plain_words(a.city).join(" ") == plain_words(b.city).join(" ")
+    and plain_code(a) == plain_code(b)
 }
 
-// The words in lower case, with one space between them. A comma or a period ends a word.
-spec fn plain_words(line: Str) -> Text {
+// The words in lower case. A comma or a period ends a word.
+spec fn plain_words(line: Str) -> [Str] {
   lower = unicode.name_key(line.replace(",", " ").replace(".", " "))
-  unicode.words(lower.replace("i\u{307}", "i").replace("ı", "i")).join(" ")
+  unicode.words(lower.replace("i\u{307}", "i").replace("ı", "i"))
 }
 
-spec fn plain_code(code: Str) -> Text { plain_words(code).replace(" ", "").replace("-", "") }
+spec fn plain_street(street: Str) -> Text {
+  plain_words(street).map(word => plain_street_word(word)).join(" ")
+}
+
+// This follows the list in README.md.
+spec fn plain_street_word(word: Str) -> Str {
+  match word {
+    "street" | "st" => "st"
+    "avenue" | "ave" => "ave"
+    "road" | "rd" => "rd"
+    "drive" | "dr" => "dr"
+    "boulevard" | "blvd" => "blvd"
+    "lane" | "ln" => "ln"
+    "court" | "ct" => "ct"
+    "apartment" | "apt" => "apt"
+    "suite" | "ste" => "ste"
+    "north" | "n" => "n"
+    "south" | "s" => "s"
+    "east" | "e" => "e"
+    "west" | "w" => "w"
+    "po" => "p o"
+    else => word
+  }
+}
+
+spec fn plain_code(address: Address) -> Str {
+  code = plain_words(address.postal_code).join(" ").replace(" ", "").replace("-", "")
+  is_nine_digits = code.size == 9 and every byte in code.bytes { '0' <= byte <= '9' }
+  if address.country == "US" and is_nine_digits { code.first_bytes(5) } else { code }
+}

@@ -144,10 +144,8 @@ test "every position counts, even in the longest address" {
   }
 }
 
-test "neighbors, abbreviations and fields that run together are other places" {
+test "neighbors and fields that run together are other places" {
   (a, b) = each(
-    ("1 Elm St", "1 Elm Street"),
-    ("P.O. Box 5", "PO Box 5"),
     ("1 Elm St", "1 Elm Ave"),
     ("1 N Elm St", "1 S Elm St"),
     ("1 Elm St Apt 4", "4 Elm St Apt 1"),
@@ -157,6 +155,123 @@ test "neighbors, abbreviations and fields that run together are other places" {
   )
 
   expect not on(a).is_same_place(on(b)) and not on(b).is_same_place(on(a))
-  expect not at_code("62701").is_same_place(at_code("62701-1234"))
   expect not home().is_same_place(Address { ..home(), street: "1 Elm", city: "St Springfield" })
+}
+
+// ## As a carrier prints it
+
+// Each row is the ways to write one word of a street. No two rows are the same word, however close.
+const street_words: List<List<Text>> = [
+  ["Street", "St"],
+  ["Avenue", "Ave"],
+  ["Road", "Rd"],
+  ["Drive", "Dr"],
+  ["Boulevard", "Blvd"],
+  ["Lane", "Ln"],
+  ["Court", "Ct"],
+  ["Apartment", "Apt"],
+  ["Suite", "Ste"],
+  ["North", "N"],
+  ["South", "S"],
+  ["East", "E"],
+  ["West", "W"],
+  ["P.O.", "P O", "PO"],
+  ["Streeter"],
+  ["Ster"],
+  ["Str"],
+  ["Saint"],
+  ["Str\u{e9}et"],
+  ["Av"],
+  ["Place"],
+  ["Pl"],
+  ["Unit"],
+  ["Northeast"],
+  ["NE"],
+  ["North-East"],
+  ["N-E"],
+  ["Eastwood"],
+  ["Ewood"],
+  ["POB"],
+  ["P-O"],
+  ["Elm"],
+  ["1"],
+  ["2"],
+  ["12"],
+  ["1st"],
+  ["1street"],
+  ["12E"],
+  ["12East"],
+]
+
+test "two words of a street match just if they're listed together, and in a city they never do" {
+  for row, spellings in street_words {
+    for other_row, others in street_words {
+      for a in spellings {
+        for b in others {
+          expect on("1 {a} 2").is_same_place(on("1 {unicode.upper(b)}. 2")) == (row == other_row)
+        }
+      }
+    }
+
+    if spellings.size > 1 {
+      (first, last) = (spellings[0], spellings[spellings.size - 1])
+      expect not home_with(:city, first).is_same_place(home_with(:city, last))
+    }
+  }
+}
+
+data Word { row: u8, spelling: u8 }
+
+fn Word.spellings(self) -> [Text] { street_words[Int(@row) % street_words.size] }
+
+fn street_of(words: [Word]) -> Address {
+  on(
+    "1 " + words.map(word => word.spellings()[Int(word.spelling) % word.spellings().size]).join(" ")
+  )
+}
+
+type Words = List<Word> where it.size <= 8
+
+test "a street is the same however its words are spelled, and another if one differs" (
+  words: Words,
+  other: Word,
+) {
+  street = street_of(words)
+  respelled = words.map(word => Word { ..word, spelling: other.spelling })
+  expect street.is_same_place(street_of(respelled))
+
+  for at in 0..words.size {
+    replaced = street_of(words[..at] + [other] + words[at + 1..])
+    expect street.is_same_place(replaced) == (words[at].spellings() == other.spellings())
+    expect not street.is_same_place(street_of(words[..at] + words[at + 1..]))
+  }
+}
+
+test "PO is the same as P O, even among other Ps and Os" {
+  (a, b) = each(("P. O. Box 7", "p,o box 7"), ("1 P P O O", "1 p.p.o.o"), ("1 P PO O", "1 p.p.o.o"))
+  expect on(a).is_same_place(on(b))
+}
+
+type Digit = Int where 0 <= it <= 9
+
+test "only a US postal code of nine digits is compared by its first five" (digits: [Digit; 12]) {
+  all = digits[..].map(digit => "{digit}").join("")
+  for country in ["US", "IR"] {
+    here = Address { ..home(), country }
+    for size in 6..=12 {
+      long = Address { ..here, postal_code: all[..5] + "-" + all[5..size] }
+      is_cut = country == "US" and size == 9
+      expect long.is_same_place(Address { ..here, postal_code: all[..size] })
+      expect long.is_same_place(Address { ..here, postal_code: all[..5] }) == is_cut
+      for at in 0..size {
+        postal_code = all[..at] + "{(digits[at] + 1) % 10}" + all[at + 1..size]
+        expect long.is_same_place(Address { ..here, postal_code }) == (is_cut and at >= 5)
+      }
+    }
+  }
+}
+
+test "nine characters that aren't all digits are compared whole" {
+  expect not home().is_same_place(at_code(each("62701-123A", "62701-\u{661}\u{662}", "62701/123")))
+  expect not at_code("6270A").is_same_place(at_code("6270A-1234"))
 }
