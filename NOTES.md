@@ -9,9 +9,10 @@ SPEC.md is a short brief. These are the decisions that its owner should look at.
   one approve policies and roles, would narrow that.
 - **How is an administrator removed?** They can't be, and no password can be changed. So a stolen
   account keeps its role. A role above `admin`, and a route for a new password, would mend that.
-- **Should a near miss in an address lose a case?** It can. "PO Box" for "P.O. Box", 62701-1234 for
-  62701, or a missing accent or postal code makes a piece unsound, and a side submits only once. The
-  alternatives are looser matching, or sending such a case to an arbitrator.
+- **Is "E St" the same street as "East St"?** It's taken to be, since the listed words are the same
+  anywhere in a street. But a town can have both, or an "Apt N" and an "Apt North", and a delivery to
+  one would then count for the other if the number and the postal code agree too. Telling them apart
+  would take a list of real addresses.
 - **Should `billed_twice` name the other charge?** Only its statement does, and the service doesn't
   compare them. So a customer can dispute both charges in full, and win both from a silent merchant.
 - **Whose "won" and "lost"?** The customer's. Conceded and won money goes back to the customer, and
@@ -33,7 +34,8 @@ SPEC.md is a short brief. These are the decisions that its owner should look at.
 1. The conceded, won, lost and open parts of my dispute add up to the amount that I disputed.
 2. Money that was refunded, or that has been disputed once, can't be disputed or won again. As a
    merchant, I never give back more than the purchase cost, by refunds and disputes together.
-3. Evidence that contradicts the order never counts toward an automatic ruling.
+3. Evidence that contradicts the order never counts toward an automatic ruling. Nor, then, does a
+   delivery to another house number, street or five-digit ZIP code.
 4. My case is judged by the order and the combinations as they stood when it was opened, and a
    ruling is final.
 5. When my case ends, I'm told the ruling and what my case lacked.
@@ -60,9 +62,12 @@ SPEC.md is a short brief. These are the decisions that its owner should look at.
   listed as lacking, the arbitrator has to give it a note.
 - Every ending has a ruling with both lists, even if a side never had its turn.
 - Addresses match if they have the same words, whatever their case and whichever spaces, commas and
-  periods come between them. A postal code is one word, and its hyphens don't count. Abbreviations
-  don't match: "St" isn't "Street", and "P.O." isn't "PO". Accents count, but i, I, ı and İ are one
-  letter. Only ASCII's comma, period and hyphen are treated as such.
+  periods come between them. A postal code is one word, and its hyphens don't count. README.md lists
+  the only abbreviations, which apply in every country. Accents count, but i, I, ı and İ are one
+  letter. Only ASCII's comma, period, hyphen and digits are treated as such. Any other near miss, such
+  as a missing postal code, makes a piece unsound.
+- Addresses are matched as they are today, even in an older case. A ruling or a referral that was made
+  under stricter matching stands, with its lists, though its case file now shows the piece as sound.
 - A time that isn't in the years 0 to 9999, in UTC, is refused.
 - A `carrier_statement`'s address is where the parcel should have gone.
 - Sizes: an amount is at most 10^12, and an order has at most 100 refunds and 100 disputes. A policy

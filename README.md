@@ -111,6 +111,14 @@ see it with its `flaws`: `too_early`, `too_late`, `dated_in_future`, `address_mi
 | `prior_purchase` | before the order | billing |
 | `separate_order`, `lost_card_report`, `police_report` | any time | either, or none |
 
+Two addresses match whatever their case, spacing, commas and periods, and also in these ways:
+- In a street, these are the same word: Street and St, Avenue and Ave, Road and Rd, Drive and Dr,
+  Boulevard and Blvd, Lane and Ln, Court and Ct, Apartment and Apt, Suite and Ste, North and N, South
+  and S, East and E, West and W. "P.O.", "P O" and "PO" are the same too.
+- In the US, a postal code of nine digits is compared by its first five.
+
+Nothing else is guessed, and accents count.
+
 ## What's proved, and what's tested
 The proofs take the store and sign-in libraries on trust.
 

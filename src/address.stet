@@ -12,21 +12,47 @@ pub type Country = Text
 pub data Address { street: Line, city: Line, postal_code: PostalCode = "", country: Country }
 pub Address is Json
 
-// This ignores case, spacing, commas and periods. It doesn't guess that "St" is "Street", since a
-// wrong guess could decide a case, and an arbitrator can still weigh what doesn't match.
+// This ignores case, spacing, commas and periods, and knows what README.md lists of how carriers
+// print an address. It guesses nothing else, since a wrong guess could decide a case, and an
+// arbitrator can still weigh what doesn't match.
 pub fn Address.is_same_place(self, other: Address) -> Bool {
   claim result == is_same_address(self, other)
 
   @country == other.country
-    and code_key(@postal_code) == code_key(other.postal_code)
+    and @code_key() == other.code_key()
     and line_key(@city) == line_key(other.city)
-    and line_key(@street) == line_key(other.street)
+    and street_key(@street) == street_key(other.street)
 }
 
 // Words stay apart, so that "1 23rd St" isn't "12 3rd St".
-fn line_key(line: Str) -> Text {
-  unicode.words(without_case(line.replace(",", " ").replace(".", " "))).join(" ")
+fn line_key(line: Str) -> Text { unicode.words(simplified(line)).join(" ") }
+
+fn street_key(street: Str) -> Text {
+  claim result == plain_street(street)
+
+  unicode.words(simplified(street)).map(word => as_printed(word)).join(" ")
 }
+
+// "P.O." has become two words by now, so "PO" does too.
+table as_printed(word: Str) -> Str {
+  "street"    => "st"
+  "avenue"    => "ave"
+  "road"      => "rd"
+  "drive"     => "dr"
+  "boulevard" => "blvd"
+  "lane"      => "ln"
+  "court"     => "ct"
+  "apartment" => "apt"
+  "suite"     => "ste"
+  "north"     => "n"
+  "south"     => "s"
+  "east"      => "e"
+  "west"      => "w"
+  "po"        => "p o"
+  else        => word
+}
+
+fn simplified(line: Str) -> Text { without_case(line.replace(",", " ").replace(".", " ")) }
 
 // I is the capital of i, but in Turkish it's the capital of ı, and İ is that of i. So all four have
 // to be one letter. `name_key` turns İ into an i and a combining dot.
@@ -34,7 +60,14 @@ fn without_case(text: Str) -> Text {
   unicode.name_key(text).replace("i\u{307}", "i").replace("ı", "i")
 }
 
-fn code_key(code: Str) -> Text { line_key(code).replace(" ", "").replace("-", "") }
+// The last four digits of a ZIP+4 code only narrow down what the street already says.
+fn Address.code_key(self) -> Text {
+  claim result == plain_code(self)
+
+  code = line_key(@postal_code).replace(" ", "").replace("-", "")
+  is_zip_plus_4 = @country == "US" and code.size == 9 and code.bytes.all(byte => byte.is_digit())
+  if is_zip_plus_4 { code.first_bytes(5) } else { code }
+}
 
 // ## Terms for the claims
 
