@@ -3,32 +3,17 @@
 ## Open questions
 SPEC.md is a short brief. These are the decisions that its owner should look at.
 
-- **May an administrator be a party?** They may, and then rule 6 rests on their honesty. They can set
-  a policy that only they could meet, open their dispute and put the policy back, or make a second
-  account of their own an arbitrator. Keeping administrators from being parties, or having a second
-  one approve policies and roles, would narrow that.
-- **How is an administrator removed?** They can't be, and no password can be changed. So a stolen
-  account keeps its role. A role above `admin`, and a route for a new password, would mend that.
 - **Is "E St" the same street as "East St"?** It's taken to be, since the listed words are the same
   anywhere in a street. But a town can have both, or an "Apt N" and an "Apt North", and a delivery to
   one would then count for the other if the number and the postal code agree too. Telling them apart
   would take a list of real addresses.
 - **Should `billed_twice` name the other charge?** Only its statement does, and the service doesn't
   compare them. So a customer can dispute both charges in full, and win both from a silent merchant.
-- **Whose "won" and "lost"?** The customer's. Conceded and won money goes back to the customer, and
-  lost money stays with the merchant.
-- **Who says what the order was?** The processor. Only its administrators record orders and refunds.
-  A merchant who could write the order could make any evidence fit it, or block a dispute with a
-  refund that was never paid.
-- **When is a ruling automatic?** When exactly one side has a whole combination of sound evidence.
-  So administrators define combinations for the customer's rebuttal too. If both sides have one, or
-  neither has, an arbitrator rules.
-- **What if a side never answers?** The brief has no deadlines, but silence would hold the money
-  forever, so each turn has one. A silent merchant loses. A silent customer is judged as if their
-  rebuttal were empty. Turns aren't extended for the time that the service is down.
-- **Can lost money be disputed again?** No, not even under another complaint. There's no appeal.
-- **Is evidence verified?** Only against the order. A party can make up a piece that fits it, and
-  win automatically if the other side can't answer. Checking with carriers or banks would stop that.
+  The owner has left this for now.
+- **What if a chief's account is stolen, and the thief changes its password?** It keeps its role,
+  since no route changes a chief's. A second chief can be added, but can't lower the first.
+- **How does a chief find the administrators?** Only by knowing their ids, since no route lists
+  members. Lowering one doesn't lower those whom they appointed, who are named only in the log.
 
 ## Rules that must always hold
 1. The conceded, won, lost and open parts of my dispute add up to the amount that I disputed.
@@ -40,11 +25,27 @@ SPEC.md is a short brief. These are the decisions that its owner should look at.
    ruling is final.
 5. When my case ends, I'm told the ruling and what my case lacked.
 6. Only I can act for my side, nobody referees their own purchase, and strangers can't see my case.
+   This rests on the administrators' honesty.
+7. An administrator who's been lowered, or whoever had a password that's been changed, is shut out
+   from their next request. No route makes a chief or changes one's role.
 
 ## Other rules
 - Any member can be named as an order's customer or merchant, but not as both. Accounts can't be
   deleted, since orders name them.
-- An administrator can also arbitrate. Nobody can change an administrator's role.
+- An administrator can also arbitrate, and may be a party. They can appoint another administrator, but
+  only a chief can lower one. A chief is otherwise an administrator, under the same limits.
+- Changing a password takes the old one, and ends all of that member's sessions.
+- "Won" and "lost" are the customer's. Conceded and won money goes back to the customer, and lost
+  money stays with the merchant. It can't be disputed again, even under another complaint, and there's
+  no appeal.
+- Only administrators record orders and refunds. A merchant who could would be able to make any
+  evidence fit the order, or block a dispute with a refund that was never paid.
+- A ruling is automatic when exactly one side has a whole combination of sound evidence. Otherwise an
+  arbitrator rules.
+- Evidence is checked only against the order. So a party can make up a piece that fits it, and win
+  automatically if the other side can't answer.
+- Each turn has a deadline. A silent merchant loses, and a silent customer is judged as if their
+  rebuttal were empty. Turns aren't extended for the time that the service is down.
 - Each order has its own reference, and so has each of an order's refunds. References are compared
   exactly, so "R1", "r1" and "R1 " are three. An order can't be dated in the future. There's no time
   limit on disputing one.
