@@ -20,6 +20,18 @@ rebuttal were empty. NOTES.md has the finer rules.
     ADMIN_NAME=boss ADMIN_PASSWORD='a long password' tmp/main
 
 It listens on 127.0.0.1:8080 and keeps its data in data/. Set HOST, PORT or DATA to change those.
+
+The account that's created from ADMIN_NAME is a `chief`, who can do what an administrator can, and can
+also lower an administrator's role. No route gives that role, or changes a chief's.
+
+**A service with older data has no chief,** since its first account stays an administrator. To get
+one, start it once with an ADMIN_NAME that no account has had, and an ADMIN_PASSWORD. A name that's in
+use is never promoted, so check that the new one can log in.
+
+**Administrators are trusted,** and so is a chief. They may be parties. They can't record or rule on a
+purchase of their own, but nothing stops one from winning their own case by changing the policy as
+they file, or by making a second account an arbitrator.
+
 In another shell, this takes one case to its ruling:
 
 ```sh
@@ -61,7 +73,7 @@ A field marked ? may be left out.
 |-|-|-|
 | `POST /join`, `POST /login` | anyone | `name`, `password`. The reply has an `id` and a bearer `token` |
 | `POST /logout` | any member | |
-| `PUT /members/:id/role` | administrator | `role`: `member`, `arbitrator` or `admin` |
+| `PUT /members/:id/role` | administrator, or a chief to change an administrator's | `role`: `member`, `arbitrator` or `admin` |
 | `GET /policies/:complaint` | any member | |
 | `PUT /policies/:complaint` | administrator | `merchant` and `customer`, each a list of `name` and `kinds`, and `days_to_respond`? (30) |
 | `POST /orders` | administrator | `reference`, `customer`, `merchant`, `amount`, `currency`, `placed_at`, `billing_address`, `shipping_address`? |

@@ -9,6 +9,7 @@ pub table Role | rank: Int {
   member       | 0
   arbitrator   | arbitrator_rank
   admin        | 2
+  chief        | 3
 }
 
 // Who is asking. Only this module can make one.

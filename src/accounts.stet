@@ -30,9 +30,17 @@ fn log_out(caller: SignedIn<Text>, request: Request) -> Response {
   members.log_out(request, caller, database)
 }
 
-data NewRole is Json { role: Role }
+// A chief comes only from ADMIN_NAME.
+table GivenRole | rank: Int {
+  member        | Role.member.rank
+  arbitrator    | Role.arbitrator.rank
+  admin         | Role.admin.rank
+}
 
-// server/members refuses to change the role of another administrator, or the caller's own.
+data NewRole is Json { role: GivenRole }
+
+// server/members changes only a role that's lower than the caller's. So only a chief can lower an
+// administrator, and nobody can lower a chief.
 fn set_role(caller: Staff<Text>, request: Request, id: Str, new: NewRole) -> Response {
   database.write(request, caller, (_, tx) => {
     member = error.found(tx.members.get(id))

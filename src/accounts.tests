@@ -1,5 +1,6 @@
-import server/scenarios
-import ./scenes { new_cast, sign_up, with_server }
+import server/scenarios { start }
+import ./order { Purchase }
+import ./scenes { Cast, new_cast, refusal, send_ruling, sign_up, with_server }
 
 test "only an administrator gives a role, and it applies at once" with scenarios {
   with_server(() => {
@@ -13,5 +14,78 @@ test "only an administrator gives a role, and it applies at once" with scenarios
     expect cy.client.get("/orders/{cast.order}").status() == 200
     expect scenes.set_role(cy.client, scenes.log_in("boss"), "member").status() == 403
     expect cast.admin.put("/members/nobody/role", `{"role":"member"}`).status() == 404
+  })
+}
+
+test "only a chief lowers an administrator, and no route makes or lowers a chief" with scenarios {
+  with_server(() => {
+    cast = new_cast()
+    (chief, first, second) = (scenes.log_in("boss"), sign_up("first"), sign_up("second"))
+    for person in [first, second] {
+      expect scenes.set_role(chief.client, person, "admin").status() == 204
+    }
+
+    case = cast.referred_dispute(100)
+    expect second.client.get(case).status() == 200
+    for role in ["member", "arbitrator", "admin"] {
+      expect scenes.set_role(first.client, second, role).status() == 403
+      expect scenes.set_role(first.client, chief, role).status() == 403
+      expect scenes.set_role(chief.client, chief, role).status() == 403
+    }
+
+    expect scenes.set_role(each(chief, first).client, second, "chief").status() == 400
+    expect scenes.set_role(chief.client, second, "member").status() == 204
+
+    another = json.encode(Purchase { ..cast.purchase, reference: "another" })
+    expect second.client.post("/orders", another).status() == 403
+    expect second.client.get(case).status() == 404
+    expect second.client.get("/disputes").int_at("items.size") == 0
+    expect first.client.post("/orders", another).status() == 201
+  })
+}
+
+test "a lowered administrator can't read an order by repeating a refund" with scenarios {
+  with_server(() => {
+    (cast, cy) = (new_cast(), sign_up("cy"))
+    expect scenes.set_role(cast.admin, cy, "admin").status() == 204
+    keyed = Cast { ..cast, admin: cy.client.with_header("idempotency-key", "refund") }
+    for _ in 0..2 { expect keyed.refund(100).status() == 201 }
+
+    expect scenes.set_role(cast.admin, cy, each("member", "arbitrator")).status() == 204
+    expect keyed.refund(100).status() == 403
+  })
+}
+
+test "a chief can't referee a purchase of their own" with scenarios {
+  with_server(() => {
+    (people, chief, cy) = (new_cast(), scenes.log_in("boss"), sign_up("cy"))
+    expect scenes.set_role(chief.client, cy, "admin").status() == 204
+    own = Purchase { ..people.purchase, reference: "own", customer: chief.id }
+    cast = Cast { ..people, admin: cy.client, customer: chief.client }.with_order(own)
+    case = cast.referred_dispute(100)
+
+    by_chief = Cast { ..cast, admin: chief.client }
+    expect refusal(by_chief.refund_for(case, 1)) == "403 conflict_of_interest"
+    expect refusal(send_ruling(chief.client, case, 100, 0)) == "403 conflict_of_interest"
+    expect cast.refund_for(case, 1).status() == 201
+  })
+}
+
+// An administrator is what ADMIN_NAME's account was, in older data.
+test "a new ADMIN_NAME adds a chief, and one that's in use promotes nobody" with scenarios {
+  with_server(() => {
+    (cy, di) = (sign_up("cy"), sign_up("di"))
+    boss = scenes.log_in("boss")
+    for person in [cy, di] {
+      expect scenes.set_role(boss.client, person, "admin").status() == 204
+    }
+
+    start(["ADMIN_NAME=cy", "ADMIN_PASSWORD=cy password"])
+    expect scenes.set_role(cy.client, di, "member").status() == 403
+
+    start(["ADMIN_NAME=head", "ADMIN_PASSWORD=head password"])
+    head = scenes.log_in("head")
+    expect scenes.set_role(head.client, di, "member").status() == 204
+    expect scenes.set_role(head.client, boss, "member").status() == 403
   })
 }

@@ -8,7 +8,7 @@ import server/scenarios { Reply, TestClient, anonymous }
 import server/two_worlds
 import ./policy { Combination, Policy }
 import ./samples { misaddressed, sound }
-import ./scenes { log_in, new_cast, parts, send_ruling, with_server }
+import ./scenes { log_in, new_cast, parts, send_ruling, sign_up, with_server }
 
 // What's kept apart here is a customer and their merchant, from everyone but the processor's staff.
 fn set_up_customer(name: Str) -> Customer {
@@ -29,9 +29,13 @@ fn set_up_customer(name: Str) -> Customer {
   arbitrator = cast.appoint_arbitrator("{name}-arbitrator").client
   expect send_ruling(arbitrator, cast.referred_dispute(100), 60, 40).status() == 200
 
+  // The cast's administrator is the chief.
+  admin = sign_up("{name}-admin")
+  expect scenes.set_role(cast.admin, admin, "admin").status() == 204
+
   Customer {
     people: [cast.customer, cast.merchant],
-    staff: [cast.admin, arbitrator],
+    staff: [cast.admin, admin.client, arbitrator],
     staff_only: [
       "POST /orders",
       "POST /orders/:id/refunds",

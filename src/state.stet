@@ -65,6 +65,10 @@ pub State is saved_state.Stored {
     kept_set_by_admin = tx.keeps_rule("only an administrator sets a policy", set_by_admin)
     proved require kept_set_by_admin
 
+    gives_no_chief = tx.members.new_roles().all(given => given.role < Role.chief.rank)
+    kept_gives_no_chief = tx.keeps_rule("nobody is promoted to chief", gives_no_chief)
+    proved require kept_gives_no_chief
+
     purchases_are_fixed = orders.all_changes(before.orders, (_, old_order, new_order) => {
       old_order is none or old_order?.purchase == new_order?.purchase
     })

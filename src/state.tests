@@ -1,6 +1,7 @@
 // These tests break each rule in `State.rules` on purpose. The routes never do, so nothing else
 // would notice if a rule were weakened or removed.
 import time
+import server/members
 import ./dispute { Basis, Forgery, Ruling, forged }
 import ./evidence { Evidence, Kind }
 import ./money { AmountOrZero, Parts }
@@ -591,4 +592,14 @@ test "the dates of an order and of its evidence fit RFC 3339" {
   expect broken_rule(state, "ann", :member, draft => {
     force(edit draft, case => case.add_rebuttal(sent))
   }) == rule
+}
+
+test "nobody is promoted to chief" {
+  role = each(Role.all)
+  var tx = saved_state.fake_tx("boss", opened_at(), Role.chief.rank), after = State {}
+  member = members.add_account(edit tx, "cy", members.no_password(), database)
+  members.set_role(edit tx, member.id, role.rank, members.allowed_by_app(), database)
+  saved_state.run_rules(State {}, after, edit tx)
+  expect tx.broken_rule.map(rule => "{rule.text()}")
+    == if role == :chief { "nobody is promoted to chief" } else { none }
 }
