@@ -73,6 +73,7 @@ A field marked ? may be left out.
 |-|-|-|
 | `POST /join`, `POST /login` | anyone | `name`, `password`. The reply has an `id` and a bearer `token` |
 | `POST /logout` | any member | |
+| `POST /password` | any member | `old_password`, `new_password`. It ends all of their sessions, and replies as a login does. A wrong old one gets 403 |
 | `PUT /members/:id/role` | administrator, or a chief to change an administrator's | `role`: `member`, `arbitrator` or `admin` |
 | `GET /policies/:complaint` | any member | |
 | `PUT /policies/:complaint` | administrator | `merchant` and `customer`, each a list of `name` and `kinds`, and `days_to_respond`? (30) |

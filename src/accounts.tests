@@ -1,4 +1,5 @@
-import server/scenarios { start }
+import tasks
+import server/scenarios { Reply, TestClient, anonymous, as_user, kill, start }
 import ./order { Purchase }
 import ./scenes { Cast, new_cast, refusal, send_ruling, sign_up, with_server }
 
@@ -87,5 +88,67 @@ test "a new ADMIN_NAME adds a chief, and one that's in use promotes nobody" with
     head = scenes.log_in("head")
     expect scenes.set_role(head.client, di, "member").status() == 204
     expect scenes.set_role(head.client, boss, "member").status() == 403
+  })
+}
+
+fn try_password(name: Str, password: Str) -> Reply {
+  anonymous().post("/login", json.object().put("name", name).put("password", password).finish())
+}
+
+fn statuses_of(clients: [TestClient]) -> List<Int> {
+  clients.map(client => Int(client.get("/orders").status()))
+}
+
+test "a new password ends all of that member's sessions, and nobody else's" with scenarios {
+  with_server(() => {
+    (cy, di) = (sign_up("cy"), sign_up("di"))
+    sessions = [cy.client, scenes.log_in("cy").client]
+    expect scenes.change_password(anonymous(), "cy password", "another secret").status() == 401
+    expect refusal(
+      scenes.change_password(cy.client, each("a wrong guess", "di password"), "another secret")
+    ) == "403 bad_password"
+    expect scenes.change_password(cy.client, "cy password", "short").status() == 400
+    expect cy.client.post("/password", `{"new_password":"another secret"}`).status() == 400
+    expect statuses_of(sessions) == [200, 200]
+    expect try_password("cy", "another secret").status() == 401
+
+    changed = scenes.change_password(cy.client, "cy password", "another secret")
+    expect changed.status() == 200
+    if each(false, true) {
+      kill()
+      start([])
+    }
+
+    expect statuses_of(sessions) == [401, 401]
+    expect statuses_of([as_user("cy").with_login(changed), di.client]) == [200, 200]
+    expect try_password("cy", "cy password").status() == 401
+    login = try_password("cy", "another secret")
+    expect changed.body.replace(changed.text_at("token"), login.text_at("token")) == login.body
+  })
+}
+
+test "a restart doesn't bring back the chief's first password" with scenarios {
+  with_server(() => {
+    boss = scenes.log_in("boss")
+    expect scenes.change_password(boss.client, "boss password", "another secret").status() == 200
+    start([])
+    expect try_password("boss", "boss password").status() == 401
+    chief = as_user("boss").with_login(try_password("boss", "another secret"))
+    expect chief.get("/docket").status() == 200
+  })
+}
+
+test "a thief who logs in as the password changes is shut out too" with scenarios {
+  with_server(() => {
+    cy = sign_up("cy")
+    replies = simulate(only: [], () => tasks.map_index(2, i => match i {
+      0 => scenes.change_password(cy.client, "cy password", "another secret")
+      else => try_password("cy", "cy password")
+    }))
+
+    expect replies[0].status() == 200
+    if replies[1].status() == 200 {
+      expect as_user("thief").with_login(replies[1]).get("/orders").status() == 401
+    }
   })
 }

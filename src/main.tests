@@ -12,7 +12,11 @@ import ./scenes { log_in, new_cast, parts, send_ruling, sign_up, with_server }
 
 // What's kept apart here is a customer and their merchant, from everyone but the processor's staff.
 fn set_up_customer(name: Str) -> Customer {
-  cast = new_cast(name)
+  var cast = new_cast(name)
+
+  // The password stays the same, so that this request can be replayed.
+  changed = scenes.change_password(cast.merchant, "{name}-shop password", "{name}-shop password")
+  cast.merchant = cast.merchant.with_login(changed)
   spare = log_in(name).client
   pair = Combination { name: "pair", kinds: [:invoice, :usage_log] }
   policy = json.encode(Policy { merchant: [pair], customer: [pair] })
@@ -56,6 +60,7 @@ test "each route keeps customers apart" with scenarios {
 // This sends thousands of generated requests, and fails if one breaks a rule in state.stet, causes
 // a panic or gets a 500.
 test "no sequence of requests breaks a rule" (seed: request_search.Seed) with scenarios {
+  set_time_limit(5m)
   request_search.run(with_server, seed, set_up_customer)
 }
 

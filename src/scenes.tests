@@ -20,6 +20,10 @@ fn enter(path: Str, name: Str) -> Person {
 pub fn sign_up(name: Str) -> Person { enter("/join", name) }
 pub fn log_in(name: Str) -> Person { enter("/login", name) }
 
+pub fn change_password(by: TestClient, from: Str, to: Str) -> Reply {
+  by.post("/password", json.object().put("old_password", from).put("new_password", to).finish())
+}
+
 pub fn set_role(by: TestClient, person: Person, role: Str) -> Reply {
   by.put("/members/{person.id}/role", json.object().put("role", role).finish())
 }
