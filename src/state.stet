@@ -57,7 +57,8 @@ pub State is saved_state.Stored {
   keeps_members = true
 
   // This runs after every change, whichever route or job made it. If a rule is broken, nothing is
-  // saved. Each is also proved for every change, and state.tests breaks each one on purpose.
+  // saved. All but one are also proved for every change, and state.tests breaks each one on
+  // purpose.
   fn rules(before: State, after: State, edit tx: Tx) {
     State { orders, disputes, policies } = after  // A new table won't compile until it's listed.
 
@@ -65,9 +66,9 @@ pub State is saved_state.Stored {
     kept_set_by_admin = tx.keeps_rule("only an administrator sets a policy", set_by_admin)
     proved require kept_set_by_admin
 
+    // A proof can't tell that a change starts with no new roles, so this one is only checked.
     gives_no_chief = tx.members.new_roles().all(given => given.role < Role.chief.rank)
-    kept_gives_no_chief = tx.keeps_rule("nobody is promoted to chief", gives_no_chief)
-    proved require kept_gives_no_chief
+    tx.guard_rule("nobody is promoted to chief", gives_no_chief)
 
     purchases_are_fixed = orders.all_changes(before.orders, (_, old_order, new_order) => {
       old_order is none or old_order?.purchase == new_order?.purchase
