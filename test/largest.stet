@@ -17,7 +17,7 @@ data Login is Json { name: Text, password: Text }
 data Session is Json { id: Text, token: Text }
 data Row is Json { id: Text }
 data Rows is Json { items: List<Row> }
-data Standing is Json { stage: Text, won: Int, lost: Int, open: Int }
+data Standing is Json { stage: Text, refunded: Int, won: Int, lost: Int, open: Int }
 data Person { id: Text, api: web.Client }
 
 const password = "a long password"
@@ -51,6 +51,8 @@ fn enter(path: Url, name: Str) -> Person {
 // JSON takes six bytes for each of these characters.
 fn longest(size: Size) -> Text { "\u{1}".repeat(size) }
 
+fn longest_reference(number: Int) -> Text { longest(97) + number.zero_pad(3) }
+
 fn longest_address() -> Address {
   Address { street: longest(200), city: longest(200), postal_code: longest(20), country: "US" }
 }
@@ -62,9 +64,9 @@ fn define_largest_policy(admin: Person) {
   _ = admin.api.request("/policies/not_received", request)
 }
 
-fn record_largest_order(admin: Person, customer: Person, merchant: Person) -> Text {
+fn record_largest_order(admin: Person, customer: Person, merchant: Person, number: Int) -> Text {
   purchase = Purchase {
-    reference: longest(100),
+    reference: longest_reference(number),
     customer: customer.id,
     merchant: merchant.id,
     amount: max_amount,
@@ -74,13 +76,17 @@ fn record_largest_order(admin: Person, customer: Person, merchant: Person) -> Te
     shipping_address: longest_address(),
   }
 
-  id = admin.api.post_json<Row>("/orders", json.encode(purchase)).id
-  for number in 0..max_refunds {
-    refund = json.object().put("reference", longest(97) + number.zero_pad(3)).put("amount", 1)
-    _ = admin.api.post_json<Row>("/orders/{id}/refunds", refund.finish())
-  }
+  admin.api.post_json<Row>("/orders", json.encode(purchase)).id
+}
 
-  id
+fn record_most_refunds(admin: Person, order_id: Str, amount: Int, dispute: Text?) {
+  for number in 0..max_refunds {
+    refund = json.object().put("reference", longest_reference(number)).put("amount", amount)
+    _ = admin.api.post_json<Row>(
+      "/orders/{order_id}/refunds",
+      refund.put("dispute", dispute).finish(),
+    )
+  }
 }
 
 fn open_dispute(customer: Person, order_id: Str, amount: Int) -> Text {
@@ -100,6 +106,11 @@ fn largest_argument() -> Text {
   json.object().put("statement", longest(5_000)).put("evidence", List.filled(50, piece)).finish()
 }
 
+fn argue_longest(customer: Person, merchant: Person, id: Str) {
+  _ = merchant.api.post_json<Row>("/disputes/{id}/contest", largest_argument())
+  _ = customer.api.post_json<Row>("/disputes/{id}/rebuttal", largest_argument())
+}
+
 fn largest_decision(won: Int, lost: Int) -> Text {
   notes = List.filled(20, longest(200))
   decision = json.object().put("won", won).put("lost", lost).put("reason", longest(5_000))
@@ -111,23 +122,34 @@ fn main() {
   admin = enter("/login", "boss")
   (customer, merchant) = (enter("/join", "ann"), enter("/join", "shop"))
   define_largest_policy(admin)
-  order_id = record_largest_order(admin, customer, merchant)
+  order_id = record_largest_order(admin, customer, merchant, 1)
+  record_most_refunds(admin, order_id, 1, none)
 
   for _ in 1..max_disputes { _ = open_dispute(customer, order_id, 1) }
   rest = max_amount - max_refunds - (max_disputes - 1)
   id = open_dispute(customer, order_id, rest)
-  _ = merchant.api.post_json<Row>("/disputes/{id}/contest", largest_argument())
-  _ = customer.api.post_json<Row>("/disputes/{id}/rebuttal", largest_argument())
+  argue_longest(customer, merchant, id)
   _ = admin.api.post_json<Row>("/disputes/{id}/ruling", largest_decision(won: 1, lost: rest - 1))
+
+  // Another case as long is ended by refunds alone.
+  second_order = record_largest_order(admin, customer, merchant, 2)
+  refunded_id = open_dispute(customer, second_order, max_amount)
+  argue_longest(customer, merchant, refunded_id)
+  record_most_refunds(admin, second_order, max_amount / max_refunds, refunded_id)
 
   _ = exec.stop(server, :kill, 0s)
   server = start()
   standing = merchant.api.get_json<Standing>("/disputes/{id}")
-  if standing != Standing { stage: "closed", won: 1, lost: rest - 1, open: 0 } {
+  if standing != Standing { stage: "closed", refunded: 0, won: 1, lost: rest - 1, open: 0 } {
     panic("the ruling is lost")
   }
 
-  if merchant.api.get_json<Rows>("/disputes?limit=200").items.size != max_disputes {
+  refunded = merchant.api.get_json<Standing>("/disputes/{refunded_id}")
+  if refunded != Standing { stage: "closed", refunded: max_amount, won: 0, lost: 0, open: 0 } {
+    panic("a refund is lost")
+  }
+
+  if merchant.api.get_json<Rows>("/disputes?limit=200").items.size != max_disputes + 1 {
     panic("a dispute is lost")
   }
 
