@@ -26,8 +26,8 @@ SPEC.md is a short brief. These are the decisions that its owner should look at.
 5. When my case ends, I'm told the ruling and what my case lacked.
 6. Only I can act for my side, nobody referees their own purchase, and strangers can't see my case.
    This rests on the administrators' honesty.
-7. An administrator who's been lowered, or whoever had a password that's been changed, is shut out
-   from their next request. No route makes a chief or changes one's role.
+7. A role that's been lowered is gone from the next request. Once I change my password, neither the
+   old one nor an earlier token works. No route makes a chief or changes one's role.
 
 ## Other rules
 - Any member can be named as an order's customer or merchant, but not as both. Accounts can't be
@@ -51,7 +51,8 @@ SPEC.md is a short brief. These are the decisions that its owner should look at.
   limit on disputing one.
 - No refund can take money that's conceded or won, and only one that names a dispute can take open
   money. An order's 101st refund is refused, whether or not it names one.
-- A refund doesn't end a turn or extend it. An award that was drafted before it is refused.
+- A refund that leaves money open changes neither the stage nor the deadline. An award that was
+  drafted before it is refused.
 - `billed_twice` is a complaint about the extra charge.
 - A policy gives both sides a combination, or neither. Until a complaint has one, every contested
   case goes to an arbitrator. Two combinations may have the same name.

@@ -138,7 +138,12 @@ The proofs take the store and sign-in libraries on trust.
 **Proved of every route and job,** including any that's added later:
 - A dispute's conceded, won, lost and open parts always sum to the disputed amount.
 - Money that was refunded or already disputed can't be disputed again. An order's refunds and its
-  conceded, won and open money never come to more than its amount.
+  conceded, won and open money never come to more than its amount, counting once what's both refunded
+  and conceded.
+- A refund that names a dispute names one of its order's. If that hasn't closed, all of the refund
+  moves from its open part to `conceded` and `refunded`, and nothing else adds to `refunded`. If it
+  has, the refunds that name it come to no more than its refunded and lost money. A refund is never
+  changed or removed.
 - A dispute starts all open, with its order's facts and the policy then in force for its complaint.
   Those never change, no order or dispute is removed, and a closed dispute doesn't change at all.
 - A filing, a submission and a ruling are each dated when they're saved. A turn's deadline is what
@@ -148,9 +153,10 @@ The proofs take the store and sign-in libraries on trust.
   a combination. A case is referred only if both sides' evidence does, or neither's.
 - Evidence is sound just when it fits its row of the table above, and isn't dated after it was
   submitted. Two addresses match just when they have the same country, and the same street, city and
-  postal code once those are normalized. What normalizing does to a text is only tested.
+  postal code once those are normalized, and shortened as listed above. What normalizing does to a
+  text's case, spacing and punctuation is only tested.
 - The dates that are given for an order and its evidence are in the years 0 to 9999, in UTC.
-- Money moves only as it was conceded or ruled, and a concession is never taken back.
+- Money moves only as it was conceded, refunded or ruled, and a concession is never taken back.
 - A ruling records just the kinds that each side's combinations lacked, or none if one was complete.
   A side that loses money by an award gets such a list, or a note.
 - Only the customer opens, rebuts or withdraws a dispute, only the merchant concedes or contests it,
@@ -167,31 +173,40 @@ caller and the values that were sent, is only tested.
   fetch. Anyone else who fetches one gets the same answer as if it didn't exist.
 - Whoever may fetch an order or a dispute gets it. A customer can dispute all that's left of their
   order, until it has 100 disputes.
-- Once the caller is let through, a refund that fits and has a new reference is accepted, up to 100.
-  So is a submission in its turn, a concession or a withdrawal of open money, and an award in
-  arbitration that divides the open part and has a note for each side.
+- A refund is accepted just if an impartial administrator sends it, it fits the table above, and it
+  has a new reference, up to 100. One that names a dispute doesn't lower `disputable`, and leaves the
+  stage and the deadline as they were, unless it closes the dispute with the basis `refunded`.
+- Once the caller is let through, a submission in its turn is accepted. So is a concession or a
+  withdrawal of open money, and an award in arbitration that divides the open part and has a note for
+  each side.
 - An order, a refund or an award that's accepted is saved as it was given. After any other step in a
   dispute, the case that's returned is the one that was saved.
 - A turn that has run out is ended against a silent merchant, or on the evidence if the customer was
   silent.
 - A case file has a ruling just when no money is open. That gives each side its own amount, its
   own list and its own notes. Every piece of evidence is shown, and has no flaws just if it's sound.
-- A summary shows each of the four parts under its own name.
+- A summary shows each of the four parts, and `refunded`, under its own name.
 
 **Only tested:**
 - That normalizing an address follows NOTES.md. It's compared with a slow model, on near misses,
   and each small letter is tried against its capital.
+- That a street with another number or word, or another five-digit ZIP code, never matches.
+- That an order's `refunded`, `refundable` and `disputable` are shown truly. They're compared with a
+  ledger of where the money is, over generated requests.
+- That a withdrawal refuses a body, and that no refund or step in a dispute ignores a field.
 - Which flaws an unsound piece is given, for all 14 kinds and at each boundary.
 - That a list is complete and in order, and that no cursor, count or refused write tells an outsider
   about a case.
-- Who may change a role, and that a dismissed arbitrator can't read any more.
+- Who may change a role, and that a dismissed arbitrator or administrator can't read any more.
+- That a new password takes the old one, and ends every session.
 - That an order is recorded once, between two members, and isn't dated in the future.
 - That a reply's other fields and its JSON are right.
 - That a write which leaves a case at its stage, and so can be sent again and again, stores little.
 - That the job which ends a turn runs on time, and that races, crashes and retries lose nothing and
   repeat nothing.
 
-**Checked at run time:** the sizes and formats in a request, as it's read.
+**Checked at run time:** the sizes and formats in a request, as it's read. That no write promotes
+anyone to chief. And, as a refund names a dispute, that its order's totals include that dispute.
 
 **Not checked at all:** whether a piece of evidence is genuine. The service takes its kind, date and
 address as the party gave them. Nor is a reply's timing hidden: a stranger who has a long case's id
