@@ -3,17 +3,9 @@
 ## Open questions
 SPEC.md is a short brief. These are the decisions that its owner should look at.
 
-- **Is "E St" the same street as "East St"?** It's taken to be, since the listed words are the same
-  anywhere in a street. But a town can have both, or an "Apt N" and an "Apt North", and a delivery to
-  one would then count for the other if the number and the postal code agree too. Telling them apart
-  would take a list of real addresses.
-- **Should `billed_twice` name the other charge?** Only its statement does, and the service doesn't
-  compare them. So a customer can dispute both charges in full, and win both from a silent merchant.
-  The owner has left this for now.
-- **What if a chief's account is stolen, and the thief changes its password?** It keeps its role,
-  since no route changes a chief's. A second chief can be added, but can't lower the first.
-- **How does a chief find the administrators?** Only by knowing their ids, since no route lists
-  members. Lowering one doesn't lower those whom they appointed, who are named only in the log.
+- **Should it be a doubt that the original was won back under another complaint?** It isn't one, since
+  only a refund is listed. So a customer can win the duplicate as `billed_twice` and the original as
+  `not_received`, each on its own evidence, and neither case file shows the other's outcome.
 
 ## Rules that must always hold
 1. The conceded, won, lost and open parts of my dispute add up to the amount that I disputed.
@@ -22,28 +14,36 @@ SPEC.md is a short brief. These are the decisions that its owner should look at.
 3. Evidence that contradicts the order never counts toward an automatic ruling. Nor, then, does a
    delivery to another house number, street or five-digit ZIP code.
 4. My case is judged by the order and the combinations as they stood when it was opened, and a
-   ruling is final.
+   ruling is final. The one exception is that a refund of its original adds a doubt, until it closes.
 5. When my case ends, I'm told the ruling and what my case lacked.
 6. Only I can act for my side, nobody referees their own purchase, and strangers can't see my case.
    This rests on the administrators' honesty.
 7. A role that's been lowered is gone from the next request. Once I change my password, neither the
    old one nor an earlier token works. No route makes a chief or changes one's role.
+8. As a merchant, I never lose every charge to `billed_twice`: no order is both an original and a
+   duplicate, even if two filings arrive at once.
+9. A duplicate with a doubt is never won on the evidence without an arbitrator.
+10. Naming or listing originals tells nobody anything about an order that they can't fetch. An
+    arbitrator reads the original's facts and the doubts only in a case that was referred.
 
 ## Other rules
 - Any member can be named as an order's customer or merchant, but not as both. Accounts can't be
   deleted, since orders name them.
 - An administrator can also arbitrate, and may be a party. They can appoint another administrator, but
   only a chief can lower one. A chief is otherwise an administrator, under the same limits.
+- Nobody lowers a chief, even one whose account was stolen. A second chief can be added.
+- No route lists members. Lowering an administrator doesn't lower those whom they appointed, who are
+  named only in the log.
 - Changing a password takes the old one, and ends all of that member's sessions.
 - "Won" and "lost" are the customer's. Conceded and won money goes back to the customer, and lost
   money stays with the merchant. It can't be disputed again, even under another complaint, and there's
   no appeal.
 - Only administrators record orders and refunds. A merchant who could would be able to make any
   evidence fit the order, or block a dispute with a refund that was never paid.
-- A ruling is automatic when exactly one side has a whole combination of sound evidence. Otherwise an
-  arbitrator rules.
-- Evidence is checked only against the order. So a party can make up a piece that fits it, and win
-  automatically if the other side can't answer.
+- A ruling is automatic when exactly one side has a whole combination of sound evidence, unless that's
+  the customer and there's a doubt. Otherwise an arbitrator rules.
+- Evidence is checked only against the order, and a card statement against the original's date too. So
+  a party can make up a piece that fits, and win automatically if the other side can't answer.
 - Each turn has a deadline. A silent merchant loses, and a silent customer is judged as if their
   rebuttal were empty. Turns aren't extended for the time that the service is down.
 - Each order has its own reference, and so has each of an order's refunds. References are compared
@@ -53,7 +53,16 @@ SPEC.md is a short brief. These are the decisions that its owner should look at.
   money. An order's 101st refund is refused, whether or not it names one.
 - A refund that leaves money open changes neither the stage nor the deadline. An award that was
   drafted before it is refused.
-- `billed_twice` is a complaint about the extra charge.
+- `billed_twice` is a complaint about the extra charge, and names the original, which should stand.
+  One that was filed before that was required has no original and no doubts, and its order can't be
+  named as an original.
+- A filing's `original` is looked at only once the caller is known to be the order's customer, and its
+  400 comes before any 409. A null one is the same as none.
+- Each of an order's `billed_twice` disputes may name a different original. Its list of originals takes
+  no account of what's left to dispute, or of its limit of 100 disputes.
+- Any refund of the original is a doubt, however small, and even if it names one of the original's
+  disputes. Two orders that both have no shipping address raise no doubt about it.
+- A card statement has to be as late as both orders, whichever side submits it.
 - A policy gives both sides a combination, or neither. Until a complaint has one, every contested
   case goes to an arbitrator. Two combinations may have the same name.
 - Each side submits once, and all at once. At the deadline itself it's too late. Arbitration has no
@@ -68,8 +77,10 @@ SPEC.md is a short brief. These are the decisions that its owner should look at.
   the only abbreviations, which apply in every country. Accents count, but i, I, ı and İ are one
   letter. Only ASCII's comma, period, hyphen and digits are treated as such. Any other near miss, such
   as a missing postal code, makes a piece unsound.
-- Addresses are matched as they are today, even in an older case. A ruling or a referral that was made
-  under stricter matching stands, with its lists, though its case file now shows the piece as sound.
+- "E St" is "East St", and "Apt N" is "Apt North", even in a town that has both.
+- Evidence's addresses are matched as they are today, even in an older case. A ruling or a referral
+  that was made under stricter matching stands, with its lists, though its case file now shows the
+  piece as sound.
 - A time that isn't in the years 0 to 9999, in UTC, is refused.
 - A `carrier_statement`'s address is where the parcel should have gone.
 - Sizes: an amount is at most 10^12, and an order has at most 100 refunds and 100 disputes. A policy
