@@ -1,6 +1,7 @@
 // One dispute, from the customer's complaint to the ruling.
 import error
 import server/store
+import ./duplicate { Original }
 import ./judging { Shortfall, Statement, Submission, is_complete, lists_what_lacked }
 import ./money { Amount, AmountOrZero, Parts }
 import ./order { Purchase, Side }
@@ -45,6 +46,8 @@ pub type Dispute {
   pub readonly contest: Submission? = none,
   pub readonly rebuttal: Submission? = none,
   pub readonly was_referred: Bool = false,  // whether it has ever been in arbitration
+  // Only a `billed_twice` dispute has one, and not if it was filed before they had to be named.
+  pub readonly original: Original? = none,
 }
   // A dispute has a ruling exactly when none of its money is open.
   claim (@stage is :closed(_)) == (@parts.open == 0)
@@ -61,9 +64,10 @@ pub fn Dispute.new(
   take policy: Policy,
   take filing: Filing,
   amount: Amount,
+  take original: Original? = none,
 ) -> Dispute {
   stage = Stage.awaiting(:merchant, policy.deadline(filing.at))
-  Dispute { order_id, purchase, policy, filing, parts: Parts(amount), stage }
+  Dispute { order_id, purchase, policy, filing, parts: Parts(amount), stage, original }
 }
 
 pub fn Dispute.ruling(self) -> Ruling? {

@@ -26,13 +26,18 @@ pub fn add_routes(edit router: http.Router<Text>) {
   })
 }
 
-data NewDispute is Json { complaint: Complaint, amount: Amount, statement: Statement }
+data NewDispute is Json {
+  complaint: Complaint,
+  amount: Amount,
+  statement: Statement,
+  original: Text? = none,
+}
 
 fn open(caller: SignedIn<Text>, request: Request, id: Str, new: NewDispute) -> Response {
   database.write(request, caller, (state, tx) => {
     dispute_id = tx.new_id()
     filing = Filing { complaint: new.complaint, statement: new.statement, at: tx.now }
-    dispute = state.open_dispute(tx, dispute_id, order_id: id, filing, new.amount)
+    dispute = state.open_dispute(tx, dispute_id, order_id: id, filing, new.amount, new.original)
     Created(case_file_of(dispute_id, dispute)).respond()
   })
 }

@@ -3,6 +3,7 @@
 import format
 import json { Json }
 import ./dispute { Award, Dispute, Ruling }
+import ./duplicate { Doubt }
 import ./evidence { Evidence, Flaw, is_sound }
 import ./judging { Shortfall, Submission }
 import ./order { Purchase }
@@ -13,6 +14,7 @@ pub data Summary {
   id: Text,
   order: Text,
   complaint: Complaint,
+  original: Text?,
   opened_at: Moment,
   stage: Text,
   deadline: Moment?,
@@ -41,6 +43,7 @@ pub fn summary_of(id: Str, dispute: Dispute) -> Summary {
     id,
     order: dispute.order_id,
     complaint: dispute.filing.complaint,
+    original: dispute.original?.id,
     opened_at: dispute.filing.at,
     stage: match dispute.stage {
       :awaiting(side, _) => "awaiting_{side.name}"
@@ -116,6 +119,8 @@ pub data CaseFile {
   summary: format.Flat<Summary>,
   statement: Text,
   purchase: Purchase,
+  original_purchase: Purchase?,
+  doubts: List<Doubt>,
   policy: Policy,
   contest: SubmissionView?,
   rebuttal: SubmissionView?,
@@ -145,6 +150,16 @@ pub fn case_file_of(id: Str, dispute: Dispute) -> CaseFile {
     told.customer.notes == award.customer_notes and told.merchant.notes == award.merchant_notes
   }
 
+  // An arbitrator can't fetch the original, and has only this to go by.
+  claim match dispute.original {
+    some(original) => result.summary.value.original == original.id
+      and result.original_purchase == original.purchase
+      and result.doubts == original.doubts
+    none => result.summary.value.original is none
+      and result.original_purchase is none
+      and result.doubts.is_empty()
+  }
+
   claim shows_what_counted(result.contest, dispute.contest, dispute.purchase)
   claim shows_what_counted(result.rebuttal, dispute.rebuttal, dispute.purchase)
 
@@ -152,6 +167,8 @@ pub fn case_file_of(id: Str, dispute: Dispute) -> CaseFile {
     summary: format.Flat(summary_of(id, dispute)),
     statement: dispute.filing.statement,
     purchase: dispute.purchase,
+    original_purchase: dispute.original?.purchase,
+    doubts: dispute.original?.doubts else [],
     policy: dispute.policy,
     contest: dispute.contest.map(contest => submission_view_of(contest, dispute.purchase)),
     rebuttal: dispute.rebuttal.map(rebuttal => submission_view_of(rebuttal, dispute.purchase)),

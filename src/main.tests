@@ -6,6 +6,7 @@ import server/access_test { Customer }
 import server/request_search
 import server/scenarios { Reply, TestClient, anonymous }
 import server/two_worlds
+import ./order { Purchase }
 import ./policy { Combination, Policy }
 import ./samples { misaddressed, sound }
 import ./scenes { log_in, new_cast, parts, send_ruling, sign_up, with_server }
@@ -32,6 +33,9 @@ fn set_up_customer(name: Str) -> Customer {
   expect cast.withdraw(cast.dispute(100)).status() == 200
   arbitrator = cast.appoint_arbitrator("{name}-arbitrator").client
   expect send_ruling(arbitrator, cast.referred_dispute(100), 60, 40).status() == 200
+
+  again = cast.with_order(Purchase { ..cast.purchase, reference: "{name}-2" })
+  expect cast.contest(again.name(cast), []).status() == 200
 
   // The cast's administrator is the chief.
   admin = sign_up("{name}-admin")

@@ -34,6 +34,11 @@ pub fn Purchase.party(self, side: Side) -> Str {
 
 pub fn Purchase.has_party(self, member: Str) -> Bool { member == @customer or member == @merchant }
 
+// Whether one of these could be the other billed again.
+pub fn Purchase.is_like(self, other: Purchase) -> Bool {
+  @customer == other.customer and @merchant == other.merchant and @currency == other.currency
+}
+
 // These are for each order.
 pub const max_refunds = 100
 pub const max_disputes = 100

@@ -1,5 +1,6 @@
 import json
 import server/scenarios
+import ./order { Purchase }
 import ./samples
 import ./scenes { filing, new_cast, with_server }
 
@@ -49,8 +50,14 @@ test "a dispute starts with the policy of its own complaint" with scenarios {
       expect cast.admin.put("/policies/{complaint.name}", json.encode(policy)).status() == 200
     }
 
+    original = cast.with_order(Purchase { ..cast.purchase, reference: "original" })
     for complaint in Complaint.all {
-      opened = cast.customer.post("/orders/{cast.order}/disputes", filing(100, complaint.name))
+      opened = if complaint == :billed_twice {
+        cast.try_to_name(original.order)
+      } else {
+        cast.customer.post("/orders/{cast.order}/disputes", filing(100, complaint.name))
+      }
+
       expect opened.text_at("complaint") == complaint.name
       expect opened.int_at("policy.days_to_respond") == Int(complaint) + 1
     }

@@ -2,6 +2,7 @@
 import time
 import ./address { Address }
 import ./dispute { Dispute, Filing }
+import ./duplicate { Original }
 import ./evidence { Evidence, Kind }
 import ./judging { Exhibits, Submission }
 import ./money { Amount }
@@ -50,6 +51,17 @@ pub fn policy() -> Policy {
 pub fn dispute(amount: Amount = 6_000, take disputed: Purchase = purchase()) -> Dispute {
   filing = Filing { complaint: :not_received, statement: "It never came", at: placed_at() + 240h }
   Dispute("order", disputed, policy(), filing, amount)
+}
+
+// An order just like `purchase`.
+pub fn original() -> Original {
+  Original { id: "original", purchase: purchase(), doubts: [] }
+}
+
+// The same as `dispute`, but for being billed twice.
+pub fn duplicate(take named: Original? = original(), amount: Amount = 6_000) -> Dispute {
+  filing = Filing { ..dispute().filing, complaint: :billed_twice }
+  Dispute("order", purchase(), policy(), filing, amount, named)
 }
 
 // Evidence about the parcel, which agrees with `purchase`.

@@ -39,9 +39,14 @@ pub data Cast {
 
 // Signs up a customer and a merchant, records a purchase for 100.00 between them, and defines the
 // sample policy.
-pub fn new_cast(name: Str = "ann") -> Cast {
+pub fn new_cast(name: Str = "ann", currency: Str = "USD") -> Cast {
   (admin, customer, merchant) = (log_in("boss"), sign_up(name), sign_up("{name}-shop"))
-  purchase = Purchase { ..samples.purchase(customer.id, merchant.id), reference: "{name}-1" }
+  purchase = Purchase {
+    ..samples.purchase(customer.id, merchant.id),
+    reference: "{name}-1",
+    currency,
+  }
+
   order = admin.client.post("/orders", json.encode(purchase)).text_at("id")
   expect admin.client.put("/policies/not_received", json.encode(samples.policy())).status() == 200
   Cast {
@@ -87,6 +92,20 @@ pub fn Cast.try_to_dispute(self, amount: Int) -> Reply {
 // Opens a dispute, and returns its path.
 pub fn Cast.dispute(self, amount: Int) -> Text {
   "/disputes/{@try_to_dispute(amount).text_at("id")}"
+}
+
+// Disputes this order as `billed_twice`.
+pub fn Cast.try_to_name(self, original: Str, amount: Int = 100) -> Reply {
+  body = json.object().put("complaint", "billed_twice").put("original", original)
+  @customer.post(
+    "/orders/{@order}/disputes",
+    body.put("amount", amount).put("statement", "Help").finish(),
+  )
+}
+
+// The same, which returns the dispute's path.
+pub fn Cast.name(self, original: Cast, amount: Int = 100) -> Text {
+  "/disputes/{@try_to_name(original.order, amount).text_at("id")}"
 }
 
 pub fn Cast.concede(self, case: Str, amount: Int) -> Reply {

@@ -9,6 +9,7 @@ import server/saved_state { Tx }
 import server/store
 import ./dates { fits_rfc_3339 }
 import ./dispute { Award, Dispute, Filing }
+import ./duplicate { Original }
 import ./judging { Submission }
 import ./money { Amount }
 import ./order { max_disputes, Side, Order, Purchase, Refund, has_room_for, total_naming }
@@ -199,6 +200,19 @@ pub State is saved_state.Stored {
       tx.keeps_rule("a dispute starts with its complaint's policy", has_own_policy)
     proved require kept_has_own_policy
 
+    has_true_original = disputes.all_changes(before.disputes, (_, old_dispute, new_dispute) => {
+      if old_dispute is not none { return true }
+      dispute = new_dispute else return true
+      original = dispute.original else return dispute.filing.complaint != :billed_twice
+      order = before.orders.get(original.id) else return false
+      may_repeat(dispute, original.id, order.purchase)
+        and original == Original(original.id, order, dispute.purchase)
+    })
+
+    kept_has_true_original =
+      tx.keeps_rule("a duplicate starts with a like order's facts and doubts", has_true_original)
+    proved require kept_has_true_original
+
     starts_undecided = disputes.all_changes(before.disputes, (_, old_dispute, new_dispute) => {
       if old_dispute is not none { return true }
       dispute = new_dispute else return true
@@ -335,6 +349,14 @@ fn is_policy_in_force(policy: Policy, defined: Policy?) -> Bool {
   policy.merchant.is_empty() and policy.customer.is_empty() and policy.days_to_respond == 30
 }
 
+fn may_repeat(dispute: Dispute, original_id: Str, original: Purchase) -> Bool {
+  dispute.filing.complaint == :billed_twice
+    and dispute.order_id != original_id
+    and dispute.purchase.customer == original.customer
+    and dispute.purchase.merchant == original.merchant
+    and dispute.purchase.currency == original.currency
+}
+
 fn is_untouched(dispute: Dispute) -> Bool {
   dispute.parts.open == dispute.parts.disputed
     and dispute.stage is :awaiting(:merchant, _)
@@ -349,6 +371,7 @@ fn has_same_terms(was: Dispute, dispute: Dispute) -> Bool {
     and was.policy == dispute.policy
     and was.filing == dispute.filing
     and was.parts.disputed == dispute.parts.disputed
+    and was.original == dispute.original
 }
 
 fn refunded_for(saved: Order?, dispute: Text?) -> Int {
@@ -553,8 +576,12 @@ pub fn State.open_dispute(
   order_id: Str,
   take filing: Filing,
   amount: Amount,
+  original_id: Text?,
 ) -> Dispute {
-  claim succeeds == may_dispute(old self, tx.user_id, order_id, amount)
+  claim succeeds
+    == (may_dispute(old self, tx.user_id, order_id, amount)
+      and may_name(old self, order_id, old filing.complaint, original_id))
+  claim if succeeds { result.original?.id == original_id }
   claim if succeeds { @disputes.row(id) == result }
   claim if succeeds {
     result.order_id == order_id and result.filing == old filing and result.parts.open == amount
@@ -563,15 +590,40 @@ pub fn State.open_dispute(
   viewer = writer_for(tx)
   var order = @order(viewer, order_id)
   viewer.check_is_party(order.purchase, :customer)
+  original = @named_original(order_id, order.purchase, filing.complaint, original_id)
   if @disputes.count_by(it => it.order, order_id) >= max_disputes {
     fail error.conflict("this order has too many disputes", code: "too_many")
   }
 
   order.add_disputed(amount)
-  dispute = Dispute(order_id, order.purchase, @policy(filing.complaint), filing, amount)
+  dispute = Dispute(order_id, order.purchase, @policy(filing.complaint), filing, amount, original)
   @orders.put(order_id, order)
   @disputes.insert(id, dispute)
   dispute
+}
+
+fn State.named_original(
+  self,
+  order_id: Str,
+  purchase: Purchase,
+  complaint: Complaint,
+  original_id: Text?,
+) -> Original? {
+  if (complaint == :billed_twice) != (original_id is not none) {
+    fail error.bad_request("billed_twice needs an original, and no other complaint takes one")
+  }
+
+  id = original_id else return none
+
+  // Every other id gets one answer, so that it can't tell anyone about a stranger's order.
+  if id != order_id and @orders.get(id) is some(order) and order.purchase.is_like(purchase) {
+    return Original(id, order, purchase)
+  }
+
+  fail error.bad_request(
+    "the original has to be another order with the same customer, merchant and currency",
+    code: "wrong_original",
+  )
 }
 
 // Makes a change to a dispute that only one of its sides may make.
@@ -649,4 +701,17 @@ spec fn may_dispute(state: State, user_id: Str, order_id: Str, amount: Amount) -
   user_id == order.purchase.customer
     and state.disputes.rows_with(it => it.order, order_id).size() < 100
     and total_naming(order.refunds, none) + order.disputed + amount <= order.purchase.amount
+}
+
+// `billed_twice` names another order between the same parties, in the same currency. No other
+// complaint names one.
+spec fn may_name(state: State, order_id: Str, complaint: Complaint, original_id: Text?) -> Bool {
+  id = original_id else return complaint != :billed_twice
+  duplicate = state.orders.row(order_id) else return false
+  original = state.orders.row(id) else return false
+  complaint == :billed_twice
+    and id != order_id
+    and original.purchase.customer == duplicate.purchase.customer
+    and original.purchase.merchant == duplicate.purchase.merchant
+    and original.purchase.currency == duplicate.purchase.currency
 }

@@ -129,6 +129,70 @@ test "a dispute starts all open, on the merchant's turn" {
     == "a dispute starts all open, on the merchant's turn"
 }
 
+// Adds an order that the sample order could be a duplicate of.
+fn with_original(take purchase: Purchase = samples.purchase()) -> State {
+  var state = with_order()
+  state.policies.put("billed_twice", samples.policy())
+  state.orders.put("original", Order(purchase))
+  state
+}
+
+test "a duplicate starts with a like order's facts and doubts" {
+  rule = "a duplicate starts with a like order's facts and doubts"
+  (purchase, original) = (samples.purchase(), samples.original())
+  cheaper = Purchase { ..purchase, amount: 1 }
+  unlike = each(samples.purchase(customer: "bo"), samples.purchase(merchant: "stall"), Purchase {
+    ..purchase,
+    currency: "EUR",
+  })
+
+  // Each case has the saved order's facts, and what the dispute says of it.
+  cases: List<(Purchase, Original?, Str)> = [
+    (purchase, original, ""),
+    (purchase, none, rule),
+    (purchase, Original { ..original, id: "order" }, rule),
+    (purchase, Original { ..original, id: "nothing" }, rule),
+    (purchase, Original { ..original, purchase: cheaper }, rule),
+    (purchase, Original { ..original, doubts: [:far_apart] }, rule),
+    (cheaper, Original { ..original, purchase: cheaper }, rule),
+    (cheaper, Original { ..original, purchase: cheaper, doubts: [:different_amount] }, ""),
+    (unlike, Original { ..original, purchase: unlike }, rule),
+  ]
+
+  for (saved, named, broken) in cases {
+    case = samples.duplicate(named)
+    expect broken_rule(with_original(saved), "ann", :member, state => put_dispute(edit state, case))
+      == broken
+  }
+
+  never_came = Dispute("order", purchase, samples.policy(), samples.dispute().filing, 100, original)
+  expect broken_rule(with_original(), "ann", :member, state => put_dispute(edit state, never_came))
+    == rule
+}
+
+fn with_duplicate(take original: Original? = samples.original()) -> State {
+  var state = with_original()
+  put_dispute(edit state, samples.duplicate(original))
+  state
+}
+
+test "a duplicate keeps its original and its doubts" {
+  original = Original { ..samples.original(), doubts: [:far_apart] }
+  changes: List<Original?> = [
+    none,
+    Original { ..original, id: "other" },
+    Original { ..original, purchase: Purchase { ..original.purchase, amount: 1 } },
+    Original { ..original, doubts: [] },
+    Original { ..original, doubts: [:different_amount, :far_apart] },
+  ]
+
+  for changed in changes {
+    expect broken_rule(with_duplicate(original), "ann", :member, state => {
+      state.disputes.put("dispute", samples.duplicate(changed))
+    }) == "a dispute's terms never change"
+  }
+}
+
 test "an order's disputed total is the sum of its disputes" {
   second = samples.dispute()
   expect broken_rule(with_dispute(), "ann", :member, state => state.disputes.put("second", second))

@@ -1,0 +1,127 @@
+// Disputes that name an original. Unless a test says otherwise, its orders are all alike.
+import json
+import time
+import server/scenarios { Reply }
+import ./address { Address }
+import ./order { Purchase }
+import ./policy { Combination, Policy }
+import ./samples { home, office }
+import ./scenes { Cast, filing, new_cast, refusal, with_server }
+
+fn nine_o_clock() -> Moment {
+  time.parse("2026-11-01T09:00:00Z") else panic("that's a time")
+}
+
+// A new customer and merchant, with an order for 100. The first order of `new_cast` is in another
+// currency, so it's nobody's original.
+fn first_order(name: Str = "ann") -> Cast {
+  cast = new_cast(name, currency: "CAD")
+  policy = Policy {
+    merchant: [Combination { name: "two sales", kinds: [:separate_order, :invoice] }],
+    customer: [Combination { name: "both charges", kinds: [:card_statement] }],
+  }
+
+  expect cast.admin.put("/policies/billed_twice", json.encode(policy)).status() == 200
+  cast.with_order(Purchase {
+    ..cast.purchase,
+    reference: "{name}-a",
+    amount: 100,
+    currency: "USD",
+    placed_at: nine_o_clock(),
+    shipping_address: home(),
+  })
+}
+
+// Records another order like this one, but for the change.
+fn Cast.altered(self, reference: Str, change: fn(edit Purchase)) -> Cast {
+  var purchase = Purchase { ..@purchase, reference }
+  change(edit purchase)
+  @with_order(purchase)
+}
+
+fn Cast.again(self, reference: Str) -> Cast {
+  @altered(reference, _ => {})
+}
+
+fn Cast.fetch(self) -> Reply { @customer.get("/orders/{@order}") }
+
+fn doubts(file: Reply) -> List<Text> { json.decode<List<Text>>(file.json_at("doubts")) }
+
+test "billed_twice needs an original, and no other complaint takes one" with scenarios {
+  with_server(() => {
+    a = first_order()
+    b = a.again("b")
+    path = "/orders/{b.order}/disputes"
+    expect b.customer.post(path, filing(100, "billed_twice")).status() == 400
+
+    body = json.object().put("complaint", each("not_received", "unauthorized")).put("amount", 100)
+    named = body.put("statement", "Help").put("original", each(a.order[..], "")).finish()
+    expect b.customer.post(path, named).status() == 400
+    expect b.fetch().int_at("disputable") == 100
+  })
+}
+
+test "every id but a like order's gets one and the same refusal" with scenarios {
+  with_server(() => {
+    (a, strangers) = (first_order(), first_order("bo"))
+    b = a.again("b")
+    other_customer = a.altered("c", it => it.customer = strangers.purchase.customer)
+    other_merchant = a.altered("d", it => it.merchant = strangers.purchase.merchant)
+    in_euros = a.altered("e", it => it.currency = "EUR")
+    swapped = a.altered("f", it => swap(edit it.customer, edit it.merchant))
+
+    unknown = b.try_to_name("nothing")
+    expect refusal(unknown) == "400 wrong_original"
+    orders = [b, strangers, other_customer, other_merchant, in_euros, swapped]
+    for id in orders.map(cast => cast.order) + ["", "x".repeat(100_000)] {
+      reply = b.try_to_name(id)
+      expect reply.status() == 400 and reply.body == unknown.body
+    }
+
+    expect b.fetch().int_at("disputable") == 100
+  })
+}
+
+test "a duplicate shows its original, whose amounts don't change" with scenarios {
+  with_server(() => {
+    a = first_order()
+    before = a.fetch()
+    file = a.again("b").try_to_name(a.order)
+    expect file.status() == 201 and file.text_at("original") == a.order and doubts(file) == []
+    expect file.json_at("original_purchase") == before.json_at("purchase")
+    expect a.merchant.get("/disputes").text_at("items.0.original") == a.order
+    expect a.fetch().body == before.body
+    expect before.int_at("disputable") == 100 and before.int_at("refundable") == 100
+
+    other = a.try_to_dispute(100)
+    expect other.status() == 201 and doubts(other) == []
+    expect other.json_at("original") == "null" and other.json_at("original_purchase") == "null"
+    expect a.merchant.get("/disputes").json_at("items.0.original") == "null"
+  })
+}
+
+test "the two orders are compared as the dispute opens" with scenarios {
+  with_server(() => {
+    b = first_order()
+    a = b.altered("a", it => {
+      it.amount = 90
+      it.placed_at -= 72h + 1s
+      it.shipping_address = office()
+    })
+
+    expect a.refund(10).status() == 201
+    expect doubts(b.try_to_name(a.order))
+      == ["different_amount", "far_apart", "different_address", "original_refunded"]
+
+    d = b.altered("d", it => it.shipping_address = Address { ..home(), street: "1 ELM ST" })
+    c = b.altered("c", it => {
+      it.placed_at += 72h
+      it.shipping_address = Address { ..home(), street: "1 Elm Street" }
+    })
+
+    expect doubts(d.try_to_name(c.order)) == []
+
+    e = b.altered("e", it => it.shipping_address = none)
+    expect doubts(e.try_to_name(b.again("f").order)) == ["different_address"]
+  })
+}
