@@ -1,12 +1,14 @@
 // Disputes that name an original. Unless a test says otherwise, its orders are all alike.
 import json
+import tasks
 import time
-import server/scenarios { Reply }
+import server/scenarios { Reply, kill, start }
 import ./address { Address }
+import ./evidence { Evidence }
 import ./order { Purchase }
 import ./policy { Combination, Policy }
 import ./samples { home, office }
-import ./scenes { Cast, filing, new_cast, refusal, with_server }
+import ./scenes { Cast, filing, new_cast, parts, refusal, with_server }
 
 fn nine_o_clock() -> Moment {
   time.parse("2026-11-01T09:00:00Z") else panic("that's a time")
@@ -45,6 +47,10 @@ fn Cast.again(self, reference: Str) -> Cast {
 
 fn Cast.fetch(self) -> Reply { @customer.get("/orders/{@order}") }
 
+fn card_statement(at: Moment = nine_o_clock() + 240h) -> Evidence {
+  Evidence { kind: :card_statement, at, address: home(), description: "Both charges" }
+}
+
 fn doubts(file: Reply) -> List<Text> { json.decode<List<Text>>(file.json_at("doubts")) }
 
 test "billed_twice needs an original, and no other complaint takes one" with scenarios {
@@ -69,6 +75,10 @@ test "every id but a like order's gets one and the same refusal" with scenarios 
     other_merchant = a.altered("d", it => it.merchant = strangers.purchase.merchant)
     in_euros = a.altered("e", it => it.currency = "EUR")
     swapped = a.altered("f", it => swap(edit it.customer, edit it.merchant))
+
+    // A stranger's order isn't given away by the disputes that it has had, either.
+    _ = strangers.name(strangers.again("g"))
+    if each(false, true) { _ = a.name(b) }
 
     unknown = b.try_to_name("nothing")
     expect refusal(unknown) == "400 wrong_original"
@@ -123,5 +133,57 @@ test "the two orders are compared as the dispute opens" with scenarios {
 
     e = b.altered("e", it => it.shipping_address = none)
     expect doubts(e.try_to_name(b.again("f").order)) == ["different_address"]
+  })
+}
+
+test "no order is both an original and a duplicate, but duplicates share an original"
+    with scenarios {
+  with_server(() => {
+    a = first_order()
+    (b, c, d) = (a.again("b"), a.again("c"), a.again("d"))
+    case = b.name(a)
+    expect b.contest(case, []).status() == 200
+    file = b.rebut(case, [card_statement()])
+    expect parts(file) == [0, 100, 0, 0] and file.text_at("ruling.basis") == "evidence"
+
+    expect refusal(a.try_to_name(each(b.order, d.order))) == "409 is_original"
+    expect refusal(d.try_to_name(b.order)) == "409 is_duplicate"
+    expect c.try_to_name(a.order).status() == 201
+
+    other = a.try_to_dispute(100)
+    expect other.status() == 201 and other.json_at("original") == "null"
+    expect d.try_to_name(a.order).status() == 201
+  })
+}
+
+test "an original stays one after the dispute is withdrawn, and after a restart" with scenarios {
+  with_server(() => {
+    a = first_order()
+    b = a.again("b")
+    expect b.withdraw(b.name(a, 60)).status() == 200
+    if each(false, true) {
+      kill()
+      start([])
+    }
+
+    expect refusal(a.try_to_name(b.order)) == "409 is_original"
+    expect refusal(a.again("c").try_to_name(b.order)) == "409 is_duplicate"
+    expect b.try_to_name(a.order, 40).status() == 201
+  })
+}
+
+test "when two orders name each other at once, only one is the duplicate" with scenarios {
+  with_server(() => {
+    a = first_order()
+    pair = [a.again("b"), a.again("c")]
+    statuses = simulate(
+      only: [],
+      () => tasks.map_index(2, i => pair[i].try_to_name(pair[1 - i].order).status()),
+    )
+
+    expect statuses.sorted() == [201, 409]
+    for i, cast in pair {
+      expect cast.fetch().int_at("disputable") == if statuses[i] == 201 { 0 } else { 100 }
+    }
   })
 }

@@ -29,6 +29,8 @@ pub OrderIndexes is store.Indexes<Text, Order> {
 
 pub data DisputeIndexes {
   order: store.Index<Text>,
+  duplicate: store.Index<Text>,  // the `billed_twice` ones, by their order
+  original: store.Index<Text>,
   party: store.Index<Text>,
   docket: store.Index<Moment>,  // those in arbitration, by when they were opened
   deadline: store.Due,
@@ -37,6 +39,8 @@ pub data DisputeIndexes {
 pub DisputeIndexes is store.Indexes<Text, Dispute> {
   fn add_keys(edit self, _id: Text, dispute: Dispute) {
     @order.add(dispute.order_id)
+    if dispute.filing.complaint == :billed_twice { @duplicate.add(dispute.order_id) }
+    if dispute.original is some(original) { @original.add(original.id) }
     @party.add(dispute.purchase.customer)
     @party.add(dispute.purchase.merchant)
     if dispute.stage == :in_arbitration { @docket.add(dispute.filing.at) }
@@ -212,6 +216,18 @@ pub State is saved_state.Stored {
     kept_has_true_original =
       tx.keeps_rule("a duplicate starts with a like order's facts and doubts", has_true_original)
     proved require kept_has_true_original
+
+    one_charge_stands = disputes.all_changes(before.disputes, (_, old_dispute, new_dispute) => {
+      if old_dispute is not none { return true }
+      dispute = new_dispute else return true
+      original = dispute.original else return true
+      disputes.count_by(it => it.original, dispute.order_id) == 0
+        and disputes.count_by(it => it.duplicate, original.id) == 0
+    })
+
+    kept_one_charge_stands =
+      tx.keeps_rule("no order is both an original and a duplicate", one_charge_stands)
+    proved require kept_one_charge_stands
 
     starts_undecided = disputes.all_changes(before.disputes, (_, old_dispute, new_dispute) => {
       if old_dispute is not none { return true }
@@ -614,10 +630,22 @@ fn State.named_original(
   }
 
   id = original_id else return none
+  order = @like_order(order_id, purchase, id)
+  if @is_original(order_id) {
+    fail error.conflict("this order has been named as an original", code: "is_original")
+  }
 
-  // Every other id gets one answer, so that it can't tell anyone about a stranger's order.
+  if @is_duplicate(id) {
+    fail error.conflict("that order has been disputed as billed twice", code: "is_duplicate")
+  }
+
+  Original(id, order, purchase)
+}
+
+// Every other id gets one answer, so that it can't tell anyone about a stranger's order.
+fn State.like_order(self, order_id: Str, purchase: Purchase, id: Str) -> Order {
   if id != order_id and @orders.get(id) is some(order) and order.purchase.is_like(purchase) {
-    return Original(id, order, purchase)
+    return order
   }
 
   fail error.bad_request(
@@ -625,6 +653,10 @@ fn State.named_original(
     code: "wrong_original",
   )
 }
+
+// No dispute is ever removed, so an order stays what it has been, however its disputes end.
+fn State.is_original(self, id: Str) -> Bool { @disputes.count_by(it => it.original, id) > 0 }
+fn State.is_duplicate(self, id: Str) -> Bool { @disputes.count_by(it => it.duplicate, id) > 0 }
 
 // Makes a change to a dispute that only one of its sides may make.
 pub inline fn State.act_as(
@@ -703,8 +735,8 @@ spec fn may_dispute(state: State, user_id: Str, order_id: Str, amount: Amount) -
     and total_naming(order.refunds, none) + order.disputed + amount <= order.purchase.amount
 }
 
-// `billed_twice` names another order between the same parties, in the same currency. No other
-// complaint names one.
+// `billed_twice` names another order between the same parties, in the same currency, so long as
+// neither has had the other's part. No other complaint names one.
 spec fn may_name(state: State, order_id: Str, complaint: Complaint, original_id: Text?) -> Bool {
   id = original_id else return complaint != :billed_twice
   duplicate = state.orders.row(order_id) else return false
@@ -714,4 +746,6 @@ spec fn may_name(state: State, order_id: Str, complaint: Complaint, original_id:
     and original.purchase.customer == duplicate.purchase.customer
     and original.purchase.merchant == duplicate.purchase.merchant
     and original.purchase.currency == duplicate.purchase.currency
+    and state.disputes.rows_with(it => it.original, order_id).size() == 0
+    and state.disputes.rows_with(it => it.duplicate, id).size() == 0
 }

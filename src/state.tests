@@ -176,6 +176,40 @@ fn with_duplicate(take original: Original? = samples.original()) -> State {
   state
 }
 
+test "no order is both an original and a duplicate" {
+  rule = "no order is both an original and a duplicate"
+  sample = samples.duplicate()
+
+  // Each case has an earlier `billed_twice` dispute's order, and the original that it named.
+  cases: List<(Str, Text?, Str)> = [
+    ("original", "order", rule),
+    ("original", "third", rule),
+    ("original", none, rule),
+    ("third", "order", rule),
+    ("third", "original", ""),
+    ("order", "third", ""),
+    ("order", none, ""),
+  ]
+
+  for (order_id, named, broken) in cases {
+    var state = with_original()
+    original = named.map(id => Original { ..samples.original(), id })
+    earlier = Dispute(order_id, sample.purchase, sample.policy, sample.filing, 1, original)
+    state.disputes.put("earlier", earlier)
+    expect broken_rule(state, "ann", :member, draft => put_dispute(edit draft, sample)) == broken
+  }
+}
+
+test "an order whose older billed_twice dispute named nothing can't be an original" {
+  var state = with_duplicate(none)
+  tx = saved_state.fake_tx("ann", opened_at(), Role.member.rank)
+  filing = samples.duplicate().filing
+  expect state.open_dispute(tx, "new", "original", filing, 1, "order") fails e
+    and e.client_code() == "is_duplicate"
+  expect state.open_dispute(tx, "new", "order", filing, 1, "original").original
+    == samples.original()
+}
+
 test "a duplicate keeps its original and its doubts" {
   original = Original { ..samples.original(), doubts: [:far_apart] }
   changes: List<Original?> = [
