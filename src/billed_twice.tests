@@ -2,13 +2,13 @@
 import json
 import tasks
 import time
-import server/scenarios { Reply, kill, start }
+import server/scenarios { Reply, kill, start, wait }
 import ./address { Address }
 import ./evidence { Evidence }
 import ./order { Purchase }
 import ./policy { Combination, Policy }
 import ./samples { home, office }
-import ./scenes { Cast, filing, new_cast, parts, refusal, with_server }
+import ./scenes { Cast, filing, new_cast, parts, refusal, send_ruling, with_server }
 
 fn nine_o_clock() -> Moment {
   time.parse("2026-11-01T09:00:00Z") else panic("that's a time")
@@ -49,6 +49,12 @@ fn Cast.fetch(self) -> Reply { @customer.get("/orders/{@order}") }
 
 fn card_statement(at: Moment = nine_o_clock() + 240h) -> Evidence {
   Evidence { kind: :card_statement, at, address: home(), description: "Both charges" }
+}
+
+// All of the merchant's combination.
+fn two_sales() -> List<Evidence> {
+  invoice = Evidence { kind: :invoice, at: nine_o_clock(), description: "Two were sold" }
+  [Evidence { ..invoice, kind: :separate_order }, invoice]
 }
 
 fn doubts(file: Reply) -> List<Text> { json.decode<List<Text>>(file.json_at("doubts")) }
@@ -185,5 +191,44 @@ test "when two orders name each other at once, only one is the duplicate" with s
     for i, cast in pair {
       expect cast.fetch().int_at("disputable") == if statuses[i] == 201 { 0 } else { 100 }
     }
+  })
+}
+
+test "with a doubt, it takes an arbitrator to rule for the customer" with scenarios {
+  with_server(() => {
+    b = first_order()
+    (a, cy) = (b.altered("a", it => it.amount = 90), b.appoint_arbitrator("cy").client)
+    case = b.name(a)
+    expect b.contest(case, []).status() == 200
+    expect cy.get(case).status() == 404
+    referred = b.rebut(case, [card_statement()])
+    expect referred.text_at("stage") == "in_arbitration" and parts(referred) == [0, 0, 0, 100]
+
+    file = cy.get(case)
+    expect file.json_at("original_purchase") == json.encode(a.purchase)
+    expect doubts(file) == ["different_amount"]
+    expect cy.get("/docket").text_at("items.0.original") == a.order
+    expect cy.get("/orders/{each(a.order, b.order)}").status() == 404
+
+    expect refusal(send_ruling(cy, case, 90, 10)) == "400 notes_needed"
+    award = `{"won":90,"lost":10,"reason":"One was dearer","customer_notes":["A charge of 100"]}`
+    ruled = cy.post("{case}/ruling", award)
+    expect ruled.status() == 200 and parts(ruled) == [0, 90, 10, 0]
+  })
+}
+
+test "with a doubt, a merchant still wins on the evidence, and loses by silence" with scenarios {
+  with_server(() => {
+    b = first_order()
+    (a, c) = (b.altered("a", it => it.amount = 90), b.again("c"))
+    (ignored, contested) = (b.name(a), c.name(a))
+    expect c.contest(contested, two_sales()).status() == 200
+    file = c.rebut(contested, [])
+    expect parts(file) == [0, 0, 100, 0] and file.text_at("ruling.basis") == "evidence"
+
+    wait(721h)
+    unanswered = scenes.log_in("ann").client.get(ignored)
+    expect parts(unanswered) == [0, 100, 0, 0]
+      and unanswered.text_at("ruling.basis") == "unanswered"
   })
 }

@@ -2,7 +2,9 @@
 // model is written from the words of README.md, and calls nothing of the real code's.
 import error
 import ./dispute { Award, Dispute }
+import ./duplicate { Original }
 import ./evidence { Evidence }
+import ./money { Amount }
 import ./order { Order, Refund }
 import ./samples { misaddressed, sound, submission }
 
@@ -23,7 +25,10 @@ type Action =
   | award(Share)
   | wait_two_weeks
 
-type Step = refund(Share) | open(Share) | act(Action) | act_on_first(Action)
+// A dispute is about a parcel, or about a charge that's like its original or far apart from it.
+type Subject = parcel | like_charge | distant_charge
+
+type Step = refund(Share) | open(Share, Subject) | act(Action) | act_on_first(Action)
 
 type Turn = merchants | customers | arbitrators | nobodys
 
@@ -34,6 +39,7 @@ data ModelCase {
   turn: Turn = :merchants,
   days_waited: Int = 0,
   is_defended: Bool = false,
+  is_doubted: Bool,
 }
 
 fn has_sound(pieces: [Piece], paper: Paper) -> Bool { pieces.has(Piece { paper, defect: none }) }
@@ -44,7 +50,7 @@ fn ModelCase.end(edit self, won: Int) {
 }
 
 fn ModelCase.judge(edit self, is_rebutted: Bool) {
-  if is_rebutted == @is_defended {
+  if is_rebutted == @is_defended or (is_rebutted and @is_doubted) {
     @turn = :arbitrators
   } else {
     @end(if is_rebutted { @parts[3] } else { 0 })
@@ -95,6 +101,15 @@ fn evidence_of(piece: Piece) -> Evidence {
     none => sound(kind)
     some(:misdelivered) => misaddressed(kind)
     some(:predated) => Evidence { ..sound(kind), at: samples.placed_at() - 1h }
+  }
+}
+
+fn dispute_about(subject: Subject, amount: Amount) -> Dispute {
+  match subject {
+    :parcel => samples.dispute(amount)
+    :like_charge => samples.duplicate(samples.original(), amount)
+    :distant_charge =>
+      samples.duplicate(Original { ..samples.original(), doubts: [:far_apart] }, amount)
   }
 }
 
@@ -156,13 +171,16 @@ test "an order and its disputes agree with the model" (steps: List<Step>) {
         expect is_accepted(() => order.add_refund(refund)) == fits
         if fits { refunded += refund.amount }
       }
-      :open(share) => {
+      :open(share, subject) => {
         fits = refunded + ever_disputed + share * 1_000 <= 10_000
         expect is_accepted(() => order.add_disputed(share * 1_000)) == fits
         if not fits { continue }
-        opened = samples.dispute(share * 1_000)
+        opened = dispute_about(subject, share * 1_000)
         cases.push(RealCase { id: "{number}", dispute: opened, now: opened.filing.at })
-        models.push(ModelCase { parts: [0, 0, 0, share * 1_000] })
+        models.push(ModelCase {
+          parts: [0, 0, 0, share * 1_000],
+          is_doubted: subject == :distant_charge,
+        })
       }
       :act(action) | :act_on_first(action) => {
         if cases.is_empty() { continue }

@@ -121,17 +121,19 @@ pub fn Dispute.expire(edit self, now: Moment) {
   }
 }
 
-// Rules for a side if only it has made its case. Anything less clear is for an arbitrator.
+// Rules for a side if only it has made its case, and for the customer only if there's no doubt.
+// Anything less clear is for an arbitrator.
 fn Dispute.weigh_evidence(edit self, now: Moment) {
   require @stage is not :closed(_)
   claim follows_sound_evidence(old @parts, self)
 
   for_customer = judging.makes_case(@rebuttal, @policy.customer, @purchase)
   for_merchant = judging.makes_case(@contest, @policy.merchant, @purchase)
+  is_doubted = @original is some(original) and not original.doubts.is_empty()
   match (for_customer, for_merchant) {
-    (true, false) => @close(:evidence, to_customer: @parts.open, now)
+    (true, false) if not is_doubted => @close(:evidence, to_customer: @parts.open, now)
     (false, true) => @close(:evidence, to_customer: 0, now)
-    (true, true) | (false, false) => {
+    (true, _) | (false, false) => {
       @stage = :in_arbitration
       @was_referred = true
     }
@@ -273,7 +275,8 @@ spec fn is_turn_of(stage: Stage, side: Side, now: Moment) -> Bool {
 spec fn follows_sound_evidence(was: Parts, dispute: Dispute) -> Bool {
   for_customer = is_complete(dispute.rebuttal, dispute.policy.customer, dispute.purchase)
   for_merchant = is_complete(dispute.contest, dispute.policy.merchant, dispute.purchase)
-  if for_customer == for_merchant {
+  has_doubt = dispute.original is some(original) and original.doubts.size > 0
+  if for_customer == for_merchant or (for_customer and has_doubt) {
     dispute.stage is :in_arbitration and dispute.parts == was
   } else {
     is_settled(was, dispute.parts, to_customer: if for_customer { was.open } else { 0 })

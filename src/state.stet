@@ -449,6 +449,10 @@ fn is_referral(was: Dispute, dispute: Dispute) -> Bool {
   was.stage != :in_arbitration and dispute.stage == :in_arbitration
 }
 
+fn has_doubt(dispute: Dispute) -> Bool {
+  dispute.original is some(original) and original.doubts.size > 0
+}
+
 // The claim on `makes_case` says that only sound evidence counts.
 fn follows_saved_evidence(was: Dispute, dispute: Dispute) -> Bool {
   is_on_evidence = dispute.stage is :closed(ruling) and ruling.basis == :evidence
@@ -457,6 +461,7 @@ fn follows_saved_evidence(was: Dispute, dispute: Dispute) -> Bool {
   for_customer = judging.makes_case(dispute.rebuttal, dispute.policy.customer, dispute.purchase)
   for_merchant = judging.makes_case(dispute.contest, dispute.policy.merchant, dispute.purchase)
   match (for_customer, for_merchant) {
+    (true, false) if has_doubt(dispute) => is_referral(was, dispute)
     (true, false) => is_on_evidence and dispute.parts.won == was.parts.won + was.parts.open
     (false, true) => is_on_evidence and dispute.parts.lost == was.parts.lost + was.parts.open
     (true, true) | (false, false) => is_referral(was, dispute)

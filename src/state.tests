@@ -523,7 +523,9 @@ fn Offer.submission(self, kind: Kind) -> Submission {
 
 test "a ruling or a referral follows the saved evidence" {
   (merchants, customers) = (each(Offer.all), each(Offer.all))
-  var contested = with_dispute()
+  is_doubted = each(false, true)
+  doubted = Original { ..samples.original(), doubts: [:far_apart] }
+  var contested = if is_doubted { with_duplicate(doubted) } else { with_dispute() }
   force(edit contested, case => case.add_contest(merchants.submission(:signed_receipt)))
 
   // Each outcome is what the customer wins, or none for a referral.
@@ -531,7 +533,7 @@ test "a ruling or a referral follows the saved evidence" {
   deserved: AmountOrZero? = match (merchants, customers) {
     (:sound, :sound) => none
     (:sound, _) => 0
-    (_, :sound) => 6_000
+    (_, :sound) if not is_doubted => 6_000
     else => none
   }
 
