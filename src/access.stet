@@ -106,13 +106,19 @@ pub fn State.dispute(self, viewer: Viewer, id: Str) -> Dispute {
 
   // Only a stranger is refused.
   claim succeeds == (@disputes.row(id) is some(saved) and not is_stranger_to_dispute(viewer, saved))
-  claim if succeeds { @disputes.row(id) == result }
+  claim if succeeds {
+    @disputes.row(id) is some(saved) and is_up_to_date(self, saved, result)
+  }
 
-  if @disputes.get(id) is some(dispute) and viewer.may_see_dispute(dispute) { return dispute }
+  if @disputes.get(id) is some(dispute) and viewer.may_see_dispute(dispute) {
+    return @up_to_date(dispute)
+  }
+
   fail error.not_found()
 }
 
-// The viewer's disputes, or everyone's for an administrator, newest first.
+// The viewer's disputes, or everyone's for an administrator, newest first. These rows and the
+// docket's are as they were saved, so a list that showed doubts would need `up_to_date`.
 pub fn State.list_disputes<T: Owned>(
   self,
   viewer: Viewer,

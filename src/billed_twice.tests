@@ -232,3 +232,75 @@ test "with a doubt, a merchant still wins on the evidence, and loses by silence"
       and unanswered.text_at("ruling.basis") == "unanswered"
   })
 }
+
+test "a refund of the original adds a doubt to the duplicates that haven't closed" with scenarios {
+  with_server(() => {
+    a = first_order()
+    (b, c) = (a.again("b"), a.again("c"))
+    (closed, open) = (b.name(a), c.name(a))
+    expect b.contest(closed, []).status() == 200 and c.contest(open, []).status() == 200
+    won = b.rebut(closed, [card_statement()])
+    expect parts(won) == [0, 100, 0, 0] and doubts(c.customer.get(open)) == []
+
+    expect a.refund(100).status() == 201
+    if each(false, true) {
+      kill()
+      start([])
+    }
+
+    expect b.customer.get(closed).body == won.body
+    expect doubts(c.customer.get(open)) == ["original_refunded"]
+    referred = c.rebut(open, [card_statement()])
+    expect referred.text_at("stage") == "in_arbitration"
+    expect doubts(referred) == ["original_refunded"]
+  })
+}
+
+type Ending = conceded | withdrawn | unanswered | evidence | arbitration | refunded
+
+test "however a case ends, it keeps the doubt from a refund before then, and from none after"
+    with scenarios {
+  (ending, is_in_time) = (each(Ending.all), each(false, true))
+  with_server(() => {
+    b = first_order()
+    a = b.altered("a", it => it.amount = 90)
+    case = b.name(a)
+    if ending is :evidence | :arbitration { expect b.contest(case, two_sales()).status() == 200 }
+    if ending == :arbitration { expect b.rebut(case, [card_statement()]).status() == 200 }
+
+    // This one names a dispute of the original's own.
+    if is_in_time { expect a.refund_for(a.dispute(10), 1).status() == 201 }
+    match ending {
+      :conceded => expect b.concede(case, 100).status() == 200
+      :withdrawn => expect b.withdraw(case).status() == 200
+      :unanswered | :evidence => wait(721h)
+      :arbitration => expect send_ruling(b.admin, case, 100, 0).status() == 200
+      :refunded => expect b.refund_for(case, 100).status() == 201
+    }
+
+    later = Cast { ..a, admin: scenes.log_in("boss").client }
+    expect later.refund(1, "later").status() == 201
+    file = later.admin.get(case)
+    expect file.text_at("ruling.basis") == ending.name
+    expect doubts(file)
+      == if is_in_time { ["different_amount", "original_refunded"] } else { ["different_amount"] }
+  })
+}
+
+test "when a refund of the original races a rebuttal, the case is won only without the doubt"
+    with scenarios {
+  with_server(() => {
+    a = first_order()
+    b = a.again("b")
+    case = b.name(a)
+    expect b.contest(case, []).status() == 200
+    replies = simulate(only: [], () => tasks.map_index(2, i => {
+      if i == 0 { b.rebut(case, [card_statement()]) } else { a.refund(100) }
+    }))
+
+    expect replies.map(reply => reply.status()) == [200, 201]
+    file = b.customer.get(case)
+    expect file.body == replies[0].body
+    expect (file.text_at("stage"), doubts(file).size) is ("closed", 0) | ("in_arbitration", 1)
+  })
+}

@@ -21,6 +21,7 @@ type Action =
   | refund(Share)
   | contest(List<Piece>)
   | rebut(List<Piece>)
+  | refund_original
   | withdraw
   | award(Share)
   | wait_two_weeks
@@ -39,7 +40,8 @@ data ModelCase {
   turn: Turn = :merchants,
   days_waited: Int = 0,
   is_defended: Bool = false,
-  is_doubted: Bool,
+  has_original: Bool,
+  doubts: List<Text>,
 }
 
 fn has_sound(pieces: [Piece], paper: Paper) -> Bool { pieces.has(Piece { paper, defect: none }) }
@@ -50,7 +52,7 @@ fn ModelCase.end(edit self, won: Int) {
 }
 
 fn ModelCase.judge(edit self, is_rebutted: Bool) {
-  if is_rebutted == @is_defended or (is_rebutted and @is_doubted) {
+  if is_rebutted == @is_defended or (is_rebutted and @doubts.size > 0) {
     @turn = :arbitrators
   } else {
     @end(if is_rebutted { @parts[3] } else { 0 })
@@ -78,6 +80,9 @@ fn ModelCase.apply(edit self, action: Action, refundable: Int) -> Bool {
     :rebut(pieces) if @turn == :customers => @judge(has_sound(pieces, :carriers_word))
     :withdraw if @turn != :nobodys => @end(0)
     :award(share) if @turn == :arbitrators and share * 1_000 <= @parts[3] => @end(share * 1_000)
+    :refund_original => {
+      if @has_original and @turn != :nobodys { @doubts.push_unique("original_refunded") }
+    }
     :wait_two_weeks => {
       @days_waited += 14
       if @days_waited >= 30 and @turn == :merchants { @end(@parts[3]) }
@@ -127,6 +132,7 @@ fn RealCase.apply(edit self, action: Action, edit order: Order) {
     }
     :contest(pieces) => @dispute.add_contest(submission(exhibits(pieces), @now))
     :rebut(pieces) => @dispute.add_rebuttal(submission(exhibits(pieces), @now))
+    :refund_original => @dispute.note_original_refunded()
     :withdraw => @dispute.withdraw(@now)
     :award(share) => {
       award = Award {
@@ -179,7 +185,8 @@ test "an order and its disputes agree with the model" (steps: List<Step>) {
         cases.push(RealCase { id: "{number}", dispute: opened, now: opened.filing.at })
         models.push(ModelCase {
           parts: [0, 0, 0, share * 1_000],
-          is_doubted: subject == :distant_charge,
+          has_original: subject != :parcel,
+          doubts: if subject == :distant_charge { ["far_apart"] } else { [] },
         })
       }
       :act(action) | :act_on_first(action) => {
@@ -193,6 +200,8 @@ test "an order and its disputes agree with the model" (steps: List<Step>) {
         expect [parts.conceded, parts.won, parts.lost, parts.open] == models[at].parts
         expect parts.refunded == models[at].refunded
         expect (cases[at].dispute.stage == :in_arbitration) == (models[at].turn == :arbitrators)
+        doubts = cases[at].dispute.original?.doubts else []
+        expect doubts.map(doubt => copy doubt.name) == models[at].doubts
         order.add_lost(parts.lost - lost_before)
       }
     }

@@ -78,6 +78,15 @@ pub fn Dispute.deadline(self) -> Moment? {
   if @stage is :awaiting(_, deadline) { deadline } else { none }
 }
 
+// This is the only thing after a case opens that bears on how it's judged.
+pub fn Dispute.note_original_refunded(edit self) {
+  claim gains_refund_doubt(old self, self)
+
+  if @stage is not :closed(_) and edit @original is some(original) {
+    original.doubts.push_unique(:original_refunded)
+  }
+}
+
 // The merchant contests whatever is still open.
 pub fn Dispute.add_contest(edit self, take contest: Submission) {
   claim succeeds == is_turn_of(old @stage, :merchant, old contest.at)
@@ -265,6 +274,17 @@ spec fn is_settled(was: Parts, parts: Parts, to_customer: Int) -> Bool {
     and parts.refunded == was.refunded
     and parts.won == was.won + to_customer
     and parts.lost == was.lost + was.open - to_customer
+}
+
+// An open dispute's doubts gain `original_refunded` if they lack it, and nothing else changes.
+pub spec fn gains_refund_doubt(was: Dispute, dispute: Dispute) -> Bool {
+  earlier = was.original else return dispute == was
+  if was.stage is :closed(_) or earlier.doubts.has(:original_refunded) { return dispute == was }
+  dispute.original is some(original)
+    and original.id == earlier.id
+    and original.purchase == earlier.purchase
+    and original.doubts == earlier.doubts + [:original_refunded]
+    and Dispute { ..dispute, original: was.original } == was
 }
 
 spec fn is_turn_of(stage: Stage, side: Side, now: Moment) -> Bool {

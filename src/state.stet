@@ -8,7 +8,7 @@ import server/jobs
 import server/saved_state { Tx }
 import server/store
 import ./dates { fits_rfc_3339 }
-import ./dispute { Award, Dispute, Filing }
+import ./dispute { Award, Dispute, Filing, gains_refund_doubt }
 import ./duplicate { Original }
 import ./judging { Submission }
 import ./money { Amount }
@@ -247,6 +247,17 @@ pub State is saved_state.Stored {
     kept_terms_are_fixed = tx.keeps_rule("a dispute's terms never change", terms_are_fixed)
     proved require kept_terms_are_fixed
 
+    refunds_are_doubts = disputes.all_changes(before.disputes, (_, old_dispute, new_dispute) => {
+      earlier = old_dispute?.original else return true
+      original = new_dispute?.original else return true
+      is_new = has_refund(before, earlier.id) and not earlier.doubts.has(:original_refunded)
+      original.doubts == if is_new { earlier.doubts + [:original_refunded] } else { earlier.doubts }
+    })
+
+    kept_refunds_are_doubts =
+      tx.keeps_rule("doubts change just by a refund of the original", refunds_are_doubts)
+    proved require kept_refunds_are_doubts
+
     rulings_are_final = disputes.all_old_rows(before.disputes, was => was.stage is not :closed(_))
     kept_rulings_are_final = tx.keeps_rule("a ruling is final", rulings_are_final)
     proved require kept_rulings_are_final
@@ -387,7 +398,12 @@ fn has_same_terms(was: Dispute, dispute: Dispute) -> Bool {
     and was.policy == dispute.policy
     and was.filing == dispute.filing
     and was.parts.disputed == dispute.parts.disputed
-    and was.original == dispute.original
+    and was.original?.id == dispute.original?.id
+    and was.original?.purchase == dispute.original?.purchase
+}
+
+fn has_refund(state: State, order_id: Str) -> Bool {
+  state.orders.get(order_id) is some(order) and order.refunds.size > 0
 }
 
 fn refunded_for(saved: Order?, dispute: Text?) -> Int {
@@ -586,7 +602,10 @@ pub fn State.add_refund(edit self, tx: Tx, order_id: Str, take refund: Refund) -
 }
 
 fn State.named_dispute(self, order_id: Str, id: Str) -> Dispute {
-  if @disputes.get(id) is some(dispute) and dispute.order_id == order_id { return dispute }
+  if @disputes.get(id) is some(dispute) and dispute.order_id == order_id {
+    return @up_to_date(dispute)
+  }
+
   fail error.bad_request("that isn't one of this order's disputes", code: "wrong_dispute")
 }
 
@@ -663,6 +682,18 @@ fn State.like_order(self, order_id: Str, purchase: Purchase, id: Str) -> Order {
 fn State.is_original(self, id: Str) -> Bool { @disputes.count_by(it => it.original, id) > 0 }
 fn State.is_duplicate(self, id: Str) -> Bool { @disputes.count_by(it => it.duplicate, id) > 0 }
 
+// An original can have any number of duplicates, and one change may not be able to write them all.
+// So its refund doesn't touch them. Each gains the doubt here, whenever it's fetched or changed,
+// and that's saved with its next step.
+fn State.up_to_date(self, take saved: Dispute) -> Dispute {
+  claim is_up_to_date(self, old saved, result)
+
+  original = saved.original else return saved
+  order = @orders.get(original.id) else panic("orders are never removed")
+  if not order.refunds.is_empty() { saved.note_original_refunded() }
+  saved
+}
+
 // Makes a change to a dispute that only one of its sides may make.
 pub inline fn State.act_as(
   edit self,
@@ -700,7 +731,7 @@ pub fn enforce_deadlines() {
 
 fn State.expire(edit self, edit tx: Tx, id: Str) {
   due = @disputes.get(id) else panic("a row that's due is there")
-  _ = @change_dispute(id, due, dispute => dispute.expire(tx.now))
+  _ = @change_dispute(id, @up_to_date(due), dispute => dispute.expire(tx.now))
 }
 
 // Every change to a dispute but a refund goes through here, so that its order's totals follow.
@@ -730,6 +761,13 @@ spec fn may_refund(state: State, tx: Tx, order_id: Str, refund: Refund) -> Bool 
   state.disputes.row(id) is some(dispute)
     and dispute.order_id == order_id
     and has_room_for(order, refund, dispute.parts)
+}
+
+spec fn is_up_to_date(state: State, saved: Dispute, dispute: Dispute) -> Bool {
+  is_refunded = saved.original is some(original)
+    and state.orders.row(original.id) is some(order)
+    and order.refunds.size > 0
+  if is_refunded { gains_refund_doubt(saved, dispute) } else { dispute == saved }
 }
 
 // A customer may dispute whatever hasn't been refunded or disputed, up to 100 times.

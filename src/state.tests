@@ -3,6 +3,7 @@
 import time
 import server/members
 import ./dispute { Basis, Forgery, Ruling, forged }
+import ./duplicate { Doubt }
 import ./evidence { Evidence, Kind }
 import ./money { AmountOrZero, Parts }
 import ./order { with_phantom_refund }
@@ -210,20 +211,46 @@ test "an order whose older billed_twice dispute named nothing can't be an origin
     == samples.original()
 }
 
-test "a duplicate keeps its original and its doubts" {
-  original = Original { ..samples.original(), doubts: [:far_apart] }
+test "a duplicate keeps its original" {
+  original = samples.original()
   changes: List<Original?> = [
     none,
     Original { ..original, id: "other" },
     Original { ..original, purchase: Purchase { ..original.purchase, amount: 1 } },
-    Original { ..original, doubts: [] },
-    Original { ..original, doubts: [:different_amount, :far_apart] },
   ]
 
   for changed in changes {
     expect broken_rule(with_duplicate(original), "ann", :member, state => {
       state.disputes.put("dispute", samples.duplicate(changed))
     }) == "a dispute's terms never change"
+  }
+}
+
+test "doubts change just by a refund of the original" {
+  var state = with_duplicate(Original { ..samples.original(), doubts: [:far_apart] })
+  is_refunded = each(false, true)
+  if is_refunded {
+    expect state.orders.update("original", order => order.add_refund(refund_of(1, none)))
+  }
+
+  deserved: List<Doubt> = if is_refunded { [:far_apart, :original_refunded] } else { [:far_apart] }
+  candidates: List<List<Doubt>> = [
+    [],
+    [:far_apart],
+    [:original_refunded],
+    [:different_amount, :far_apart],
+    [:far_apart, :original_refunded],
+    [:far_apart, :original_refunded, :original_refunded],
+  ]
+
+  for doubts in candidates {
+    rule = broken_rule(state, "shop", :member, draft => {
+      draft.disputes.put("dispute", samples.duplicate(Original { ..samples.original(), doubts }))
+      concede(edit draft)
+    })
+
+    expect rule
+      == if doubts == deserved { "" } else { "doubts change just by a refund of the original" }
   }
 }
 
