@@ -304,3 +304,28 @@ test "when a refund of the original races a rebuttal, the case is won only witho
     expect (file.text_at("stage"), doubts(file).size) is ("closed", 0) | ("in_arbitration", 1)
   })
 }
+
+test "a card statement has to be late enough to show both charges" with scenarios {
+  with_server(() => {
+    b = first_order()
+    a = b.altered("a", it => it.placed_at += 1h)
+    (early, late) = (card_statement(nine_o_clock() + 30m), card_statement(nine_o_clock() + 1h))
+    (first, second) = (b.name(a, 50), b.name(a, 50))
+    contested = b.contest(first, [copy early, copy late])
+    expect contested.json_at("contest.evidence.0.flaws") == `["too_early"]`
+    expect contested.json_at("contest.evidence.1.flaws") == "[]"
+
+    referred = b.rebut(first, [copy early])
+    expect referred.json_at("rebuttal.evidence.0.flaws") == `["too_early"]`
+    expect referred.text_at("stage") == "in_arbitration"
+    expect b.withdraw(first).json_at("ruling.customer.lacked.0.flawed") == `["card_statement"]`
+
+    expect b.contest(second, []).status() == 200
+    expect parts(b.rebut(second, [late])) == [0, 50, 0, 0]
+
+    c = b.again("c")
+    never_came = c.dispute(100)
+    expect c.contest(never_came, []).status() == 200
+    expect c.rebut(never_came, [early]).json_at("rebuttal.evidence.0.flaws") == "[]"
+  })
+}

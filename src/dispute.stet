@@ -2,6 +2,7 @@
 import error
 import server/store
 import ./duplicate { Original }
+import ./evidence { Charges }
 import ./judging { Shortfall, Statement, Submission, is_complete, lists_what_lacked }
 import ./money { Amount, AmountOrZero, Parts }
 import ./order { Purchase, Side }
@@ -70,6 +71,12 @@ pub fn Dispute.new(
   Dispute { order_id, purchase, policy, filing, parts: Parts(amount), stage, original }
 }
 
+pub fn Dispute.charges(self) -> Charges {
+  claim result.disputed == @purchase and result.original == @original?.purchase
+
+  Charges { disputed: @purchase, original: @original?.purchase }
+}
+
 pub fn Dispute.ruling(self) -> Ruling? {
   if @stage is :closed(ruling) { ruling } else { none }
 }
@@ -136,8 +143,8 @@ fn Dispute.weigh_evidence(edit self, now: Moment) {
   require @stage is not :closed(_)
   claim follows_sound_evidence(old @parts, self)
 
-  for_customer = judging.makes_case(@rebuttal, @policy.customer, @purchase)
-  for_merchant = judging.makes_case(@contest, @policy.merchant, @purchase)
+  for_customer = judging.makes_case(@rebuttal, @policy.customer, @charges())
+  for_merchant = judging.makes_case(@contest, @policy.merchant, @charges())
   is_doubted = @original is some(original) and not original.doubts.is_empty()
   match (for_customer, for_merchant) {
     (true, false) if not is_doubted => @close(:evidence, to_customer: @parts.open, now)
@@ -239,11 +246,11 @@ fn Dispute.new_ruling(self, take basis: Basis, now: Moment) -> Ruling {
 }
 
 fn Dispute.customer_lacks(self) -> List<Shortfall> {
-  judging.shortfalls(@rebuttal, @policy.customer, @purchase)
+  judging.shortfalls(@rebuttal, @policy.customer, @charges())
 }
 
 fn Dispute.merchant_lacks(self) -> List<Shortfall> {
-  judging.shortfalls(@contest, @policy.merchant, @purchase)
+  judging.shortfalls(@contest, @policy.merchant, @charges())
 }
 
 // The job that ends a turn may run late, so this tests the deadline itself.
@@ -293,8 +300,8 @@ spec fn is_turn_of(stage: Stage, side: Side, now: Moment) -> Bool {
 
 // The automatic ruling, in terms of only the evidence that agrees with the order.
 spec fn follows_sound_evidence(was: Parts, dispute: Dispute) -> Bool {
-  for_customer = is_complete(dispute.rebuttal, dispute.policy.customer, dispute.purchase)
-  for_merchant = is_complete(dispute.contest, dispute.policy.merchant, dispute.purchase)
+  for_customer = is_complete(dispute.rebuttal, dispute.policy.customer, dispute.charges())
+  for_merchant = is_complete(dispute.contest, dispute.policy.merchant, dispute.charges())
   has_doubt = dispute.original is some(original) and original.doubts.size > 0
   if for_customer == for_merchant or (for_customer and has_doubt) {
     dispute.stage is :in_arbitration and dispute.parts == was
@@ -304,7 +311,7 @@ spec fn follows_sound_evidence(was: Parts, dispute: Dispute) -> Bool {
 }
 
 spec fn tells_each_side(ruling: Ruling, dispute: Dispute) -> Bool {
-  Dispute { contest, rebuttal, policy, purchase, .. } = dispute
-  lists_what_lacked(ruling.customer_lacked, rebuttal, policy.customer, purchase)
-    and lists_what_lacked(ruling.merchant_lacked, contest, policy.merchant, purchase)
+  Dispute { contest, rebuttal, policy, .. } = dispute
+  lists_what_lacked(ruling.customer_lacked, rebuttal, policy.customer, dispute.charges())
+    and lists_what_lacked(ruling.merchant_lacked, contest, policy.merchant, dispute.charges())
 }

@@ -4,7 +4,7 @@ import format
 import json { Json }
 import ./dispute { Award, Dispute, Ruling }
 import ./duplicate { Doubt }
-import ./evidence { Evidence, Flaw, is_sound }
+import ./evidence { Charges, Evidence, Flaw, is_sound }
 import ./judging { Shortfall, Submission }
 import ./order { Purchase }
 import ./policy { Complaint, Policy }
@@ -65,10 +65,10 @@ pub fn summary_of(id: Str, dispute: Dispute) -> Summary {
 pub data Exhibit { evidence: format.Flat<Evidence>, flaws: List<Flaw> }
 pub data SubmissionView { statement: Text, at: Moment, evidence: List<Exhibit> }
 
-fn submission_view_of(submission: Submission, purchase: Purchase) -> SubmissionView {
+fn submission_view_of(submission: Submission, charges: Charges) -> SubmissionView {
   evidence = submission.evidence.map(piece => Exhibit {
     evidence: format.Flat(piece),
-    flaws: piece.flaws(purchase, submission.at),
+    flaws: piece.flaws(charges, submission.at),
   })
 
   SubmissionView { statement: submission.statement, at: submission.at, evidence }
@@ -160,9 +160,10 @@ pub fn case_file_of(id: Str, dispute: Dispute) -> CaseFile {
       and result.doubts.is_empty()
   }
 
-  claim shows_what_counted(result.contest, dispute.contest, dispute.purchase)
-  claim shows_what_counted(result.rebuttal, dispute.rebuttal, dispute.purchase)
+  claim shows_what_counted(result.contest, dispute.contest, dispute.charges())
+  claim shows_what_counted(result.rebuttal, dispute.rebuttal, dispute.charges())
 
+  charges = dispute.charges()
   CaseFile {
     summary: format.Flat(summary_of(id, dispute)),
     statement: dispute.filing.statement,
@@ -170,8 +171,8 @@ pub fn case_file_of(id: Str, dispute: Dispute) -> CaseFile {
     original_purchase: dispute.original?.purchase,
     doubts: dispute.original?.doubts else [],
     policy: dispute.policy,
-    contest: dispute.contest.map(contest => submission_view_of(contest, dispute.purchase)),
-    rebuttal: dispute.rebuttal.map(rebuttal => submission_view_of(rebuttal, dispute.purchase)),
+    contest: dispute.contest.map(contest => submission_view_of(contest, charges)),
+    rebuttal: dispute.rebuttal.map(rebuttal => submission_view_of(rebuttal, charges)),
     ruling: dispute.ruling().map(ruling => ruling_view_of(dispute, ruling)),
   }
 }
@@ -182,12 +183,12 @@ pub fn case_file_of(id: Str, dispute: Dispute) -> CaseFile {
 spec fn shows_what_counted(
   view: SubmissionView?,
   submission: Submission?,
-  purchase: Purchase,
+  charges: Charges,
 ) -> Bool {
   sent = submission else return view is none
   shown = view else return false
   shown.evidence.size == sent.evidence.size and every i in 0..sent.evidence.size {
     shown.evidence[i].evidence.value == sent.evidence[i]
-      and shown.evidence[i].flaws.is_empty() == is_sound(sent.evidence[i], purchase, sent.at)
+      and shown.evidence[i].flaws.is_empty() == is_sound(sent.evidence[i], charges, sent.at)
   }
 }

@@ -3,7 +3,7 @@ import ./samples { home, office, placed_at }
 // The flaws of evidence that's dated this long after the sample order, and submitted on day 10.
 fn flaws_of(kind: Kind, after: Duration, take address: Address? = none) -> List<Flaw> {
   evidence = Evidence { kind, at: placed_at() + after, address, description: "A document" }
-  evidence.flaws(samples.purchase(), submitted_at: placed_at() + 240h)
+  evidence.flaws(samples.charges(), submitted_at: placed_at() + 240h)
 }
 
 test "a delivery comes after the order, and before it's submitted" {
@@ -41,7 +41,7 @@ test "no kind is sound with a stranger's address, or a date far in the future" {
 test "an order that had nothing to ship can't have been delivered" {
   download = Purchase { ..samples.purchase(), shipping_address: none }
   delivery = Evidence { kind: :shipment, at: placed_at(), address: home(), description: "A label" }
-  expect delivery.flaws(download, placed_at()) == [:wrong_address]
+  expect delivery.flaws(Charges { disputed: download }, placed_at()) == [:wrong_address]
 }
 
 test "every flaw is reported" {
@@ -101,5 +101,22 @@ test "each kind gets just the flaws that README.md gives it, for every date and 
       expected = [date_flaws_in_readme(dated)[i], address_flaws_in_readme(place)[j]]
       expect flaws_of(kind, delay, address) == expected.filter_map(flaw => flaw)
     }
+  }
+}
+
+test "an original bears only on a card statement, which has to come after both orders" {
+  (kind, gap) = (each(Kind.all), each(-1h, 0s, 1h))
+  original = Purchase {
+    ..samples.purchase(),
+    placed_at: placed_at() + gap,
+    billing_address: office(),
+  }
+
+  charges = Charges { disputed: samples.purchase(), original }
+  for delay in [-1h - 1ms, -1h, -1ms, 0s, 1h - 1ms, 1h] {
+    evidence = Evidence { kind, at: placed_at() + delay, address: home(), description: "A page" }
+    is_early = kind == :card_statement and (delay < 0s or delay < gap)
+    expect evidence.flaws(charges, placed_at() + 240h)
+      == if is_early { [:too_early] } else { flaws_of(kind, delay, home()) }
   }
 }

@@ -1,7 +1,6 @@
 // Sets one side's evidence beside the combinations that would make its case.
 import json { Json }
-import ./evidence { Evidence, Kind, is_sound }
-import ./order { Purchase }
+import ./evidence { Charges, Evidence, Kind, is_sound }
 import ./policy { Combination }
 
 pub type Statement = Text
@@ -18,14 +17,10 @@ pub data Shortfall { combination: Text, missing: List<Kind>, flawed: List<Kind> 
 pub Shortfall is Json
 
 // A side that submitted nothing has `none`.
-pub fn makes_case(
-  submission: Submission?,
-  combinations: [Combination],
-  purchase: Purchase,
-) -> Bool {
-  claim result == is_complete(submission, combinations, purchase)
+pub fn makes_case(submission: Submission?, combinations: [Combination], charges: Charges) -> Bool {
+  claim result == is_complete(submission, combinations, charges)
 
-  sound = sound_kinds(submission, purchase)
+  sound = sound_kinds(submission, charges)
   combinations.any(combination => combination.kinds.all(kind => sound.has(kind)))
 }
 
@@ -33,13 +28,13 @@ pub fn makes_case(
 pub fn shortfalls(
   submission: Submission?,
   combinations: [Combination],
-  purchase: Purchase,
+  charges: Charges,
 ) -> List<Shortfall> {
-  claim lists_what_lacked(result, submission, combinations, purchase)
+  claim lists_what_lacked(result, submission, combinations, charges)
 
-  if makes_case(submission, combinations, purchase) { return [] }
+  if makes_case(submission, combinations, charges) { return [] }
 
-  sound = sound_kinds(submission, purchase)
+  sound = sound_kinds(submission, charges)
   combinations.map(combination => Shortfall {
     combination: combination.name,
     missing: combination.kinds.filter(kind => not offers(submission, kind)),
@@ -51,13 +46,13 @@ fn offers(submission: Submission?, kind: Kind) -> Bool {
   submission is some(sent) and sent.evidence.any(piece => piece.kind == kind)
 }
 
-fn sound_kinds(submission: Submission?, purchase: Purchase) -> List<Kind> {
-  claim every kind: Kind { result.has(kind) == has_sound(submission, kind, purchase) }
+fn sound_kinds(submission: Submission?, charges: Charges) -> List<Kind> {
+  claim every kind: Kind { result.has(kind) == has_sound(submission, kind, charges) }
 
   sent = submission else return []
   var sound = List<Kind>()
   for piece in sent.evidence {
-    if piece.flaws(purchase, sent.at).is_empty() { sound.push(piece.kind) }
+    if piece.flaws(charges, sent.at).is_empty() { sound.push(piece.kind) }
   }
 
   sound
@@ -69,19 +64,19 @@ spec fn has_any(submission: Submission?, kind: Kind) -> Bool {
   submission is some(sent) and any piece in sent.evidence { piece.kind == kind }
 }
 
-spec fn has_sound(submission: Submission?, kind: Kind, purchase: Purchase) -> Bool {
+spec fn has_sound(submission: Submission?, kind: Kind, charges: Charges) -> Bool {
   submission is some(sent)
-    and any piece in sent.evidence { piece.kind == kind and is_sound(piece, purchase, sent.at) }
+    and any piece in sent.evidence { piece.kind == kind and is_sound(piece, charges, sent.at) }
 }
 
 // Whether evidence that agrees with the order completes a combination by itself.
 pub spec fn is_complete(
   submission: Submission?,
   combinations: [Combination],
-  purchase: Purchase,
+  charges: Charges,
 ) -> Bool {
   any combination in combinations {
-    every kind in combination.kinds { has_sound(submission, kind, purchase) }
+    every kind in combination.kinds { has_sound(submission, kind, charges) }
   }
 }
 
@@ -90,22 +85,22 @@ pub spec fn lists_what_lacked(
   lacked: [Shortfall],
   submission: Submission?,
   combinations: [Combination],
-  purchase: Purchase,
+  charges: Charges,
 ) -> Bool {
-  if is_complete(submission, combinations, purchase) { return lacked.is_empty() }
+  if is_complete(submission, combinations, charges) { return lacked.is_empty() }
 
   lacked.size == combinations.size
-    and every i in 0..lacked.size { describes(lacked[i], combinations[i], submission, purchase) }
+    and every i in 0..lacked.size { describes(lacked[i], combinations[i], submission, charges) }
 }
 
 spec fn describes(
   shortfall: Shortfall,
   combination: Combination,
   submission: Submission?,
-  purchase: Purchase,
+  charges: Charges,
 ) -> Bool {
   shortfall.combination == combination.name and every kind: Kind {
-    is_needed = combination.kinds.has(kind) and not has_sound(submission, kind, purchase)
+    is_needed = combination.kinds.has(kind) and not has_sound(submission, kind, charges)
     shortfall.missing.has(kind) == (is_needed and not has_any(submission, kind))
       and shortfall.flawed.has(kind) == (is_needed and has_any(submission, kind))
   }

@@ -1,11 +1,11 @@
 import ./samples { misaddressed, sound, submission }
 
 fn wins(take evidence: Exhibits) -> Bool {
-  makes_case(submission(evidence), samples.policy().merchant, samples.purchase())
+  makes_case(submission(evidence), samples.policy().merchant, samples.charges())
 }
 
 fn lacked(take evidence: Exhibits) -> List<Shortfall> {
-  shortfalls(submission(evidence), samples.policy().merchant, samples.purchase())
+  shortfalls(submission(evidence), samples.policy().merchant, samples.charges())
 }
 
 test "a case takes all of any one combination" {
@@ -13,7 +13,7 @@ test "a case takes all of any one combination" {
   expect wins([sound(:delivery_confirmation), sound(:usage_log), sound(:shipment)])
   expect not wins([sound(:shipment), sound(:shipment), sound(:carrier_statement)])
   expect not wins([])
-  expect not makes_case(submission([sound(:signed_receipt)]), [], samples.purchase())
+  expect not makes_case(submission([sound(:signed_receipt)]), [], samples.charges())
 }
 
 test "flawed evidence doesn't count, and doesn't spoil a sound piece of its kind" {
@@ -27,5 +27,5 @@ test "a case is told what was missing and what was flawed, unless it was complet
     Shortfall { combination: "signed for", missing: [:signed_receipt], flawed: [] },
   ]
   expect lacked([sound(:signed_receipt)]) == []
-  expect shortfalls(none, samples.policy().merchant, samples.purchase()) == lacked([])
+  expect shortfalls(none, samples.policy().merchant, samples.charges()) == lacked([])
 }

@@ -3,7 +3,7 @@ import time
 import ./address { Address }
 import ./dispute { Dispute, Filing }
 import ./duplicate { Original }
-import ./evidence { Evidence, Kind }
+import ./evidence { Charges, Evidence, Kind }
 import ./judging { Exhibits, Submission }
 import ./money { Amount }
 import ./order { Purchase }
@@ -35,6 +35,8 @@ pub fn purchase(customer: Str = "ann", merchant: Str = "shop") -> Purchase {
     shipping_address: office(),
   }
 }
+
+pub fn charges() -> Charges { Charges { disputed: purchase() } }
 
 // A policy for goods that never came.
 pub fn policy() -> Policy {

@@ -474,8 +474,8 @@ fn follows_saved_evidence(was: Dispute, dispute: Dispute) -> Bool {
   is_on_evidence = dispute.stage is :closed(ruling) and ruling.basis == :evidence
   if not is_referral(was, dispute) and not is_on_evidence { return true }
 
-  for_customer = judging.makes_case(dispute.rebuttal, dispute.policy.customer, dispute.purchase)
-  for_merchant = judging.makes_case(dispute.contest, dispute.policy.merchant, dispute.purchase)
+  for_customer = judging.makes_case(dispute.rebuttal, dispute.policy.customer, dispute.charges())
+  for_merchant = judging.makes_case(dispute.contest, dispute.policy.merchant, dispute.charges())
   match (for_customer, for_merchant) {
     (true, false) if has_doubt(dispute) => is_referral(was, dispute)
     (true, false) => is_on_evidence and dispute.parts.won == was.parts.won + was.parts.open
@@ -485,10 +485,10 @@ fn follows_saved_evidence(was: Dispute, dispute: Dispute) -> Bool {
 }
 
 fn lists_what_each_lacked(dispute: Dispute) -> Bool {
-  Dispute { stage, contest, rebuttal, policy, purchase, .. } = dispute
+  Dispute { stage, contest, rebuttal, policy, .. } = dispute
   :closed(ruling) = stage else return true
-  ruling.customer_lacked == judging.shortfalls(rebuttal, policy.customer, purchase)
-    and ruling.merchant_lacked == judging.shortfalls(contest, policy.merchant, purchase)
+  ruling.customer_lacked == judging.shortfalls(rebuttal, policy.customer, dispute.charges())
+    and ruling.merchant_lacked == judging.shortfalls(contest, policy.merchant, dispute.charges())
 }
 
 fn tells_losers_why(dispute: Dispute) -> Bool {

@@ -515,14 +515,14 @@ test "a turn lasts as long as its policy says" {
 
 // Closes the stored dispute, whatever its stage and its evidence. The ruling's lists are true.
 fn impose(edit state: State, basis: Basis, to_customer: AmountOrZero) {
-  (policy, purchase) = (samples.policy(), samples.purchase())
+  (policy, charges) = (samples.policy(), samples.charges())
   forge(edit state, case => {
     case.parts.settle(to_customer)
     case.stage = :closed(Ruling {
       basis,
       at: opened_at(),
-      customer_lacked: judging.shortfalls(case.rebuttal, policy.customer, purchase),
-      merchant_lacked: judging.shortfalls(case.contest, policy.merchant, purchase),
+      customer_lacked: judging.shortfalls(case.rebuttal, policy.customer, charges),
+      merchant_lacked: judging.shortfalls(case.contest, policy.merchant, charges),
     })
   })
 }
