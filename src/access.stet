@@ -89,6 +89,26 @@ pub fn State.list_orders<T: Owned>(
   own.page(wanted.from, wanted.limit, (id, order) => show(id, order))
 }
 
+// The orders that this one could name as its original, newest first. They have the same parties, so
+// whoever may fetch it may fetch them.
+pub fn State.list_originals(self, viewer: Viewer, id: Str, wanted: Wanted) -> store.Page<Original> {
+  claim succeeds == (@orders.row(id) is some(saved) and not is_stranger_to_order(viewer, saved))
+  claim if succeeds {
+    every original in result.items { may_name(self, id, :billed_twice, original.id) }
+  }
+
+  purchase = @order(viewer, id).purchase
+  if @is_original(id) { return store.Page {} }
+
+  parties = (purchase.customer, purchase.merchant)
+  orders = @orders.all_with_key(it => it.both_parties, parties).reversed()
+  orders.page(wanted.from, wanted.limit, (other_id, other) => {
+    may_be_named =
+      other_id != id and other.purchase.is_like(purchase) and not @is_duplicate(other_id)
+    if may_be_named { Original(other_id, other, purchase) } else { none }
+  })
+}
+
 // ## Disputes
 
 fn Viewer.may_see_dispute(self, dispute: Dispute) -> Bool {

@@ -57,6 +57,15 @@ fn two_sales() -> List<Evidence> {
   [Evidence { ..invoice, kind: :separate_order }, invoice]
 }
 
+data Listed is json.Json { id: Text, purchase: Purchase, doubts: List<Text> }
+
+fn Cast.listed(self, take doubts: List<Text> = []) -> Listed {
+  Listed { id: @order, purchase: @purchase, doubts }
+}
+
+fn items(page: Reply) -> List<Listed> { json.decode_strict<List<Listed>>(page.json_at("items")) }
+fn Cast.originals(self) -> List<Listed> { items(@customer.get("/orders/{@order}/originals")) }
+
 fn doubts(file: Reply) -> List<Text> { json.decode<List<Text>>(file.json_at("doubts")) }
 
 test "billed_twice needs an original, and no other complaint takes one" with scenarios {
@@ -327,5 +336,99 @@ test "a card statement has to be late enough to show both charges" with scenario
     never_came = c.dispute(100)
     expect c.contest(never_came, []).status() == 200
     expect c.rebut(never_came, [early]).json_at("rebuttal.evidence.0.flaws") == "[]"
+  })
+}
+
+test "an order lists the originals that it could name, to those who may fetch it" with scenarios {
+  with_server(() => {
+    (a, stall) = (first_order(), scenes.sign_up("stall"))
+    (b, c) = (a.again("b"), a.again("c"))
+    d = a.altered("d", it => it.placed_at += 720h)
+    _ = a.altered("e", it => it.merchant = stall.id)
+    expect b.originals() == [d.listed(["far_apart"]), c.listed(), a.listed()]
+
+    _ = c.name(a)
+    expect b.originals() == [d.listed(["far_apart"]), a.listed()] and a.originals() == []
+
+    // Nothing is left of C to dispute.
+    expect c.originals() == [d.listed(["far_apart"]), b.listed(), a.listed()]
+
+    arbitrator = a.appoint_arbitrator("cy").client
+    unknown = stall.client.get("/orders/nothing/originals")
+    for cast in [a, b] {
+      path = "/orders/{cast.order}/originals"
+      for reader in [a.merchant, a.admin] {
+        expect reader.get(path).body == a.customer.get(path).body
+      }
+
+      for stranger in [stall.client, arbitrator] {
+        expect stranger.get(path).status() == 404 and stranger.get(path).body == unknown.body
+      }
+    }
+  })
+}
+
+test "the originals come a page at a time, past the orders that can't be named" with scenarios {
+  with_server(() => {
+    a = first_order()
+    b = a.again("b")
+    _ = a.again("c").name(a)
+    d = a.again("d")
+    _ = a.altered("e", it => it.currency = "EUR")
+    f = a.again("f")
+
+    path = "/orders/{d.order}/originals"
+    first = a.customer.get("{path}?limit=2")
+    last = a.customer.get("{path}?limit=1&from={first.text_at("next")}")
+    expect items(first) == [f.listed(), b.listed()]
+    expect items(last) == [a.listed()] and last.json_at("next") == "null"
+    expect a.customer.get("{path}?limit={each(0, 201)}").status() == 400
+  })
+}
+
+type Pick = Int where 0 <= it < 4
+type Step = name(Pick, Pick) | withdraw_last | refund(Pick)
+type Steps = List<Step> where it.size <= 12
+
+// The model is a list of who has named whom, and follows the words of README.md.
+test "in any order of steps, just the listed originals can be named, and one charge stands" (
+  steps: Steps,
+) with scenarios {
+  set_time_limit(2m)
+  with_server(() => {
+    a = first_order()
+    orders = [copy a, a.again("b"), a.again("c"), a.again("d")]
+    var namings = List<(Int, Int)>(), refunded = Set<Int>(), last_case: Text? = none
+    for number, step in steps {
+      match step {
+        :name(duplicate, original) => {
+          allowed = [3, 2, 1, 0].filter(
+            other => other != duplicate
+              and namings.all(((by, named)) => named != duplicate and by != other)
+          )
+          expect orders[duplicate].originals() == allowed.map(other => {
+            orders[other].listed(if refunded.has(other) { ["original_refunded"] } else { [] })
+          })
+
+          reply = orders[duplicate].try_to_name(orders[original].order, 1)
+          expect reply.status()
+            == if allowed.has(original) { 201 } else if original == duplicate { 400 } else { 409 }
+          if reply.status() == 201 {
+            namings.push((duplicate, original))
+            last_case = "/disputes/{reply.text_at("id")}"
+          }
+        }
+        :withdraw_last => if last_case.take() is some(case) {
+          expect a.withdraw(case).status() == 200
+        }
+        :refund(pick) => {
+          expect orders[pick].refund(1, "{number}").status() == 201
+          refunded.add(pick)
+        }
+      }
+    }
+
+    disputed = orders.count(order => order.fetch().int_at("disputed") > 0)
+    expect disputed < orders.size
   })
 }

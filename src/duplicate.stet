@@ -12,7 +12,6 @@ const repeat_window = 72h
 
 // The order whose charge should stand, and how it compares with the duplicate.
 pub data Original { id: Text, purchase: Purchase, doubts: List<Doubt> }
-pub Original is Json
 
 pub fn Original.new(id: Str, order: Order, duplicate: Purchase) -> Original {
   claim result.id == id and result.purchase == order.purchase

@@ -115,6 +115,27 @@ test "outsiders can't tell that a case was argued and ruled on" with scenarios {
   })
 }
 
+// Bo buys from Ann's merchant too, so an order of Ann's differs from his only in its customer.
+test "naming or listing originals tells another customer nothing" with scenarios {
+  set_time_limit(2m)
+  two_worlds.run(with_server, worlds => {
+    (cast, others) = (new_cast("ann"), new_cast("bo"))
+    purchase = Purchase { ..cast.purchase, customer: others.purchase.customer }
+    first = others.with_order(Purchase { ..purchase, reference: "first" })
+    duplicate = cast.with_order(Purchase { ..cast.purchase, reference: "duplicate" })
+    _ = worlds.secretly(owner: cast.customer, [others.customer, others.merchant], () => {
+      duplicate.try_to_name(cast.order)
+    })
+
+    for id in [cast.order, duplicate.order] { _ = first.try_to_name(id) }
+    for number in 0..2 {
+      _ = others.with_order(Purchase { ..purchase, reference: "{number}" })
+    }
+
+    worlds.also_get(["/orders/{first.order}/originals?limit=1", "/orders/{cast.order}/originals"])
+  })
+}
+
 // Three changes to one order, each under an idempotency key of its own.
 fn send_change(cast: scenes.Cast, conceded: Str, contested: Str, number: Int) -> Reply {
   keyed = scenes.Cast {

@@ -5,6 +5,7 @@ import server/http { Created, Reply, Request, Response, SignedIn, Staff }
 import server/saved_state { Tx }
 import server/verbs { Verbs }
 import ./dates { fits_rfc_3339 }
+import ./duplicate { Doubt }
 import ./money { Amount }
 import ./order { Order, Purchase, Reference, Refund }
 import ./paging { Listing, Wanted }
@@ -14,6 +15,7 @@ pub fn add_routes(edit router: http.Router<Text>) {
   router.write("POST /orders", record)
   router.read("GET /orders", list)
   router.read("GET /orders/:id", show)
+  router.read("GET /orders/:id/originals", list_originals)
   router.write("POST /orders/:id/refunds", record_refund)
 }
 
@@ -63,6 +65,19 @@ fn list(caller: SignedIn<Text>, request: Request, wanted: Wanted) -> Listing<Ord
 
 fn show(caller: SignedIn<Text>, request: Request, id: Str) -> OrderView {
   database.read(request, state => view_of(id, state.order(viewer_for(caller), id)))
+}
+
+data OriginalView is Json { id: Text, purchase: Purchase, doubts: List<Doubt> }
+
+fn list_originals(
+  caller: SignedIn<Text>,
+  request: Request,
+  id: Str,
+  wanted: Wanted,
+) -> Listing<OriginalView> {
+  page = database.read(request, state => state.list_originals(viewer_for(caller), id, wanted))
+  items = page.items.map(it => OriginalView { id: it.id, purchase: it.purchase, doubts: it.doubts })
+  Listing { items, next: page.next }
 }
 
 data NewRefund is Json { reference: Reference, amount: Amount, dispute: Text? = none }

@@ -16,7 +16,11 @@ import ./order { max_disputes, Side, Order, Purchase, Refund, has_room_for, tota
 import ./paging { Wanted }
 import ./policy { Complaint, Policy }
 
-pub data OrderIndexes { reference: store.Index<Text>, party: store.Index<Text> }
+pub data OrderIndexes {
+  reference: store.Index<Text>,
+  party: store.Index<Text>,
+  both_parties: store.Index<(Text, Text)>,  // the customer, and then the merchant
+}
 
 pub OrderIndexes is store.Indexes<Text, Order> {
   fn add_keys(edit self, _id: Text, order: Order) {
@@ -24,6 +28,7 @@ pub OrderIndexes is store.Indexes<Text, Order> {
     @reference.add_unique(order.purchase.reference)
     @party.add(order.purchase.customer)
     @party.add(order.purchase.merchant)
+    @both_parties.add((order.purchase.customer, order.purchase.merchant))
   }
 }
 
