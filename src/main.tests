@@ -34,7 +34,10 @@ fn set_up_customer(name: Str) -> Customer {
   arbitrator = cast.appoint_arbitrator("{name}-arbitrator").client
   expect send_ruling(arbitrator, cast.referred_dispute(100), 60, 40).status() == 200
 
+  // This leaves an original, a duplicate and an order that could become either.
   again = cast.with_order(Purchase { ..cast.purchase, reference: "{name}-2" })
+  expect cast.record(Purchase { ..cast.purchase, reference: "{name}-3" }).status() == 201
+  expect cast.customer.get("/orders/{again.order}/originals").int_at("items.size") == 2
   expect cast.contest(again.name(cast), []).status() == 200
 
   // The cast's administrator is the chief.
@@ -123,9 +126,13 @@ test "naming or listing originals tells another customer nothing" with scenarios
     purchase = Purchase { ..cast.purchase, customer: others.purchase.customer }
     first = others.with_order(Purchase { ..purchase, reference: "first" })
     duplicate = cast.with_order(Purchase { ..cast.purchase, reference: "duplicate" })
-    _ = worlds.secretly(owner: cast.customer, [others.customer, others.merchant], () => {
-      duplicate.try_to_name(cast.order)
-    })
+    outsiders = [others.customer, others.merchant]
+    opened =
+      worlds.secretly(owner: cast.customer, outsiders, () => duplicate.try_to_name(cast.order))
+    for outsider in outsiders {
+      _ = outsider.post("/disputes/{opened.text_at("id")}/rebuttal", scenes.argument([]))
+      _ = outsider.post("/disputes/{opened.text_at("id")}/withdrawal", "")
+    }
 
     for id in [cast.order, duplicate.order] { _ = first.try_to_name(id) }
     for number in 0..2 {
