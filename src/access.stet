@@ -97,16 +97,28 @@ pub fn State.list_originals(self, viewer: Viewer, id: Str, wanted: Wanted) -> st
     every original in result.items { may_name(self, id, :billed_twice, original.id) }
   }
 
+  claim if succeeds {
+    every original in result.items { not is_outsider(viewer, original.purchase) }
+  }
+
   purchase = @order(viewer, id).purchase
   if @is_original(id) { return store.Page {} }
 
   parties = (purchase.customer, purchase.merchant)
   orders = @orders.all_with_key(it => it.both_parties, parties).reversed()
-  orders.page(wanted.from, wanted.limit, (other_id, other) => {
-    may_be_named =
-      other_id != id and other.purchase.is_like(purchase) and not @is_duplicate(other_id)
-    if may_be_named { Original(other_id, other, purchase) } else { none }
-  })
+  orders.page(
+    wanted.from,
+    wanted.limit,
+    (other_id, other) => @candidate(id, purchase, other_id, other),
+  )
+}
+
+fn State.candidate(self, id: Str, purchase: Purchase, other_id: Str, other: Order) -> Original? {
+  if other_id == id or not other.purchase.is_like(purchase) or @is_duplicate(other_id) {
+    return none
+  }
+
+  Original(other_id, other, purchase)
 }
 
 // ## Disputes

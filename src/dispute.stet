@@ -218,6 +218,7 @@ pub fn Dispute.refund(edit self, amount: Amount, now: Moment) {
   claim @parts.refunded == old @parts.refunded + amount
   claim @parts.won == old @parts.won and @parts.lost == old @parts.lost
   claim if @parts.open > 0 { @stage == old @stage } else { @ruling()?.basis == :refunded }
+  claim if @stage is :closed(ruling) { ruling.at == now }
 
   if amount == @parts.open { @stage = :closed(@new_ruling(:refunded, now)) }
   @parts.refund(amount)

@@ -64,6 +64,38 @@ pub fn lists_no_hidden_order(state: State, viewer: Viewer, wanted: Wanted) -> Bo
   page.items.all(order => not is_stranger_to_order(viewer, order))
 }
 
+pub fn lists_no_hidden_original(state: State, viewer: Viewer, id: Str, wanted: Wanted) -> Bool {
+  claim result
+
+  page = state.list_originals(viewer, id, wanted) catch _ { return true }
+  page.items.all(original => not is_outsider(viewer, original.purchase))
+}
+
+// Whichever order a customer names, the answer is the same as if this stranger's didn't exist.
+pub fn original_is_hidden(
+  state: State,
+  viewer: Viewer,
+  id: Str,
+  disputed_id: Str,
+  named_id: Text,
+) -> ProofOnly<Bool> fails nothing {
+  claim result
+
+  order = state.orders.get(id) else return proof_only(true)
+  if not is_stranger_to_order(viewer, order) { return proof_only(true) }
+  disputed = state.order(viewer, disputed_id) catch _ { return proof_only(true) }
+
+  var without = copy state
+
+  // allow(lost-edit): the copy is only there to be compared
+  without.orders.remove(id)
+  if_present =
+    answer(() => state.named_original(disputed_id, disputed.purchase, :billed_twice, named_id))
+  if_absent =
+    answer(() => without.named_original(disputed_id, disputed.purchase, :billed_twice, named_id))
+  proof_only(identical(if_present, if_absent))
+}
+
 pub fn lists_no_hidden_dispute(state: State, viewer: Viewer, wanted: Wanted) -> Bool {
   claim result
 

@@ -252,6 +252,19 @@ pub State is saved_state.Stored {
     kept_terms_are_fixed = tx.keeps_rule("a dispute's terms never change", terms_are_fixed)
     proved require kept_terms_are_fixed
 
+    doubts_are_heard = disputes.all_changes(before.disputes, (_, old_dispute, new_dispute) => {
+      was = old_dispute else return true
+      dispute = new_dispute else return true
+      original = dispute.original else return true
+      is_won_on_evidence =
+        dispute.ruling()?.basis == :evidence and dispute.parts.won > was.parts.won
+      not is_won_on_evidence or (original.doubts.is_empty() and not has_refund(after, original.id))
+    })
+
+    kept_doubts_are_heard =
+      tx.keeps_rule("a doubted duplicate isn't won on the evidence", doubts_are_heard)
+    proved require kept_doubts_are_heard
+
     refunds_are_doubts = disputes.all_changes(before.disputes, (_, old_dispute, new_dispute) => {
       earlier = old_dispute?.original else return true
       original = new_dispute?.original else return true
@@ -372,6 +385,11 @@ pub State is saved_state.Stored {
 
     kept_evidence_dates_fit = tx.keeps_rule("evidence's dates fit RFC 3339", evidence_dates_fit)
     proved require kept_evidence_dates_fit
+
+    // The rule above that keeps originals and duplicates apart trusts the indexes. This doesn't.
+    if not tx.skips_proof {
+      proved require if keeps_a_charge(before) { keeps_a_charge(after) }
+    }
   }
 }
 
@@ -583,6 +601,15 @@ pub fn State.add_refund(edit self, tx: Tx, order_id: Str, take refund: Refund) -
     (old self).orders.row(order_id) is some(was) and result.refunds == was.refunds + [old refund]
   }
 
+  // The proof of "a ruling lists what each side lacked" needs this.
+  claim if succeeds
+      and old refund.dispute is some(id)
+      and (old self).disputes.row(id) is some(was)
+      and was.stage is not :closed(_)
+      and @disputes.row(id) is some(dispute) {
+    lists_what_each_lacked(dispute)
+  }
+
   claim succeeds == may_refund(old self, tx, order_id, old refund)
 
   viewer = writer_for(tx)
@@ -774,6 +801,21 @@ spec fn is_up_to_date(state: State, saved: Dispute, dispute: Dispute) -> Bool {
     and order.refunds.size > 0
   if is_refunded { gains_refund_doubt(saved, dispute) } else { dispute == saved }
 }
+
+// No order that's named as an original has a `billed_twice` dispute. That's also true of data from
+// before originals were named.
+spec fn keeps_a_charge(state: State) -> Bool {
+  every a: Text, b: Text {
+    if state.disputes.row(a) is some(naming)
+        and naming.original is some(original)
+        and state.disputes.row(b) is some(other)
+        and other.filing.complaint == :billed_twice {
+      other.order_id != original.id
+    }
+  }
+}
+
+pub proof fn new_state_keeps_a_charge() { claim keeps_a_charge(State {}) }
 
 // A customer may dispute whatever hasn't been refunded or disputed, up to 100 times.
 spec fn may_dispute(state: State, user_id: Str, order_id: Str, amount: Amount) -> Bool {

@@ -571,8 +571,27 @@ test "a ruling or a referral follows the saved evidence" {
     })
 
     expect rule
-      == if outcome == deserved { "" } else { "a ruling or a referral follows the saved evidence" }
+      == if outcome == deserved {
+        ""
+      } else if is_doubted and outcome is some(won) and won > 0 {
+        "a doubted duplicate isn't won on the evidence"
+      } else {
+        "a ruling or a referral follows the saved evidence"
+      }
   }
+}
+
+test "a duplicate isn't won on the evidence by overlooking a refund of its original" {
+  var state = with_duplicate()
+  contest(edit state)
+  is_refunded = each(false, true)
+  if is_refunded {
+    expect state.orders.update("original", order => order.add_refund(refund_of(1, none)))
+  }
+
+  expect broken_rule(state, "ann", :member, draft => {
+    force(edit draft, case => case.add_rebuttal(Offer.sound.submission(:carrier_statement)))
+  }) == if is_refunded { "a doubted duplicate isn't won on the evidence" } else { "" }
 }
 
 test "a ruling lists what each side lacked" {
