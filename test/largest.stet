@@ -18,6 +18,7 @@ data Session is Json { id: Text, token: Text }
 data Row is Json { id: Text }
 data Rows is Json { items: List<Row> }
 data Standing is Json { stage: Text, refunded: Int, won: Int, lost: Int, open: Int }
+data Doubted is Json { stage: Text, doubts: List<Text> }
 data Person { id: Text, api: web.Client }
 
 const password = "a long password"
@@ -62,6 +63,7 @@ fn define_largest_policy(admin: Person) {
   policy = Policy { merchant: combinations, customer: combinations, days_to_respond: 365 }
   request = web.Request { method: "PUT", body: :json(json.encode(policy)) }
   _ = admin.api.request("/policies/not_received", request)
+  _ = admin.api.request("/policies/billed_twice", request)
 }
 
 fn record_largest_order(admin: Person, customer: Person, merchant: Person, number: Int) -> Text {
@@ -89,9 +91,10 @@ fn record_most_refunds(admin: Person, order_id: Str, amount: Int, dispute: Text?
   }
 }
 
-fn open_dispute(customer: Person, order_id: Str, amount: Int) -> Text {
-  filing = json.object().put("complaint", "not_received").put("amount", amount)
-  body = filing.put("statement", longest(5_000)).finish()
+fn open_dispute(customer: Person, order_id: Str, amount: Int, original: Text? = none) -> Text {
+  complaint = if original is none { "not_received" } else { "billed_twice" }
+  filing = json.object().put("complaint", complaint).put("amount", amount)
+  body = filing.put("statement", longest(5_000)).put("original", original).finish()
   customer.api.post_json<Row>("/orders/{order_id}/disputes", body).id
 }
 
@@ -117,6 +120,27 @@ fn largest_decision(won: Int, lost: Int) -> Text {
   decision.put("customer_notes", notes).put("merchant_notes", notes).finish()
 }
 
+// Gives one original more long cases than a single change could write, and then refunds it. Returns
+// the last case's id.
+fn refund_busy_original(admin: Person, customer: Person, merchant: Person) -> Text {
+  orders =
+    List.filled_by(205, number => record_largest_order(admin, customer, merchant, 100 + number))
+  var id = ""
+  for duplicate in orders[1..=5] {
+    for _ in 0..max_disputes {
+      id = open_dispute(customer, duplicate, 1, orders[0])
+      argue_longest(customer, merchant, id)
+    }
+  }
+
+  record_most_refunds(admin, orders[0], 1, none)
+  if customer.api.get_json<Rows>("/orders/{orders[1]}/originals?limit=200").items.size != 200 {
+    panic("an original isn't listed")
+  }
+
+  id
+}
+
 fn main() {
   var server = start()
   admin = enter("/login", "boss")
@@ -136,6 +160,7 @@ fn main() {
   refunded_id = open_dispute(customer, second_order, max_amount)
   argue_longest(customer, merchant, refunded_id)
   record_most_refunds(admin, second_order, max_amount / max_refunds, refunded_id)
+  duplicate_id = refund_busy_original(admin, enter("/join", "bo"), enter("/join", "stall"))
 
   _ = exec.stop(server, :kill, 0s)
   server = start()
@@ -151,6 +176,11 @@ fn main() {
 
   if merchant.api.get_json<Rows>("/disputes?limit=200").items.size != max_disputes + 1 {
     panic("a dispute is lost")
+  }
+
+  doubted = admin.api.get_json<Doubted>("/disputes/{duplicate_id}")
+  if doubted != Doubted { stage: "in_arbitration", doubts: ["original_refunded"] } {
+    panic("a doubt is lost")
   }
 
   // On Windows, :term is a kill.
