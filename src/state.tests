@@ -211,6 +211,15 @@ test "an order whose older billed_twice dispute named nothing can't be an origin
     == samples.original()
 }
 
+test "an older billed_twice dispute that named nothing is still won on the evidence" {
+  var state = with_duplicate(none)
+  contest(edit state)
+  expect broken_rule(state, "ann", :member, draft => {
+    force(edit draft, case => case.add_rebuttal(Offer.sound.submission(:carrier_statement)))
+    expect draft.disputes.get("dispute")?.parts.won == 6_000
+  }) == ""
+}
+
 test "a duplicate keeps its original" {
   original = samples.original()
   changes: List<Original?> = [
