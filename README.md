@@ -8,7 +8,8 @@ of each dispute, and moves no money itself.
 2. The customer disputes some or all of what's left of the order.
 3. The merchant concedes any part, and contests the rest with evidence. Then the customer rebuts.
 4. The service checks each piece's date and address against the order. If only one side has a whole
-   combination of sound evidence, it wins the open part. Otherwise an arbitrator divides it.
+   combination of sound evidence, it wins the open part, unless it's the customer of a duplicate
+   charge that's in doubt. Otherwise an arbitrator divides it.
 5. Each side gets the ruling, and a list of what its case lacked.
 
 Each turn has a deadline. A silent merchant loses, and a silent customer is judged as if their
@@ -31,6 +32,13 @@ use is never promoted, so check that the new one can log in.
 **Administrators are trusted,** and so is a chief. They may be parties. They can't record or rule on a
 purchase of their own, but nothing stops one from winning their own case by changing the policy as
 they file, or by making a second account an arbitrator.
+
+**It has three known limits:**
+- "E St" is taken to be "East St". In a town that has both, a delivery to one counts for the other if
+  the number and the postal code agree too.
+- Nobody lowers a chief, even one whose account was stolen.
+- No route lists members. A chief needs an administrator's id to lower them, and only the log shows
+  whom they appointed.
 
 In another shell, this takes one case to its ruling:
 
@@ -80,7 +88,8 @@ A field marked ? may be left out.
 | `POST /orders` | administrator | `reference`, `customer`, `merchant`, `amount`, `currency`, `placed_at`, `billing_address`, `shipping_address`? |
 | `POST /orders/:id/refunds` | administrator | `reference`, `amount`, `dispute`? |
 | `GET /orders`, `GET /orders/:id` | its parties, administrator | |
-| `POST /orders/:id/disputes` | customer | `complaint`, `amount`, `statement` |
+| `GET /orders/:id/originals` | its parties, administrator | It lists the orders that this one could name, newest first |
+| `POST /orders/:id/disputes` | customer | `complaint`, `amount`, `statement`, and `original` just for `billed_twice` |
 | `GET /disputes`, `GET /disputes/:id` | its parties, administrator | An arbitrator can also fetch one that was referred |
 | `POST /disputes/:id/concessions` | merchant | `amount` |
 | `POST /disputes/:id/contest` | merchant | `statement`, `evidence`? |
@@ -109,6 +118,34 @@ A refund that leaves nothing open closes its dispute, with the basis `refunded`.
 `conceded`, and in the ruling's amount for the customer. A refund that names a dispute never lowers
 the order's `disputable`.
 
+## Billed twice
+A `billed_twice` dispute is about the duplicate charge, and its `original` is the id of the order whose
+charge should stand. Either may be the earlier.
+
+| It's refused if | With |
+|-|-|
+| `original` is missing, or is sent with another complaint | 400 |
+| that isn't another order with the same customer, merchant and currency | 400 `wrong_original`, whether or not it exists |
+| the disputed order has ever been named as an original | 409 `is_original` |
+| the original has ever had a `billed_twice` dispute | 409 `is_duplicate` |
+
+Several duplicates may name one original. Its amounts don't change, and it can still be refunded, or
+disputed under another complaint.
+
+The two orders are compared as the dispute opens, and its `doubts` lists those that apply, in this order:
+- `different_amount`: their amounts differ.
+- `far_apart`: they were placed more than 72 hours apart.
+- `different_address`: their shipping addresses don't match, or only one has one.
+- `original_refunded`: the original has any refund. A later refund adds this too, until the case closes.
+
+With any doubt, a case that the customer would have won on the evidence goes to arbitration. The
+merchant can still win on the evidence, and a silent merchant still loses.
+
+A summary shows `original`. A case file also shows `original_purchase` and `doubts`, which is where an
+arbitrator reads them. Without an original these are null, null and empty, as in a `billed_twice`
+dispute from before originals were named. `GET /orders/:id/originals` gives the `id`, `purchase` and
+`doubts` of each order that could be named now, however much is left to dispute.
+
 ## Evidence
 A piece has a `kind`, the time `at` which it happened, a `description` and an `address`?. Both sides
 see it with its `flaws`: `too_early`, `too_late`, `dated_in_future`, `address_missing` or
@@ -117,7 +154,7 @@ see it with its `flaws`: `too_early`, `too_late`, `dated_in_future`, `address_mi
 | Kind | Dated | Address |
 |-|-|-|
 | `shipment`, `delivery_confirmation`, `signed_receipt`, `carrier_statement` | at or after the order | shipping |
-| `card_statement` | at or after the order | billing |
+| `card_statement` | at or after the order, and the original if there is one | billing |
 | `usage_log`, `correspondence` | at or after the order | either, or none |
 | `address_verification` | within 24 hours of the order | billing |
 | `cardholder_authentication`, `invoice` | within 24 hours of the order | either, or none |
@@ -146,11 +183,18 @@ The proofs take the store and sign-in libraries on trust.
   changed or removed.
 - A dispute starts all open, with its order's facts and the policy then in force for its complaint.
   Those never change, no order or dispute is removed, and a closed dispute doesn't change at all.
+- A new dispute has an original just if it's `billed_twice`. That's another order with the same
+  customer, merchant and currency, and the dispute starts with its facts and just the doubts listed above.
+- No order is both an original and a duplicate, even if its `billed_twice` dispute is an older one.
+- A dispute keeps its original. Its doubts change only by gaining `original_refunded`, which every step
+  after a refund of the original saves.
+- A duplicate is never won on the evidence if it has a doubt, or its original has a refund.
 - A filing, a submission and a ruling are each dated when they're saved. A turn's deadline is what
   the policy says, and nothing is submitted at or after it. The merchant's turn comes first, and
   nothing is referred or ruled on the evidence until the customer has answered or run out of time.
 - A ruling on the evidence gives the open part to the one side whose saved, sound evidence completes
-  a combination. A case is referred only if both sides' evidence does, or neither's.
+  a combination. A case is referred only if both sides' evidence does, or neither's, or only the
+  customer's and there's a doubt.
 - Evidence is sound just when it fits its row of the table above, and isn't dated after it was
   submitted. Two addresses match just when they have the same country, and the same street, city and
   postal code once those are normalized, and shortened as listed above. What normalizing does to a
@@ -172,7 +216,13 @@ caller and the values that were sent, is only tested.
   Arbitrators can also fetch a dispute that was referred, and their docket has none that they can't
   fetch. Anyone else who fetches one gets the same answer as if it didn't exist.
 - Whoever may fetch an order or a dispute gets it. A customer can dispute all that's left of their
-  order, until it has 100 disputes.
+  order, until it has 100 disputes. For `billed_twice`, that's just if the table above allows its
+  original.
+- A dispute that's fetched is the saved one, with `original_refunded` added if it's open and its
+  original has a refund. Its case file shows its original's id and facts, and its doubts.
+- An order's originals are listed just for those who may fetch it, and each is one that it could name
+  and that they may fetch. The check of a named original gives the same answer whether or not a
+  stranger's order exists.
 - A refund is accepted just if an impartial administrator sends it, it fits the table above, and it
   has a new reference, up to 100. One that names a dispute doesn't lower `disputable`, and leaves the
   stage and the deadline as they were, unless it closes the dispute with the basis `refunded`.
@@ -197,6 +247,7 @@ caller and the values that were sent, is only tested.
 - Which flaws an unsound piece is given, for all 14 kinds and at each boundary.
 - That a list is complete and in order, and that no cursor, count or refused write tells an outsider
   about a case.
+- That every order that could be named is among the originals, with the doubts that it would raise.
 - Who may change a role, and that a dismissed arbitrator or administrator can't read any more.
 - That a new password takes the old one, and ends every session.
 - That an order is recorded once, between two members, and isn't dated in the future.
