@@ -217,7 +217,8 @@ caller and the values that were sent, is only tested.
   fetch. Anyone else who fetches one gets the same answer as if it didn't exist.
 - Whoever may fetch an order or a dispute gets it. A customer can dispute all that's left of their
   order, until it has 100 disputes. For `billed_twice`, that's just if the table above allows its
-  original.
+  original. That it's never refused for an earlier dispute that didn't name or duplicate those orders
+  rests on two indexes, which are only tested.
 - A dispute that's fetched is the saved one, with `original_refunded` added if it's open and its
   original has a refund. Its case file shows its original's id and facts, and its doubts.
 - An order's originals are listed just for those who may fetch it, and each is one that it could name
@@ -261,4 +262,5 @@ anyone to chief. And, as a refund names a dispute, that its order's totals inclu
 
 **Not checked at all:** whether a piece of evidence is genuine. The service takes its kind, date and
 address as the party gave them. Nor is a reply's timing hidden: a stranger who has a long case's id
-can tell that it exists, since its 404 takes a little longer.
+can tell that it exists, since its 404 takes a little longer. So may the 400 for naming a stranger's
+order as an original.
