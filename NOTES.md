@@ -3,9 +3,13 @@
 ## Open questions
 SPEC.md is a short brief. These are the decisions that its owner should look at.
 
-- **Should it be a doubt that the original was won back under another complaint?** It isn't one, since
-  only a refund is listed. So a customer can win the duplicate as `billed_twice` and the original as
-  `not_received`, each on its own evidence, and neither case file shows the other's outcome.
+- **Should a correction reach a case that's already open?** It doesn't, since rule 4 judges a case by
+  the order as it stood when it was opened. So a slip that's found during a case isn't mended for that
+  case. A true delivery stays `wrong_address`, a delivery to the mistaken address still counts, and
+  `different_address` is neither added nor dropped. Either side can then win automatically on the
+  mistake, and an arbitrator, who can't fetch the order, sees the correction only if a party tells them.
+- **May an administrator correct a purchase of their own?** They get 403, by rule 6, since they could
+  make any evidence fit. Another administrator has to do it.
 
 ## Rules that must always hold
 1. The conceded, won, lost and open parts of my dispute add up to the amount that I disputed.
@@ -14,7 +18,8 @@ SPEC.md is a short brief. These are the decisions that its owner should look at.
 3. Evidence that contradicts the order never counts toward an automatic ruling. Nor, then, does a
    delivery to another house number, street or five-digit ZIP code.
 4. My case is judged by the order and the combinations as they stood when it was opened, and a
-   ruling is final. The one exception is that a refund of its original adds a doubt, until it closes.
+   ruling is final. The one exception is that a refund or a dispute of its original adds a doubt, until
+   it closes.
 5. When my case ends, I'm told the ruling and what my case lacked.
 6. Only I can act for my side, nobody referees their own purchase, and strangers can't see my case.
    This rests on the administrators' honesty.
@@ -25,6 +30,9 @@ SPEC.md is a short brief. These are the decisions that its owner should look at.
 9. A duplicate with a doubt is never won on the evidence without an arbitrator.
 10. Naming or listing originals tells nobody anything about an order that they can't fetch. An
     arbitrator reads the original's facts and the doubts only in a case that was referred.
+11. Only an administrator changes an order's addresses, and nothing changes its other facts.
+12. I can read every address that my order has had.
+13. Once an original has been disputed, no duplicate of it is won on the evidence without an arbitrator.
 
 ## Other rules
 - Any member can be named as an order's customer or merchant, but not as both. Accounts can't be
@@ -40,6 +48,12 @@ SPEC.md is a short brief. These are the decisions that its owner should look at.
   no appeal.
 - Only administrators record orders and refunds. A merchant who could would be able to make any
   evidence fit the order, or block a dispute with a refund that was never paid.
+- An order can be corrected whatever disputes it has had, and even if it's an original. A case keeps
+  the addresses that it opened with, and its original's, so two cases of one order may show different ones.
+- Any change of spelling is a correction, even if the two addresses match, and so is going back to an
+  earlier address. Sending the current ones isn't, but whoever may not correct the order still gets 403.
+- In a correction, a null `shipping_address` is the same as none. An entry in `corrections` leaves it
+  out if there was none, as a `purchase` does.
 - A ruling is automatic when exactly one side has a whole combination of sound evidence, unless that's
   the customer and there's a doubt. Otherwise an arbitrator rules.
 - Evidence is checked only against the order, and a card statement against the original's date too. So
@@ -61,7 +75,11 @@ SPEC.md is a short brief. These are the decisions that its owner should look at.
 - Each of an order's `billed_twice` disputes may name a different original. Its list of originals takes
   no account of what's left to dispute, or of its limit of 100 disputes.
 - Any refund of the original is a doubt, however small, and even if it names one of the original's
-  disputes. Two orders that both have no shipping address raise no doubt about it.
+  disputes. So is any dispute of it, even one that's still open, or that the customer withdrew or lost.
+  Being named by another duplicate isn't. Two orders that both have no shipping address raise no doubt
+  about it.
+- A duplicate that has been won stays won, and its original can still be disputed afterward, with no
+  doubt in that case.
 - A card statement has to be as late as both orders, whichever side submits it.
 - A policy gives both sides a combination, or neither. Until a complaint has one, every contested
   case goes to an arbitrator. Two combinations may have the same name.
