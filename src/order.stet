@@ -11,7 +11,7 @@ pub type Reference = Text
 
 pub type Side = customer | merchant
 
-// The facts of an order, which never change. `customer` and `merchant` are members' ids.
+// The facts of an order. Only its addresses change. `customer` and `merchant` are members' ids.
 pub data Purchase {
   reference: Reference,
   customer: Text,
@@ -39,9 +39,23 @@ pub fn Purchase.is_like(self, other: Purchase) -> Bool {
   @customer == other.customer and @merchant == other.merchant and @currency == other.currency
 }
 
+// The part of a purchase that can be corrected.
+pub data Addresses { billing_address: Address, shipping_address: Address? = none }
+pub Addresses is Json
+
+pub fn Purchase.with_addresses(self, addresses: Addresses) -> Purchase {
+  Addresses { billing_address, shipping_address } = addresses
+  Purchase { ..self, billing_address, shipping_address }
+}
+
+// The addresses that an order had until `at`.
+pub data Correction { at: Moment, billing_address: Address, shipping_address: Address? = none }
+pub Correction is Json
+
 // These are for each order.
 pub const max_refunds = 100
 pub const max_disputes = 100
+pub const max_corrections = 20
 
 // `dispute` is the id of the dispute whose open or lost money it pays, if it names one.
 pub data Refund { reference: Reference, amount: Amount, at: Moment, dispute: Text? = none }
@@ -54,6 +68,7 @@ pub type Order {
   pub readonly lost: AmountOrZero = 0,      // the part of that which stayed with the merchant
   // The part of `disputed` that refunds paid while it was open, and so is in `refunds` too.
   pub readonly refunded_while_open: AmountOrZero = 0,
+  pub readonly corrections: List<Correction> = [],  // oldest first
 }
   claim @lost + @refunded_while_open <= @disputed
   // The merchant never gives back more than the purchase cost, however its open disputes end.
@@ -66,6 +81,19 @@ pub type Order {
 pub Order is store.Row
 
 pub fn Order.new(take purchase: Purchase) -> Order { Order { purchase } }
+
+// Addresses are compared letter for letter here, so that a spelling can be mended too.
+pub fn Order.correct(edit self, addresses: Addresses, now: Moment) {
+  corrected = @purchase.with_addresses(addresses)
+  if corrected == @purchase { return }
+  if @corrections.size >= max_corrections {
+    fail error.conflict("this order has too many corrections", code: "too_many")
+  }
+
+  Purchase { billing_address, shipping_address, .. } = @purchase
+  @corrections.push(Correction { at: now, billing_address, shipping_address })
+  @purchase = corrected
+}
 
 pub fn Order.refunded(self) -> Int { @refunds.sum(refund => refund.amount) }
 
