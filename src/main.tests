@@ -8,7 +8,7 @@ import server/scenarios { Reply, TestClient, anonymous }
 import server/two_worlds
 import ./order { Purchase }
 import ./policy { Combination, Policy }
-import ./samples { misaddressed, sound }
+import ./samples { home, misaddressed, office, sound }
 import ./scenes { log_in, new_cast, parts, send_ruling, sign_up, with_server }
 
 // What's kept apart here is a customer and their merchant, from everyone but the processor's staff.
@@ -40,6 +40,9 @@ fn set_up_customer(name: Str) -> Customer {
   expect cast.customer.get("/orders/{again.order}/originals").int_at("items.size") == 2
   expect cast.contest(again.name(cast), []).status() == 200
 
+  // This leaves an order whose addresses aren't the ones that its disputes have.
+  expect cast.correct(office(), home()).status() == 200
+
   // The cast's administrator is the chief.
   admin = sign_up("{name}-admin")
   expect scenes.set_role(cast.admin, admin, "admin").status() == 204
@@ -49,6 +52,7 @@ fn set_up_customer(name: Str) -> Customer {
     staff: [cast.admin, admin.client, arbitrator],
     staff_only: [
       "POST /orders",
+      "PUT /orders/:id/addresses",
       "POST /orders/:id/refunds",
       "PUT /policies/:complaint",
       "/members/*",

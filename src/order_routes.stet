@@ -7,7 +7,7 @@ import server/verbs { Verbs }
 import ./dates { fits_rfc_3339 }
 import ./duplicate { Doubt }
 import ./money { Amount }
-import ./order { Order, Purchase, Reference, Refund }
+import ./order { Addresses, Correction, Order, Purchase, Reference, Refund }
 import ./paging { Listing, Wanted }
 import ./state { database, viewer_for }
 
@@ -16,12 +16,14 @@ pub fn add_routes(edit router: http.Router<Text>) {
   router.read("GET /orders", list)
   router.read("GET /orders/:id", show)
   router.read("GET /orders/:id/originals", list_originals)
+  router.write("PUT /orders/:id/addresses", correct_addresses)
   router.write("POST /orders/:id/refunds", record_refund)
 }
 
 data OrderView is Json {
   id: Text,
   purchase: Purchase,
+  corrections: List<Correction>,
   refunds: List<Refund>,
   refunded: Int,
   refundable: Int,
@@ -33,6 +35,7 @@ fn view_of(id: Str, order: Order) -> OrderView {
   OrderView {
     id,
     purchase: order.purchase,
+    corrections: order.corrections,
     refunds: order.refunds,
     refunded: order.refunded(),
     refundable: order.refundable(),
@@ -78,6 +81,12 @@ fn list_originals(
   page = database.read(request, state => state.list_originals(viewer_for(caller), id, wanted))
   items = page.items.map(it => OriginalView { id: it.id, purchase: it.purchase, doubts: it.doubts })
   Listing { items, next: page.next }
+}
+
+fn correct_addresses(caller: Staff<Text>, request: Request, id: Str, new: Addresses) -> Response {
+  database.write(request, caller, (state, tx) => {
+    http.json_of(200, view_of(id, state.correct_addresses(tx, id, new)))
+  })
 }
 
 data NewRefund is Json { reference: Reference, amount: Amount, dispute: Text? = none }

@@ -1,9 +1,10 @@
 // Steps for the tests that run the real server on a simulated network, disk and clock.
 import json
 import server/scenarios { Reply, TestClient, anonymous, as_user }
+import ./address { Address }
 import ./evidence { Evidence }
 import ./main
-import ./order { Purchase }
+import ./order { Addresses, Purchase }
 import ./samples
 
 pub fn with_server(scene: fn()) {
@@ -65,6 +66,11 @@ pub fn Cast.record(self, purchase: Purchase) -> Reply {
 // The same people, with another order between them.
 pub fn Cast.with_order(self, purchase: Purchase) -> Cast {
   Cast { ..self, purchase, order: @record(purchase).text_at("id") }
+}
+
+pub fn Cast.correct(self, billing_address: Address, shipping_address: Address?) -> Reply {
+  body = json.encode(Addresses { billing_address, shipping_address })
+  @admin.put("/orders/{@order}/addresses", body)
 }
 
 pub fn Cast.refund(self, amount: Int, reference: Str = "refund") -> Reply {

@@ -12,7 +12,9 @@ import ./dispute { Award, Dispute, Filing, gains_refund_doubt }
 import ./duplicate { Original }
 import ./judging { Submission }
 import ./money { Amount }
-import ./order { max_disputes, Side, Order, Purchase, Refund, has_room_for, total_naming }
+import ./order {
+  max_disputes, Side, Addresses, Correction, Order, Purchase, Refund, has_room_for, total_naming,
+}
 import ./paging { Wanted }
 import ./policy { Complaint, Policy }
 
@@ -81,11 +83,36 @@ pub State is saved_state.Stored {
     tx.guard_rule("nobody is promoted to chief", gives_no_chief)
 
     purchases_are_fixed = orders.all_changes(before.orders, (_, old_order, new_order) => {
-      old_order is none or old_order?.purchase == new_order?.purchase
+      was = old_order else return true
+      new_order is some(order) and has_same_facts(was.purchase, order.purchase)
     })
 
-    kept_purchases_are_fixed = tx.keeps_rule("an order's facts never change", purchases_are_fixed)
+    kept_purchases_are_fixed =
+      tx.keeps_rule("an order's facts never change, but for its addresses", purchases_are_fixed)
     proved require kept_purchases_are_fixed
+
+    corrected_by_processor = orders.all_changes(before.orders, (_, old_order, new_order) => {
+      was = old_order else return true
+      order = new_order else return true
+      order.purchase == was.purchase or is_by_impartial_admin(was.purchase, tx)
+    })
+
+    kept_corrected_by_processor =
+      tx.keeps_rule("only an impartial administrator corrects an order", corrected_by_processor)
+    proved require kept_corrected_by_processor
+
+    addresses_are_kept = orders.all_changes(before.orders, (_, old_order, new_order) => {
+      order = new_order else return true
+      was = old_order else return order.corrections.is_empty()
+      if order.purchase == was.purchase { return order.corrections == was.corrections }
+      Purchase { billing_address, shipping_address, .. } = was.purchase
+      replaced = Correction { at: tx.now, billing_address, shipping_address }
+      order.corrections == was.corrections + [replaced]
+    })
+
+    kept_addresses_are_kept =
+      tx.keeps_rule("an order lists just the addresses that it has had", addresses_are_kept)
+    proved require kept_addresses_are_kept
 
     recorded_by_processor = orders.all_changes(before.orders, (_, old_order, new_order) => {
       order = new_order else return true
@@ -393,6 +420,12 @@ pub State is saved_state.Stored {
   }
 }
 
+// Whether these differ in nothing but their addresses.
+fn has_same_facts(was: Purchase, purchase: Purchase) -> Bool {
+  Purchase { billing_address, shipping_address, .. } = purchase
+  Purchase { ..was, billing_address, shipping_address } == purchase
+}
+
 // This doesn't call `State.policy`, or a slip there would change the rule along with the routes.
 fn is_policy_in_force(policy: Policy, defined: Policy?) -> Bool {
   if defined is some(in_force) { return policy == in_force }
@@ -594,6 +627,16 @@ pub fn State.add_order(edit self, tx: Tx, id: Str, take purchase: Purchase) -> O
   order
 }
 
+// The order's disputes, and those that name it, keep the addresses that they were opened with.
+pub fn State.correct_addresses(edit self, tx: Tx, id: Str, addresses: Addresses) -> Order {
+  viewer = writer_for(tx)
+  var order = @order(viewer, id)
+  viewer.check_referees(order.purchase, :admin)
+  order.correct(addresses, tx.now)
+  @orders.put(id, order)
+  order
+}
+
 pub fn State.add_refund(edit self, tx: Tx, order_id: Str, take refund: Refund) -> Order {
   // If a refund were acknowledged and not saved, its money could still be disputed.
   claim if succeeds { @orders.row(order_id) == result }
@@ -617,7 +660,7 @@ pub fn State.add_refund(edit self, tx: Tx, order_id: Str, take refund: Refund) -
   viewer.check_referees(order.purchase, :admin)
   if refund.dispute is some(id) {
     var dispute = @named_dispute(order_id, id)
-    if dispute.purchase != order.purchase { panic("a dispute has its order's facts") }
+    if not dispute.purchase.is_like(order.purchase) { panic("a dispute has its order's parties") }
 
     // allow(slow-guard): an order has at most 100 refunds
     order.add_refund(refund, dispute.parts)

@@ -2,6 +2,7 @@
 // would notice if a rule were weakened or removed.
 import time
 import server/members
+import ./address { Address }
 import ./dispute { Basis, Forgery, Ruling, forged }
 import ./duplicate { Doubt }
 import ./evidence { Evidence, Kind }
@@ -44,11 +45,57 @@ test "only an impartial administrator records an order" {
   expect broken_rule(State {}, each("ann", "shop"), :admin, state => put_order(edit state)) == rule
 }
 
-test "an order's facts never change" {
-  rule = "an order's facts never change"
+test "an order's facts never change, but for its addresses" {
+  rule = "an order's facts never change, but for its addresses"
+  purchase = samples.purchase()
+  changed = each(
+    Purchase { ..purchase, reference: "txn-2" },
+    Purchase { ..purchase, customer: "bo" },
+    Purchase { ..purchase, merchant: "stall" },
+    Purchase { ..purchase, amount: 1 },
+    Purchase { ..purchase, currency: "EUR" },
+    Purchase { ..purchase, placed_at: purchase.placed_at + 1ms },
+  )
+
+  expect broken_rule(with_order(), "boss", :admin, state => put_order(edit state, changed)) == rule
+  expect broken_rule(with_order(), "boss", :admin, state => state.orders.remove("order")) == rule
+}
+
+fn correct(edit state: State, billing_address: Address = samples.office()) {
+  addresses = Addresses { billing_address }
+  expect state.orders.update("order", order => order.correct(addresses, opened_at()))
+}
+
+test "only an impartial administrator corrects an order" {
+  rule = "only an impartial administrator corrects an order"
+  expect broken_rule(with_order(), "boss", :admin, state => correct(edit state)) == ""
+  expect broken_rule(with_order(), "cy", :arbitrator, state => correct(edit state)) == rule
+  expect broken_rule(with_order(), each("ann", "shop"), :admin, state => correct(edit state))
+    == rule
+}
+
+test "an order lists just the addresses that it has had" {
+  rule = "an order lists just the addresses that it has had"
   moved = Purchase { ..samples.purchase(), shipping_address: samples.home() }
   expect broken_rule(with_order(), "boss", :admin, state => put_order(edit state, moved)) == rule
-  expect broken_rule(with_order(), "boss", :admin, state => state.orders.remove("order")) == rule
+  expect broken_rule(with_order(), "boss", :admin, state => correct(edit state), opened_at() + 1ms)
+    == rule
+
+  // These list an address that was never saved.
+  expect broken_rule(each(State {}, with_order()), "boss", :admin, state => {
+    put_order(edit state, moved)
+    correct(edit state)
+  }) == rule
+
+  // These drop an earlier correction, with and without making another.
+  var corrected = with_order()
+  correct(edit corrected)
+  current = corrected.orders.get("order")?.purchase else panic("the test saved one")
+  corrects_again = each(false, true)
+  expect broken_rule(corrected, "boss", :admin, state => {
+    put_order(edit state, current)
+    if corrects_again { correct(edit state, samples.home()) }
+  }) == rule
 }
 
 fn put_refund(edit state: State) {

@@ -1,0 +1,127 @@
+// An administrator corrects an order's addresses. billed_twice.tests has what that does to doubts.
+import json
+import time
+import server/scenarios { Reply, kill, start, wait }
+import ./address { Address }
+import ./order { Correction, Purchase }
+import ./samples { home }
+import ./scenes { Cast, log_in, new_cast, refusal, set_role, sign_up, with_server }
+
+fn nine_o_clock() -> Moment {
+  time.parse("2026-11-01T09:00:00Z") else panic("that's a time")
+}
+
+fn on(street: Str) -> Address { Address { ..home(), street } }
+
+// A new customer and merchant, with an order for 100 that's billed to "1 Elm St".
+fn order_to(street: Str) -> Cast {
+  cast = new_cast()
+  cast.with_order(Purchase {
+    ..cast.purchase,
+    reference: "a",
+    amount: 100,
+    placed_at: nine_o_clock(),
+    shipping_address: on(street),
+  })
+}
+
+fn Cast.fetch(self) -> Reply { @customer.get("/orders/{@order}") }
+fn Cast.ship_to(self, street: Str) -> Reply { @correct(home(), on(street)) }
+
+fn corrections(order: Reply) -> List<Correction> {
+  json.decode_strict<List<Correction>>(order.json_at("corrections"))
+}
+
+test "a correction changes only the addresses, and both parties see what it replaced"
+    with scenarios {
+  with_server(() => {
+    cast = order_to("1 Elk St")
+    before = cast.refund(30)
+    expect before.json_at("corrections") == "[]"
+
+    wait(1h)
+    order = cast.ship_to("1 Elm St")
+    expect order.status() == 200 and order.text_at("id") == cast.order
+    expect order.json_at("purchase") == before.json_at("purchase").replace("Elk", "Elm")
+    expect order.json_at("refunds") == before.json_at("refunds")
+    expect order.int_at("refundable") == 70 and order.int_at("disputable") == 70
+    expect corrections(order).map(it => (it.billing_address, it.shipping_address))
+      == [(home(), on("1 Elk St"))]
+    expect order.text_at("corrections.0.at").starts_with("2027-03-01T10:00")
+
+    if each(false, true) {
+      kill()
+      start([])
+    }
+
+    for party in [cast.customer, cast.merchant] {
+      expect party.get("/orders/{cast.order}").body == order.body
+      expect party.get("/orders").json_at("items.0") == order.body
+    }
+  })
+}
+
+test "only an administrator corrects an order, and nothing but its addresses" with scenarios {
+  with_server(() => {
+    cast = order_to("1 Elm St")
+    before = cast.fetch()
+    (arbitrator, member) = (cast.appoint_arbitrator("cy"), sign_up("di"))
+    for client in [cast.customer, cast.merchant, arbitrator.client, member.client] {
+      for street in ["1 Elk St", "1 Elm St"] {
+        expect Cast { ..cast, admin: client }.ship_to(street).status() == 403
+      }
+    }
+
+    expect Cast { ..cast, order: "nothing" }.ship_to("1 Elk St").status() == 404
+
+    address = json.encode(on("1 Elk St"))
+    bodies: List<Text> = [
+      "\{\"shipping_address\":{address}}",
+      "\{\"billing_address\":null}",
+      "\{\"billing_address\":{address},\"amount\":100}",
+      "\{\"billing_address\":{address.replace("US", "us")}}",
+      "\{\"billing_address\":{address.replace("postal_code", "zip")}}",
+    ]
+
+    for body in bodies {
+      expect cast.admin.put("/orders/{cast.order}/addresses", body).status() == 400
+    }
+
+    expect cast.fetch().body == before.body and corrections(before) == []
+  })
+}
+
+test "neither party corrects an order, even if they're an administrator" with scenarios {
+  with_server(() => {
+    cast = order_to("1 Elm St")
+    party = log_in(each("ann", "ann-shop"))
+    expect set_role(cast.admin, party, "admin").status() == 204
+    own = Cast { ..cast, admin: party.client }
+    expect refusal(own.ship_to("1 Elk St")) == "403 conflict_of_interest"
+    expect corrections(cast.fetch()) == []
+  })
+}
+
+test "any change of a letter is a correction, up to 20, and no change never is" with scenarios {
+  with_server(() => {
+    cast = order_to("1 Elm St")
+    same = cast.ship_to("1 Elm St")
+    expect same.status() == 200 and corrections(same) == []
+    expect corrections(cast.ship_to("1 ELM ST")).size == 1
+
+    unshipped = cast.correct(home(), none)
+    expect unshipped.json_at("purchase")
+      == json.encode(Purchase { ..cast.purchase, shipping_address: none })
+    expect corrections(unshipped).map(it => it.shipping_address) == [on("1 Elm St"), on("1 ELM ST")]
+
+    with_null = "\{\"billing_address\":{json.encode(home())},\"shipping_address\":null}"
+    expect cast.admin.put("/orders/{cast.order}/addresses", with_null).body == unshipped.body
+
+    for number in 1..=18 { expect cast.ship_to("{number} Oak St").status() == 200 }
+    full = cast.fetch()
+    expect corrections(full).size == 20 and corrections(full)[2].shipping_address is none
+    expect refusal(cast.ship_to("19 Oak St")) == "409 too_many"
+    repeated = cast.ship_to("18 Oak St")
+    expect repeated.status() == 200 and repeated.body == full.body
+  })
+}
