@@ -151,6 +151,40 @@ test "the two orders are compared as the dispute opens" with scenarios {
   })
 }
 
+test "the orders are compared by their corrected addresses" with scenarios {
+  with_server(() => {
+    b = first_order()
+    var a = b.altered("a", it => it.shipping_address = Address { ..home(), street: "1 Elk St" })
+    expect b.originals() == [a.listed(["different_address"])]
+
+    expect a.correct(home(), home()).status() == 200
+    a.purchase.shipping_address = home()
+    expect b.originals() == [a.listed()]
+    file = b.try_to_name(a.order)
+    expect doubts(file) == []
+    expect file.text_at("original_purchase.shipping_address.street") == "1 Elm St"
+  })
+}
+
+test "correcting either order neither adds nor drops a doubt in a case that's open" with scenarios {
+  (was_doubted, corrects_original) = (each(false, true), each(false, true))
+  with_server(() => {
+    b = first_order()
+    a = b.altered("a", it => if was_doubted { it.shipping_address = office() })
+    case = b.name(a)
+    before = b.contest(case, [])
+    expect doubts(before).size == if was_doubted { 1 } else { 0 }
+
+    // This makes the two agree if they didn't, and differ if they did.
+    corrected = if corrects_original { a } else { b }
+    address = if was_doubted and corrects_original { home() } else { office() }
+    expect corrected.correct(office(), address).status() == 200
+    expect b.customer.get(case).body == before.body
+    expect parts(b.rebut(case, [card_statement()]))
+      == if was_doubted { [0, 0, 0, 100] } else { [0, 100, 0, 0] }
+  })
+}
+
 test "no order is both an original and a duplicate, but duplicates share an original"
     with scenarios {
   with_server(() => {

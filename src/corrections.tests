@@ -1,11 +1,14 @@
 // An administrator corrects an order's addresses. billed_twice.tests has what that does to doubts.
 import json
+import tasks
 import time
 import server/scenarios { Reply, kill, start, wait }
 import ./address { Address }
+import ./evidence { Evidence, Kind }
 import ./order { Correction, Purchase }
+import ./policy { Combination, Policy }
 import ./samples { home }
-import ./scenes { Cast, log_in, new_cast, refusal, set_role, sign_up, with_server }
+import ./scenes { Cast, log_in, new_cast, parts, refusal, set_role, sign_up, with_server }
 
 fn nine_o_clock() -> Moment {
   time.parse("2026-11-01T09:00:00Z") else panic("that's a time")
@@ -16,6 +19,12 @@ fn on(street: Str) -> Address { Address { ..home(), street } }
 // A new customer and merchant, with an order for 100 that's billed to "1 Elm St".
 fn order_to(street: Str) -> Cast {
   cast = new_cast()
+  policy = Policy {
+    merchant: [Combination { name: "delivered", kinds: [:delivery_confirmation] }],
+    customer: [Combination { name: "lost in transit", kinds: [:carrier_statement] }],
+  }
+
+  expect cast.admin.put("/policies/not_received", json.encode(policy)).status() == 200
   cast.with_order(Purchase {
     ..cast.purchase,
     reference: "a",
@@ -123,5 +132,80 @@ test "any change of a letter is a correction, up to 20, and no change never is" 
     expect refusal(cast.ship_to("19 Oak St")) == "409 too_many"
     repeated = cast.ship_to("18 Oak St")
     expect repeated.status() == 200 and repeated.body == full.body
+  })
+}
+
+fn parcel(kind: Kind, street: Str) -> Evidence {
+  Evidence { kind, at: nine_o_clock() + 72h, address: on(street), description: "From the carrier" }
+}
+
+fn delivery(street: Str) -> Evidence { parcel(:delivery_confirmation, street) }
+
+test "evidence is checked against the corrected address" with scenarios {
+  with_server(() => {
+    cast = order_to("1 Elk St")
+    expect cast.ship_to("1 Elm St").status() == 200
+    case = cast.dispute(100)
+    contested = cast.contest(case, [delivery("1 Elm Street"), delivery("1 Elk St")])
+    expect contested.json_at("contest.evidence.0.flaws") == "[]"
+    expect contested.json_at("contest.evidence.1.flaws") == `["wrong_address"]`
+
+    file = cast.rebut(case, [])
+    expect parts(file) == [0, 0, 100, 0] and file.text_at("ruling.basis") == "evidence"
+  })
+}
+
+test "a case is judged by the addresses that it was opened with" with scenarios {
+  with_server(() => {
+    cast = order_to("1 Elk St")
+    (closed, contested, untouched) = (cast.dispute(10), cast.dispute(10), cast.dispute(10))
+    for case in [closed, contested] {
+      expect cast.contest(case, [delivery("1 Elm St")]).status() == 200
+    }
+
+    expect cast.withdraw(closed).status() == 200
+    cases = [copy closed, copy contested, copy untouched]
+    before = cases.map(case => cast.customer.get(case).body)
+    expect cast.ship_to("1 Elm St").status() == 200
+    expect cases.map(case => cast.customer.get(case).body) == before
+
+    expect parts(cast.rebut(contested, [parcel(:carrier_statement, "1 Elk St")])) == [0, 10, 0, 0]
+    late = cast.contest(untouched, [delivery("1 Elm St")])
+    expect late.json_at("contest.evidence.0.flaws") == `["wrong_address"]`
+  })
+}
+
+test "a refund can name a dispute from before a correction" with scenarios {
+  with_server(() => {
+    cast = order_to("1 Elk St")
+    (open, closed) = (cast.dispute(10), cast.dispute(10))
+    expect cast.withdraw(closed).status() == 200
+    expect cast.correct(on("2 Elm St"), none).status() == 200
+
+    expect cast.refund_for(open, 4, "first").status() == 201
+    order = cast.refund_for(closed, 10, "second")
+    expect order.int_at("refunded") == 14 and corrections(order).size == 1
+    expect parts(cast.customer.get(open)) == [4, 0, 0, 6]
+  })
+}
+
+test "when corrections race each other and a filing, no address is lost" with scenarios {
+  with_server(() => {
+    cast = order_to("0 Oak St")
+    for number in 1..=18 { expect cast.ship_to("{number} Oak St").status() == 200 }
+    replies = simulate(only: [], () => tasks.map_index(4, i => {
+      if i == 3 { cast.try_to_dispute(100) } else { cast.ship_to("{i} Ash St") }
+    }))
+
+    expect replies.map(reply => reply.status()).sorted() == [200, 200, 201, 409]
+    order = cast.fetch()
+    expect order.int_at("disputed") == 100
+
+    var had = corrections(order).filter_map(it => it.shipping_address?.street)
+    had.push(order.text_at("purchase.shipping_address.street"))
+    accepted = [0, 1, 2].filter(i => replies[i].status() == 200)
+    expect had[..19] == List.filled_by(19, number => "{number} Oak St")
+    expect had[19..].sorted() == accepted.map(i => "{i} Ash St")
+    expect had[18..].has(replies[3].text_at("purchase.shipping_address.street"))
   })
 }
