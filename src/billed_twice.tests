@@ -135,8 +135,10 @@ test "the two orders are compared as the dispute opens" with scenarios {
     })
 
     expect a.refund(10).status() == 201
-    expect doubts(b.try_to_name(a.order))
-      == ["different_amount", "far_apart", "different_address", "original_refunded"]
+    four: List<Text> = ["different_amount", "far_apart", "different_address", "original_refunded"]
+    expect doubts(b.try_to_name(a.order, 50)) == four
+    expect a.try_to_dispute(10).status() == 201
+    expect doubts(b.try_to_name(a.order, 50)) == four + ["original_disputed"]
 
     d = b.altered("d", it => it.shipping_address = Address { ..home(), street: "1 ELM ST" })
     c = b.altered("c", it => {
@@ -299,9 +301,52 @@ test "a refund of the original adds a doubt to the duplicates that haven't close
   })
 }
 
+test "a customer who got the original back can't win its duplicate without an arbitrator"
+    with scenarios {
+  with_server(() => {
+    a = first_order()
+    b = a.again("b")
+    stolen = a.customer.post("/orders/{a.order}/disputes", filing(100, "unauthorized"))
+    expect a.concede("/disputes/{stolen.text_at("id")}", 100).text_at("stage") == "closed"
+    expect b.originals() == [a.listed(["original_disputed"])]
+
+    case = b.name(a)
+    expect b.contest(case, []).status() == 200
+    file = b.rebut(case, [card_statement()])
+    expect file.text_at("stage") == "in_arbitration" and parts(file) == [0, 0, 0, 100]
+    expect doubts(file) == ["original_disputed"]
+  })
+}
+
+test "a dispute of the original adds a doubt to the open duplicates, and it stays last"
+    with scenarios {
+  with_server(() => {
+    a = first_order()
+    (b, c) = (a.again("b"), a.again("c"))
+    (closed, open) = (b.name(a), c.name(a))
+    expect doubts(b.contest(closed, [])) == [] and doubts(c.contest(open, [])) == []
+    won = b.rebut(closed, [card_statement()])
+    expect parts(won) == [0, 100, 0, 0]
+
+    expect a.withdraw(a.dispute(10)).status() == 200
+    expect doubts(c.customer.get(open)) == ["original_disputed"]
+    expect c.rebut(open, [card_statement()]).text_at("stage") == "in_arbitration"
+
+    expect a.refund(5).status() == 201
+    if each(false, true) {
+      kill()
+      start([])
+    }
+
+    expect doubts(c.customer.get(open)) == ["original_refunded", "original_disputed"]
+    expect doubts(c.withdraw(open)) == ["original_refunded", "original_disputed"]
+    expect b.customer.get(closed).body == won.body
+  })
+}
+
 type Ending = conceded | withdrawn | unanswered | evidence | arbitration | refunded
 
-test "however a case ends, it keeps the doubt from a refund before then, and from none after"
+test "however a case ends, it keeps the doubts that arose before then, and gains none after"
     with scenarios {
   (ending, is_in_time) = (each(Ending.all), each(false, true))
   with_server(() => {
@@ -323,22 +368,29 @@ test "however a case ends, it keeps the doubt from a refund before then, and fro
 
     later = Cast { ..a, admin: scenes.log_in("boss").client }
     expect later.refund(1, "later").status() == 201
+    expect Cast { ..a, customer: scenes.log_in("ann").client }.try_to_dispute(1).status() == 201
     file = later.admin.get(case)
     expect file.text_at("ruling.basis") == ending.name
     expect doubts(file)
-      == if is_in_time { ["different_amount", "original_refunded"] } else { ["different_amount"] }
+      == if is_in_time {
+        ["different_amount", "original_refunded", "original_disputed"]
+      } else {
+        ["different_amount"]
+      }
   })
 }
 
-test "when a refund of the original races a rebuttal, the case is won only without the doubt"
+test "when a refund or a dispute of the original races a rebuttal, only an undoubted case is won"
     with scenarios {
+  is_refund = each(true, false)
   with_server(() => {
     a = first_order()
     b = a.again("b")
     case = b.name(a)
     expect b.contest(case, []).status() == 200
     replies = simulate(only: [], () => tasks.map_index(2, i => {
-      if i == 0 { b.rebut(case, [card_statement()]) } else { a.refund(100) }
+      if i == 0 { return b.rebut(case, [card_statement()]) }
+      if is_refund { a.refund(100) } else { a.try_to_dispute(100) }
     }))
 
     expect replies.map(reply => reply.status()) == [200, 201]

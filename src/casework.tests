@@ -22,6 +22,7 @@ type Action =
   | contest(List<Piece>)
   | rebut(List<Piece>)
   | refund_original
+  | dispute_original
   | withdraw
   | award(Share)
   | wait_two_weeks
@@ -80,8 +81,11 @@ fn ModelCase.apply(edit self, action: Action, refundable: Int) -> Bool {
     :rebut(pieces) if @turn == :customers => @judge(has_sound(pieces, :carriers_word))
     :withdraw if @turn != :nobodys => @end(0)
     :award(share) if @turn == :arbitrators and share * 1_000 <= @parts[3] => @end(share * 1_000)
-    :refund_original => {
-      if @has_original and @turn != :nobodys { @doubts.push_unique("original_refunded") }
+    :refund_original | :dispute_original => if @has_original and @turn != :nobodys {
+      @doubts.push_unique(
+        if action == :refund_original { "original_refunded" } else { "original_disputed" }
+      )
+      @doubts.sort_by(doubt => doubt == "original_disputed")  // That one is always last.
     }
     :wait_two_weeks => {
       @days_waited += 14
@@ -118,8 +122,8 @@ fn dispute_about(subject: Subject, amount: Amount) -> Dispute {
   }
 }
 
-// Each dispute has a clock of its own.
-data RealCase { id: Text, dispute: Dispute, now: Moment }
+// Each dispute has a clock of its own, and an order that's its original if it has one.
+data RealCase { id: Text, dispute: Dispute, now: Moment, original: Order }
 
 fn RealCase.apply(edit self, action: Action, edit order: Order) {
   match action {
@@ -132,7 +136,17 @@ fn RealCase.apply(edit self, action: Action, edit order: Order) {
     }
     :contest(pieces) => @dispute.add_contest(submission(exhibits(pieces), @now))
     :rebut(pieces) => @dispute.add_rebuttal(submission(exhibits(pieces), @now))
-    :refund_original => @dispute.note_original_refunded()
+    :refund_original => {
+      if @original.refunds.is_empty() {
+        @original.add_refund(Refund { reference: "refund", amount: 1, at: @now })
+      }
+
+      @dispute.follow_original(@original)
+    }
+    :dispute_original => {
+      @original.add_disputed(1)
+      @dispute.follow_original(@original)
+    }
     :withdraw => @dispute.withdraw(@now)
     :award(share) => {
       award = Award {
@@ -182,7 +196,8 @@ test "an order and its disputes agree with the model" (steps: List<Step>) {
         expect is_accepted(() => order.add_disputed(share * 1_000)) == fits
         if not fits { continue }
         opened = dispute_about(subject, share * 1_000)
-        cases.push(RealCase { id: "{number}", dispute: opened, now: opened.filing.at })
+        original = Order(samples.purchase())
+        cases.push(RealCase { id: "{number}", dispute: opened, now: opened.filing.at, original })
         models.push(ModelCase {
           parts: [0, 0, 0, share * 1_000],
           has_original: subject != :parcel,

@@ -1,11 +1,11 @@
 // One dispute, from the customer's complaint to the ruling.
 import error
 import server/store
-import ./duplicate { Original }
+import ./duplicate { Original, gains_later_doubts }
 import ./evidence { Charges }
 import ./judging { Shortfall, Statement, Submission, is_complete, lists_what_lacked }
 import ./money { Amount, AmountOrZero, Parts }
-import ./order { Purchase, Side }
+import ./order { Order, Purchase, Side }
 import ./policy { Complaint, Policy }
 
 // What the customer says is wrong.
@@ -85,12 +85,13 @@ pub fn Dispute.deadline(self) -> Moment? {
   if @stage is :awaiting(_, deadline) { deadline } else { none }
 }
 
-// This is the only thing after a case opens that bears on how it's judged.
-pub fn Dispute.note_original_refunded(edit self) {
-  claim gains_refund_doubt(old self, self)
+// The original's refunds and disputes are the only things after a case opens that bear on how it's
+// judged. `order` is the original as it is now.
+pub fn Dispute.follow_original(edit self, order: Order) {
+  claim follows_original(old self, self, order)
 
   if @stage is not :closed(_) and edit @original is some(original) {
-    original.doubts.push_unique(:original_refunded)
+    original.add_later_doubts(order)
   }
 }
 
@@ -284,14 +285,12 @@ spec fn is_settled(was: Parts, parts: Parts, to_customer: Int) -> Bool {
     and parts.lost == was.lost + was.open - to_customer
 }
 
-// An open dispute's doubts gain `original_refunded` if they lack it, and nothing else changes.
-pub spec fn gains_refund_doubt(was: Dispute, dispute: Dispute) -> Bool {
+// An open dispute gains the doubts that its original has raised since, and nothing else changes.
+pub spec fn follows_original(was: Dispute, dispute: Dispute, order: Order) -> Bool {
   earlier = was.original else return dispute == was
-  if was.stage is :closed(_) or earlier.doubts.has(:original_refunded) { return dispute == was }
+  if was.stage is :closed(_) { return dispute == was }
   dispute.original is some(original)
-    and original.id == earlier.id
-    and original.purchase == earlier.purchase
-    and original.doubts == earlier.doubts + [:original_refunded]
+    and gains_later_doubts(earlier, original, order)
     and Dispute { ..dispute, original: was.original } == was
 }
 

@@ -4,7 +4,13 @@ import ./address { is_same_address }
 import ./order { Order, Purchase }
 
 // A reason that it takes an arbitrator to rule for the customer. They're listed in this order.
-pub type Doubt = different_amount | far_apart | different_address | original_refunded
+pub type Doubt =
+  | different_amount
+  | far_apart
+  | different_address
+  | original_refunded
+  | original_disputed
+
 pub Doubt is Json
 
 // How far apart two charges can be, and still look like one purchase.
@@ -23,7 +29,22 @@ pub fn Original.new(id: Str, order: Order, duplicate: Purchase) -> Original {
   if are_far_apart(original.placed_at, duplicate.placed_at) { doubts.push(:far_apart) }
   if not ship_alike(original, duplicate) { doubts.push(:different_address) }
   if not order.refunds.is_empty() { doubts.push(:original_refunded) }
+  if order.was_disputed() { doubts.push(:original_disputed) }
   Original { id, purchase: original, doubts }
+}
+
+// Adds the doubts that can arise after a case opens, each in its place. `order` is the original as
+// it is now.
+pub fn Original.add_later_doubts(edit self, order: Order) {
+  claim gains_later_doubts(old self, self, order)
+
+  @doubts = Doubt.all.filter(
+    doubt => @doubts.has(doubt) or match doubt {
+      :different_amount | :far_apart | :different_address => false
+      :original_refunded => not order.refunds.is_empty()
+      :original_disputed => order.was_disputed()
+    }
+  )
 }
 
 fn are_far_apart(a: Moment, b: Moment) -> Bool { a - b > repeat_window or b - a > repeat_window }
@@ -49,6 +70,17 @@ spec fn doubts_about(order: Order, duplicate: Purchase) -> [Doubt] {
     + only_if(not is_close, :far_apart)
     + only_if(not has_same_address, :different_address)
     + only_if(order.refunds.size > 0, :original_refunded)
+    + only_if(order.disputed > 0, :original_disputed)
+}
+
+// Only a refund or a dispute of the original adds a doubt, and nothing else changes.
+pub spec fn gains_later_doubts(was: Original, original: Original, order: Order) -> Bool {
+  doubts = only_if(was.doubts.has(:different_amount), :different_amount)
+    + only_if(was.doubts.has(:far_apart), :far_apart)
+    + only_if(was.doubts.has(:different_address), :different_address)
+    + only_if(was.doubts.has(:original_refunded) or order.refunds.size > 0, :original_refunded)
+    + only_if(was.doubts.has(:original_disputed) or order.disputed > 0, :original_disputed)
+  original.id == was.id and original.purchase == was.purchase and original.doubts == doubts
 }
 
 spec fn only_if(applies: Bool, doubt: Doubt) -> [Doubt] {

@@ -38,3 +38,10 @@ test "the smallest refund of the original is a doubt" {
   order.add_refund(Refund { reference: "refund", amount: 1, at: placed_at() })
   expect Original("a", order, purchase()).doubts == [:original_refunded]
 }
+
+test "the smallest dispute of the original is a doubt, even once it's lost" {
+  var order = Order(purchase())
+  order.add_disputed(1)
+  order.add_lost(each(0, 1))
+  expect Original("a", order, purchase()).doubts == [:original_disputed]
+}

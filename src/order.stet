@@ -97,6 +97,9 @@ pub fn Order.correct(edit self, addresses: Addresses, now: Moment) {
 
 pub fn Order.refunded(self) -> Int { @refunds.sum(refund => refund.amount) }
 
+// No dispute is for nothing, and `disputed` never goes down, however one ends.
+pub fn Order.was_disputed(self) -> Bool { @disputed > 0 }
+
 // The total of the refunds that name this dispute, or that name none.
 fn Order.refunded_for(self, dispute: Text?) -> Int {
   @refunds.sum(refund => if refund.dispute == dispute { refund.amount } else { 0 })

@@ -8,8 +8,8 @@ import server/jobs
 import server/saved_state { Tx }
 import server/store
 import ./dates { fits_rfc_3339 }
-import ./dispute { Award, Dispute, Filing, gains_refund_doubt }
-import ./duplicate { Original }
+import ./dispute { Award, Dispute, Filing, follows_original }
+import ./duplicate { Doubt, Original }
 import ./judging { Submission }
 import ./money { Amount }
 import ./order {
@@ -285,23 +285,29 @@ pub State is saved_state.Stored {
       original = dispute.original else return true
       is_won_on_evidence =
         dispute.ruling()?.basis == :evidence and dispute.parts.won > was.parts.won
-      not is_won_on_evidence or (original.doubts.is_empty() and not has_refund(after, original.id))
+      is_doubted = not original.doubts.is_empty()
+        or has_refund(after, original.id)
+        or has_dispute(after, original.id)
+      not (is_won_on_evidence and is_doubted)
     })
 
     kept_doubts_are_heard =
       tx.keeps_rule("a doubted duplicate isn't won on the evidence", doubts_are_heard)
     proved require kept_doubts_are_heard
 
-    refunds_are_doubts = disputes.all_changes(before.disputes, (_, old_dispute, new_dispute) => {
+    doubts_keep_up = disputes.all_changes(before.disputes, (_, old_dispute, new_dispute) => {
       earlier = old_dispute?.original else return true
       original = new_dispute?.original else return true
-      is_new = has_refund(before, earlier.id) and not earlier.doubts.has(:original_refunded)
-      original.doubts == if is_new { earlier.doubts + [:original_refunded] } else { earlier.doubts }
+      original.doubts == Doubt.all.filter(doubt => {
+        earlier.doubts.has(doubt)
+          or (doubt == :original_refunded and has_refund(before, earlier.id))
+          or (doubt == :original_disputed and has_dispute(before, earlier.id))
+      })
     })
 
-    kept_refunds_are_doubts =
-      tx.keeps_rule("doubts change just by a refund of the original", refunds_are_doubts)
-    proved require kept_refunds_are_doubts
+    kept_doubts_keep_up =
+      tx.keeps_rule("doubts change just by a refund or a dispute of the original", doubts_keep_up)
+    proved require kept_doubts_keep_up
 
     rulings_are_final = disputes.all_old_rows(before.disputes, was => was.stage is not :closed(_))
     kept_rulings_are_final = tx.keeps_rule("a ruling is final", rulings_are_final)
@@ -460,6 +466,10 @@ fn has_same_terms(was: Dispute, dispute: Dispute) -> Bool {
 
 fn has_refund(state: State, order_id: Str) -> Bool {
   state.orders.get(order_id) is some(order) and order.refunds.size > 0
+}
+
+fn has_dispute(state: State, order_id: Str) -> Bool {
+  state.orders.get(order_id) is some(order) and order.disputed > 0
 }
 
 fn refunded_for(saved: Order?, dispute: Text?) -> Int {
@@ -758,14 +768,14 @@ fn State.is_original(self, id: Str) -> Bool { @disputes.count_by(it => it.origin
 fn State.is_duplicate(self, id: Str) -> Bool { @disputes.count_by(it => it.duplicate, id) > 0 }
 
 // An original can have any number of duplicates, and one change may not be able to write them all.
-// So its refund doesn't touch them. Each gains the doubt here, whenever it's fetched or changed,
-// and that's saved with its next step.
+// So refunding or disputing it doesn't touch them. Each gains the doubt here, whenever it's fetched
+// or changed, and that's saved with its next step.
 fn State.up_to_date(self, take saved: Dispute) -> Dispute {
   claim is_up_to_date(self, old saved, result)
 
   original = saved.original else return saved
   order = @orders.get(original.id) else panic("orders are never removed")
-  if not order.refunds.is_empty() { saved.note_original_refunded() }
+  saved.follow_original(order)
   saved
 }
 
@@ -839,10 +849,8 @@ spec fn may_refund(state: State, tx: Tx, order_id: Str, refund: Refund) -> Bool 
 }
 
 spec fn is_up_to_date(state: State, saved: Dispute, dispute: Dispute) -> Bool {
-  is_refunded = saved.original is some(original)
-    and state.orders.row(original.id) is some(order)
-    and order.refunds.size > 0
-  if is_refunded { gains_refund_doubt(saved, dispute) } else { dispute == saved }
+  original = saved.original else return dispute == saved
+  state.orders.row(original.id) is some(order) and follows_original(saved, dispute, order)
 }
 
 // No order that's named as an original has a `billed_twice` dispute. That's also true of data from

@@ -282,14 +282,26 @@ test "a duplicate keeps its original" {
   }
 }
 
-test "doubts change just by a refund of the original" {
-  var state = with_duplicate(Original { ..samples.original(), doubts: [:far_apart] })
-  is_refunded = each(false, true)
+// Gives the original a refund, a dispute or both, and leaves its duplicate as it was saved.
+fn taint_original(edit state: State, is_refunded: Bool, is_disputed: Bool) {
   if is_refunded {
     expect state.orders.update("original", order => order.add_refund(refund_of(1, none)))
   }
 
-  deserved: List<Doubt> = if is_refunded { [:far_apart, :original_refunded] } else { [:far_apart] }
+  if is_disputed {
+    tx = saved_state.fake_tx("ann", opened_at(), Role.member.rank)
+    _ = state.open_dispute(tx, "of the original", "original", samples.dispute().filing, 1, none)
+  }
+}
+
+test "doubts change just by a refund or a dispute of the original" {
+  var state = with_duplicate(Original { ..samples.original(), doubts: [:far_apart] })
+  (is_refunded, is_disputed) = (each(false, true), each(false, true))
+  taint_original(edit state, is_refunded, is_disputed)
+
+  var deserved: List<Doubt> = [:far_apart]
+  if is_refunded { deserved.push(:original_refunded) }
+  if is_disputed { deserved.push(:original_disputed) }
   candidates: List<List<Doubt>> = [
     [],
     [:far_apart],
@@ -297,6 +309,9 @@ test "doubts change just by a refund of the original" {
     [:different_amount, :far_apart],
     [:far_apart, :original_refunded],
     [:far_apart, :original_refunded, :original_refunded],
+    [:far_apart, :original_disputed],
+    [:far_apart, :original_refunded, :original_disputed],
+    [:far_apart, :original_disputed, :original_refunded],
   ]
 
   for doubts in candidates {
@@ -306,7 +321,11 @@ test "doubts change just by a refund of the original" {
     })
 
     expect rule
-      == if doubts == deserved { "" } else { "doubts change just by a refund of the original" }
+      == if doubts == deserved {
+        ""
+      } else {
+        "doubts change just by a refund or a dispute of the original"
+      }
   }
 }
 
@@ -637,17 +656,16 @@ test "a ruling or a referral follows the saved evidence" {
   }
 }
 
-test "a duplicate isn't won on the evidence by overlooking a refund of its original" {
+test "a duplicate isn't won on the evidence by overlooking its original's refund or dispute" {
   var state = with_duplicate()
   contest(edit state)
-  is_refunded = each(false, true)
-  if is_refunded {
-    expect state.orders.update("original", order => order.add_refund(refund_of(1, none)))
-  }
+  (is_refunded, is_disputed) = (each(false, true), each(false, true))
+  taint_original(edit state, is_refunded, is_disputed)
 
   expect broken_rule(state, "ann", :member, draft => {
     force(edit draft, case => case.add_rebuttal(Offer.sound.submission(:carrier_statement)))
-  }) == if is_refunded { "a doubted duplicate isn't won on the evidence" } else { "" }
+  })
+    == if is_refunded or is_disputed { "a doubted duplicate isn't won on the evidence" } else { "" }
 }
 
 test "a ruling lists what each side lacked" {
