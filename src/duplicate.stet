@@ -75,12 +75,17 @@ spec fn doubts_about(order: Order, duplicate: Purchase) -> [Doubt] {
 
 // Only a refund or a dispute of the original adds a doubt, and nothing else changes.
 pub spec fn gains_later_doubts(was: Original, original: Original, order: Order) -> Bool {
-  doubts = only_if(was.doubts.has(:different_amount), :different_amount)
-    + only_if(was.doubts.has(:far_apart), :far_apart)
-    + only_if(was.doubts.has(:different_address), :different_address)
-    + only_if(was.doubts.has(:original_refunded) or order.refunds.size > 0, :original_refunded)
-    + only_if(was.doubts.has(:original_disputed) or order.disputed > 0, :original_disputed)
-  original.id == was.id and original.purchase == was.purchase and original.doubts == doubts
+  original.id == was.id
+    and original.purchase == was.purchase
+    and original.doubts == with_later_doubts(was.doubts, order.refunds.size > 0, order.disputed > 0)
+}
+
+pub spec fn with_later_doubts(doubts: [Doubt], is_refunded: Bool, is_disputed: Bool) -> [Doubt] {
+  only_if(doubts.has(:different_amount), :different_amount)
+    + only_if(doubts.has(:far_apart), :far_apart)
+    + only_if(doubts.has(:different_address), :different_address)
+    + only_if(doubts.has(:original_refunded) or is_refunded, :original_refunded)
+    + only_if(doubts.has(:original_disputed) or is_disputed, :original_disputed)
 }
 
 spec fn only_if(applies: Bool, doubt: Doubt) -> [Doubt] {

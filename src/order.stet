@@ -84,6 +84,13 @@ pub fn Order.new(take purchase: Purchase) -> Order { Order { purchase } }
 
 // Addresses are compared letter for letter here, so that a spelling can be mended too.
 pub fn Order.correct(edit self, addresses: Addresses, now: Moment) {
+  claim succeeds == (has_addresses(old @purchase, addresses) or old @corrections.size < 20)
+  claim if succeeds { has_addresses(@purchase, addresses) } else { identical(self, old self) }
+
+  // Its refunds and totals stay as they are.
+  claim @refunds == old @refunds and @disputed == old @disputed
+  claim @refundable() == (old self).refundable() and @disputable() == (old self).disputable()
+
   corrected = @purchase.with_addresses(addresses)
   if corrected == @purchase { return }
   if @corrections.size >= max_corrections {
@@ -185,6 +192,11 @@ pub fn Order.add_lost(edit self, amount: AmountOrZero) {
 }
 
 // ## Terms for the claims
+
+pub spec fn has_addresses(purchase: Purchase, addresses: Addresses) -> Bool {
+  purchase.billing_address == addresses.billing_address
+    and purchase.shipping_address == addresses.shipping_address
+}
 
 pub spec fn total_naming(refunds: [Refund], dispute: Text?) -> Int {
   refunds.sum(refund => if refund.dispute == dispute { refund.amount } else { 0 })

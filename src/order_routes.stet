@@ -32,6 +32,9 @@ data OrderView is Json {
 }
 
 fn view_of(id: Str, order: Order) -> OrderView {
+  // Between them, these have every address that the order has had.
+  claim result.purchase == order.purchase and result.corrections == order.corrections
+
   OrderView {
     id,
     purchase: order.purchase,

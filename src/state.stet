@@ -9,11 +9,12 @@ import server/saved_state { Tx }
 import server/store
 import ./dates { fits_rfc_3339 }
 import ./dispute { Award, Dispute, Filing, follows_original }
-import ./duplicate { Doubt, Original }
+import ./duplicate { Doubt, Original, with_later_doubts }
 import ./judging { Submission }
 import ./money { Amount }
 import ./order {
-  max_disputes, Side, Addresses, Correction, Order, Purchase, Refund, has_room_for, total_naming,
+  max_disputes, Side, Addresses, Correction, Order, Purchase, Refund, has_addresses, has_room_for,
+  total_naming,
 }
 import ./paging { Wanted }
 import ./policy { Complaint, Policy }
@@ -298,11 +299,7 @@ pub State is saved_state.Stored {
     doubts_keep_up = disputes.all_changes(before.disputes, (_, old_dispute, new_dispute) => {
       earlier = old_dispute?.original else return true
       original = new_dispute?.original else return true
-      original.doubts == Doubt.all.filter(doubt => {
-        earlier.doubts.has(doubt)
-          or (doubt == :original_refunded and has_refund(before, earlier.id))
-          or (doubt == :original_disputed and has_dispute(before, earlier.id))
-      })
+      original.doubts == doubts_due(before, earlier)
     })
 
     kept_doubts_keep_up =
@@ -423,6 +420,11 @@ pub State is saved_state.Stored {
     if not tx.skips_proof {
       proved require if keeps_a_charge(before) { keeps_a_charge(after) }
     }
+
+    // The rules about doubts go by an order's total. This shows that it misses no dispute.
+    if not tx.skips_proof {
+      proved require if remembers_disputes(before) { remembers_disputes(after) }
+    }
   }
 }
 
@@ -470,6 +472,22 @@ fn has_refund(state: State, order_id: Str) -> Bool {
 
 fn has_dispute(state: State, order_id: Str) -> Bool {
   state.orders.get(order_id) is some(order) and order.disputed > 0
+}
+
+// The doubts that a case's next step has to save.
+fn doubts_due(state: State, original: Original) -> List<Doubt> {
+  claim result == with_later_doubts(
+    original.doubts,
+    has_refund(state, original.id),
+    has_dispute(state, original.id),
+  )
+
+  (is_refunded, is_disputed) = (has_refund(state, original.id), has_dispute(state, original.id))
+  Doubt.all.filter(doubt => {
+    original.doubts.has(doubt)
+      or (doubt == :original_refunded and is_refunded)
+      or (doubt == :original_disputed and is_disputed)
+  })
 }
 
 fn refunded_for(saved: Order?, dispute: Text?) -> Int {
@@ -639,6 +657,13 @@ pub fn State.add_order(edit self, tx: Tx, id: Str, take purchase: Purchase) -> O
 
 // The order's disputes, and those that name it, keep the addresses that they were opened with.
 pub fn State.correct_addresses(edit self, tx: Tx, id: Str, addresses: Addresses) -> Order {
+  claim succeeds == may_correct(old self, tx, id, addresses)
+  claim if succeeds {
+    @orders.row(id) == result and has_addresses(result.purchase, addresses)
+  }
+
+  claim @orders.differs_only_at(old @orders, id)
+
   viewer = writer_for(tx)
   var order = @order(viewer, id)
   viewer.check_referees(order.purchase, :admin)
@@ -848,6 +873,13 @@ spec fn may_refund(state: State, tx: Tx, order_id: Str, refund: Refund) -> Bool 
     and has_room_for(order, refund, dispute.parts)
 }
 
+// An impartial administrator may correct an order 20 times, and may always send what it has.
+spec fn may_correct(state: State, tx: Tx, id: Str, addresses: Addresses) -> Bool {
+  order = state.orders.row(id) else return false
+  is_by_impartial_admin(order.purchase, tx)
+    and (has_addresses(order.purchase, addresses) or order.corrections.size < 20)
+}
+
 spec fn is_up_to_date(state: State, saved: Dispute, dispute: Dispute) -> Bool {
   original = saved.original else return dispute == saved
   state.orders.row(original.id) is some(order) and follows_original(saved, dispute, order)
@@ -867,6 +899,17 @@ spec fn keeps_a_charge(state: State) -> Bool {
 }
 
 pub proof fn new_state_keeps_a_charge() { claim keeps_a_charge(State {}) }
+
+// Every order that has had a dispute, however that ended, counts as disputed.
+spec fn remembers_disputes(state: State) -> Bool {
+  every id: Text {
+    if state.disputes.row(id) is some(dispute) {
+      state.orders.row(dispute.order_id) is some(order) and order.disputed > 0
+    }
+  }
+}
+
+pub proof fn new_state_remembers_disputes() { claim remembers_disputes(State {}) }
 
 // A customer may dispute whatever hasn't been refunded or disputed, up to 100 times.
 spec fn may_dispute(state: State, user_id: Str, order_id: Str, amount: Amount) -> Bool {
