@@ -10,7 +10,7 @@ import web
 import /src/address { Address }
 import /src/evidence { Evidence, Kind }
 import /src/money { max_amount }
-import /src/order { Purchase, max_disputes, max_refunds }
+import /src/order { Addresses, Correction, Purchase, max_corrections, max_disputes, max_refunds }
 import /src/policy { Combination, Policy }
 
 data Login is Json { name: Text, password: Text }
@@ -19,6 +19,7 @@ data Row is Json { id: Text }
 data Rows is Json { items: List<Row> }
 data Standing is Json { stage: Text, refunded: Int, won: Int, lost: Int, open: Int }
 data Doubted is Json { stage: Text, doubts: List<Text> }
+data Corrected is Json { corrections: List<Correction> }
 data Person { id: Text, api: web.Client }
 
 const password = "a long password"
@@ -91,6 +92,17 @@ fn record_most_refunds(admin: Person, order_id: Str, amount: Int, dispute: Text?
   }
 }
 
+fn make_most_corrections(admin: Person, order_id: Str) {
+  for number in 0..max_corrections {
+    address = Address { ..longest_address(), street: longest(197) + number.zero_pad(3) }
+    body = json.encode(Addresses { billing_address: address, shipping_address: address })
+    _ = admin.api.request("/orders/{order_id}/addresses", web.Request {
+      method: "PUT",
+      body: :json(body),
+    })
+  }
+}
+
 fn open_dispute(customer: Person, order_id: Str, amount: Int, original: Text? = none) -> Text {
   complaint = if original is none { "not_received" } else { "billed_twice" }
   filing = json.object().put("complaint", complaint).put("amount", amount)
@@ -120,8 +132,8 @@ fn largest_decision(won: Int, lost: Int) -> Text {
   decision.put("customer_notes", notes).put("merchant_notes", notes).finish()
 }
 
-// Gives one original more long cases than a single change could write, and then refunds it. Returns
-// the last case's id.
+// Gives one original more long cases than a single change could write, and then disputes and
+// refunds it. Returns the last case's id.
 fn refund_busy_original(admin: Person, customer: Person, merchant: Person) -> Text {
   orders =
     List.filled_by(205, number => record_largest_order(admin, customer, merchant, 100 + number))
@@ -133,6 +145,7 @@ fn refund_busy_original(admin: Person, customer: Person, merchant: Person) -> Te
     }
   }
 
+  _ = open_dispute(customer, orders[0], 1)
   record_most_refunds(admin, orders[0], 1, none)
   if customer.api.get_json<Rows>("/orders/{orders[1]}/originals?limit=200").items.size != 200 {
     panic("an original isn't listed")
@@ -153,12 +166,14 @@ fn main() {
   rest = max_amount - max_refunds - (max_disputes - 1)
   id = open_dispute(customer, order_id, rest)
   argue_longest(customer, merchant, id)
+  make_most_corrections(admin, order_id)
   _ = admin.api.post_json<Row>("/disputes/{id}/ruling", largest_decision(won: 1, lost: rest - 1))
 
   // Another case as long is ended by refunds alone.
   second_order = record_largest_order(admin, customer, merchant, 2)
   refunded_id = open_dispute(customer, second_order, max_amount)
   argue_longest(customer, merchant, refunded_id)
+  make_most_corrections(admin, second_order)
   record_most_refunds(admin, second_order, max_amount / max_refunds, refunded_id)
   duplicate_id = refund_busy_original(admin, enter("/join", "bo"), enter("/join", "stall"))
 
@@ -178,8 +193,13 @@ fn main() {
     panic("a dispute is lost")
   }
 
+  if merchant.api.get_json<Corrected>("/orders/{order_id}").corrections.size != max_corrections {
+    panic("a correction is lost")
+  }
+
   doubted = admin.api.get_json<Doubted>("/disputes/{duplicate_id}")
-  if doubted != Doubted { stage: "in_arbitration", doubts: ["original_refunded"] } {
+  if doubted
+      != Doubted { stage: "in_arbitration", doubts: ["original_refunded", "original_disputed"] } {
     panic("a doubt is lost")
   }
 
