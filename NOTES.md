@@ -16,7 +16,7 @@ SPEC.md is a short brief. These are the decisions that its owner should look at.
 2. Money that was refunded, or that has been disputed once, can't be disputed or won again. As a
    merchant, I never give back more than the purchase cost, by refunds and disputes together.
 3. Evidence that contradicts the order never counts toward an automatic ruling. Nor, then, does a
-   delivery to another house number, street or five-digit ZIP code.
+   delivery to another house number, street or five-digit ZIP code. The order is as in rule 4.
 4. My case is judged by the order and the combinations as they stood when it was opened, and a
    ruling is final. The one exception is that a refund or a dispute of its original adds a doubt, until
    it closes.
@@ -101,8 +101,8 @@ SPEC.md is a short brief. These are the decisions that its owner should look at.
   piece as sound.
 - A time that isn't in the years 0 to 9999, in UTC, is refused.
 - A `carrier_statement`'s address is where the parcel should have gone.
-- Sizes: an amount is at most 10^12, and an order has at most 100 refunds and 100 disputes. A policy
-  has at most 50 combinations for each side, and a turn lasts 1 to 365 days. A submission has at most
-  50 pieces of evidence, and an award 20 notes for each side.
+- Sizes: an amount is at most 10^12, and an order has at most 100 refunds, 100 disputes and 20
+  corrections. A policy has at most 50 combinations for each side, and a turn lasts 1 to 365 days. A
+  submission has at most 50 pieces of evidence, and an award 20 notes for each side.
 - Text, in bytes: 5,000 for a statement or a reason, 1,000 for a description, 200 for a note, a street
   or a city, 100 for a reference or a combination's name, and 20 for a postal code.

@@ -29,11 +29,12 @@ also lower an administrator's role. No route gives that role, or changes a chief
 one, start it once with an ADMIN_NAME that no account has had, and an ADMIN_PASSWORD. A name that's in
 use is never promoted, so check that the new one can log in.
 
-**Administrators are trusted,** and so is a chief. They may be parties. They can't record or rule on a
-purchase of their own, but nothing stops one from winning their own case by changing the policy as
-they file, or by making a second account an arbitrator.
+**Administrators are trusted,** and so is a chief. They may be parties. They can't record, correct or
+rule on a purchase of their own, but nothing stops one from winning their own case by changing the
+policy as they file, or by making a second account an arbitrator.
 
-**It has three known limits:**
+**It has four known limits:**
+- Correcting an order's addresses doesn't mend a case that's already open.
 - "E St" is taken to be "East St". In a town that has both, a delivery to one counts for the other if
   the number and the postal code agree too.
 - Nobody lowers a chief, even one whose account was stolen.
@@ -86,6 +87,7 @@ A field marked ? may be left out.
 | `GET /policies/:complaint` | any member | |
 | `PUT /policies/:complaint` | administrator | `merchant` and `customer`, each a list of `name` and `kinds`, and `days_to_respond`? (30) |
 | `POST /orders` | administrator | `reference`, `customer`, `merchant`, `amount`, `currency`, `placed_at`, `billing_address`, `shipping_address`? |
+| `PUT /orders/:id/addresses` | administrator | `billing_address`, `shipping_address`?. It replaces both, and replies with the order |
 | `POST /orders/:id/refunds` | administrator | `reference`, `amount`, `dispute`? |
 | `GET /orders`, `GET /orders/:id` | its parties, administrator | |
 | `GET /orders/:id/originals` | its parties, administrator | It lists the orders that this one could name, newest first |
@@ -103,6 +105,16 @@ A complaint is `not_received`, `billed_twice` or `unauthorized`. A list takes `?
 with the last page's `next`. A refusal has an `error` code and a `message`. To retry a write safely,
 send an `idempotency-key` header. A write to a dispute is answered with its case file, except that a
 concession which leaves money open gets only the summary that a list shows.
+
+## Correcting an address
+An administrator who isn't a party can replace an order's two addresses. Leaving out `shipping_address`
+means that there's none. The order's `corrections` lists, oldest first, the time `at` of each one and the
+`billing_address` and `shipping_address`? that it replaced. Sending the addresses that the order has,
+letter for letter, gets 200 and adds none. Any other gets 409 `too_many` once there are 20.
+
+Later disputes, and the list of originals, use the corrected addresses. **A case that has already been
+opened keeps the old ones,** for its evidence and for `different_address`, so correct a slip before the
+order is disputed.
 
 ## Refunds
 A refund may name one of its order's disputes. Any other id gets 400.
@@ -137,6 +149,8 @@ The two orders are compared as the dispute opens, and its `doubts` lists those t
 - `far_apart`: they were placed more than 72 hours apart.
 - `different_address`: their shipping addresses don't match, or only one has one.
 - `original_refunded`: the original has any refund. A later refund adds this too, until the case closes.
+- `original_disputed`: the original has ever had a dispute, however that ended. A later dispute adds
+  this too, until the case closes.
 
 With any doubt, a case that the customer would have won on the evidence goes to arbitration. The
 merchant can still win on the evidence, and a silent merchant still loses.
@@ -181,14 +195,19 @@ The proofs take the store and sign-in libraries on trust.
   moves from its open part to `conceded` and `refunded`, and nothing else adds to `refunded`. If it
   has, the refunds that name it come to no more than its refunded and lost money. A refund is never
   changed or removed.
+- Only an administrator who isn't a party changes an order's addresses, and its other facts never change.
+- Each change of address adds the ones that it replaced, and its time, to the order's corrections.
+  Nothing else adds one, and none is changed or removed.
 - A dispute starts all open, with its order's facts and the policy then in force for its complaint.
-  Those never change, no order or dispute is removed, and a closed dispute doesn't change at all.
+  Its copies of those never change, even if the order is corrected. No order or dispute is removed, and
+  a closed dispute doesn't change at all.
 - A new dispute has an original just if it's `billed_twice`. That's another order with the same
   customer, merchant and currency, and the dispute starts with its facts and just the doubts listed above.
 - No order is both an original and a duplicate, even if its `billed_twice` dispute is an older one.
-- A dispute keeps its original. Its doubts change only by gaining `original_refunded`, which every step
-  after a refund of the original saves.
-- A duplicate is never won on the evidence if it has a doubt, or its original has a refund.
+- A dispute keeps its original. Its doubts change only by gaining `original_refunded` or
+  `original_disputed`, in the order above. Every step after a refund or a dispute of the original saves that.
+- A duplicate is never won on the evidence if it has a doubt, or its original has a refund or has ever
+  had a dispute.
 - A filing, a submission and a ruling are each dated when they're saved. A turn's deadline is what
   the policy says, and nothing is submitted at or after it. The merchant's turn comes first, and
   nothing is referred or ruled on the evidence until the customer has answered or run out of time.
@@ -219,8 +238,11 @@ caller and the values that were sent, is only tested.
   order, until it has 100 disputes. For `billed_twice`, that's just if the table above allows its
   original. That it's never refused for an earlier dispute that didn't name or duplicate those orders
   rests on two indexes, which are only tested.
-- A dispute that's fetched is the saved one, with `original_refunded` added if it's open and its
-  original has a refund. Its case file shows its original's id and facts, and its doubts.
+- A dispute that's fetched is the saved one, with `original_refunded` and `original_disputed` added if
+  it's open and they apply. Its case file shows its original's id and facts, and its doubts.
+- A correction is accepted just if an impartial administrator sends it, and the order has fewer than 20 or
+  already has those addresses. They're saved as they were given, and the order's refunds and amounts, and
+  every other order, stay as they were. An order is shown with its addresses and all of its corrections.
 - An order's originals are listed just for those who may fetch it, and each is one that it could name
   and that they may fetch. The check of a named original gives the same answer whether or not a
   stranger's order exists.
