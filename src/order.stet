@@ -88,7 +88,8 @@ pub fn Order.correct(edit self, addresses: Addresses, now: Moment) {
   claim if succeeds { has_addresses(@purchase, addresses) } else { identical(self, old self) }
 
   // Its refunds and totals stay as they are.
-  claim @refunds == old @refunds and @disputed == old @disputed
+  claim @refunds == old @refunds and @disputed == old @disputed and @lost == old @lost
+  claim @refunded_while_open == old @refunded_while_open
   claim @refundable() == (old self).refundable() and @disputable() == (old self).disputable()
 
   corrected = @purchase.with_addresses(addresses)

@@ -662,7 +662,14 @@ pub fn State.correct_addresses(edit self, tx: Tx, id: Str, addresses: Addresses)
     @orders.row(id) == result and has_addresses(result.purchase, addresses)
   }
 
+  // No money moves.
   claim @orders.differs_only_at(old @orders, id)
+  claim if succeeds and (old self).orders.row(id) is some(was) {
+    result.refunds == was.refunds
+      and result.disputed == was.disputed
+      and result.lost == was.lost
+      and result.refunded_while_open == was.refunded_while_open
+  }
 
   viewer = writer_for(tx)
   var order = @order(viewer, id)
