@@ -94,6 +94,7 @@ fn record_most_refunds(admin: Person, order_id: Str, amount: Int, dispute: Text?
 
 fn make_most_corrections(admin: Person, order_id: Str) {
   for number in 0..max_corrections {
+    // allow(slow-guard): a street has 200 bytes
     address = Address { ..longest_address(), street: longest(197) + number.zero_pad(3) }
     body = json.encode(Addresses { billing_address: address, shipping_address: address })
     _ = admin.api.request("/orders/{order_id}/addresses", web.Request {
