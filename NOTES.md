@@ -10,6 +10,9 @@ SPEC.md is a short brief. These are the decisions that its owner should look at.
   mistake, and an arbitrator, who can't fetch the order, sees the correction only if a party tells them.
 - **May an administrator correct a purchase of their own?** They get 403, by rule 6, since they could
   make any evidence fit. Another administrator has to do it.
+- **Should it be a doubt, in a dispute of the original, that a duplicate was already won?** It isn't one,
+  and a ruling is final. So a customer who wins the duplicate first, and only then disputes the original
+  under another complaint, can still get both charges back without an arbitrator.
 
 ## Rules that must always hold
 1. The conceded, won, lost and open parts of my dispute add up to the amount that I disputed.
@@ -78,8 +81,6 @@ SPEC.md is a short brief. These are the decisions that its owner should look at.
   disputes. So is any dispute of it, even one that's still open, or that the customer withdrew or lost.
   Being named by another duplicate isn't. Two orders that both have no shipping address raise no doubt
   about it.
-- A duplicate that has been won stays won, and its original can still be disputed afterward, with no
-  doubt in that case.
 - A card statement has to be as late as both orders, whichever side submits it.
 - A policy gives both sides a combination, or neither. Until a complaint has one, every contested
   case goes to an arbitrator. Two combinations may have the same name.
