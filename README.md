@@ -184,30 +184,34 @@ Two addresses match whatever their case, spacing, commas and periods, and also i
 Nothing else is guessed, and accents count.
 
 ## What's proved, and what's tested
-The proofs take the store and sign-in libraries on trust.
+The proofs take the store and sign-in libraries on trust. Wherever they speak of a case's evidence or
+doubts, the addresses are those that the case opened with, even if an order has since been corrected.
 
 **Proved of every route and job,** including any that's added later:
 - A dispute's conceded, won, lost and open parts always sum to the disputed amount.
-- Money that was refunded or already disputed can't be disputed again. An order's refunds and its
-  conceded, won and open money never come to more than its amount, counting once what's both refunded
-  and conceded.
-- A refund that names a dispute names one of its order's. If that hasn't closed, all of the refund
-  moves from its open part to `conceded` and `refunded`, and nothing else adds to `refunded`. If it
-  has, the refunds that name it come to no more than its refunded and lost money. A refund is never
-  changed or removed.
+- Money that was refunded or already disputed can't be disputed again.
+- An order's refunds and its conceded, won and open money never come to more than its amount. Money
+  that's both refunded and conceded counts once.
+- A refund can name only a dispute of its own order. If that dispute is still open, all of the refund
+  moves from its open part to `conceded` and `refunded`. Nothing else adds to `refunded`. If it has
+  closed, the refunds that name it come to no more than its `refunded` and `lost` together.
+- A refund is never changed or removed.
 - Only an administrator who isn't a party changes an order's addresses, and its other facts never change.
 - Each change of address adds the ones that it replaced, and its time, to the order's corrections.
   Nothing else adds one, and none is changed or removed.
 - A dispute starts all open, with its order's facts and the policy then in force for its complaint.
-  Its copies of those never change, even if the order is corrected. No order or dispute is removed, and
-  a closed dispute doesn't change at all.
-- A new dispute has an original just if it's `billed_twice`. That's another order with the same
-  customer, merchant and currency, and the dispute starts with its facts and just the doubts listed above.
-- No order is both an original and a duplicate, even if its `billed_twice` dispute is an older one.
-- A dispute keeps its original. Its doubts change only by gaining `original_refunded` or
-  `original_disputed`, in the order above. Every step after a refund or a dispute of the original saves that.
-- A duplicate is never won on the evidence if it has a doubt, or its original has a refund or has ever
-  had a dispute.
+  Its copies of those never change.
+- No order or dispute is removed, and a closed dispute doesn't change at all.
+- Every new `billed_twice` dispute has an original, and no other dispute has one. The original is
+  another order with the same customer, merchant and currency. The dispute starts with that order's
+  facts, and with exactly the doubts that apply.
+- No order is both an original and a duplicate, even one that was disputed before originals were named.
+- A dispute keeps its original, and never loses a doubt. If the original is refunded or disputed, the
+  case's next step saves `original_refunded` or `original_disputed`. No other doubt is added later.
+- A duplicate is never won on the evidence if it has a doubt, or if its original has been refunded or
+  disputed by then. **A customer can still get both charges back without an arbitrator:** by winning the
+  duplicate first and disputing the original afterward, if the merchant is silent, or in an older
+  dispute that named no original.
 - A filing, a submission and a ruling are each dated when they're saved. A turn's deadline is what
   the policy says, and nothing is submitted at or after it. The merchant's turn comes first, and
   nothing is referred or ruled on the evidence until the customer has answered or run out of time.
@@ -220,42 +224,45 @@ The proofs take the store and sign-in libraries on trust.
   text's case, spacing and punctuation is only tested.
 - The dates that are given for an order and its evidence are in the years 0 to 9999, in UTC.
 - Money moves only as it was conceded, refunded or ruled, and a concession is never taken back.
-- A ruling records just the kinds that each side's combinations lacked, or none if one was complete.
-  A side that loses money by an award gets such a list, or a note.
+- A ruling lists, for each side, exactly the kinds of evidence that its combinations lacked. The list
+  is empty if one was complete, or if the policy had none. A side that loses money by an award gets a
+  list that isn't empty, or a note.
 - Only the customer opens, rebuts or withdraws a dispute, only the merchant concedes or contests it,
   and only an arbitrator who isn't a party makes an award. Only an administrator sets a policy, and
   only one who isn't a party records an order or a refund.
 
-Those that are in `State.rules`, in src/state.stet, are also checked on every write. They judge each
-change, and don't reread the rows that were saved before a rule was added.
+These rules are about each change, so they don't vouch for what was saved before a rule was added.
+Those that are in `State.rules`, in src/state.stet, are also checked on every write.
 
 **Proved of the functions that the routes call.** That a route calls the right one, with the real
 caller and the values that were sent, is only tested.
 - Only its parties and administrators can fetch an order or a dispute, or find it in a list.
   Arbitrators can also fetch a dispute that was referred, and their docket has none that they can't
   fetch. Anyone else who fetches one gets the same answer as if it didn't exist.
-- Whoever may fetch an order or a dispute gets it. A customer can dispute all that's left of their
-  order, until it has 100 disputes. For `billed_twice`, that's just if the table above allows its
-  original. That it's never refused for an earlier dispute that didn't name or duplicate those orders
-  rests on two indexes, which are only tested.
+- Whoever may fetch an order or a dispute gets it.
+- A customer can dispute all that's left of their order, unless it has 100 disputes or the table under
+  "Billed twice" refuses the original. Finding the earlier disputes that count toward those refusals is
+  only tested.
 - A dispute that's fetched is the saved one, with `original_refunded` and `original_disputed` added if
   it's open and they apply. Its case file shows its original's id and facts, and its doubts.
-- A correction is accepted just if an impartial administrator sends it, and the order has fewer than 20 or
-  already has those addresses. They're saved as they were given, and the order's refunds and amounts, and
-  every other order, stay as they were. An order is shown with its addresses and all of its corrections.
+- A correction is accepted just if an administrator who isn't a party sends it, and the order has fewer
+  than 20 corrections or already has those addresses. They're saved as they were given. No money moves,
+  and no other order changes.
+- An order is shown with its addresses and all of its corrections.
 - An order's originals are listed just for those who may fetch it, and each is one that it could name
   and that they may fetch. The check of a named original gives the same answer whether or not a
   stranger's order exists.
-- A refund is accepted just if an impartial administrator sends it, it fits the table above, and it
-  has a new reference, up to 100. One that names a dispute doesn't lower `disputable`, and leaves the
-  stage and the deadline as they were, unless it closes the dispute with the basis `refunded`.
-- Once the caller is let through, a submission in its turn is accepted. So is a concession or a
-  withdrawal of open money, and an award in arbitration that divides the open part and has a note for
-  each side.
+- A refund is accepted just if an administrator who isn't a party sends it, it fits the table under
+  "Refunds", its reference is new, and the order has fewer than 100. One that names a dispute doesn't
+  lower `disputable`. It leaves the stage and the deadline as they were, unless it closes the dispute
+  with the basis `refunded`.
+- A dispute accepts a submission in its turn, a concession or a withdrawal of open money, and, in
+  arbitration, an award that divides the open part and has a note for each side. That the right party
+  or arbitrator is never turned away from those steps is only tested.
 - An order, a refund or an award that's accepted is saved as it was given. After any other step in a
   dispute, the case that's returned is the one that was saved.
-- A turn that has run out is ended against a silent merchant, or on the evidence if the customer was
-  silent.
+- When a turn runs out, a silent merchant loses the open part. If the customer was silent, the case is
+  ruled on the evidence or referred, as it would be after a rebuttal.
 - A case file has a ruling just when no money is open. That gives each side its own amount, its
   own list and its own notes. Every piece of evidence is shown, and has no flaws just if it's sound.
 - A summary shows each of the four parts, and `refunded`, under its own name.
