@@ -48,3 +48,56 @@ is for 100.
 7. **A delivery to "1 East St" counts for "1 E St",** as the owner has already accepted.
 
 A stranger's 404 for a long case took 0.18 ms, and for an unknown id 0.17 ms. That's unlikely to hurt.
+
+## 2027-01-07, second review, of commit b8ad7f5
+**No bug found.** This looked where the review above didn't, and adds seven gaps to its list.
+
+### What was tried
+Against the built server, unless it says otherwise:
+- Data from the builds at 992121c and 871abf0, each killed with 20 duplicates at every stage, whose
+  originals were refunded, disputed, both or neither. Each open case was then corrected and carried on,
+  with the right doubts. Both older builds refuse the data after that, and say why.
+- The data folder through a link, opened twice, and replaced while in use. A journal with a flipped bit,
+  removed, replaced while in use, and unable to grow. It refused to start or to write where it had to,
+  and lost no write that it had accepted.
+- 300 races among two awards, a concession, a withdrawal and a refund of one case. Logins that race a
+  password change, and an administrator who's lowered while their request's body is still arriving.
+- Repeats under one key of a join, a login, a password change and a role change, and of a concession
+  after an upgrade or a lowered role. Logging in while someone guesses at that name, which took 3 s.
+- Some 4,900 letters against their other cases and their decomposed forms, which all matched. Misspelled
+  and repeated fields, other content types, and odd policies, roles and dates.
+- Pages of 200 of the largest orders and cases, each under 0.1 s. A docket of 6,257 with tied times, and
+  one that was ruled on while it was paged. Both came whole, with nothing twice.
+- In scenes, a full disk, a clock that jumps a year and comes back, and steps that arrive after a
+  deadline but before the job that ends the turn.
+
+### Gaps for the owner to decide
+Each was seen, and none goes against README.md or NOTES.md. The worst are first, and an order is for
+100 unless it says otherwise.
+
+8. **A merchant can put off a ruling for a cent at a time.** With 500,000 in arbitration, the merchant
+   conceded 1 each second. An arbitrator who took two seconds between fetching the case and sending the
+   award got 409 `wrong_total` ten times out of ten. That cost the merchant 20. Concessions have no
+   limit, and arbitration has no deadline, so only a faster arbitrator ends it.
+9. **A stolen or forgotten password can't be recovered.** A thief logged in as a merchant, changed the
+   password, and conceded all of a case. The merchant's token and password then got 401. No route lets
+   even a chief reset or disable a member, move their orders or answer for them. README.md gives such a
+   limit only for a chief's account.
+10. **A refund that's recorded after the ruling is paid twice.** The merchant refunds 30, and the
+    customer wins 100 before an administrator records it. The refund then gets 409 `not_refundable`,
+    whether or not it names the dispute, and the case still shows `won` 100 and `refunded` 0.
+11. **The service's own faults decide cases for good.** In a scene, the disk filled with a day of the
+    merchant's turn left. Their sound contest got 507, while `/healthz` gave 200. Once there was room,
+    they lost 100 as `unanswered`. In another, the clock was a year fast for five seconds, and a new case
+    closed the same way, with a ruling dated 2028.
+12. **An arbitrator's finding doesn't reach the rest of the order.** The customer disputes 1, and an
+    arbitrator rules that their carrier statement is forged. They dispute the other 99 with the same
+    statement. The merchant, who had already sent a sound delivery in the first case, contests without
+    sending it again, and the customer wins 99 on the `evidence`.
+13. **With no shipping address, a customer may have no way to answer.** The customer's one combination
+    for `not_received` is `carrier_statement`, which is then flawed with an address or without one. A
+    merchant's `usage_log` won 100 automatically, and the customer was told that they lacked a piece
+    that could never have been sound. Nothing warns the administrator who sets such a policy.
+14. **A write ignores its query string.** `POST /disputes/:id/withdrawal?amount=5` gets 200 and gives up
+    all 100, though the same amount in a body gets 400. A refund sent with `?dispute=` names none, which
+    leads to gap 4.
