@@ -140,6 +140,7 @@ fn parcel(kind: Kind, street: Str) -> Evidence {
 }
 
 fn delivery(street: Str) -> Evidence { parcel(:delivery_confirmation, street) }
+fn carriers_word(street: Str) -> Evidence { parcel(:carrier_statement, street) }
 
 test "evidence is checked against the corrected address" with scenarios {
   with_server(() => {
@@ -172,6 +173,34 @@ test "a case is judged by the addresses that it was opened with" with scenarios 
     expect parts(cast.rebut(contested, [parcel(:carrier_statement, "1 Elk St")])) == [0, 10, 0, 0]
     late = cast.contest(untouched, [delivery("1 Elm St")])
     expect late.json_at("contest.evidence.0.flaws") == `["wrong_address"]`
+  })
+}
+
+test "neither side wins by an address that has been corrected" with scenarios {
+  (delivered_to, lost_at) = each(("1 Elk St", "1 Elm St"), ("1 Elm St", "1 Elk St"))
+  with_server(() => {
+    cast = order_to("1 Elk St")
+    case = cast.dispute(100)
+    expect cast.ship_to("1 Elm St").status() == 200
+    expect cast.contest(case, [delivery(delivered_to)]).status() == 200
+    file = cast.rebut(case, [carriers_word(lost_at)])
+    expect parts(file) == [0, 0, 0, 100] and file.text_at("stage") == "in_arbitration"
+  })
+}
+
+test "after a correction, a silent customer's case is referred, and a silent merchant loses"
+    with scenarios {
+  with_server(() => {
+    cast = order_to("1 Elk St")
+    (contested, ignored) = (cast.dispute(60), cast.dispute(40))
+    expect cast.contest(contested, [delivery("1 Elk St")]).status() == 200
+    expect cast.ship_to("1 Elm St").status() == 200
+
+    wait(721h)
+    customer = log_in("ann").client
+    expect customer.get(contested).text_at("stage") == "in_arbitration"
+    file = customer.get(ignored)
+    expect parts(file) == [0, 40, 0, 0] and file.text_at("ruling.basis") == "unanswered"
   })
 }
 
