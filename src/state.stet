@@ -306,6 +306,15 @@ pub State is saved_state.Stored {
       tx.keeps_rule("doubts change just by a refund or a dispute of the original", doubts_keep_up)
     proved require kept_doubts_keep_up
 
+    addresses_are_current = disputes.all_changes(before.disputes, (_, _, new_dispute) => {
+      dispute = new_dispute else return true
+      dispute.ruling()?.basis != :evidence or has_current_addresses(after, dispute)
+    })
+
+    kept_addresses_are_current =
+      tx.keeps_rule("an outdated address never decides a case", addresses_are_current)
+    proved require kept_addresses_are_current
+
     rulings_are_final = disputes.all_old_rows(before.disputes, was => was.stage is not :closed(_))
     kept_rulings_are_final = tx.keeps_rule("a ruling is final", rulings_are_final)
     proved require kept_rulings_are_final
@@ -472,6 +481,22 @@ fn has_refund(state: State, order_id: Str) -> Bool {
 
 fn has_dispute(state: State, order_id: Str) -> Bool {
   state.orders.get(order_id) is some(order) and order.disputed > 0
+}
+
+// Whether a case's order, and its original, have the addresses that it was opened with.
+fn has_current_addresses(state: State, dispute: Dispute) -> Bool {
+  if addresses_now(state, dispute.order_id) != addresses_in(dispute.purchase) { return false }
+  original = dispute.original else return true
+  addresses_now(state, original.id) == addresses_in(original.purchase)
+}
+
+fn addresses_now(state: State, order_id: Str) -> Addresses? {
+  state.orders.get(order_id).map(order => addresses_in(order.purchase))
+}
+
+fn addresses_in(purchase: Purchase) -> Addresses {
+  Purchase { billing_address, shipping_address, .. } = purchase
+  Addresses { billing_address, shipping_address }
 }
 
 // The doubts that a case's next step has to save.

@@ -668,6 +668,34 @@ test "a duplicate isn't won on the evidence by overlooking its original's refund
     == if is_refunded or is_disputed { "a doubted duplicate isn't won on the evidence" } else { "" }
 }
 
+// Each of these differs from the sample order's addresses, even if only by a letter's case.
+fn other_addresses() -> List<Addresses> {
+  (home, office) = (samples.home(), samples.office())
+  [
+    Addresses {
+      billing_address: Address { ..home, city: "SPRINGFIELD" },
+      shipping_address: office,
+    },
+    Addresses {
+      billing_address: home,
+      shipping_address: Address { ..office, street: "9 Oak Ave" },
+    },
+    Addresses { billing_address: home },
+  ]
+}
+
+test "an outdated address never decides a case" {
+  (merchants, customers) = each((Offer.sound, Offer.absent), (Offer.absent, Offer.sound))
+  (id, addresses) = (each("order", "original"), each(other_addresses()))
+  var state = with_duplicate()
+  force(edit state, case => case.add_contest(merchants.submission(:signed_receipt)))
+  expect state.orders.update(id, order => order.correct(addresses, opened_at()))
+
+  expect broken_rule(state, "ann", :member, draft => {
+    force(edit draft, case => case.add_rebuttal(customers.submission(:carrier_statement)))
+  }) == "an outdated address never decides a case"
+}
+
 test "a ruling lists what each side lacked" {
   side = each(Side.all)
   rule = broken_rule(with_dispute(), "ann", :member, state => {
