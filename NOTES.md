@@ -3,13 +3,6 @@
 ## Open questions
 SPEC.md is a short brief. These are the decisions that its owner should look at.
 
-- **Should a correction reach a case that's already open?** It doesn't, since rule 4 judges a case by
-  the order as it stood when it was opened. So a slip that's found during a case isn't mended for that
-  case. A true delivery stays `wrong_address`, a delivery to the mistaken address still counts, and
-  `different_address` is neither added nor dropped. Either side can then win automatically on the
-  mistake, and an arbitrator, who can't fetch the order, sees the correction only if a party tells them.
-- **May an administrator correct a purchase of their own?** They get 403, by rule 6, since they could
-  make any evidence fit. Another administrator has to do it.
 - **Should it be a doubt, in a dispute of the original, that a duplicate was already won?** It isn't one,
   and a ruling is final. So a customer who wins the duplicate first, and only then disputes the original
   under another complaint, can still get both charges back without an arbitrator.
@@ -21,8 +14,8 @@ SPEC.md is a short brief. These are the decisions that its owner should look at.
 3. Evidence that contradicts the order never counts toward an automatic ruling. Nor, then, does a
    delivery to another house number, street or five-digit ZIP code. The order is as in rule 4.
 4. My case is judged by the order and the combinations as they stood when it was opened, and a
-   ruling is final. The one exception is that a refund or a dispute of its original adds a doubt, until
-   it closes.
+   ruling is final. Until it closes, a new doubt or a corrected address can send it to an arbitrator.
+   Nothing else that happens later bears on it.
 5. When my case ends, I'm told the ruling and what my case lacked.
 6. Only I can act for my side, nobody referees their own purchase, and strangers can't see my case.
    This rests on the administrators' honesty.
@@ -36,6 +29,8 @@ SPEC.md is a short brief. These are the decisions that its owner should look at.
 11. Only an administrator changes an order's addresses, and nothing changes its other facts.
 12. I can read every address that my order has had.
 13. Once an original has been disputed, no duplicate of it is won on the evidence without an arbitrator.
+14. My case is never won or lost on the evidence while its order, or its original, has other addresses
+    than the case opened with.
 
 ## Other rules
 - Any member can be named as an order's customer or merchant, but not as both. Accounts can't be
@@ -53,12 +48,15 @@ SPEC.md is a short brief. These are the decisions that its owner should look at.
   evidence fit the order, or block a dispute with a refund that was never paid.
 - An order can be corrected whatever disputes it has had, and even if it's an original. A case keeps
   the addresses that it opened with, and its original's, so two cases of one order may show different ones.
+  An administrator who's a party gets 403 for a correction, so another has to make it.
+- A case that has been referred stays in arbitration, even if its order is then corrected back. A ruling's
+  lists, and `different_address`, go by the addresses that the case opened with.
 - Any change of spelling is a correction, even if the two addresses match, and so is going back to an
   earlier address. Sending the current ones isn't, but whoever may not correct the order still gets 403.
-- In a correction, a null `shipping_address` is the same as none. An entry in `corrections` leaves it
-  out if there was none, as a `purchase` does.
+- In a correction, a null `shipping_address` is the same as none. An entry in `corrections`, and a case's
+  corrected addresses, leave it out if there's none, as a `purchase` does.
 - A ruling is automatic when exactly one side has a whole combination of sound evidence, unless that's
-  the customer and there's a doubt. Otherwise an arbitrator rules.
+  the customer and there's a doubt, or the case has corrected addresses. Otherwise an arbitrator rules.
 - Evidence is checked only against the order, and a card statement against the original's date too. So
   a party can make up a piece that fits, and win automatically if the other side can't answer.
 - Each turn has a deadline. A silent merchant loses, and a silent customer is judged as if their

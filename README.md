@@ -8,8 +8,8 @@ of each dispute, and moves no money itself.
 2. The customer disputes some or all of what's left of the order.
 3. The merchant concedes any part, and contests the rest with evidence. Then the customer rebuts.
 4. The service checks each piece's date and address against the order. If only one side has a whole
-   combination of sound evidence, it wins the open part, unless it's the customer of a duplicate
-   charge that's in doubt. Otherwise an arbitrator divides it.
+   combination of sound evidence, it wins the open part, unless it's the customer and there's a
+   doubt, or an address has since been corrected. Otherwise an arbitrator divides it.
 5. Each side gets the ruling, and a list of what its case lacked.
 
 Each turn has a deadline. A silent merchant loses, and a silent customer is judged as if their
@@ -33,8 +33,7 @@ use is never promoted, so check that the new one can log in.
 rule on a purchase of their own, but nothing stops one from winning their own case by changing the
 policy as they file, or by making a second account an arbitrator.
 
-**It has four known limits:**
-- Correcting an order's addresses doesn't mend a case that's already open.
+**It has three known limits:**
 - "E St" is taken to be "East St". In a town that has both, a delivery to one counts for the other if
   the number and the postal code agree too.
 - Nobody lowers a chief, even one whose account was stolen.
@@ -112,9 +111,14 @@ means that there's none. The order's `corrections` lists, oldest first, the time
 `billing_address` and `shipping_address`? that it replaced. Sending the addresses that the order has,
 letter for letter, gets 200 and adds none. Any other gets 409 `too_many` once there are 20.
 
-Later disputes, and the list of originals, use the corrected addresses. **A case that has already been
-opened keeps the old ones,** for its evidence and for `different_address`, so correct a slip before the
-order is disputed.
+Later disputes, and the list of originals, use the corrected addresses. A case that's already open keeps
+its `purchase`, its evidence's flaws and its doubts. But **while its order's addresses, or its original's,
+differ letter for letter from those that it opened with, neither side wins on the evidence.** It goes to
+arbitration instead, after a rebuttal or when the customer's turn runs out. A silent merchant still loses.
+
+The case file shows the present `billing_address` and `shipping_address`? as `corrected_addresses`, and the
+original's as `original_corrected_addresses`. Each is null if there's no difference, and both are fixed
+once the case closes. They're null in a case that closed before they were kept.
 
 ## Refunds
 A refund may name one of its order's disputes. Any other id gets 400.
@@ -212,12 +216,14 @@ doubts, the addresses are those that the case opened with, even if an order has 
   disputed by then. **A customer can still get both charges back without an arbitrator:** by winning the
   duplicate first and disputing the original afterward, if the merchant is silent, or in an older
   dispute that named no original.
+- No case is won or lost on the evidence while its order, or its original, has other addresses than it
+  opened with. Each step in a case saves just the addresses that differ then.
 - A filing, a submission and a ruling are each dated when they're saved. A turn's deadline is what
   the policy says, and nothing is submitted at or after it. The merchant's turn comes first, and
   nothing is referred or ruled on the evidence until the customer has answered or run out of time.
 - A ruling on the evidence gives the open part to the one side whose saved, sound evidence completes
   a combination. A case is referred only if both sides' evidence does, or neither's, or only the
-  customer's and there's a doubt.
+  customer's and there's a doubt, or if it has corrected addresses.
 - Evidence is sound just when it fits its row of the table above, and isn't dated after it was
   submitted. Two addresses match just when they have the same country, and the same street, city and
   postal code once those are normalized, and shortened as listed above. What normalizing does to a
@@ -243,8 +249,9 @@ caller and the values that were sent, is only tested.
 - A customer can dispute all that's left of their order, unless it has 100 disputes or the table under
   "Billed twice" refuses the original. Finding the earlier disputes that count toward those refusals is
   only tested.
-- A dispute that's fetched is the saved one, with `original_refunded` and `original_disputed` added if
-  it's open and they apply. Its case file shows its original's id and facts, and its doubts.
+- A dispute that's fetched is the saved one. If it's open, it also has the later doubts that apply, and
+  the present addresses of its order and its original, just if they differ. Its case file shows those,
+  its original's id and facts, and its doubts.
 - A correction is accepted just if an administrator who isn't a party sends it, and the order has fewer
   than 20 corrections or already has those addresses. They're saved as they were given. No money moves,
   and no other order changes.

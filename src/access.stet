@@ -150,7 +150,7 @@ pub fn State.dispute(self, viewer: Viewer, id: Str) -> Dispute {
 }
 
 // The viewer's disputes, or everyone's for an administrator, newest first. These rows and the
-// docket's are as they were saved, so a list that showed doubts would need `up_to_date`.
+// docket's are as they were saved, so showing doubts or corrections would need `up_to_date`.
 pub fn State.list_disputes<T: Owned>(
   self,
   viewer: Viewer,

@@ -5,7 +5,7 @@ import time
 import server/scenarios { Reply, kill, start, wait }
 import ./address { Address }
 import ./evidence { Evidence }
-import ./order { Purchase }
+import ./order { Addresses, Purchase }
 import ./policy { Combination, Policy }
 import ./samples { home, office }
 import ./scenes { Cast, filing, new_cast, parts, refusal, send_ruling, with_server }
@@ -181,9 +181,38 @@ test "correcting either order neither adds nor drops a doubt in a case that's op
     corrected = if corrects_original { a } else { b }
     address = if was_doubted and corrects_original { home() } else { office() }
     expect corrected.correct(office(), address).status() == 200
-    expect b.customer.get(case).body == before.body
-    expect parts(b.rebut(case, [card_statement()]))
-      == if was_doubted { [0, 0, 0, 100] } else { [0, 100, 0, 0] }
+    field = if corrects_original {
+      `"original_corrected_addresses":`
+    } else {
+      `"corrected_addresses":`
+    }
+
+    addresses = json.encode(Addresses { billing_address: office(), shipping_address: address })
+    expect b.customer.get(case).body == before.body.replace("{field}null", field + addresses)
+    expect parts(b.rebut(case, [card_statement()])) == [0, 0, 0, 100]
+  })
+}
+
+test "neither side wins on the evidence while the original has other addresses" with scenarios {
+  is_defended = each(false, true)
+  with_server(() => {
+    a = first_order()
+    b = a.again("b")
+    case = b.name(a)
+    elk = Address { ..home(), street: "1 Elk St" }
+    expect a.correct(home(), elk).status() == 200
+    file = b.customer.get(case)
+    expect file.text_at("original_corrected_addresses.shipping_address.street") == "1 Elk St"
+    expect file.text_at("original_purchase.shipping_address.street") == "1 Elm St"
+    expect file.json_at("corrected_addresses") == "null" and doubts(file) == []
+
+    expect b.contest(case, if is_defended { two_sales() } else { [] }).status() == 200
+    referred = b.rebut(case, if is_defended { [] } else { [card_statement()] })
+    expect referred.text_at("stage") == "in_arbitration"
+
+    withdrawn = b.withdraw(case)
+    expect withdrawn.contains("1 Elk St") and a.correct(home(), home()).status() == 200
+    expect b.customer.get(case).body == withdrawn.body
   })
 }
 

@@ -5,7 +5,7 @@ import ./dispute { Award, Dispute }
 import ./duplicate { Original }
 import ./evidence { Evidence }
 import ./money { Amount }
-import ./order { Order, Refund }
+import ./order { Order, Purchase, Refund }
 import ./samples { misaddressed, sound, submission }
 
 // The sample policy asks a merchant for a shipment and a delivery, or else a signature. It asks a
@@ -23,6 +23,8 @@ type Action =
   | rebut(List<Piece>)
   | refund_original
   | dispute_original
+  | ship_to(is_elsewhere: Bool)
+  | ship_original_to(is_elsewhere: Bool)
   | withdraw
   | award(Share)
   | wait_two_weeks
@@ -43,6 +45,8 @@ data ModelCase {
   is_defended: Bool = false,
   has_original: Bool,
   doubts: List<Text>,
+  has_moved: Bool = false,  // whether its order now has other addresses
+  has_original_moved: Bool = false,
 }
 
 fn has_sound(pieces: [Piece], paper: Paper) -> Bool { pieces.has(Piece { paper, defect: none }) }
@@ -53,7 +57,10 @@ fn ModelCase.end(edit self, won: Int) {
 }
 
 fn ModelCase.judge(edit self, is_rebutted: Bool) {
-  if is_rebutted == @is_defended or (is_rebutted and @doubts.size > 0) {
+  if @has_moved
+      or @has_original_moved
+      or is_rebutted == @is_defended
+      or (is_rebutted and @doubts.size > 0) {
     @turn = :arbitrators
   } else {
     @end(if is_rebutted { @parts[3] } else { 0 })
@@ -87,6 +94,8 @@ fn ModelCase.apply(edit self, action: Action, refundable: Int) -> Bool {
       )
       @doubts.sort_by(doubt => doubt == "original_disputed")  // That one is always last.
     }
+    :ship_to(is_elsewhere) => @has_moved = is_elsewhere
+    :ship_original_to(is_elsewhere) => @has_original_moved = @has_original and is_elsewhere
     :wait_two_weeks => {
       @days_waited += 14
       if @days_waited >= 30 and @turn == :merchants { @end(@parts[3]) }
@@ -147,6 +156,11 @@ fn RealCase.apply(edit self, action: Action, edit order: Order) {
       @original.add_disputed(1)
       @dispute.follow_original(@original)
     }
+    :ship_to(is_elsewhere) => @dispute.follow_order(Order(shipped(is_elsewhere)))
+    :ship_original_to(is_elsewhere) => {
+      @original = Order(shipped(is_elsewhere))
+      @dispute.follow_original(@original)
+    }
     :withdraw => @dispute.withdraw(@now)
     :award(share) => {
       award = Award {
@@ -165,6 +179,11 @@ fn RealCase.apply(edit self, action: Action, edit order: Order) {
       @dispute.expire(@now)
     }
   }
+}
+
+fn shipped(is_elsewhere: Bool) -> Purchase {
+  shipping_address = if is_elsewhere { samples.home() } else { samples.office() }
+  Purchase { ..samples.purchase(), shipping_address }
 }
 
 fn exhibits(pieces: [Piece]) -> List<Evidence> {

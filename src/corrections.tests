@@ -5,10 +5,12 @@ import time
 import server/scenarios { Reply, kill, start, wait }
 import ./address { Address }
 import ./evidence { Evidence, Kind }
-import ./order { Correction, Purchase }
+import ./order { Addresses, Correction, Purchase }
 import ./policy { Combination, Policy }
 import ./samples { home }
-import ./scenes { Cast, log_in, new_cast, parts, refusal, set_role, sign_up, with_server }
+import ./scenes {
+  Cast, log_in, new_cast, parts, refusal, send_ruling, set_role, sign_up, with_server,
+}
 
 fn nine_o_clock() -> Moment {
   time.parse("2026-11-01T09:00:00Z") else panic("that's a time")
@@ -156,7 +158,17 @@ test "evidence is checked against the corrected address" with scenarios {
   })
 }
 
-test "a case is judged by the addresses that it was opened with" with scenarios {
+// What a case file says that its order's addresses have become.
+fn corrected(file: Reply) -> Addresses? {
+  json.decode_strict<Addresses?>(file.json_at("corrected_addresses"))
+}
+
+fn shipping_to(street: Str) -> Addresses {
+  Addresses { billing_address: home(), shipping_address: on(street) }
+}
+
+test "a correction changes nothing in a case but its corrected addresses, and only while it's open"
+    with scenarios {
   with_server(() => {
     cast = order_to("1 Elk St")
     (closed, contested, untouched) = (cast.dispute(10), cast.dispute(10), cast.dispute(10))
@@ -167,12 +179,94 @@ test "a case is judged by the addresses that it was opened with" with scenarios 
     expect cast.withdraw(closed).status() == 200
     cases = [copy closed, copy contested, copy untouched]
     before = cases.map(case => cast.customer.get(case).body)
-    expect cast.ship_to("1 Elm St").status() == 200
-    expect cases.map(case => cast.customer.get(case).body) == before
+    addresses = each(
+      shipping_to("1 Elm St"),
+      shipping_to("1 ELK ST"),
+      Addresses { billing_address: on("2 Elm St"), shipping_address: on("1 Elk St") },
+      Addresses { billing_address: home() },
+    )
 
-    expect parts(cast.rebut(contested, [parcel(:carrier_statement, "1 Elk St")])) == [0, 10, 0, 0]
+    expect cast.correct(addresses.billing_address, addresses.shipping_address).status() == 200
+    field = `"corrected_addresses":`
+    noted = before.map(body => body.replace("{field}null", field + json.encode(addresses)))
+    expect cases.map(case => cast.customer.get(case).body) == [before[0], noted[1], noted[2]]
+
+    expect parts(cast.rebut(contested, [carriers_word("1 Elk St")])) == [0, 0, 0, 10]
     late = cast.contest(untouched, [delivery("1 Elm St")])
     expect late.json_at("contest.evidence.0.flaws") == `["wrong_address"]`
+  })
+}
+
+test "an arbitrator reads the corrected addresses, which are fixed once the case closes"
+    with scenarios {
+  with_server(() => {
+    cast = order_to("1 Elk St")
+    (cy, case) = (cast.appoint_arbitrator("cy").client, cast.dispute(100))
+    expect corrected(cast.customer.get(case)) is none
+    expect cast.ship_to("1 Elm St").status() == 200
+    file = cast.customer.get(case)
+    expect file.text_at("purchase.shipping_address.street") == "1 Elk St"
+    expect corrected(file) == shipping_to("1 Elm St")
+    expect file.json_at("original_corrected_addresses") == "null"
+
+    expect cast.contest(case, [delivery("1 Elk St")]).json_at("contest.evidence.0.flaws") == "[]"
+    referred = cast.rebut(case, [carriers_word("1 Elm St")])
+    expect referred.json_at("rebuttal.evidence.0.flaws") == `["wrong_address"]`
+    expect referred.text_at("stage") == "in_arbitration" and referred.int_at("open") == 100
+    expect corrected(cy.get(case)) == shipping_to("1 Elm St")
+
+    ruled = send_ruling(cy, case, 100, 0)
+    expect parts(ruled) == [0, 100, 0, 0] and corrected(ruled) == shipping_to("1 Elm St")
+    expect cast.ship_to("1 Oak St").status() == 200
+    expect cast.customer.get(case).body == ruled.body
+    kill()
+    start([])
+    expect cast.customer.get(case).body == ruled.body
+  })
+}
+
+test "a case is decided on the evidence again once its order is corrected back" with scenarios {
+  with_server(() => {
+    cast = order_to("1 Elk St")
+    (case, referred) = (cast.dispute(60), cast.dispute(40))
+    expect cast.ship_to("1 Elm St").status() == 200
+    expect cast.contest(referred, [delivery("1 Elk St")]).status() == 200
+    expect cast.rebut(referred, []).text_at("stage") == "in_arbitration"
+
+    // A step that's taken meanwhile saves the correction.
+    is_contested_first = each(false, true)
+    if is_contested_first {
+      expect cast.contest(case, [delivery("1 Elk St")]).status() == 200
+    }
+
+    expect cast.ship_to("1 Elk St").status() == 200
+    expect corrected(cast.customer.get(case)) is none
+    if not is_contested_first {
+      expect cast.contest(case, [delivery("1 Elk St")]).status() == 200
+    }
+
+    file = cast.rebut(case, [])
+    expect parts(file) == [0, 0, 60, 0] and file.text_at("ruling.basis") == "evidence"
+
+    waiting = cast.customer.get(referred)
+    expect waiting.text_at("stage") == "in_arbitration" and corrected(waiting) is none
+  })
+}
+
+test "when a correction races a rebuttal, only an uncorrected case is decided" with scenarios {
+  with_server(() => {
+    cast = order_to("1 Elk St")
+    case = cast.dispute(100)
+    expect cast.contest(case, [delivery("1 Elk St")]).status() == 200
+    replies = simulate(only: [], () => tasks.map_index(2, i => {
+      if i == 0 { cast.rebut(case, []) } else { cast.ship_to("1 Elm St") }
+    }))
+
+    expect replies.map(reply => reply.status()) == [200, 200]
+    file = cast.customer.get(case)
+    expect file.body == replies[0].body
+    expect (file.text_at("stage"), corrected(file)) is ("closed", none)
+      | ("in_arbitration", some(_))
   })
 }
 
@@ -201,6 +295,7 @@ test "after a correction, a silent customer's case is referred, and a silent mer
     expect customer.get(contested).text_at("stage") == "in_arbitration"
     file = customer.get(ignored)
     expect parts(file) == [0, 40, 0, 0] and file.text_at("ruling.basis") == "unanswered"
+    expect corrected(file) == shipping_to("1 Elm St")
   })
 }
 

@@ -1,11 +1,11 @@
 // One dispute, from the customer's complaint to the ruling.
 import error
 import server/store
-import ./duplicate { Original, gains_later_doubts }
+import ./duplicate { Original, follows_original }
 import ./evidence { Charges }
 import ./judging { Shortfall, Statement, Submission, is_complete, lists_what_lacked }
 import ./money { Amount, AmountOrZero, Parts }
-import ./order { Order, Purchase, Side }
+import ./order { Addresses, Order, Purchase, Side, is_correction_of }
 import ./policy { Complaint, Policy }
 
 // What the customer says is wrong.
@@ -49,6 +49,8 @@ pub type Dispute {
   pub readonly was_referred: Bool = false,  // whether it has ever been in arbitration
   // Only a `billed_twice` dispute has one, and not if it was filed before they had to be named.
   pub readonly original: Original? = none,
+  // What the order has now, or had when the case closed, if that isn't in `purchase`.
+  pub readonly corrected_addresses: Addresses? = none,
 }
   // A dispute has a ruling exactly when none of its money is open.
   claim (@stage is :closed(_)) == (@parts.open == 0)
@@ -85,14 +87,14 @@ pub fn Dispute.deadline(self) -> Moment? {
   if @stage is :awaiting(_, deadline) { deadline } else { none }
 }
 
-// The original's refunds and disputes are the only things after a case opens that bear on how it's
-// judged. `order` is the original as it is now.
-pub fn Dispute.follow_original(edit self, order: Order) {
-  claim follows_original(old self, self, order)
+// These two take in all that can happen after a case opens and bear on how it's judged. Each is
+// given its order as it is now.
+pub fn Dispute.follow_order(edit self, order: Order) {
+  if @stage is not :closed(_) { @corrected_addresses = order.corrected_since(@purchase) }
+}
 
-  if @stage is not :closed(_) and edit @original is some(original) {
-    original.add_later_doubts(order)
-  }
+pub fn Dispute.follow_original(edit self, order: Order) {
+  if @stage is not :closed(_) and edit @original is some(original) { original.follow(order) }
 }
 
 // The merchant contests whatever is still open.
@@ -138,8 +140,8 @@ pub fn Dispute.expire(edit self, now: Moment) {
   }
 }
 
-// Rules for a side if only it has made its case, and for the customer only if there's no doubt.
-// Anything less clear is for an arbitrator.
+// Rules for a side if only it has made its case and no address has been corrected, and for the
+// customer only if there's no doubt. Anything less clear is for an arbitrator.
 fn Dispute.weigh_evidence(edit self, now: Moment) {
   require @stage is not :closed(_)
   claim follows_sound_evidence(old @parts, self)
@@ -147,10 +149,12 @@ fn Dispute.weigh_evidence(edit self, now: Moment) {
   for_customer = judging.makes_case(@rebuttal, @policy.customer, @charges())
   for_merchant = judging.makes_case(@contest, @policy.merchant, @charges())
   is_doubted = @original is some(original) and not original.doubts.is_empty()
+  is_corrected = @corrected_addresses is not none or @original?.corrected_addresses is not none
   match (for_customer, for_merchant) {
-    (true, false) if not is_doubted => @close(:evidence, to_customer: @parts.open, now)
-    (false, true) => @close(:evidence, to_customer: 0, now)
-    (true, _) | (false, false) => {
+    (true, false) if not is_corrected and not is_doubted =>
+      @close(:evidence, to_customer: @parts.open, now)
+    (false, true) if not is_corrected => @close(:evidence, to_customer: 0, now)
+    else => {
       @stage = :in_arbitration
       @was_referred = true
     }
@@ -285,13 +289,17 @@ spec fn is_settled(was: Parts, parts: Parts, to_customer: Int) -> Bool {
     and parts.lost == was.lost + was.open - to_customer
 }
 
-// An open dispute gains the doubts that its original has raised since, and nothing else changes.
-pub spec fn follows_original(was: Dispute, dispute: Dispute, order: Order) -> Bool {
-  earlier = was.original else return dispute == was
+// An open dispute takes in what has happened to its order and its original. Nothing else changes.
+pub spec fn follows_orders(was: Dispute, dispute: Dispute, order: Order, named: Order?) -> Bool {
   if was.stage is :closed(_) { return dispute == was }
-  dispute.original is some(original)
-    and gains_later_doubts(earlier, original, order)
-    and Dispute { ..dispute, original: was.original } == was
+  Dispute { original, corrected_addresses, .. } = was
+  Dispute { ..dispute, original, corrected_addresses } == was
+    and is_correction_of(was.purchase, dispute.corrected_addresses, order)
+    and match (original, dispute.original, named) {
+      (some(earlier), some(later), some(saved)) => follows_original(earlier, later, saved)
+      (none, none, _) => true
+      else => false
+    }
 }
 
 spec fn is_turn_of(stage: Stage, side: Side, now: Moment) -> Bool {
@@ -303,7 +311,8 @@ spec fn follows_sound_evidence(was: Parts, dispute: Dispute) -> Bool {
   for_customer = is_complete(dispute.rebuttal, dispute.policy.customer, dispute.charges())
   for_merchant = is_complete(dispute.contest, dispute.policy.merchant, dispute.charges())
   has_doubt = dispute.original is some(original) and original.doubts.size > 0
-  if for_customer == for_merchant or (for_customer and has_doubt) {
+  is_current = dispute.corrected_addresses is none and dispute.original?.corrected_addresses is none
+  if for_customer == for_merchant or not is_current or (for_customer and has_doubt) {
     dispute.stage is :in_arbitration and dispute.parts == was
   } else {
     is_settled(was, dispute.parts, to_customer: if for_customer { was.open } else { 0 })

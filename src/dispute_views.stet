@@ -6,7 +6,7 @@ import ./dispute { Award, Dispute, Ruling }
 import ./duplicate { Doubt }
 import ./evidence { Charges, Evidence, Flaw, is_sound }
 import ./judging { Shortfall, Submission }
-import ./order { Purchase }
+import ./order { Addresses, Purchase }
 import ./policy { Complaint, Policy }
 
 // A list shows this much of each dispute.
@@ -119,7 +119,9 @@ pub data CaseFile {
   summary: format.Flat<Summary>,
   statement: Text,
   purchase: Purchase,
+  corrected_addresses: Addresses?,
   original_purchase: Purchase?,
+  original_corrected_addresses: Addresses?,
   doubts: List<Doubt>,
   policy: Policy,
   contest: SubmissionView?,
@@ -150,7 +152,10 @@ pub fn case_file_of(id: Str, dispute: Dispute) -> CaseFile {
     told.customer.notes == award.customer_notes and told.merchant.notes == award.merchant_notes
   }
 
-  // An arbitrator can't fetch the original, and has only this to go by.
+  // An arbitrator can't fetch the order or the original, and has only this to go by.
+  claim result.purchase == dispute.purchase
+    and result.corrected_addresses == dispute.corrected_addresses
+    and result.original_corrected_addresses == dispute.original?.corrected_addresses
   claim match dispute.original {
     some(original) => result.summary.value.original == original.id
       and result.original_purchase == original.purchase
@@ -168,7 +173,9 @@ pub fn case_file_of(id: Str, dispute: Dispute) -> CaseFile {
     summary: format.Flat(summary_of(id, dispute)),
     statement: dispute.filing.statement,
     purchase: dispute.purchase,
+    corrected_addresses: dispute.corrected_addresses,
     original_purchase: dispute.original?.purchase,
+    original_corrected_addresses: dispute.original?.corrected_addresses,
     doubts: dispute.original?.doubts else [],
     policy: dispute.policy,
     contest: dispute.contest.map(contest => submission_view_of(contest, charges)),

@@ -1,7 +1,7 @@
 // A charge that's said to repeat another, and the reasons to doubt that it does.
 import json { Json }
 import ./address { is_same_address }
-import ./order { Order, Purchase }
+import ./order { Addresses, Order, Purchase, is_correction_of }
 
 // A reason that it takes an arbitrator to rule for the customer. They're listed in this order.
 pub type Doubt =
@@ -17,10 +17,15 @@ pub Doubt is Json
 const repeat_window = 72h
 
 // The order whose charge should stand, and how it compares with the duplicate.
-pub data Original { id: Text, purchase: Purchase, doubts: List<Doubt> }
+pub data Original {
+  id: Text,
+  purchase: Purchase,
+  doubts: List<Doubt>,
+  corrected_addresses: Addresses? = none,  // what the order has now, if that isn't in `purchase`
+}
 
 pub fn Original.new(id: Str, order: Order, duplicate: Purchase) -> Original {
-  claim result.id == id and result.purchase == order.purchase
+  claim result.id == id and result.purchase == order.purchase and result.corrected_addresses is none
   claim result.doubts == doubts_about(order, duplicate)
 
   original = order.purchase
@@ -33,11 +38,12 @@ pub fn Original.new(id: Str, order: Order, duplicate: Purchase) -> Original {
   Original { id, purchase: original, doubts }
 }
 
-// Adds the doubts that can arise after a case opens, each in its place. `order` is the original as
-// it is now.
-pub fn Original.add_later_doubts(edit self, order: Order) {
-  claim gains_later_doubts(old self, self, order)
+// Notes any corrected addresses, and adds the doubts that can arise after a case opens, each in its
+// place. `order` is the original as it is now.
+pub fn Original.follow(edit self, order: Order) {
+  claim follows_original(old self, self, order)
 
+  @corrected_addresses = order.corrected_since(@purchase)
   @doubts = Doubt.all.filter(
     doubt => @doubts.has(doubt) or match doubt {
       :different_amount | :far_apart | :different_address => false
@@ -73,10 +79,11 @@ spec fn doubts_about(order: Order, duplicate: Purchase) -> [Doubt] {
     + only_if(order.disputed > 0, :original_disputed)
 }
 
-// Only a refund or a dispute of the original adds a doubt, and nothing else changes.
-pub spec fn gains_later_doubts(was: Original, original: Original, order: Order) -> Bool {
+// Only a refund or a dispute of the original adds a doubt. A correction is noted, and adds none.
+pub spec fn follows_original(was: Original, original: Original, order: Order) -> Bool {
   original.id == was.id
     and original.purchase == was.purchase
+    and is_correction_of(was.purchase, original.corrected_addresses, order)
     and original.doubts == with_later_doubts(was.doubts, order.refunds.size > 0, order.disputed > 0)
 }
 

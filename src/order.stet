@@ -103,6 +103,18 @@ pub fn Order.correct(edit self, addresses: Addresses, now: Moment) {
   @purchase = corrected
 }
 
+// Its addresses, unless they're still those of this earlier copy of its purchase.
+pub fn Order.corrected_since(self, earlier: Purchase) -> Addresses? {
+  claim is_correction_of(earlier, result, self)
+
+  Purchase { billing_address, shipping_address, .. } = @purchase
+  if billing_address == earlier.billing_address and shipping_address == earlier.shipping_address {
+    return none
+  }
+
+  Addresses { billing_address, shipping_address }
+}
+
 pub fn Order.refunded(self) -> Int { @refunds.sum(refund => refund.amount) }
 
 // No dispute is for nothing, and `disputed` never goes down, however one ends.
@@ -197,6 +209,15 @@ pub fn Order.add_lost(edit self, amount: AmountOrZero) {
 pub spec fn has_addresses(purchase: Purchase, addresses: Addresses) -> Bool {
   purchase.billing_address == addresses.billing_address
     and purchase.shipping_address == addresses.shipping_address
+}
+
+// `corrected` is what the order has now, and is none just if that's what `earlier` has.
+pub spec fn is_correction_of(earlier: Purchase, corrected: Addresses?, order: Order) -> Bool {
+  addresses = corrected
+    else return order.purchase.billing_address == earlier.billing_address
+      and order.purchase.shipping_address == earlier.shipping_address
+
+  has_addresses(order.purchase, addresses) and not has_addresses(earlier, addresses)
 }
 
 pub spec fn total_naming(refunds: [Refund], dispute: Text?) -> Int {

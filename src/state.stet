@@ -8,7 +8,7 @@ import server/jobs
 import server/saved_state { Tx }
 import server/store
 import ./dates { fits_rfc_3339 }
-import ./dispute { Award, Dispute, Filing, follows_original }
+import ./dispute { Award, Dispute, Filing, follows_orders }
 import ./duplicate { Doubt, Original, with_later_doubts }
 import ./judging { Submission }
 import ./money { Amount }
@@ -315,6 +315,15 @@ pub State is saved_state.Stored {
       tx.keeps_rule("an outdated address never decides a case", addresses_are_current)
     proved require kept_addresses_are_current
 
+    corrections_keep_up = disputes.all_changes(before.disputes, (_, _, new_dispute) => {
+      dispute = new_dispute else return true
+      notes_corrections(before, dispute)
+    })
+
+    kept_corrections_keep_up =
+      tx.keeps_rule("a case's next step saves its corrected addresses", corrections_keep_up)
+    proved require kept_corrections_keep_up
+
     rulings_are_final = disputes.all_old_rows(before.disputes, was => was.stage is not :closed(_))
     kept_rulings_are_final = tx.keeps_rule("a ruling is final", rulings_are_final)
     proved require kept_rulings_are_final
@@ -490,6 +499,20 @@ fn has_current_addresses(state: State, dispute: Dispute) -> Bool {
   addresses_now(state, original.id) == addresses_in(original.purchase)
 }
 
+fn notes_corrections(state: State, dispute: Dispute) -> Bool {
+  if dispute.corrected_addresses != correction_due(state, dispute.order_id, dispute.purchase) {
+    return false
+  }
+
+  original = dispute.original else return true
+  original.corrected_addresses == correction_due(state, original.id, original.purchase)
+}
+
+fn correction_due(state: State, order_id: Str, opened_with: Purchase) -> Addresses? {
+  addresses = addresses_now(state, order_id)
+  if addresses == addresses_in(opened_with) { none } else { addresses }
+}
+
 fn addresses_now(state: State, order_id: Str) -> Addresses? {
   state.orders.get(order_id).map(order => addresses_in(order.purchase))
 }
@@ -582,6 +605,10 @@ fn has_doubt(dispute: Dispute) -> Bool {
 fn follows_saved_evidence(was: Dispute, dispute: Dispute) -> Bool {
   is_on_evidence = dispute.stage is :closed(ruling) and ruling.basis == :evidence
   if not is_referral(was, dispute) and not is_on_evidence { return true }
+
+  if dispute.corrected_addresses is not none or dispute.original?.corrected_addresses is not none {
+    return is_referral(was, dispute)
+  }
 
   for_customer = judging.makes_case(dispute.rebuttal, dispute.policy.customer, dispute.charges())
   for_merchant = judging.makes_case(dispute.contest, dispute.policy.merchant, dispute.charges())
@@ -680,7 +707,7 @@ pub fn State.add_order(edit self, tx: Tx, id: Str, take purchase: Purchase) -> O
   order
 }
 
-// The order's disputes, and those that name it, keep the addresses that they were opened with.
+// The order's disputes, and those that name it, learn of this through `up_to_date`.
 pub fn State.correct_addresses(edit self, tx: Tx, id: Str, addresses: Addresses) -> Order {
   claim succeeds == may_correct(old self, tx, id, addresses)
   claim if succeeds {
@@ -825,14 +852,14 @@ fn State.is_original(self, id: Str) -> Bool { @disputes.count_by(it => it.origin
 fn State.is_duplicate(self, id: Str) -> Bool { @disputes.count_by(it => it.duplicate, id) > 0 }
 
 // An original can have any number of duplicates, and one change may not be able to write them all.
-// So refunding or disputing it doesn't touch them. Each gains the doubt here, whenever it's fetched
-// or changed, and that's saved with its next step.
+// So refunding, disputing or correcting an order doesn't touch the cases that depend on it. Each
+// catches up here, whenever it's fetched or changed, and that's saved with its next step.
 fn State.up_to_date(self, take saved: Dispute) -> Dispute {
   claim is_up_to_date(self, old saved, result)
 
+  saved.follow_order(@orders.get(saved.order_id) else panic("orders are never removed"))
   original = saved.original else return saved
-  order = @orders.get(original.id) else panic("orders are never removed")
-  saved.follow_original(order)
+  saved.follow_original(@orders.get(original.id) else panic("orders are never removed"))
   saved
 }
 
@@ -913,8 +940,9 @@ spec fn may_correct(state: State, tx: Tx, id: Str, addresses: Addresses) -> Bool
 }
 
 spec fn is_up_to_date(state: State, saved: Dispute, dispute: Dispute) -> Bool {
-  original = saved.original else return dispute == saved
-  state.orders.row(original.id) is some(order) and follows_original(saved, dispute, order)
+  order = state.orders.row(saved.order_id) else return false
+  named = if saved.original is some(original) { state.orders.row(original.id) } else { none }
+  follows_orders(saved, dispute, order, named)
 }
 
 // No order that's named as an original has a `billed_twice` dispute. That's also true of data from

@@ -696,6 +696,23 @@ test "an outdated address never decides a case" {
   }) == "an outdated address never decides a case"
 }
 
+test "a case's next step saves its corrected addresses" {
+  rule = "a case's next step saves its corrected addresses"
+  (id, addresses) = (each("order", "original"), each(other_addresses()))
+  var state = with_duplicate()
+  expect state.orders.update(id, order => order.correct(addresses, opened_at()))
+  expect broken_rule(state, "shop", :member, concede) == rule
+
+  // This saves addresses that are right for `state`, but that the other's orders never had.
+  caught_up = state.up_to_date(samples.duplicate())
+  for (before, broken) in [(state, ""), (with_duplicate(), rule)] {
+    expect broken_rule(before, "shop", :member, draft => {
+      draft.disputes.put("dispute", caught_up)
+      concede(edit draft)
+    }) == broken
+  }
+}
+
 test "a ruling lists what each side lacked" {
   side = each(Side.all)
   rule = broken_rule(with_dispute(), "ann", :member, state => {
