@@ -347,6 +347,27 @@ test "a customer who got the original back can't win its duplicate without an ar
   })
 }
 
+// Under the sample policy, this makes a customer's case that a parcel never came.
+fn carriers_word() -> Evidence {
+  Evidence { ..card_statement(nine_o_clock() + 72h), kind: :carrier_statement }
+}
+
+test "a customer who won the duplicate can't win its original without an arbitrator"
+    with scenarios {
+  with_server(() => {
+    a = first_order()
+    b = a.again("b")
+    duplicate = b.name(a)
+    expect b.contest(duplicate, []).status() == 200
+    expect parts(b.rebut(duplicate, [card_statement()])) == [0, 100, 0, 0]
+
+    case = a.dispute(60)
+    expect a.contest(case, []).status() == 200
+    file = a.rebut(case, [carriers_word()])
+    expect parts(file) == [0, 0, 0, 60] and file.text_at("stage") == "in_arbitration"
+  })
+}
+
 test "a dispute of the original adds a doubt to the open duplicates, and it stays last"
     with scenarios {
   with_server(() => {
