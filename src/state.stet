@@ -443,6 +443,15 @@ pub State is saved_state.Stored {
     if not tx.skips_proof {
       proved require if remembers_disputes(before) { remembers_disputes(after) }
     }
+
+    // This is the harm that doubts are there to prevent, whichever of the two cases ends first.
+    if not tx.skips_proof {
+      proved require if remembers_disputes(before) {
+        every a: Text, b: Text {
+          if wins_both(after, a, b) { wins_both(before, a, b) }
+        }
+      }
+    }
   }
 }
 
@@ -970,6 +979,20 @@ spec fn remembers_disputes(state: State) -> Bool {
 }
 
 pub proof fn new_state_remembers_disputes() { claim remembers_disputes(State {}) }
+
+// Whether these are a duplicate's case and its original's, and the customer won both on the
+// evidence.
+spec fn wins_both(state: State, a: Text, b: Text) -> Bool {
+  state.disputes.row(a) is some(duplicate)
+    and state.disputes.row(b) is some(other)
+    and duplicate.original?.id == other.order_id
+    and merchant_lost_on_evidence(duplicate)
+    and merchant_lost_on_evidence(other)
+}
+
+spec fn merchant_lost_on_evidence(dispute: Dispute) -> Bool {
+  dispute.stage is :closed(ruling) and ruling.basis == :evidence and dispute.parts.lost == 0
+}
 
 // A customer may dispute whatever hasn't been refunded or disputed, up to 100 times.
 spec fn may_dispute(state: State, user_id: Str, order_id: Str, amount: Amount) -> Bool {
