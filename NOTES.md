@@ -3,9 +3,8 @@
 ## Open questions
 SPEC.md is a short brief. These are the decisions that its owner should look at.
 
-- **Should it be a doubt, in a dispute of the original, that a duplicate was already won?** It isn't one,
-  and a ruling is final. So a customer who wins the duplicate first, and only then disputes the original
-  under another complaint, can still get both charges back without an arbitrator.
+- **Should a silent merchant lose both a duplicate and its original?** They do, with no arbitrator, since
+  a doubt stops only a win on the evidence.
 
 ## Rules that must always hold
 1. The conceded, won, lost and open parts of my dispute add up to the amount that I disputed.
@@ -31,6 +30,7 @@ SPEC.md is a short brief. These are the decisions that its owner should look at.
 13. Once an original has been disputed, no duplicate of it is won on the evidence without an arbitrator.
 14. My case is never won or lost on the evidence while its order, or its original, has other addresses
     than the case opened with.
+15. As a merchant, I never lose both a duplicate and its original on the evidence without an arbitrator.
 
 ## Other rules
 - Any member can be named as an order's customer or merchant, but not as both. Accounts can't be
@@ -79,6 +79,8 @@ SPEC.md is a short brief. These are the decisions that its owner should look at.
   disputes. So is any dispute of it, even one that's still open, or that the customer withdrew or lost.
   Being named by another duplicate isn't. Two orders that both have no shipping address raise no doubt
   about it.
+- `named_as_original` doesn't say which order is the duplicate. So it tells an arbitrator that there's
+  such a dispute, which they can fetch only if it was referred too.
 - A card statement has to be as late as both orders, whichever side submits it.
 - A policy gives both sides a combination, or neither. Until a complaint has one, every contested
   case goes to an arbitrator. Two combinations may have the same name.

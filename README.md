@@ -156,11 +156,14 @@ The two orders are compared as the dispute opens, and its `doubts` lists those t
 - `original_disputed`: the original has ever had a dispute, however that ended. A later dispute adds
   this too, until the case closes.
 
+A dispute of the original itself, under any complaint, has the doubt `named_as_original` if that order has
+ever been named as one, however that case ended. Being named later adds it too, until the case closes.
+
 With any doubt, a case that the customer would have won on the evidence goes to arbitration. The
 merchant can still win on the evidence, and a silent merchant still loses.
 
 A summary shows `original`. A case file also shows `original_purchase` and `doubts`, which is where an
-arbitrator reads them. Without an original these are null, null and empty, as in a `billed_twice`
+arbitrator reads them. Without an original the first two are null, as in a `billed_twice`
 dispute from before originals were named. `GET /orders/:id/originals` gives the `id`, `purchase` and
 `doubts` of each order that could be named now, however much is left to dispute.
 
@@ -211,11 +214,13 @@ doubts, the addresses are those that the case opened with, even if an order has 
   facts, and with exactly the doubts that apply.
 - No order is both an original and a duplicate, even one that was disputed before originals were named.
 - A dispute keeps its original, and never loses a doubt. If the original is refunded or disputed, the
-  case's next step saves `original_refunded` or `original_disputed`. No other doubt is added later.
-- A duplicate is never won on the evidence if it has a doubt, or if its original has been refunded or
-  disputed by then. **A customer can still get both charges back without an arbitrator:** by winning the
-  duplicate first and disputing the original afterward, if the merchant is silent, or in an older
-  dispute that named no original.
+  case's next step saves `original_refunded` or `original_disputed`. A filing or a step saves
+  `named_as_original` just if its order has been named by then. No other doubt is added later.
+- A case is never won on the evidence if it has a doubt, or if its original has been refunded or
+  disputed by then.
+- A customer never wins both a `billed_twice` dispute and a dispute of its original on the evidence,
+  whichever ends first. **They can still get both charges back without an arbitrator:** if the merchant
+  is silent, if they win each under another complaint, or in an older dispute that named no original.
 - No case is won or lost on the evidence while its order, or its original, has other addresses than it
   opened with. Each step in a case saves just the addresses that differ then.
 - A filing, a submission and a ruling are each dated when they're saved. A turn's deadline is what
@@ -244,7 +249,8 @@ Those that are in `State.rules`, in src/state.stet, are also checked on every wr
 caller and the values that were sent, is only tested.
 - Only its parties and administrators can fetch an order or a dispute, or find it in a list.
   Arbitrators can also fetch a dispute that was referred, and their docket has none that they can't
-  fetch. Anyone else who fetches one gets the same answer as if it didn't exist.
+  fetch. Anyone else who fetches one gets the same answer as if it didn't exist. A dispute that they can't
+  fetch changes no other that they can, except to give its original's cases `named_as_original`.
 - Whoever may fetch an order or a dispute gets it.
 - A customer can dispute all that's left of their order, unless it has 100 disputes or the table under
   "Billed twice" refuses the original. Finding the earlier disputes that count toward those refusals is

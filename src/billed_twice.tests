@@ -119,7 +119,7 @@ test "a duplicate shows its original, whose amounts don't change" with scenarios
     expect before.int_at("disputable") == 100 and before.int_at("refundable") == 100
 
     other = a.try_to_dispute(100)
-    expect other.status() == 201 and doubts(other) == []
+    expect other.status() == 201 and doubts(other) == ["named_as_original"]
     expect other.json_at("original") == "null" and other.json_at("original_purchase") == "null"
     expect a.merchant.get("/disputes").json_at("items.0.original") == "null"
   })
@@ -352,6 +352,12 @@ fn carriers_word() -> Evidence {
   Evidence { ..card_statement(nine_o_clock() + 72h), kind: :carrier_statement }
 }
 
+// And these make the merchant's case that it did.
+fn delivery() -> List<Evidence> {
+  word = carriers_word()
+  [Evidence { ..word, kind: :shipment }, Evidence { ..word, kind: :delivery_confirmation }]
+}
+
 test "a customer who won the duplicate can't win its original without an arbitrator"
     with scenarios {
   with_server(() => {
@@ -362,9 +368,61 @@ test "a customer who won the duplicate can't win its original without an arbitra
     expect parts(b.rebut(duplicate, [card_statement()])) == [0, 100, 0, 0]
 
     case = a.dispute(60)
-    expect a.contest(case, []).status() == 200
+    expect doubts(a.contest(case, [])) == ["named_as_original"]
     file = a.rebut(case, [carriers_word()])
     expect parts(file) == [0, 0, 0, 60] and file.text_at("stage") == "in_arbitration"
+    expect doubts(a.appoint_arbitrator("cy").client.get(case)) == ["named_as_original"]
+
+    // The merchant can still win on the evidence.
+    rest = a.dispute(40)
+    expect doubts(a.contest(rest, delivery())) == ["named_as_original"]
+    lost = a.rebut(rest, [])
+    expect parts(lost) == [0, 0, 40, 0] and lost.text_at("ruling.basis") == "evidence"
+  })
+}
+
+test "naming an order adds a doubt to its cases that haven't closed, however the duplicate ends"
+    with scenarios {
+  with_server(() => {
+    a = first_order()
+    b = a.again("b")
+    closed = a.dispute(10)
+    withdrawn = a.withdraw(closed)
+    (open, ignored) = (a.dispute(10), a.dispute(10))
+    expect doubts(withdrawn) == [] and doubts(a.contest(open, [])) == []
+
+    duplicate = b.name(a)
+    expect doubts(b.customer.get(duplicate)) == ["original_disputed"]
+    if each(false, true) { expect b.withdraw(duplicate).status() == 200 }
+    if each(false, true) {
+      kill()
+      start([])
+    }
+
+    expect doubts(a.customer.get(open)) == ["named_as_original"]
+    expect a.customer.get(closed).body == withdrawn.body
+    expect a.rebut(open, [carriers_word()]).text_at("stage") == "in_arbitration"
+
+    // A silent merchant still loses.
+    wait(721h)
+    file = scenes.log_in("ann").client.get(ignored)
+    expect parts(file) == [0, 10, 0, 0] and doubts(file) == ["named_as_original"]
+  })
+}
+
+test "when naming an order races its rebuttal, only an undoubted case is won" with scenarios {
+  with_server(() => {
+    a = first_order()
+    (b, case) = (a.again("b"), a.dispute(100))
+    expect a.contest(case, []).status() == 200
+    replies = simulate(only: [], () => tasks.map_index(2, i => {
+      if i == 0 { a.rebut(case, [carriers_word()]) } else { b.try_to_name(a.order) }
+    }))
+
+    expect doubts(replies[1]) == ["original_disputed"]
+    file = a.customer.get(case)
+    expect file.body == replies[0].body
+    expect (file.text_at("stage"), doubts(file).size) is ("closed", 0) | ("in_arbitration", 1)
   })
 }
 

@@ -23,6 +23,7 @@ type Action =
   | rebut(List<Piece>)
   | refund_original
   | dispute_original
+  | name_as_original
   | ship_to(is_elsewhere: Bool)
   | ship_original_to(is_elsewhere: Bool)
   | withdraw
@@ -94,6 +95,9 @@ fn ModelCase.apply(edit self, action: Action, refundable: Int) -> Bool {
       )
       @doubts.sort_by(doubt => doubt == "original_disputed")  // That one is always last.
     }
+    :name_as_original => if not @has_original and @turn != :nobodys {
+      @doubts.push_unique("named_as_original")
+    }
     :ship_to(is_elsewhere) => @has_moved = is_elsewhere
     :ship_original_to(is_elsewhere) => @has_original_moved = @has_original and is_elsewhere
     :wait_two_weeks => {
@@ -131,8 +135,16 @@ fn dispute_about(subject: Subject, amount: Amount) -> Dispute {
   }
 }
 
-// Each dispute has a clock of its own, and an order that's its original if it has one.
-data RealCase { id: Text, dispute: Dispute, now: Moment, original: Order }
+// Each dispute has a clock of its own, and an order that's its original if it has one. Its own
+// order is corrected and named for it alone.
+data RealCase {
+  id: Text,
+  dispute: Dispute,
+  now: Moment,
+  original: Order,
+  has_moved: Bool = false,
+  is_named: Bool = false,
+}
 
 fn RealCase.apply(edit self, action: Action, edit order: Order) {
   match action {
@@ -156,7 +168,14 @@ fn RealCase.apply(edit self, action: Action, edit order: Order) {
       @original.add_disputed(1)
       @dispute.follow_original(@original)
     }
-    :ship_to(is_elsewhere) => @dispute.follow_order(Order(shipped(is_elsewhere)))
+    :name_as_original => {
+      @is_named = @dispute.original is none  // A duplicate can't be named.
+      @dispute.follow_order(Order(shipped(@has_moved)), @is_named)
+    }
+    :ship_to(is_elsewhere) => {
+      @has_moved = is_elsewhere
+      @dispute.follow_order(Order(shipped(@has_moved)), @is_named)
+    }
     :ship_original_to(is_elsewhere) => {
       @original = Order(shipped(is_elsewhere))
       @dispute.follow_original(@original)
@@ -234,8 +253,7 @@ test "an order and its disputes agree with the model" (steps: List<Step>) {
         expect [parts.conceded, parts.won, parts.lost, parts.open] == models[at].parts
         expect parts.refunded == models[at].refunded
         expect (cases[at].dispute.stage == :in_arbitration) == (models[at].turn == :arbitrators)
-        doubts = cases[at].dispute.original?.doubts else []
-        expect doubts.map(doubt => copy doubt.name) == models[at].doubts
+        expect cases[at].dispute.doubts().map(doubt => copy doubt.name) == models[at].doubts
         order.add_lost(parts.lost - lost_before)
       }
     }

@@ -1,7 +1,7 @@
 // One dispute, from the customer's complaint to the ruling.
 import error
 import server/store
-import ./duplicate { Original, follows_original }
+import ./duplicate { Doubt, Original, follows_original }
 import ./evidence { Charges }
 import ./judging { Shortfall, Statement, Submission, is_complete, lists_what_lacked }
 import ./money { Amount, AmountOrZero, Parts }
@@ -51,6 +51,8 @@ pub type Dispute {
   pub readonly original: Original? = none,
   // What the order has now, or had when the case closed, if that isn't in `purchase`.
   pub readonly corrected_addresses: Addresses? = none,
+  // Whether another dispute named this one's order as its original, before this one closed.
+  pub readonly is_named_as_original: Bool = false,
 }
   // A dispute has a ruling exactly when none of its money is open.
   claim (@stage is :closed(_)) == (@parts.open == 0)
@@ -79,6 +81,12 @@ pub fn Dispute.charges(self) -> Charges {
   Charges { disputed: @purchase, original: @original?.purchase }
 }
 
+pub fn Dispute.doubts(self) -> List<Doubt> {
+  var doubts: List<Doubt> = @original?.doubts else []
+  if @is_named_as_original { doubts.push(:named_as_original) }
+  doubts
+}
+
 pub fn Dispute.ruling(self) -> Ruling? {
   if @stage is :closed(ruling) { ruling } else { none }
 }
@@ -89,8 +97,10 @@ pub fn Dispute.deadline(self) -> Moment? {
 
 // These two take in all that can happen after a case opens and bear on how it's judged. Each is
 // given its order as it is now.
-pub fn Dispute.follow_order(edit self, order: Order) {
-  if @stage is not :closed(_) { @corrected_addresses = order.corrected_since(@purchase) }
+pub fn Dispute.follow_order(edit self, order: Order, is_original: Bool) {
+  if @stage is :closed(_) { return }
+  @corrected_addresses = order.corrected_since(@purchase)
+  @is_named_as_original = is_original
 }
 
 pub fn Dispute.follow_original(edit self, order: Order) {
@@ -148,7 +158,7 @@ fn Dispute.weigh_evidence(edit self, now: Moment) {
 
   for_customer = judging.makes_case(@rebuttal, @policy.customer, @charges())
   for_merchant = judging.makes_case(@contest, @policy.merchant, @charges())
-  is_doubted = @original is some(original) and not original.doubts.is_empty()
+  is_doubted = not @doubts().is_empty()
   is_corrected = @corrected_addresses is not none or @original?.corrected_addresses is not none
   match (for_customer, for_merchant) {
     (true, false) if not is_corrected and not is_doubted =>
@@ -290,16 +300,27 @@ spec fn is_settled(was: Parts, parts: Parts, to_customer: Int) -> Bool {
 }
 
 // An open dispute takes in what has happened to its order and its original. Nothing else changes.
-pub spec fn follows_orders(was: Dispute, dispute: Dispute, order: Order, named: Order?) -> Bool {
+pub spec fn follows_orders(
+  was: Dispute,
+  dispute: Dispute,
+  order: Order,
+  is_original: Bool,
+  named: Order?,
+) -> Bool {
   if was.stage is :closed(_) { return dispute == was }
-  Dispute { original, corrected_addresses, .. } = was
-  Dispute { ..dispute, original, corrected_addresses } == was
+  Dispute { original, corrected_addresses, is_named_as_original, .. } = was
+  Dispute { ..dispute, original, corrected_addresses, is_named_as_original } == was
+    and dispute.is_named_as_original == is_original
     and is_correction_of(was.purchase, dispute.corrected_addresses, order)
     and match (original, dispute.original, named) {
       (some(earlier), some(later), some(saved)) => follows_original(earlier, later, saved)
       (none, none, _) => true
       else => false
     }
+}
+
+pub spec fn differs_only_in_being_named(a: Dispute, b: Dispute) -> Bool {
+  identical(Dispute { ..a, is_named_as_original: b.is_named_as_original }, b)
 }
 
 spec fn is_turn_of(stage: Stage, side: Side, now: Moment) -> Bool {
@@ -310,7 +331,8 @@ spec fn is_turn_of(stage: Stage, side: Side, now: Moment) -> Bool {
 spec fn follows_sound_evidence(was: Parts, dispute: Dispute) -> Bool {
   for_customer = is_complete(dispute.rebuttal, dispute.policy.customer, dispute.charges())
   for_merchant = is_complete(dispute.contest, dispute.policy.merchant, dispute.charges())
-  has_doubt = dispute.original is some(original) and original.doubts.size > 0
+  has_doubt = dispute.is_named_as_original
+    or (dispute.original is some(original) and original.doubts.size > 0)
   is_current = dispute.corrected_addresses is none and dispute.original?.corrected_addresses is none
   if for_customer == for_merchant or not is_current or (for_customer and has_doubt) {
     dispute.stage is :in_arbitration and dispute.parts == was

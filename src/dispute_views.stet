@@ -157,13 +157,14 @@ pub fn case_file_of(id: Str, dispute: Dispute) -> CaseFile {
     and result.corrected_addresses == dispute.corrected_addresses
     and result.original_corrected_addresses == dispute.original?.corrected_addresses
   claim match dispute.original {
-    some(original) => result.summary.value.original == original.id
-      and result.original_purchase == original.purchase
-      and result.doubts == original.doubts
-    none => result.summary.value.original is none
-      and result.original_purchase is none
-      and result.doubts.is_empty()
+    some(original) =>
+      result.summary.value.original == original.id and result.original_purchase == original.purchase
+    none => result.summary.value.original is none and result.original_purchase is none
   }
+
+  claim result.doubts
+    == (dispute.original?.doubts else [])
+      + if dispute.is_named_as_original { [:named_as_original] } else { [] }
 
   claim shows_what_counted(result.contest, dispute.contest, dispute.charges())
   claim shows_what_counted(result.rebuttal, dispute.rebuttal, dispute.charges())
@@ -176,7 +177,7 @@ pub fn case_file_of(id: Str, dispute: Dispute) -> CaseFile {
     corrected_addresses: dispute.corrected_addresses,
     original_purchase: dispute.original?.purchase,
     original_corrected_addresses: dispute.original?.corrected_addresses,
-    doubts: dispute.original?.doubts else [],
+    doubts: dispute.doubts(),
     policy: dispute.policy,
     contest: dispute.contest.map(contest => submission_view_of(contest, charges)),
     rebuttal: dispute.rebuttal.map(rebuttal => submission_view_of(rebuttal, charges)),

@@ -10,6 +10,7 @@ pub type Doubt =
   | different_address
   | original_refunded
   | original_disputed
+  | named_as_original  // This one is for the original's own cases, so no `Original` has it.
 
 pub Doubt is Json
 
@@ -46,7 +47,7 @@ pub fn Original.follow(edit self, order: Order) {
   @corrected_addresses = order.corrected_since(@purchase)
   @doubts = Doubt.all.filter(
     doubt => @doubts.has(doubt) or match doubt {
-      :different_amount | :far_apart | :different_address => false
+      :different_amount | :far_apart | :different_address | :named_as_original => false
       :original_refunded => not order.refunds.is_empty()
       :original_disputed => order.was_disputed()
     }
@@ -93,6 +94,7 @@ pub spec fn with_later_doubts(doubts: [Doubt], is_refunded: Bool, is_disputed: B
     + only_if(doubts.has(:different_address), :different_address)
     + only_if(doubts.has(:original_refunded) or is_refunded, :original_refunded)
     + only_if(doubts.has(:original_disputed) or is_disputed, :original_disputed)
+    + only_if(doubts.has(:named_as_original), :named_as_original)
 }
 
 spec fn only_if(applies: Bool, doubt: Doubt) -> [Doubt] {

@@ -41,6 +41,8 @@ pub fn order_is_hidden(state: State, viewer: Viewer, id: Str, asked_id: Str) -> 
   proof_only(identical(if_present, if_absent))
 }
 
+// The same goes for a dispute, but for the doubt that it raises in its original's cases. An
+// arbitrator reads that in one that was referred.
 pub fn dispute_is_hidden(state: State, viewer: Viewer, id: Str, asked_id: Str) -> ProofOnly<Bool>
     fails nothing {
   claim result
@@ -54,6 +56,10 @@ pub fn dispute_is_hidden(state: State, viewer: Viewer, id: Str, asked_id: Str) -
   without.disputes.remove(id)
   if_present = answer(() => state.dispute(viewer, asked_id))
   if_absent = answer(() => without.dispute(viewer, asked_id))
+  if if_present is :found(shown) and dispute.original?.id == shown.order_id {
+    return proof_only(if_absent is :found(other) and differs_only_in_being_named(shown, other))
+  }
+
   proof_only(identical(if_present, if_absent))
 }
 

@@ -8,7 +8,7 @@ import server/jobs
 import server/saved_state { Tx }
 import server/store
 import ./dates { fits_rfc_3339 }
-import ./dispute { Award, Dispute, Filing, follows_orders }
+import ./dispute { Award, Dispute, Filing, differs_only_in_being_named, follows_orders }
 import ./duplicate { Doubt, Original, with_later_doubts }
 import ./judging { Submission }
 import ./money { Amount }
@@ -306,6 +306,16 @@ pub State is saved_state.Stored {
       tx.keeps_rule("doubts change just by a refund or a dispute of the original", doubts_keep_up)
     proved require kept_doubts_keep_up
 
+    namings_keep_up = disputes.all_changes(before.disputes, (_, _, new_dispute) => {
+      dispute = new_dispute else return true
+      dispute.is_named_as_original
+        == (before.disputes.count_by(it => it.original, dispute.order_id) > 0)
+    })
+
+    kept_namings_keep_up =
+      tx.keeps_rule("just an original's cases are doubted for its being named", namings_keep_up)
+    proved require kept_namings_keep_up
+
     addresses_are_current = disputes.all_changes(before.disputes, (_, _, new_dispute) => {
       dispute = new_dispute else return true
       dispute.ruling()?.basis != :evidence or has_current_addresses(after, dispute)
@@ -446,6 +456,7 @@ pub State is saved_state.Stored {
 
     // This is the harm that doubts are there to prevent, whichever of the two cases ends first.
     if not tx.skips_proof {
+      proof index_has_every_naming(before)
       proved require if remembers_disputes(before) {
         every a: Text, b: Text {
           if wins_both(after, a, b) { wins_both(before, a, b) }
@@ -607,7 +618,7 @@ fn is_referral(was: Dispute, dispute: Dispute) -> Bool {
 }
 
 fn has_doubt(dispute: Dispute) -> Bool {
-  dispute.original is some(original) and original.doubts.size > 0
+  dispute.is_named_as_original or (dispute.original is some(original) and original.doubts.size > 0)
 }
 
 // The claim on `makes_case` says that only sound evidence counts.
@@ -814,7 +825,9 @@ pub fn State.open_dispute(
   }
 
   order.add_disputed(amount)
-  dispute = Dispute(order_id, order.purchase, @policy(filing.complaint), filing, amount, original)
+  var dispute =
+    Dispute(order_id, order.purchase, @policy(filing.complaint), filing, amount, original)
+  dispute.follow_order(order, @is_original(order_id))
   @orders.put(order_id, order)
   @disputes.insert(id, dispute)
   dispute
@@ -861,12 +874,13 @@ fn State.is_original(self, id: Str) -> Bool { @disputes.count_by(it => it.origin
 fn State.is_duplicate(self, id: Str) -> Bool { @disputes.count_by(it => it.duplicate, id) > 0 }
 
 // An original can have any number of duplicates, and one change may not be able to write them all.
-// So refunding, disputing or correcting an order doesn't touch the cases that depend on it. Each
-// catches up here, whenever it's fetched or changed, and that's saved with its next step.
+// So refunding, disputing, naming or correcting an order doesn't touch the cases that depend on it.
+// Each catches up here, whenever it's fetched or changed, and that's saved with its next step.
 fn State.up_to_date(self, take saved: Dispute) -> Dispute {
   claim is_up_to_date(self, old saved, result)
 
-  saved.follow_order(@orders.get(saved.order_id) else panic("orders are never removed"))
+  order = @orders.get(saved.order_id) else panic("orders are never removed")
+  saved.follow_order(order, @is_original(saved.order_id))
   original = saved.original else return saved
   saved.follow_original(@orders.get(original.id) else panic("orders are never removed"))
   saved
@@ -951,7 +965,8 @@ spec fn may_correct(state: State, tx: Tx, id: Str, addresses: Addresses) -> Bool
 spec fn is_up_to_date(state: State, saved: Dispute, dispute: Dispute) -> Bool {
   order = state.orders.row(saved.order_id) else return false
   named = if saved.original is some(original) { state.orders.row(original.id) } else { none }
-  follows_orders(saved, dispute, order, named)
+  is_original = state.disputes.rows_with(it => it.original, saved.order_id).size() > 0
+  follows_orders(saved, dispute, order, is_original, named)
 }
 
 // No order that's named as an original has a `billed_twice` dispute. That's also true of data from
@@ -992,6 +1007,14 @@ spec fn wins_both(state: State, a: Text, b: Text) -> Bool {
 
 spec fn merchant_lost_on_evidence(dispute: Dispute) -> Bool {
   dispute.stage is :closed(ruling) and ruling.basis == :evidence and dispute.parts.lost == 0
+}
+
+proof fn index_has_every_naming(state: State) {
+  claim every id: Text {
+    if state.disputes.row(id) is some(dispute) and dispute.original is some(original) {
+      state.disputes.count_by(it => it.original, original.id) > 0
+    }
+  }
 }
 
 // A customer may dispute whatever hasn't been refunded or disputed, up to 100 times.

@@ -329,6 +329,47 @@ test "doubts change just by a refund or a dispute of the original" {
   }
 }
 
+test "just an original's cases are doubted for its being named" {
+  (is_named, is_doubted, is_new) = (each(false, true), each(false, true), each(false, true))
+  var state = if is_new { with_order() } else { with_dispute() }, case = samples.dispute()
+  if is_named {
+    original = Original { ..samples.original(), id: "order" }
+    state.disputes.put(
+      "naming",
+      Dispute("other", case.purchase, case.policy, case.filing, 1, original),
+    )
+  }
+
+  case.follow_order(Order(case.purchase), is_doubted)
+  rule = broken_rule(state, if is_new { "ann" } else { "shop" }, :member, draft => {
+    if is_new { return put_dispute(edit draft, case) }
+    draft.disputes.put("dispute", case)
+    concede(edit draft)
+  })
+
+  expect rule
+    == if is_doubted == is_named {
+      ""
+    } else {
+      "just an original's cases are doubted for its being named"
+    }
+}
+
+test "a case of an original isn't won on the evidence by overlooking its doubt" {
+  var state = with_dispute(), case = samples.dispute()
+  original = Original { ..samples.original(), id: "order" }
+  state.disputes.put(
+    "naming",
+    Dispute("other", case.purchase, case.policy, case.filing, 1, original),
+  )
+  state.disputes.put("dispute", state.up_to_date(case))
+  contest(edit state)
+  expect broken_rule(state, "ann", :member, draft => {
+    forge(edit draft, it => it.rebuttal = Offer.sound.submission(:carrier_statement))
+    impose(edit draft, :evidence, 6_000)
+  }) == "a ruling or a referral follows the saved evidence"
+}
+
 test "an order's disputed total is the sum of its disputes" {
   second = samples.dispute()
   expect broken_rule(with_dispute(), "ann", :member, state => state.disputes.put("second", second))
