@@ -112,6 +112,17 @@ test "a refund that's refused leaves the dispute as it was" with scenarios {
   })
 }
 
+test "recording the payment of a concession doesn't concede it again" with scenarios {
+  with_server(() => {
+    cast = new_cast().with_order_of_100()
+    case = cast.dispute(100)
+    expect cast.concede(case, 30).status() == 200
+    reply = cast.refund_for(case, 30)
+    expect parts(cast.customer.get(case)) == [30, 0, 0, 70]
+    expect refusal(reply) == "409 already_owed"
+  })
+}
+
 test "when a refund, a concession and a ruling race, the money is paid once" with scenarios {
   with_server(() => {
     cast = new_cast().with_order_of_100()
