@@ -94,6 +94,16 @@ fn send_action(cast: Cast, case: Str, action: Action, reference: Str) -> Reply {
   }
 }
 
+// The merchant pays what a case has made them owe, in part or in full. That's not new money, so an
+// administrator who tries to record it mustn't change the books.
+fn try_to_record_debts(cast: Cast, ledger: Ledger) {
+  for case in ledger.cases {
+    for sum in 1..=case.conceded - case.refunded + case.won {
+      expect cast.refund_for(case.path, sum, "debt").status() == 409
+    }
+  }
+}
+
 fn expect_books_agree(cast: Cast, ledger: Ledger) {
   order = cast.merchant.get("/orders/{cast.order}")
   expect order.int_at("refunded") == ledger.refunded
@@ -132,6 +142,8 @@ test "the books follow the money, in whatever order it's disputed and paid" (ste
       if step is :open(sum) and reply.status() == 201 {
         ledger.cases.push(Case { path: "/disputes/{reply.text_at("id")}", open: sum })
       }
+
+      if step is :act(_) | :act_on_first(_) { try_to_record_debts(cast, ledger) }
     }
 
     expect_books_agree(cast, ledger)
