@@ -66,6 +66,8 @@ SPEC.md is a short brief. These are the decisions that its owner should look at.
   limit on disputing one.
 - No refund can take money that's conceded or won, and only one that names a dispute can take open
   money. An order's 101st refund is refused, whether or not it names one.
+- Paying conceded or won money is never recorded, so once a dispute has some, every refund that names it
+  needs `additional`, even one of lost money. `additional` is true or false, not null, and isn't kept.
 - A refund that leaves money open changes neither the stage nor the deadline. An award that was
   drafted before it is refused.
 - `billed_twice` is a complaint about the extra charge, and names the original, which should stand.

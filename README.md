@@ -33,7 +33,9 @@ use is never promoted, so check that the new one can log in.
 rule on a purchase of their own, but nothing stops one from winning their own case by changing the
 policy as they file, or by making a second account an arbitrator.
 
-**It has three known limits:**
+**It has four known limits:**
+- A refund that names no dispute isn't checked against what's owed. If it really paid conceded or won
+  money, it still uses up the order's other money, and can't be taken back.
 - "E St" is taken to be "East St". In a town that has both, a delivery to one counts for the other if
   the number and the postal code agree too.
 - Nobody lowers a chief, even one whose account was stolen.
@@ -87,7 +89,7 @@ A field marked ? may be left out.
 | `PUT /policies/:complaint` | administrator | `merchant` and `customer`, each a list of `name` and `kinds`, and `days_to_respond`? (30) |
 | `POST /orders` | administrator | `reference`, `customer`, `merchant`, `amount`, `currency`, `placed_at`, `billing_address`, `shipping_address`? |
 | `PUT /orders/:id/addresses` | administrator | `billing_address`, `shipping_address`?. It replaces both, and replies with the order |
-| `POST /orders/:id/refunds` | administrator | `reference`, `amount`, `dispute`? |
+| `POST /orders/:id/refunds` | administrator | `reference`, `amount`, `dispute`?, `additional`? (false) |
 | `GET /orders`, `GET /orders/:id` | its parties, administrator | |
 | `GET /orders/:id/originals` | its parties, administrator | It lists the orders that this one could name, newest first |
 | `POST /orders/:id/disputes` | customer | `complaint`, `amount`, `statement`, and `original` just for `billed_twice` |
@@ -133,6 +135,11 @@ A refund that leaves nothing open closes its dispute, with the basis `refunded`.
 `refunded` is how much of `conceded` was paid this way. **Don't pay that again:** it's included in
 `conceded`, and in the ruling's amount for the customer. A refund that names a dispute never lowers
 the order's `disputable`.
+
+**Paying conceded or won money isn't recorded as a refund.** The service can't tell such a payment from a
+further refund. So if a dispute's `conceded` and `won` together are more than its `refunded`, a refund that
+names it gets 409 `already_owed`, unless it has `"additional": true`. Every other refusal comes first, and
+where `additional` isn't needed, it makes no difference. A refund that names no dispute gets no such check.
 
 ## Billed twice
 A `billed_twice` dispute is about the duplicate charge, and its `original` is the id of the order whose
@@ -266,9 +273,9 @@ caller and the values that were sent, is only tested.
   and that they may fetch. The check of a named original gives the same answer whether or not a
   stranger's order exists.
 - A refund is accepted just if an administrator who isn't a party sends it, it fits the table under
-  "Refunds", its reference is new, and the order has fewer than 100. One that names a dispute doesn't
-  lower `disputable`. It leaves the stage and the deadline as they were, unless it closes the dispute
-  with the basis `refunded`.
+  "Refunds", it's `additional` if it has to be, its reference is new, and the order has fewer than 100.
+  One that names a dispute doesn't lower `disputable`. It leaves the stage and the deadline as they were,
+  unless it closes the dispute with the basis `refunded`.
 - A dispute accepts a submission in its turn, a concession or a withdrawal of open money, and, in
   arbitration, an award that divides the open part and has a note for each side. That the right party
   or arbitrator is never turned away from those steps is only tested.

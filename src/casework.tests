@@ -152,7 +152,7 @@ fn RealCase.apply(edit self, action: Action, edit order: Order) {
     :refund(share) => {
       reference = "for-dispute-{order.refunds.size}"
       refund = Refund { reference, amount: share * 1_000, at: @now, dispute: @id }
-      order.add_refund(refund, @dispute.parts)
+      order.add_refund(refund, @dispute.parts, is_additional: true)
       if @dispute.ruling() is none { @dispute.refund(share * 1_000, @now) }
     }
     :contest(pieces) => @dispute.add_contest(submission(exhibits(pieces), @now))

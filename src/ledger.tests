@@ -22,6 +22,8 @@ data Case {
   paid_back: Int = 0,
 }
 
+fn Case.owed(self) -> Int { @conceded - @refunded + @won }
+
 // The merchant holds the money that's `untouched`, and what they `kept` from disputes that ended.
 // The rest is open in one of the cases, or has gone back to the customer.
 data Ledger { untouched: Int = price, kept: Int = 0, refunded: Int = 0, cases: List<Case> = [] }
@@ -77,14 +79,15 @@ fn send(cast: Cast, cases: [Case], step: Step, reference: Str) -> Reply {
   match step {
     :refund(sum) => cast.refund(sum, reference)
     :open(sum) => cast.try_to_dispute(sum)
-    :act(action) => send_action(cast, cases[cases.size - 1].path, action, reference)
-    :act_on_first(action) => send_action(cast, cases[0].path, action, reference)
+    :act(action) => send_action(cast, cases[cases.size - 1], action, reference)
+    :act_on_first(action) => send_action(cast, cases[0], action, reference)
   }
 }
 
-fn send_action(cast: Cast, case: Str, action: Action, reference: Str) -> Reply {
+fn send_action(cast: Cast, books: Case, action: Action, reference: Str) -> Reply {
+  case = books.path
   match action {
-    :refund(sum) => cast.refund_for(case, sum, reference)
+    :refund(sum) => cast.refund_for(case, sum, reference, additional: books.owed() > 0)
     :concede(sum) => cast.concede(case, sum)
     :withdraw => cast.withdraw(case)
     :win => {
@@ -98,7 +101,7 @@ fn send_action(cast: Cast, case: Str, action: Action, reference: Str) -> Reply {
 // administrator who tries to record it mustn't change the books.
 fn try_to_record_debts(cast: Cast, ledger: Ledger) {
   for case in ledger.cases {
-    for sum in 1..=case.conceded - case.refunded + case.won {
+    for sum in 1..=case.owed() {
       expect cast.refund_for(case.path, sum, "debt").status() == 409
     }
   }

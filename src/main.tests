@@ -26,7 +26,7 @@ fn set_up_customer(name: Str) -> Customer {
   // This leaves a dispute at each stage.
   (untouched, contested, referred) = (cast.dispute(100), cast.dispute(100), cast.dispute(100))
   expect cast.concede(untouched, 10).status() == 200
-  expect cast.refund_for(untouched, 10).status() == 201
+  expect cast.refund_for(untouched, 10, additional: true).status() == 201
   expect cast.contest(contested, [sound(:signed_receipt)]).status() == 200
   expect cast.contest(referred, [sound(:shipment)]).status() == 200
   expect cast.rebut(referred, [misaddressed(:carrier_statement)]).status() == 200

@@ -27,6 +27,9 @@ pub Parts is store.Row
 
 pub fn Parts.new(disputed: Amount) -> Parts { Parts { disputed, open: disputed } }
 
+// What the customer has been conceded or has won, and no refund has paid.
+pub fn Parts.owed(self) -> Int { @conceded + @won - @refunded }
+
 pub fn Parts.concede(edit self, amount: Amount) {
   require amount <= @open
 

@@ -134,12 +134,18 @@ pub fn Order.refundable(self) -> Int {
 // that was lost.
 pub fn Order.disputable(self) -> Int { max(@purchase.amount - @refunded_for(none) - @disputed, 0) }
 
-// `named` is where the dispute that the refund names stood before it.
-pub fn Order.add_refund(edit self, take refund: Refund, named: Parts? = none) {
+// `named` is where the dispute that the refund names stood before it. `is_additional` vouches that
+// the refund isn't a payment of what that dispute already owes.
+pub fn Order.add_refund(
+  edit self,
+  take refund: Refund,
+  named: Parts? = none,
+  is_additional: Bool = false,
+) {
   require (named is none) == (refund.dispute is none)
   require if named is some(parts) { @totals_include(refund.dispute, parts) }
   claim if succeeds { @refunds == old @refunds + [old refund] } else { identical(self, old self) }
-  claim succeeds == has_room_for(old self, old refund, named)
+  claim succeeds == has_room_for(old self, old refund, named, is_additional)
 
   // A refund that names a dispute costs the customer none of what they could still dispute.
   claim if named is not none { @disputable() == (old self).disputable() }
@@ -156,8 +162,6 @@ pub fn Order.add_refund(edit self, take refund: Refund, named: Parts? = none) {
     if refund.amount > parts.open {
       fail error.conflict("that's more than the open part of this dispute", code: "more_than_open")
     }
-
-    @refunded_while_open += refund.amount
   } else {
     if refund.amount > @refundable() {
       fail error.conflict("that's more than is left to refund", code: "not_refundable")
@@ -168,6 +172,14 @@ pub fn Order.add_refund(edit self, take refund: Refund, named: Parts? = none) {
     }
   }
 
+  if named is some(parts) and parts.owed() > 0 and not is_additional {
+    fail error.conflict(
+      "paying conceded or won money isn't recorded as a refund. For a further refund, set additional",
+      code: "already_owed",
+    )
+  }
+
+  if named is some(parts) and parts.open > 0 { @refunded_while_open += refund.amount }
   @refunds.push(refund)
 }
 
@@ -226,12 +238,14 @@ pub spec fn total_naming(refunds: [Refund], dispute: Text?) -> Int {
 
 // A refund that names an open dispute can take its open part. Any other can take money that the
 // merchant still holds and that isn't in an open dispute, and then only the named one's lost money.
-pub spec fn has_room_for(order: Order, refund: Refund, named: Parts?) -> Bool {
+// If that dispute has conceded or won money that wasn't refunded, the refund has to be additional.
+pub spec fn has_room_for(order: Order, refund: Refund, named: Parts?, is_additional: Bool) -> Bool {
   by_disputes = order.disputed - order.lost - order.refunded_while_open
   given_back = order.refunds.sum(earlier => earlier.amount) + by_disputes
   is_held = given_back + refund.amount <= order.purchase.amount
   fits = match named {
     none => is_held
+    some(parts) if parts.conceded + parts.won > parts.refunded and not is_additional => false
     some(parts) if parts.open > 0 => refund.amount <= parts.open
     some(parts) => is_held
       and total_naming(order.refunds, refund.dispute) + refund.amount <= parts.refunded + parts.lost

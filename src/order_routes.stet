@@ -92,7 +92,12 @@ fn correct_addresses(caller: Staff<Text>, request: Request, id: Str, new: Addres
   })
 }
 
-data NewRefund is Json { reference: Reference, amount: Amount, dispute: Text? = none }
+data NewRefund is Json {
+  reference: Reference,
+  amount: Amount,
+  dispute: Text? = none,
+  additional: Bool = false,
+}
 
 fn record_refund(caller: Staff<Text>, request: Request, id: Str, new: NewRefund) -> Response {
   database.write(request, caller, (state, tx) => {
@@ -103,6 +108,6 @@ fn record_refund(caller: Staff<Text>, request: Request, id: Str, new: NewRefund)
       dispute: new.dispute,
     }
 
-    Created(view_of(id, state.add_refund(tx, id, refund))).respond()
+    Created(view_of(id, state.add_refund(tx, id, refund, new.additional))).respond()
   })
 }

@@ -120,6 +120,54 @@ test "recording the payment of a concession doesn't concede it again" with scena
     reply = cast.refund_for(case, 30)
     expect parts(cast.customer.get(case)) == [30, 0, 0, 70]
     expect refusal(reply) == "409 already_owed"
+    expect reply.text_at("message")
+      .contains("paying conceded or won money isn't recorded as a refund")
+    expect refusal(cast.refund_for(case, 30, additional: false)) == "409 already_owed"
+    expect refusal(cast.refund_for(case, 80)) == "409 more_than_open"
+    expect cast.customer.get("/orders/{cast.order}").json_at("refunds") == "[]"
+
+    expect cast.refund_for(case, 30, additional: true).status() == 201
+    file = cast.customer.get(case)
+    expect parts(file) == [60, 0, 0, 40] and file.int_at("refunded") == 30
+    expect refusal(cast.refund_for(case, 1)) == "409 reference_taken"
+    expect refusal(cast.refund_for(case, 1, "second")) == "409 already_owed"
+  })
+}
+
+test "a refund needn't be additional if nothing is owed, and then that makes no difference"
+    with scenarios {
+  additional: Bool? = each(none, some(false), some(true))
+  with_server(() => {
+    cast = new_cast().with_order_of_100()
+    case = cast.dispute(100)
+    for reference in ["first", "second"] {
+      reply = cast.refund_for(case, 10, reference, additional)
+      expect reply.status() == 201 and not reply.contains("additional")
+    }
+
+    expect parts(cast.customer.get(case)) == [20, 0, 0, 80] and cast.totals() == [20, 0, 0]
+  })
+}
+
+test "won money is owed too, so paying back the lost part has to be additional" with scenarios {
+  with_server(() => {
+    cast = new_cast().with_order_of_100()
+    case = cast.referred_dispute(100)
+    ruled = send_ruling(cast.admin, case, 60, 40)
+    expect refusal(cast.refund_for(case, 10)) == "409 already_owed"
+    expect refusal(cast.refund_for(case, 60)) == "409 not_refundable"
+    expect cast.refund_for(case, 10, additional: true).status() == 201
+    expect cast.customer.get(case).body == ruled.body and cast.totals() == [10, 30, 0]
+  })
+}
+
+test "a refund that names no dispute is accepted whatever is owed" with scenarios {
+  with_server(() => {
+    cast = new_cast().with_order_of_100()
+    expect cast.concede(cast.dispute(60), 30).status() == 200
+    expect cast.refund(30).status() == 201
+    body = `{"reference":"second","amount":10,"additional":true}`
+    expect cast.admin.post("/orders/{cast.order}/refunds", body).int_at("refunded") == 40
   })
 }
 

@@ -79,8 +79,15 @@ pub fn Cast.refund(self, amount: Int, reference: Str = "refund") -> Reply {
 }
 
 // A refund that names the dispute at this path.
-pub fn Cast.refund_for(self, case: Str, amount: Int, reference: Str = "refund") -> Reply {
-  body = json.object().put("reference", reference).put("amount", amount)
+pub fn Cast.refund_for(
+  self,
+  case: Str,
+  amount: Int,
+  reference: Str = "refund",
+  additional: Bool? = none,
+) -> Reply {
+  var body = json.object().put("reference", reference).put("amount", amount)
+  if additional is some(sent) { body = body.put("additional", sent) }
   @admin.post(
     "/orders/{@order}/refunds",
     body.put("dispute", case.trim_prefix("/disputes/")).finish(),

@@ -751,7 +751,13 @@ pub fn State.correct_addresses(edit self, tx: Tx, id: Str, addresses: Addresses)
   order
 }
 
-pub fn State.add_refund(edit self, tx: Tx, order_id: Str, take refund: Refund) -> Order {
+pub fn State.add_refund(
+  edit self,
+  tx: Tx,
+  order_id: Str,
+  take refund: Refund,
+  is_additional: Bool,
+) -> Order {
   // If a refund were acknowledged and not saved, its money could still be disputed.
   claim if succeeds { @orders.row(order_id) == result }
   claim if succeeds {
@@ -767,7 +773,7 @@ pub fn State.add_refund(edit self, tx: Tx, order_id: Str, take refund: Refund) -
     lists_what_each_lacked(dispute)
   }
 
-  claim succeeds == may_refund(old self, tx, order_id, old refund)
+  claim succeeds == may_refund(old self, tx, order_id, old refund, is_additional)
 
   viewer = writer_for(tx)
   var order = @order(viewer, order_id)
@@ -777,7 +783,7 @@ pub fn State.add_refund(edit self, tx: Tx, order_id: Str, take refund: Refund) -
     if not dispute.purchase.is_like(order.purchase) { panic("a dispute has its order's parties") }
 
     // allow(slow-guard): an order has at most 100 refunds
-    order.add_refund(refund, dispute.parts)
+    order.add_refund(refund, dispute.parts, is_additional)
     if dispute.parts.open > 0 {
       dispute.refund(refund.amount, tx.now)
       @disputes.put(id, dispute)
@@ -946,13 +952,19 @@ inline fn State.change_dispute(
 // ## Terms for the claims
 
 // An impartial administrator may record any refund that fits, and names no other order's dispute.
-spec fn may_refund(state: State, tx: Tx, order_id: Str, refund: Refund) -> Bool {
+spec fn may_refund(
+  state: State,
+  tx: Tx,
+  order_id: Str,
+  refund: Refund,
+  is_additional: Bool,
+) -> Bool {
   order = state.orders.row(order_id) else return false
   if not is_by_impartial_admin(order.purchase, tx) { return false }
-  id = refund.dispute else return has_room_for(order, refund, none)
+  id = refund.dispute else return has_room_for(order, refund, none, is_additional)
   state.disputes.row(id) is some(dispute)
     and dispute.order_id == order_id
-    and has_room_for(order, refund, dispute.parts)
+    and has_room_for(order, refund, dispute.parts, is_additional)
 }
 
 // An impartial administrator may correct an order 20 times, and may always send what it has.

@@ -419,7 +419,7 @@ test "an order's lost total is the sum of its disputes' losses" {
 // Records a refund of the sample dispute's money, as the route would.
 fn refund(edit state: State, amount: Amount) {
   tx = saved_state.fake_tx("boss", opened_at(), Role.admin.rank)
-  _ = state.add_refund(tx, "order", refund_of(amount))
+  _ = state.add_refund(tx, "order", refund_of(amount), is_additional: false)
 }
 
 // Adds a refund to the order alone, which is told that the dispute has these parts.
