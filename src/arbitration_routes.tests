@@ -64,6 +64,21 @@ test "a dismissed arbitrator can't read a case by repeating their ruling" with s
   })
 }
 
+test "a merchant can't put off a ruling by conceding a little" with scenarios {
+  with_server(() => {
+    cast = new_cast()
+    (cy, case) = (cast.appoint_arbitrator("cy").client, cast.dispute(100))
+    expect cast.contest(case, []).status() == 200 and cast.concede(case, 1).status() == 200
+    referred = cast.rebut(case, [])
+    expect referred.text_at("stage") == "in_arbitration" and referred.int_at("open") == 99
+
+    (small, large) = (cast.concede(case, each(1, 98)), cast.concede(case, 100))
+    expect send_ruling(cy, case, 99, 0).status() == 200
+    expect refusal(small) == "409 whole_only" and refusal(large) == "409 more_than_open"
+    expect parts(cy.get(case)) == [1, 99, 0, 0]
+  })
+}
+
 test "when a ruling, a concession and a withdrawal race, the money is settled once" with scenarios {
   with_server(() => {
     cast = new_cast()
