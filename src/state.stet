@@ -426,6 +426,20 @@ pub State is saved_state.Stored {
       tx.keeps_rule("money goes where it was conceded or ruled to", money_follows_ruling)
     proved require kept_money_follows_ruling
 
+    // An award has to match the open part, so a party who could keep changing that could stop it.
+    awards_stay_valid = disputes.all_changes(before.disputes, (_, old_dispute, new_dispute) => {
+      was = old_dispute else return true
+      dispute = new_dispute else return true
+      was.stage != :in_arbitration
+        or dispute.parts.open == was.parts.open
+        or dispute.parts.open == 0
+        or is_by_impartial_admin(was.purchase, tx)
+    })
+
+    kept_awards_stay_valid =
+      tx.keeps_rule("no party changes part of what's in arbitration", awards_stay_valid)
+    proved require kept_awards_stay_valid
+
     order_dates_fit = orders.all_changes(before.orders, (_, old_order, new_order) => {
       order = new_order else return true
       old_order is not none or fits_rfc_3339(order.purchase.placed_at)

@@ -880,6 +880,22 @@ test "a concession is never taken back" {
   }) == "money goes where it was conceded or ruled to"
 }
 
+test "no party changes part of what's in arbitration" {
+  var state = with_dispute()
+  contest(edit state)
+  rebut(edit state)
+  expect broken_rule(state, "shop", :member, draft => {
+    forge(edit draft, case => case.parts.concede(each(1, 5_999)))
+  }) == "no party changes part of what's in arbitration"
+
+  expect broken_rule(state, "shop", :member, draft => {
+    force(edit draft, case => case.concede(6_000, opened_at()))
+  }) == ""
+
+  expect broken_rule(state, "ann", :member, withdraw) == ""
+  expect broken_rule(state, "boss", :admin, draft => refund(edit draft, 1)) == ""
+}
+
 test "the dates of an order and of its evidence fit RFC 3339" {
   at = Moment.from_ms(each(time.min_millis - 1, time.max_millis + 1))
   dated = Purchase { ..samples.purchase(), placed_at: at }
