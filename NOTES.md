@@ -31,6 +31,7 @@ SPEC.md is a short brief. These are the decisions that its owner should look at.
 14. My case is never won or lost on the evidence while its order, or its original, has other addresses
     than the case opened with.
 15. As a merchant, I never lose both a duplicate and its original on the evidence without an arbitrator.
+16. Once a case is in arbitration, its merchant can change the open part only by conceding all of it.
 
 ## Other rules
 - Any member can be named as an order's customer or merchant, but not as both. Accounts can't be
@@ -88,8 +89,9 @@ SPEC.md is a short brief. These are the decisions that its owner should look at.
   case goes to an arbitrator. Two combinations may have the same name.
 - Each side submits once, and all at once. At the deadline itself it's too late. Arbitration has no
   deadline.
-- The merchant can concede, and the customer withdraw, at any time until the ruling. What was
-  conceded stays conceded, and what's withdrawn counts as lost. Part of a dispute can't be withdrawn.
+- The merchant can concede, and the customer withdraw, at any time until the ruling, though in arbitration
+  only all that's open. What was conceded stays conceded, and what's withdrawn counts as lost. Part of a
+  dispute can't be withdrawn.
 - An award's `won` and `lost` have to add up to the open part. If a side loses money and has nothing
   listed as lacking, the arbitrator has to give it a note.
 - Every ending has a ruling with both lists, even if a side never had its turn.

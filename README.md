@@ -94,7 +94,7 @@ A field marked ? may be left out.
 | `GET /orders/:id/originals` | its parties, administrator | It lists the orders that this one could name, newest first |
 | `POST /orders/:id/disputes` | customer | `complaint`, `amount`, `statement`, and `original` just for `billed_twice` |
 | `GET /disputes`, `GET /disputes/:id` | its parties, administrator | An arbitrator can also fetch one that was referred |
-| `POST /disputes/:id/concessions` | merchant | `amount` |
+| `POST /disputes/:id/concessions` | merchant | `amount`. In arbitration, less than the whole open part gets 409 `whole_only` |
 | `POST /disputes/:id/contest` | merchant | `statement`, `evidence`? |
 | `POST /disputes/:id/rebuttal` | customer | `statement`, `evidence`? |
 | `POST /disputes/:id/withdrawal` | customer | none, or `{}`. Any other gets 400, since it gives up the whole open part |
@@ -242,6 +242,7 @@ doubts, the addresses are those that the case opened with, even if an order has 
   text's case, spacing and punctuation is only tested.
 - The dates that are given for an order and its evidence are in the years 0 to 9999, in UTC.
 - Money moves only as it was conceded, refunded or ruled, and a concession is never taken back.
+- Once a case is in arbitration, neither party can change its open part but by giving up all of it.
 - A ruling lists, for each side, exactly the kinds of evidence that its combinations lacked. The list
   is empty if one was complete, or if the policy had none. A side that loses money by an award gets a
   list that isn't empty, or a note.
@@ -276,9 +277,10 @@ caller and the values that were sent, is only tested.
   "Refunds", it's `additional` if it has to be, its reference is new, and the order has fewer than 100.
   One that names a dispute doesn't lower `disputable`. It leaves the stage and the deadline as they were,
   unless it closes the dispute with the basis `refunded`.
-- A dispute accepts a submission in its turn, a concession or a withdrawal of open money, and, in
-  arbitration, an award that divides the open part and has a note for each side. That the right party
-  or arbitrator is never turned away from those steps is only tested.
+- A dispute accepts a submission in its turn, a withdrawal, and a concession of open money, which in
+  arbitration has to be all of it. There it also accepts an award that divides the open part and has a
+  note for each side. That the right party or arbitrator is never turned away from those steps is only
+  tested.
 - An order, a refund or an award that's accepted is saved as it was given. After any other step in a
   dispute, the case that's returned is the one that was saved.
 - When a turn runs out, a silent merchant loses the open part. If the customer was silent, the case is

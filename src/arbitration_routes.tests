@@ -79,6 +79,16 @@ test "a merchant can't put off a ruling by conceding a little" with scenarios {
   })
 }
 
+test "in arbitration, a refund takes part of the money, and a concession the rest" with scenarios {
+  with_server(() => {
+    cast = new_cast()
+    case = cast.referred_dispute(100)
+    expect cast.refund_for(case, 10).status() == 201
+    file = cast.concede(case, 90)
+    expect parts(file) == [100, 0, 0, 0] and file.text_at("ruling.basis") == "conceded"
+  })
+}
+
 test "when a ruling, a concession and a withdrawal race, the money is settled once" with scenarios {
   with_server(() => {
     cast = new_cast()

@@ -71,6 +71,7 @@ fn ModelCase.judge(edit self, is_rebutted: Bool) {
 // Returns whether the action is accepted.
 fn ModelCase.apply(edit self, action: Action, refundable: Int) -> Bool {
   match action {
+    :concede(share) if @turn == :arbitrators and share * 1_000 != @parts[3] => return false
     :concede(share) | :refund(share) if share * 1_000 <= @parts[3] => {
       @parts[0] += share * 1_000
       @parts[3] -= share * 1_000

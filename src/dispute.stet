@@ -191,7 +191,7 @@ pub fn Dispute.arbitrate(edit self, take award: Award, now: Moment) {
     fail error.conflict("this dispute isn't in arbitration", code: "not_your_turn")
   }
 
-  // An award names both parts, so one that was drafted before a concession is refused.
+  // An award names both parts, so one that was drafted before a refund is refused.
   if award.won + award.lost != @parts.open {
     fail error.conflict("won and lost have to add up to the open part", code: "wrong_total")
   }
@@ -210,9 +210,16 @@ fn check_is_told_why(lacked: [Shortfall], notes: [Note]) {
   }
 }
 
-// The merchant gives up some of the open part. Giving up all of it ends the dispute.
+// The merchant gives up some of the open part. Giving up all of it ends the dispute, and is all
+// that they can do in arbitration.
 pub fn Dispute.concede(edit self, amount: Amount, now: Moment) {
-  claim succeeds == (amount <= old @parts.open)
+  claim succeeds
+    == if old @stage == :in_arbitration {
+      amount == old @parts.open
+    } else {
+      amount <= old @parts.open
+    }
+
   claim if succeeds { @parts.conceded == old @parts.conceded + amount }
   claim @parts.won == old @parts.won and @parts.lost == old @parts.lost
   claim @parts.refunded == old @parts.refunded
@@ -220,6 +227,13 @@ pub fn Dispute.concede(edit self, amount: Amount, now: Moment) {
   @check_is_open()
   if amount > @parts.open {
     fail error.conflict("that's more than the open part of this dispute", code: "more_than_open")
+  }
+
+  if @stage == :in_arbitration and amount < @parts.open {
+    fail error.conflict(
+      "in arbitration, only the whole open part can be conceded",
+      code: "whole_only",
+    )
   }
 
   if amount == @parts.open { @stage = :closed(@new_ruling(:conceded, now)) }

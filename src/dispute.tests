@@ -75,7 +75,7 @@ fn award(won: AmountOrZero, lost: AmountOrZero, take notes: Notes = []) -> Award
 
 test "an arbitrator divides exactly the open part, once" {
   var case = argued([], [])
-  case.concede(1_000, day(4))
+  case.refund(1_000, day(4))
   expect case.arbitrate(award(2_000, 3_000), day(5)) fails e and e.client_code() == "wrong_total"
   expect case.arbitrate(award(2_000, 1_999), day(5)) fails e and e.client_code() == "wrong_total"
   case.arbitrate(award(1_500, 2_500), day(5))

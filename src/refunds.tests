@@ -177,14 +177,19 @@ test "when a refund, a concession and a ruling race, the money is paid once" wit
     (cy, case) = (cast.appoint_arbitrator("cy"), cast.referred_dispute(100))
     statuses = simulate(only: [], () => tasks.map_index(3, i => match i {
       0 => cast.refund_for(case, 60).status()
-      1 => cast.concede(case, 60).status()
+      1 => cast.concede(case, 100).status()
       else => send_ruling(cy.client, case, 100, 0).status()
     }))
 
     expect statuses.count(status => status == 409) == 2
     file = cast.customer.get(case)
     refunded = if statuses[0] == 201 { 60 } else { 0 }
-    expect parts(file) == if statuses[2] == 200 { [0, 100, 0, 0] } else { [60, 0, 0, 40] }
+    expect parts(file) == match statuses {
+      [201, _, _] => [60, 0, 0, 40]
+      [_, 200, _] => [100, 0, 0, 0]
+      else => [0, 100, 0, 0]
+    }
+
     expect file.int_at("refunded") == refunded and cast.totals() == [refunded, 0, 0]
   })
 }
