@@ -1,9 +1,10 @@
 // A write that ignores its query string does something other than what its caller meant.
 import json
-import server/scenarios
+import server/scenarios { fill_in_path, served_routes, stored_rows }
+import ./order { Addresses, Purchase }
 import ./policy { Policy }
 import ./samples
-import ./scenes { new_cast, with_server }
+import ./scenes { Cast, argument, filing, new_cast, with_server }
 
 test "a write with a query parameter changes nothing, and a read still takes one" with scenarios {
   with_server(() => {
@@ -23,5 +24,59 @@ test "a write with a query parameter changes nothing, and a read still takes one
     expect paths.map(path => cast.admin.get(path).body) == before
     expect cast.customer.get("/disputes?limit=1").status() == 200
     expect cast.customer.get("{case}?amount=5").status() == 200
+  })
+}
+
+// Between them, these suit every write to an order, a dispute or a policy.
+fn bodies(cast: Cast) -> List<Text> {
+  [
+    `{}`,
+    `{"amount":1}`,
+    `{"reference":"more","amount":1}`,
+    `{"won":100,"lost":0,"reason":"Yes"}`,
+    filing(1),
+    argument([]),
+    json.encode(Purchase { ..cast.purchase, reference: "more" }),
+    json.encode(Addresses { billing_address: samples.office() }),
+    json.encode(Policy.undefined()),
+  ]
+}
+
+// Sends each request with some queries, and then with none, until the route accepts one.
+fn expect_refuses_queries(cast: Cast, method: Str, pattern: Str) {
+  cases = [cast.dispute(100), cast.dispute(100), cast.referred_dispute(100)]
+  expect cast.contest(cases[1], []).status() == 200
+  ids = cases.map(case => copy case.trim_prefix("/disputes/")) + [copy cast.order, "unauthorized"]
+
+  before = stored_rows()
+  for path in fill_in_path(pattern, ids) {
+    for caller in [cast.customer, cast.merchant, cast.admin] {
+      for body in bodies(cast) {
+        statuses = ["amount=1", "amount=", "a", "=1", "&a=1", "%ff"].map(query => {
+          caller.call(method, "{path}?{query}", body).status()
+        })
+
+        expect stored_rows() == before
+
+        if caller.call(method, path, body).status() < 400 {
+          expect statuses.all(status => status == 400)
+          return
+        }
+      }
+    }
+  }
+
+  panic("no request suits this route")
+}
+
+// This finds the routes by itself, and leaves out those for accounts.
+test "every write refuses any query parameter, and changes nothing" with scenarios {
+  with_server(() => {
+    cast = new_cast()
+    for (method, pattern) in served_routes() {
+      is_for_accounts =
+        pattern is "/join" | "/login" | "/logout" | "/password" | "/members/:id/role"
+      if method != "GET" and not is_for_accounts { expect_refuses_queries(cast, method, pattern) }
+    }
   })
 }
