@@ -104,6 +104,9 @@ SPEC.md is a short brief. These are the decisions that its owner should look at.
 - Evidence's addresses are matched as they are today, even in an older case. A ruling or a referral
   that was made under stricter matching stands, with its lists, though its case file now shows the
   piece as sound.
+- A write's query is refused where a bad body would be: after a 401, or a 403 for the caller's role, and
+  before the order or the case is looked for. A bare `?` has no parameter. Writes to accounts and roles
+  ignore a query.
 - A time that isn't in the years 0 to 9999, in UTC, is refused.
 - A `carrier_statement`'s address is where the parcel should have gone.
 - Sizes: an amount is at most 10^12, and an order has at most 100 refunds, 100 disputes and 20

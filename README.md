@@ -103,9 +103,10 @@ A field marked ? may be left out.
 | `GET /healthz` | anyone | |
 
 A complaint is `not_received`, `billed_twice` or `unauthorized`. A list takes `?limit=`, and `?from=`
-with the last page's `next`. A refusal has an `error` code and a `message`. To retry a write safely,
-send an `idempotency-key` header. A write to a dispute is answered with its case file, except that a
-concession which leaves money open gets only the summary that a list shows.
+with the last page's `next`. A write to an order, a dispute or a policy gets 400 if it has any query
+parameter. A refusal has an `error` code and a `message`. To retry a write safely, send an
+`idempotency-key` header. A write to a dispute is answered with its case file, except that a concession
+which leaves money open gets only the summary that a list shows.
 
 ## Correcting an address
 An administrator who isn't a party can replace an order's two addresses. Leaving out `shipping_address`
@@ -296,6 +297,7 @@ caller and the values that were sent, is only tested.
 - That an order's `refunded`, `refundable` and `disputable` are shown truly. They're compared with a
   ledger of where the money is, over generated requests.
 - That a withdrawal refuses a body, and that no refund or step in a dispute ignores a field.
+- That every write to an order, a dispute or a policy refuses a query parameter, and then changes nothing.
 - Which flaws an unsound piece is given, for all 14 kinds and at each boundary.
 - That a list is complete and in order, and that no cursor, count or refused write tells an outsider
   about a case.

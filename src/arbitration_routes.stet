@@ -7,6 +7,7 @@ import ./dispute_views { Summary, case_file_of, summary_of }
 import ./judging { Statement }
 import ./money { AmountOrZero }
 import ./paging { Listing, Wanted }
+import ./queries { NoQuery }
 import ./state { arbitrator_rank, database, viewer_for }
 
 pub fn add_routes(edit router: http.Router<Text>) {
@@ -30,7 +31,7 @@ data Decision is Json {
   merchant_notes: Notes = [],
 }
 
-fn rule(by: Arbitrator, request: Request, id: Str, decision: Decision) -> Response {
+fn rule(by: Arbitrator, request: Request, _: NoQuery, id: Str, decision: Decision) -> Response {
   database.write(request, by.caller, (state, tx) => {
     Decision { won, lost, reason, customer_notes, merchant_notes } = decision
     award = Award { arbitrator: tx.user_id, won, lost, reason, customer_notes, merchant_notes }

@@ -10,6 +10,7 @@ import ./judging { Exhibits, Statement, Submission }
 import ./money { Amount }
 import ./paging { Listing, Wanted }
 import ./policy { Complaint }
+import ./queries { NoQuery }
 import ./state { database, viewer_for }
 
 pub fn add_routes(edit router: http.Router<Text>) {
@@ -33,7 +34,13 @@ data NewDispute is Json {
   original: Text? = none,
 }
 
-fn open(caller: SignedIn<Text>, request: Request, id: Str, new: NewDispute) -> Response {
+fn open(
+  caller: SignedIn<Text>,
+  request: Request,
+  _: NoQuery,
+  id: Str,
+  new: NewDispute,
+) -> Response {
   database.write(request, caller, (state, tx) => {
     dispute_id = tx.new_id()
     filing = Filing { complaint: new.complaint, statement: new.statement, at: tx.now }
@@ -54,7 +61,13 @@ fn show(caller: SignedIn<Text>, request: Request, id: Str) -> CaseFile {
 
 data Concession is Json { amount: Amount }
 
-fn concede(caller: SignedIn<Text>, request: Request, id: Str, new: Concession) -> Response {
+fn concede(
+  caller: SignedIn<Text>,
+  request: Request,
+  _: NoQuery,
+  id: Str,
+  new: Concession,
+) -> Response {
   database.write(request, caller, (state, tx) => {
     dispute = state.act_as(tx, id, :merchant, case => case.concede(new.amount, tx.now))
 
@@ -67,7 +80,13 @@ fn concede(caller: SignedIn<Text>, request: Request, id: Str, new: Concession) -
 
 data NoFields is Json {}
 
-fn withdraw(caller: SignedIn<Text>, request: Request, id: Str, body: http.Body) -> Response {
+fn withdraw(
+  caller: SignedIn<Text>,
+  request: Request,
+  _: NoQuery,
+  id: Str,
+  body: http.Body,
+) -> Response {
   // Whoever sends an amount means to keep the rest, and a withdrawal can't be undone.
   if not body.bytes.is_empty() {
     _ = json.decode_strict<NoFields>(body.bytes) catch _ {
@@ -90,14 +109,26 @@ fn Argument.submitted(self, at: Moment) -> Submission {
   Submission { statement: @statement, evidence: @evidence, at }
 }
 
-fn contest(caller: SignedIn<Text>, request: Request, id: Str, argument: Argument) -> Response {
+fn contest(
+  caller: SignedIn<Text>,
+  request: Request,
+  _: NoQuery,
+  id: Str,
+  argument: Argument,
+) -> Response {
   database.write(request, caller, (state, tx) => {
     dispute = state.act_as(tx, id, :merchant, case => case.add_contest(argument.submitted(tx.now)))
     http.json_of(200, case_file_of(id, dispute))
   })
 }
 
-fn rebut(caller: SignedIn<Text>, request: Request, id: Str, argument: Argument) -> Response {
+fn rebut(
+  caller: SignedIn<Text>,
+  request: Request,
+  _: NoQuery,
+  id: Str,
+  argument: Argument,
+) -> Response {
   database.write(request, caller, (state, tx) => {
     dispute = state.act_as(tx, id, :customer, case => case.add_rebuttal(argument.submitted(tx.now)))
     http.json_of(200, case_file_of(id, dispute))

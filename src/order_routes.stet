@@ -9,6 +9,7 @@ import ./duplicate { Doubt }
 import ./money { Amount }
 import ./order { Addresses, Correction, Order, Purchase, Reference, Refund }
 import ./paging { Listing, Wanted }
+import ./queries { NoQuery }
 import ./state { database, viewer_for }
 
 pub fn add_routes(edit router: http.Router<Text>) {
@@ -47,7 +48,7 @@ fn view_of(id: Str, order: Order) -> OrderView {
   }
 }
 
-fn record(caller: Staff<Text>, request: Request, purchase: Purchase) -> Response {
+fn record(caller: Staff<Text>, request: Request, _: NoQuery, purchase: Purchase) -> Response {
   database.write(request, caller, (state, tx) => {
     check_purchase(tx, purchase)
     id = tx.new_id()
@@ -86,7 +87,13 @@ fn list_originals(
   Listing { items, next: page.next }
 }
 
-fn correct_addresses(caller: Staff<Text>, request: Request, id: Str, new: Addresses) -> Response {
+fn correct_addresses(
+  caller: Staff<Text>,
+  request: Request,
+  _: NoQuery,
+  id: Str,
+  new: Addresses,
+) -> Response {
   database.write(request, caller, (state, tx) => {
     http.json_of(200, view_of(id, state.correct_addresses(tx, id, new)))
   })
@@ -99,7 +106,13 @@ data NewRefund is Json {
   additional: Bool = false,
 }
 
-fn record_refund(caller: Staff<Text>, request: Request, id: Str, new: NewRefund) -> Response {
+fn record_refund(
+  caller: Staff<Text>,
+  request: Request,
+  _: NoQuery,
+  id: Str,
+  new: NewRefund,
+) -> Response {
   database.write(request, caller, (state, tx) => {
     refund = Refund {
       reference: new.reference,

@@ -2,6 +2,7 @@
 import server/http { Request, Response, SignedIn, Staff }
 import server/verbs { Verbs }
 import ./policy { Complaint, Policy }
+import ./queries { NoQuery }
 import ./state { database }
 
 pub fn add_routes(edit router: http.Router<Text>) {
@@ -15,7 +16,13 @@ fn show(_: SignedIn<Text>, request: Request, complaint: Complaint) -> Policy {
   database.read(request, state => state.policy(complaint))
 }
 
-fn define(caller: Staff<Text>, request: Request, complaint: Complaint, policy: Policy) -> Response {
+fn define(
+  caller: Staff<Text>,
+  request: Request,
+  _: NoQuery,
+  complaint: Complaint,
+  policy: Policy,
+) -> Response {
   database.write(request, caller, (state, tx) => {
     state.set_policy(tx, complaint, policy)
     http.json_of(200, policy)

@@ -27,6 +27,24 @@ test "a write with a query parameter changes nothing, and a read still takes one
   })
 }
 
+test "an empty query has no parameter" with scenarios {
+  with_server(() => {
+    cast = new_cast()
+    expect cast.customer.post("{cast.dispute(40)}/withdrawal{each("?", "?&")}", "").status() == 200
+  })
+}
+
+test "a repeat with a query parameter is refused too, and a refusal doesn't use up its key"
+    with scenarios {
+  with_server(() => {
+    cast = new_cast()
+    (keyed, case) = (cast.customer.with_header("idempotency-key", "key"), cast.dispute(40))
+    statuses =
+      ["?a=1", "", "?a=1", ""].map(query => keyed.post("{case}/withdrawal{query}", "").status())
+    expect statuses == [400, 200, 400, 200]
+  })
+}
+
 // Between them, these suit every write to an order, a dispute or a policy.
 fn bodies(cast: Cast) -> List<Text> {
   [
