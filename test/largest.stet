@@ -19,6 +19,7 @@ data Row is Json { id: Text }
 data Rows is Json { items: List<Row> }
 data Standing is Json { stage: Text, refunded: Int, won: Int, lost: Int, open: Int }
 data Doubted is Json { stage: Text, doubts: List<Text> }
+data Moved is Json { corrected_addresses: Addresses, original_corrected_addresses: Addresses }
 data Corrected is Json { corrections: List<Correction> }
 data Person { id: Text, api: web.Client }
 
@@ -133,8 +134,8 @@ fn largest_decision(won: Int, lost: Int) -> Text {
   decision.put("customer_notes", notes).put("merchant_notes", notes).finish()
 }
 
-// Gives one original more long cases than a single change could write, and then disputes and
-// refunds it. Returns the last case's id.
+// Gives one original more long cases than a single change could write, and then disputes, refunds
+// and corrects it. Returns the id of the last case, whose own order is corrected too.
 fn refund_busy_original(admin: Person, customer: Person, merchant: Person) -> Text {
   orders =
     List.filled_by(205, number => record_largest_order(admin, customer, merchant, 100 + number))
@@ -146,8 +147,13 @@ fn refund_busy_original(admin: Person, customer: Person, merchant: Person) -> Te
     }
   }
 
-  _ = open_dispute(customer, orders[0], 1)
+  named_id = open_dispute(customer, orders[0], 1)
+  if customer.api.get_json<Doubted>("/disputes/{named_id}").doubts != ["named_as_original"] {
+    panic("an original's case isn't doubted")
+  }
+
   record_most_refunds(admin, orders[0], 1, none)
+  for order_id in [orders[0], orders[5]] { make_most_corrections(admin, order_id) }
   if customer.api.get_json<Rows>("/orders/{orders[1]}/originals?limit=200").items.size != 200 {
     panic("an original isn't listed")
   }
@@ -202,6 +208,12 @@ fn main() {
   if doubted
       != Doubted { stage: "in_arbitration", doubts: ["original_refunded", "original_disputed"] } {
     panic("a doubt is lost")
+  }
+
+  // This saves the longest case that there can be, with both orders' corrected addresses.
+  moved = admin.api.post_json<Moved>("/disputes/{duplicate_id}/ruling", largest_decision(1, 0))
+  for addresses in [moved.corrected_addresses, moved.original_corrected_addresses] {
+    if not addresses.billing_address.street.ends_with("019") { panic("a case missed a correction") }
   }
 
   // On Windows, :term is a kill.
