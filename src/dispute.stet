@@ -104,6 +104,13 @@ pub fn Dispute.follow_order(edit self, order: Order, is_original: Bool) {
 }
 
 pub fn Dispute.follow_original(edit self, order: Order) {
+  claim Dispute { ..self, original: old @original } == old self
+  claim if old @stage is not :closed(_) and old @original is some(earlier) {
+    @original is some(later) and follows_original(earlier, later, order)
+  } else {
+    self == old self
+  }
+
   if @stage is not :closed(_) and edit @original is some(original) { original.follow(order) }
 }
 

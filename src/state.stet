@@ -471,6 +471,20 @@ pub State is saved_state.Stored {
     // This is the harm that doubts are there to prevent, whichever of the two cases ends first.
     if not tx.skips_proof {
       proof index_has_every_naming(before)
+
+      // It follows from these rules. Without this step, the proof is at the limit of the search.
+      prove if remembers_disputes(after)
+          and starts_undecided
+          and terms_are_fixed
+          and rulings_are_final
+          and doubts_are_heard
+          and namings_keep_up
+          and evidence_decides {
+        every a: Text, b: Text {
+          if wins_both(after, a, b) { wins_both(before, a, b) }
+        }
+      }
+
       proved require if remembers_disputes(before) {
         every a: Text, b: Text {
           if wins_both(after, a, b) { wins_both(before, a, b) }
