@@ -5,6 +5,9 @@ SPEC.md is a short brief. These are the decisions that its owner should look at.
 
 - **Should a silent merchant lose both a duplicate and its original?** They do, with no arbitrator, since
   a doubt stops only a win on the evidence.
+- **Should a duplicate's order be doubted under its other complaints?** It isn't. So a customer who has won
+  the original as `not_received` can win the other charge as `not_received` too, on the evidence, even if
+  they once disputed part of it as a duplicate.
 
 ## Rules that must always hold
 1. The conceded, won, lost and open parts of my dispute add up to the amount that I disputed.
@@ -13,8 +16,8 @@ SPEC.md is a short brief. These are the decisions that its owner should look at.
 3. Evidence that contradicts the order never counts toward an automatic ruling. Nor, then, does a
    delivery to another house number, street or five-digit ZIP code. The order is as in rule 4.
 4. My case is judged by the order and the combinations as they stood when it was opened, and a
-   ruling is final. Until it closes, a new doubt or a corrected address can send it to an arbitrator.
-   Nothing else that happens later bears on it.
+   ruling is final. The one exception is that, until it closes, a new doubt or a corrected address can
+   send it to an arbitrator.
 5. When my case ends, I'm told the ruling and what my case lacked.
 6. Only I can act for my side, nobody referees their own purchase, and strangers can't see my case.
    This rests on the administrators' honesty.

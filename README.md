@@ -228,7 +228,7 @@ doubts, the addresses are those that the case opened with, even if an order has 
   disputed by then.
 - A customer never wins both a `billed_twice` dispute and a dispute of its original on the evidence,
   whichever ends first. **They can still get both charges back without an arbitrator:** if the merchant
-  is silent, if they win each under another complaint, or in an older dispute that named no original.
+  is silent, if they dispute neither as `billed_twice`, or in an older dispute that named no original.
 - No case is won or lost on the evidence while its order, or its original, has other addresses than it
   opened with. Each step in a case saves just the addresses that differ then.
 - A filing, a submission and a ruling are each dated when they're saved. A turn's deadline is what
@@ -258,8 +258,8 @@ Those that are in `State.rules`, in src/state.stet, are also checked on every wr
 caller and the values that were sent, is only tested.
 - Only its parties and administrators can fetch an order or a dispute, or find it in a list.
   Arbitrators can also fetch a dispute that was referred, and their docket has none that they can't
-  fetch. Anyone else who fetches one gets the same answer as if it didn't exist. A dispute that they can't
-  fetch changes no other that they can, except to give its original's cases `named_as_original`.
+  fetch. Anyone else who fetches one gets the same answer as if it didn't exist. But a dispute that they
+  can't fetch may add a doubt to one that they can.
 - Whoever may fetch an order or a dispute gets it.
 - A customer can dispute all that's left of their order, unless it has 100 disputes or the table under
   "Billed twice" refuses the original. Finding the earlier disputes that count toward those refusals is

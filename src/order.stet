@@ -174,7 +174,7 @@ pub fn Order.add_refund(
 
   if named is some(parts) and parts.owed() > 0 and not is_additional {
     fail error.conflict(
-      "paying conceded or won money isn't recorded as a refund. For a further refund, set additional",
+      "paying conceded or won money isn't recorded as a refund; a further one needs `additional`",
       code: "already_owed",
     )
   }
