@@ -1,61 +1,13 @@
 // Disputes that name an original. Unless a test says otherwise, its orders are all alike.
 import json
 import tasks
-import time
 import server/scenarios { Reply, kill, start, wait }
-import ./address { Address }
-import ./evidence { Evidence }
+import ./hundreds {
+  card_statement, carriers_word, delivery, nine_o_clock, on, order_of_100, two_sales,
+}
 import ./order { Addresses, Purchase }
-import ./policy { Combination, Policy }
 import ./samples { home, office }
-import ./scenes { Cast, filing, new_cast, parts, refusal, send_ruling, with_server }
-
-fn nine_o_clock() -> Moment {
-  time.parse("2026-11-01T09:00:00Z") else panic("that's a time")
-}
-
-// A new customer and merchant, with an order for 100. The first order of `new_cast` is in another
-// currency, so it's nobody's original.
-fn first_order(name: Str = "ann") -> Cast {
-  cast = new_cast(name, currency: "CAD")
-  policy = Policy {
-    merchant: [Combination { name: "two sales", kinds: [:separate_order, :invoice] }],
-    customer: [Combination { name: "both charges", kinds: [:card_statement] }],
-  }
-
-  expect cast.admin.put("/policies/billed_twice", json.encode(policy)).status() == 200
-  cast.with_order(Purchase {
-    ..cast.purchase,
-    reference: "{name}-a",
-    amount: 100,
-    currency: "USD",
-    placed_at: nine_o_clock(),
-    shipping_address: home(),
-  })
-}
-
-// Records another order like this one, but for the change.
-fn Cast.altered(self, reference: Str, change: fn(edit Purchase)) -> Cast {
-  var purchase = Purchase { ..@purchase, reference }
-  change(edit purchase)
-  @with_order(purchase)
-}
-
-fn Cast.again(self, reference: Str) -> Cast {
-  @altered(reference, _ => {})
-}
-
-fn Cast.fetch(self) -> Reply { @customer.get("/orders/{@order}") }
-
-fn card_statement(at: Moment = nine_o_clock() + 240h) -> Evidence {
-  Evidence { kind: :card_statement, at, address: home(), description: "Both charges" }
-}
-
-// All of the merchant's combination.
-fn two_sales() -> List<Evidence> {
-  invoice = Evidence { kind: :invoice, at: nine_o_clock(), description: "Two were sold" }
-  [Evidence { ..invoice, kind: :separate_order }, invoice]
-}
+import ./scenes { Cast, filing, parts, refusal, send_ruling, with_server }
 
 data Listed is json.Json { id: Text, purchase: Purchase, doubts: List<Text> }
 
@@ -70,7 +22,7 @@ fn doubts(file: Reply) -> List<Text> { json.decode<List<Text>>(file.json_at("dou
 
 test "billed_twice needs an original, and no other complaint takes one" with scenarios {
   with_server(() => {
-    a = first_order()
+    a = order_of_100()
     b = a.again("b")
     path = "/orders/{b.order}/disputes"
     expect b.customer.post(path, filing(100, "billed_twice")).status() == 400
@@ -84,7 +36,7 @@ test "billed_twice needs an original, and no other complaint takes one" with sce
 
 test "every id but a like order's gets one and the same refusal" with scenarios {
   with_server(() => {
-    (a, strangers) = (first_order(), first_order("bo"))
+    (a, strangers) = (order_of_100(), order_of_100("bo"))
     b = a.again("b")
     other_customer = a.altered("c", it => it.customer = strangers.purchase.customer)
     other_merchant = a.altered("d", it => it.merchant = strangers.purchase.merchant)
@@ -109,7 +61,7 @@ test "every id but a like order's gets one and the same refusal" with scenarios 
 
 test "a duplicate shows its original, whose amounts don't change" with scenarios {
   with_server(() => {
-    a = first_order()
+    a = order_of_100()
     before = a.fetch()
     file = a.again("b").try_to_name(a.order)
     expect file.status() == 201 and file.text_at("original") == a.order and doubts(file) == []
@@ -127,7 +79,7 @@ test "a duplicate shows its original, whose amounts don't change" with scenarios
 
 test "the two orders are compared as the dispute opens" with scenarios {
   with_server(() => {
-    b = first_order()
+    b = order_of_100()
     a = b.altered("a", it => {
       it.amount = 90
       it.placed_at -= 72h + 1s
@@ -140,10 +92,10 @@ test "the two orders are compared as the dispute opens" with scenarios {
     expect a.try_to_dispute(10).status() == 201
     expect doubts(b.try_to_name(a.order, 50)) == four + ["original_disputed"]
 
-    d = b.altered("d", it => it.shipping_address = Address { ..home(), street: "1 ELM ST" })
+    d = b.altered("d", it => it.shipping_address = on("1 ELM ST"))
     c = b.altered("c", it => {
       it.placed_at += 72h
-      it.shipping_address = Address { ..home(), street: "1 Elm Street" }
+      it.shipping_address = on("1 Elm Street")
     })
 
     expect doubts(d.try_to_name(c.order)) == []
@@ -155,8 +107,8 @@ test "the two orders are compared as the dispute opens" with scenarios {
 
 test "the orders are compared by their corrected addresses" with scenarios {
   with_server(() => {
-    b = first_order()
-    var a = b.altered("a", it => it.shipping_address = Address { ..home(), street: "1 Elk St" })
+    b = order_of_100()
+    var a = b.altered("a", it => it.shipping_address = on("1 Elk St"))
     expect b.originals() == [a.listed(["different_address"])]
 
     expect a.correct(home(), home()).status() == 200
@@ -171,7 +123,7 @@ test "the orders are compared by their corrected addresses" with scenarios {
 test "correcting either order neither adds nor drops a doubt in a case that's open" with scenarios {
   (was_doubted, corrects_original) = (each(false, true), each(false, true))
   with_server(() => {
-    b = first_order()
+    b = order_of_100()
     a = b.altered("a", it => if was_doubted { it.shipping_address = office() })
     case = b.name(a)
     before = b.contest(case, [])
@@ -196,10 +148,10 @@ test "correcting either order neither adds nor drops a doubt in a case that's op
 test "neither side wins on the evidence while the original has other addresses" with scenarios {
   is_defended = each(false, true)
   with_server(() => {
-    a = first_order()
+    a = order_of_100()
     b = a.again("b")
     case = b.name(a)
-    elk = Address { ..home(), street: "1 Elk St" }
+    elk = on("1 Elk St")
     expect a.correct(home(), elk).status() == 200
     file = b.customer.get(case)
     expect file.text_at("original_corrected_addresses.shipping_address.street") == "1 Elk St"
@@ -219,7 +171,7 @@ test "neither side wins on the evidence while the original has other addresses" 
 test "no order is both an original and a duplicate, but duplicates share an original"
     with scenarios {
   with_server(() => {
-    a = first_order()
+    a = order_of_100()
     (b, c, d) = (a.again("b"), a.again("c"), a.again("d"))
     case = b.name(a)
     expect b.contest(case, []).status() == 200
@@ -238,7 +190,7 @@ test "no order is both an original and a duplicate, but duplicates share an orig
 
 test "an original stays one after the dispute is withdrawn, and after a restart" with scenarios {
   with_server(() => {
-    a = first_order()
+    a = order_of_100()
     b = a.again("b")
     expect b.withdraw(b.name(a, 60)).status() == 200
     if each(false, true) {
@@ -254,7 +206,7 @@ test "an original stays one after the dispute is withdrawn, and after a restart"
 
 test "when two orders name each other at once, only one is the duplicate" with scenarios {
   with_server(() => {
-    a = first_order()
+    a = order_of_100()
     pair = [a.again("b"), a.again("c")]
     statuses = simulate(
       only: [],
@@ -270,7 +222,7 @@ test "when two orders name each other at once, only one is the duplicate" with s
 
 test "with a doubt, it takes an arbitrator to rule for the customer" with scenarios {
   with_server(() => {
-    b = first_order()
+    b = order_of_100()
     (a, cy) = (b.altered("a", it => it.amount = 90), b.appoint_arbitrator("cy").client)
     case = b.name(a)
     expect b.contest(case, []).status() == 200
@@ -293,7 +245,7 @@ test "with a doubt, it takes an arbitrator to rule for the customer" with scenar
 
 test "with a doubt, a merchant still wins on the evidence, and loses by silence" with scenarios {
   with_server(() => {
-    b = first_order()
+    b = order_of_100()
     (a, c) = (b.altered("a", it => it.amount = 90), b.again("c"))
     (ignored, contested) = (b.name(a), c.name(a))
     expect c.contest(contested, two_sales()).status() == 200
@@ -309,7 +261,7 @@ test "with a doubt, a merchant still wins on the evidence, and loses by silence"
 
 test "a refund of the original adds a doubt to the duplicates that haven't closed" with scenarios {
   with_server(() => {
-    a = first_order()
+    a = order_of_100()
     (b, c) = (a.again("b"), a.again("c"))
     (closed, open) = (b.name(a), c.name(a))
     expect b.contest(closed, []).status() == 200 and c.contest(open, []).status() == 200
@@ -333,7 +285,7 @@ test "a refund of the original adds a doubt to the duplicates that haven't close
 test "a customer who got the original back can't win its duplicate without an arbitrator"
     with scenarios {
   with_server(() => {
-    a = first_order()
+    a = order_of_100()
     b = a.again("b")
     stolen = a.customer.post("/orders/{a.order}/disputes", filing(100, "unauthorized"))
     expect a.concede("/disputes/{stolen.text_at("id")}", 100).text_at("stage") == "closed"
@@ -347,21 +299,10 @@ test "a customer who got the original back can't win its duplicate without an ar
   })
 }
 
-// Under the sample policy, this makes a customer's case that a parcel never came.
-fn carriers_word() -> Evidence {
-  Evidence { ..card_statement(nine_o_clock() + 72h), kind: :carrier_statement }
-}
-
-// And these make the merchant's case that it did.
-fn delivery() -> List<Evidence> {
-  word = carriers_word()
-  [Evidence { ..word, kind: :shipment }, Evidence { ..word, kind: :delivery_confirmation }]
-}
-
 test "a customer who won the duplicate can't win its original without an arbitrator"
     with scenarios {
   with_server(() => {
-    a = first_order()
+    a = order_of_100()
     b = a.again("b")
     duplicate = b.name(a)
     expect b.contest(duplicate, []).status() == 200
@@ -375,7 +316,7 @@ test "a customer who won the duplicate can't win its original without an arbitra
 
     // The merchant can still win on the evidence.
     rest = a.dispute(40)
-    expect doubts(a.contest(rest, delivery())) == ["named_as_original"]
+    expect doubts(a.contest(rest, [delivery()])) == ["named_as_original"]
     lost = a.rebut(rest, [])
     expect parts(lost) == [0, 0, 40, 0] and lost.text_at("ruling.basis") == "evidence"
   })
@@ -384,7 +325,7 @@ test "a customer who won the duplicate can't win its original without an arbitra
 test "naming an order adds a doubt to its cases that haven't closed, however the duplicate ends"
     with scenarios {
   with_server(() => {
-    a = first_order()
+    a = order_of_100()
     b = a.again("b")
     closed = a.dispute(10)
     withdrawn = a.withdraw(closed)
@@ -412,7 +353,7 @@ test "naming an order adds a doubt to its cases that haven't closed, however the
 
 test "when naming an order races its rebuttal, only an undoubted case is won" with scenarios {
   with_server(() => {
-    a = first_order()
+    a = order_of_100()
     (b, case) = (a.again("b"), a.dispute(100))
     expect a.contest(case, []).status() == 200
     replies = simulate(only: [], () => tasks.map_index(2, i => {
@@ -429,7 +370,7 @@ test "when naming an order races its rebuttal, only an undoubted case is won" wi
 test "a dispute of the original adds a doubt to the open duplicates, and it stays last"
     with scenarios {
   with_server(() => {
-    a = first_order()
+    a = order_of_100()
     (b, c) = (a.again("b"), a.again("c"))
     (closed, open) = (b.name(a), c.name(a))
     expect doubts(b.contest(closed, [])) == [] and doubts(c.contest(open, [])) == []
@@ -458,7 +399,7 @@ test "however a case ends, it keeps the doubts that arose before then, and gains
     with scenarios {
   (ending, is_in_time) = (each(Ending.all), each(false, true))
   with_server(() => {
-    b = first_order()
+    b = order_of_100()
     a = b.altered("a", it => it.amount = 90)
     case = b.name(a)
     if ending is :evidence | :arbitration { expect b.contest(case, two_sales()).status() == 200 }
@@ -492,7 +433,7 @@ test "when a refund or a dispute of the original races a rebuttal, only an undou
     with scenarios {
   is_refund = each(true, false)
   with_server(() => {
-    a = first_order()
+    a = order_of_100()
     b = a.again("b")
     case = b.name(a)
     expect b.contest(case, []).status() == 200
@@ -510,7 +451,7 @@ test "when a refund or a dispute of the original races a rebuttal, only an undou
 
 test "a card statement has to be late enough to show both charges" with scenarios {
   with_server(() => {
-    b = first_order()
+    b = order_of_100()
     a = b.altered("a", it => it.placed_at += 1h)
     (early, late) = (card_statement(nine_o_clock() + 30m), card_statement(nine_o_clock() + 1h))
     (first, second) = (b.name(a, 50), b.name(a, 50))
@@ -535,7 +476,7 @@ test "a card statement has to be late enough to show both charges" with scenario
 
 test "an order lists the originals that it could name, to those who may fetch it" with scenarios {
   with_server(() => {
-    (a, stall) = (first_order(), scenes.sign_up("stall"))
+    (a, stall) = (order_of_100(), scenes.sign_up("stall"))
     (b, c) = (a.again("b"), a.again("c"))
     d = a.altered("d", it => it.placed_at += 720h)
     _ = a.altered("e", it => it.merchant = stall.id)
@@ -564,7 +505,8 @@ test "an order lists the originals that it could name, to those who may fetch it
 
 test "the originals come a page at a time, past the orders that can't be named" with scenarios {
   with_server(() => {
-    a = first_order()
+    // The oldest order is in another currency than A's, so A's page has to be the last.
+    a = order_of_100().altered("a", it => it.currency = "CAD")
     b = a.again("b")
     _ = a.again("c").name(a)
     d = a.again("d")
@@ -590,7 +532,7 @@ test "in any order of steps, just the listed originals can be named, and one cha
 ) with scenarios {
   set_time_limit(2m)
   with_server(() => {
-    a = first_order()
+    a = order_of_100()
     orders = [copy a, a.again("b"), a.again("c"), a.again("d")]
     var namings = List<(Int, Int)>(), refunded = Set<Int>(), last_case: Text? = none
     for number, step in steps {

@@ -1,42 +1,12 @@
 // An administrator corrects an order's addresses. billed_twice.tests has what that does to doubts.
 import json
 import tasks
-import time
 import server/scenarios { Reply, kill, start, wait }
-import ./address { Address }
-import ./evidence { Evidence, Kind }
+import ./hundreds { carriers_word, delivery, on, order_of_100 }
 import ./order { Addresses, Correction, Purchase }
-import ./policy { Combination, Policy }
 import ./samples { home }
-import ./scenes {
-  Cast, log_in, new_cast, parts, refusal, send_ruling, set_role, sign_up, with_server,
-}
+import ./scenes { Cast, log_in, parts, refusal, send_ruling, set_role, sign_up, with_server }
 
-fn nine_o_clock() -> Moment {
-  time.parse("2026-11-01T09:00:00Z") else panic("that's a time")
-}
-
-fn on(street: Str) -> Address { Address { ..home(), street } }
-
-// A new customer and merchant, with an order for 100 that's billed to "1 Elm St".
-fn order_to(street: Str) -> Cast {
-  cast = new_cast()
-  policy = Policy {
-    merchant: [Combination { name: "delivered", kinds: [:delivery_confirmation] }],
-    customer: [Combination { name: "lost in transit", kinds: [:carrier_statement] }],
-  }
-
-  expect cast.admin.put("/policies/not_received", json.encode(policy)).status() == 200
-  cast.with_order(Purchase {
-    ..cast.purchase,
-    reference: "a",
-    amount: 100,
-    placed_at: nine_o_clock(),
-    shipping_address: on(street),
-  })
-}
-
-fn Cast.fetch(self) -> Reply { @customer.get("/orders/{@order}") }
 fn Cast.ship_to(self, street: Str) -> Reply { @correct(home(), on(street)) }
 
 fn corrections(order: Reply) -> List<Correction> {
@@ -46,7 +16,7 @@ fn corrections(order: Reply) -> List<Correction> {
 test "a correction changes only the addresses, and both parties see what it replaced"
     with scenarios {
   with_server(() => {
-    cast = order_to("1 Elk St")
+    cast = order_of_100(shipped_to: "1 Elk St")
     before = cast.refund(30)
     expect before.json_at("corrections") == "[]"
 
@@ -74,7 +44,7 @@ test "a correction changes only the addresses, and both parties see what it repl
 
 test "only an administrator corrects an order, and nothing but its addresses" with scenarios {
   with_server(() => {
-    cast = order_to("1 Elm St")
+    cast = order_of_100()
     before = cast.fetch()
     (arbitrator, member) = (cast.appoint_arbitrator("cy"), sign_up("di"))
     for client in [cast.customer, cast.merchant, arbitrator.client, member.client] {
@@ -104,7 +74,7 @@ test "only an administrator corrects an order, and nothing but its addresses" wi
 
 test "neither party corrects an order, even if they're an administrator" with scenarios {
   with_server(() => {
-    cast = order_to("1 Elm St")
+    cast = order_of_100()
     party = log_in(each("ann", "ann-shop"))
     expect set_role(cast.admin, party, "admin").status() == 204
     own = Cast { ..cast, admin: party.client }
@@ -115,7 +85,7 @@ test "neither party corrects an order, even if they're an administrator" with sc
 
 test "any change of a letter is a correction, up to 20, and no change never is" with scenarios {
   with_server(() => {
-    cast = order_to("1 Elm St")
+    cast = order_of_100()
     same = cast.ship_to("1 Elm St")
     expect same.status() == 200 and corrections(same) == []
     expect corrections(cast.ship_to("1 ELM ST")).size == 1
@@ -137,16 +107,9 @@ test "any change of a letter is a correction, up to 20, and no change never is" 
   })
 }
 
-fn parcel(kind: Kind, street: Str) -> Evidence {
-  Evidence { kind, at: nine_o_clock() + 72h, address: on(street), description: "From the carrier" }
-}
-
-fn delivery(street: Str) -> Evidence { parcel(:delivery_confirmation, street) }
-fn carriers_word(street: Str) -> Evidence { parcel(:carrier_statement, street) }
-
 test "evidence is checked against the corrected address" with scenarios {
   with_server(() => {
-    cast = order_to("1 Elk St")
+    cast = order_of_100(shipped_to: "1 Elk St")
     expect cast.ship_to("1 Elm St").status() == 200
     case = cast.dispute(100)
     contested = cast.contest(case, [delivery("1 Elm Street"), delivery("1 Elk St")])
@@ -170,7 +133,7 @@ fn shipping_to(street: Str) -> Addresses {
 test "a correction changes nothing in a case but its corrected addresses, and only while it's open"
     with scenarios {
   with_server(() => {
-    cast = order_to("1 Elk St")
+    cast = order_of_100(shipped_to: "1 Elk St")
     (closed, contested, untouched) = (cast.dispute(10), cast.dispute(10), cast.dispute(10))
     for case in [closed, contested] {
       expect cast.contest(case, [delivery("1 Elm St")]).status() == 200
@@ -200,7 +163,7 @@ test "a correction changes nothing in a case but its corrected addresses, and on
 test "an arbitrator reads the corrected addresses, which are fixed once the case closes"
     with scenarios {
   with_server(() => {
-    cast = order_to("1 Elk St")
+    cast = order_of_100(shipped_to: "1 Elk St")
     (cy, case) = (cast.appoint_arbitrator("cy").client, cast.dispute(100))
     expect corrected(cast.customer.get(case)) is none
     expect cast.ship_to("1 Elm St").status() == 200
@@ -227,7 +190,7 @@ test "an arbitrator reads the corrected addresses, which are fixed once the case
 
 test "a case is decided on the evidence again once its order is corrected back" with scenarios {
   with_server(() => {
-    cast = order_to("1 Elk St")
+    cast = order_of_100(shipped_to: "1 Elk St")
     (case, referred) = (cast.dispute(60), cast.dispute(40))
     expect cast.ship_to("1 Elm St").status() == 200
     expect cast.contest(referred, [delivery("1 Elk St")]).status() == 200
@@ -255,7 +218,7 @@ test "a case is decided on the evidence again once its order is corrected back" 
 
 test "when a correction races a rebuttal, only an uncorrected case is decided" with scenarios {
   with_server(() => {
-    cast = order_to("1 Elk St")
+    cast = order_of_100(shipped_to: "1 Elk St")
     case = cast.dispute(100)
     expect cast.contest(case, [delivery("1 Elk St")]).status() == 200
     replies = simulate(only: [], () => tasks.map_index(2, i => {
@@ -273,7 +236,7 @@ test "when a correction races a rebuttal, only an uncorrected case is decided" w
 test "neither side wins by an address that has been corrected" with scenarios {
   (delivered_to, lost_at) = each(("1 Elk St", "1 Elm St"), ("1 Elm St", "1 Elk St"))
   with_server(() => {
-    cast = order_to("1 Elk St")
+    cast = order_of_100(shipped_to: "1 Elk St")
     case = cast.dispute(100)
     expect cast.ship_to("1 Elm St").status() == 200
     expect cast.contest(case, [delivery(delivered_to)]).status() == 200
@@ -285,7 +248,7 @@ test "neither side wins by an address that has been corrected" with scenarios {
 test "after a correction, a silent customer's case is referred, and a silent merchant loses"
     with scenarios {
   with_server(() => {
-    cast = order_to("1 Elk St")
+    cast = order_of_100(shipped_to: "1 Elk St")
     (contested, ignored) = (cast.dispute(60), cast.dispute(40))
     expect cast.contest(contested, [delivery("1 Elk St")]).status() == 200
     expect cast.ship_to("1 Elm St").status() == 200
@@ -301,7 +264,7 @@ test "after a correction, a silent customer's case is referred, and a silent mer
 
 test "a refund can name a dispute from before a correction" with scenarios {
   with_server(() => {
-    cast = order_to("1 Elk St")
+    cast = order_of_100(shipped_to: "1 Elk St")
     (open, closed) = (cast.dispute(10), cast.dispute(10))
     expect cast.withdraw(closed).status() == 200
     expect cast.correct(on("2 Elm St"), none).status() == 200
@@ -315,7 +278,7 @@ test "a refund can name a dispute from before a correction" with scenarios {
 
 test "when corrections race each other and a filing, no address is lost" with scenarios {
   with_server(() => {
-    cast = order_to("0 Oak St")
+    cast = order_of_100(shipped_to: "0 Oak St")
     for number in 1..=18 { expect cast.ship_to("{number} Oak St").status() == 200 }
     replies = simulate(only: [], () => tasks.map_index(4, i => {
       if i == 3 { cast.try_to_dispute(100) } else { cast.ship_to("{i} Ash St") }

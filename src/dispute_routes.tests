@@ -46,7 +46,7 @@ test "when a refund and two disputes race for the same money, one gets it" with 
     }))
 
     expect statuses.sorted() == [201, 409, 409]
-    expect cast.customer.get("/orders/{cast.order}").int_at("disputable") == 4_000
+    expect cast.fetch().int_at("disputable") == 4_000
   })
 }
 
@@ -100,8 +100,7 @@ test "a delivery to the wrong address loses, and the merchant is told why" with 
 test "turns run out by themselves, even across a restart" with scenarios {
   with_server(() => {
     cast = new_cast()
-    policy = json.encode(Policy { ..samples.policy(), days_to_respond: 2 })
-    expect cast.admin.put("/policies/not_received", policy).status() == 200
+    cast.define_policy("not_received", Policy { ..samples.policy(), days_to_respond: 2 })
     (ignored, defended) = (cast.dispute(1_000), cast.dispute(2_000))
     move_clock(day)
     expect cast.contest(defended, [sound(:signed_receipt)]).status() == 200
@@ -115,7 +114,7 @@ test "turns run out by themselves, even across a restart" with scenarios {
 
     move_clock(day)
     expect becomes_true(10s, () => parts(cast.customer.get(defended)) == [0, 0, 2_000, 0])
-    expect cast.customer.get("/orders/{cast.order}").int_at("refundable") == 9_000
+    expect cast.fetch().int_at("refundable") == 9_000
   })
 }
 

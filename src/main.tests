@@ -1,6 +1,5 @@
 // Tests of the whole server. These find each route by themselves. If one can't make a request work,
 // send that route one in `set_up_customer`.
-import json
 import tasks
 import server/access_test { Customer }
 import server/request_search
@@ -20,8 +19,7 @@ fn set_up_customer(name: Str) -> Customer {
   cast.merchant = cast.merchant.with_login(changed)
   spare = log_in(name).client
   pair = Combination { name: "pair", kinds: [:invoice, :usage_log] }
-  policy = json.encode(Policy { merchant: [pair], customer: [pair] })
-  expect cast.admin.put("/policies/billed_twice", policy).status() == 200
+  cast.define_policy("billed_twice", Policy { merchant: [pair], customer: [pair] })
 
   // This leaves a dispute at each stage.
   (untouched, contested, referred) = (cast.dispute(100), cast.dispute(100), cast.dispute(100))
@@ -35,7 +33,7 @@ fn set_up_customer(name: Str) -> Customer {
   expect send_ruling(arbitrator, cast.referred_dispute(100), 60, 40).status() == 200
 
   // This leaves an original, a duplicate and an order that could become either.
-  again = cast.with_order(Purchase { ..cast.purchase, reference: "{name}-2" })
+  again = cast.again("{name}-2")
   expect cast.record(Purchase { ..cast.purchase, reference: "{name}-3" }).status() == 201
   expect cast.customer.get("/orders/{again.order}/originals").int_at("items.size") == 2
   expect cast.contest(again.name(cast), []).status() == 200
@@ -129,7 +127,7 @@ test "naming or listing originals tells another customer nothing" with scenarios
     (cast, others) = (new_cast("ann"), new_cast("bo"))
     purchase = Purchase { ..cast.purchase, customer: others.purchase.customer }
     first = others.with_order(Purchase { ..purchase, reference: "first" })
-    duplicate = cast.with_order(Purchase { ..cast.purchase, reference: "duplicate" })
+    duplicate = cast.again("duplicate")
     outsiders = [others.customer, others.merchant]
     opened =
       worlds.secretly(owner: cast.customer, outsiders, () => duplicate.try_to_name(cast.order))
@@ -190,7 +188,7 @@ test "whatever fails, an acknowledged change is kept, and a retry doesn't repeat
     expect retries == [200, 200, 201]
     expect parts(cast.customer.get(conceded)) == [400, 0, 0, 600]
     expect parts(cast.customer.get(contested)) == [0, 0, 2_000, 0]
-    order = cast.customer.get("/orders/{cast.order}")
+    order = cast.fetch()
     expect order.int_at("disputed") == 6_000 and order.int_at("refundable") == 6_000
   })
 }

@@ -69,7 +69,7 @@ test "a refund is recorded once, and only by the processor" with scenarios {
 
     body = `{"reference":"mine","amount":1}`
     expect cast.merchant.post("/orders/{cast.order}/refunds", body).status() == 403
-    order = cast.customer.get("/orders/{cast.order}")
+    order = cast.fetch()
     expect order.int_at("refunded") == 2_500 and order.text_at("refunds.0.reference") == "refund"
     expect order.text_at("refunds.0.at").starts_with("2027-03-01T09:00")
   })

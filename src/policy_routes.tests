@@ -1,6 +1,5 @@
 import json
 import server/scenarios
-import ./order { Purchase }
 import ./samples
 import ./scenes { filing, new_cast, with_server }
 
@@ -47,10 +46,10 @@ test "a dispute starts with the policy of its own complaint" with scenarios {
     cast = new_cast()
     for complaint in Complaint.all {
       policy = Policy { ..samples.policy(), days_to_respond: Int(complaint) + 1 }
-      expect cast.admin.put("/policies/{complaint.name}", json.encode(policy)).status() == 200
+      cast.define_policy(complaint.name, policy)
     }
 
-    original = cast.with_order(Purchase { ..cast.purchase, reference: "original" })
+    original = cast.again("original")
     for complaint in Complaint.all {
       opened = if complaint == :billed_twice {
         cast.try_to_name(original.order)

@@ -1,16 +1,12 @@
-// Refunds that name a dispute. Each order here is for 100.
+// Refunds that name a dispute.
 import tasks
 import server/scenarios { kill, start }
-import ./order { Purchase }
+import ./hundreds { order_of_100 }
 import ./scenes { Cast, new_cast, parts, refusal, send_ruling, with_server }
-
-fn Cast.with_order_of_100(self, reference: Str = "hundred") -> Cast {
-  @with_order(Purchase { ..@purchase, reference, amount: 100 })
-}
 
 // The order's refunded, refundable and disputable money.
 fn Cast.totals(self) -> List<Int> {
-  order = @customer.get("/orders/{@order}")
+  order = @fetch()
   ["refunded", "refundable", "disputable"].map(total => order.int_at(total))
 }
 
@@ -22,7 +18,7 @@ fn Cast.withdrawn_dispute(self, amount: Int) -> Text {
 
 test "a refund comes out of the open part of the dispute that it names" with scenarios {
   with_server(() => {
-    cast = new_cast().with_order_of_100()
+    cast = order_of_100()
     case = cast.dispute(100)
     deadline = cast.customer.get(case).text_at("deadline")
     expect refusal(cast.refund(30)) == "409 not_refundable"
@@ -43,7 +39,7 @@ test "a refund comes out of the open part of the dispute that it names" with sce
 
 test "a refund of all that's open closes the dispute, even in arbitration" with scenarios {
   with_server(() => {
-    cast = new_cast().with_order_of_100()
+    cast = order_of_100()
     case = cast.referred_dispute(60)
     expect refusal(cast.refund_for(case, 61)) == "409 more_than_open"
     expect cast.refund_for(case, 60).status() == 201
@@ -62,8 +58,7 @@ test "a refund of all that's open closes the dispute, even in arbitration" with 
 
 test "paying back lost money leaves the rest of the order to be disputed" with scenarios {
   with_server(() => {
-    others = new_cast()
-    cast = others.with_order_of_100()
+    cast = order_of_100()
     case = cast.withdrawn_dispute(60)
     before = cast.customer.get(case)
     expect parts(before) == [0, 0, 60, 0]
@@ -71,7 +66,7 @@ test "paying back lost money leaves the rest of the order to be disputed" with s
     expect cast.customer.get(case).body == before.body and before.int_at("refunded") == 0
 
     expect refusal(cast.refund_for(case, 1, "second")) == "409 not_refundable"
-    expect cast.refund_for(others.dispute(60), 1, "second").status() == 400
+    expect cast.refund_for(cast.again("other").dispute(60), 1, "second").status() == 400
     expect refusal(cast.try_to_dispute(41)) == "409 not_disputable"
     expect cast.try_to_dispute(40).status() == 201
   })
@@ -79,7 +74,7 @@ test "paying back lost money leaves the rest of the order to be disputed" with s
 
 test "lost money that an earlier refund reached isn't paid back again" with scenarios {
   with_server(() => {
-    cast = new_cast().with_order_of_100()
+    cast = order_of_100()
     case = cast.withdrawn_dispute(60)
     expect cast.refund(70).status() == 201
     expect cast.totals() == [70, 30, 0]
@@ -114,7 +109,7 @@ test "a refund that's refused leaves the dispute as it was" with scenarios {
 
 test "recording the payment of a concession doesn't concede it again" with scenarios {
   with_server(() => {
-    cast = new_cast().with_order_of_100()
+    cast = order_of_100()
     case = cast.dispute(100)
     expect cast.concede(case, 30).status() == 200
     reply = cast.refund_for(case, 30)
@@ -124,7 +119,7 @@ test "recording the payment of a concession doesn't concede it again" with scena
       .contains("paying conceded or won money isn't recorded as a refund")
     expect refusal(cast.refund_for(case, 30, additional: false)) == "409 already_owed"
     expect refusal(cast.refund_for(case, 80)) == "409 more_than_open"
-    expect cast.customer.get("/orders/{cast.order}").json_at("refunds") == "[]"
+    expect cast.fetch().json_at("refunds") == "[]"
 
     expect cast.refund_for(case, 30, additional: true).status() == 201
     file = cast.customer.get(case)
@@ -138,7 +133,7 @@ test "a refund needn't be additional if nothing is owed, and then that makes no 
     with scenarios {
   additional: Bool? = each(none, some(false), some(true))
   with_server(() => {
-    cast = new_cast().with_order_of_100()
+    cast = order_of_100()
     case = cast.dispute(100)
     for reference in ["first", "second"] {
       reply = cast.refund_for(case, 10, reference, additional)
@@ -151,7 +146,7 @@ test "a refund needn't be additional if nothing is owed, and then that makes no 
 
 test "won money is owed too, so paying back the lost part has to be additional" with scenarios {
   with_server(() => {
-    cast = new_cast().with_order_of_100()
+    cast = order_of_100()
     case = cast.referred_dispute(100)
     ruled = send_ruling(cast.admin, case, 60, 40)
     expect refusal(cast.refund_for(case, 10)) == "409 already_owed"
@@ -163,7 +158,7 @@ test "won money is owed too, so paying back the lost part has to be additional" 
 
 test "a refund that names no dispute is accepted whatever is owed" with scenarios {
   with_server(() => {
-    cast = new_cast().with_order_of_100()
+    cast = order_of_100()
     expect cast.concede(cast.dispute(60), 30).status() == 200
     expect cast.refund(30).status() == 201
     body = `{"reference":"second","amount":10,"additional":true}`
@@ -173,7 +168,7 @@ test "a refund that names no dispute is accepted whatever is owed" with scenario
 
 test "when a refund, a concession and a ruling race, the money is paid once" with scenarios {
   with_server(() => {
-    cast = new_cast().with_order_of_100()
+    cast = order_of_100()
     (cy, case) = (cast.appoint_arbitrator("cy"), cast.referred_dispute(100))
     statuses = simulate(only: [], () => tasks.map_index(3, i => match i {
       0 => cast.refund_for(case, 60).status()

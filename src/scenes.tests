@@ -5,6 +5,7 @@ import ./address { Address }
 import ./evidence { Evidence }
 import ./main
 import ./order { Addresses, Purchase }
+import ./policy { Policy }
 import ./samples
 
 pub fn with_server(scene: fn()) {
@@ -38,25 +39,34 @@ pub data Cast {
   order: Text,
 }
 
-// Signs up a customer and a merchant, records a purchase for 100.00 between them, and defines the
-// sample policy.
-pub fn new_cast(name: Str = "ann", currency: Str = "USD") -> Cast {
+// Signs up a customer and a merchant, and records a purchase like this one between them.
+pub fn cast_for(name: Str, sample: Purchase) -> Cast {
   (admin, customer, merchant) = (log_in("boss"), sign_up(name), sign_up("{name}-shop"))
   purchase = Purchase {
-    ..samples.purchase(customer.id, merchant.id),
+    ..sample,
     reference: "{name}-1",
-    currency,
+    customer: customer.id,
+    merchant: merchant.id,
   }
 
-  order = admin.client.post("/orders", json.encode(purchase)).text_at("id")
-  expect admin.client.put("/policies/not_received", json.encode(samples.policy())).status() == 200
   Cast {
     admin: admin.client,
     customer: customer.client,
     merchant: merchant.client,
     purchase,
-    order,
+    order: admin.client.post("/orders", json.encode(purchase)).text_at("id"),
   }
+}
+
+// A cast with the sample purchase, for 100.00, and the sample policy.
+pub fn new_cast(name: Str = "ann") -> Cast {
+  cast = cast_for(name, samples.purchase())
+  cast.define_policy("not_received", samples.policy())
+  cast
+}
+
+pub fn Cast.define_policy(self, complaint: Str, policy: Policy) {
+  expect @admin.put("/policies/{complaint}", json.encode(policy)).status() == 200
 }
 
 pub fn Cast.record(self, purchase: Purchase) -> Reply {
@@ -67,6 +77,19 @@ pub fn Cast.record(self, purchase: Purchase) -> Reply {
 pub fn Cast.with_order(self, purchase: Purchase) -> Cast {
   Cast { ..self, purchase, order: @record(purchase).text_at("id") }
 }
+
+// Records another order like this one, but for the change.
+pub fn Cast.altered(self, reference: Str, change: fn(edit Purchase)) -> Cast {
+  var purchase = Purchase { ..@purchase, reference }
+  change(edit purchase)
+  @with_order(purchase)
+}
+
+pub fn Cast.again(self, reference: Str) -> Cast {
+  @altered(reference, _ => {})
+}
+
+pub fn Cast.fetch(self) -> Reply { @customer.get("/orders/{@order}") }
 
 pub fn Cast.correct(self, billing_address: Address, shipping_address: Address?) -> Reply {
   body = json.encode(Addresses { billing_address, shipping_address })
