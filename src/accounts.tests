@@ -1,7 +1,7 @@
 import tasks
-import server/scenarios { Reply, TestClient, anonymous, as_user, kill, start }
+import server/scenarios { Reply, TestClient, anonymous, as_user, start }
 import ./order { Purchase }
-import ./scenes { Cast, new_cast, refusal, send_ruling, sign_up, with_server }
+import ./scenes { Cast, new_cast, refusal, restart, send_ruling, sign_up, with_server }
 
 test "only an administrator gives a role, and it applies at once" with scenarios {
   with_server(() => {
@@ -114,11 +114,7 @@ test "a new password ends all of that member's sessions, and nobody else's" with
 
     changed = scenes.change_password(cy.client, "cy password", "another secret")
     expect changed.status() == 200
-    if each(false, true) {
-      kill()
-      start([])
-    }
-
+    if each(false, true) { restart() }
     expect statuses_of(sessions) == [401, 401]
     expect statuses_of([as_user("cy").with_login(changed), di.client]) == [200, 200]
     expect try_password("cy", "cy password").status() == 401

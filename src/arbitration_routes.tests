@@ -1,6 +1,6 @@
 import tasks
 import server/scenarios
-import ./scenes { log_in, new_cast, parts, refusal, send_ruling, set_role, with_server }
+import ./scenes { id_of, log_in, new_cast, parts, refusal, send_ruling, set_role, with_server }
 
 test "an arbitrator sees a case only once it's referred, and each side gets the ruling"
     with scenarios {
@@ -13,7 +13,7 @@ test "an arbitrator sees a case only once it's referred, and each side gets the 
 
     case = cast.referred_dispute(6_000)
     docket = cy.client.get("/docket")
-    expect docket.int_at("items.size") == 1 and case == "/disputes/{docket.text_at("items.0.id")}"
+    expect docket.int_at("items.size") == 1 and docket.text_at("items.0.id") == id_of(case)
     expect send_ruling(cast.customer, case, 6_000, 0).status() == 403
     expect parts(send_ruling(cy.client, case, 2_000, 4_000)) == [0, 2_000, 4_000, 0]
     expect cy.client.get("/docket").int_at("items.size") == 0

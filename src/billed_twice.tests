@@ -1,13 +1,13 @@
 // Disputes that name an original. Unless a test says otherwise, its orders are all alike.
 import json
 import tasks
-import server/scenarios { Reply, kill, start, wait }
+import server/scenarios { Reply, wait }
 import ./hundreds {
   card_statement, carriers_word, delivery, nine_o_clock, on, order_of_100, two_sales,
 }
 import ./order { Addresses, Purchase }
 import ./samples { home, office }
-import ./scenes { Cast, filing, parts, refusal, send_ruling, with_server }
+import ./scenes { Cast, filing, parts, path_of, refusal, restart, send_ruling, with_server }
 
 data Listed is json.Json { id: Text, purchase: Purchase, doubts: List<Text> }
 
@@ -193,11 +193,7 @@ test "an original stays one after the dispute is withdrawn, and after a restart"
     a = order_of_100()
     b = a.again("b")
     expect b.withdraw(b.name(a, 60)).status() == 200
-    if each(false, true) {
-      kill()
-      start([])
-    }
-
+    if each(false, true) { restart() }
     expect refusal(a.try_to_name(b.order)) == "409 is_original"
     expect refusal(a.again("c").try_to_name(b.order)) == "409 is_duplicate"
     expect b.try_to_name(a.order, 40).status() == 201
@@ -269,11 +265,7 @@ test "a refund of the original adds a doubt to the duplicates that haven't close
     expect parts(won) == [0, 100, 0, 0] and doubts(c.customer.get(open)) == []
 
     expect a.refund(100).status() == 201
-    if each(false, true) {
-      kill()
-      start([])
-    }
-
+    if each(false, true) { restart() }
     expect b.customer.get(closed).body == won.body
     expect doubts(c.customer.get(open)) == ["original_refunded"]
     referred = c.rebut(open, [card_statement()])
@@ -288,7 +280,7 @@ test "a customer who got the original back can't win its duplicate without an ar
     a = order_of_100()
     b = a.again("b")
     stolen = a.customer.post("/orders/{a.order}/disputes", filing(100, "unauthorized"))
-    expect a.concede("/disputes/{stolen.text_at("id")}", 100).text_at("stage") == "closed"
+    expect a.concede(path_of(stolen), 100).text_at("stage") == "closed"
     expect b.originals() == [a.listed(["original_disputed"])]
 
     case = b.name(a)
@@ -335,11 +327,7 @@ test "naming an order adds a doubt to its cases that haven't closed, however the
     duplicate = b.name(a)
     expect doubts(b.customer.get(duplicate)) == ["original_disputed"]
     if each(false, true) { expect b.withdraw(duplicate).status() == 200 }
-    if each(false, true) {
-      kill()
-      start([])
-    }
-
+    if each(false, true) { restart() }
     expect doubts(a.customer.get(open)) == ["named_as_original"]
     expect a.customer.get(closed).body == withdrawn.body
     expect a.rebut(open, [carriers_word()]).text_at("stage") == "in_arbitration"
@@ -382,11 +370,7 @@ test "a dispute of the original adds a doubt to the open duplicates, and it stay
     expect c.rebut(open, [card_statement()]).text_at("stage") == "in_arbitration"
 
     expect a.refund(5).status() == 201
-    if each(false, true) {
-      kill()
-      start([])
-    }
-
+    if each(false, true) { restart() }
     expect doubts(c.customer.get(open)) == ["original_refunded", "original_disputed"]
     expect doubts(c.withdraw(open)) == ["original_refunded", "original_disputed"]
     expect b.customer.get(closed).body == won.body
@@ -551,7 +535,7 @@ test "in any order of steps, just the listed originals can be named, and one cha
             == if allowed.has(original) { 201 } else if original == duplicate { 400 } else { 409 }
           if reply.status() == 201 {
             namings.push((duplicate, original))
-            last_case = "/disputes/{reply.text_at("id")}"
+            last_case = path_of(reply)
           }
         }
         :withdraw_last => if last_case.take() is some(case) {

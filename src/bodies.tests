@@ -1,6 +1,6 @@
 // A write that ignores part of its body does something other than what its caller meant.
 import server/scenarios { fill_in_path, served_routes, stored_rows }
-import ./scenes { new_cast, sign_up, with_server }
+import ./scenes { id_of, new_cast, sign_up, with_server }
 
 // Between them, these suit every route that moves money, once the first field is taken out.
 const bodies: List<Text> = [
@@ -19,8 +19,7 @@ test "every write refuses a field that it doesn't read, and changes nothing" wit
     cast = new_cast()
     cases = [cast.dispute(100), cast.dispute(100), cast.referred_dispute(100)]
     expect cast.contest(cases[1], []).status() == 200
-    ids = cases.map(case => copy case.trim_prefix("/disputes/"))
-      + [copy cast.order, sign_up("cy").id, "not_received"]
+    ids = cases.map(case => id_of(case)) + [copy cast.order, sign_up("cy").id, "not_received"]
 
     before = stored_rows()
     for (method, pattern) in served_routes() {

@@ -1,11 +1,13 @@
 // An administrator corrects an order's addresses. billed_twice.tests has what that does to doubts.
 import json
 import tasks
-import server/scenarios { Reply, kill, start, wait }
+import server/scenarios { Reply, wait }
 import ./hundreds { carriers_word, delivery, on, order_of_100 }
 import ./order { Addresses, Correction, Purchase }
 import ./samples { home }
-import ./scenes { Cast, log_in, parts, refusal, send_ruling, set_role, sign_up, with_server }
+import ./scenes {
+  Cast, log_in, parts, refusal, restart, send_ruling, set_role, sign_up, with_server,
+}
 
 fn Cast.ship_to(self, street: Str) -> Reply { @correct(home(), on(street)) }
 
@@ -30,11 +32,7 @@ test "a correction changes only the addresses, and both parties see what it repl
       == [(home(), on("1 Elk St"))]
     expect order.text_at("corrections.0.at").starts_with("2027-03-01T10:00")
 
-    if each(false, true) {
-      kill()
-      start([])
-    }
-
+    if each(false, true) { restart() }
     for party in [cast.customer, cast.merchant] {
       expect party.get("/orders/{cast.order}").body == order.body
       expect party.get("/orders").json_at("items.0") == order.body
@@ -182,8 +180,7 @@ test "an arbitrator reads the corrected addresses, which are fixed once the case
     expect parts(ruled) == [0, 100, 0, 0] and corrected(ruled) == shipping_to("1 Elm St")
     expect cast.ship_to("1 Oak St").status() == 200
     expect cast.customer.get(case).body == ruled.body
-    kill()
-    start([])
+    restart()
     expect cast.customer.get(case).body == ruled.body
   })
 }

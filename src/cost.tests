@@ -2,7 +2,7 @@
 import server/scenarios { served_routes, stored_rows }
 import ./evidence { Evidence }
 import ./samples { sound }
-import ./scenes { Cast, argument, new_cast, with_server }
+import ./scenes { Cast, argument, new_cast, path_of, with_server }
 
 type Turn = merchants | customers | arbitrators
 
@@ -10,7 +10,7 @@ type Turn = merchants | customers | arbitrators
 fn long_case(cast: Cast, turn: Turn) -> Text {
   wordy = Evidence { ..sound(:correspondence), description: "x".repeat(1_000) }
   filing = scenes.filing(100).replace("Help", "x".repeat(5_000))
-  case = "/disputes/{cast.customer.post("/orders/{cast.order}/disputes", filing).text_at("id")}"
+  case = path_of(cast.customer.post("/orders/{cast.order}/disputes", filing))
   if turn != :merchants {
     expect cast.contest(case, List.filled(5, wordy)).status() == 200
   }

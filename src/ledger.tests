@@ -3,7 +3,7 @@
 import server/scenarios { Reply }
 import ./order { Purchase }
 import ./samples { sound }
-import ./scenes { Cast, new_cast, parts, with_server }
+import ./scenes { Cast, new_cast, parts, path_of, with_server }
 
 const price = 10
 
@@ -143,7 +143,7 @@ test "the books follow the money, in whatever order it's disputed and paid" (ste
       }
 
       if step is :open(sum) and reply.status() == 201 {
-        ledger.cases.push(Case { path: "/disputes/{reply.text_at("id")}", open: sum })
+        ledger.cases.push(Case { path: path_of(reply), open: sum })
       }
 
       if step is :act(_) | :act_on_first(_) { try_to_record_debts(cast, ledger) }

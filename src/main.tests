@@ -8,7 +8,7 @@ import server/two_worlds
 import ./order { Purchase }
 import ./policy { Combination, Policy }
 import ./samples { home, misaddressed, office, sound }
-import ./scenes { log_in, new_cast, parts, send_ruling, sign_up, with_server }
+import ./scenes { log_in, new_cast, parts, path_of, send_ruling, sign_up, with_server }
 
 // What's kept apart here is a customer and their merchant, from everyone but the processor's staff.
 fn set_up_customer(name: Str) -> Customer {
@@ -83,8 +83,8 @@ test "strangers and arbitrators can't tell that a dispute was opened" with scena
     outsiders = [others.customer, others.merchant, arbitrator, anonymous()]
     opened = worlds.secretly(owner: cast.customer, outsiders, () => cast.try_to_dispute(6_000))
     for outsider in outsiders {
-      _ = outsider.post("/disputes/{opened.text_at("id")}/rebuttal", scenes.argument([]))
-      _ = outsider.post("/disputes/{opened.text_at("id")}/withdrawal", "")
+      _ = outsider.post("{path_of(opened)}/rebuttal", scenes.argument([]))
+      _ = outsider.post("{path_of(opened)}/withdrawal", "")
     }
   })
 }
@@ -111,9 +111,7 @@ test "outsiders can't tell that a case was argued and ruled on" with scenarios {
       send_ruling(arbitrator, case, 2_000, 3_000)
     })
 
-    for outsider in outsiders {
-      _ = outsider.post("/disputes/{ruled.text_at("id")}/withdrawal", "")
-    }
+    for outsider in outsiders { _ = outsider.post("{path_of(ruled)}/withdrawal", "") }
 
     _ = others.referred_dispute(200)
     worlds.also_get(["/disputes?limit=1", "/docket?limit=1", "/orders?limit=1"])
@@ -132,8 +130,8 @@ test "naming or listing originals tells another customer nothing" with scenarios
     opened =
       worlds.secretly(owner: cast.customer, outsiders, () => duplicate.try_to_name(cast.order))
     for outsider in outsiders {
-      _ = outsider.post("/disputes/{opened.text_at("id")}/rebuttal", scenes.argument([]))
-      _ = outsider.post("/disputes/{opened.text_at("id")}/withdrawal", "")
+      _ = outsider.post("{path_of(opened)}/rebuttal", scenes.argument([]))
+      _ = outsider.post("{path_of(opened)}/withdrawal", "")
     }
 
     for id in [cast.order, duplicate.order] { _ = first.try_to_name(id) }
@@ -180,7 +178,7 @@ test "whatever fails, an acknowledged change is kept, and a retry doesn't repeat
     }
 
     if replies[2].end is :status(201) {
-      expect cast.customer.get("/disputes/{replies[2].text_at("id")}").int_at("open") == 3_000
+      expect cast.customer.get(path_of(replies[2])).int_at("open") == 3_000
     }
 
     // A client that got no reply can't tell if its change was saved, so it tries again.

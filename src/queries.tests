@@ -4,7 +4,7 @@ import server/scenarios { fill_in_path, served_routes, stored_rows }
 import ./order { Addresses, Purchase }
 import ./policy { Policy }
 import ./samples
-import ./scenes { Cast, argument, filing, new_cast, with_server }
+import ./scenes { Cast, argument, filing, id_of, new_cast, with_server }
 
 test "a write with a query parameter changes nothing, and a read still takes one" with scenarios {
   with_server(() => {
@@ -15,8 +15,7 @@ test "a write with a query parameter changes nothing, and a read still takes one
 
     expect cast.customer.post("{case}/withdrawal?amount=5", "").status() == 400
     refund = `{"reference":"refund","amount":40}`
-    id = case.trim_prefix("/disputes/")
-    expect cast.admin.post("{order}/refunds?dispute={id}", refund).status() == 400
+    expect cast.admin.post("{order}/refunds?dispute={id_of(case)}", refund).status() == 400
     expect cast.merchant.post("{case}/concessions?amount=1", `{"amount":5}`).status() == 400
     policy = json.encode(Policy { ..samples.policy(), days_to_respond: 7 })
     expect cast.admin.put("/policies/not_received?days_to_respond=5", policy).status() == 400
@@ -64,7 +63,7 @@ fn bodies(cast: Cast) -> List<Text> {
 fn expect_refuses_queries(cast: Cast, method: Str, pattern: Str) {
   cases = [cast.dispute(100), cast.dispute(100), cast.referred_dispute(100)]
   expect cast.contest(cases[1], []).status() == 200
-  ids = cases.map(case => copy case.trim_prefix("/disputes/")) + [copy cast.order, "unauthorized"]
+  ids = cases.map(case => id_of(case)) + [copy cast.order, "unauthorized"]
 
   before = stored_rows()
   for path in fill_in_path(pattern, ids) {

@@ -1,8 +1,8 @@
 // Refunds that name a dispute.
 import tasks
-import server/scenarios { kill, start }
+import server/scenarios
 import ./hundreds { order_of_100 }
-import ./scenes { Cast, new_cast, parts, refusal, send_ruling, with_server }
+import ./scenes { Cast, id_of, new_cast, parts, refusal, restart, send_ruling, with_server }
 
 // The order's refunded, refundable and disputable money.
 fn Cast.totals(self) -> List<Int> {
@@ -43,11 +43,7 @@ test "a refund of all that's open closes the dispute, even in arbitration" with 
     case = cast.referred_dispute(60)
     expect refusal(cast.refund_for(case, 61)) == "409 more_than_open"
     expect cast.refund_for(case, 60).status() == 201
-    if each(false, true) {
-      kill()
-      start([])
-    }
-
+    if each(false, true) { restart() }
     file = cast.customer.get(case)
     expect file.text_at("stage") == "closed" and file.text_at("ruling.basis") == "refunded"
     expect parts(file) == [60, 0, 0, 0] and file.int_at("refunded") == 60
@@ -89,7 +85,7 @@ test "a refund shows the dispute that it names, which has to be one of its order
     case = cast.dispute(6_000)
     expect cast.refund_for(each("", "nothing", cast.order[..]), 1).status() == 400
     expect cast.refund(100, "first").json_at("refunds.0.dispute") == "null"
-    expect "/disputes/{cast.refund_for(case, 6_000).text_at("refunds.1.dispute")}" == case
+    expect cast.refund_for(case, 6_000).text_at("refunds.1.dispute") == id_of(case)
 
     // Sending it again doesn't look like a second refund that didn't fit.
     expect refusal(cast.refund_for(case, 6_000)) == "409 reference_taken"

@@ -1,6 +1,6 @@
 // Steps for the tests that run the real server on a simulated network, disk and clock.
 import json
-import server/scenarios { Reply, TestClient, anonymous, as_user }
+import server/scenarios { Reply, TestClient, anonymous, as_user, kill, start }
 import ./address { Address }
 import ./evidence { Evidence }
 import ./main
@@ -10,6 +10,12 @@ import ./samples
 
 pub fn with_server(scene: fn()) {
   scenarios.run(main.main, settings: ["ADMIN_NAME=boss", "ADMIN_PASSWORD=boss password"], scene)
+}
+
+// Kills the server, and starts it again on the same data.
+pub fn restart() {
+  kill()
+  start([])
 }
 
 pub data Person { id: Text, client: TestClient }
@@ -29,6 +35,11 @@ pub fn change_password(by: TestClient, from: Str, to: Str) -> Reply {
 pub fn set_role(by: TestClient, person: Person, role: Str) -> Reply {
   by.put("/members/{person.id}/role", json.object().put("role", role).finish())
 }
+
+// The path of the dispute that a reply shows. These steps know a dispute by its path.
+pub fn path_of(reply: Reply) -> Text { "/disputes/{reply.text_at("id")}" }
+
+pub fn id_of(case: Str) -> Text { case.trim_prefix("/disputes/") }
 
 // The people in a case, and the id of the order that it's about.
 pub data Cast {
@@ -111,10 +122,7 @@ pub fn Cast.refund_for(
 ) -> Reply {
   var body = json.object().put("reference", reference).put("amount", amount)
   if additional is some(sent) { body = body.put("additional", sent) }
-  @admin.post(
-    "/orders/{@order}/refunds",
-    body.put("dispute", case.trim_prefix("/disputes/")).finish(),
-  )
+  @admin.post("/orders/{@order}/refunds", body.put("dispute", id_of(case)).finish())
 }
 
 pub fn filing(amount: Int, complaint: Str = "not_received") -> Text {
@@ -126,9 +134,7 @@ pub fn Cast.try_to_dispute(self, amount: Int) -> Reply {
 }
 
 // Opens a dispute, and returns its path.
-pub fn Cast.dispute(self, amount: Int) -> Text {
-  "/disputes/{@try_to_dispute(amount).text_at("id")}"
-}
+pub fn Cast.dispute(self, amount: Int) -> Text { path_of(@try_to_dispute(amount)) }
 
 // Disputes this order as `billed_twice`.
 pub fn Cast.try_to_name(self, original: Str, amount: Int = 100) -> Reply {
@@ -141,7 +147,7 @@ pub fn Cast.try_to_name(self, original: Str, amount: Int = 100) -> Reply {
 
 // The same, which returns the dispute's path.
 pub fn Cast.name(self, original: Cast, amount: Int = 100) -> Text {
-  "/disputes/{@try_to_name(original.order, amount).text_at("id")}"
+  path_of(@try_to_name(original.order, amount))
 }
 
 pub fn Cast.concede(self, case: Str, amount: Int) -> Reply {
