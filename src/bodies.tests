@@ -1,25 +1,19 @@
 // A write that ignores part of its body does something other than what its caller meant.
 import server/scenarios { fill_in_path, served_routes, stored_rows }
-import ./scenes { id_of, new_cast, sign_up, with_server }
+import ./scenes { new_cast, sign_up, with_server }
+import ./writes { bodies_for, open_each_stage }
 
-// Between them, these suit every route that moves money, once the first field is taken out.
-const bodies: List<Text> = [
-  `{"unread":5}`,
-  `{"unread":5,"amount":1}`,
-  `{"unread":5,"reference":"more","amount":1}`,
-  `{"unread":5,"complaint":"not_received","amount":1,"statement":"Help"}`,
-  `{"unread":5,"statement":"See the evidence"}`,
-  `{"unread":5,"won":100,"lost":0,"reason":"Yes"}`,
-]
+fn with_unread_field(body: Str) -> Text {
+  if body == `{}` { `{"unread":5}` } else { `{"unread":5,` + body[1..] }
+}
 
 // This finds the routes by itself. It leaves out the three for signing in and out, whose bodies are
 // the library's to read, and which change no order, dispute or role.
 test "every write refuses a field that it doesn't read, and changes nothing" with scenarios {
   with_server(() => {
     cast = new_cast()
-    cases = [cast.dispute(100), cast.dispute(100), cast.referred_dispute(100)]
-    expect cast.contest(cases[1], []).status() == 200
-    ids = cases.map(case => id_of(case)) + [copy cast.order, sign_up("cy").id, "not_received"]
+    ids = open_each_stage(cast) + [sign_up("cy").id, "not_received"]
+    bodies = bodies_for(cast).map(body => with_unread_field(body))
 
     before = stored_rows()
     for (method, pattern) in served_routes() {

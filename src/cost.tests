@@ -2,7 +2,8 @@
 import server/scenarios { served_routes, stored_rows }
 import ./evidence { Evidence }
 import ./samples { sound }
-import ./scenes { Cast, argument, new_cast, path_of, with_server }
+import ./scenes { Cast, new_cast, path_of, with_server }
+import ./writes { bodies_for }
 
 type Turn = merchants | customers | arbitrators
 
@@ -25,13 +26,12 @@ fn long_case(cast: Cast, turn: Turn) -> Text {
 fn stored_bytes() -> Int { stored_rows().sum(row => row.key.size + row.value.size) }
 
 // A case has only a few stages, but a write that leaves it in the same one can be sent again and
-// again. This finds the routes by itself, and fails for one that none of its bodies suits.
+// again. This finds the routes by itself, and fails for one that none of the bodies suits.
 test "a write that leaves a case at its stage stores little, however long the case is"
     with scenarios {
   with_server(() => {
     cast = new_cast()
     callers = [cast.customer, cast.merchant, cast.appoint_arbitrator("cy").client]
-    bodies: List<Text> = [`{}`, `{"amount":1}`, argument([]), `{"won":100,"lost":0,"reason":"Yes"}`]
     var keys_used = 0
     for (method, pattern) in served_routes() {
       if method == "GET" { continue }
@@ -41,7 +41,7 @@ test "a write that leaves a case at its stage stores little, however long the ca
         var case = long_case(cast, turn)
         stage = cast.admin.get(case).text_at("stage")
         for caller in callers {
-          for body in bodies {
+          for body in bodies_for(cast) {
             before = stored_bytes()
             keys_used += 1
             keyed = caller.with_header("idempotency-key", "key-{keys_used}")

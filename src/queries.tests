@@ -1,10 +1,10 @@
 // A write that ignores its query string does something other than what its caller meant.
 import json
 import server/scenarios { fill_in_path, served_routes, stored_rows }
-import ./order { Addresses, Purchase }
 import ./policy { Policy }
 import ./samples
-import ./scenes { Cast, argument, filing, id_of, new_cast, with_server }
+import ./scenes { Cast, id_of, new_cast, with_server }
+import ./writes { bodies_for, open_each_stage }
 
 test "a write with a query parameter changes nothing, and a read still takes one" with scenarios {
   with_server(() => {
@@ -44,31 +44,13 @@ test "a repeat with a query parameter is refused too, and a refusal doesn't use 
   })
 }
 
-// Between them, these suit every write to an order, a dispute or a policy.
-fn bodies(cast: Cast) -> List<Text> {
-  [
-    `{}`,
-    `{"amount":1}`,
-    `{"reference":"more","amount":1}`,
-    `{"won":100,"lost":0,"reason":"Yes"}`,
-    filing(1),
-    argument([]),
-    json.encode(Purchase { ..cast.purchase, reference: "more" }),
-    json.encode(Addresses { billing_address: samples.office() }),
-    json.encode(Policy.undefined()),
-  ]
-}
-
 // Sends each request with some queries, and then with none, until the route accepts one.
 fn expect_refuses_queries(cast: Cast, method: Str, pattern: Str) {
-  cases = [cast.dispute(100), cast.dispute(100), cast.referred_dispute(100)]
-  expect cast.contest(cases[1], []).status() == 200
-  ids = cases.map(case => id_of(case)) + [copy cast.order, "unauthorized"]
-
+  ids = open_each_stage(cast) + ["unauthorized"]
   before = stored_rows()
   for path in fill_in_path(pattern, ids) {
     for caller in [cast.customer, cast.merchant, cast.admin] {
-      for body in bodies(cast) {
+      for body in bodies_for(cast) {
         statuses = ["amount=1", "amount=", "a", "=1", "&a=1", "%ff"].map(query => {
           caller.call(method, "{path}?{query}", body).status()
         })
