@@ -99,6 +99,16 @@ fn statuses_of(clients: [TestClient]) -> List<Int> {
   clients.map(client => Int(client.get("/orders").status()))
 }
 
+test "logging out ends just that session" with scenarios {
+  with_server(() => {
+    sessions = [sign_up("cy").client, scenes.log_in("cy").client]
+    expect sessions[0].post("/logout", "").status() == 204
+    expect statuses_of(sessions) == [401, 200]
+    restart()
+    expect statuses_of(sessions) == [401, 200]
+  })
+}
+
 test "a new password ends all of that member's sessions, and nobody else's" with scenarios {
   with_server(() => {
     (cy, di) = (sign_up("cy"), sign_up("di"))

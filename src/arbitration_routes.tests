@@ -1,5 +1,6 @@
 import tasks
-import server/scenarios
+import server/scenarios { Reply, wait }
+import ./hundreds { carriers_word, delivery, order_of_100 }
 import ./scenes { id_of, log_in, new_cast, parts, refusal, send_ruling, set_role, with_server }
 
 test "an arbitrator sees a case only once it's referred, and each side gets the ruling"
@@ -26,6 +27,54 @@ test "an arbitrator sees a case only once it's referred, and each side gets the 
       expect ruled.json_at("ruling.customer.notes") == `[]`
       expect ruled.json_at("ruling.merchant.notes") == `["A photo of the door"]`
     }
+  })
+}
+
+fn listed_ids(page: Reply) -> List<Text> {
+  List.filled_by(page.int_at("items.size"), at => page.text_at("items.{at}.id"))
+}
+
+test "the docket lists the oldest filing first, whenever each was referred" with scenarios {
+  with_server(() => {
+    cast = order_of_100()
+    cy = cast.appoint_arbitrator("cy").client
+    cases = ["a", "b", "c"].map(reference => {
+      wait(1s)
+      cast.again(reference).dispute(100)
+    })
+
+    for at in [2, 0, 1] {
+      wait(1s)
+      expect cast.contest(cases[at], []).status() == 200
+      expect cast.rebut(cases[at], []).text_at("stage") == "in_arbitration"
+    }
+
+    ids = cases.map(case => id_of(case))
+    first = cy.get("/docket?limit=2")
+    last = cy.get("/docket?limit=2&from={first.text_at("next")}")
+    expect listed_ids(first) == ids[..2]
+    expect listed_ids(last) == ids[2..] and last.json_at("next") == "null"
+    for reader in [cast.customer, cast.merchant, cast.admin] {
+      expect listed_ids(reader.get("/disputes")) == ids.reversed()
+    }
+  })
+}
+
+test "an award has no bearing on the order's next dispute" with scenarios {
+  with_server(() => {
+    cast = order_of_100()
+    (cy, first) = (cast.appoint_arbitrator("cy").client, cast.dispute(1))
+    expect cast.contest(first, [delivery()]).status() == 200
+    expect cast.rebut(first, [carriers_word()]).text_at("stage") == "in_arbitration"
+    award = json.object().put("won", 0).put("lost", 1).put("reason", "The statement is forged")
+    noted = award.put("customer_notes", ["A true statement"]).put("merchant_notes", ["A photo"])
+    expect parts(cy.post("{first}/ruling", noted.finish())) == [0, 0, 1, 0]
+
+    second = cast.dispute(99)
+    expect cast.contest(second, []).status() == 200
+    file = cast.rebut(second, [carriers_word()])
+    expect parts(file) == [0, 99, 0, 0] and file.text_at("ruling.basis") == "evidence"
+    expect file.json_at("doubts") == "[]"
   })
 }
 

@@ -188,6 +188,30 @@ test "no order is both an original and a duplicate, but duplicates share an orig
   })
 }
 
+fn Cast.file_with_null_original(self, complaint: Str) -> Reply {
+  body = json.object().put("complaint", complaint).put("amount", 100).put("statement", "Help")
+  @customer.post("/orders/{@order}/disputes", body.finish().trim_suffix("}") + `,"original":null}`)
+}
+
+test "an order's disputes may name different originals, and a null one is none" with scenarios {
+  with_server(() => {
+    a = order_of_100()
+    (b, c) = (a.again("b"), a.again("c"))
+    for original in [a, b] {
+      file = c.try_to_name(original.order, 50)
+      expect file.status() == 201 and file.text_at("original") == original.order
+      expect doubts(file) == []
+    }
+
+    for original in [a, b] {
+      file = original.file_with_null_original("not_received")
+      expect file.status() == 201 and doubts(file) == ["named_as_original"]
+    }
+
+    expect a.again("d").file_with_null_original("billed_twice").status() == 400
+  })
+}
+
 test "an original stays one after the dispute is withdrawn, and after a restart" with scenarios {
   with_server(() => {
     a = order_of_100()

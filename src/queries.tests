@@ -1,9 +1,9 @@
 // A write that ignores its query string does something other than what its caller meant.
 import json
-import server/scenarios { fill_in_path, served_routes, stored_rows }
+import server/scenarios { anonymous, fill_in_path, served_routes, stored_rows }
 import ./policy { Policy }
 import ./samples
-import ./scenes { Cast, id_of, new_cast, with_server }
+import ./scenes { Cast, id_of, new_cast, sign_up, with_server }
 import ./writes { bodies_for, open_each_stage }
 
 test "a write with a query parameter changes nothing, and a read still takes one" with scenarios {
@@ -30,6 +30,25 @@ test "an empty query has no parameter" with scenarios {
   with_server(() => {
     cast = new_cast()
     expect cast.customer.post("{cast.dispute(40)}/withdrawal{each("?", "?&")}", "").status() == 200
+  })
+}
+
+test "a query is refused after the caller is checked, and before the order is looked for"
+    with scenarios {
+  with_server(() => {
+    cast = new_cast()
+    (path, refund) = ("/orders/nothing/refunds", `{"reference":"refund","amount":10}`)
+    callers = [anonymous(), cast.customer, cast.admin]
+    expect callers.map(caller => caller.post("{path}?a=1", refund).status()) == [401, 403, 400]
+    expect cast.admin.post(path, refund).status() == 404
+  })
+}
+
+test "a change of role ignores its query" with scenarios {
+  with_server(() => {
+    (chief, cy) = (scenes.log_in("boss"), sign_up("cy"))
+    expect chief.client.put("/members/{cy.id}/role?a=1", `{"role":"arbitrator"}`).status() == 204
+    expect cy.client.get("/docket").status() == 200
   })
 }
 

@@ -1,7 +1,8 @@
-// Refunds that name a dispute.
+// Refunds, and the disputes that they name or leave alone.
 import tasks
 import server/scenarios
-import ./hundreds { order_of_100 }
+import ./hundreds { carriers_word, order_of_100 }
+import ./order { Purchase }
 import ./scenes { Cast, id_of, new_cast, parts, refusal, restart, send_ruling, with_server }
 
 // The order's refunded, refundable and disputable money.
@@ -159,6 +160,52 @@ test "a refund that names no dispute is accepted whatever is owed" with scenario
     expect cast.refund(30).status() == 201
     body = `{"reference":"second","amount":10,"additional":true}`
     expect cast.admin.post("/orders/{cast.order}/refunds", body).int_at("refunded") == 40
+  })
+}
+
+test "a refund that doesn't name an open dispute leaves it to be won" with scenarios {
+  with_server(() => {
+    cast = order_of_100()
+    case = cast.dispute(40)
+    expect cast.refund(40).status() == 201
+    expect parts(cast.contest(case, [])) == [0, 0, 0, 40]
+    expect parts(cast.rebut(case, [carriers_word()])) == [0, 40, 0, 0]
+    expect cast.totals() == [40, 20, 20]
+  })
+}
+
+test "money that the customer has won can't be refunded" with scenarios {
+  with_server(() => {
+    cast = order_of_100()
+    case = cast.dispute(100)
+    expect cast.contest(case, []).status() == 200
+    expect parts(cast.rebut(case, [carriers_word()])) == [0, 100, 0, 0]
+    expect refusal(cast.refund(30)) == "409 not_refundable"
+    expect refusal(cast.refund_for(case, 30)) == "409 not_refundable"
+    expect refusal(cast.refund_for(case, 30, additional: true)) == "409 not_refundable"
+  })
+}
+
+test "`additional` can't be null" with scenarios {
+  with_server(() => {
+    cast = order_of_100()
+    body = `{"reference":"refund","amount":30,"additional":null}`
+    expect cast.admin.post("/orders/{cast.order}/refunds", body).status() == 400
+    expect cast.totals() == [0, 100, 100]
+  })
+}
+
+test "the references of orders, and of an order's refunds, are compared exactly" with scenarios {
+  with_server(() => {
+    cast = order_of_100()
+    for reference in ["R1", "r1", "R1 "] {
+      expect cast.record(Purchase { ..cast.purchase, reference }).status() == 201
+      expect cast.refund(10, reference).status() == 201
+    }
+
+    expect refusal(cast.record(Purchase { ..cast.purchase, reference: "R1" }))
+      == "409 reference_taken"
+    expect cast.totals() == [30, 70, 70]
   })
 }
 
