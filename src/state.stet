@@ -1,6 +1,7 @@
 // The stored data, and the rules that every change has to follow. The tables are private, so other
 // modules read rows only through access.stet, and change them only through changes.stet.
 part access, changes, privacy
+part rules/common, rules/roles, rules/orders
 
 import error
 import server/http
@@ -73,24 +74,10 @@ pub State is saved_state.Stored {
   // saved. All but one are also proved for every change, and state.tests breaks each one on
   // purpose.
   fn rules(before: State, after: State, edit tx: Tx) {
-    State { orders, disputes, policies } = after  // A new table won't compile until it's listed.
+    State { orders, disputes, policies: _ } = after  // A new table won't compile until it's listed.
 
-    set_by_admin = policies.all_changes(before.policies, (_, _, _) => tx.role >= Role.admin.rank)
-    kept_set_by_admin = tx.keeps_rule("only an administrator sets a policy", set_by_admin)
-    proved require kept_set_by_admin
-
-    // A proof can't tell that a change starts with no new roles, so this one is only checked.
-    gives_no_chief = tx.members.new_roles().all(given => given.role < Role.chief.rank)
-    tx.guard_rule("nobody is promoted to chief", gives_no_chief)
-
-    purchases_are_fixed = orders.all_changes(before.orders, (_, old_order, new_order) => {
-      was = old_order else return true
-      new_order is some(order) and has_same_facts(was.purchase, order.purchase)
-    })
-
-    kept_purchases_are_fixed =
-      tx.keeps_rule("an order's facts never change, but for its addresses", purchases_are_fixed)
-    proved require kept_purchases_are_fixed
+    role_rules(before, after, edit tx)
+    order_rules(before, after, edit tx)
 
     corrected_by_processor = orders.all_changes(before.orders, (_, old_order, new_order) => {
       was = old_order else return true
@@ -114,25 +101,6 @@ pub State is saved_state.Stored {
     kept_addresses_are_kept =
       tx.keeps_rule("an order lists just the addresses that it has had", addresses_are_kept)
     proved require kept_addresses_are_kept
-
-    recorded_by_processor = orders.all_changes(before.orders, (_, old_order, new_order) => {
-      order = new_order else return true
-      if old_order is some(was) and was.refunds == order.refunds { return true }
-      is_by_impartial_admin(order.purchase, tx)
-    })
-
-    kept_recorded_by_processor =
-      tx.keeps_rule("only an impartial administrator records money", recorded_by_processor)
-    proved require kept_recorded_by_processor
-
-    refunds_are_kept = orders.all_changes(before.orders, (_, old_order, new_order) => {
-      was = old_order else return true
-      new_order is some(order) and order.refunds.starts_with(was.refunds)
-    })
-
-    kept_refunds_are_kept =
-      tx.keeps_rule("a refund is never taken back or changed", refunds_are_kept)
-    proved require kept_refunds_are_kept
 
     // Order's own claim keeps these three totals and the refunds within the purchase.
     disputed_adds_up = disputes.totals_match(
@@ -440,14 +408,6 @@ pub State is saved_state.Stored {
       tx.keeps_rule("no party changes part of what's in arbitration", awards_stay_valid)
     proved require kept_awards_stay_valid
 
-    order_dates_fit = orders.all_changes(before.orders, (_, old_order, new_order) => {
-      order = new_order else return true
-      old_order is not none or fits_rfc_3339(order.purchase.placed_at)
-    })
-
-    kept_order_dates_fit = tx.keeps_rule("an order's date fits RFC 3339", order_dates_fit)
-    proved require kept_order_dates_fit
-
     evidence_dates_fit = disputes.all_changes(before.disputes, (_, old_dispute, new_dispute) => {
       was = old_dispute else return true
       dispute = new_dispute else return true
@@ -492,12 +452,6 @@ pub State is saved_state.Stored {
       }
     }
   }
-}
-
-// Whether these differ in nothing but their addresses.
-fn has_same_facts(was: Purchase, purchase: Purchase) -> Bool {
-  Purchase { billing_address, shipping_address, .. } = purchase
-  Purchase { ..was, billing_address, shipping_address } == purchase
 }
 
 // This doesn't call `State.policy`, or a slip there would change the rule along with the routes.
@@ -589,10 +543,6 @@ fn doubts_due(state: State, original: Original) -> List<Doubt> {
 fn refunded_for(saved: Order?, dispute: Text?) -> Int {
   order = saved else return 0
   order.refunds.sum(refund => if refund.dispute == dispute { refund.amount } else { 0 })
-}
-
-fn is_by_impartial_admin(purchase: Purchase, tx: Tx) -> Bool {
-  tx.role >= Role.admin.rank and tx.user_id != purchase.customer and tx.user_id != purchase.merchant
 }
 
 fn is_made_by_right_party(was: Dispute, dispute: Dispute, tx: Tx) -> Bool {

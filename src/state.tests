@@ -1,7 +1,6 @@
 // These tests break each rule in `State.rules` on purpose. The routes never do, so nothing else
 // would notice if a rule were weakened or removed.
 import time
-import server/members
 import ./address { Address }
 import ./dispute { Basis, Forgery, Ruling, forged }
 import ./duplicate { Doubt }
@@ -36,29 +35,6 @@ fn with_order() -> State {
   put_policy(edit state)
   put_order(edit state)
   state
-}
-
-test "only an impartial administrator records an order" {
-  rule = "only an impartial administrator records money"
-  expect broken_rule(State {}, "boss", :admin, state => put_order(edit state)) == ""
-  expect broken_rule(State {}, "bo", :member, state => put_order(edit state)) == rule
-  expect broken_rule(State {}, each("ann", "shop"), :admin, state => put_order(edit state)) == rule
-}
-
-test "an order's facts never change, but for its addresses" {
-  rule = "an order's facts never change, but for its addresses"
-  purchase = samples.purchase()
-  changed = each(
-    Purchase { ..purchase, reference: "txn-2" },
-    Purchase { ..purchase, customer: "bo" },
-    Purchase { ..purchase, merchant: "stall" },
-    Purchase { ..purchase, amount: 1 },
-    Purchase { ..purchase, currency: "EUR" },
-    Purchase { ..purchase, placed_at: purchase.placed_at + 1ms },
-  )
-
-  expect broken_rule(with_order(), "boss", :admin, state => put_order(edit state, changed)) == rule
-  expect broken_rule(with_order(), "boss", :admin, state => state.orders.remove("order")) == rule
 }
 
 fn correct(edit state: State, billing_address: Address = samples.office()) {
@@ -101,24 +77,6 @@ test "an order lists just the addresses that it has had" {
 fn put_refund(edit state: State) {
   refund = Refund { reference: "refund", amount: 100, at: samples.placed_at() }
   expect state.orders.update("order", order => order.add_refund(refund))
-}
-
-test "only an impartial administrator records a refund" {
-  rule = "only an impartial administrator records money"
-  expect broken_rule(with_order(), "boss", :admin, put_refund) == ""
-  expect broken_rule(with_order(), "bo", :member, put_refund) == rule
-  expect broken_rule(with_order(), "shop", :admin, put_refund) == rule
-}
-
-test "a refund is never taken back or changed" {
-  rule = "a refund is never taken back or changed"
-  var refunded = with_order()
-  put_refund(edit refunded)
-  expect broken_rule(refunded, "boss", :admin, state => put_order(edit state)) == rule
-  expect broken_rule(refunded, "boss", :admin, state => {
-    put_order(edit state)
-    expect state.orders.update("order", order => order.add_refund(refund_of(100, none)))
-  }) == rule
 }
 
 fn refund_of(amount: Amount, take dispute: Text? = "dispute") -> Refund {
@@ -427,17 +385,6 @@ fn book_refund(edit state: State, refund: Refund, parts: Parts) {
   expect state.orders.update("order", order => order.add_refund(refund, parts))
 }
 
-test "only an impartial administrator refunds a dispute's money" {
-  amount = each(100, 6_000)
-  expect broken_rule(with_dispute(), "boss", :admin, state => refund(edit state, amount)) == ""
-  expect broken_rule(
-    with_dispute(),
-    each("ann", "shop"),
-    :admin,
-    state => refund(edit state, amount),
-  ) == "only an impartial administrator records money"
-}
-
 test "a refund doesn't let an administrator concede any more" {
   expect broken_rule(with_dispute(), "boss", :admin, state => {
     refund(edit state, 100)
@@ -528,11 +475,6 @@ test "refunded or disputed money isn't disputed again" {
 }
 
 fn put_policy(edit state: State) { state.policies.put("not_received", samples.policy()) }
-
-test "only an administrator sets a policy" {
-  expect broken_rule(State {}, "boss", :admin, put_policy) == ""
-  expect broken_rule(State {}, "shop", :member, put_policy) == "only an administrator sets a policy"
-}
 
 fn contest(edit state: State) {
   force(edit state, case => case.add_contest(samples.submission([], opened_at())))
@@ -896,12 +838,13 @@ test "no party changes part of what's in arbitration" {
   expect broken_rule(state, "boss", :admin, draft => refund(edit draft, 1)) == ""
 }
 
-test "the dates of an order and of its evidence fit RFC 3339" {
-  at = Moment.from_ms(each(time.min_millis - 1, time.max_millis + 1))
-  dated = Purchase { ..samples.purchase(), placed_at: at }
-  expect broken_rule(State {}, "boss", :admin, state => put_order(edit state, dated))
-    == "an order's date fits RFC 3339"
+// The nearest times that RFC 3339 can't write.
+fn unwritable_times() -> List<Moment> {
+  [time.min_millis - 1, time.max_millis + 1].map(millis => Moment.from_ms(millis))
+}
 
+test "evidence's dates fit RFC 3339" {
+  at = each(unwritable_times())
   rule = "evidence's dates fit RFC 3339"
   invoice = samples.sound(:invoice)
   sent = samples.submission([copy invoice, Evidence { ..invoice, at }], opened_at())
@@ -914,14 +857,4 @@ test "the dates of an order and of its evidence fit RFC 3339" {
   expect broken_rule(state, "ann", :member, draft => {
     force(edit draft, case => case.add_rebuttal(sent))
   }) == rule
-}
-
-test "nobody is promoted to chief" {
-  role = each(Role.all)
-  var tx = saved_state.fake_tx("boss", opened_at(), Role.chief.rank), after = State {}
-  member = members.add_account(edit tx, "cy", members.no_password(), database)
-  members.set_role(edit tx, member.id, role.rank, members.allowed_by_app(), database)
-  saved_state.run_rules(State {}, after, edit tx)
-  expect tx.broken_rule.map(rule => "{rule.text()}")
-    == if role == :chief { "nobody is promoted to chief" } else { none }
 }
