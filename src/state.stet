@@ -1,7 +1,10 @@
 // The stored data, and the rules that every change has to follow. The tables are private, so other
 // modules read rows only through access.stet, and change them only through changes.stet.
 part access, changes, privacy
-part rules/common, rules/roles, rules/orders
+part rules/common
+part rules/roles
+part rules/orders
+part rules/money
 
 import error
 import server/http
@@ -12,7 +15,7 @@ import ./dates { fits_rfc_3339 }
 import ./dispute { Award, Dispute, Filing, differs_only_in_being_named, follows_orders }
 import ./duplicate { Doubt, Original, with_later_doubts }
 import ./judging { Submission }
-import ./money { Amount }
+import ./money { Amount, Parts }
 import ./order {
   max_disputes, Side, Addresses, Correction, Order, Purchase, Refund, has_addresses, has_room_for,
   total_naming,
@@ -78,6 +81,7 @@ pub State is saved_state.Stored {
 
     role_rules(before, after, edit tx)
     order_rules(before, after, edit tx)
+    money_rules(before, after, edit tx)
 
     corrected_by_processor = orders.all_changes(before.orders, (_, old_order, new_order) => {
       was = old_order else return true
@@ -101,88 +105,6 @@ pub State is saved_state.Stored {
     kept_addresses_are_kept =
       tx.keeps_rule("an order lists just the addresses that it has had", addresses_are_kept)
     proved require kept_addresses_are_kept
-
-    // Order's own claim keeps these three totals and the refunds within the purchase.
-    disputed_adds_up = disputes.totals_match(
-      before.disputes,
-      key: dispute => dispute.order_id,
-      amount: dispute => dispute.parts.disputed,
-      totals: orders,
-      totals_before: before.orders,
-      total: order => order.disputed,
-    )
-    kept_disputed_adds_up =
-      tx.keeps_rule("an order's disputed total is the sum of its disputes", disputed_adds_up)
-    proved require kept_disputed_adds_up
-
-    lost_adds_up = disputes.totals_match(
-      before.disputes,
-      key: dispute => dispute.order_id,
-      amount: dispute => dispute.parts.lost,
-      totals: orders,
-      totals_before: before.orders,
-      total: order => order.lost,
-    )
-    kept_lost_adds_up =
-      tx.keeps_rule("an order's lost total is the sum of its disputes' losses", lost_adds_up)
-    proved require kept_lost_adds_up
-
-    refunded_adds_up = disputes.totals_match(
-      before.disputes,
-      key: dispute => dispute.order_id,
-      amount: dispute => dispute.parts.refunded,
-      totals: orders,
-      totals_before: before.orders,
-      total: order => order.refunded_while_open,
-    )
-    kept_refunded_adds_up =
-      tx.keeps_rule("an order counts a dispute's refunded money once", refunded_adds_up)
-    proved require kept_refunded_adds_up
-
-    refunds_pay_disputes = orders.all_changes(before.orders, (order_id, old_order, new_order) => {
-      order = new_order else return true
-      order.refunds.all(refund => {
-        id = refund.dispute else return true
-        paid = refunded_for(order, id) - refunded_for(old_order, id)
-        if paid == 0 { return true }
-        was = before.disputes.get(id) else return false
-        dispute = disputes.get(id) else return false
-        was.order_id == order_id
-          and if was.stage is :closed(_) {
-            refunded_for(order, id) <= was.parts.refunded + was.parts.lost
-          } else {
-            dispute.parts.refunded == was.parts.refunded + paid
-          }
-      })
-    })
-
-    kept_refunds_pay_disputes = tx.keeps_rule(
-      "a refund pays the open or lost money of the dispute it names",
-      refunds_pay_disputes,
-    )
-    proved require kept_refunds_pay_disputes
-
-    refunded_was_paid = disputes.all_changes(before.disputes, (id, old_dispute, new_dispute) => {
-      was = old_dispute else return true
-      dispute = new_dispute else return true
-      (old_order, order) = (before.orders.get(was.order_id), orders.get(was.order_id))
-      dispute.parts.refunded
-        <= was.parts.refunded + refunded_for(order, id) - refunded_for(old_order, id)
-    })
-
-    kept_refunded_was_paid =
-      tx.keeps_rule("only a recorded refund adds to a dispute's refunded part", refunded_was_paid)
-    proved require kept_refunded_was_paid
-
-    only_new_money = orders.all_changes(before.orders, (_, old_order, new_order) => {
-      order = new_order else return true
-      order.disputed <= (old_order?.disputed else 0)
-        or refunded_for(order, none) + order.disputed <= order.purchase.amount
-    })
-
-    kept_only_new_money =
-      tx.keeps_rule("refunded or disputed money isn't disputed again", only_new_money)
-    proved require kept_only_new_money
 
     opened_by_customer = disputes.all_changes(before.disputes, (_, old_dispute, new_dispute) => {
       if old_dispute is not none { return true }
@@ -538,11 +460,6 @@ fn doubts_due(state: State, original: Original) -> List<Doubt> {
       or (doubt == :original_refunded and is_refunded)
       or (doubt == :original_disputed and is_disputed)
   })
-}
-
-fn refunded_for(saved: Order?, dispute: Text?) -> Int {
-  order = saved else return 0
-  order.refunds.sum(refund => if refund.dispute == dispute { refund.amount } else { 0 })
 }
 
 fn is_made_by_right_party(was: Dispute, dispute: Dispute, tx: Tx) -> Bool {

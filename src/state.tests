@@ -5,8 +5,7 @@ import ./address { Address }
 import ./dispute { Basis, Forgery, Ruling, forged }
 import ./duplicate { Doubt }
 import ./evidence { Evidence, Kind }
-import ./money { AmountOrZero, Parts }
-import ./order { with_phantom_refund }
+import ./money { AmountOrZero }
 import ./samples
 
 // When the sample dispute is opened. Unless a test says otherwise, each edit is made then too.
@@ -328,12 +327,6 @@ test "a case of an original isn't won on the evidence by overlooking its doubt" 
   }) == "a ruling or a referral follows the saved evidence"
 }
 
-test "an order's disputed total is the sum of its disputes" {
-  second = samples.dispute()
-  expect broken_rule(with_dispute(), "ann", :member, state => state.disputes.put("second", second))
-    == "an order's disputed total is the sum of its disputes"
-}
-
 test "a dispute's terms never change" {
   moved = samples.dispute(6_000, Purchase { ..samples.purchase(), shipping_address: none })
   expect broken_rule(with_dispute(), "shop", :member, state => state.disputes.put("dispute", moved))
@@ -366,23 +359,10 @@ test "only the merchant concedes, and only the customer withdraws" {
   expect broken_rule(with_dispute(), each("shop", "boss"), :admin, withdraw) == rule
 }
 
-test "an order's lost total is the sum of its disputes' losses" {
-  rule = broken_rule(with_dispute(), "shop", :member, state => {
-    expect state.orders.update("order", order => order.add_lost(1))
-  })
-
-  expect rule == "an order's lost total is the sum of its disputes' losses"
-}
-
 // Records a refund of the sample dispute's money, as the route would.
 fn refund(edit state: State, amount: Amount) {
   tx = saved_state.fake_tx("boss", opened_at(), Role.admin.rank)
   _ = state.add_refund(tx, "order", refund_of(amount), is_additional: false)
-}
-
-// Adds a refund to the order alone, which is told that the dispute has these parts.
-fn book_refund(edit state: State, refund: Refund, parts: Parts) {
-  expect state.orders.update("order", order => order.add_refund(refund, parts))
 }
 
 test "a refund doesn't let an administrator concede any more" {
@@ -390,50 +370,6 @@ test "a refund doesn't let an administrator concede any more" {
     refund(edit state, 100)
     concede(edit state)
   }) == "nobody acts for another side"
-}
-
-test "an order counts a dispute's refunded money once" {
-  rule = "an order counts a dispute's refunded money once"
-  expect broken_rule(with_dispute(), "boss", :admin, state => {
-    book_refund(edit state, refund_of(100), Parts(6_000))
-  }) == rule
-
-  expect broken_rule(with_dispute(), "boss", :admin, state => {
-    force(edit state, case => case.refund(100, opened_at()))
-  }) == rule
-}
-
-test "a refund pays the open or lost money of the dispute it names" {
-  var state = with_dispute()
-  withdraw(edit state)
-  withdrawn = state.disputes.get("dispute") else panic("the test saved one")
-
-  // The order has lost money, but none of it is in these two.
-  var unlost = samples.dispute(1_000)
-  if each(false, true) { unlost.concede(1_000, opened_at()) }
-  var foreign = Dispute("elsewhere", unlost.purchase, unlost.policy, unlost.filing, 1_000)
-  foreign.withdraw(opened_at())
-  state.disputes.put("unlost", unlost)
-  state.disputes.put("foreign", foreign)
-
-  id = each("dispute", "unlost", "foreign", "nothing")
-  rule = broken_rule(state, "boss", :admin, draft => {
-    book_refund(edit draft, refund_of(1, id), withdrawn.parts)
-  })
-
-  expect rule
-    == if id == "dispute" {
-      ""
-    } else {
-      "a refund pays the open or lost money of the dispute it names"
-    }
-}
-
-test "only a recorded refund adds to a dispute's refunded part" {
-  expect broken_rule(with_dispute(), "boss", :admin, state => {
-    force(edit state, case => case.refund(100, opened_at()))
-    expect state.orders.update("order", order => order = with_phantom_refund(order, 100))
-  }) == "only a recorded refund adds to a dispute's refunded part"
 }
 
 test "a ruling names a refund just if one paid what was left" {
@@ -457,21 +393,6 @@ test "a ruling is final" {
     :member,
     state => state.disputes.put("dispute", samples.dispute()),
   ) == "a ruling is final"
-}
-
-test "refunded or disputed money isn't disputed again" {
-  var refunded = with_order()
-  put_refund(edit refunded)
-
-  // This ends with the same refund, and all of the purchase disputed as well.
-  rule = broken_rule(refunded, "ann", :member, state => {
-    put_order(edit state)
-    put_dispute(edit state, samples.dispute(10_000))
-    withdraw(edit state)
-    put_refund(edit state)
-  })
-
-  expect rule == "refunded or disputed money isn't disputed again"
 }
 
 fn put_policy(edit state: State) { state.policies.put("not_received", samples.policy()) }
