@@ -5,6 +5,7 @@ part rules/common
 part rules/roles
 part rules/orders
 part rules/money
+part rules/disputes
 
 import error
 import server/http
@@ -82,6 +83,7 @@ pub State is saved_state.Stored {
     role_rules(before, after, edit tx)
     order_rules(before, after, edit tx)
     money_rules(before, after, edit tx)
+    dispute_rules(before, after, edit tx)
 
     corrected_by_processor = orders.all_changes(before.orders, (_, old_order, new_order) => {
       was = old_order else return true
@@ -105,27 +107,6 @@ pub State is saved_state.Stored {
     kept_addresses_are_kept =
       tx.keeps_rule("an order lists just the addresses that it has had", addresses_are_kept)
     proved require kept_addresses_are_kept
-
-    opened_by_customer = disputes.all_changes(before.disputes, (_, old_dispute, new_dispute) => {
-      if old_dispute is not none { return true }
-      dispute = new_dispute else return true
-      orders.get(dispute.order_id)?.purchase == dispute.purchase
-        and dispute.purchase.customer == tx.user_id
-    })
-
-    kept_opened_by_customer =
-      tx.keeps_rule("only an order's customer disputes it", opened_by_customer)
-    proved require kept_opened_by_customer
-
-    has_own_policy = disputes.all_changes(before.disputes, (_, old_dispute, new_dispute) => {
-      if old_dispute is not none { return true }
-      dispute = new_dispute else return true
-      is_policy_in_force(dispute.policy, before.policies.get(dispute.filing.complaint.name))
-    })
-
-    kept_has_own_policy =
-      tx.keeps_rule("a dispute starts with its complaint's policy", has_own_policy)
-    proved require kept_has_own_policy
 
     has_true_original = disputes.all_changes(before.disputes, (_, old_dispute, new_dispute) => {
       if old_dispute is not none { return true }
@@ -151,24 +132,6 @@ pub State is saved_state.Stored {
     kept_one_charge_stands =
       tx.keeps_rule("no order is both an original and a duplicate", one_charge_stands)
     proved require kept_one_charge_stands
-
-    starts_undecided = disputes.all_changes(before.disputes, (_, old_dispute, new_dispute) => {
-      if old_dispute is not none { return true }
-      dispute = new_dispute else return true
-      is_untouched(dispute)
-    })
-
-    kept_starts_undecided =
-      tx.keeps_rule("a dispute starts all open, on the merchant's turn", starts_undecided)
-    proved require kept_starts_undecided
-
-    terms_are_fixed = disputes.all_changes(before.disputes, (_, old_dispute, new_dispute) => {
-      was = old_dispute else return true
-      new_dispute is some(dispute) and has_same_terms(was, dispute)
-    })
-
-    kept_terms_are_fixed = tx.keeps_rule("a dispute's terms never change", terms_are_fixed)
-    proved require kept_terms_are_fixed
 
     doubts_are_heard = disputes.all_changes(before.disputes, (_, old_dispute, new_dispute) => {
       was = old_dispute else return true
@@ -223,10 +186,6 @@ pub State is saved_state.Stored {
     kept_corrections_keep_up =
       tx.keeps_rule("a case's next step saves its corrected addresses", corrections_keep_up)
     proved require kept_corrections_keep_up
-
-    rulings_are_final = disputes.all_old_rows(before.disputes, was => was.stage is not :closed(_))
-    kept_rulings_are_final = tx.keeps_rule("a ruling is final", rulings_are_final)
-    proved require kept_rulings_are_final
 
     own_sides_only = disputes.all_changes(before.disputes, (_, old_dispute, new_dispute) => {
       was = old_dispute else return true
@@ -356,9 +315,9 @@ pub State is saved_state.Stored {
 
       // It follows from these rules. Without this step, the proof is at the limit of the search.
       prove if remembers_disputes(after)
-          and starts_undecided
-          and terms_are_fixed
-          and rulings_are_final
+          and disputes_start_undecided(before, after)
+          and terms_are_fixed(before, after)
+          and rulings_are_final(before, after)
           and doubts_are_heard
           and namings_keep_up
           and evidence_decides {
@@ -376,36 +335,12 @@ pub State is saved_state.Stored {
   }
 }
 
-// This doesn't call `State.policy`, or a slip there would change the rule along with the routes.
-fn is_policy_in_force(policy: Policy, defined: Policy?) -> Bool {
-  if defined is some(in_force) { return policy == in_force }
-  policy.merchant.is_empty() and policy.customer.is_empty() and policy.days_to_respond == 30
-}
-
 fn may_repeat(dispute: Dispute, original_id: Str, original: Purchase) -> Bool {
   dispute.filing.complaint == :billed_twice
     and dispute.order_id != original_id
     and dispute.purchase.customer == original.customer
     and dispute.purchase.merchant == original.merchant
     and dispute.purchase.currency == original.currency
-}
-
-fn is_untouched(dispute: Dispute) -> Bool {
-  dispute.parts.open == dispute.parts.disputed
-    and dispute.stage is :awaiting(:merchant, _)
-    and dispute.contest is none
-    and dispute.rebuttal is none
-    and not dispute.was_referred
-}
-
-fn has_same_terms(was: Dispute, dispute: Dispute) -> Bool {
-  was.order_id == dispute.order_id
-    and was.purchase == dispute.purchase
-    and was.policy == dispute.policy
-    and was.filing == dispute.filing
-    and was.parts.disputed == dispute.parts.disputed
-    and was.original?.id == dispute.original?.id
-    and was.original?.purchase == dispute.original?.purchase
 }
 
 fn has_refund(state: State, order_id: Str) -> Bool {

@@ -12,6 +12,23 @@ inline fn State.all_saved_orders(self, before: State, rule: fn(Order?, Order) ->
   })
 }
 
+// The same for disputes.
+inline fn State.all_saved_disputes(
+  self,
+  before: State,
+  rule: fn(Dispute?, Dispute) -> Bool,
+) -> Bool {
+  @disputes.all_changes(before.disputes, (_, was, new_dispute) => {
+    dispute = new_dispute else return true
+    rule(was, dispute)
+  })
+}
+
+// The disputes that were added.
+inline fn State.all_new_disputes(self, before: State, rule: fn(Dispute) -> Bool) -> Bool {
+  @all_saved_disputes(before, (was, dispute) => was is not none or rule(dispute))
+}
+
 // ## Helpers that several topics use
 // A rule's helpers repeat some of the code that it checks, or one slip would change both.
 
