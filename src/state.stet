@@ -6,6 +6,7 @@ part rules/roles
 part rules/orders
 part rules/money
 part rules/disputes
+part rules/duplicates
 
 import error
 import server/http
@@ -84,6 +85,7 @@ pub State is saved_state.Stored {
     order_rules(before, after, edit tx)
     money_rules(before, after, edit tx)
     dispute_rules(before, after, edit tx)
+    duplicate_rules(before, after, edit tx)
 
     corrected_by_processor = orders.all_changes(before.orders, (_, old_order, new_order) => {
       was = old_order else return true
@@ -107,67 +109,6 @@ pub State is saved_state.Stored {
     kept_addresses_are_kept =
       tx.keeps_rule("an order lists just the addresses that it has had", addresses_are_kept)
     proved require kept_addresses_are_kept
-
-    has_true_original = disputes.all_changes(before.disputes, (_, old_dispute, new_dispute) => {
-      if old_dispute is not none { return true }
-      dispute = new_dispute else return true
-      original = dispute.original else return dispute.filing.complaint != :billed_twice
-      order = before.orders.get(original.id) else return false
-      may_repeat(dispute, original.id, order.purchase)
-        and original == Original(original.id, order, dispute.purchase)
-    })
-
-    kept_has_true_original =
-      tx.keeps_rule("a duplicate starts with a like order's facts and doubts", has_true_original)
-    proved require kept_has_true_original
-
-    one_charge_stands = disputes.all_changes(before.disputes, (_, old_dispute, new_dispute) => {
-      if old_dispute is not none { return true }
-      dispute = new_dispute else return true
-      original = dispute.original else return true
-      disputes.count_by(it => it.original, dispute.order_id) == 0
-        and disputes.count_by(it => it.duplicate, original.id) == 0
-    })
-
-    kept_one_charge_stands =
-      tx.keeps_rule("no order is both an original and a duplicate", one_charge_stands)
-    proved require kept_one_charge_stands
-
-    doubts_are_heard = disputes.all_changes(before.disputes, (_, old_dispute, new_dispute) => {
-      was = old_dispute else return true
-      dispute = new_dispute else return true
-      original = dispute.original else return true
-      is_won_on_evidence =
-        dispute.ruling()?.basis == :evidence and dispute.parts.won > was.parts.won
-      is_doubted = not original.doubts.is_empty()
-        or has_refund(after, original.id)
-        or has_dispute(after, original.id)
-      not (is_won_on_evidence and is_doubted)
-    })
-
-    kept_doubts_are_heard =
-      tx.keeps_rule("a doubted duplicate isn't won on the evidence", doubts_are_heard)
-    proved require kept_doubts_are_heard
-
-    doubts_keep_up = disputes.all_changes(before.disputes, (_, old_dispute, new_dispute) => {
-      earlier = old_dispute?.original else return true
-      original = new_dispute?.original else return true
-      original.doubts == doubts_due(before, earlier)
-    })
-
-    kept_doubts_keep_up =
-      tx.keeps_rule("doubts change just by a refund or a dispute of the original", doubts_keep_up)
-    proved require kept_doubts_keep_up
-
-    namings_keep_up = disputes.all_changes(before.disputes, (_, _, new_dispute) => {
-      dispute = new_dispute else return true
-      dispute.is_named_as_original
-        == (before.disputes.count_by(it => it.original, dispute.order_id) > 0)
-    })
-
-    kept_namings_keep_up =
-      tx.keeps_rule("just an original's cases are doubted for its being named", namings_keep_up)
-    proved require kept_namings_keep_up
 
     addresses_are_current = disputes.all_changes(before.disputes, (_, _, new_dispute) => {
       dispute = new_dispute else return true
@@ -318,8 +259,8 @@ pub State is saved_state.Stored {
           and disputes_start_undecided(before, after)
           and terms_are_fixed(before, after)
           and rulings_are_final(before, after)
-          and doubts_are_heard
-          and namings_keep_up
+          and doubts_are_heard(before, after)
+          and namings_keep_up(before, after)
           and evidence_decides {
         every a: Text, b: Text {
           if wins_both(after, a, b) { wins_both(before, a, b) }
@@ -333,22 +274,6 @@ pub State is saved_state.Stored {
       }
     }
   }
-}
-
-fn may_repeat(dispute: Dispute, original_id: Str, original: Purchase) -> Bool {
-  dispute.filing.complaint == :billed_twice
-    and dispute.order_id != original_id
-    and dispute.purchase.customer == original.customer
-    and dispute.purchase.merchant == original.merchant
-    and dispute.purchase.currency == original.currency
-}
-
-fn has_refund(state: State, order_id: Str) -> Bool {
-  state.orders.get(order_id) is some(order) and order.refunds.size > 0
-}
-
-fn has_dispute(state: State, order_id: Str) -> Bool {
-  state.orders.get(order_id) is some(order) and order.disputed > 0
 }
 
 // Whether a case's order, and its original, have the addresses that it was opened with.
@@ -379,22 +304,6 @@ fn addresses_now(state: State, order_id: Str) -> Addresses? {
 fn addresses_in(purchase: Purchase) -> Addresses {
   Purchase { billing_address, shipping_address, .. } = purchase
   Addresses { billing_address, shipping_address }
-}
-
-// The doubts that a case's next step has to save.
-fn doubts_due(state: State, original: Original) -> List<Doubt> {
-  claim result == with_later_doubts(
-    original.doubts,
-    has_refund(state, original.id),
-    has_dispute(state, original.id),
-  )
-
-  (is_refunded, is_disputed) = (has_refund(state, original.id), has_dispute(state, original.id))
-  Doubt.all.filter(doubt => {
-    original.doubts.has(doubt)
-      or (doubt == :original_refunded and is_refunded)
-      or (doubt == :original_disputed and is_disputed)
-  })
 }
 
 fn is_made_by_right_party(was: Dispute, dispute: Dispute, tx: Tx) -> Bool {

@@ -29,6 +29,14 @@ inline fn State.all_new_disputes(self, before: State, rule: fn(Dispute) -> Bool)
   @all_saved_disputes(before, (was, dispute) => was is not none or rule(dispute))
 }
 
+// The disputes that were edited. `rule` is given what one was, and then what it is.
+inline fn State.all_steps(self, before: State, rule: fn(Dispute, Dispute) -> Bool) -> Bool {
+  @all_saved_disputes(before, (old_dispute, dispute) => {
+    was = old_dispute else return true
+    rule(was, dispute)
+  })
+}
+
 // ## Helpers that several topics use
 // A rule's helpers repeat some of the code that it checks, or one slip would change both.
 
