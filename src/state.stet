@@ -7,6 +7,7 @@ part rules/orders
 part rules/money
 part rules/disputes
 part rules/duplicates
+part rules/addresses
 
 import error
 import server/http
@@ -86,47 +87,7 @@ pub State is saved_state.Stored {
     money_rules(before, after, edit tx)
     dispute_rules(before, after, edit tx)
     duplicate_rules(before, after, edit tx)
-
-    corrected_by_processor = orders.all_changes(before.orders, (_, old_order, new_order) => {
-      was = old_order else return true
-      order = new_order else return true
-      order.purchase == was.purchase or is_by_impartial_admin(was.purchase, tx)
-    })
-
-    kept_corrected_by_processor =
-      tx.keeps_rule("only an impartial administrator corrects an order", corrected_by_processor)
-    proved require kept_corrected_by_processor
-
-    addresses_are_kept = orders.all_changes(before.orders, (_, old_order, new_order) => {
-      order = new_order else return true
-      was = old_order else return order.corrections.is_empty()
-      if order.purchase == was.purchase { return order.corrections == was.corrections }
-      Purchase { billing_address, shipping_address, .. } = was.purchase
-      replaced = Correction { at: tx.now, billing_address, shipping_address }
-      order.corrections == was.corrections + [replaced]
-    })
-
-    kept_addresses_are_kept =
-      tx.keeps_rule("an order lists just the addresses that it has had", addresses_are_kept)
-    proved require kept_addresses_are_kept
-
-    addresses_are_current = disputes.all_changes(before.disputes, (_, _, new_dispute) => {
-      dispute = new_dispute else return true
-      dispute.ruling()?.basis != :evidence or has_current_addresses(after, dispute)
-    })
-
-    kept_addresses_are_current =
-      tx.keeps_rule("an outdated address never decides a case", addresses_are_current)
-    proved require kept_addresses_are_current
-
-    corrections_keep_up = disputes.all_changes(before.disputes, (_, _, new_dispute) => {
-      dispute = new_dispute else return true
-      notes_corrections(before, dispute)
-    })
-
-    kept_corrections_keep_up =
-      tx.keeps_rule("a case's next step saves its corrected addresses", corrections_keep_up)
-    proved require kept_corrections_keep_up
+    address_rules(before, after, edit tx)
 
     own_sides_only = disputes.all_changes(before.disputes, (_, old_dispute, new_dispute) => {
       was = old_dispute else return true
@@ -274,36 +235,6 @@ pub State is saved_state.Stored {
       }
     }
   }
-}
-
-// Whether a case's order, and its original, have the addresses that it was opened with.
-fn has_current_addresses(state: State, dispute: Dispute) -> Bool {
-  if addresses_now(state, dispute.order_id) != addresses_in(dispute.purchase) { return false }
-  original = dispute.original else return true
-  addresses_now(state, original.id) == addresses_in(original.purchase)
-}
-
-fn notes_corrections(state: State, dispute: Dispute) -> Bool {
-  if dispute.corrected_addresses != correction_due(state, dispute.order_id, dispute.purchase) {
-    return false
-  }
-
-  original = dispute.original else return true
-  original.corrected_addresses == correction_due(state, original.id, original.purchase)
-}
-
-fn correction_due(state: State, order_id: Str, opened_with: Purchase) -> Addresses? {
-  addresses = addresses_now(state, order_id)
-  if addresses == addresses_in(opened_with) { none } else { addresses }
-}
-
-fn addresses_now(state: State, order_id: Str) -> Addresses? {
-  state.orders.get(order_id).map(order => addresses_in(order.purchase))
-}
-
-fn addresses_in(purchase: Purchase) -> Addresses {
-  Purchase { billing_address, shipping_address, .. } = purchase
-  Addresses { billing_address, shipping_address }
 }
 
 fn is_made_by_right_party(was: Dispute, dispute: Dispute, tx: Tx) -> Bool {
