@@ -8,6 +8,7 @@ part rules/money
 part rules/disputes
 part rules/duplicates
 part rules/addresses
+part rules/turns
 
 import error
 import server/http
@@ -88,38 +89,7 @@ pub State is saved_state.Stored {
     dispute_rules(before, after, edit tx)
     duplicate_rules(before, after, edit tx)
     address_rules(before, after, edit tx)
-
-    own_sides_only = disputes.all_changes(before.disputes, (_, old_dispute, new_dispute) => {
-      was = old_dispute else return true
-      dispute = new_dispute else return true
-      is_made_by_right_party(was, dispute, tx)
-    })
-
-    kept_own_sides_only = tx.keeps_rule("nobody acts for another side", own_sides_only)
-    proved require kept_own_sides_only
-
-    // A submission's time decides which of its evidence is `dated_in_future`.
-    times_are_true = disputes.all_changes(before.disputes, (_, old_dispute, new_dispute) => {
-      dispute = new_dispute else return true
-      was = old_dispute else return dispute.filing.at == tx.now
-      has_true_times(was, dispute, tx.now)
-    })
-
-    kept_times_are_true = tx.keeps_rule("each step is dated when it's saved", times_are_true)
-    proved require kept_times_are_true
-
-    turns_are_whole = disputes.all_changes(before.disputes, (_, old_dispute, new_dispute) => {
-      dispute = new_dispute else return true
-      :awaiting(side, deadline) = dispute.stage else return true
-      if old_dispute is some(was) and was.stage is :awaiting(awaited, due) and awaited == side {
-        return deadline == due
-      }
-
-      deadline == tx.now + 24h * dispute.policy.days_to_respond
-    })
-
-    kept_turns_are_whole = tx.keeps_rule("a turn lasts as long as its policy says", turns_are_whole)
-    proved require kept_turns_are_whole
+    turn_rules(before, after, edit tx)
 
     evidence_decides = disputes.all_changes(before.disputes, (_, old_dispute, new_dispute) => {
       was = old_dispute else return true
@@ -147,26 +117,6 @@ pub State is saved_state.Stored {
     kept_losers_are_told = tx.keeps_rule("an award tells whoever loses money why", losers_are_told)
     proved require kept_losers_are_told
 
-    stages_in_order = disputes.all_changes(before.disputes, (_, old_dispute, new_dispute) => {
-      was = old_dispute else return true
-      dispute = new_dispute else return true
-      is_next_stage(was, dispute, tx.now)
-    })
-
-    kept_stages_in_order = tx.keeps_rule("no turn is skipped or repeated", stages_in_order)
-    proved require kept_stages_in_order
-
-    // `was_referred` is what lets arbitrators read a case.
-    referrals_are_marked = disputes.all_changes(before.disputes, (_, old_dispute, new_dispute) => {
-      was = old_dispute else return true
-      dispute = new_dispute else return true
-      dispute.was_referred == (was.was_referred or is_referral(was, dispute))
-    })
-
-    kept_referrals_are_marked =
-      tx.keeps_rule("only a referral opens a case to arbitrators", referrals_are_marked)
-    proved require kept_referrals_are_marked
-
     money_follows_ruling = disputes.all_changes(before.disputes, (_, old_dispute, new_dispute) => {
       was = old_dispute else return true
       dispute = new_dispute else return true
@@ -190,16 +140,6 @@ pub State is saved_state.Stored {
     kept_awards_stay_valid =
       tx.keeps_rule("no party changes part of what's in arbitration", awards_stay_valid)
     proved require kept_awards_stay_valid
-
-    evidence_dates_fit = disputes.all_changes(before.disputes, (_, old_dispute, new_dispute) => {
-      was = old_dispute else return true
-      dispute = new_dispute else return true
-      (dispute.contest == was.contest or has_dates_that_fit(dispute.contest))
-        and (dispute.rebuttal == was.rebuttal or has_dates_that_fit(dispute.rebuttal))
-    })
-
-    kept_evidence_dates_fit = tx.keeps_rule("evidence's dates fit RFC 3339", evidence_dates_fit)
-    proved require kept_evidence_dates_fit
 
     // The rule above that keeps originals and duplicates apart trusts the indexes. This doesn't.
     if not tx.skips_proof {
@@ -235,56 +175,6 @@ pub State is saved_state.Stored {
       }
     }
   }
-}
-
-fn is_made_by_right_party(was: Dispute, dispute: Dispute, tx: Tx) -> Bool {
-  is_customer = tx.user_id == was.purchase.customer
-  is_merchant = tx.user_id == was.purchase.merchant
-  is_processor = is_by_impartial_admin(was.purchase, tx)
-  refunded = dispute.parts.refunded - was.parts.refunded
-  if refunded != 0 and not is_processor { return false }
-  if dispute.parts.conceded != was.parts.conceded + refunded and not is_merchant { return false }
-  if dispute.contest != was.contest and not (is_merchant and is_in_time(was, :merchant, tx)) {
-    return false
-  }
-
-  if dispute.rebuttal != was.rebuttal and not (is_customer and is_in_time(was, :customer, tx)) {
-    return false
-  }
-
-  if dispute.stage == was.stage { return true }
-
-  may_end_turn = match was.stage {
-    :awaiting(:customer, deadline) => is_customer or tx.now >= deadline
-    :awaiting(:merchant, deadline) => is_merchant or tx.now >= deadline
-    :in_arbitration | :closed(_) => false
-  }
-
-  :closed(ruling) = dispute.stage else return may_end_turn
-  match ruling.basis {
-    :conceded => is_merchant
-    :refunded => is_processor
-    :withdrawn => is_customer
-    :unanswered | :evidence => may_end_turn
-    :arbitration(award) => award.arbitrator == tx.user_id
-      and tx.role >= Role.arbitrator.rank
-      and not is_customer
-      and not is_merchant
-  }
-}
-
-fn is_in_time(was: Dispute, side: Side, tx: Tx) -> Bool {
-  was.stage is :awaiting(awaited, deadline) and awaited == side and tx.now < deadline
-}
-
-fn has_true_times(was: Dispute, dispute: Dispute, now: Moment) -> Bool {
-  (dispute.contest == was.contest or dispute.contest?.at == now)
-    and (dispute.rebuttal == was.rebuttal or dispute.rebuttal?.at == now)
-    and (dispute.stage is not :closed(_) or dispute.ruling()?.at == now)
-}
-
-fn is_referral(was: Dispute, dispute: Dispute) -> Bool {
-  was.stage != :in_arbitration and dispute.stage == :in_arbitration
 }
 
 fn has_doubt(dispute: Dispute) -> Bool {
@@ -324,28 +214,6 @@ fn tells_losers_why(dispute: Dispute) -> Bool {
     and (award.won == 0 or ruling.merchant_lacked.size + award.merchant_notes.size > 0)
 }
 
-fn is_next_stage(was: Dispute, dispute: Dispute, now: Moment) -> Bool {
-  if dispute.stage == was.stage {
-    return dispute.contest == was.contest and dispute.rebuttal == was.rebuttal
-  }
-
-  has_run_out = was.stage is :awaiting(_, deadline) and now >= deadline
-  was_merchants_turn = was.stage is :awaiting(:merchant, _)
-  are_both_heard =
-    was.stage is :awaiting(:customer, _) and (dispute.rebuttal is not none or has_run_out)
-  match dispute.stage {
-    :awaiting(:merchant, _) => false
-    :awaiting(:customer, _) => was_merchants_turn and dispute.contest is not none
-    :in_arbitration => are_both_heard
-    :closed(ruling) => match ruling.basis {
-      :conceded | :refunded | :withdrawn => true
-      :unanswered => was_merchants_turn and has_run_out
-      :evidence => are_both_heard
-      :arbitration(_) => was.stage == :in_arbitration
-    }
-  }
-}
-
 // Parts' own claim says that whatever these three gain comes out of the open part.
 fn pays_as_ruled(was: Dispute, dispute: Dispute) -> Bool {
   conceded = dispute.parts.conceded - was.parts.conceded
@@ -363,11 +231,6 @@ fn pays_as_ruled(was: Dispute, dispute: Dispute) -> Bool {
     :evidence => conceded == 0
     :arbitration(award) => conceded == 0 and won == award.won and lost == award.lost
   }
-}
-
-fn has_dates_that_fit(submission: Submission?) -> Bool {
-  sent = submission else return true
-  sent.evidence.all(piece => fits_rfc_3339(piece.at))
 }
 
 // ## Terms for the claims

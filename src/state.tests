@@ -92,25 +92,10 @@ fn force(edit state: State, change: fn(edit Dispute) fails error.Error) {
 fn concede(edit state: State) { force(edit state, case => case.concede(100, case.filing.at)) }
 fn withdraw(edit state: State) { force(edit state, case => case.withdraw(case.filing.at)) }
 
-test "only the merchant concedes, and only the customer withdraws" {
-  rule = "nobody acts for another side"
-  expect broken_rule(with_dispute(), "shop", :member, concede) == ""
-  expect broken_rule(with_dispute(), each("ann", "boss"), :admin, concede) == rule
-  expect broken_rule(with_dispute(), "ann", :member, withdraw) == ""
-  expect broken_rule(with_dispute(), each("shop", "boss"), :admin, withdraw) == rule
-}
-
 // Records a refund of the sample dispute's money, as the route would.
 fn refund(edit state: State, amount: Amount) {
   tx = saved_state.fake_tx("boss", opened_at(), Role.admin.rank)
   _ = state.add_refund(tx, "order", refund_of(amount), is_additional: false)
-}
-
-test "a refund doesn't let an administrator concede any more" {
-  expect broken_rule(with_dispute(), "boss", :admin, state => {
-    refund(edit state, 100)
-    concede(edit state)
-  }) == "nobody acts for another side"
 }
 
 test "a ruling names a refund just if one paid what was left" {
@@ -135,16 +120,6 @@ fn rebut(edit state: State) {
   force(edit state, case => case.add_rebuttal(samples.submission([], opened_at())))
 }
 
-test "only the merchant contests, and only the customer rebuts" {
-  rule = "nobody acts for another side"
-  var state = with_dispute()
-  expect broken_rule(state, "shop", :member, contest) == ""
-  expect broken_rule(state, "ann", :member, contest) == rule
-  contest(edit state)
-  expect broken_rule(state, "ann", :member, rebut) == ""
-  expect broken_rule(state, "shop", :member, rebut) == rule
-}
-
 fn full_award() -> Award {
   Award {
     arbitrator: "cy",
@@ -160,66 +135,9 @@ fn arbitrate(edit state: State) {
   force(edit state, case => case.arbitrate(full_award(), case.filing.at))
 }
 
-test "only an impartial arbitrator makes an award" {
-  rule = "nobody acts for another side"
-  var state = with_dispute()
-  contest(edit state)
-  rebut(edit state)
-  expect broken_rule(state, "cy", :arbitrator, arbitrate) == ""
-  expect broken_rule(state, "cy", :member, arbitrate) == rule
-  expect broken_rule(state, "di", :arbitrator, arbitrate) == rule  // The award is in Cy's name.
-  expect broken_rule(state, each("ann", "shop"), :arbitrator, arbitrate) == rule
-}
-
-test "nobody cuts another side's turn short" {
-  early = broken_rule(with_dispute(), each("ann", ""), :member, state => {
-    force(edit state, case => case.expire(case.filing.at + 720h))
-  })
-
-  expect early == "nobody acts for another side"
-}
-
-test "a submission can't be replaced once its turn is over" {
-  var contested = with_dispute(), replaced = samples.dispute()
-  contest(edit contested)
-  replaced.add_contest(samples.submission([samples.sound(:signed_receipt)]))
-  expect broken_rule(contested, "shop", :member, state => state.disputes.put("dispute", replaced))
-    == "nobody acts for another side"
-}
-
-test "each step is dated when it's saved" {
-  rule = "each step is dated when it's saved"
-  now = opened_at() + each(-1ms, 1ms)
-  expect broken_rule(with_order(), "ann", :member, state => put_dispute(edit state), now) == rule
-
-  var state = with_dispute()
-  expect broken_rule(state, "ann", :member, withdraw, now) == rule
-  expect broken_rule(state, "shop", :member, contest, now) == rule
-  contest(edit state)
-  expect broken_rule(state, "ann", :member, rebut, now) == rule
-}
-
 // Replaces the stored dispute with one that no method of Dispute would make.
 fn forge(edit state: State, change: fn(edit Forgery)) {
   force(edit state, case => case = forged(case, change))
-}
-
-test "a turn lasts as long as its policy says" {
-  rule = "a turn lasts as long as its policy says"
-  deadline = opened_at() + 720h + each(-1ms, 1ms)
-  expect broken_rule(with_order(), "ann", :member, state => {
-    put_dispute(edit state)
-    forge(edit state, case => case.stage = :awaiting(:merchant, deadline))
-  }) == rule
-
-  expect broken_rule(with_dispute(), "shop", :member, state => {
-    forge(edit state, case => case.stage = :awaiting(:merchant, deadline))
-  }) == rule
-
-  expect broken_rule(with_dispute(), "shop", :member, state => {
-    contest(edit state)
-    forge(edit state, case => case.stage = :awaiting(:customer, deadline))
-  }) == rule
 }
 
 // Closes the stored dispute, whatever its stage and its evidence. The ruling's lists are true.
@@ -329,42 +247,6 @@ test "an award tells whoever loses money why" {
   ) == if is_explained { "" } else { "an award tells whoever loses money why" }
 }
 
-test "no turn is skipped or repeated" {
-  rule = "no turn is skipped or repeated"
-  due = opened_at() + 720h
-  var state = with_dispute()
-  expect broken_rule(state, "shop", :member, refer) == rule
-  expect broken_rule(state, "shop", :member, draft => impose(edit draft, :unanswered, 6_000))
-    == rule
-  expect broken_rule(state, "shop", :member, draft => {
-    forge(edit draft, case => case.stage = :awaiting(:customer, due))
-  }) == rule
-
-  // The merchant submits, and then keeps the turn, or wins before the customer is heard.
-  wins_at_once = each(false, true)
-  expect broken_rule(state, "shop", :member, draft => {
-    forge(edit draft, case => case.contest = Offer.sound.submission(:signed_receipt))
-    if wins_at_once { impose(edit draft, :evidence, 0) }
-  }) == rule
-
-  contest(edit state)
-  expect broken_rule(state, "ann", :member, refer, due - 1ms) == rule
-  expect broken_rule(state, "", :member, refer, due) == ""
-  expect broken_rule(state, "ann", :member, draft => {
-    forge(edit draft, case => case.stage = :awaiting(:merchant, due))
-  }) == rule
-
-  expect broken_rule(state, "cy", :arbitrator, draft => {
-    impose(edit draft, :arbitration(full_award()), 6_000)
-  }) == rule
-}
-
-test "only a referral opens a case to arbitrators" {
-  expect broken_rule(with_dispute(), "shop", :member, state => {
-    forge(edit state, case => case.was_referred = true)
-  }) == "only a referral opens a case to arbitrators"
-}
-
 // Divides all of the sample dispute's money again. What isn't conceded or won is lost.
 fn redivide(edit state: State, conceded: AmountOrZero, won: AmountOrZero) {
   var parts = Parts(6_000)
@@ -435,20 +317,4 @@ test "no party changes part of what's in arbitration" {
 // The nearest times that RFC 3339 can't write.
 fn unwritable_times() -> List<Moment> {
   [time.min_millis - 1, time.max_millis + 1].map(millis => Moment.from_ms(millis))
-}
-
-test "evidence's dates fit RFC 3339" {
-  at = each(unwritable_times())
-  rule = "evidence's dates fit RFC 3339"
-  invoice = samples.sound(:invoice)
-  sent = samples.submission([copy invoice, Evidence { ..invoice, at }], opened_at())
-  var state = with_dispute()
-  expect broken_rule(state, "shop", :member, draft => {
-    force(edit draft, case => case.add_contest(sent))
-  }) == rule
-
-  contest(edit state)
-  expect broken_rule(state, "ann", :member, draft => {
-    force(edit draft, case => case.add_rebuttal(sent))
-  }) == rule
 }

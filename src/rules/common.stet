@@ -43,3 +43,7 @@ inline fn State.all_steps(self, before: State, rule: fn(Dispute, Dispute) -> Boo
 fn is_by_impartial_admin(purchase: Purchase, tx: Tx) -> Bool {
   tx.role >= Role.admin.rank and tx.user_id != purchase.customer and tx.user_id != purchase.merchant
 }
+
+fn is_referral(was: Dispute, dispute: Dispute) -> Bool {
+  was.stage != :in_arbitration and dispute.stage == :in_arbitration
+}
