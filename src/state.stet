@@ -9,6 +9,7 @@ part rules/disputes
 part rules/duplicates
 part rules/addresses
 part rules/turns
+part rules/rulings
 
 import error
 import server/http
@@ -78,10 +79,11 @@ pub State is saved_state.Stored {
   keeps_members = true
 
   // This runs after every change, whichever route or job made it. If a rule is broken, nothing is
-  // saved. All but one are also proved for every change, and state.tests breaks each one on
-  // purpose.
+  // saved. All but one are also proved for every change. Each topic has a file in rules/, and tests
+  // beside it that break its rules on purpose, in the same order.
   fn rules(before: State, after: State, edit tx: Tx) {
-    State { orders, disputes, policies: _ } = after  // A new table won't compile until it's listed.
+    // A new table won't compile until it's listed here, as a reminder to give it rules.
+    State { orders: _, disputes: _, policies: _ } = after
 
     role_rules(before, after, edit tx)
     order_rules(before, after, edit tx)
@@ -90,56 +92,7 @@ pub State is saved_state.Stored {
     duplicate_rules(before, after, edit tx)
     address_rules(before, after, edit tx)
     turn_rules(before, after, edit tx)
-
-    evidence_decides = disputes.all_changes(before.disputes, (_, old_dispute, new_dispute) => {
-      was = old_dispute else return true
-      dispute = new_dispute else return true
-      follows_saved_evidence(was, dispute)
-    })
-
-    kept_evidence_decides =
-      tx.keeps_rule("a ruling or a referral follows the saved evidence", evidence_decides)
-    proved require kept_evidence_decides
-
-    lacks_are_listed = disputes.all_changes(before.disputes, (_, _, new_dispute) => {
-      dispute = new_dispute else return true
-      lists_what_each_lacked(dispute)
-    })
-
-    kept_lacks_are_listed = tx.keeps_rule("a ruling lists what each side lacked", lacks_are_listed)
-    proved require kept_lacks_are_listed
-
-    losers_are_told = disputes.all_changes(before.disputes, (_, _, new_dispute) => {
-      dispute = new_dispute else return true
-      tells_losers_why(dispute)
-    })
-
-    kept_losers_are_told = tx.keeps_rule("an award tells whoever loses money why", losers_are_told)
-    proved require kept_losers_are_told
-
-    money_follows_ruling = disputes.all_changes(before.disputes, (_, old_dispute, new_dispute) => {
-      was = old_dispute else return true
-      dispute = new_dispute else return true
-      pays_as_ruled(was, dispute)
-    })
-
-    kept_money_follows_ruling =
-      tx.keeps_rule("money goes where it was conceded or ruled to", money_follows_ruling)
-    proved require kept_money_follows_ruling
-
-    // An award has to match the open part, so a party who could keep changing that could stop it.
-    awards_stay_valid = disputes.all_changes(before.disputes, (_, old_dispute, new_dispute) => {
-      was = old_dispute else return true
-      dispute = new_dispute else return true
-      was.stage != :in_arbitration
-        or dispute.parts.open == was.parts.open
-        or dispute.parts.open == 0
-        or is_by_impartial_admin(was.purchase, tx)
-    })
-
-    kept_awards_stay_valid =
-      tx.keeps_rule("no party changes part of what's in arbitration", awards_stay_valid)
-    proved require kept_awards_stay_valid
+    ruling_rules(before, after, edit tx)
 
     // The rule above that keeps originals and duplicates apart trusts the indexes. This doesn't.
     if not tx.skips_proof {
@@ -162,7 +115,7 @@ pub State is saved_state.Stored {
           and rulings_are_final(before, after)
           and doubts_are_heard(before, after)
           and namings_keep_up(before, after)
-          and evidence_decides {
+          and evidence_decides(before, after) {
         every a: Text, b: Text {
           if wins_both(after, a, b) { wins_both(before, a, b) }
         }
@@ -174,62 +127,6 @@ pub State is saved_state.Stored {
         }
       }
     }
-  }
-}
-
-fn has_doubt(dispute: Dispute) -> Bool {
-  dispute.is_named_as_original or (dispute.original is some(original) and original.doubts.size > 0)
-}
-
-// The claim on `makes_case` says that only sound evidence counts.
-fn follows_saved_evidence(was: Dispute, dispute: Dispute) -> Bool {
-  is_on_evidence = dispute.stage is :closed(ruling) and ruling.basis == :evidence
-  if not is_referral(was, dispute) and not is_on_evidence { return true }
-
-  if dispute.corrected_addresses is not none or dispute.original?.corrected_addresses is not none {
-    return is_referral(was, dispute)
-  }
-
-  for_customer = judging.makes_case(dispute.rebuttal, dispute.policy.customer, dispute.charges())
-  for_merchant = judging.makes_case(dispute.contest, dispute.policy.merchant, dispute.charges())
-  match (for_customer, for_merchant) {
-    (true, false) if has_doubt(dispute) => is_referral(was, dispute)
-    (true, false) => is_on_evidence and dispute.parts.won == was.parts.won + was.parts.open
-    (false, true) => is_on_evidence and dispute.parts.lost == was.parts.lost + was.parts.open
-    (true, true) | (false, false) => is_referral(was, dispute)
-  }
-}
-
-fn lists_what_each_lacked(dispute: Dispute) -> Bool {
-  Dispute { stage, contest, rebuttal, policy, .. } = dispute
-  :closed(ruling) = stage else return true
-  ruling.customer_lacked == judging.shortfalls(rebuttal, policy.customer, dispute.charges())
-    and ruling.merchant_lacked == judging.shortfalls(contest, policy.merchant, dispute.charges())
-}
-
-fn tells_losers_why(dispute: Dispute) -> Bool {
-  :closed(ruling) = dispute.stage else return true
-  :arbitration(award) = ruling.basis else return true
-  (award.lost == 0 or ruling.customer_lacked.size + award.customer_notes.size > 0)
-    and (award.won == 0 or ruling.merchant_lacked.size + award.merchant_notes.size > 0)
-}
-
-// Parts' own claim says that whatever these three gain comes out of the open part.
-fn pays_as_ruled(was: Dispute, dispute: Dispute) -> Bool {
-  conceded = dispute.parts.conceded - was.parts.conceded
-  refunded = dispute.parts.refunded - was.parts.refunded
-  if not (0 <= refunded <= conceded) { return false }
-
-  won = dispute.parts.won - was.parts.won
-  lost = dispute.parts.lost - was.parts.lost
-  :closed(ruling) = dispute.stage else return won == 0 and lost == 0
-  match ruling.basis {
-    :conceded => refunded == 0 and won == 0 and lost == 0
-    :refunded => refunded == conceded and won == 0 and lost == 0
-    :withdrawn => conceded == 0 and won == 0
-    :unanswered => conceded == 0 and lost == 0
-    :evidence => conceded == 0
-    :arbitration(award) => conceded == 0 and won == award.won and lost == award.lost
   }
 }
 
