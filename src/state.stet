@@ -10,6 +10,7 @@ part rules/duplicates
 part rules/addresses
 part rules/turns
 part rules/rulings
+part rules/both_charges
 
 import error
 import server/http
@@ -94,60 +95,18 @@ pub State is saved_state.Stored {
     turn_rules(before, after, edit tx)
     ruling_rules(before, after, edit tx)
 
-    // The rule above that keeps originals and duplicates apart trusts the indexes. This doesn't.
-    if not tx.skips_proof {
-      proved require if keeps_a_charge(before) { keeps_a_charge(after) }
-    }
-
-    // The rules about doubts go by an order's total. This shows that it misses no dispute.
+    // Keep a `proved require` in this function itself. Without one, those in the topics would have
+    // to hold of any two states, and not just of the changes that routes and jobs make.
     if not tx.skips_proof {
       proved require if remembers_disputes(before) { remembers_disputes(after) }
     }
 
-    // This is the harm that doubts are there to prevent, whichever of the two cases ends first.
-    if not tx.skips_proof {
-      proof index_has_every_naming(before)
-
-      // It follows from these rules. Without this step, the proof is at the limit of the search.
-      prove if remembers_disputes(after)
-          and disputes_start_undecided(before, after)
-          and terms_are_fixed(before, after)
-          and rulings_are_final(before, after)
-          and doubts_are_heard(before, after)
-          and namings_keep_up(before, after)
-          and evidence_decides(before, after) {
-        every a: Text, b: Text {
-          if wins_both(after, a, b) { wins_both(before, a, b) }
-        }
-      }
-
-      proved require if remembers_disputes(before) {
-        every a: Text, b: Text {
-          if wins_both(after, a, b) { wins_both(before, a, b) }
-        }
-      }
-    }
+    prove_both_charges_arent_lost(before, after, tx)
   }
 }
 
-// ## Terms for the claims
-
-// No order that's named as an original has a `billed_twice` dispute. That's also true of data from
-// before originals were named.
-spec fn keeps_a_charge(state: State) -> Bool {
-  every a: Text, b: Text {
-    if state.disputes.row(a) is some(naming)
-        and naming.original is some(original)
-        and state.disputes.row(b) is some(other)
-        and other.filing.complaint == :billed_twice {
-      other.order_id != original.id
-    }
-  }
-}
-
-pub proof fn new_state_keeps_a_charge() { claim keeps_a_charge(State {}) }
-
-// Every order that has had a dispute, however that ended, counts as disputed.
+// Every order that has had a dispute, however that ended, counts as disputed. The rules about
+// doubts go by an order's total, and this shows that it misses no dispute.
 spec fn remembers_disputes(state: State) -> Bool {
   every id: Text {
     if state.disputes.row(id) is some(dispute) {
@@ -157,25 +116,3 @@ spec fn remembers_disputes(state: State) -> Bool {
 }
 
 pub proof fn new_state_remembers_disputes() { claim remembers_disputes(State {}) }
-
-// Whether these are a duplicate's case and its original's, and the customer won both on the
-// evidence.
-spec fn wins_both(state: State, a: Text, b: Text) -> Bool {
-  state.disputes.row(a) is some(duplicate)
-    and state.disputes.row(b) is some(other)
-    and duplicate.original?.id == other.order_id
-    and merchant_lost_on_evidence(duplicate)
-    and merchant_lost_on_evidence(other)
-}
-
-spec fn merchant_lost_on_evidence(dispute: Dispute) -> Bool {
-  dispute.stage is :closed(ruling) and ruling.basis == :evidence and dispute.parts.lost == 0
-}
-
-proof fn index_has_every_naming(state: State) {
-  claim every id: Text {
-    if state.disputes.row(id) is some(dispute) and dispute.original is some(original) {
-      state.disputes.count_by(it => it.original, original.id) > 0
-    }
-  }
-}

@@ -21,15 +21,24 @@ fn dispute_rules(before: State, after: State, edit tx: Tx) {
 
   starts_undecided = tx.keeps_rule(
     "a dispute starts all open, on the merchant's turn",
-    disputes_start_undecided(before, after),
+    after.all_new_disputes(before, is_untouched),
   )
   proved require starts_undecided
 
-  keeps_terms = tx.keeps_rule("a dispute's terms never change", terms_are_fixed(before, after))
-  proved require keeps_terms
+  terms_are_fixed = tx.keeps_rule(
+    "a dispute's terms never change",
+    after.disputes.all_changes(before.disputes, (_, old_dispute, new_dispute) => {
+      was = old_dispute else return true
+      new_dispute is some(dispute) and has_same_terms(was, dispute)
+    }),
+  )
+  proved require terms_are_fixed
 
-  stays_closed = tx.keeps_rule("a ruling is final", rulings_are_final(before, after))
-  proved require stays_closed
+  rulings_are_final = tx.keeps_rule(
+    "a ruling is final",
+    after.disputes.all_old_rows(before.disputes, was => was.stage is not :closed(_)),
+  )
+  proved require rulings_are_final
 }
 
 // This doesn't call `State.policy`, or a slip there would change the rule along with the routes.
@@ -38,21 +47,12 @@ fn is_policy_in_force(policy: Policy, defined: Policy?) -> Bool {
   policy.merchant.is_empty() and policy.customer.is_empty() and policy.days_to_respond == 30
 }
 
-fn disputes_start_undecided(before: State, after: State) -> Bool {
-  after.all_new_disputes(before, dispute => {
-    dispute.parts.open == dispute.parts.disputed
-      and dispute.stage is :awaiting(:merchant, _)
-      and dispute.contest is none
-      and dispute.rebuttal is none
-      and not dispute.was_referred
-  })
-}
-
-fn terms_are_fixed(before: State, after: State) -> Bool {
-  after.disputes.all_changes(before.disputes, (_, old_dispute, new_dispute) => {
-    was = old_dispute else return true
-    new_dispute is some(dispute) and has_same_terms(was, dispute)
-  })
+fn is_untouched(dispute: Dispute) -> Bool {
+  dispute.parts.open == dispute.parts.disputed
+    and dispute.stage is :awaiting(:merchant, _)
+    and dispute.contest is none
+    and dispute.rebuttal is none
+    and not dispute.was_referred
 }
 
 fn has_same_terms(was: Dispute, dispute: Dispute) -> Bool {
@@ -63,8 +63,4 @@ fn has_same_terms(was: Dispute, dispute: Dispute) -> Bool {
     and was.parts.disputed == dispute.parts.disputed
     and was.original?.id == dispute.original?.id
     and was.original?.purchase == dispute.original?.purchase
-}
-
-fn rulings_are_final(before: State, after: State) -> Bool {
-  after.disputes.all_old_rows(before.disputes, was => was.stage is not :closed(_))
 }

@@ -23,9 +23,19 @@ fn duplicate_rules(before: State, after: State, edit tx: Tx) {
   )
   proved require one_charge_stands
 
-  hears_doubts =
-    tx.keeps_rule("a doubted duplicate isn't won on the evidence", doubts_are_heard(before, after))
-  proved require hears_doubts
+  doubts_are_heard = tx.keeps_rule(
+    "a doubted duplicate isn't won on the evidence",
+    after.all_steps(before, (was, dispute) => {
+      original = dispute.original else return true
+      is_won_on_evidence =
+        dispute.ruling()?.basis == :evidence and dispute.parts.won > was.parts.won
+      is_doubted = not original.doubts.is_empty()
+        or has_refund(after, original.id)
+        or has_dispute(after, original.id)
+      not (is_won_on_evidence and is_doubted)
+    }),
+  )
+  proved require doubts_are_heard
 
   doubts_keep_up = tx.keeps_rule(
     "doubts change just by a refund or a dispute of the original",
@@ -37,11 +47,14 @@ fn duplicate_rules(before: State, after: State, edit tx: Tx) {
   )
   proved require doubts_keep_up
 
-  notes_namings = tx.keeps_rule(
+  namings_keep_up = tx.keeps_rule(
     "just an original's cases are doubted for its being named",
-    namings_keep_up(before, after),
+    after.all_saved_disputes(before, (_, dispute) => {
+      dispute.is_named_as_original
+        == (before.disputes.count_by(it => it.original, dispute.order_id) > 0)
+    }),
   )
-  proved require notes_namings
+  proved require namings_keep_up
 }
 
 fn may_repeat(dispute: Dispute, original_id: Str, original: Purchase) -> Bool {
@@ -50,17 +63,6 @@ fn may_repeat(dispute: Dispute, original_id: Str, original: Purchase) -> Bool {
     and dispute.purchase.customer == original.customer
     and dispute.purchase.merchant == original.merchant
     and dispute.purchase.currency == original.currency
-}
-
-fn doubts_are_heard(before: State, after: State) -> Bool {
-  after.all_steps(before, (was, dispute) => {
-    original = dispute.original else return true
-    is_won_on_evidence = dispute.ruling()?.basis == :evidence and dispute.parts.won > was.parts.won
-    is_doubted = not original.doubts.is_empty()
-      or has_refund(after, original.id)
-      or has_dispute(after, original.id)
-    not (is_won_on_evidence and is_doubted)
-  })
 }
 
 fn has_refund(state: State, order_id: Str) -> Bool {
@@ -84,12 +86,5 @@ fn doubts_due(state: State, original: Original) -> List<Doubt> {
     original.doubts.has(doubt)
       or (doubt == :original_refunded and is_refunded)
       or (doubt == :original_disputed and is_disputed)
-  })
-}
-
-fn namings_keep_up(before: State, after: State) -> Bool {
-  after.all_saved_disputes(before, (_, dispute) => {
-    dispute.is_named_as_original
-      == (before.disputes.count_by(it => it.original, dispute.order_id) > 0)
   })
 }

@@ -2,11 +2,11 @@
 part of state
 
 fn ruling_rules(before: State, after: State, edit tx: Tx) {
-  follows_evidence = tx.keeps_rule(
+  evidence_decides = tx.keeps_rule(
     "a ruling or a referral follows the saved evidence",
-    evidence_decides(before, after),
+    after.all_steps(before, follows_saved_evidence),
   )
-  proved require follows_evidence
+  proved require evidence_decides
 
   lacks_are_listed = tx.keeps_rule(
     "a ruling lists what each side lacked",
@@ -37,10 +37,6 @@ fn ruling_rules(before: State, after: State, edit tx: Tx) {
     }),
   )
   proved require awards_stay_valid
-}
-
-fn evidence_decides(before: State, after: State) -> Bool {
-  after.all_steps(before, follows_saved_evidence)
 }
 
 // The claim on `makes_case` says that only sound evidence counts.
