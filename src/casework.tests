@@ -163,23 +163,23 @@ fn RealCase.apply(edit self, action: Action, edit order: Order) {
         @original.add_refund(Refund { reference: "refund", amount: 1, at: @now })
       }
 
-      @dispute.follow_original(@original)
+      @catch_up()
     }
     :dispute_original => {
       @original.add_disputed(1)
-      @dispute.follow_original(@original)
+      @catch_up()
     }
     :name_as_original => {
       @is_named = @dispute.original is none  // A duplicate can't be named.
-      @dispute.follow_order(Order(shipped(@has_moved)), @is_named)
+      @catch_up()
     }
     :ship_to(is_elsewhere) => {
       @has_moved = is_elsewhere
-      @dispute.follow_order(Order(shipped(@has_moved)), @is_named)
+      @catch_up()
     }
     :ship_original_to(is_elsewhere) => {
       @original = Order(shipped(is_elsewhere))
-      @dispute.follow_original(@original)
+      @catch_up()
     }
     :withdraw => @dispute.withdraw(@now)
     :award(share) => {
@@ -199,6 +199,11 @@ fn RealCase.apply(edit self, action: Action, edit order: Order) {
       @dispute.expire(@now)
     }
   }
+}
+
+fn RealCase.catch_up(edit self) {
+  original_order: Order? = if @dispute.original is none { none } else { @original }
+  @dispute.catch_up(Order(shipped(@has_moved)), original_order, @is_named)
 }
 
 fn shipped(is_elsewhere: Bool) -> Purchase {

@@ -130,9 +130,8 @@ pub fn State.open_dispute(
   }
 
   order.add_disputed(amount)
-  var dispute =
-    Dispute(order_id, order.purchase, @policy(filing.complaint), filing, amount, original)
-  dispute.follow_order(order, @is_original(order_id))
+  policy = @policy(filing.complaint)
+  dispute = @up_to_date(Dispute(order_id, order.purchase, policy, filing, amount, original))
   @orders.put(order_id, order)
   @disputes.insert(id, dispute)
   dispute
@@ -184,11 +183,14 @@ fn State.is_duplicate(self, id: Str) -> Bool { @disputes.count_by(it => it.dupli
 fn State.up_to_date(self, take saved: Dispute) -> Dispute {
   claim is_up_to_date(self, old saved, result)
 
-  order = @orders.get(saved.order_id) else panic("orders are never removed")
-  saved.follow_order(order, @is_original(saved.order_id))
-  original = saved.original else return saved
-  saved.follow_original(@orders.get(original.id) else panic("orders are never removed"))
+  original_order = saved.original.map(original => @saved_order(original.id))
+  saved.catch_up(@saved_order(saved.order_id), original_order, @is_original(saved.order_id))
   saved
+}
+
+// An order that a dispute refers to.
+fn State.saved_order(self, id: Str) -> Order {
+  @orders.get(id) else panic("orders are never removed")
 }
 
 // Makes a change to a dispute that only one of its sides may make.
@@ -241,7 +243,7 @@ inline fn State.change_dispute(
   var dispute = copy was
   change(edit dispute)
 
-  var order = @orders.get(was.order_id) else panic("orders are never removed")
+  var order = @saved_order(was.order_id)
   order.add_lost(dispute.parts.lost - was.parts.lost)
   @orders.put(was.order_id, order)
   @disputes.put(id, dispute)
@@ -275,9 +277,14 @@ spec fn may_correct(state: State, tx: Tx, id: Str, addresses: Addresses) -> Bool
 
 spec fn is_up_to_date(state: State, saved: Dispute, dispute: Dispute) -> Bool {
   order = state.orders.row(saved.order_id) else return false
-  named = if saved.original is some(original) { state.orders.row(original.id) } else { none }
-  is_original = state.disputes.rows_with(it => it.original, saved.order_id).size() > 0
-  follows_orders(saved, dispute, order, is_original, named)
+  original_order = if saved.original is some(original) {
+    state.orders.row(original.id)
+  } else {
+    none
+  }
+
+  is_named = state.disputes.rows_with(it => it.original, saved.order_id).size() > 0
+  is_caught_up(saved, dispute, order, original_order, is_named)
 }
 
 // A customer may dispute whatever hasn't been refunded or disputed, up to 100 times.

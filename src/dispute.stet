@@ -95,23 +95,18 @@ pub fn Dispute.deadline(self) -> Moment? {
   if @stage is :awaiting(_, deadline) { deadline } else { none }
 }
 
-// These two take in all that can happen after a case opens and bear on how it's judged. Each is
-// given its order as it is now.
-pub fn Dispute.follow_order(edit self, order: Order, is_original: Bool) {
+// Takes in all that can happen after a case opens and bear on how it's judged. It's given its order
+// and its original's as they are now, and whether another dispute has named its order.
+pub fn Dispute.catch_up(edit self, order: Order, original_order: Order?, is_named: Bool) {
+  require (original_order is none) == (@original is none)
+  claim is_caught_up(old self, self, order, original_order, is_named)
+
   if @stage is :closed(_) { return }
   @corrected_addresses = order.corrected_since(@purchase)
-  @is_named_as_original = is_original
-}
-
-pub fn Dispute.follow_original(edit self, order: Order) {
-  claim Dispute { ..self, original: old @original } == old self
-  claim if old @stage is not :closed(_) and old @original is some(earlier) {
-    @original is some(later) and follows_original(earlier, later, order)
-  } else {
-    self == old self
+  @is_named_as_original = is_named
+  if edit @original is some(original) and original_order is some(current) {
+    original.follow(current)
   }
-
-  if @stage is not :closed(_) and edit @original is some(original) { original.follow(order) }
 }
 
 // The merchant contests whatever is still open.
@@ -321,19 +316,19 @@ spec fn is_settled(was: Parts, parts: Parts, to_customer: Int) -> Bool {
 }
 
 // An open dispute takes in what has happened to its order and its original. Nothing else changes.
-pub spec fn follows_orders(
+pub spec fn is_caught_up(
   was: Dispute,
   dispute: Dispute,
   order: Order,
-  is_original: Bool,
-  named: Order?,
+  original_order: Order?,
+  is_named: Bool,
 ) -> Bool {
   if was.stage is :closed(_) { return dispute == was }
   Dispute { original, corrected_addresses, is_named_as_original, .. } = was
   Dispute { ..dispute, original, corrected_addresses, is_named_as_original } == was
-    and dispute.is_named_as_original == is_original
+    and dispute.is_named_as_original == is_named
     and is_correction_of(was.purchase, dispute.corrected_addresses, order)
-    and match (original, dispute.original, named) {
+    and match (original, dispute.original, original_order) {
       (some(earlier), some(later), some(saved)) => follows_original(earlier, later, saved)
       (none, none, _) => true
       else => false

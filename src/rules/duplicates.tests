@@ -146,7 +146,7 @@ test "just an original's cases are doubted for its being named" {
     )
   }
 
-  case.follow_order(Order(case.purchase), is_doubted)
+  case.catch_up(Order(case.purchase), none, is_doubted)
   rule = broken_rule(state, if is_new { "ann" } else { "shop" }, :member, draft => {
     if is_new { return put_dispute(edit draft, case) }
     draft.disputes.put("dispute", case)
