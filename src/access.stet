@@ -91,7 +91,12 @@ pub fn State.list_orders<T: Owned>(
 
 // The orders that this one could name as its original, newest first. They have the same parties, so
 // whoever may fetch it may fetch them.
-pub fn State.list_originals(self, viewer: Viewer, id: Str, wanted: Wanted) -> store.Page<Original> {
+pub fn State.list_originals(
+  self,
+  viewer: Viewer,
+  id: Str,
+  wanted: Wanted,
+) -> store.Page<Candidate> {
   claim succeeds == (@orders.row(id) is some(saved) and not is_stranger_to_order(viewer, saved))
   claim if succeeds {
     every original in result.items { may_name(self, id, :billed_twice, original.id) }
@@ -113,12 +118,12 @@ pub fn State.list_originals(self, viewer: Viewer, id: Str, wanted: Wanted) -> st
   )
 }
 
-fn State.candidate(self, id: Str, purchase: Purchase, other_id: Str, other: Order) -> Original? {
+fn State.candidate(self, id: Str, purchase: Purchase, other_id: Str, other: Order) -> Candidate? {
   if other_id == id or not other.purchase.is_like(purchase) or @is_duplicate(other_id) {
     return none
   }
 
-  Original(other_id, other, purchase)
+  Candidate { id: other_id, purchase: other.purchase, doubts: opening_doubts(other, purchase) }
 }
 
 // ## Disputes

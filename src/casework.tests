@@ -2,7 +2,6 @@
 // model is written from the words of README.md, and calls nothing of the real code's.
 import error
 import ./dispute { Award, Dispute }
-import ./duplicate { Original }
 import ./evidence { Evidence }
 import ./money { Amount }
 import ./order { Order, Purchase, Refund }
@@ -131,8 +130,7 @@ fn dispute_about(subject: Subject, amount: Amount) -> Dispute {
   match subject {
     :parcel => samples.dispute(amount)
     :like_charge => samples.duplicate(samples.original(), amount)
-    :distant_charge =>
-      samples.duplicate(Original { ..samples.original(), doubts: [:far_apart] }, amount)
+    :distant_charge => samples.duplicate(samples.distant_original(), amount)
   }
 }
 
@@ -259,7 +257,7 @@ test "an order and its disputes agree with the model" (steps: List<Step>) {
         expect [parts.conceded, parts.won, parts.lost, parts.open] == models[at].parts
         expect parts.refunded == models[at].refunded
         expect (cases[at].dispute.stage == :in_arbitration) == (models[at].turn == :arbitrators)
-        expect cases[at].dispute.doubts().map(doubt => copy doubt.name) == models[at].doubts
+        expect cases[at].dispute.doubts.map(doubt => copy doubt.name) == models[at].doubts
         order.add_lost(parts.lost - lost_before)
       }
     }

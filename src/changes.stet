@@ -158,7 +158,7 @@ fn State.named_original(
     fail error.conflict("that order has been disputed as billed twice", code: "is_duplicate")
   }
 
-  Original(id, order, purchase)
+  Original { id, purchase: order.purchase }
 }
 
 // Every other id gets one answer, so that it can't tell anyone about a stranger's order.

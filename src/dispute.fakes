@@ -26,3 +26,7 @@ pub fn forged(original: Dispute, change: fn(edit Forgery)) -> Dispute {
     was_referred: forgery.was_referred,
   }
 }
+
+pub fn with_doubts(dispute: Dispute, take doubts: List<Doubt>) -> Dispute {
+  Dispute { ..dispute, doubts }
+}

@@ -1,7 +1,9 @@
 // One dispute, from the customer's complaint to the ruling.
+part saved_disputes
+
 import error
 import server/store
-import ./duplicate { Doubt, Original, follows_original }
+import ./duplicate { Doubt, Original, differences, doubts_after, with_later_doubts }
 import ./evidence { Charges }
 import ./judging { Shortfall, Statement, Submission, is_complete, lists_what_lacked }
 import ./money { Amount, AmountOrZero, Parts }
@@ -51,8 +53,7 @@ pub type Dispute {
   pub readonly original: Original? = none,
   // What the order has now, or had when the case closed, if that isn't in `purchase`.
   pub readonly corrected_addresses: Addresses? = none,
-  // Whether another dispute named this one's order as its original, before this one closed.
-  pub readonly is_named_as_original: Bool = false,
+  pub readonly doubts: List<Doubt> = [],
 }
   // A dispute has a ruling exactly when none of its money is open.
   claim (@stage is :closed(_)) == (@parts.open == 0)
@@ -61,8 +62,7 @@ pub type Dispute {
     if old @stage is not :closed(_) and @stage is :closed(ruling) { tells_each_side(ruling, self) }
   }
 
-pub Dispute is store.Row
-
+// It has only the doubts that come of comparing the two purchases, until it has caught up.
 pub fn Dispute.new(
   order_id: Str,
   take purchase: Purchase,
@@ -72,19 +72,14 @@ pub fn Dispute.new(
   take original: Original? = none,
 ) -> Dispute {
   stage = Stage.awaiting(:merchant, policy.deadline(filing.at))
-  Dispute { order_id, purchase, policy, filing, parts: Parts(amount), stage, original }
+  doubts = original.map(named => differences(named.purchase, purchase)) else []
+  Dispute { order_id, purchase, policy, filing, parts: Parts(amount), stage, original, doubts }
 }
 
 pub fn Dispute.charges(self) -> Charges {
   claim result.disputed == @purchase and result.original == @original?.purchase
 
   Charges { disputed: @purchase, original: @original?.purchase }
-}
-
-pub fn Dispute.doubts(self) -> List<Doubt> {
-  var doubts: List<Doubt> = @original?.doubts else []
-  if @is_named_as_original { doubts.push(:named_as_original) }
-  doubts
 }
 
 pub fn Dispute.ruling(self) -> Ruling? {
@@ -103,9 +98,9 @@ pub fn Dispute.catch_up(edit self, order: Order, original_order: Order?, is_name
 
   if @stage is :closed(_) { return }
   @corrected_addresses = order.corrected_since(@purchase)
-  @is_named_as_original = is_named
+  @doubts = with_later_doubts(@doubts, original_order, is_named)
   if edit @original is some(original) and original_order is some(current) {
-    original.follow(current)
+    original.corrected_addresses = current.corrected_since(original.purchase)
   }
 }
 
@@ -160,7 +155,7 @@ fn Dispute.weigh_evidence(edit self, now: Moment) {
 
   for_customer = judging.makes_case(@rebuttal, @policy.customer, @charges())
   for_merchant = judging.makes_case(@contest, @policy.merchant, @charges())
-  is_doubted = not @doubts().is_empty()
+  is_doubted = not @doubts.is_empty()
   is_corrected = @corrected_addresses is not none or @original?.corrected_addresses is not none
   match (for_customer, for_merchant) {
     (true, false) if not is_corrected and not is_doubted =>
@@ -324,19 +319,26 @@ pub spec fn is_caught_up(
   is_named: Bool,
 ) -> Bool {
   if was.stage is :closed(_) { return dispute == was }
-  Dispute { original, corrected_addresses, is_named_as_original, .. } = was
-  Dispute { ..dispute, original, corrected_addresses, is_named_as_original } == was
-    and dispute.is_named_as_original == is_named
+  Dispute { original, corrected_addresses, doubts, .. } = was
+  is_refunded = original_order is some(current) and current.refunds.size > 0
+  is_disputed = original_order is some(current) and current.disputed > 0
+  Dispute { ..dispute, original, corrected_addresses, doubts } == was
+    and dispute.doubts == doubts_after(doubts, is_refunded, is_disputed, is_named)
     and is_correction_of(was.purchase, dispute.corrected_addresses, order)
     and match (original, dispute.original, original_order) {
-      (some(earlier), some(later), some(saved)) => follows_original(earlier, later, saved)
+      (some(earlier), some(later), some(current)) => later.id == earlier.id
+        and later.purchase == earlier.purchase
+        and is_correction_of(earlier.purchase, later.corrected_addresses, current)
       (none, none, _) => true
       else => false
     }
 }
 
 pub spec fn differs_only_in_being_named(a: Dispute, b: Dispute) -> Bool {
-  identical(Dispute { ..a, is_named_as_original: b.is_named_as_original }, b)
+  identical(Dispute { ..a, doubts: b.doubts }, b)
+    and (a.doubts == b.doubts
+      or a.doubts == b.doubts + [:named_as_original]
+      or b.doubts == a.doubts + [:named_as_original])
 }
 
 spec fn is_turn_of(stage: Stage, side: Side, now: Moment) -> Bool {
@@ -347,8 +349,7 @@ spec fn is_turn_of(stage: Stage, side: Side, now: Moment) -> Bool {
 spec fn follows_sound_evidence(was: Parts, dispute: Dispute) -> Bool {
   for_customer = is_complete(dispute.rebuttal, dispute.policy.customer, dispute.charges())
   for_merchant = is_complete(dispute.contest, dispute.policy.merchant, dispute.charges())
-  has_doubt = dispute.is_named_as_original
-    or (dispute.original is some(original) and original.doubts.size > 0)
+  has_doubt = dispute.doubts.size > 0
   is_current = dispute.corrected_addresses is none and dispute.original?.corrected_addresses is none
   if for_customer == for_merchant or not is_current or (for_customer and has_doubt) {
     dispute.stage is :in_arbitration and dispute.parts == was

@@ -162,9 +162,7 @@ pub fn case_file_of(id: Str, dispute: Dispute) -> CaseFile {
     none => result.summary.value.original is none and result.original_purchase is none
   }
 
-  claim result.doubts
-    == (dispute.original?.doubts else [])
-      + if dispute.is_named_as_original { [:named_as_original] } else { [] }
+  claim result.doubts == dispute.doubts
 
   claim shows_what_counted(result.contest, dispute.contest, dispute.charges())
   claim shows_what_counted(result.rebuttal, dispute.rebuttal, dispute.charges())
@@ -177,7 +175,7 @@ pub fn case_file_of(id: Str, dispute: Dispute) -> CaseFile {
     corrected_addresses: dispute.corrected_addresses,
     original_purchase: dispute.original?.purchase,
     original_corrected_addresses: dispute.original?.corrected_addresses,
-    doubts: dispute.doubts(),
+    doubts: dispute.doubts,
     policy: dispute.policy,
     contest: dispute.contest.map(contest => submission_view_of(contest, charges)),
     rebuttal: dispute.rebuttal.map(rebuttal => submission_view_of(rebuttal, charges)),

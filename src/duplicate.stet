@@ -1,7 +1,7 @@
 // A charge that's said to repeat another, and the reasons to doubt that it does.
 import json { Json }
 import ./address { is_same_address }
-import ./order { Addresses, Order, Purchase, is_correction_of }
+import ./order { Addresses, Order, Purchase }
 
 // A reason that it takes an arbitrator to rule for the customer. They're listed in this order.
 pub type Doubt =
@@ -10,48 +10,57 @@ pub type Doubt =
   | different_address
   | original_refunded
   | original_disputed
-  | named_as_original  // This one is for the original's own cases, so no `Original` has it.
+  | named_as_original  // This one is for the original's own cases.
 
 pub Doubt is Json
 
 // How far apart two charges can be, and still look like one purchase.
 const repeat_window = 72h
 
-// The order whose charge should stand, and how it compares with the duplicate.
+// The order whose charge should stand, as its duplicate's case knows it.
 pub data Original {
   id: Text,
   purchase: Purchase,
-  doubts: List<Doubt>,
   corrected_addresses: Addresses? = none,  // what the order has now, if that isn't in `purchase`
 }
 
-pub fn Original.new(id: Str, order: Order, duplicate: Purchase) -> Original {
-  claim result.id == id and result.purchase == order.purchase and result.corrected_addresses is none
-  claim result.doubts == doubts_about(order, duplicate)
+// An order that could be named as an original, and the doubts that the case would open with.
+pub data Candidate { id: Text, purchase: Purchase, doubts: List<Doubt> }
+pub Candidate is Json
 
-  original = order.purchase
+pub fn opening_doubts(original: Order, duplicate: Purchase) -> List<Doubt> {
+  claim result == doubts_about(original, duplicate)
+
+  with_later_doubts(differences(original.purchase, duplicate), original, is_named: false)
+}
+
+// The doubts that are settled as a case opens.
+pub fn differences(original: Purchase, duplicate: Purchase) -> List<Doubt> {
   var doubts = List<Doubt>()
   if original.amount != duplicate.amount { doubts.push(:different_amount) }
   if are_far_apart(original.placed_at, duplicate.placed_at) { doubts.push(:far_apart) }
   if not ship_alike(original, duplicate) { doubts.push(:different_address) }
-  if not order.refunds.is_empty() { doubts.push(:original_refunded) }
-  if order.was_disputed() { doubts.push(:original_disputed) }
-  Original { id, purchase: original, doubts }
+  doubts
 }
 
-// Notes any corrected addresses, and adds the doubts that can arise after a case opens, each in its
-// place. `order` is the original as it is now.
-pub fn Original.follow(edit self, order: Order) {
-  claim follows_original(old self, self, order)
-
-  @corrected_addresses = order.corrected_since(@purchase)
-  @doubts = Doubt.all.filter(
-    doubt => @doubts.has(doubt) or match doubt {
-      :different_amount | :far_apart | :different_address | :named_as_original => false
-      :original_refunded => not order.refunds.is_empty()
-      :original_disputed => order.was_disputed()
-    }
+// Adds the doubts that can arise until a case closes, each in its place. `original` is the order
+// that the case names, as it is now, and `is_named` is whether another has named the case's own.
+pub fn with_later_doubts(doubts: [Doubt], original: read Order?, is_named: Bool) -> List<Doubt> {
+  claim result == doubts_after(
+    doubts,
+    is_refunded: original is some(order) and order.refunds.size > 0,
+    is_disputed: original is some(order) and order.disputed > 0,
+    is_named,
   )
+
+  is_refunded = original is some(order) and not order.refunds.is_empty()
+  is_disputed = original is some(order) and order.was_disputed()
+  Doubt.all.filter(doubt => match doubt {
+    :different_amount | :far_apart | :different_address => doubts.has(doubt)
+    :original_refunded => doubts.has(doubt) or is_refunded
+    :original_disputed => doubts.has(doubt) or is_disputed
+    :named_as_original => is_named
+  })
 }
 
 fn are_far_apart(a: Moment, b: Moment) -> Bool { a - b > repeat_window or b - a > repeat_window }
@@ -80,21 +89,19 @@ spec fn doubts_about(order: Order, duplicate: Purchase) -> [Doubt] {
     + only_if(order.disputed > 0, :original_disputed)
 }
 
-// Only a refund or a dispute of the original adds a doubt. A correction is noted, and adds none.
-pub spec fn follows_original(was: Original, original: Original, order: Order) -> Bool {
-  original.id == was.id
-    and original.purchase == was.purchase
-    and is_correction_of(was.purchase, original.corrected_addresses, order)
-    and original.doubts == with_later_doubts(was.doubts, order.refunds.size > 0, order.disputed > 0)
-}
-
-pub spec fn with_later_doubts(doubts: [Doubt], is_refunded: Bool, is_disputed: Bool) -> [Doubt] {
+// A case keeps its doubts about its original, and gains one if that's refunded or disputed.
+pub spec fn doubts_after(
+  doubts: [Doubt],
+  is_refunded: Bool,
+  is_disputed: Bool,
+  is_named: Bool,
+) -> [Doubt] {
   only_if(doubts.has(:different_amount), :different_amount)
     + only_if(doubts.has(:far_apart), :far_apart)
     + only_if(doubts.has(:different_address), :different_address)
     + only_if(doubts.has(:original_refunded) or is_refunded, :original_refunded)
     + only_if(doubts.has(:original_disputed) or is_disputed, :original_disputed)
-    + only_if(doubts.has(:named_as_original), :named_as_original)
+    + only_if(is_named, :named_as_original)
 }
 
 spec fn only_if(applies: Bool, doubt: Doubt) -> [Doubt] {

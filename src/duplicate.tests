@@ -4,8 +4,8 @@ import ./samples { home, office, placed_at, purchase }
 
 // The doubts between two orders, which are the same whichever is called the original.
 fn doubts_between(a: Purchase, b: Purchase = purchase()) -> List<Doubt> {
-  doubts = Original("a", Order(a), b).doubts
-  expect Original("b", Order(b), a).doubts == doubts
+  doubts = opening_doubts(Order(a), b)
+  expect opening_doubts(Order(b), a) == doubts
   doubts
 }
 
@@ -36,12 +36,12 @@ test "shipping addresses have to match, unless neither order has one" {
 test "the smallest refund of the original is a doubt" {
   var order = Order(purchase())
   order.add_refund(Refund { reference: "refund", amount: 1, at: placed_at() })
-  expect Original("a", order, purchase()).doubts == [:original_refunded]
+  expect opening_doubts(order, purchase()) == [:original_refunded]
 }
 
 test "the smallest dispute of the original is a doubt, even once it's lost" {
   var order = Order(purchase())
   order.add_disputed(1)
   order.add_lost(each(0, 1))
-  expect Original("a", order, purchase()).doubts == [:original_disputed]
+  expect opening_doubts(order, purchase()) == [:original_disputed]
 }

@@ -5,7 +5,7 @@ import server/http { Created, Reply, Request, Response, SignedIn, Staff }
 import server/saved_state { Tx }
 import server/verbs { Verbs }
 import ./dates { fits_rfc_3339 }
-import ./duplicate { Doubt }
+import ./duplicate { Candidate }
 import ./money { Amount }
 import ./order { Addresses, Correction, Order, Purchase, Reference, Refund }
 import ./paging { Listing, Wanted }
@@ -74,17 +74,15 @@ fn show(caller: SignedIn<Text>, request: Request, id: Str) -> OrderView {
   database.read(request, state => view_of(id, state.order(viewer_for(caller), id)))
 }
 
-data OriginalView is Json { id: Text, purchase: Purchase, doubts: List<Doubt> }
-
 fn list_originals(
   caller: SignedIn<Text>,
   request: Request,
   id: Str,
   wanted: Wanted,
-) -> Listing<OriginalView> {
-  page = database.read(request, state => state.list_originals(viewer_for(caller), id, wanted))
-  items = page.items.map(it => OriginalView { id: it.id, purchase: it.purchase, doubts: it.doubts })
-  Listing { items, next: page.next }
+) -> Listing<Candidate> {
+  database.read(request, state => {
+    paging.listing(state.list_originals(viewer_for(caller), id, wanted))
+  })
 }
 
 fn correct_addresses(

@@ -56,8 +56,11 @@ pub fn dispute(amount: Amount = 6_000, take disputed: Purchase = purchase()) -> 
 }
 
 // An order just like `purchase`.
-pub fn original() -> Original {
-  Original { id: "original", purchase: purchase(), doubts: [] }
+pub fn original() -> Original { Original { id: "original", purchase: purchase() } }
+
+// The same, but placed so much earlier that it raises the doubt `far_apart`.
+pub fn distant_original() -> Original {
+  Original { ..original(), purchase: Purchase { ..purchase(), placed_at: placed_at() - 73h } }
 }
 
 // The same as `dispute`, but for being billed twice.

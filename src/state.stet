@@ -19,7 +19,7 @@ import server/saved_state { Tx }
 import server/store
 import ./dates { fits_rfc_3339 }
 import ./dispute { Award, Dispute, Filing, differs_only_in_being_named, is_caught_up }
-import ./duplicate { Doubt, Original, with_later_doubts }
+import ./duplicate { Candidate, Doubt, Original, doubts_after, opening_doubts }
 import ./judging { Submission }
 import ./money { Amount, Parts }
 import ./order {

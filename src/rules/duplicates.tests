@@ -1,3 +1,4 @@
+import ../dispute { with_doubts }
 import ../samples
 
 test "a duplicate starts with a like order's facts and doubts" {
@@ -10,26 +11,31 @@ test "a duplicate starts with a like order's facts and doubts" {
   })
 
   // Each case has the saved order's facts, and what the dispute says of it.
-  cases: List<(Purchase, Original?, Str)> = [
-    (purchase, original, ""),
-    (purchase, none, rule),
-    (purchase, Original { ..original, id: "order" }, rule),
-    (purchase, Original { ..original, id: "nothing" }, rule),
-    (purchase, Original { ..original, purchase: cheaper }, rule),
-    (purchase, Original { ..original, doubts: [:far_apart] }, rule),
-    (cheaper, Original { ..original, purchase: cheaper }, rule),
-    (cheaper, Original { ..original, purchase: cheaper, doubts: [:different_amount] }, ""),
-    (unlike, Original { ..original, purchase: unlike }, rule),
+  cases: List<(Purchase, Original?, List<Doubt>, Str)> = [
+    (purchase, original, [], ""),
+    (purchase, none, [], rule),
+    (purchase, Original { ..original, id: "order" }, [], rule),
+    (purchase, Original { ..original, id: "nothing" }, [], rule),
+    (purchase, Original { ..original, purchase: cheaper }, [], rule),
+    (purchase, original, [:far_apart], rule),
+    (cheaper, Original { ..original, purchase: cheaper }, [], rule),
+    (cheaper, Original { ..original, purchase: cheaper }, [:different_amount], ""),
+    (unlike, Original { ..original, purchase: unlike }, [], rule),
   ]
 
-  for (saved, named, broken) in cases {
-    case = samples.duplicate(named)
+  for (saved, named, doubts, broken) in cases {
+    case = with_doubts(samples.duplicate(named), doubts)
     expect broken_rule(with_original(saved), "ann", :member, state => put_dispute(edit state, case))
       == broken
   }
 
   never_came = Dispute("order", purchase, samples.policy(), samples.dispute().filing, 100, original)
   expect broken_rule(with_original(), "ann", :member, state => put_dispute(edit state, never_came))
+    == rule
+
+  // Without an original, there's nothing to doubt.
+  doubted = with_doubts(samples.dispute(), [:far_apart])
+  expect broken_rule(with_order(), "ann", :member, state => put_dispute(edit state, doubted))
     == rule
 }
 
@@ -101,7 +107,7 @@ test "an older billed_twice dispute that named nothing is still won on the evide
 }
 
 test "doubts change just by a refund or a dispute of the original" {
-  var state = with_duplicate(Original { ..samples.original(), doubts: [:far_apart] })
+  var state = with_duplicate(samples.distant_original())
   (is_refunded, is_disputed) = (each(false, true), each(false, true))
   taint_original(edit state, is_refunded, is_disputed)
 
@@ -118,11 +124,16 @@ test "doubts change just by a refund or a dispute of the original" {
     [:far_apart, :original_disputed],
     [:far_apart, :original_refunded, :original_disputed],
     [:far_apart, :original_disputed, :original_refunded],
+    [:named_as_original, :far_apart],
+    [:far_apart, :named_as_original, :named_as_original],
   ]
 
   for doubts in candidates {
     rule = broken_rule(state, "shop", :member, draft => {
-      draft.disputes.put("dispute", samples.duplicate(Original { ..samples.original(), doubts }))
+      draft.disputes.put(
+        "dispute",
+        with_doubts(samples.duplicate(samples.distant_original()), doubts),
+      )
       concede(edit draft)
     })
 
@@ -133,6 +144,13 @@ test "doubts change just by a refund or a dispute of the original" {
         "doubts change just by a refund or a dispute of the original"
       }
   }
+}
+
+test "a case with no original gains no doubt about one" {
+  doubt = each(Doubt.all.filter(it => it != :named_as_original))
+  expect broken_rule(with_dispute(), "shop", :member, draft => {
+    draft.disputes.put("dispute", with_doubts(samples.dispute(), [doubt]))
+  }) == "doubts change just by a refund or a dispute of the original"
 }
 
 test "just an original's cases are doubted for its being named" {

@@ -51,15 +51,11 @@ fn follows_saved_evidence(was: Dispute, dispute: Dispute) -> Bool {
   for_customer = judging.makes_case(dispute.rebuttal, dispute.policy.customer, dispute.charges())
   for_merchant = judging.makes_case(dispute.contest, dispute.policy.merchant, dispute.charges())
   match (for_customer, for_merchant) {
-    (true, false) if has_doubt(dispute) => is_referral(was, dispute)
+    (true, false) if dispute.doubts.size > 0 => is_referral(was, dispute)
     (true, false) => is_on_evidence and dispute.parts.won == was.parts.won + was.parts.open
     (false, true) => is_on_evidence and dispute.parts.lost == was.parts.lost + was.parts.open
     (true, true) | (false, false) => is_referral(was, dispute)
   }
-}
-
-fn has_doubt(dispute: Dispute) -> Bool {
-  dispute.is_named_as_original or (dispute.original is some(original) and original.doubts.size > 0)
 }
 
 fn lists_what_each_lacked(dispute: Dispute) -> Bool {

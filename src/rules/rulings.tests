@@ -5,8 +5,12 @@ import ../dispute { forged }
 test "a ruling or a referral follows the saved evidence" {
   (merchants, customers) = (each(Offer.all), each(Offer.all))
   is_doubted = each(false, true)
-  doubted = Original { ..samples.original(), doubts: [:far_apart] }
-  var contested = if is_doubted { with_duplicate(doubted) } else { with_dispute() }
+  var contested = if is_doubted {
+    with_duplicate(samples.distant_original())
+  } else {
+    with_dispute()
+  }
+
   force(edit contested, case => case.add_contest(merchants.submission(:signed_receipt)))
 
   // Each outcome is what the customer wins, or none for a referral.
