@@ -151,8 +151,12 @@ fn RealCase.apply(edit self, action: Action, edit order: Order) {
     :refund(share) => {
       reference = "for-dispute-{order.refunds.size}"
       refund = Refund { reference, amount: share * 1_000, at: @now, dispute: @id }
-      order.add_refund(refund, @dispute.parts, is_additional: true)
-      if @dispute.ruling() is none { @dispute.refund(share * 1_000, @now) }
+      if @dispute.ruling() is none {
+        order.refund_open_part(refund, @dispute.parts, is_additional: true)
+        @dispute.refund(share * 1_000, @now)
+      } else {
+        order.refund_lost_part(refund, @dispute.parts, is_additional: true)
+      }
     }
     :contest(pieces) => @dispute.add_contest(submission(exhibits(pieces), @now))
     :rebut(pieces) => @dispute.add_rebuttal(submission(exhibits(pieces), @now))

@@ -78,14 +78,14 @@ pub fn State.add_refund(
   var order = @order(viewer, order_id)
   viewer.check_referees(order.purchase, :admin)
   if refund.dispute is some(id) {
-    var dispute = @named_dispute(order_id, id)
-    if not dispute.purchase.is_like(order.purchase) { panic("a dispute has its order's parties") }
-
-    // allow(slow-guard): an order has at most 100 refunds
-    order.add_refund(refund, dispute.parts, is_additional)
+    dispute = @named_dispute(order_id, order.purchase, id)
     if dispute.parts.open > 0 {
-      dispute.refund(refund.amount, tx.now)
-      @disputes.put(id, dispute)
+      // allow(slow-guard): an order has at most 100 refunds
+      order.refund_open_part(refund, dispute.parts, is_additional)
+      _ = @change_dispute(id, dispute, case => case.refund(refund.amount, tx.now))
+    } else {
+      // allow(slow-guard): an order has at most 100 refunds
+      order.refund_lost_part(refund, dispute.parts, is_additional)
     }
   } else {
     order.add_refund(refund)
@@ -95,8 +95,11 @@ pub fn State.add_refund(
   order
 }
 
-fn State.named_dispute(self, order_id: Str, id: Str) -> Dispute {
+fn State.named_dispute(self, order_id: Str, purchase: Purchase, id: Str) -> Dispute {
   if @disputes.get(id) is some(dispute) and dispute.order_id == order_id {
+    // The caller was checked against the order's parties, and "nobody acts for another side" goes
+    // by the dispute's. They're always the same, but a proof starts from any rows at all.
+    if not dispute.purchase.is_like(purchase) { panic("a dispute has its order's parties") }
     return @up_to_date(dispute)
   }
 
@@ -233,7 +236,7 @@ fn State.expire(edit self, edit tx: Tx, id: Str) {
   _ = @change_dispute(id, @up_to_date(due), dispute => dispute.expire(tx.now))
 }
 
-// Every change to a dispute but a refund goes through here, so that its order's totals follow.
+// Every change to a dispute goes through here, so that its order counts the money that's lost.
 inline fn State.change_dispute(
   edit self,
   id: Str,
@@ -243,9 +246,12 @@ inline fn State.change_dispute(
   var dispute = copy was
   change(edit dispute)
 
-  var order = @saved_order(was.order_id)
-  order.add_lost(dispute.parts.lost - was.parts.lost)
-  @orders.put(was.order_id, order)
+  if dispute.parts.lost != was.parts.lost {
+    var order = @saved_order(was.order_id)
+    order.add_lost(dispute.parts.lost - was.parts.lost)
+    @orders.put(was.order_id, order)
+  }
+
   @disputes.put(id, dispute)
   dispute
 }

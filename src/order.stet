@@ -134,22 +134,58 @@ pub fn Order.refundable(self) -> Int {
 // that was lost.
 pub fn Order.disputable(self) -> Int { max(@purchase.amount - @refunded_for(none) - @disputed, 0) }
 
-// `named` is where the dispute that the refund names stood before it. `is_additional` vouches that
-// the refund isn't a payment of what that dispute already owes.
-pub fn Order.add_refund(
-  edit self,
-  take refund: Refund,
-  named: Parts? = none,
-  is_additional: Bool = false,
-) {
-  require (named is none) == (refund.dispute is none)
-  require if named is some(parts) { @totals_include(refund.dispute, parts) }
+// There are three kinds of refund. This one names no dispute, and takes any money that the merchant
+// still holds and that isn't open in a dispute.
+pub fn Order.add_refund(edit self, take refund: Refund) {
+  require refund.dispute is none
   claim if succeeds { @refunds == old @refunds + [old refund] } else { identical(self, old self) }
-  claim succeeds == has_room_for(old self, old refund, named, is_additional)
+  claim succeeds == has_room_for(old self, old refund, none, is_additional: false)
 
-  // A refund that names a dispute costs the customer none of what they could still dispute.
-  claim if named is not none { @disputable() == (old self).disputable() }
+  @check_can_list(refund)
+  @check_is_refundable(refund.amount)
+  @refunds.push(refund)
+}
 
+// This one names a dispute that hasn't closed, and takes its open money. `parts` is where that
+// dispute stood before the refund.
+pub fn Order.refund_open_part(edit self, take refund: Refund, parts: Parts, is_additional: Bool) {
+  require refund.dispute is not none and parts.open > 0
+  require @totals_include(refund.dispute, parts)
+  claim if succeeds { @refunds == old @refunds + [old refund] } else { identical(self, old self) }
+  claim succeeds == has_room_for(old self, old refund, parts, is_additional)
+
+  // It costs the customer none of what they could still dispute.
+  claim @disputable() == (old self).disputable()
+
+  @check_can_list(refund)
+  if refund.amount > parts.open {
+    fail error.conflict("that's more than the open part of this dispute", code: "more_than_open")
+  }
+
+  check_is_new_money(parts, is_additional)
+  @refunded_while_open += refund.amount
+  @refunds.push(refund)
+}
+
+// This one names a closed dispute, and pays back its lost money.
+pub fn Order.refund_lost_part(edit self, take refund: Refund, parts: Parts, is_additional: Bool) {
+  require refund.dispute is not none and parts.open == 0
+  require @totals_include(refund.dispute, parts)
+  claim if succeeds { @refunds == old @refunds + [old refund] } else { identical(self, old self) }
+  claim succeeds == has_room_for(old self, old refund, parts, is_additional)
+  claim @disputable() == (old self).disputable()
+
+  @check_can_list(refund)
+  @check_is_refundable(refund.amount)
+  if refund.amount > @left_to_pay_back(refund.dispute, parts) {
+    fail error.conflict("that's more than is left of the lost part", code: "not_refundable")
+  }
+
+  check_is_new_money(parts, is_additional)
+  @refunds.push(refund)
+}
+
+fn Order.check_can_list(self, refund: Refund) {
   if @refunds.any(earlier => earlier.reference == refund.reference) {
     fail error.conflict("a refund with that reference is already recorded", code: "reference_taken")
   }
@@ -157,30 +193,22 @@ pub fn Order.add_refund(
   if @refunds.size >= max_refunds {
     fail error.conflict("this order has too many refunds", code: "too_many")
   }
+}
 
-  if named is some(parts) and parts.open > 0 {
-    if refund.amount > parts.open {
-      fail error.conflict("that's more than the open part of this dispute", code: "more_than_open")
-    }
-  } else {
-    if refund.amount > @refundable() {
-      fail error.conflict("that's more than is left to refund", code: "not_refundable")
-    }
-
-    if named is some(parts) and refund.amount > @left_to_pay_back(refund.dispute, parts) {
-      fail error.conflict("that's more than is left of the lost part", code: "not_refundable")
-    }
+fn Order.check_is_refundable(self, amount: Amount) {
+  if amount > @refundable() {
+    fail error.conflict("that's more than is left to refund", code: "not_refundable")
   }
+}
 
-  if named is some(parts) and parts.owed() > 0 and not is_additional {
+// `is_additional` vouches that a refund isn't a payment of what its dispute already owes.
+fn check_is_new_money(parts: Parts, is_additional: Bool) {
+  if parts.owed() > 0 and not is_additional {
     fail error.conflict(
       "paying conceded or won money isn't recorded as a refund; a further one needs `additional`",
       code: "already_owed",
     )
   }
-
-  if named is some(parts) and parts.open > 0 { @refunded_while_open += refund.amount }
-  @refunds.push(refund)
 }
 
 // The refunds that name a dispute paid its `refunded` part first, and then its lost part.

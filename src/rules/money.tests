@@ -15,15 +15,12 @@ test "an order's lost total is the sum of its disputes' losses" {
   expect rule == "an order's lost total is the sum of its disputes' losses"
 }
 
-// Adds a refund to the order alone, which is told that the dispute has these parts.
-fn book_refund(edit state: State, refund: Refund, parts: Parts) {
-  expect state.orders.update("order", order => order.add_refund(refund, parts))
-}
-
 test "an order counts a dispute's refunded money once" {
   rule = "an order counts a dispute's refunded money once"
   expect broken_rule(with_dispute(), "boss", :admin, state => {
-    book_refund(edit state, refund_of(100), Parts(6_000))
+    expect state.orders.update("order", order => {
+      order.refund_open_part(refund_of(100), Parts(6_000), is_additional: false)
+    })
   }) == rule
 
   expect broken_rule(with_dispute(), "boss", :admin, state => {
@@ -46,7 +43,10 @@ test "a refund pays the open or lost money of the dispute it names" {
 
   id = each("dispute", "unlost", "foreign", "nothing")
   rule = broken_rule(state, "boss", :admin, draft => {
-    book_refund(edit draft, refund_of(1, id), withdrawn.parts)
+    // The order is told that the dispute has the withdrawn one's parts.
+    expect draft.orders.update("order", order => {
+      order.refund_lost_part(refund_of(1, id), withdrawn.parts, is_additional: false)
+    })
   })
 
   expect rule
