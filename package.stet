@@ -8,3 +8,5 @@ limits src/main.stet
   may edit ($DATA or data) including $MORE_DATA
   // A change that used this would be left out of the proofs of the rules in src/state.stet.
   nobody may use saved_state.Tx.skip_proof
+  // `NoFields` reads a body by hand. No other module needs to.
+  only src/bodies may use http.Request.any_sent

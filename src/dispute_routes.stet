@@ -1,8 +1,8 @@
 // The routes for disputes.
-import error
 import json { Json }
 import server/http { Created, Reply, Request, Response, SignedIn }
 import server/verbs { Verbs }
+import ./bodies { NoFields }
 import ./dates { fits_rfc_3339 }
 import ./dispute { Filing }
 import ./dispute_views { CaseFile, Summary, case_file_of, summary_of }
@@ -78,22 +78,13 @@ fn concede(
   })
 }
 
-data NoFields is Json {}
-
 fn withdraw(
   caller: SignedIn<Text>,
   request: Request,
   _: NoQuery,
   id: Str,
-  body: http.Body,
+  _: NoFields,
 ) -> Response {
-  // Whoever sends an amount means to keep the rest, and a withdrawal can't be undone.
-  if not body.bytes.is_empty() {
-    _ = json.decode_strict<NoFields>(body.bytes) catch _ {
-      fail error.bad_request("a withdrawal gives up the whole open part, and takes no fields")
-    }
-  }
-
   database.write(request, caller, (state, tx) => {
     dispute = state.act_as(tx, id, :customer, case => case.withdraw(tx.now))
     http.json_of(200, case_file_of(id, dispute))

@@ -238,7 +238,8 @@ test "a withdrawal that has a body gives up nothing" with scenarios {
       expect cast.customer.post("{case}/withdrawal", body).status() == 400
     }
 
-    expect cast.customer.post("{case}/withdrawal", "amount=5", :form).status() == 400
+    as_form = cast.customer.post("{case}/withdrawal", "amount=5", :form)
+    expect as_form.status() == 400 and as_form.contains("gives up the whole open part")
     expect parts(cast.customer.get(case)) == [0, 0, 0, 60]
 
     ended = cast.customer.post("{case}/withdrawal", each("", `{}`, "\{ }\n"))
