@@ -16,6 +16,9 @@ pub fn State.add_order(edit self, tx: Tx, id: Str, take purchase: Purchase) -> O
     @orders.row(id) == result and result.purchase == old purchase
   }
 
+  _ = error.check_field("customer", tx.members.get(purchase.customer), "isn't a member's id")
+  _ = error.check_field("merchant", tx.members.get(purchase.merchant), "isn't a member's id")
+  purchase.check_is_possible(tx.now)
   writer_for(tx).check_referees(purchase, :admin)
   order = Order(purchase)
   if @orders.has_conflict(id, order) {

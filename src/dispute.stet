@@ -104,6 +104,13 @@ pub fn Dispute.catch_up(edit self, order: Order, original_order: Order?, is_name
   }
 }
 
+pub fn Dispute.submit(edit self, side: Side, take submission: Submission) {
+  match side {
+    :merchant => @add_contest(submission)
+    :customer => @add_rebuttal(submission)
+  }
+}
+
 // The merchant contests whatever is still open.
 pub fn Dispute.add_contest(edit self, take contest: Submission) {
   claim succeeds == is_turn_of(old @stage, :merchant, old contest.at)

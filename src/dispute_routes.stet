@@ -8,6 +8,7 @@ import ./dispute { Filing }
 import ./dispute_views { CaseFile, Summary, case_file_of, summary_of }
 import ./judging { Exhibits, Statement, Submission }
 import ./money { Amount }
+import ./order { Side }
 import ./paging { Listing, Wanted }
 import ./policy { Complaint }
 import ./queries { NoQuery }
@@ -96,32 +97,32 @@ type NewExhibits = Exhibits
 
 data Argument is Json { statement: Statement, evidence: NewExhibits = [] }
 
-fn Argument.submitted(self, at: Moment) -> Submission {
-  Submission { statement: @statement, evidence: @evidence, at }
-}
-
 fn contest(
   caller: SignedIn<Text>,
   request: Request,
   _: NoQuery,
   id: Str,
-  argument: Argument,
+  new: Argument,
 ) -> Response {
-  database.write(request, caller, (state, tx) => {
-    dispute = state.act_as(tx, id, :merchant, case => case.add_contest(argument.submitted(tx.now)))
-    http.json_of(200, case_file_of(id, dispute))
-  })
+  submit(caller, request, id, :merchant, new)
 }
 
-fn rebut(
+fn rebut(caller: SignedIn<Text>, request: Request, _: NoQuery, id: Str, new: Argument) -> Response {
+  submit(caller, request, id, :customer, new)
+}
+
+fn submit(
   caller: SignedIn<Text>,
   request: Request,
-  _: NoQuery,
   id: Str,
-  argument: Argument,
+  side: Side,
+  new: Argument,
 ) -> Response {
   database.write(request, caller, (state, tx) => {
-    dispute = state.act_as(tx, id, :customer, case => case.add_rebuttal(argument.submitted(tx.now)))
+    dispute = state.act_as(tx, id, side, case => {
+      case.submit(side, Submission { statement: new.statement, evidence: new.evidence, at: tx.now })
+    })
+
     http.json_of(200, case_file_of(id, dispute))
   })
 }

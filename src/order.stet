@@ -3,6 +3,7 @@ import error
 import json { Json }
 import server/store
 import ./address { Address }
+import ./dates { fits_rfc_3339 }
 import ./money { Amount, AmountOrZero, Currency, Parts }
 
 // The processor's own name for a transaction.
@@ -33,6 +34,13 @@ pub fn Purchase.party(self, side: Side) -> Str {
 }
 
 pub fn Purchase.has_party(self, member: Str) -> Bool { member == @customer or member == @merchant }
+
+// Refuses a purchase that can't have been made by `now`.
+pub fn Purchase.check_is_possible(self, now: Moment) {
+  error.check(@customer != @merchant, "the customer can't be the merchant too")
+  error.check(@placed_at <= now, "an order can't be placed in the future")
+  error.check(fits_rfc_3339(@placed_at), "an order can't be placed before the year 0")
+}
 
 // Whether one of these could be the other billed again.
 pub fn Purchase.is_like(self, other: Purchase) -> Bool {

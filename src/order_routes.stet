@@ -1,10 +1,7 @@
 // The routes for orders.
-import error
 import json { Json }
 import server/http { Created, Reply, Request, Response, SignedIn, Staff }
-import server/saved_state { Tx }
 import server/verbs { Verbs }
-import ./dates { fits_rfc_3339 }
 import ./duplicate { Candidate }
 import ./money { Amount }
 import ./order { Addresses, Correction, Order, Purchase, Reference, Refund }
@@ -50,18 +47,9 @@ fn view_of(id: Str, order: Order) -> OrderView {
 
 fn record(caller: Staff<Text>, request: Request, _: NoQuery, purchase: Purchase) -> Response {
   database.write(request, caller, (state, tx) => {
-    check_purchase(tx, purchase)
     id = tx.new_id()
     Created(view_of(id, state.add_order(tx, id, purchase))).respond()
   })
-}
-
-fn check_purchase(tx: Tx, purchase: Purchase) {
-  _ = error.check_field("customer", tx.members.get(purchase.customer), "isn't a member's id")
-  _ = error.check_field("merchant", tx.members.get(purchase.merchant), "isn't a member's id")
-  error.check(purchase.customer != purchase.merchant, "the customer can't be the merchant too")
-  error.check(purchase.placed_at <= tx.now, "an order can't be placed in the future")
-  error.check(fits_rfc_3339(purchase.placed_at), "an order can't be placed before the year 0")
 }
 
 fn list(caller: SignedIn<Text>, request: Request, wanted: Wanted) -> Listing<OrderView> {
