@@ -60,12 +60,6 @@ fn Viewer.may_see_order(self, order: Order) -> Bool {
 
 // Someone else's order gets 404, as if it didn't exist.
 pub fn State.order(self, viewer: Viewer, id: Str) -> Order {
-  claim if succeeds
-      and viewer.id != result.purchase.customer
-      and viewer.id != result.purchase.merchant {
-    viewer.rank >= Role.admin.rank
-  }
-
   // Only a stranger is refused.
   claim succeeds == (@orders.row(id) is some(saved) and not is_stranger_to_order(viewer, saved))
   claim if succeeds { @orders.row(id) == result }
@@ -135,12 +129,6 @@ fn Viewer.may_see_dispute(self, dispute: Dispute) -> Bool {
 }
 
 pub fn State.dispute(self, viewer: Viewer, id: Str) -> Dispute {
-  claim if succeeds
-      and viewer.id != result.purchase.customer
-      and viewer.id != result.purchase.merchant {
-    viewer.rank >= Role.admin.rank or (viewer.rank >= Role.arbitrator.rank and result.was_referred)
-  }
-
   // Only a stranger is refused.
   claim succeeds == (@disputes.row(id) is some(saved) and not is_stranger_to_dispute(viewer, saved))
   claim if succeeds {

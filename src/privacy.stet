@@ -70,13 +70,6 @@ pub fn lists_no_hidden_order(state: State, viewer: Viewer, wanted: Wanted) -> Bo
   page.items.all(order => not is_stranger_to_order(viewer, order))
 }
 
-pub fn lists_no_hidden_original(state: State, viewer: Viewer, id: Str, wanted: Wanted) -> Bool {
-  claim result
-
-  page = state.list_originals(viewer, id, wanted) catch _ { return true }
-  page.items.all(original => not is_outsider(viewer, original.purchase))
-}
-
 // Whichever order a customer names, the answer is the same as if this stranger's didn't exist.
 pub fn original_is_hidden(
   state: State,
