@@ -66,13 +66,13 @@ pub fn State.add_refund(
     (old self).orders.row(order_id) is some(was) and result.refunds == was.refunds + [old refund]
   }
 
-  // The proof of "a ruling lists what each side lacked" needs this.
+  // The proofs of the rules about a ruling's lists and a case's doubts need this.
   claim if succeeds
       and old refund.dispute is some(id)
       and (old self).disputes.row(id) is some(was)
       and was.stage is not :closed(_)
       and @disputes.row(id) is some(dispute) {
-    lists_what_each_lacked(dispute)
+    lists_what_each_lacked(dispute) and has_doubts(dispute, doubts_due(old self, was))
   }
 
   claim succeeds == may_refund(old self, tx, order_id, old refund, is_additional)
@@ -190,7 +190,9 @@ fn State.up_to_date(self, take saved: Dispute) -> Dispute {
   claim is_up_to_date(self, old saved, result)
 
   original_order = saved.original.map(original => @saved_order(original.id))
-  saved.catch_up(@saved_order(saved.order_id), original_order, @is_original(saved.order_id))
+  order_id = copy saved.order_id
+  @orders.read(order_id, order => saved.catch_up(order, original_order, @is_original(order_id)))
+    else panic("orders are never removed")
   saved
 }
 
@@ -243,16 +245,16 @@ fn State.expire(edit self, edit tx: Tx, id: Str) {
 inline fn State.change_dispute(
   edit self,
   id: Str,
-  was: Dispute,
+  take dispute: Dispute,
   change: fn(edit Dispute) fails error.Error,
 ) -> Dispute {
-  var dispute = copy was
+  lost_before = dispute.parts.lost
   change(edit dispute)
 
-  if dispute.parts.lost != was.parts.lost {
-    var order = @saved_order(was.order_id)
-    order.add_lost(dispute.parts.lost - was.parts.lost)
-    @orders.put(was.order_id, order)
+  if dispute.parts.lost != lost_before {
+    var order = @saved_order(dispute.order_id)
+    order.add_lost(dispute.parts.lost - lost_before)
+    @orders.put(dispute.order_id, order)
   }
 
   @disputes.put(id, dispute)
