@@ -1,48 +1,36 @@
 # Card Dispute Casework
 
-An HTTP service with which a payment processor referees disputed card purchases. It keeps the books
-of each dispute, and moves no money itself.
+This is an HTTP service with which a payment processor referees disputed card purchases. A customer may
+say that a purchase never arrived, was billed twice or wasn't theirs. The service hears both sides, decides
+the clear cases itself and sends the others to an arbitrator. It keeps the books, and moves no money.
 
-1. An administrator records an order and its refunds, and defines a policy for each complaint: the
-   combinations of evidence that make the merchant's case, and those that make the customer's.
+1. An administrator records an order and its refunds, and defines a policy for each complaint. A policy
+   lists the combinations of evidence that make the merchant's case, and those that make the customer's.
 2. The customer disputes some or all of what's left of the order.
 3. The merchant concedes any part, and contests the rest with evidence. Then the customer rebuts.
 4. The service checks each piece's date and address against the order. If only one side has a whole
-   combination of sound evidence, it wins the open part, unless it's the customer and there's a
-   doubt, or an address has since been corrected. Otherwise an arbitrator divides it.
+   combination of sound evidence, that side wins. Otherwise an arbitrator divides the money. A case also
+   goes to an arbitrator if [an address was corrected](#correcting-an-address), or if the customer would
+   have won and there's [a doubt](#billed-twice).
 5. Each side gets the ruling, and a list of what its case lacked.
 
-Each turn has a deadline. A silent merchant loses, and a silent customer is judged as if their
-rebuttal were empty. NOTES.md has the finer rules.
+Each turn has a deadline. A silent merchant loses, and a silent customer is judged as if their rebuttal
+were empty.
+
+A disputed amount has four parts. The `conceded` and `won` parts go back to the customer, the `lost` part
+stays with the merchant, and the `open` part is still to be decided.
+
+Read [the limits](#limits) and [what's proved](#whats-proved-and-whats-tested) before you rely on it.
+NOTES.md has the finer rules.
 
 ## Run it
+Build the server and start it, with no data/ folder yet:
 
     stet build
     ADMIN_NAME=boss ADMIN_PASSWORD='a long password' tmp/main
 
-It listens on 127.0.0.1:8080 and keeps its data in data/. Set HOST, PORT or DATA to change those.
-
-The account that's created from ADMIN_NAME is a `chief`, who can do what an administrator can, and can
-also lower an administrator's role. No route gives that role, or changes a chief's.
-
-**A service with older data has no chief,** since its first account stays an administrator. To get
-one, start it once with an ADMIN_NAME that no account has had, and an ADMIN_PASSWORD. A name that's in
-use is never promoted, so check that the new one can log in.
-
-**Administrators are trusted,** and so is a chief. They may be parties. They can't record, correct or
-rule on a purchase of their own, but nothing stops one from winning their own case by changing the
-policy as they file, or by making a second account an arbitrator.
-
-**It has four known limits:**
-- A refund that names no dispute isn't checked against what's owed. If it really paid conceded or won
-  money, it still uses up the order's other money, and can't be taken back.
-- "E St" is taken to be "East St". In a town that has both, a delivery to one counts for the other if
-  the number and the postal code agree too.
-- Nobody lowers a chief, even one whose account was stolen.
-- No route lists members. A chief needs an administrator's id to lower them, and only the log shows
-  whom they appointed.
-
-In another shell, this takes one case to its ruling:
+Then paste this into another shell, which needs curl and Python 3. Ann disputes a purchase of 100.00 that
+never came. The shop concedes 15.00, and contests the rest with a delivery to the house next door.
 
 ```sh
 api=http://127.0.0.1:8080
@@ -72,17 +60,29 @@ call "$ann" POST "$case/rebuttal" '{"statement": "Not to me.", "evidence": [
    "description": "The carrier admits that it misdelivered the parcel"}]}' | field ruling
 ```
 
-The customer gets all 10000. The merchant is told that "tracked" was `missing` a shipment, and that
-its delivery confirmation was `flawed`.
+It prints `8500`, which is what's open after the concession, then `awaiting_customer`, and then the ruling.
+Ann gets all 10000 back. The shop is told that its "tracked" combination was `missing` a shipment, and
+that its delivery confirmation was `flawed`.
+
+The server listens on 127.0.0.1:8080 and keeps its data in data/. Set HOST, PORT or DATA to change those.
+
+The account that's created from ADMIN_NAME is a `chief`, which is the only role that can lower an
+administrator's. No route gives that role. To add a chief, as you must if your data is older than the
+role, start the server once with an ADMIN_PASSWORD and an ADMIN_NAME that no account has had. A name
+that's in use is never promoted, so check that the new one can log in.
+
+Back up the data before you upgrade. A new build opens older data, but an earlier build may refuse it
+afterward.
 
 ## Routes
 Bodies are JSON, amounts are whole numbers of the currency's smallest unit, and times are RFC 3339.
-A field marked ? may be left out.
+A field marked ? may be left out. Each role can do what the ones below it can, and they rise from member
+through arbitrator and administrator to chief.
 
 | Route | Who | Body |
 |-|-|-|
 | `POST /join`, `POST /login` | anyone | `name`, `password`. The reply has an `id` and a bearer `token` |
-| `POST /logout` | any member | |
+| `POST /logout` | any member | none. It ends just the session that sends it |
 | `POST /password` | any member | `old_password`, `new_password`. It ends all of their sessions, and replies as a login does. A wrong old one gets 403 |
 | `PUT /members/:id/role` | administrator, or a chief to change an administrator's | `role`: `member`, `arbitrator` or `admin` |
 | `GET /policies/:complaint` | any member | |
@@ -108,20 +108,28 @@ parameter. A refusal has an `error` code and a `message`. To retry a write safel
 `idempotency-key` header. A write to a dispute is answered with its case file, except that a concession
 which leaves money open gets only the summary that a list shows.
 
-## Correcting an address
-An administrator who isn't a party can replace an order's two addresses. Leaving out `shipping_address`
-means that there's none. The order's `corrections` lists, oldest first, the time `at` of each one and the
-`billing_address` and `shipping_address`? that it replaced. Sending the addresses that the order has,
-letter for letter, gets 200 and adds none. Any other gets 409 `too_many` once there are 20.
+## Evidence
+A piece has a `kind`, the time `at` which it happened, a `description` and an `address`?. Both sides
+see it with its `flaws`: `too_early`, `too_late`, `dated_in_future`, `address_missing` or
+`wrong_address`. It's sound if it has none. An arbitrator sees flawed evidence too, and may weigh it.
 
-Later disputes, and the list of originals, use the corrected addresses. A case that's already open keeps
-its `purchase`, its evidence's flaws and its doubts. But **while its order's addresses, or its original's,
-differ letter for letter from those that it opened with, neither side wins on the evidence.** It goes to
-arbitration instead, after a rebuttal or when the customer's turn runs out. A silent merchant still loses.
+| Kind | Dated | Address |
+|-|-|-|
+| `shipment`, `delivery_confirmation`, `signed_receipt`, `carrier_statement` | at or after the order | shipping |
+| `card_statement` | at or after the order, and the original if there is one | billing |
+| `usage_log`, `correspondence` | at or after the order | either, or none |
+| `address_verification` | within 24 hours of the order | billing |
+| `cardholder_authentication`, `invoice` | within 24 hours of the order | either, or none |
+| `prior_purchase` | before the order | billing |
+| `separate_order`, `lost_card_report`, `police_report` | any time | either, or none |
 
-The case file shows the present `billing_address` and `shipping_address`? as `corrected_addresses`, and the
-original's as `original_corrected_addresses`. Each is null if there's no difference, and both are fixed
-once the case closes. They're null in a case that closed before they were kept.
+Two addresses match whatever their case, spacing, commas and periods, and also in these ways:
+- In a street, these are the same word: Street and St, Avenue and Ave, Road and Rd, Drive and Dr,
+  Boulevard and Blvd, Lane and Ln, Court and Ct, Apartment and Apt, Suite and Ste, North and N, South
+  and S, East and E, West and W. "P.O.", "P O" and "PO" are the same too.
+- In the US, a postal code of nine digits is compared by its first five.
+
+Nothing else is guessed, and accents count.
 
 ## Refunds
 A refund may name one of its order's disputes. Any other id gets 400.
@@ -175,145 +183,159 @@ arbitrator reads them. Without an original the first two are null, as in a `bill
 dispute from before originals were named. `GET /orders/:id/originals` gives the `id`, `purchase` and
 `doubts` of each order that could be named now, however much is left to dispute.
 
-## Evidence
-A piece has a `kind`, the time `at` which it happened, a `description` and an `address`?. Both sides
-see it with its `flaws`: `too_early`, `too_late`, `dated_in_future`, `address_missing` or
-`wrong_address`. It's sound if it has none. An arbitrator sees flawed evidence too, and may weigh it.
+## Correcting an address
+An administrator who isn't a party can replace an order's two addresses. Leaving out `shipping_address`
+means that there's none. The order's `corrections` lists, oldest first, the time `at` of each one and the
+`billing_address` and `shipping_address`? that it replaced. Sending the addresses that the order has,
+letter for letter, gets 200 and adds none. Any other gets 409 `too_many` once there are 20.
 
-| Kind | Dated | Address |
-|-|-|-|
-| `shipment`, `delivery_confirmation`, `signed_receipt`, `carrier_statement` | at or after the order | shipping |
-| `card_statement` | at or after the order, and the original if there is one | billing |
-| `usage_log`, `correspondence` | at or after the order | either, or none |
-| `address_verification` | within 24 hours of the order | billing |
-| `cardholder_authentication`, `invoice` | within 24 hours of the order | either, or none |
-| `prior_purchase` | before the order | billing |
-| `separate_order`, `lost_card_report`, `police_report` | any time | either, or none |
+Later disputes, and the list of originals, use the corrected addresses. A case that's already open keeps
+its `purchase`, its evidence's flaws and its doubts. But **while its order's addresses, or its original's,
+differ letter for letter from those that it opened with, neither side wins on the evidence.** It goes to
+arbitration instead, after a rebuttal or when the customer's turn runs out. A silent merchant still loses.
 
-Two addresses match whatever their case, spacing, commas and periods, and also in these ways:
-- In a street, these are the same word: Street and St, Avenue and Ave, Road and Rd, Drive and Dr,
-  Boulevard and Blvd, Lane and Ln, Court and Ct, Apartment and Apt, Suite and Ste, North and N, South
-  and S, East and E, West and W. "P.O.", "P O" and "PO" are the same too.
-- In the US, a postal code of nine digits is compared by its first five.
+The case file shows the present `billing_address` and `shipping_address`? as `corrected_addresses`, and the
+original's as `original_corrected_addresses`. Each is null if there's no difference, and both are fixed
+once the case closes. They're null in a case that closed before they were kept.
 
-Nothing else is guessed, and accents count.
+## Limits
+**A merchant can lose more than they should.**
+- A silent merchant loses both a duplicate and its original, with no arbitrator, since a doubt stops only
+  a win on the evidence.
+- A duplicate's order has no doubt under its other complaints. So a customer who has won the original as
+  `not_received` can win the other charge that way too, even if they once disputed part of it as a duplicate.
+  An older `billed_twice` dispute that named no original has no doubt either.
+- A refund that doesn't name an open dispute leaves that dispute to be won, so the customer can get both.
+- A refund can't be recorded once the customer has won that money.
+- A refund that names no dispute isn't checked against what's owed. If it really paid conceded or won
+  money, it still uses up the order's other money, and can't be taken back.
+
+**The service sees only what a case is given.**
+- Nothing checks that evidence is genuine. A party can make up a piece that fits the order, and win
+  without an arbitrator if the other side can't answer it.
+- Each dispute of an order is judged on its own evidence. Neither the evidence nor an arbitrator's finding
+  in one of them reaches the next.
+- With no shipping address, no shipping evidence is sound, so a policy needs another combination for each
+  side.
+- "E St" is taken to be "East St", and "Apt N" to be "Apt North". In a town that has both, a delivery to
+  one counts for the other if the rest of the address agrees.
+- Deadlines run on through a full disk, a wrong clock or a time when the server is down. A ruling that
+  comes of that is final too.
+
+**Accounts and administrators are trusted.**
+- An administrator or a chief may be a party. They can't record, correct or rule on a purchase of their
+  own, but they could win their case by changing the policy as they file, or by making a second account
+  an arbitrator.
+- Nobody can reset a stolen or forgotten password, and nobody lowers a chief, even one whose account was
+  stolen.
+- No route lists members, so a chief needs an administrator's id to lower them. That doesn't lower those
+  whom they appointed, who are named only in the log.
+- A reply's timing isn't hidden. A stranger who has a long case's id can tell that it exists, since its 404
+  takes a little longer. So may the 400 for naming a stranger's order as an original.
 
 ## What's proved, and what's tested
-The proofs take the store and sign-in libraries on trust. Wherever they speak of a case's evidence or
-doubts, the addresses are those that the case opened with, even if an order has since been corrected.
+The three rules of SPEC.md are proved of every route and job, including any that's added later:
 
-**Proved of every route and job,** including any that's added later:
-- A dispute's conceded, won, lost and open parts always sum to the disputed amount.
-- Money that was refunded or already disputed can't be disputed again.
-- An order's refunds and its conceded, won and open money never come to more than its amount. Money
-  that's both refunded and conceded counts once.
-- A refund can name only a dispute of its own order. If that dispute is still open, all of the refund
-  moves from its open part to `conceded` and `refunded`. Nothing else adds to `refunded`. If it has
-  closed, the refunds that name it come to no more than its `refunded` and `lost` together.
-- A refund is never changed or removed.
-- Only an administrator who isn't a party changes an order's addresses, and its other facts never change.
-- Each change of address adds the ones that it replaced, and its time, to the order's corrections.
-  Nothing else adds one, and none is changed or removed.
-- A dispute starts all open, with its order's facts and the policy then in force for its complaint.
-  Its copies of those never change.
-- No order or dispute is removed, and a closed dispute doesn't change at all.
-- Every new `billed_twice` dispute has an original, and no other dispute has one. The original is
-  another order with the same customer, merchant and currency. The dispute starts with that order's
-  facts, and with exactly the doubts that apply.
-- No order is both an original and a duplicate, even one that was disputed before originals were named.
-- A dispute keeps its original, and never loses a doubt. If the original is refunded or disputed, the
-  case's next step saves `original_refunded` or `original_disputed`. A filing or a step saves
-  `named_as_original` just if its order has been named by then. No other doubt is added later.
-- A case is never won on the evidence if it has a doubt, or if its original has been refunded or
-  disputed by then.
-- A customer never wins both a `billed_twice` dispute and a dispute of its original on the evidence,
-  whichever ends first. **They can still get both charges back without an arbitrator:** if the merchant
-  is silent, if they dispute neither as `billed_twice`, or in an older dispute that named no original.
-- No case is won or lost on the evidence while its order, or its original, has other addresses than it
-  opened with. Each step in a case saves just the addresses that differ then.
-- A filing, a submission and a ruling are each dated when they're saved. A turn's deadline is what
-  the policy says, and nothing is submitted at or after it. The merchant's turn comes first, and
-  nothing is referred or ruled on the evidence until the customer has answered or run out of time.
-- A ruling on the evidence gives the open part to the one side whose saved, sound evidence completes
-  a combination. A case is referred only if both sides' evidence does, or neither's, or only the
-  customer's and there's a doubt, or if it has corrected addresses.
-- Evidence is sound just when it fits its row of the table above, and isn't dated after it was
-  submitted. Two addresses match just when they have the same country, and the same street, city and
-  postal code once those are normalized, and shortened as listed above. What normalizing does to a
-  text's case, spacing and punctuation is only tested.
-- The dates that are given for an order and its evidence are in the years 0 to 9999, in UTC.
-- Money moves only as it was conceded, refunded or ruled, and a concession is never taken back.
-- Once a case is in arbitration, neither party can change its open part but by giving up all of it.
-- A ruling lists, for each side, exactly the kinds of evidence that its combinations lacked. The list
-  is empty if one was complete, or if the policy had none. A side that loses money by an award gets a
-  list that isn't empty, or a note.
-- Only the customer opens, rebuts or withdraws a dispute, only the merchant concedes or contests it,
-  and only an arbitrator who isn't a party makes an award. Only an administrator sets a policy, and
-  only one who isn't a party records an order or a refund.
+1. **A dispute's conceded, won, lost and open parts always sum to the disputed amount.**
+2. **Money that was refunded, or already disputed, can't be disputed again.**
+3. **Evidence that contradicts the order never counts toward an automatic ruling.** A ruling on the
+   evidence counts just the pieces that fit their row of the table under "Evidence", and that aren't
+   dated after they were submitted. How two addresses' case, spacing and punctuation are made alike is
+   only tested.
 
-These rules are about each change, so they don't vouch for what was saved before a rule was added.
-Those that are in `State.rules`, in src/state.stet, are also checked on every write.
+`stet prove` checks the proofs, and `stet test --scripts` runs the tests. The proofs take the store and
+sign-in libraries on trust. Wherever they speak of a case's evidence or doubts, the addresses are those
+that the case opened with.
 
-**Proved of the functions that the routes call.** That a route calls the right one, with the real
-caller and the values that were sent, is only tested.
-- Only its parties and administrators can fetch an order or a dispute, or find it in a list.
-  Arbitrators can also fetch a dispute that was referred, and their docket has none that they can't
-  fetch. Anyone else who fetches one gets the same answer as if it didn't exist. But a dispute that they
-  can't fetch may add a doubt to one that they can.
-- Whoever may fetch an order or a dispute gets it.
-- A customer can dispute all that's left of their order, unless it has 100 disputes or the table under
-  "Billed twice" refuses the original. Finding the earlier disputes that count toward those refusals is
-  only tested.
-- A dispute that's fetched is the saved one. If it's open, it also has the later doubts that apply, and
-  the present addresses of its order and its original, just if they differ. Its case file shows those,
-  its original's id and facts, and its doubts.
-- A correction is accepted just if an administrator who isn't a party sends it, and the order has fewer
-  than 20 corrections or already has those addresses. They're saved as they were given. No money moves,
-  and no other order changes.
-- An order is shown with its addresses and all of its corrections.
-- An order's originals are listed just for those who may fetch it, and each is one that it could name
-  and that they may fetch. The check of a named original gives the same answer whether or not a
-  stranger's order exists.
-- A refund is accepted just if an administrator who isn't a party sends it, it fits the table under
-  "Refunds", it's `additional` if it has to be, its reference is new, and the order has fewer than 100.
-  One that names a dispute doesn't lower `disputable`. It leaves the stage and the deadline as they were,
-  unless it closes the dispute with the basis `refunded`.
-- A dispute accepts a submission in its turn, a withdrawal, and a concession of open money, which in
-  arbitration has to be all of it. There it also accepts an award that divides the open part and has a
-  note for each side. That the right party or arbitrator is never turned away from those steps is only
-  tested.
-- An order, a refund or an award that's accepted is saved as it was given. After any other step in a
-  dispute, the case that's returned is the one that was saved.
-- When a turn runs out, a silent merchant loses the open part. If the customer was silent, the case is
-  ruled on the evidence or referred, as it would be after a rebuttal.
-- A case file has a ruling just when no money is open. That gives each side its own amount, its
-  own list and its own notes. Every piece of evidence is shown, and has no flaws just if it's sound.
-- A summary shows each of the four parts, and `refunded`, under its own name.
+### Also proved of every route and job
+These are about each change, so they don't vouch for what was saved before a rule was added. Most are in
+src/rules/, which has a file for each topic, and are checked on every write too.
 
-**Only tested:**
-- That normalizing an address follows NOTES.md. It's compared with a slow model, on near misses,
-  and each small letter is tried against its capital.
-- That a street with another number or word, or another five-digit ZIP code, never matches.
-- That an order's `refunded`, `refundable` and `disputable` are shown truly. They're compared with a
-  ledger of where the money is, over generated requests.
-- That a withdrawal refuses a body, and that no refund or step in a dispute ignores a field.
-- That every write to an order, a dispute or a policy refuses a query parameter, and then changes nothing.
-- Which flaws an unsound piece is given, for all 14 kinds and at each boundary.
-- That a list is complete and in order, and that no cursor, count or refused write tells an outsider
-  about a case.
-- That every order that could be named is among the originals, with the doubts that it would raise.
-- Who may change a role, and that a dismissed arbitrator or administrator can't read any more.
-- That a new password takes the old one, and ends every session.
-- That an order is recorded once, between two members, and isn't dated in the future.
-- That a reply's other fields and its JSON are right.
-- That a write which leaves a case at its stage, and so can be sent again and again, stores little.
-- That the job which ends a turn runs on time, and that races, crashes and retries lose nothing and
-  repeat nothing.
+**Roles and orders.** Only an administrator sets a policy, and only one who isn't a party records an order
+or a refund. No order or refund is removed, and nothing in them changes but an order's addresses. The dates
+that are given for an order and its evidence are in the years 0 to 9999, in UTC.
 
-**Checked at run time:** the sizes and formats in a request, as it's read. That no write promotes
-anyone to chief. And, as a refund names a dispute, that its order's totals include that dispute.
+**Money.** An order's refunds and its conceded, won and open money never come to more than its amount,
+where money that's both refunded and conceded counts once. A refund can name only a dispute of its own
+order. If that's still open, all of the refund moves from its open part to `conceded` and `refunded`, and
+nothing else adds to `refunded`. If it has closed, the refunds that name it come to no more than its
+`refunded` and `lost` together.
 
-**Not checked at all:** whether a piece of evidence is genuine. The service takes its kind, date and
-address as the party gave them. Nor is a reply's timing hidden: a stranger who has a long case's id
-can tell that it exists, since its 404 takes a little longer. So may the 400 for naming a stranger's
-order as an original.
+**Disputes.** Only an order's customer disputes it. A dispute starts all open, with copies of its order's
+facts and of its complaint's policy, and those never change. No dispute is removed, and a closed one doesn't
+change at all.
+
+**Duplicates.** Just a `billed_twice` dispute names an original, and every new one does. That's another
+order with the same customer, merchant and currency, and the dispute keeps it. No order is both an original
+and a duplicate. A filing and each later step save exactly the doubts that apply by then, and a case that
+has one is never won on the evidence. A customer never wins both a duplicate and its original on the
+evidence, though "Limits" has other ways to get both charges back.
+
+**Addresses.** Only an administrator who isn't a party corrects an order, and its corrections list just the
+addresses that it has had. No case is won or lost on the evidence while its order, or its original, has
+other addresses than it opened with. Two addresses match just when their countries are the same, and so
+are their streets, cities and postal codes once they're normalized and shortened as "Evidence" says.
+
+**Turns.** Only the merchant concedes or contests, only the customer rebuts or withdraws, and only an
+arbitrator who isn't a party makes an award. A filing, a submission and a ruling are each dated when they're
+saved. A turn lasts as long as the policy says, and nothing is submitted at or after its deadline. The
+merchant goes first, and nothing is referred or ruled on the evidence until the customer has answered or run
+out of time.
+
+**Rulings.** A case is ruled on the evidence or referred just as step 4 at the top says. Money moves only
+as it was conceded, refunded or ruled, and a concession is never taken back. In arbitration, neither party
+can change the open part but by giving up all of it. A ruling lists exactly the kinds of evidence that each
+side's combinations lacked, which is none if one was complete. A side that loses money by an award gets a
+list that isn't empty, or a note.
+
+### Proved of the functions that the routes call
+That a route calls the right one, with the real caller and the values that were sent, is only tested.
+
+**Privacy.** Its parties and administrators can fetch an order or a dispute, and arbitrators can fetch a
+dispute that was referred. Anyone else gets the same answer as if it didn't exist, and finds it in no list.
+The check of a named original doesn't give a stranger's order away either. But a dispute that someone can't
+fetch may add the doubt `named_as_original` to one that they can.
+
+**What's accepted.** A filing, a refund and a correction are accepted in these cases, and in no others:
+- A filing is accepted from the customer if that much is left, the order has fewer than 100 disputes, and
+  the table under "Billed twice" allows it. Finding the earlier disputes that count is only tested.
+- A refund is accepted from an administrator who isn't a party if it fits the table under "Refunds", it's
+  `additional` if it has to be, its reference is new, and the order has fewer than 100. One that names a
+  dispute doesn't lower `disputable`, and leaves the stage and the deadline alone unless it closes the case.
+- A correction is accepted from such an administrator if the order has fewer than 20, or already has those
+  addresses. It moves no money, and changes no other order.
+
+A dispute accepts a submission in its turn, a withdrawal, and a concession of open money, which in
+arbitration has to be all of it. There it also accepts any award that divides the open part and has a note
+for each side. That the right party or arbitrator is never turned away is only tested.
+
+**What's saved.** An order, a correction, a refund or an award is saved as it was given. After any other
+step, the case that's returned is the one that was saved. When a turn runs out, a silent merchant loses the
+open part, and a silent customer's case is judged as it would be after a rebuttal.
+
+**What's shown.** An order is shown with its addresses and all of its corrections, and each original that
+it lists is one that it could name. A dispute is shown as it was saved, but an open one also has its later
+doubts and corrected addresses. Each part of the money is shown under its own name. Every piece of evidence
+is shown, with no flaws just if it's sound. There's a ruling just when no money is open, and it gives each
+side its own amount, list and notes.
+
+### Only tested
+- Normalizing an address follows NOTES.md, and is compared with a slow model. A street with another number
+  or word, or another five-digit ZIP code, never matches.
+- An unsound piece of evidence is given the right flaws, for all 14 kinds and at each boundary.
+- An order's `refunded`, `refundable` and `disputable` agree with a ledger of where the money is.
+- An order is recorded once, between two members, and isn't dated in the future.
+- The lists of orders, disputes and originals, and the docket, are complete and in order. Each original
+  comes with the doubts that it would raise.
+- No cursor, count or refused write tells an outsider about a case.
+- A write to an order, a dispute or a policy refuses any query parameter or unknown field.
+- Only the right people change a role, and someone who's been dismissed can't read any more.
+- A new password takes the old one and ends every session, and logging out ends one.
+- A reply's other fields and its JSON are right, also from data that an earlier build saved.
+- A write that leaves a case at its stage, and so can be sent again and again, stores little.
+- The job that ends a turn runs on time, and races, crashes and retries lose nothing and repeat nothing.
+
+### Checked as it runs
+The sizes and formats in a request are checked as it's read. Every write is checked to promote nobody to
+chief. A refund that names a dispute checks that the dispute has its order's parties, and is counted in
+its order's totals.
