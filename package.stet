@@ -6,7 +6,7 @@ limits src/main.stet
   may read $BACKUP_SENT
   // `including` lets an operator link a subfolder to another disk, which they name in MORE_DATA.
   may edit ($DATA or data) including $MORE_DATA
-  // A change that used this would be left out of the proofs of the rules in src/state.stet.
+  // A change that used this would be left out of the proofs of the rules in src/rules/.
   nobody may use saved_state.Tx.skip_proof
   // `NoFields` reads a body by hand. No other module needs to.
   only src/bodies may use http.Request.any_sent
